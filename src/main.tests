@@ -1,0 +1,57 @@
+// These tests run the real main on a simulated network, disk and clock.
+import server/scenarios { checkpoint, send_sigterm, set_disk_fault, write_bytes }
+
+with scenarios
+
+const staff_token = "0123456789abcdef0123"
+
+fn with_server(scene: fn()) {
+  scenarios.run(
+    main,
+    settings: ["--listen", "127.0.0.1:8090", "STAFF_TOKENS=desk:{staff_token}"],
+    scene,
+  )
+}
+
+// Sends a line on the named connection, which stays open, and returns what comes back.
+fn send(connection: Str, line: Str) -> Text {
+  write_bytes(connection, "{line}\n", 5s).bytes().utf8_lossy().trim_end()
+}
+
+fn sign_in_staff(connection: Str) { expect send(connection, "STAFF {staff_token}") == "OK" }
+
+// ## Staff
+
+test "staff set the walk to a gate" {
+  with_server(() => {
+    sign_in_staff("desk")
+    for line in ["GATE A1", "GATE A1 -1", "GATE A1 86401", "GATE A/1 60", "", "OPEN A1"] {
+      expect send("desk", line) == "ERR bad"
+    }
+
+    expect send("desk", "GATE A1 60") == "OK"
+    set_disk_fault(:full)
+    expect send("desk", "GATE A1 90") == "ERR down"
+  })
+}
+
+test "without a token, the connection is closed and the next line isn't run" {
+  with_server(() => {
+    for (greeting, expected) in [("STAFF guess", "ERR denied\n"), ("GATE A1 60", "ERR bad\n")] {
+      reply = write_bytes(greeting, "{greeting}\nGATE A1 60\n", 1s)
+      expect reply.bytes() == expected
+      expect reply.is_closed()
+    }
+  })
+}
+
+test "a shutdown doesn't wait for an idle client" {
+  with_server(() => {
+    sign_in_staff("desk")
+    since = checkpoint()
+    send_sigterm()
+    expect since.exit_codes() == [0]
+    expect checkpoint().at - since.at < 1000
+    expect write_bytes("desk", "", 1s).bytes() == "BYE shutdown\n"
+  })
+}
