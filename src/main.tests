@@ -1,5 +1,5 @@
 // These tests run the real main on a simulated network, disk and clock.
-import server/scenarios { checkpoint, send_sigterm, set_disk_fault, write_bytes }
+import server/scenarios { checkpoint, power_loss, send_sigterm, set_disk_fault, start, write_bytes }
 
 with scenarios
 
@@ -32,6 +32,26 @@ test "staff set the walk to a gate" {
     expect send("desk", "GATE A1 60") == "OK"
     set_disk_fault(:full)
     expect send("desk", "GATE A1 90") == "ERR down"
+  })
+}
+
+test "the time to leave follows the flight's gate and the walk to it, and survives a power failure" {
+  with_server(() => {
+    sign_in_staff("desk")
+    expect send("desk", "FLIGHT KL1 A1 2027-03-01T10:00:00Z") == "ERR missing"
+    expect send("desk", "SHOW KL1") == "ERR missing"
+    expect send("desk", "GATE A1 60") == "OK"
+    expect send("desk", "FLIGHT KL1 A1 10:00") == "ERR bad"
+    expect send("desk", "FLIGHT KL1 A1 2027-03-01T11:00:00+01:00") == "OK"
+    expect send("desk", "SHOW KL1")
+      == "BOARDING A1 2027-03-01T10:00:00.000Z 2027-03-01T09:59:00.000Z"
+    expect send("desk", "GATE A1 600") == "OK"
+
+    power_loss()
+    start([])
+    sign_in_staff("again")
+    expect send("again", "SHOW KL1")
+      == "BOARDING A1 2027-03-01T10:00:00.000Z 2027-03-01T09:50:00.000Z"
   })
 }
 

@@ -1,6 +1,7 @@
 // Why a line was rejected. The client gets "ERR" and the case's name.
 pub type Rejection =
-  | bad     // It isn't a command, or an argument is malformed or out of range.
-  | denied  // The staff token wasn't accepted.
-  | full    // The kiosk has no room for another of these.
-  | down    // The disk failed. A change to the timetable may or may not have been saved.
+  | bad      // It isn't a command, or an argument is malformed or out of range.
+  | denied   // The staff token wasn't accepted.
+  | missing  // There's no such gate or flight.
+  | full     // The kiosk has no room for another of these.
+  | down     // The disk failed. A change to the timetable may or may not have been saved.

@@ -2,7 +2,7 @@
 import error
 import server/listener
 import server/rules
-import ./protocol { StaffCommand }
+import ./protocol
 import ./rejection { Rejection }
 import ./timetable { database, Timetable }
 
@@ -12,28 +12,32 @@ pub fn serve(edit connection: listener.Connection) {
   loop {
     connection.mark_idle()
     line = connection.read_line(protocol.max_line_size)
-    respond(line) catch reason {
-      connection.send("ERR {reason.name}\n")
-      continue
-    }
-
-    connection.send("OK\n")
+    connection.send(respond(line) catch reason { "ERR {reason.name}\n" })
   }
 }
 
-fn respond(line: [u8]) {
-  command = protocol.parse_staff_command(line) else fail Rejection.bad
+fn respond(line: [u8]) -> Text {
+  match protocol.parse_staff_command(line) else fail Rejection.bad {
+    :set_gate(gate, walk_seconds) =>
+      change((timetable, _) => timetable.set_gate(gate, walk_seconds))
+    :set_flight(flight, gate, boarding) => change((timetable, now) => {
+      timetable.forget_old_flights(now)
+      timetable.set_flight(flight, gate, boarding)
+    })
+    :show(flight) =>
+      protocol.boarding_line(database.state().boarding(flight) else fail Rejection.missing)
+  }
+}
+
+// Returns the reply, once the change is on disk.
+fn change(apply: pure fn(edit Timetable, Moment) fails Rejection uses nothing) -> Text {
   database.change(
     rules.no_caller(),
-    (timetable, _) => apply(edit timetable, command),
+    (timetable, tx) => apply(edit timetable, tx.now),
   ) catch error.Error(failure) {
     Log.line("can't save the timetable: {failure}")
     fail Rejection.down
   }
-}
 
-fn apply(edit timetable: Timetable, command: StaffCommand) {
-  match command {
-    :set_gate(gate, walk_seconds) => timetable.set_gate(gate, walk_seconds)
-  }
+  "OK\n"
 }

@@ -1,0 +1,18 @@
+// When a passenger has to leave the kiosk.
+must not panic
+
+pub type WalkSeconds = Int where 0 <= it <= 86_400
+
+// A Moment's milliseconds since 1970. Whole milliseconds keep the sums about the link exact.
+pub type Millis = Int where -(1 << 53) <= it <= 1 << 53
+
+pub data Departure { boarding: Millis, walk_seconds: WalkSeconds }
+
+pub fn Departure.leave_by(self) -> Int {
+  // Whoever leaves then reaches the gate just as boarding begins.
+  claim result + @walk_seconds * 1_000 == @boarding
+
+  @boarding - @walk_seconds * 1_000
+}
+
+expect Departure { boarding: 600_000, walk_seconds: 240 }.leave_by() == 360_000
