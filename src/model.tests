@@ -1,0 +1,35 @@
+// A slow, plain account of what fits on the link, to compare the plan with. It's written from the
+// spec, and calls none of the server's code.
+import ./departure { Departure }
+import ./promise { DownloadId, PassengerId, Promise }
+
+pub type Kilobytes = Int where 1 <= it <= 6
+pub type Seconds = Int where 0 <= it <= 16
+pub type ShortWalk = Int where 0 <= it <= 3
+
+// The numbers are small, so that ties and exact fits are common. The link carries 1 kB a second.
+pub data Request { kilobytes: Kilobytes, boarding: Seconds, walk: ShortWalk }
+
+pub fn Request.departure(self) -> Departure {
+  Departure { boarding: @boarding * 1_000, walk_seconds: @walk }
+}
+
+pub fn Request.promise(self, id: Int) -> Promise {
+  Promise {
+    passenger: PassengerId(id),
+    download: DownloadId(id),
+    unsent: @kilobytes * 1_000,
+    departure: @departure(),
+  }
+}
+
+// Tries every order in which the requests could be sent.
+pub fn some_order_fits(requests: [Request], start: Int = 0) -> Bool {
+  for at, first in requests {
+    end = start + first.kilobytes
+    if end + first.walk > first.boarding { return false }  // It would only be later in its turn.
+    if some_order_fits(requests[..at] + requests[at + 1..], end) { return true }
+  }
+
+  requests.is_empty()
+}

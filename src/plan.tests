@@ -1,0 +1,40 @@
+import ./departure { Departure }
+import ./model { Request, some_order_fits }
+
+test "a download that ends just as the walk begins fits, and one more byte doesn't" {
+  var plan = Plan.new(1, 0)
+  exact = Request { kilobytes: 5, boarding: 8, walk: 3 }.promise(1)
+  expect not plan.admit(Promise { ..exact, unsent: 5_001 })
+  expect plan.admit(exact)
+}
+
+test "an urgent request goes first if the others can wait, and is refused if they can't" {
+  var plan = Plan.new(1, 0)
+  expect plan.admit(Request { kilobytes: 6, boarding: 8, walk: 0 }.promise(1))
+  expect not plan.admit(Request { kilobytes: 3, boarding: 4, walk: 0 }.promise(2))
+  expect plan.admit(Request { kilobytes: 2, boarding: 4, walk: 0 }.promise(3))
+  expect plan.queue.map(promise => Int(promise.download)) == [3, 1]
+
+  plan.release(DownloadId(1))
+  expect plan.admit(Request { kilobytes: 6, boarding: 8, walk: 0 }.promise(4))
+}
+
+test "the largest file fits before a flight in the year 9999, and not before one in the year 0" {
+  var plan = Plan.new(1_250_000, 1_800_000_000_000)
+  huge = Promise { ..Request { kilobytes: 1, boarding: 0, walk: 0 }.promise(1), unsent: 1 << 56 }
+  for (boarding, fits) in [(253_402_300_799_000, true), (-62_167_219_200_000, false)] {
+    expect plan.admit(Promise { ..huge, departure: Departure { boarding, walk_seconds: 0 } })
+      == fits
+  }
+}
+
+test "a request is admitted exactly when some order would keep every promise" (
+  requests: List<Request>,
+) {
+  var plan = Plan.new(1, 0), admitted = List<Request>()
+  for id, request in requests {
+    fits = some_order_fits(admitted + [request])
+    expect plan.admit(request.promise(id)) == fits
+    if fits { admitted.push(request) }
+  }
+}
