@@ -17,6 +17,24 @@ pub fn Link.room_before(self, departure: Departure) -> i128 {
   i128(departure.leave_by() - @now) * @speed - @backlog
 }
 
+// Whether the backlog lasts until then, so that none of the link's time is lost.
+pub fn Link.is_busy_until(self, now: Millis) -> Bool { i128(now - @now) * @speed <= @backlog }
+
+// The link as it is at another time. If the clock has been set back, no time counts as passed.
+pub fn Link.at(self, now: Millis) -> Link {
+  claim result.now == now and result.speed == @speed
+  claim result.backlog == max(@backlog - max(now - @now, 0) * @speed, 0)
+
+  if now <= @now { return Link { ..self, now } }
+  if not @is_busy_until(now) { return Link { ..self, now, backlog: 0 } }
+  Link { ..self, now, backlog: @backlog - Size(i128(now - @now) * @speed) }
+}
+
+test "the backlog drains at the link's speed, and stays as it is if the clock goes back" {
+  link = Link { speed: 10, now: 1_000, backlog: 500 }
+  expect [1_020, 2_000, 0].map(now => link.at(now).backlog) == [300, 0, 500]
+}
+
 test "the walk and the backlog both come out of the room" {
   link = Link { speed: 10, now: 1_000, backlog: 500 }
   expect link.room_before(Departure { boarding: 9_000, walk_seconds: 5 }) == 29_500

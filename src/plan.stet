@@ -2,7 +2,8 @@
 // the claims on Plan hold for the whole server.
 import ./departure { Millis }
 import ./link { Link, Speed }
-import ./promise { DownloadId, Promise, is_in_order, is_on_time, total_bytes }
+import ./promise { DownloadId, Promise, ends_in_time, is_in_order, is_on_time, total_bytes }
+import ./triage
 
 pub type Plan { pub readonly link: Link, pub readonly queue: List<Promise> = [] }
   // At the stated speed, every promise is kept before its passenger has to start walking.
@@ -62,4 +63,62 @@ pub fn Plan.release(edit self, download: DownloadId) {
 
   at = @queue.find_where(promise => promise.download == download) else return
   _ = @queue.remove(at)
+}
+
+// Moves to a new time, and returns the promises that had to be withdrawn.
+pub fn Plan.advance(edit self, now: Millis) -> List<Promise> {
+  claim @link == old @link.at(now)
+  claim is_permutation(@queue + result, old @queue)
+
+  // Time alone costs nobody a promise, as long as the link has had something to carry.
+  claim if old @link.is_busy_until(now) { @queue == old @queue and result.is_empty() }
+
+  link = @link.at(now)
+  if @link.is_busy_until(now) {
+    @link = link
+    return []
+  }
+
+  triage.Triage { kept, withdrawn } = triage.withdraw_late(link, @queue)
+  self = Plan { link, queue: kept }
+  withdrawn
+}
+
+// Hands some bytes of the promise at `at` to the link, and returns the promises that had to be
+// withdrawn. A promise leaves the queue with its last byte.
+pub fn Plan.hand_over(edit self, at: Size, bytes: Size) -> List<Promise> {
+  require at < @queue.size and bytes <= @queue[at].unsent
+  claim @link == Link { ..old @link, backlog: old @link.backlog + bytes }
+
+  // The link will have carried these bytes before their passenger has to leave.
+  claim @link.room_before(old @queue[at].departure) >= 0
+
+  // Only a promise that was passed over can suffer for it.
+  claim if at == 0 { result.is_empty() }
+  claim every later in at + 1..old @queue.size { @queue.has(old @queue[later]) }
+
+  link = Link { ..@link, backlog: @link.backlog + bytes }
+  queue = after_sending(@queue, at, bytes)
+  prove every later in at..queue.size { ends_in_time(link, queue, later) }
+  prove every later in at + 1..@queue.size {
+    queue[later + queue.size - @queue.size] == @queue[later]
+  }
+
+  triage.Triage { kept, withdrawn } = triage.withdraw_late(link, queue)
+  self = Plan { link, queue: kept }
+  withdrawn
+}
+
+fn after_sending(queue: [Promise], at: Size, bytes: Size) -> List<Promise> {
+  require at < queue.size and bytes <= queue[at].unsent
+  spec gone = if bytes == queue[at].unsent { 1 } else { 0 }
+  claim result.size == queue.size - gone
+  claim every i in at..result.size {
+    result[i].departure == queue[i + gone].departure
+      and total_bytes(result[..i + 1]) == total_bytes(queue[..i + gone + 1]) - bytes
+  }
+
+  var rest = copy queue
+  if bytes == rest[at].unsent { _ = rest.remove(at) } else { rest[at].unsent -= bytes }
+  rest
 }

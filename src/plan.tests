@@ -13,7 +13,7 @@ test "an urgent request goes first if the others can wait, and is refused if the
   expect plan.admit(Request { kilobytes: 6, boarding: 8, walk: 0 }.promise(1))
   expect not plan.admit(Request { kilobytes: 3, boarding: 4, walk: 0 }.promise(2))
   expect plan.admit(Request { kilobytes: 2, boarding: 4, walk: 0 }.promise(3))
-  expect plan.queue.map(promise => Int(promise.download)) == [3, 1]
+  expect downloads(plan.queue) == [3, 1]
 
   plan.release(DownloadId(1))
   expect plan.admit(Request { kilobytes: 6, boarding: 8, walk: 0 }.promise(4))
@@ -37,4 +37,38 @@ test "a request is admitted exactly when some order would keep every promise" (
     expect plan.admit(request.promise(id)) == fits
     if fits { admitted.push(request) }
   }
+}
+
+fn downloads(promises: [Promise]) -> List<Int> { promises.map(promise => Int(promise.download)) }
+
+test "served in order, each promise is carried before its passenger leaves" (
+  requests: List<Request>,
+) {
+  var plan = Plan.new(1, 0), now = 0
+  for id, request in requests { _ = plan.admit(request.promise(id)) }
+  while plan.queue.first() is some(next) {
+    leave_by = next.departure.leave_by()
+    expect plan.hand_over(0, 500).is_empty()
+    now += 500
+    expect now <= leave_by
+    expect plan.advance(now).is_empty()
+  }
+}
+
+test "a promise that's passed over uses up its slack, and then only that one is withdrawn" {
+  var plan = Plan.new(1, 0)
+  expect plan.admit(Request { kilobytes: 2, boarding: 3, walk: 0 }.promise(1))
+  expect plan.admit(Request { kilobytes: 6, boarding: 8, walk: 0 }.promise(2))
+  expect plan.hand_over(1, 1_000).is_empty()
+  expect downloads(plan.hand_over(1, 1)) == [1]
+  expect downloads(plan.queue) == [2]
+}
+
+test "time that the link spends idle is lost" {
+  var plan = Plan.new(1, 0)
+  expect plan.admit(Request { kilobytes: 2, boarding: 3, walk: 0 }.promise(1))
+  expect plan.admit(Request { kilobytes: 6, boarding: 8, walk: 0 }.promise(2))
+  expect downloads(plan.advance(1_500)) == [1]
+  expect plan.advance(2_000).is_empty()
+  expect downloads(plan.advance(2_001)) == [2]
 }

@@ -18,11 +18,13 @@ pub spec fn total_bytes(queue: [Promise]) -> Int {
   queue.sum(promise => promise.unsent)
 }
 
-// If the link sends these one after another, each ends before its passenger has to leave.
+// If these are sent one after another, the one at `at` ends before its passenger has to leave.
+pub spec fn ends_in_time(link: Link, queue: [Promise], at: Int) -> Bool {
+  0 <= at < queue.size and total_bytes(queue[..at + 1]) <= link.room_before(queue[at].departure)
+}
+
 pub spec fn is_on_time(link: Link, queue: [Promise]) -> Bool {
-  every i in 0..queue.size {
-    total_bytes(queue[..i + 1]) <= link.room_before(queue[i].departure)
-  }
+  every at in 0..queue.size { ends_in_time(link, queue, at) }
 }
 
 // Whoever leaves first is served first. If that order is late, so is every other.
