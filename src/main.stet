@@ -1,4 +1,4 @@
-// kiosk --listen HOST:PORT
+// kiosk --listen HOST:PORT --media FOLDER
 //
 // An airport media kiosk that promises only the downloads that it can finish before a passenger has
 // to leave for the gate. README.md describes the protocol.
@@ -9,20 +9,22 @@ import tasks
 import server/config
 import server/listener
 import server/saved_state
+import ./library { Library }
 import ./talk
 import ./timetable { database }
 
 data Options is cli.Cli {
   listen: net.Address,  // where passengers and staff connect
+  media: cli.File,      // the folder that has a folder for each title
 }
 
-fn run_listener(address: net.Address, staff_tokens: config.Tokens) {
+fn run_listener(address: net.Address, setup: talk.Setup) {
   has_listened = listener.serve(
     address.host,
     address.port,
     talk.options,
     port => Console.line("listening on {address.line_with_port(port)}"),
-    connection => talk.handle_connection(edit connection, staff_tokens),
+    connection => talk.handle_connection(edit connection, setup),
     talk.send_goodbye,
   )
   if not has_listened { tasks.quit(1) }
@@ -31,8 +33,11 @@ fn run_listener(address: net.Address, staff_tokens: config.Tokens) {
 fn main() {
   system.private_file_modes()
   options = cli.read<Options>("kiosk")
-  staff_tokens = config.tokens_from_env("STAFF_TOKENS")
+  library = Library { folder: options.media.path() }
+  setup = talk.Setup { library, staff_tokens: config.tokens_from_env("STAFF_TOKENS") }
+  Log.line("found {library.titles().size} titles")  // A mistyped folder stops the server here.
+
   with saved_state.Store = database.open() {
-    database.upkeep().run(() => run_listener(options.listen, staff_tokens))
+    database.upkeep().run(() => run_listener(options.listen, setup))
   }
 }

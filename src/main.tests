@@ -5,10 +5,27 @@ with scenarios
 
 const staff_token = "0123456789abcdef0123"
 
+// Each file's bytes depend on its size and on their place in it, and include line endings.
+fn contents(size: Int) -> List<u8> { List.filled_by(size, at => u8((at + size / 100) % 251)) }
+
+const film_hd = contents(20_000)
+const film_sd = contents(8_000)
+const film_audio = contents(2_000)
+const guide = contents(3_000)
+
 fn with_server(scene: fn()) {
   scenarios.run(
     main,
-    settings: ["--listen", "127.0.0.1:8090", "STAFF_TOKENS=desk:{staff_token}"],
+    settings: ["--listen", "127.0.0.1:8090", "--media", "media", "STAFF_TOKENS=desk:{staff_token}"],
+    files: [
+      ("media/film/hd", film_hd),
+      ("media/film/sd", film_sd),
+      ("media/film/audio", film_audio),
+      ("media/film/.partial", guide),
+      ("media/film/empty", []),
+      ("media/guide/pdf", guide),
+      ("media/readme", guide),
+    ],
     scene,
   )
 }
@@ -19,6 +36,20 @@ fn send(connection: Str, line: Str) -> Text {
 }
 
 fn sign_in_staff(connection: Str) { expect send(connection, "STAFF {staff_token}") == "OK" }
+
+// Has a flight board this long from now, at a gate that's a minute's walk away.
+fn set_flight(flight: Str, boards_in: Duration, gate: Str = "A1") {
+  boarding = Moment.from_ms(checkpoint().at) + boards_in
+  expect send("desk", "FLIGHT {flight} {gate} {boarding}") == "OK"
+}
+
+fn with_airport(scene: fn()) {
+  with_server(() => {
+    sign_in_staff("desk")
+    expect send("desk", "GATE A1 60") == "OK"
+    scene()
+  })
+}
 
 // ## Staff
 
@@ -73,5 +104,22 @@ test "a shutdown doesn't wait for an idle client" {
     expect since.exit_codes() == [0]
     expect checkpoint().at - since.at < 1000
     expect write_bytes("desk", "", 1s).bytes() == "BYE shutdown\n"
+  })
+}
+
+// ## Passengers
+
+test "a passenger names a flight, and can list the titles and their editions" {
+  with_airport(() => {
+    expect send("lost", "HELLO KL1") == "ERR missing"
+    set_flight("KL1", 1h)
+    expect send("ann", "HELLO KL1").contains(send("desk", "SHOW KL1"))
+    expect send("ann", "TITLES") == "TITLE film\nTITLE guide\nEND"
+    expect send("ann", "EDITIONS film")
+      == "EDITION film/hd 20000\nEDITION film/sd 8000\nEDITION film/audio 2000\nEND"
+    for title in ["opera", "readme"] { expect send("ann", "EDITIONS {title}") == "END" }
+    for line in ["EDITIONS ..", "EDITIONS ../data", "GATE A1 0"] {
+      expect send("ann", line) == "ERR bad"
+    }
   })
 }

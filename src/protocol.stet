@@ -1,22 +1,29 @@
 // Parses the lines that clients send, and writes the server's. README.md describes them.
 import time
 import ./departure { WalkSeconds }
+import ./library { Edition }
 import ./name { Name }
+import ./rejection { Rejection }
 import ./timetable { Boarding }
 
 pub const max_line_size = 1_024
 
 // A connection's first line, which says who is calling.
-pub type Greeting = staff(token: Text)
+pub type Greeting = staff(token: Text) | passenger(flight: Name)
 
 pub type StaffCommand =
   | set_gate(gate: Name, walk_seconds: WalkSeconds)
   | set_flight(flight: Name, gate: Name, boarding: Moment)
   | show(flight: Name)
 
+pub type PassengerCommand = titles | editions(title: Name)
+
+// ## Reading
+
 pub fn parse_greeting(line: [u8]) -> Greeting? {
   match (try line.utf8()).words().list() {
     ["STAFF", token] => :staff(token)
+    ["HELLO", flight] => :passenger(try Name.of(flight))
     else => none
   }
 }
@@ -30,6 +37,26 @@ pub fn parse_staff_command(line: [u8]) -> StaffCommand? {
     ["SHOW", flight] => :show(try Name.of(flight))
     else => none
   }
+}
+
+pub fn parse_passenger_command(line: [u8]) -> PassengerCommand? {
+  match (try line.utf8()).words().list() {
+    ["TITLES"] => :titles
+    ["EDITIONS", title] => :editions(try Name.of(title))
+    else => none
+  }
+}
+
+// ## Writing
+
+pub fn rejection_line(reason: Rejection) -> Text { "ERR {reason.name}\n" }
+
+pub fn titles_reply(titles: [Name]) -> Text {
+  titles.map(title => "TITLE {title}\n").join("") + "END\n"
+}
+
+pub fn editions_reply(editions: [Edition]) -> Text {
+  editions.map(edition => "EDITION {edition.id} {edition.size}\n").join("") + "END\n"
 }
 
 pub fn boarding_line(boarding: Boarding) -> Text {

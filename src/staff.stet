@@ -12,7 +12,7 @@ pub fn serve(edit connection: listener.Connection) {
   loop {
     connection.mark_idle()
     line = connection.read_line(protocol.max_line_size)
-    connection.send(respond(line) catch reason { "ERR {reason.name}\n" })
+    connection.send(respond(line) catch reason { protocol.rejection_line(reason) })
   }
 }
 

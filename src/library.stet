@@ -1,0 +1,37 @@
+// The media folder. It has a folder for each title, which has a file for each edition. Nothing is
+// cached, so media can be added while the kiosk runs.
+import io
+import ./name { Name }
+
+pub data EditionId { title: Name, name: Name }
+
+pub EditionId is Shown {
+  fn text(self) -> Text { "{@title}/{@name}" }
+}
+
+// `version` changes when the file does, so that nobody is sent parts of two different files.
+pub data Edition { id: EditionId, size: Size, version: Text }
+
+pub data Library { folder: Path }
+
+pub fn Library.titles(self) -> List<Name> {
+  io.list(@folder)
+    .filter_map(entry => if entry.stat.kind is :folder { Name.of(entry.name) } else { none })
+}
+
+// The largest comes first. A title that doesn't exist has none.
+pub fn Library.editions(self, title: Name) -> List<Edition> {
+  entries = io.list("{@folder}/{title}") catch io.Error { reason: :missing | :not_folder, .. } {
+    return []
+  }
+
+  entries.filter_map(entry => edition_of(title, entry)).sorted_by(edition => -edition.size)
+}
+
+fn edition_of(title: Name, entry: io.Entry) -> Edition? {
+  if entry.stat.kind is not :file or entry.stat.size <= 0 { return none }
+  id = EditionId { title, name: try Name.of(entry.name) }
+  Edition { id, size: entry.stat.size, version: version_of(entry.stat) }
+}
+
+fn version_of(stat: io.Stat) -> Text { "{stat.size}-{stat.modified}" }
