@@ -1,4 +1,4 @@
-// kiosk --listen HOST:PORT --media FOLDER
+// kiosk --listen HOST:PORT --media FOLDER --link-speed KB_PER_SECOND
 //
 // An airport media kiosk that promises only the downloads that it can finish before a passenger has
 // to leave for the gate. README.md describes the protocol.
@@ -9,13 +9,16 @@ import tasks
 import server/config
 import server/listener
 import server/saved_state
+import ./hub { Hub }
 import ./library { Library }
+import ./link { Speed }
 import ./talk
 import ./timetable { database }
 
 data Options is cli.Cli {
   listen: net.Address,  // where passengers and staff connect
   media: cli.File,      // the folder that has a folder for each title
+  link_speed: Speed,    // what the shared link carries, in kB (1,000 bytes) per second
 }
 
 fn run_listener(address: net.Address, setup: talk.Setup) {
@@ -37,7 +40,7 @@ fn main() {
   setup = talk.Setup { library, staff_tokens: config.tokens_from_env("STAFF_TOKENS") }
   Log.line("found {library.titles().size} titles")  // A mistyped folder stops the server here.
 
-  with saved_state.Store = database.open() {
+  with saved_state.Store = database.open(), Hub = hub.new(options.link_speed) {
     database.upkeep().run(() => run_listener(options.listen, setup))
   }
 }

@@ -1,5 +1,7 @@
 // These tests run the real main on a simulated network, disk and clock.
-import server/scenarios { checkpoint, power_loss, send_sigterm, set_disk_fault, start, write_bytes }
+import server/scenarios {
+  checkpoint, close, power_loss, send_sigterm, set_disk_fault, start, write_bytes,
+}
 
 with scenarios
 
@@ -13,10 +15,19 @@ const film_sd = contents(8_000)
 const film_audio = contents(2_000)
 const guide = contents(3_000)
 
+// The link carries 1,000 bytes a second, so the film's editions take 20, 8 and 2 seconds.
 fn with_server(scene: fn()) {
   scenarios.run(
     main,
-    settings: ["--listen", "127.0.0.1:8090", "--media", "media", "STAFF_TOKENS=desk:{staff_token}"],
+    settings: [
+      "--listen",
+      "127.0.0.1:8090",
+      "--media",
+      "media",
+      "--link-speed",
+      "1",
+      "STAFF_TOKENS=desk:{staff_token}",
+    ],
     files: [
       ("media/film/hd", film_hd),
       ("media/film/sd", film_sd),
@@ -49,6 +60,17 @@ fn with_airport(scene: fn()) {
     expect send("desk", "GATE A1 60") == "OK"
     scene()
   })
+}
+
+// Connects a passenger who has this long before they have to leave, on a flight of the same name.
+fn arrive(passenger: Str, time_left: Duration) {
+  set_flight(passenger, time_left + 1m)
+  expect send(passenger, "HELLO {passenger}").contains("BOARDING A1")
+}
+
+// Returns the first two words of the reply.
+fn ask(passenger: Str, line: Str) -> Text {
+  send(passenger, line).words().list().first_items(2).join(" ")
 }
 
 // ## Staff
@@ -121,5 +143,36 @@ test "a passenger names a flight, and can list the titles and their editions" {
     for line in ["EDITIONS ..", "EDITIONS ../data", "GATE A1 0"] {
       expect send("ann", line) == "ERR bad"
     }
+  })
+}
+
+test "the walk comes out of the time, and a smaller edition is offered if the largest won't fit" {
+  with_airport(() => {
+    arrive("ann", 10s)
+    expect send("ann", "WANT film") == "OFFER film/sd 8000"
+    expect send("ann", "WANT opera film/4k") == "REFUSED opera missing\nREFUSED film missing"
+    for line in ["WANT", "WANT film/", "WANT film/../x", "WANT{" film".repeat(21)}"] {
+      expect send("ann", line) == "ERR bad"
+    }
+
+    expect ask("ann", "WANT film/sd") == "PROMISED film/sd"
+  })
+}
+
+test "of passengers who ask at once for the last of the room, one gets it" {
+  with_airport(() => {
+    names = ["ann", "bo", "cy"]
+    for name in names { arrive(name, 25s) }
+    answers = simulate(only: [], () => tasks.map(names, name => ask(name, "WANT film")))
+    expect answers.sorted() == ["OFFER film/audio", "OFFER film/audio", "PROMISED film/hd"]
+  })
+}
+
+test "a passenger who disconnects frees the link" {
+  with_airport(() => {
+    for name in ["ann", "bo"] { arrive(name, 25s) }
+    expect ask("ann", "WANT film") == "PROMISED film/hd"
+    close("ann")
+    expect ask("bo", "WANT film") == "PROMISED film/hd"
   })
 }

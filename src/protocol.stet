@@ -3,10 +3,12 @@ import time
 import ./departure { WalkSeconds }
 import ./library { Edition }
 import ./name { Name }
+import ./notice { Notice }
 import ./rejection { Rejection }
 import ./timetable { Boarding }
 
-pub const max_line_size = 1_024
+pub const max_line_size = 4_096
+const max_wishes = 20
 
 // A connection's first line, which says who is calling.
 pub type Greeting = staff(token: Text) | passenger(flight: Name)
@@ -16,7 +18,10 @@ pub type StaffCommand =
   | set_flight(flight: Name, gate: Name, boarding: Moment)
   | show(flight: Name)
 
-pub type PassengerCommand = titles | editions(title: Name)
+// Without an edition, it's the largest that's wanted.
+pub data Wanted { title: Name, edition: Name? }
+
+pub type PassengerCommand = titles | editions(title: Name) | want(List<Wanted>)
 
 // ## Reading
 
@@ -40,11 +45,26 @@ pub fn parse_staff_command(line: [u8]) -> StaffCommand? {
 }
 
 pub fn parse_passenger_command(line: [u8]) -> PassengerCommand? {
-  match (try line.utf8()).words().list() {
+  words = (try line.utf8()).words().list()
+  match words {
     ["TITLES"] => :titles
     ["EDITIONS", title] => :editions(try Name.of(title))
+    ["WANT", _, ..] => :want(try parse_wish_list(words[1..]))
     else => none
   }
+}
+
+fn parse_wish_list(words: [Str]) -> List<Wanted>? {
+  if words.size > max_wishes { return none }
+  var list = List<Wanted>()
+  for word in words { list.push(try parse_wanted(word)) }
+  list
+}
+
+fn parse_wanted(word: Str) -> Wanted? {
+  (title, rest) = word.cut('/')
+  edition = rest else return Wanted { title: try Name.of(title), edition: none }
+  Wanted { title: try Name.of(title), edition: try Name.of(edition) }
 }
 
 // ## Writing
@@ -63,4 +83,13 @@ pub fn boarding_line(boarding: Boarding) -> Text {
   starts = Moment.from_ms(boarding.departure.boarding)
   leave_by = Moment.from_ms(boarding.departure.leave_by())
   "BOARDING {boarding.gate} {starts} {leave_by}\n"
+}
+
+pub fn notice_line(notice: Notice) -> Text {
+  match notice {
+    :boarding(boarding) => boarding_line(boarding)
+    :promised(edition) => "PROMISED {edition.id} {edition.size} {edition.version}\n"
+    :offer(edition) => "OFFER {edition.id} {edition.size}\n"
+    :refused(title, reason) => "REFUSED {title} {reason.name}\n"
+  }
 }

@@ -1,35 +1,64 @@
-// Serves one passenger's connection.
+// Serves one passenger's connection. Only this task writes to it, so a slow passenger delays nobody
+// else.
 import io
 import server/listener
+import ./hub
+import ./kiosk { Wish }
 import ./library { Library }
 import ./name { Name }
-import ./protocol
+import ./promise { PassengerId }
+import ./protocol { Wanted }
 import ./rejection { Rejection }
 import ./timetable { database }
 
+// However the connection ends, this is dropped, and the passenger's promises end with it.
+unique type Visit { id: PassengerId } cleanup leave(id)
+
+fn leave(id: PassengerId) { hub.change(kiosk => kiosk.leave(id)) }
+
 pub fn serve(edit connection: listener.Connection, library: Library, flight: Name) {
   boarding = database.state().boarding(flight) else fail Rejection.missing
-  connection.send(protocol.boarding_line(boarding))
+  visit = Visit { id: hub.change(kiosk => kiosk.join(flight, boarding)) }
+  id = visit.id
+  connection.idle_timeout = forever  // A passenger has nothing to say until their turn comes.
   loop {
+    notices = hub.change(kiosk => kiosk.take_output(visit.id))
+    connection.send(notices.map(protocol.notice_line).join(""))
+
     connection.mark_idle()
-    line = connection.read_line(protocol.max_line_size)
-    reply = respond(library, line) catch e {
+    line = connection.read_line_or(
+      protocol.max_line_size,
+      hub.output_key(id),
+      () => hub.has_output(id),
+    ) else continue
+    respond(edit connection, library, id, line) catch e {
       match e {
-        Rejection(reason) => protocol.rejection_line(reason)
+        Rejection(reason) => connection.send(protocol.rejection_line(reason))
         io.Error(failure) => {
           Log.line("can't list the media: {failure}")
-          protocol.rejection_line(:down)
+          connection.send(protocol.rejection_line(:down))
         }
+        listener.EndReason(reason) => fail reason
       }
     }
-
-    connection.send(reply)
   }
 }
 
-fn respond(library: Library, line: [u8]) -> Text {
+// The kiosk's answers aren't sent here. They wait their turn among the passenger's other notices.
+fn respond(edit connection: listener.Connection, library: Library, id: PassengerId, line: [u8]) {
   match protocol.parse_passenger_command(line) else fail Rejection.bad {
-    :titles => protocol.titles_reply(library.titles())
-    :editions(title) => protocol.editions_reply(library.editions(title))
+    :titles => connection.send(protocol.titles_reply(library.titles()))
+    :editions(title) => connection.send(protocol.editions_reply(library.editions(title)))
+    :want(list) => {
+      wishes = list.map(wanted => look_up(library, wanted))
+      hub.change(kiosk => kiosk.request(id, wishes))
+    }
   }
+}
+
+fn look_up(library: Library, wanted: Wanted) -> Wish {
+  editions = library.editions(wanted.title)
+  name = wanted.edition else return Wish { title: wanted.title, editions }
+  first = editions.find_where(edition => edition.id.name == name) else editions.size
+  Wish { title: wanted.title, editions: editions[first..] }
 }

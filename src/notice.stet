@@ -1,0 +1,16 @@
+// What the kiosk tells a passenger.
+import ./library { Edition }
+import ./name { Name }
+import ./timetable { Boarding }
+
+pub type Refusal =
+  | time       // No edition can be sent before the passenger has to leave.
+  | missing    // There's no such title or edition.
+  | duplicate  // The passenger is already getting that title.
+  | many       // The passenger has too many downloads at once.
+
+pub type Notice =
+  | boarding(Boarding)
+  | promised(Edition)
+  | offer(Edition)
+  | refused(title: Name, reason: Refusal)
