@@ -1,15 +1,57 @@
 // How far one download has got.
 import ./departure { Departure }
-import ./library { Edition }
+import ./library { Edition, Piece }
 import ./promise { DownloadId, PassengerId, Promise }
 
-pub type Download { pub readonly id: DownloadId, pub readonly edition: Edition }
+const max_piece_size = 64 << 10
+
+// Each count is of bytes from the start of the file.
+pub type Download {
+  pub readonly id: DownloadId,
+  pub readonly edition: Edition,
+  pub readonly acknowledged: Size = 0,  // The passenger has checked and kept these.
+  pub readonly sent: Size = 0,          // These have been given to the passenger's connection.
+  pub readonly granted: Size = 0,       // These have had their turn on the link.
+}
+  claim @acknowledged <= @sent <= @granted <= @edition.size
 
 pub fn Download.new(id: DownloadId, edition: Edition) -> Download { Download { id, edition } }
 
 pub fn Download.promise(self, passenger: PassengerId, departure: Departure) -> Promise {
-  claim result.unsent == @edition.size
+  claim result.unsent == @edition.size - @granted
   claim result.departure == departure
 
-  Promise { passenger, download: @id, unsent: @edition.size, departure }
+  Promise { passenger, download: @id, unsent: @edition.size - @granted, departure }
 }
+
+pub fn Download.grant(edit self, bytes: Size) {
+  require bytes <= @edition.size - @granted
+
+  @granted += bytes
+}
+
+pub fn Download.has_piece(self) -> Bool { @sent < @granted }
+
+pub fn Download.take_piece(edit self) -> Piece {
+  require @has_piece()
+
+  // Each piece begins where the last one ended.
+  claim result.edition == @edition and result.offset == old @sent
+  claim result.size > 0 and @sent == result.offset + result.size
+
+  piece = Piece { edition: @edition, offset: @sent, size: min(@granted - @sent, max_piece_size) }
+  @sent += piece.size
+  piece
+}
+
+// Returns false if the passenger can't have that many bytes yet.
+pub fn Download.acknowledge(edit self, bytes: Size) -> Bool {
+  claim result == (bytes <= @sent)
+  claim @acknowledged == if result { max(bytes, old @acknowledged) } else { old @acknowledged }
+
+  if bytes > @sent { return false }
+  @acknowledged = max(bytes, @acknowledged)
+  true
+}
+
+pub fn Download.is_done(self) -> Bool { @acknowledged == @edition.size }

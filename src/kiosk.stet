@@ -3,23 +3,39 @@
 import shared_state { Table, Visitor }
 import ./departure { Millis }
 import ./download { Download }
-import ./library { Edition }
+import ./library { Edition, EditionId, Piece }
 import ./link { Speed }
 import ./name { Name }
-import ./notice { Notice, Refusal }
+import ./notice { Notice, Refusal, Withdrawal }
 import ./plan { Plan }
-import ./promise { DownloadId, PassengerId }
+import ./promise { DownloadId, PassengerId, Promise }
 import ./rejection { Rejection }
 import ./timetable { Boarding }
 
 const max_passengers = 1_000
 const max_downloads_each = 10
 
+// The link is handed its bytes a little early, so that it doesn't go idle when a timer is late. Its
+// backlog is refilled to the first of these once it has fallen to the second.
+const full_backlog_ms = 250
+const low_backlog_ms = 200
+
+// A passenger who has this much of the link's time unacknowledged is passed over.
+const window_ms = 2_000
+
 data Passenger {
   flight: Name,
   boarding: Boarding,
   downloads: List<Download> = [],
   notices: List<Notice> = [],  // what they have yet to be told
+}
+
+fn Passenger.unacknowledged(self) -> Int {
+  @downloads.sum(download => download.granted - download.acknowledged)
+}
+
+fn Passenger.place_of(self, id: DownloadId) -> Size {
+  @downloads.find_where(download => download.id == id) else panic("each promise has a download")
 }
 
 pub type Kiosk {
@@ -98,6 +114,55 @@ fn Kiosk.reserve(edit self, id: PassengerId, edition: Edition) -> Download? {
   if @plan.admit(promise) { download } else { none }
 }
 
+// ## Sending
+
+pub fn Kiosk.has_promises(self) -> Bool { not @plan.queue.is_empty() }
+
+pub fn Kiosk.advance(edit self, now: Millis) { @report_withdrawn(@plan.advance(now), :behind) }
+
+// Gives the link its next bytes, from the first promises whose passengers are keeping up.
+pub fn Kiosk.fill_link(edit self) {
+  speed = @plan.link.speed
+  if @plan.link.backlog > low_backlog_ms * speed { return }
+
+  while @plan.link.backlog < full_backlog_ms * speed {
+    at = @plan.queue.find_where(promise => @window_left(promise.passenger) > 0) else return
+    promise = @plan.queue[at]
+    backlog_left = full_backlog_ms * speed - @plan.link.backlog
+    bytes = min(promise.unsent, min(backlog_left, @window_left(promise.passenger)))
+
+    edit passenger = @passengers.at_to_edit(promise.passenger)
+    passenger.downloads[passenger.place_of(promise.download)].grant(bytes)
+    @to_wake.push(promise.passenger)
+    @report_withdrawn(@plan.hand_over(at, bytes), :behind)
+  }
+}
+
+fn Kiosk.window_left(self, id: PassengerId) -> Int {
+  window_ms * @plan.link.speed - @passengers.at(id).unacknowledged()
+}
+
+pub fn Kiosk.acknowledge(edit self, id: PassengerId, edition: EditionId, bytes: Size) {
+  edit downloads = @passengers.at_to_edit(id).downloads
+
+  // The acknowledgment may have crossed with a withdrawal, so this isn't an error.
+  at = downloads.find_where(download => download.edition.id == edition) else return
+  if not downloads[at].acknowledge(bytes) { fail Rejection.unsent }
+  if downloads[at].is_done() {
+    _ = downloads.remove(at)
+    @tell(id, :done(edition))
+  }
+}
+
+// Ends the downloads whose promises the plan has withdrawn, and tells their passengers.
+fn Kiosk.report_withdrawn(edit self, promises: [Promise], reason: Withdrawal) {
+  for promise in promises {
+    edit passenger = @passengers.at_to_edit(promise.passenger)
+    download = passenger.downloads.remove(passenger.place_of(promise.download))
+    @tell(promise.passenger, :withdrawn(download.edition.id, reason))
+  }
+}
+
 // ## Output
 
 fn Kiosk.tell(edit self, id: PassengerId, notice: Notice) {
@@ -107,8 +172,18 @@ fn Kiosk.tell(edit self, id: PassengerId, notice: Notice) {
 
 pub fn Kiosk.take_to_wake(edit self) -> List<PassengerId> { replace(edit @to_wake, []) }
 
-pub fn Kiosk.has_output(self, id: PassengerId) -> Bool { not @passengers.at(id).notices.is_empty() }
+pub fn Kiosk.has_output(self, id: PassengerId) -> Bool {
+  passenger = @passengers.at(id)
+  not passenger.notices.is_empty() or passenger.downloads.any(download => download.has_piece())
+}
 
-pub fn Kiosk.take_output(edit self, id: PassengerId) -> List<Notice> {
-  replace(edit @passengers.at_to_edit(id).notices, [])
+// There's one piece at most, so that a notice never waits behind more than that.
+pub data Output { notices: List<Notice>, piece: Piece? }
+
+pub fn Kiosk.take_output(edit self, id: PassengerId) -> Output {
+  edit passenger = @passengers.at_to_edit(id)
+  notices = replace(edit passenger.notices, [])
+  at = passenger.downloads.find_where(download => download.has_piece())
+    else return Output { notices, piece: none }
+  Output { notices, piece: passenger.downloads[at].take_piece() }
 }

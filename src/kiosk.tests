@@ -26,7 +26,7 @@ fn Kiosk.arrive(edit self, leave_at: Int) -> PassengerId {
 }
 
 fn Kiosk.news(edit self, id: PassengerId) -> List<Text> {
-  @take_output(id).map(notice => copy protocol.notice_line(notice).trim_end())
+  @take_output(id).notices.map(notice => copy protocol.notice_line(notice).trim_end())
 }
 
 fn Kiosk.ask(edit self, id: PassengerId, wishes: [Wish]) -> List<Text> {
@@ -59,4 +59,67 @@ test "a passenger gets one edition of a title, and ten titles at once" {
   expect kiosk.ask(ann, [wish("a", [2]), wish("a", [1])])[1] == "REFUSED a duplicate"
   answers = kiosk.ask(ann, List.filled_by(10, i => wish("t{i}", [1])))
   expect answers[8..] == ["PROMISED t8/1 1000 v", "REFUSED t9 many"]
+}
+
+// Runs the link in steps of 50 ms until the time `end`. The passengers in `keeping_up` acknowledge
+// each piece at once, and the rest take nothing. Returns the notices that those were sent, each
+// after the time in milliseconds.
+fn Kiosk.run_until(edit self, end: Int, keeping_up: [PassengerId]) -> List<Text> {
+  var heard = List<Text>()
+  for now in @plan.link.now..=end * 1_000 by 50 {
+    @advance(now)
+    @fill_link()
+    for id in keeping_up {
+      while @has_output(id) {
+        Output { notices, piece } = @take_output(id)
+        for notice in notices {
+          heard.push("{now} {protocol.notice_line(notice).trim_end()}")
+        }
+
+        if piece is some(got) { @acknowledge(id, got.edition.id, got.offset + got.size) }
+      }
+    }
+  }
+
+  heard
+}
+
+test "a link that's promised to the last byte keeps every promise, and runs no faster than stated" {
+  var kiosk = Kiosk.new(1, 0)
+  ann = kiosk.arrive(10)
+  bo = kiosk.arrive(4)
+  expect kiosk.ask(ann, [wish("a", [6])]) == ["PROMISED a/6 6000 v"]
+  expect kiosk.ask(bo, [wish("b", [4])]) == ["PROMISED b/4 4000 v"]
+  expect kiosk.run_until(10, [ann, bo]) == ["3750 DONE b/4", "9750 DONE a/6"]
+  expect not kiosk.has_promises()
+}
+
+test "a passenger who stalls loses their own promise, and nobody else's" {
+  var kiosk = Kiosk.new(1, 0)
+  ann = kiosk.arrive(10)
+  bo = kiosk.arrive(4)
+  _ = kiosk.ask(ann, [wish("a", [6])])
+  _ = kiosk.ask(bo, [wish("b", [4])])
+  expect kiosk.run_until(10, [ann]) == ["7750 DONE a/6"]
+  expect kiosk.news(bo) == ["WITHDRAWN b/4 behind"]
+}
+
+test "a passenger who stalls and has time to spare carries on" {
+  var kiosk = Kiosk.new(1, 0)
+  ann = kiosk.arrive(10)
+  _ = kiosk.ask(ann, [wish("a", [6])])
+  _ = kiosk.run_until(5, [])
+  expect kiosk.run_until(10, [ann]) == ["8800 DONE a/6"]
+}
+
+test "bytes that haven't been sent can't be acknowledged" {
+  var kiosk = Kiosk.new(1, 0)
+  ann = kiosk.arrive(10)
+  _ = kiosk.ask(ann, [wish("a", [6])])
+  kiosk.fill_link()
+  edition = EditionId { title: "a", name: "6" }
+  expect kiosk.acknowledge(ann, edition, 250) fails :unsent
+  expect kiosk.take_output(ann).piece?.size == 250
+  expect kiosk.acknowledge(ann, edition, 251) fails :unsent
+  kiosk.acknowledge(ann, edition, 250)
 }

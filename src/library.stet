@@ -12,6 +12,8 @@ pub EditionId is Shown {
 // `version` changes when the file does, so that nobody is sent parts of two different files.
 pub data Edition { id: EditionId, size: Size, version: Text }
 
+pub data Piece { edition: Edition, offset: Size, size: Size }
+
 pub data Library { folder: Path }
 
 pub fn Library.titles(self) -> List<Name> {

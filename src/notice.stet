@@ -1,5 +1,5 @@
 // What the kiosk tells a passenger.
-import ./library { Edition }
+import ./library { Edition, EditionId }
 import ./name { Name }
 import ./timetable { Boarding }
 
@@ -9,8 +9,13 @@ pub type Refusal =
   | duplicate  // The passenger is already getting that title.
   | many       // The passenger has too many downloads at once.
 
+pub type Withdrawal =
+  | behind  // The passenger, or the server, didn't keep up with the link.
+
 pub type Notice =
   | boarding(Boarding)
   | promised(Edition)
   | offer(Edition)
   | refused(title: Name, reason: Refusal)
+  | done(EditionId)
+  | withdrawn(edition: EditionId, reason: Withdrawal)

@@ -91,5 +91,7 @@ pub fn notice_line(notice: Notice) -> Text {
     :promised(edition) => "PROMISED {edition.id} {edition.size} {edition.version}\n"
     :offer(edition) => "OFFER {edition.id} {edition.size}\n"
     :refused(title, reason) => "REFUSED {title} {reason.name}\n"
+    :done(edition) => "DONE {edition}\n"
+    :withdrawn(edition, reason) => "WITHDRAWN {edition} {reason.name}\n"
   }
 }

@@ -22,7 +22,7 @@ pub fn serve(edit connection: listener.Connection, library: Library, flight: Nam
   id = visit.id
   connection.idle_timeout = forever  // A passenger has nothing to say until their turn comes.
   loop {
-    notices = hub.change(kiosk => kiosk.take_output(visit.id))
+    notices = hub.change(kiosk => kiosk.take_output(visit.id)).notices
     connection.send(notices.map(protocol.notice_line).join(""))
 
     connection.mark_idle()
