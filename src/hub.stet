@@ -1,4 +1,4 @@
-// Shares the kiosk among the connections.
+// Shares the kiosk among the connections, and keeps its link going as time passes.
 import shared_state { SharedState }
 import tasks
 import ./kiosk { Kiosk }
@@ -7,16 +7,25 @@ import ./promise { PassengerId }
 
 pub shared port Hub = SharedState<Kiosk>
 
+const tick = 50ms  // well within the time that the link's backlog lasts
+
 const output_added = tasks.Notify.new()
+const promise_made = tasks.Notify.new()
 
 pub fn new(speed: Speed) -> SharedState<Kiosk> {
   shared_state.new(Kiosk.new(speed, Clock.now().ms()), Kiosk.visit_tables)
 }
 
-// If `apply` fails, nothing changes.
+// Every change is made at the present time, and leaves the link with work if there is any. If
+// `apply` fails, nothing changes.
 pub fn change<R: Owned, E>(apply: pure fn(edit Kiosk) -> R fails E uses nothing) -> R fails E {
   shared_state.change(Hub, (kiosk, tx) => {
+    kiosk.advance(Clock.now().ms())
+    was_idle = not kiosk.has_promises()
     value = apply(edit kiosk)
+    kiosk.fill_link()
+
+    if was_idle and kiosk.has_promises() { tx.wake_all(promise_made) }
     for id in kiosk.take_to_wake() { tx.wake_all(output_key(id)) }
     value
   })
@@ -25,3 +34,14 @@ pub fn change<R: Owned, E>(apply: pure fn(edit Kiosk) -> R fails E uses nothing)
 pub fn output_key(id: PassengerId) -> tasks.Notify { output_added.derive(Int(id)) }
 
 pub fn has_output(id: PassengerId) -> Bool { shared_state.read(Hub, kiosk => kiosk.has_output(id)) }
+
+// Feeds the link until this task is canceled.
+pub fn run_link() {
+  while promise_made.wait_until(
+    forever,
+    () => shared_state.read(Hub, kiosk => kiosk.has_promises()),
+  ) {
+    if tasks.sleep(tick) is not :woke { return }
+    tasks.isolated(() => change(_ => {})) catch stop { Log.line("can't feed the link: {stop}") }
+  }
+}

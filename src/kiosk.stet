@@ -154,6 +154,20 @@ pub fn Kiosk.acknowledge(edit self, id: PassengerId, edition: EditionId, bytes: 
   }
 }
 
+// Withdraws a download that can't go on, unless it has already ended.
+pub fn Kiosk.withdraw(edit self, id: PassengerId, edition: EditionId, reason: Withdrawal) {
+  if @end_download(id, edition) { @tell(id, :withdrawn(edition, reason)) }
+}
+
+// Returns false if the passenger has no such download.
+fn Kiosk.end_download(edit self, id: PassengerId, edition: EditionId) -> Bool {
+  edit downloads = @passengers.at_to_edit(id).downloads
+  at = downloads.find_where(download => download.edition.id == edition) else return false
+  ended = downloads.remove(at)
+  @plan.release(ended.id)
+  true
+}
+
 // Ends the downloads whose promises the plan has withdrawn, and tells their passengers.
 fn Kiosk.report_withdrawn(edit self, promises: [Promise], reason: Withdrawal) {
   for promise in promises {

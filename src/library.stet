@@ -37,3 +37,14 @@ fn edition_of(title: Name, entry: io.Entry) -> Edition? {
 }
 
 fn version_of(stat: io.Stat) -> Text { "{stat.size}-{stat.modified}" }
+
+// Returns none if the file is no longer the one that was promised.
+pub fn Library.read(self, piece: Piece) -> List<u8>? {
+  file = io.open("{@folder}/{piece.edition.id.title}/{piece.edition.id.name}")
+  var bytes = List.filled(piece.size, u8(0))
+  size = file.read_at(piece.offset, edit bytes)
+
+  // The version is checked last, so that a change during the read is noticed too.
+  if size < piece.size or version_of(file.stat()) != piece.edition.version { return none }
+  bytes
+}

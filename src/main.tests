@@ -1,7 +1,10 @@
 // These tests run the real main on a simulated network, disk and clock.
 import server/scenarios {
-  checkpoint, close, power_loss, send_sigterm, set_disk_fault, start, write_bytes,
+  checkpoint, close, move_clock, power_loss, remove_file, send_sigterm, set_disk_fault, start,
+  write_bytes, write_file,
 }
+
+import ./phone { Phone }
 
 with scenarios
 
@@ -63,14 +66,12 @@ fn with_airport(scene: fn()) {
 }
 
 // Connects a passenger who has this long before they have to leave, on a flight of the same name.
-fn arrive(passenger: Str, time_left: Duration) {
+fn arrive(passenger: Str, time_left: Duration) -> Phone {
   set_flight(passenger, time_left + 1m)
-  expect send(passenger, "HELLO {passenger}").contains("BOARDING A1")
-}
-
-// Returns the first two words of the reply.
-fn ask(passenger: Str, line: Str) -> Text {
-  send(passenger, line).words().list().first_items(2).join(" ")
+  var phone = Phone { connection: passenger }
+  phone.say("HELLO {passenger}")
+  expect phone.listen_until("BOARDING A1", 1s)
+  phone
 }
 
 // ## Staff
@@ -148,31 +149,92 @@ test "a passenger names a flight, and can list the titles and their editions" {
 
 test "the walk comes out of the time, and a smaller edition is offered if the largest won't fit" {
   with_airport(() => {
-    arrive("ann", 10s)
+    var ann = arrive("ann", 10s)
     expect send("ann", "WANT film") == "OFFER film/sd 8000"
     expect send("ann", "WANT opera film/4k") == "REFUSED opera missing\nREFUSED film missing"
     for line in ["WANT", "WANT film/", "WANT film/../x", "WANT{" film".repeat(21)}"] {
       expect send("ann", line) == "ERR bad"
     }
 
-    expect ask("ann", "WANT film/sd") == "PROMISED film/sd"
+    expect ann.ask("WANT film/sd") == "PROMISED film/sd"
   })
 }
 
 test "of passengers who ask at once for the last of the room, one gets it" {
   with_airport(() => {
-    names = ["ann", "bo", "cy"]
-    for name in names { arrive(name, 25s) }
-    answers = simulate(only: [], () => tasks.map(names, name => ask(name, "WANT film")))
-    expect answers.sorted() == ["OFFER film/audio", "OFFER film/audio", "PROMISED film/hd"]
+    var phones = ["ann", "bo", "cy"].map(name => arrive(name, 25s))
+    simulate(only: [], () => tasks.each(edit phones, (_, phone) => { _ = phone.ask("WANT film") }))
+    expect phones.map(phone => phone.answer).sorted()
+      == ["OFFER film/audio", "OFFER film/audio", "PROMISED film/hd"]
   })
 }
 
 test "a passenger who disconnects frees the link" {
   with_airport(() => {
-    for name in ["ann", "bo"] { arrive(name, 25s) }
-    expect ask("ann", "WANT film") == "PROMISED film/hd"
+    var ann = arrive("ann", 25s), bo = arrive("bo", 25s)
+    expect ann.ask("WANT film") == "PROMISED film/hd"
     close("ann")
-    expect ask("bo", "WANT film") == "PROMISED film/hd"
+    expect bo.ask("WANT film") == "PROMISED film/hd"
+  })
+}
+
+// ## Downloads
+
+test "a wish list arrives whole, at the link's speed" {
+  with_airport(() => {
+    var ann = arrive("ann", 12s)
+    start_ms = checkpoint().at
+    expect ann.ask("WANT guide film/sd") == "PROMISED guide/pdf"
+    expect ann.download_until("DONE film/sd", 12s)
+    expect ann.has_heard("DONE guide/pdf")
+    expect ann.file("guide/pdf") == guide and ann.file("film/sd") == film_sd
+    expect 10_700 <= checkpoint().at - start_ms <= 11_000
+  })
+}
+
+test "an urgent request takes only the time that an earlier promise can spare" {
+  with_airport(() => {
+    var phones = [arrive("ann", 12s), arrive("bo", 10s)]
+    expect phones[0].ask("WANT film/sd") == "PROMISED film/sd"
+    expect phones[1].ask("WANT film/sd") == "OFFER film/audio"
+    expect phones[1].ask("WANT film/audio") == "PROMISED film/audio"
+
+    tasks.each(edit phones, (_, phone) => {
+      expect phone.download_until("DONE", 12s)
+      expect Moment.from_ms(checkpoint().at) <= phone.leave_by()
+    })
+
+    expect phones[0].file("film/sd") == film_sd and phones[1].file("film/audio") == film_audio
+  })
+}
+
+test "a passenger who stops acknowledging is told, and the next one finishes in time" {
+  with_airport(() => {
+    var stalled = arrive("ann", 9s), bo = arrive("bo", 12s)
+    expect stalled.ask("WANT film/sd") == "PROMISED film/sd"
+    expect bo.ask("WANT guide") == "PROMISED guide/pdf"
+    expect bo.download_until("DONE guide/pdf", 11s)
+    expect stalled.listen_until("WITHDRAWN film/sd behind", 1s)
+  })
+}
+
+test "a download is withdrawn if its file is changed or removed" {
+  with_airport(() => {
+    var ann = arrive("ann", 1h)
+    expect ann.ask("WANT film/sd guide") == "PROMISED film/sd"
+    write_file("media/film/sd", film_hd)
+    remove_file("media/guide/pdf")
+    expect ann.download_until("WITHDRAWN film/sd changed", 1s)
+    expect film_sd.starts_with(ann.file("film/sd"))
+    expect ann.download_until("WITHDRAWN guide/pdf unreadable", 1s)
+  })
+}
+
+test "a download carries on when the clock is set back" {
+  with_airport(() => {
+    var ann = arrive("ann", 1h)
+    expect ann.ask("WANT guide") == "PROMISED guide/pdf"
+    move_clock(-1h)
+    expect ann.download_until("DONE guide/pdf", 4s)
   })
 }

@@ -10,7 +10,9 @@ pub type Refusal =
   | many       // The passenger has too many downloads at once.
 
 pub type Withdrawal =
-  | behind  // The passenger, or the server, didn't keep up with the link.
+  | behind      // The passenger, or the server, didn't keep up with the link.
+  | changed     // The file was changed.
+  | unreadable  // The file was removed, or the disk failed.
 
 pub type Notice =
   | boarding(Boarding)

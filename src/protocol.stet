@@ -1,7 +1,8 @@
 // Parses the lines that clients send, and writes the server's. README.md describes them.
+import crc
 import time
 import ./departure { WalkSeconds }
-import ./library { Edition }
+import ./library { Edition, EditionId, Piece }
 import ./name { Name }
 import ./notice { Notice }
 import ./rejection { Rejection }
@@ -21,7 +22,11 @@ pub type StaffCommand =
 // Without an edition, it's the largest that's wanted.
 pub data Wanted { title: Name, edition: Name? }
 
-pub type PassengerCommand = titles | editions(title: Name) | want(List<Wanted>)
+pub type PassengerCommand =
+  | titles
+  | editions(title: Name)
+  | want(List<Wanted>)
+  | acknowledge(edition: EditionId, bytes: Size)
 
 // ## Reading
 
@@ -50,6 +55,7 @@ pub fn parse_passenger_command(line: [u8]) -> PassengerCommand? {
     ["TITLES"] => :titles
     ["EDITIONS", title] => :editions(try Name.of(title))
     ["WANT", _, ..] => :want(try parse_wish_list(words[1..]))
+    ["ACK", edition, bytes] => :acknowledge(try parse_edition(edition), try parse_size(bytes))
     else => none
   }
 }
@@ -66,6 +72,13 @@ fn parse_wanted(word: Str) -> Wanted? {
   edition = rest else return Wanted { title: try Name.of(title), edition: none }
   Wanted { title: try Name.of(title), edition: try Name.of(edition) }
 }
+
+fn parse_edition(word: Str) -> EditionId? {
+  wanted = try parse_wanted(word)
+  EditionId { title: wanted.title, name: try wanted.edition }
+}
+
+fn parse_size(word: Str) -> Size? { Size.of(try word.parse_digits(10)) }
 
 // ## Writing
 
@@ -94,4 +107,9 @@ pub fn notice_line(notice: Notice) -> Text {
     :done(edition) => "DONE {edition}\n"
     :withdrawn(edition, reason) => "WITHDRAWN {edition} {reason.name}\n"
   }
+}
+
+pub fn piece_message(piece: Piece, bytes: [u8]) -> List<u8> {
+  checksum = crc.crc32(0, bytes).hex(8)
+  concat(["PIECE {piece.edition.id} {piece.offset} {bytes.size} {checksum}\n", bytes])
 }

@@ -4,7 +4,7 @@ import io
 import server/listener
 import ./hub
 import ./kiosk { Wish }
-import ./library { Library }
+import ./library { Library, Piece }
 import ./name { Name }
 import ./promise { PassengerId }
 import ./protocol { Wanted }
@@ -22,8 +22,9 @@ pub fn serve(edit connection: listener.Connection, library: Library, flight: Nam
   id = visit.id
   connection.idle_timeout = forever  // A passenger has nothing to say until their turn comes.
   loop {
-    notices = hub.change(kiosk => kiosk.take_output(visit.id)).notices
-    connection.send(notices.map(protocol.notice_line).join(""))
+    output = hub.change(kiosk => kiosk.take_output(visit.id))
+    connection.send(output.notices.map(protocol.notice_line).join(""))
+    if output.piece is some(piece) { send_piece(edit connection, library, id, piece) }
 
     connection.mark_idle()
     line = connection.read_line_or(
@@ -44,6 +45,22 @@ pub fn serve(edit connection: listener.Connection, library: Library, flight: Nam
   }
 }
 
+fn send_piece(
+  edit connection: listener.Connection,
+  library: Library,
+  id: PassengerId,
+  piece: Piece,
+) {
+  edition = piece.edition.id
+  bytes = library.read(piece) catch failure {
+    Log.line("can't read a piece: {failure}")
+    return hub.change(kiosk => kiosk.withdraw(id, edition, :unreadable))
+  }
+
+  unchanged = bytes else return hub.change(kiosk => kiosk.withdraw(id, edition, :changed))
+  connection.send(protocol.piece_message(piece, unchanged))
+}
+
 // The kiosk's answers aren't sent here. They wait their turn among the passenger's other notices.
 fn respond(edit connection: listener.Connection, library: Library, id: PassengerId, line: [u8]) {
   match protocol.parse_passenger_command(line) else fail Rejection.bad {
@@ -53,6 +70,7 @@ fn respond(edit connection: listener.Connection, library: Library, id: Passenger
       wishes = list.map(wanted => look_up(library, wanted))
       hub.change(kiosk => kiosk.request(id, wishes))
     }
+    :acknowledge(edition, bytes) => hub.change(kiosk => kiosk.acknowledge(id, edition, bytes))
   }
 }
 

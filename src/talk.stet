@@ -9,7 +9,11 @@ import ./rejection { Rejection }
 import ./session
 import ./staff
 
-pub const options: listener.Options = listener.Options { read_timeout: 60s, shutdown_timeout: 4s }
+pub const options: listener.Options = listener.Options {
+  read_timeout: 60s,
+  shutdown_timeout: 4s,
+  memory_per_connection: 160 << 10,  // A piece is held twice while it's being sent.
+}
 
 pub data Setup { library: Library, staff_tokens: config.Tokens }
 

@@ -1,0 +1,82 @@
+// A passenger's device, for the tests in main.tests. It checks every piece that it's sent.
+import crc
+import time
+import server/scenarios { write_bytes_until }
+
+pub data Phone {
+  connection: Text,
+  input: List<u8> = [],    // what has arrived of the next message
+  heard: List<Text> = [],  // every line, apart from those of pieces
+  answer: Text = "",       // the first two words of the answer to the last `ask`
+  files: Map<Text, List<u8>> = Map(),
+  unacknowledged: Set<Text> = Set(),  // the editions that have grown since their last ACK
+}
+
+pub fn Phone.file(self, edition: Str) -> List<u8> { @files.get(edition) else [] }
+
+pub fn Phone.has_heard(self, start: Str) -> Bool { @heard.any(line => line.starts_with(start)) }
+
+// Returns a word of the latest line that begins with `start`.
+pub fn Phone.word(self, start: Str, at: Int) -> Text {
+  line = @heard.last_where(line => line.starts_with(start)) else panic("no such line")
+  line.words().list()[at]
+}
+
+pub fn Phone.leave_by(self) -> Moment {
+  time.parse(@word("BOARDING", 3)) else panic("that isn't a time")
+}
+
+// Sends some text, and takes in whatever arrives first.
+fn Phone.exchange(edit self, text: Str) {
+  reply = write_bytes_until(@connection, text, 100ms, reply => not reply.bytes().is_empty())
+  @input.extend(reply.bytes())
+  while @take_message() {}
+}
+
+// Returns false if there isn't a whole message yet.
+fn Phone.take_message(edit self) -> Bool {
+  line_end = @input.find('\n') else return false
+  line = @input[..line_end].utf8_lossy()
+  var end = line_end + 1
+  if line.words().list() is ["PIECE", edition, offset, size, checksum] {
+    end += size.to_int() else panic("that isn't a size")
+    bytes = @input.slice(line_end + 1, end) else return false
+    expect crc.crc32(0, bytes).hex(8) == checksum
+    expect offset.to_int() == @file(edition).size
+    @files.get_or_insert(edition, []).extend(bytes)
+    @unacknowledged.add(edition)
+  } else {
+    @heard.push(line)
+  }
+
+  @input.remove_range(0, end)
+  true
+}
+
+pub fn Phone.say(edit self, line: Str) { @exchange("{line}\n") }
+
+pub fn Phone.ask(edit self, line: Str) -> Text {
+  before = @heard.size
+  @say(line)
+  while @heard.size == before { @exchange("") }
+  @answer = @heard[before].words().list().first_items(2).join(" ")
+  @answer
+}
+
+// Acknowledges nothing. Returns whether a line that begins with `start` came in time.
+pub fn Phone.listen_until(edit self, start: Str, limit: Duration) -> Bool {
+  deadline = Clock.monotonic() + limit
+  while not @has_heard(start) and Clock.monotonic() < deadline { @exchange("") }
+  @has_heard(start)
+}
+
+// Acknowledges each piece. Returns whether a line that begins with `start` came in time.
+pub fn Phone.download_until(edit self, start: Str, limit: Duration) -> Bool {
+  deadline = Clock.monotonic() + limit
+  while not @has_heard(start) and Clock.monotonic() < deadline {
+    editions = replace(edit @unacknowledged, Set())
+    @exchange(editions.map(edition => "ACK {edition} {@file(edition).size}\n").join(""))
+  }
+
+  @has_heard(start)
+}
