@@ -9,23 +9,35 @@ const max_piece_size = 64 << 10
 pub type Download {
   pub readonly id: DownloadId,
   pub readonly edition: Edition,
-  pub readonly acknowledged: Size = 0,  // The passenger has checked and kept these.
-  pub readonly sent: Size = 0,          // These have been given to the passenger's connection.
-  pub readonly granted: Size = 0,       // These have had their turn on the link.
+  pub readonly acknowledged: Size,  // The passenger has checked and kept these.
+  pub readonly sent: Size,          // These have been given to the passenger's connection.
+  pub readonly granted: Size,       // These have had their turn on the link.
 }
   claim @acknowledged <= @sent <= @granted <= @edition.size
 
-pub fn Download.new(id: DownloadId, edition: Edition) -> Download { Download { id, edition } }
+// Whatever was sent before and wasn't acknowledged is sent again.
+pub fn Download.new(id: DownloadId, edition: Edition, acknowledged: Size) -> Download {
+  require acknowledged <= edition.size
+  claim result.edition == edition
+  claim result.acknowledged == acknowledged and result.sent == acknowledged
+
+  // It asks the link for the unacknowledged bytes, and no others.
+  claim result.ungranted() == edition.size - acknowledged
+
+  Download { id, edition, acknowledged, sent: acknowledged, granted: acknowledged }
+}
+
+pub fn Download.ungranted(self) -> Size { @edition.size - @granted }
 
 pub fn Download.promise(self, passenger: PassengerId, departure: Departure) -> Promise {
-  claim result.unsent == @edition.size - @granted
+  claim result.unsent == @ungranted()
   claim result.departure == departure
 
-  Promise { passenger, download: @id, unsent: @edition.size - @granted, departure }
+  Promise { passenger, download: @id, unsent: @ungranted(), departure }
 }
 
 pub fn Download.grant(edit self, bytes: Size) {
-  require bytes <= @edition.size - @granted
+  require bytes <= @ungranted()
 
   @granted += bytes
 }

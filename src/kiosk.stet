@@ -73,8 +73,9 @@ pub fn Kiosk.leave(edit self, id: PassengerId) {
 
 // ## Requests
 
-// `editions` has the one that's wanted, and then the smaller ones from the largest down.
-pub data Wish { title: Name, editions: List<Edition> }
+// `editions` has the one that's wanted, and then the smaller ones from the largest down. The
+// passenger already has the first `acknowledged` bytes of the one that's wanted.
+pub data Wish { title: Name, editions: List<Edition>, acknowledged: Size = 0 }
 
 // Answers each wish with one notice. Earlier wishes get the first pick of the link's time.
 pub fn Kiosk.request(edit self, id: PassengerId, wishes: [Wish]) {
@@ -88,19 +89,31 @@ pub fn Kiosk.request(edit self, id: PassengerId, wishes: [Wish]) {
   for offer in offers { @plan.release(offer.id) }
 }
 
+// Decides afresh on the rest of an edition. If it's still being sent, as when a piece has failed
+// its check, the old promise gives way first.
+pub fn Kiosk.resume(edit self, id: PassengerId, wish: Wish) {
+  edition = wish.editions[0]
+  _ = @end_download(id, edition.id)
+  if wish.acknowledged == edition.size {
+    @tell(id, :done(edition.id))
+  } else {
+    @request(id, [wish])
+  }
+}
+
 fn Kiosk.answer(edit self, id: PassengerId, wish: Wish, edit offers: List<Download>) -> Notice {
   if wish.editions.is_empty() { fail Refusal.missing }
   taken = @passengers.at(id).downloads + offers
   if taken.any(download => download.edition.id.title == wish.title) { fail Refusal.duplicate }
   if taken.size >= max_downloads_each { fail Refusal.many }
 
-  if @reserve(id, wish.editions[0]) is some(download) {
+  if @reserve(id, wish.editions[0], wish.acknowledged) is some(download) {
     @passengers.at_to_edit(id).downloads.push(download)
     return :promised(download.edition)
   }
 
   for smaller in wish.editions[1..] {
-    offers.push(@reserve(id, smaller) else continue)
+    offers.push(@reserve(id, smaller, 0) else continue)
     return :offer(smaller)
   }
 
@@ -108,8 +121,8 @@ fn Kiosk.answer(edit self, id: PassengerId, wish: Wish, edit offers: List<Downlo
 }
 
 // Returns none if the download doesn't fit in the plan.
-fn Kiosk.reserve(edit self, id: PassengerId, edition: Edition) -> Download? {
-  download = Download.new(DownloadId(@new_id()), edition)
+fn Kiosk.reserve(edit self, id: PassengerId, edition: Edition, acknowledged: Size) -> Download? {
+  download = Download.new(DownloadId(@new_id()), edition, acknowledged)
   promise = download.promise(id, @passengers.at(id).boarding.departure)
   if @plan.admit(promise) { download } else { none }
 }

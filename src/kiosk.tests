@@ -123,3 +123,32 @@ test "bytes that haven't been sent can't be acknowledged" {
   expect kiosk.acknowledge(ann, edition, 251) fails :unsent
   kiosk.acknowledge(ann, edition, 250)
 }
+
+// ## Resuming
+
+fn Kiosk.ask_for_rest(edit self, id: PassengerId, wish: Wish, acknowledged: Size) -> List<Text> {
+  @resume(id, Wish { ..wish, acknowledged })
+  @news(id)
+}
+
+test "a resumed download fits exactly when its unacknowledged bytes do" {
+  var kiosk = Kiosk.new(1, 0)
+  ann = kiosk.arrive(3)
+  expect kiosk.ask_for_rest(ann, wish("a", [9]), 5_999) == ["REFUSED a time"]
+  expect kiosk.ask_for_rest(ann, wish("a", [9, 4, 2]), 5_999) == ["OFFER a/2 2000"]
+  expect kiosk.ask_for_rest(ann, wish("a", [9]), 6_000) == ["PROMISED a/9 9000 v"]
+  expect kiosk.run_until(3, [ann]) == ["2750 DONE a/9"]
+  expect kiosk.ask_for_rest(ann, wish("a", [9]), 9_000) == ["DONE a/9"]
+}
+
+test "going back for a bad piece counts it again, and can't take another passenger's time" {
+  var kiosk = Kiosk.new(1, 0)
+  ann = kiosk.arrive(5)
+  bo = kiosk.arrive(9)
+  _ = kiosk.ask(ann, [wish("a", [4])])
+  _ = kiosk.ask(bo, [wish("b", [5])])
+  _ = kiosk.run_until(1, [ann])
+  expect kiosk.ask_for_rest(ann, wish("a", [4]), 1_250) == ["PROMISED a/4 4000 v"]
+  expect kiosk.ask_for_rest(ann, wish("a", [4]), 1_249) == ["REFUSED a time"]
+  expect kiosk.run_until(9, [ann, bo]) == ["6000 DONE b/5"]
+}

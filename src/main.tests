@@ -238,3 +238,40 @@ test "a download carries on when the clock is set back" {
     expect ann.download_until("DONE guide/pdf", 4s)
   })
 }
+
+// ## Resuming
+
+test "a download resumes when the whole file would no longer fit, even after a restart" {
+  with_airport(() => {
+    var ann = arrive("ann", 25s)
+    expect ann.ask("WANT film") == "PROMISED film/hd"
+    expect not ann.download_until("DONE", 15s)
+    if each(false, true) {
+      power_loss()
+      start([])
+    }
+
+    ann.reconnect("HELLO ann")
+    expect ann.ask("WANT film/hd") == "OFFER film/sd"
+    expect ann.resume("film/hd") == "PROMISED film/hd"
+    expect ann.download_until("DONE film/hd", 6s)
+    expect ann.file("film/hd") == film_hd
+  })
+}
+
+test "a canceled download frees the link, and resumes only if its file is the same" {
+  with_airport(() => {
+    var ann = arrive("ann", 25s), bo = arrive("bo", 25s)
+    expect ann.ask("WANT film") == "PROMISED film/hd"
+    expect ann.ask("ACK film/hd 19000") == "ERR unsent"
+    expect ann.ask("CANCEL film/hd") == "WITHDRAWN film/hd"
+    expect bo.ask("WANT film") == "PROMISED film/hd"
+    expect ann.resume("film/hd") == "OFFER film/audio"
+
+    expect ann.ask("RESUME film/hd {ann.word("PROMISED", 3)} 20001") == "ERR bad"
+    write_file("media/film/hd", film_hd.reversed())
+    expect ann.resume("film/hd") == "ERR changed"
+    remove_file("media/film/hd")
+    expect ann.resume("film/hd") == "ERR missing"
+  })
+}

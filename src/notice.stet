@@ -11,6 +11,7 @@ pub type Refusal =
 
 pub type Withdrawal =
   | behind      // The passenger, or the server, didn't keep up with the link.
+  | canceled    // The passenger asked for that.
   | changed     // The file was changed.
   | unreadable  // The file was removed, or the disk failed.
 

@@ -1,7 +1,7 @@
 // A passenger's device, for the tests in main.tests. It checks every piece that it's sent.
 import crc
 import time
-import server/scenarios { write_bytes_until }
+import server/scenarios { close, write_bytes_until }
 
 pub data Phone {
   connection: Text,
@@ -79,4 +79,17 @@ pub fn Phone.download_until(edit self, start: Str, limit: Duration) -> Bool {
   }
 
   @has_heard(start)
+}
+
+// Asks for the rest of an edition, after the bytes that the phone has.
+pub fn Phone.resume(edit self, edition: Str) -> Text {
+  @ask("RESUME {edition} {@word("PROMISED {edition}", 3)} {@file(edition).size}")
+}
+
+// Drops the connection, and comes back on another.
+pub fn Phone.reconnect(edit self, greeting: Str) {
+  close(@connection)
+  @input.clear()
+  @unacknowledged = Set()
+  expect @ask(greeting).starts_with("BOARDING")
 }

@@ -26,7 +26,9 @@ pub type PassengerCommand =
   | titles
   | editions(title: Name)
   | want(List<Wanted>)
+  | resume(edition: EditionId, version: Text, acknowledged: Size)
   | acknowledge(edition: EditionId, bytes: Size)
+  | cancel(edition: EditionId)
 
 // ## Reading
 
@@ -55,6 +57,9 @@ pub fn parse_passenger_command(line: [u8]) -> PassengerCommand? {
     ["TITLES"] => :titles
     ["EDITIONS", title] => :editions(try Name.of(title))
     ["WANT", _, ..] => :want(try parse_wish_list(words[1..]))
+    ["RESUME", edition, version, bytes] =>
+      :resume(try parse_edition(edition), version, try parse_size(bytes))
+    ["CANCEL", edition] => :cancel(try parse_edition(edition))
     ["ACK", edition, bytes] => :acknowledge(try parse_edition(edition), try parse_size(bytes))
     else => none
   }

@@ -4,7 +4,7 @@ import io
 import server/listener
 import ./hub
 import ./kiosk { Wish }
-import ./library { Library, Piece }
+import ./library { EditionId, Library, Piece }
 import ./name { Name }
 import ./promise { PassengerId }
 import ./protocol { Wanted }
@@ -70,6 +70,11 @@ fn respond(edit connection: listener.Connection, library: Library, id: Passenger
       wishes = list.map(wanted => look_up(library, wanted))
       hub.change(kiosk => kiosk.request(id, wishes))
     }
+    :resume(edition, version, acknowledged) => {
+      wish = look_up_rest(library, edition, version, acknowledged)
+      hub.change(kiosk => kiosk.resume(id, wish))
+    }
+    :cancel(edition) => hub.change(kiosk => kiosk.withdraw(id, edition, :canceled))
     :acknowledge(edition, bytes) => hub.change(kiosk => kiosk.acknowledge(id, edition, bytes))
   }
 }
@@ -79,4 +84,12 @@ fn look_up(library: Library, wanted: Wanted) -> Wish {
   name = wanted.edition else return Wish { title: wanted.title, editions }
   first = editions.find_where(edition => edition.id.name == name) else editions.size
   Wish { title: wanted.title, editions: editions[first..] }
+}
+
+fn look_up_rest(library: Library, id: EditionId, version: Str, acknowledged: Size) -> Wish {
+  wish = look_up(library, Wanted { title: id.title, edition: id.name })
+  edition = wish.editions.first() else fail Rejection.missing
+  if edition.version != version { fail Rejection.changed }
+  if acknowledged > edition.size { fail Rejection.bad }
+  Wish { ..wish, acknowledged }
 }
