@@ -33,7 +33,10 @@ pub fn change<R: Owned, E>(apply: pure fn(edit Kiosk) -> R fails E uses nothing)
 
 pub fn output_key(id: PassengerId) -> tasks.Notify { output_added.derive(Int(id)) }
 
-pub fn has_output(id: PassengerId) -> Bool { shared_state.read(Hub, kiosk => kiosk.has_output(id)) }
+// Whether the passenger's connection has something to send, or has been replaced.
+pub fn has_news(id: PassengerId) -> Bool {
+  shared_state.read(Hub, kiosk => not kiosk.has(id) or kiosk.has_output(id))
+}
 
 // Feeds the link until this task is canceled.
 pub fn run_link() {

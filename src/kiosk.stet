@@ -24,6 +24,7 @@ const low_backlog_ms = 200
 const window_ms = 2_000
 
 data Passenger {
+  pass: Text,  // a secret by which a new connection can replace this one
   flight: Name,
   boarding: Boarding,
   downloads: List<Download> = [],
@@ -32,6 +33,11 @@ data Passenger {
 
 fn Passenger.unacknowledged(self) -> Int {
   @downloads.sum(download => download.granted - download.acknowledged)
+}
+
+// When the kiosk is full, the first of these to have come gives way to a newcomer.
+fn Passenger.is_idle(self, now: Millis) -> Bool {
+  @downloads.is_empty() or @boarding.departure.leave_by() < now
 }
 
 fn Passenger.place_of(self, id: DownloadId) -> Size {
@@ -56,10 +62,24 @@ fn Kiosk.new_id(edit self) -> Int {
 
 // ## Coming and going
 
-pub fn Kiosk.join(edit self, flight: Name, boarding: Boarding) -> PassengerId {
-  if @passengers.size() >= max_passengers { fail Rejection.full }
+pub fn Kiosk.has(self, id: PassengerId) -> Bool { @passengers.has(id) }
+
+// A device that loses its signal comes back before its old connection is seen to be dead. That one
+// has to go, or its promises would count against the downloads that are being resumed.
+pub fn Kiosk.dismiss_holder_of(edit self, pass: Str) {
+  for id in @passengers.keys_where((_, passenger) => passenger.pass == pass) { @leave(id) }
+}
+
+pub fn Kiosk.join(edit self, pass: Text, flight: Name, boarding: Boarding) -> PassengerId {
+  if @passengers.size() >= max_passengers {
+    now = @plan.link.now
+    idle = @passengers.keys_where((_, passenger) => passenger.is_idle(now))
+    @leave(idle.min_by(id => Int(id)) else fail Rejection.full)
+  }
+
   id = PassengerId(@new_id())
-  @passengers.put(id, Passenger { flight, boarding })
+  @passengers.put(id, Passenger { pass, flight, boarding })
+  @tell(id, :welcome(pass))
   @tell(id, :boarding(boarding))
   id
 }
@@ -69,6 +89,7 @@ pub fn Kiosk.leave(edit self, id: PassengerId) {
   passenger = @passengers.get(id) else return
   for download in passenger.downloads { @plan.release(download.id) }
   @passengers.remove(id)
+  @to_wake.push(id)
 }
 
 // ## Requests

@@ -20,7 +20,7 @@ fn wish(title: Name, kilobytes: [Int]) -> Wish {
 }
 
 fn Kiosk.arrive(edit self, leave_at: Int) -> PassengerId {
-  id = @join("KL{leave_at}", leaving_at(leave_at))
+  id = @join("pass {@last_id}", "KL{leave_at}", leaving_at(leave_at))
   _ = @take_output(id)
   id
 }
@@ -151,4 +151,20 @@ test "going back for a bad piece counts it again, and can't take another passeng
   expect kiosk.ask_for_rest(ann, wish("a", [4]), 1_250) == ["PROMISED a/4 4000 v"]
   expect kiosk.ask_for_rest(ann, wish("a", [4]), 1_249) == ["REFUSED a time"]
   expect kiosk.run_until(9, [ann, bo]) == ["6000 DONE b/5"]
+}
+
+// ## A full kiosk
+
+test "a newcomer replaces a passenger who is idle or should have left, and never one who's waiting" {
+  var kiosk = Kiosk.new(1, 0)
+  ids = List.filled_by(max_passengers, i => kiosk.arrive(if i == 7 { 1 } else { 5_000 }))
+  for id in ids[..999] { _ = kiosk.ask(id, [wish("a", [1])]) }
+
+  _ = kiosk.ask(kiosk.arrive(5_000), [wish("a", [1])])
+  expect ids.filter(id => not kiosk.has(id)) == [ids[999]]
+  expect kiosk.arrive(5_000) fails :full
+
+  _ = kiosk.run_until(2, [])
+  _ = kiosk.arrive(5_000)
+  expect ids.filter(id => not kiosk.has(id)) == [ids[7], ids[999]]
 }

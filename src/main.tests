@@ -249,6 +249,8 @@ test "a download resumes when the whole file would no longer fit, even after a r
     if each(false, true) {
       power_loss()
       start([])
+    } else {
+      close("ann")
     }
 
     ann.reconnect("HELLO ann")
@@ -273,5 +275,24 @@ test "a canceled download frees the link, and resumes only if its file is the sa
     expect ann.resume("film/hd") == "ERR changed"
     remove_file("media/film/hd")
     expect ann.resume("film/hd") == "ERR missing"
+  })
+}
+
+test "a pass replaces the old connection, so that its promise doesn't block the resumed one" {
+  with_airport(() => {
+    var ann = arrive("ann", 25s)
+    expect ann.ask("WANT film") == "PROMISED film/hd"
+    expect not ann.download_until("DONE", 5s)
+
+    var stranger = Phone { connection: "stranger" }
+    stranger.say("HELLO ann 00000000000000000000000000000000")
+    expect stranger.ask("WANT film") == "OFFER film/audio"
+
+    var back = copy ann
+    back.reconnect("HELLO ann {ann.word("WELCOME", 1)}")
+    expect back.resume("film/hd") == "PROMISED film/hd"
+    expect ann.listen_until("BYE replaced", 1s)
+    expect back.download_until("DONE film/hd", 16s)
+    expect back.file("film/hd") == film_hd
   })
 }

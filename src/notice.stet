@@ -16,6 +16,7 @@ pub type Withdrawal =
   | unreadable  // The file was removed, or the disk failed.
 
 pub type Notice =
+  | welcome(pass: Text)
   | boarding(Boarding)
   | promised(Edition)
   | offer(Edition)

@@ -1,7 +1,7 @@
 // A passenger's device, for the tests in main.tests. It checks every piece that it's sent.
 import crc
 import time
-import server/scenarios { close, write_bytes_until }
+import server/scenarios { write_bytes_until }
 
 pub data Phone {
   connection: Text,
@@ -86,10 +86,10 @@ pub fn Phone.resume(edit self, edition: Str) -> Text {
   @ask("RESUME {edition} {@word("PROMISED {edition}", 3)} {@file(edition).size}")
 }
 
-// Drops the connection, and comes back on another.
+// Comes back on another connection, and leaves the old one as it is.
 pub fn Phone.reconnect(edit self, greeting: Str) {
-  close(@connection)
+  @connection += " again"
   @input.clear()
   @unacknowledged = Set()
-  expect @ask(greeting).starts_with("BOARDING")
+  expect @ask(greeting).starts_with("WELCOME")
 }

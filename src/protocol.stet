@@ -12,7 +12,7 @@ pub const max_line_size = 4_096
 const max_wishes = 20
 
 // A connection's first line, which says who is calling.
-pub type Greeting = staff(token: Text) | passenger(flight: Name)
+pub type Greeting = staff(token: Text) | passenger(flight: Name, pass: Text?)
 
 pub type StaffCommand =
   | set_gate(gate: Name, walk_seconds: WalkSeconds)
@@ -35,7 +35,8 @@ pub type PassengerCommand =
 pub fn parse_greeting(line: [u8]) -> Greeting? {
   match (try line.utf8()).words().list() {
     ["STAFF", token] => :staff(token)
-    ["HELLO", flight] => :passenger(try Name.of(flight))
+    ["HELLO", flight] => :passenger(try Name.of(flight), none)
+    ["HELLO", flight, pass] => :passenger(try Name.of(flight), pass)
     else => none
   }
 }
@@ -105,6 +106,7 @@ pub fn boarding_line(boarding: Boarding) -> Text {
 
 pub fn notice_line(notice: Notice) -> Text {
   match notice {
+    :welcome(pass) => "WELCOME {pass}\n"
     :boarding(boarding) => boarding_line(boarding)
     :promised(edition) => "PROMISED {edition.id} {edition.size} {edition.version}\n"
     :offer(edition) => "OFFER {edition.id} {edition.size}\n"

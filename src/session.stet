@@ -1,9 +1,10 @@
 // Serves one passenger's connection. Only this task writes to it, so a slow passenger delays nobody
 // else.
+import codec
 import io
 import server/listener
 import ./hub
-import ./kiosk { Wish }
+import ./kiosk { Kiosk, Wish }
 import ./library { EditionId, Library, Piece }
 import ./name { Name }
 import ./promise { PassengerId }
@@ -16,24 +17,35 @@ unique type Visit { id: PassengerId } cleanup leave(id)
 
 fn leave(id: PassengerId) { hub.change(kiosk => kiosk.leave(id)) }
 
-pub fn serve(edit connection: listener.Connection, library: Library, flight: Name) {
+// Another connection has taken this one's place.
+data Replaced {}
+
+fn change<R: Owned>(
+  id: PassengerId,
+  apply: pure fn(edit Kiosk) -> R fails Rejection uses nothing,
+) -> R {
+  hub.change(kiosk => if kiosk.has(id) { apply(edit kiosk) } else { fail Replaced {} })
+}
+
+pub fn serve(
+  edit connection: listener.Connection,
+  library: Library,
+  flight: Name,
+  old_pass: Text?,
+) {
   boarding = database.state().boarding(flight) else fail Rejection.missing
-  visit = Visit { id: hub.change(kiosk => kiosk.join(flight, boarding)) }
-  id = visit.id
+  pass = codec.hex(Random.bytes(16))
+  id = hub.change(kiosk => {
+    if old_pass is some(held) { kiosk.dismiss_holder_of(held) }
+    kiosk.join(pass, flight, boarding)
+  })
+
+  visit = Visit { id }
   connection.idle_timeout = forever  // A passenger has nothing to say until their turn comes.
   loop {
-    output = hub.change(kiosk => kiosk.take_output(visit.id))
-    connection.send(output.notices.map(protocol.notice_line).join(""))
-    if output.piece is some(piece) { send_piece(edit connection, library, id, piece) }
-
-    connection.mark_idle()
-    line = connection.read_line_or(
-      protocol.max_line_size,
-      hub.output_key(id),
-      () => hub.has_output(id),
-    ) else continue
-    respond(edit connection, library, id, line) catch e {
+    take_turn(edit connection, library, visit.id) catch e {
       match e {
+        Replaced(_) => return connection.send("BYE replaced\n")
         Rejection(reason) => connection.send(protocol.rejection_line(reason))
         io.Error(failure) => {
           Log.line("can't list the media: {failure}")
@@ -45,6 +57,18 @@ pub fn serve(edit connection: listener.Connection, library: Library, flight: Nam
   }
 }
 
+// Sends what's waiting, and then takes a command unless there's more to send first.
+fn take_turn(edit connection: listener.Connection, library: Library, id: PassengerId) {
+  output = change(id, kiosk => kiosk.take_output(id))
+  connection.send(output.notices.map(protocol.notice_line).join(""))
+  if output.piece is some(piece) { send_piece(edit connection, library, id, piece) }
+
+  connection.mark_idle()
+  line = connection.read_line_or(protocol.max_line_size, hub.output_key(id), () => hub.has_news(id))
+    else return
+  respond(edit connection, library, id, line)
+}
+
 fn send_piece(
   edit connection: listener.Connection,
   library: Library,
@@ -54,10 +78,10 @@ fn send_piece(
   edition = piece.edition.id
   bytes = library.read(piece) catch failure {
     Log.line("can't read a piece: {failure}")
-    return hub.change(kiosk => kiosk.withdraw(id, edition, :unreadable))
+    return change(id, kiosk => kiosk.withdraw(id, edition, :unreadable))
   }
 
-  unchanged = bytes else return hub.change(kiosk => kiosk.withdraw(id, edition, :changed))
+  unchanged = bytes else return change(id, kiosk => kiosk.withdraw(id, edition, :changed))
   connection.send(protocol.piece_message(piece, unchanged))
 }
 
@@ -68,14 +92,14 @@ fn respond(edit connection: listener.Connection, library: Library, id: Passenger
     :editions(title) => connection.send(protocol.editions_reply(library.editions(title)))
     :want(list) => {
       wishes = list.map(wanted => look_up(library, wanted))
-      hub.change(kiosk => kiosk.request(id, wishes))
+      change(id, kiosk => kiosk.request(id, wishes))
     }
     :resume(edition, version, acknowledged) => {
       wish = look_up_rest(library, edition, version, acknowledged)
-      hub.change(kiosk => kiosk.resume(id, wish))
+      change(id, kiosk => kiosk.resume(id, wish))
     }
-    :cancel(edition) => hub.change(kiosk => kiosk.withdraw(id, edition, :canceled))
-    :acknowledge(edition, bytes) => hub.change(kiosk => kiosk.acknowledge(id, edition, bytes))
+    :cancel(edition) => change(id, kiosk => kiosk.withdraw(id, edition, :canceled))
+    :acknowledge(edition, bytes) => change(id, kiosk => kiosk.acknowledge(id, edition, bytes))
   }
 }
 

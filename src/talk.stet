@@ -34,7 +34,7 @@ fn dispatch(edit connection: listener.Connection, line: [u8], setup: Setup) {
       if outcome is not :valid(_) { fail Rejection.denied }
       staff.serve(edit connection)
     }
-    :passenger(flight) => session.serve(edit connection, setup.library, flight)
+    :passenger(flight, pass) => session.serve(edit connection, setup.library, flight, pass)
   }
 }
 
