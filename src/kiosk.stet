@@ -1,7 +1,7 @@
 // The passengers who are connected, and what each has been promised. Nothing here waits or reads
 // the clock, and hub.stet shares it among the connections.
 import shared_state { Table, Visitor }
-import ./departure { Millis }
+import ./departure { Departure, Millis }
 import ./download { Download }
 import ./library { Edition, EditionId, Piece }
 import ./link { Speed }
@@ -146,6 +146,23 @@ fn Kiosk.reserve(edit self, id: PassengerId, edition: Edition, acknowledged: Siz
   download = Download.new(DownloadId(@new_id()), edition, acknowledged)
   promise = download.promise(id, @passengers.at(id).boarding.departure)
   if @plan.admit(promise) { download } else { none }
+}
+
+// ## Changes to the timetable
+
+// Tells each passenger whose gate or time has changed, and replans once for all of them. Whoever
+// has a flight that's been forgotten keeps its last details.
+pub fn Kiosk.follow_timetable(edit self, boarding_of: fn(Name) -> Boarding?) {
+  var departures = Map<PassengerId, Departure>()
+  for id in @passengers.keys() {
+    boarding = boarding_of(@passengers.at(id).flight) else continue
+    if boarding == @passengers.at(id).boarding { continue }
+    @passengers.at_to_edit(id).boarding = boarding
+    @tell(id, :boarding(boarding))
+    departures[id] = boarding.departure
+  }
+
+  if not departures.is_empty() { @report_withdrawn(@plan.reschedule(departures), :moved) }
 }
 
 // ## Sending

@@ -296,3 +296,43 @@ test "a pass replaces the old connection, so that its promise doesn't block the 
     expect back.file("film/hd") == film_hd
   })
 }
+
+// ## Gate changes
+
+test "when a flight moves earlier, one promise is withdrawn and its passenger is told at once" {
+  with_airport(() => {
+    var ann = arrive("ann", 1h), bo = arrive("bo", 1h)
+    expect ann.ask("WANT film guide") == "PROMISED film/hd"
+    expect bo.ask("WANT film/sd") == "PROMISED film/sd"
+
+    set_flight("ann", 1m + 10s)
+    expect ann.listen_until("WITHDRAWN film/hd moved", 1ms)
+    expect ann.has_heard(send("desk", "SHOW ann"))
+    expect ann.download_until("DONE guide/pdf", 10s)
+    expect bo.download_until("DONE film/sd", 10s)
+    expect not bo.has_heard("WITHDRAWN")
+
+    // The flight is delayed after all, and the film goes on from where it stopped.
+    set_flight("ann", 1h)
+    expect ann.listen_until(send("desk", "SHOW ann"), 1ms)
+    expect ann.resume("film/hd") == "PROMISED film/hd"
+    expect ann.download_until("DONE film/hd", 20s)
+    expect ann.file("film/hd") == film_hd
+  })
+}
+
+test "a longer walk withdraws a promise, whether the gate or the way to it changed" {
+  with_airport(() => {
+    var ann = arrive("ann", 10m)
+    expect ann.ask("WANT film") == "PROMISED film/hd"
+    gate = each("A1", "Z9")
+    expect send("desk", "GATE {gate} 650") == "OK"
+    if gate == "Z9" {
+      expect send("desk", "FLIGHT ann Z9 {ann.word("BOARDING", 2)}") == "OK"
+    }
+
+    expect ann.listen_until("WITHDRAWN film/hd moved", 1ms)
+    expect ann.word("BOARDING", 1) == gate
+    expect ann.ask("WANT film") == "OFFER film/sd"
+  })
+}

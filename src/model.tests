@@ -33,3 +33,11 @@ pub fn some_order_fits(requests: [Request], start: Int = 0) -> Bool {
 
   requests.is_empty()
 }
+
+// Tries every choice of requests to withdraw.
+pub fn most_that_fit(requests: [Request], chosen: [Request] = []) -> Int {
+  first = requests.first() else return chosen.size
+  without = most_that_fit(requests[1..], chosen)
+  if not some_order_fits(chosen + [first]) { return without }
+  max(without, most_that_fit(requests[1..], chosen + [first]))
+}

@@ -10,6 +10,7 @@ pub type Refusal =
   | many       // The passenger has too many downloads at once.
 
 pub type Withdrawal =
+  | moved       // A flight or a gate changed, and there's no longer time for everything.
   | behind      // The passenger, or the server, didn't keep up with the link.
   | canceled    // The passenger asked for that.
   | changed     // The file was changed.

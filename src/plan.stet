@@ -1,8 +1,10 @@
 // The order in which the link will send what has been promised. No other module can change it, so
 // the claims on Plan hold for the whole server.
-import ./departure { Millis }
+import ./departure { Departure, Millis }
 import ./link { Link, Speed }
-import ./promise { DownloadId, Promise, ends_in_time, is_in_order, is_on_time, total_bytes }
+import ./promise {
+  DownloadId, PassengerId, Promise, ends_in_time, is_in_order, is_on_time, total_bytes,
+}
 import ./triage
 
 pub type Plan { pub readonly link: Link, pub readonly queue: List<Promise> = [] }
@@ -121,4 +123,26 @@ fn after_sending(queue: [Promise], at: Size, bytes: Size) -> List<Promise> {
   var rest = copy queue
   if bytes == rest[at].unsent { _ = rest.remove(at) } else { rest[at].unsent -= bytes }
   rest
+}
+
+// Gives some passengers new departures, and returns the promises that had to be withdrawn.
+pub fn Plan.reschedule(edit self, departures: Map<PassengerId, Departure>) -> List<Promise> {
+  claim @link == old @link
+  claim is_permutation(@queue + result, with_departures(old @queue, departures))
+
+  queue = with_departures(@queue, departures)
+  triage.Triage { kept, withdrawn } = triage.withdraw_fewest(@link, queue)
+  @queue = kept
+  withdrawn
+}
+
+fn with_departures(queue: [Promise], departures: Map<PassengerId, Departure>) -> List<Promise> {
+  claim is_in_order(result)
+
+  queue
+    .map(promise => Promise {
+      ..promise,
+      departure: departures.get(promise.passenger) else promise.departure,
+    })
+    .sorted_by(promise => promise.departure.leave_by())
 }

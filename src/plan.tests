@@ -1,5 +1,5 @@
 import ./departure { Departure }
-import ./model { Request, some_order_fits }
+import ./model { Request, most_that_fit, some_order_fits }
 
 test "a download that ends just as the walk begins fits, and one more byte doesn't" {
   var plan = Plan.new(1, 0)
@@ -71,4 +71,34 @@ test "time that the link spends idle is lost" {
   expect downloads(plan.advance(1_500)) == [1]
   expect plan.advance(2_000).is_empty()
   expect downloads(plan.advance(2_001)) == [2]
+}
+
+// Promises these requests with plenty of time, and then moves each to its own departure.
+fn moved_earlier(requests: [Request]) -> (Plan, List<Promise>) {
+  var plan = Plan.new(1, 0), departures = Map<PassengerId, Departure>()
+  for id, request in requests {
+    far_off = Departure { boarding: 1_000_000, walk_seconds: 0 }
+    expect plan.admit(Promise { ..request.promise(id), departure: far_off })
+    departures[PassengerId(id)] = request.departure()
+  }
+
+  withdrawn = plan.reschedule(departures)
+  (plan, withdrawn)
+}
+
+test "one large promise is withdrawn to save two small ones, and of equals the newest goes" {
+  large = Request { kilobytes: 5, boarding: 5, walk: 0 }
+  small = Request { kilobytes: 2, boarding: 6, walk: 0 }
+  expect downloads(moved_earlier([large, small, small]).1) == [0]
+  expect downloads(moved_earlier([small, small, small, small]).1) == [3]
+}
+
+type FewRequests = List<Request> where it.size <= 9
+
+test "no choice or order would keep more promises" (requests: FewRequests) {
+  (plan, withdrawn) = moved_earlier(requests)
+  expect plan.queue.size == most_that_fit(requests)
+  expect some_order_fits(downloads(plan.queue).map(id => requests[id]))
+  expect (downloads(plan.queue) + downloads(withdrawn)).sorted()
+    == List.filled_by(requests.size, id => id)
 }

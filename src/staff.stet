@@ -2,6 +2,7 @@
 import error
 import server/listener
 import server/rules
+import ./hub
 import ./protocol
 import ./rejection { Rejection }
 import ./timetable { database, Timetable }
@@ -29,7 +30,7 @@ fn respond(line: [u8]) -> Text {
   }
 }
 
-// Returns the reply, once the change is on disk.
+// Returns the reply, once the change is on disk and the kiosk has replanned.
 fn change(apply: pure fn(edit Timetable, Moment) fails Rejection uses nothing) -> Text {
   database.change(
     rules.no_caller(),
@@ -39,5 +40,8 @@ fn change(apply: pure fn(edit Timetable, Moment) fails Rejection uses nothing) -
     fail Rejection.down
   }
 
+  // Another change may have been saved since, so the kiosk is given the latest timetable.
+  latest = database.state()
+  hub.change(kiosk => kiosk.follow_timetable(flight => latest.boarding(flight)))
   "OK\n"
 }

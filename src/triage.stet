@@ -38,3 +38,69 @@ pub fn withdraw_late(link: Link, queue: [Promise]) -> Triage {
 
   Triage { kept, withdrawn }
 }
+
+// Withdraws as few promises as it can. This is Moore and Hodgson's rule: go through the queue, and
+// whenever a promise would be late, withdraw the largest so far. Of equals, the newest goes.
+pub fn withdraw_fewest(link: Link, queue: [Promise]) -> Triage {
+  proved require is_in_order(queue)
+  claim is_on_time(link, result.kept) and is_in_order(result.kept)
+  claim is_permutation(result.kept + result.withdrawn, queue)
+
+  var kept = List<Promise>(), withdrawn = List<Promise>(), total: i128 = 0
+  for at, promise in queue {
+    invariant total == total_bytes(kept)
+    invariant is_on_time(link, kept) and is_in_order(kept)
+    invariant every earlier in kept { queue[..at].has(earlier) }
+    invariant is_permutation(kept + withdrawn, queue[..at])
+
+    spec before = kept
+    kept.push(promise)
+    total += promise.unsent
+    if total > link.room_before(promise.departure) {
+      place = find_largest(kept)
+      proof one_withdrawal_is_enough(link, before, promise, place)
+      largest = kept.remove(place)
+      total -= largest.unsent
+      withdrawn.push(largest)
+    }
+  }
+
+  Triage { kept, withdrawn }
+}
+
+fn find_largest(queue: [Promise]) -> Size {
+  require not queue.is_empty()
+  claim result < queue.size
+  claim every promise in queue { promise.unsent <= queue[result].unsent }
+
+  queue.find_max_by(promise => (promise.unsent, Int(promise.download))) else panic("it isn't empty")
+}
+
+// Without a promise that's at least as large, the new one ends no later than the queue did before.
+proof fn one_withdrawal_is_enough(link: Link, kept: [Promise], promise: Promise, place: Int) {
+  spec all = kept + [promise]
+
+  require is_on_time(link, kept) and is_in_order(all)
+  require 0 <= place < all.size and promise.unsent <= all[place].unsent
+
+  claim is_on_time(link, all.without(place))
+
+  spec rest = all.without(place)
+  prove every at in 0..rest.size { ends_in_time(link, rest, at) } by {
+    prove ends_in_time(link, kept, at)
+    if at < place {
+      prove rest[..at + 1] == kept[..at + 1]
+    } else {
+      prove rest[..at + 1] == all[..at + 2].without(place)
+      prove total_bytes(rest[..at + 1]) == total_bytes(all[..at + 2]) - all[place].unsent
+      prove rest[at] == all[at + 1]
+      if at + 1 < kept.size {
+        prove ends_in_time(link, kept, at + 1)
+        prove all[..at + 2] == kept[..at + 2]
+      } else {
+        prove all[at].departure.leave_by() <= all[at + 1].departure.leave_by()
+        prove link.room_before(kept[at].departure) <= link.room_before(promise.departure)
+      }
+    }
+  }
+}
