@@ -1,6 +1,7 @@
 // The order in which the link will send what has been promised. No other module can change it, so
 // the claims on Plan hold for the whole server.
 import ./departure { Departure, Millis }
+import ./fewest
 import ./link { Link, Speed }
 import ./promise {
   DownloadId, PassengerId, Promise, ends_in_time, is_in_order, is_on_time, total_bytes,
@@ -129,6 +130,9 @@ fn after_sending(queue: [Promise], at: Size, bytes: Size) -> List<Promise> {
 pub fn Plan.reschedule(edit self, departures: Map<PassengerId, Departure>) -> List<Promise> {
   claim @link == old @link
   claim is_permutation(@queue + result, with_departures(old @queue, departures))
+
+  // No other choice of promises to withdraw would have kept more.
+  claim fewest.no_more_fit(@link, with_departures(old @queue, departures), @queue.size)
 
   queue = with_departures(@queue, departures)
   triage.Triage { kept, withdrawn } = triage.withdraw_fewest(@link, queue)

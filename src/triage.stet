@@ -1,4 +1,5 @@
 // Chooses which promises to withdraw when a queue no longer fits on the link.
+import ./fewest
 import ./link { Link }
 import ./promise { Promise, ends_in_time, is_in_order, is_on_time, total_bytes }
 
@@ -45,6 +46,7 @@ pub fn withdraw_fewest(link: Link, queue: [Promise]) -> Triage {
   proved require is_in_order(queue)
   claim is_on_time(link, result.kept) and is_in_order(result.kept)
   claim is_permutation(result.kept + result.withdrawn, queue)
+  claim fewest.no_more_fit(link, queue, result.kept.size)
 
   var kept = List<Promise>(), withdrawn = List<Promise>(), total: i128 = 0
   for at, promise in queue {
@@ -52,13 +54,17 @@ pub fn withdraw_fewest(link: Link, queue: [Promise]) -> Triage {
     invariant is_on_time(link, kept) and is_in_order(kept)
     invariant every earlier in kept { queue[..at].has(earlier) }
     invariant is_permutation(kept + withdrawn, queue[..at])
+    invariant fewest.is_ahead_of_all(link, kept, queue[..at])
 
     spec before = kept
+    proof fewest.keeping_stays_ahead(link, kept, queue[..at], promise)
+    prove queue[..at] + [promise] == queue[..at + 1]
     kept.push(promise)
     total += promise.unsent
     if total > link.room_before(promise.departure) {
       place = find_largest(kept)
       proof one_withdrawal_is_enough(link, before, promise, place)
+      proof fewest.withdrawing_stays_ahead(link, kept, queue[..at + 1], place)
       largest = kept.remove(place)
       total -= largest.unsent
       withdrawn.push(largest)

@@ -1,0 +1,133 @@
+// Why triage.withdraw_fewest can't be beaten. Nothing here runs.
+//
+// Think of a rival who keeps some other choice of the promises. As both go through the queue, we
+// stay ahead: we've kept at least as many, and ours are no larger.
+import ./link { Link }
+import ./promise { DownloadId, Promise, ends_in_time, is_on_time, total_bytes }
+
+pub spec fn chosen(queue: [Promise], choice: Set<DownloadId>) -> [Promise] {
+  queue.filter(promise => choice.has(promise.download))
+}
+
+// No choice of these promises that's on time has more than `count` of them.
+pub spec fn no_more_fit(link: Link, queue: [Promise], count: Int) -> Bool {
+  every choice: Set<DownloadId> {
+    if is_on_time(link, chosen(queue, choice)) { chosen(queue, choice).size <= count }
+  }
+}
+
+// How far the promises fall short of a size, in all. More promises, or smaller ones, give more.
+spec fn shortfall(queue: [Promise], size: Int) -> Int {
+  queue.sum(promise => max(size - promise.unsent, 0))
+}
+
+pub spec fn is_ahead(kept: [Promise], rival: [Promise]) -> Bool {
+  rival.size <= kept.size and every size: Int {
+    size * rival.size - total_bytes(rival) <= shortfall(kept, size)
+  }
+}
+
+pub spec fn is_ahead_of_all(link: Link, kept: [Promise], queue: [Promise]) -> Bool {
+  every choice: Set<DownloadId> {
+    if is_on_time(link, chosen(queue, choice)) { is_ahead(kept, chosen(queue, choice)) }
+  }
+}
+
+proof fn shortfall_of_small(queue: [Promise], size: Int) {
+  require every promise in queue { promise.unsent <= size }
+  claim shortfall(queue, size) == size * queue.size - total_bytes(queue)
+
+  if queue.size > 0 { shortfall_of_small(queue[..queue.size - 1], size) }
+}
+
+// Keeping the next promise leaves us ahead, whether or not the rival keeps it too.
+pub proof fn keeping_stays_ahead(link: Link, kept: [Promise], queue: [Promise], next: Promise) {
+  require is_ahead_of_all(link, kept, queue)
+  claim is_ahead_of_all(link, kept + [next], queue + [next])
+
+  prove every choice: Set<DownloadId> {
+    if is_on_time(link, chosen(queue + [next], choice)) {
+      is_ahead(kept + [next], chosen(queue + [next], choice))
+    }
+  } by {
+    spec rival = chosen(queue, choice)
+    if is_on_time(link, chosen(queue + [next], choice)) {
+      if choice.has(next.download) {
+        prove chosen(queue + [next], choice) == rival + [next]
+        start_is_on_time(link, rival, next)
+        both_keep(kept, rival, next)
+      } else {
+        prove chosen(queue + [next], choice) == rival
+        both_keep(kept, rival, next)
+      }
+    }
+  }
+}
+
+proof fn start_is_on_time(link: Link, queue: [Promise], last: Promise) {
+  require is_on_time(link, queue + [last])
+  claim is_on_time(link, queue)
+  claim total_bytes(queue + [last]) <= link.room_before(last.departure)
+
+  prove ends_in_time(link, queue + [last], queue.size)
+  prove every at in 0..queue.size { ends_in_time(link, queue, at) } by {
+    prove ends_in_time(link, queue + [last], at)
+  }
+}
+
+proof fn both_keep(kept: [Promise], rival: [Promise], next: Promise) {
+  require is_ahead(kept, rival)
+  claim is_ahead(kept + [next], rival) and is_ahead(kept + [next], rival + [next])
+
+  prove every size: Int {
+    shortfall(kept + [next], size) == shortfall(kept, size) + max(size - next.unsent, 0)
+  }
+}
+
+// If all of ours are too many bytes, the rival can't have as many, so we can spare our largest.
+pub proof fn withdrawing_stays_ahead(link: Link, kept: [Promise], queue: [Promise], place: Int) {
+  require is_ahead_of_all(link, kept, queue)
+  require 0 <= place < kept.size and every promise in kept { promise.unsent <= kept[place].unsent }
+  require every promise in queue { link.room_before(promise.departure) < total_bytes(kept) }
+  claim is_ahead_of_all(link, kept.without(place), queue)
+
+  prove every choice: Set<DownloadId> {
+    if is_on_time(link, chosen(queue, choice)) {
+      is_ahead(kept.without(place), chosen(queue, choice))
+    }
+  } by {
+    spec rival = chosen(queue, choice)
+    if is_on_time(link, rival) {
+      if rival.size > 0 {
+        prove ends_in_time(link, rival, rival.size - 1)
+        prove queue.has(rival[rival.size - 1])
+        prove total_bytes(rival) < total_bytes(kept)
+      }
+
+      largest_can_go(kept, rival, place)
+    }
+  }
+}
+
+proof fn largest_can_go(kept: [Promise], rival: [Promise], place: Int) {
+  require is_ahead(kept, rival) and (rival.size == 0 or total_bytes(rival) < total_bytes(kept))
+  require 0 <= place < kept.size and every promise in kept { promise.unsent <= kept[place].unsent }
+  claim is_ahead(kept.without(place), rival)
+
+  spec largest = kept[place].unsent
+  spec rest = kept.without(place)
+  shortfall_of_small(kept, largest)
+  prove largest * rival.size - total_bytes(rival) <= shortfall(kept, largest)
+  prove rival.size < kept.size
+  prove total_bytes(rest) == total_bytes(kept) - largest
+  prove every size: Int {
+    size * rival.size - total_bytes(rival) <= shortfall(rest, size)
+  } by {
+    if size <= largest {
+      prove shortfall(rest, size) == shortfall(kept, size)
+    } else {
+      shortfall_of_small(rest, size)
+      prove (size - largest) * rival.size <= (size - largest) * rest.size
+    }
+  }
+}
