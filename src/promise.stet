@@ -27,11 +27,55 @@ pub spec fn is_on_time(link: Link, queue: [Promise]) -> Bool {
   every at in 0..queue.size { ends_in_time(link, queue, at) }
 }
 
-// Whoever leaves first is served first. If that order is late, so is every other.
+// Whoever leaves first is served first.
 pub spec fn is_in_order(queue: [Promise]) -> Bool {
   every j in 0..queue.size {
     every i in 0..j {
       queue[i].departure.leave_by() <= queue[j].departure.leave_by()
     }
+  }
+}
+
+// If that order is late, so is every other, so no refusal or withdrawal is the order's fault.
+pub proof fn leaving_order_is_best(link: Link, queue: [Promise], other_order: [Promise]) {
+  require is_in_order(queue) and is_permutation(queue, other_order)
+  claim if is_on_time(link, other_order) { is_on_time(link, queue) }
+
+  if is_on_time(link, other_order) {
+    prove every at in 0..queue.size { ends_in_time(link, queue, at) } by {
+      spec due = queue[at].departure
+      prove other_order.has(queue[at])
+      due_bytes_fit(link, other_order, due)
+      prove bytes_due_by(other_order, due) == bytes_due_by(queue, due)
+      prove bytes_due_by(queue[..at + 1], due) == total_bytes(queue[..at + 1])
+      prove bytes_due_by(queue[..at + 1], due) <= bytes_due_by(queue, due)
+    }
+  }
+}
+
+spec fn bytes_due_by(queue: [Promise], due: Departure) -> Int {
+  queue.sum(promise => if promise.departure.leave_by() <= due.leave_by() {
+    promise.unsent
+  } else {
+    0
+  })
+}
+
+// The last of the promises that are due by some time ends after all the rest of them.
+proof fn due_bytes_fit(link: Link, queue: [Promise], due: Departure) {
+  require is_on_time(link, queue)
+  require any promise in queue { promise.departure.leave_by() <= due.leave_by() }
+  claim bytes_due_by(queue, due) <= link.room_before(due)
+
+  spec last = queue.size - 1
+  if queue[last].departure.leave_by() <= due.leave_by() {
+    prove ends_in_time(link, queue, last)
+    prove bytes_due_by(queue, due) <= total_bytes(queue)
+  } else {
+    prove every at in 0..last { ends_in_time(link, queue[..last], at) } by {
+      prove ends_in_time(link, queue, at)
+    }
+
+    due_bytes_fit(link, queue[..last], due)
   }
 }
