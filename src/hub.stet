@@ -1,9 +1,10 @@
-// Shares the kiosk among the connections, and keeps its link going as time passes.
+// Shares the kiosk among the connections, and keeps it in step with the clock and the timetable.
 import shared_state { SharedState }
 import tasks
 import ./kiosk { Kiosk }
 import ./link { Speed }
 import ./promise { PassengerId }
+import ./timetable { database }
 
 pub shared port Hub = SharedState<Kiosk>
 
@@ -38,13 +39,31 @@ pub fn has_news(id: PassengerId) -> Bool {
   shared_state.read(Hub, kiosk => not kiosk.has(id) or kiosk.has_output(id))
 }
 
-// Feeds the link until this task is canceled.
-pub fn run_link() {
+// Runs until this task is canceled.
+pub fn run_background() { _ = tasks.all(feed_link, follow_timetable) }
+
+fn feed_link() {
   while promise_made.wait_until(
     forever,
     () => shared_state.read(Hub, kiosk => kiosk.has_promises()),
   ) {
     if tasks.sleep(tick) is not :woke { return }
     tasks.isolated(() => change(_ => {})) catch stop { Log.line("can't feed the link: {stop}") }
+  }
+}
+
+// This isn't left to the connection that made the change, which can end after its change is saved.
+fn follow_timetable() {
+  loop {
+    latest = database.state()
+    change(kiosk => kiosk.follow_timetable(flight => latest.boarding(flight)))
+
+    revision = latest.revision
+    news = database.watch(timetable => timetable.revision != revision) catch _ {
+      if tasks.is_canceled() { return }
+      panic("can't watch the timetable, so no promise can be trusted")
+    }
+
+    if not news.key.wait_until(forever, () => news.is_due()) { return }
   }
 }

@@ -1,6 +1,7 @@
 // In these tests the link carries 1,000 bytes a second, and every walk takes a minute.
 import ./departure { Departure }
 import ./library { EditionId }
+import ./model { Kilobytes, Seconds }
 import ./protocol
 
 fn leaving_at(seconds: Int) -> Boarding {
@@ -167,4 +168,103 @@ test "a newcomer replaces a passenger who is idle or should have left, and never
   _ = kiosk.run_until(2, [])
   _ = kiosk.arrive(5_000)
   expect ids.filter(id => not kiosk.has(id)) == [ids[7], ids[999]]
+}
+
+// ## Any mix of events
+
+type Who = Int where 0 <= it <= 2
+
+type Step =
+  | want(Who, Kilobytes)
+  | cancel(Who)
+  | move(Who, Seconds)
+  | stall(Who)
+  | wake(Who)
+  | pass_time
+
+// What one passenger has seen. Each edition's title is used only once.
+data Traveler {
+  id: PassengerId,
+  leave_at: Int,
+  is_stalled: Bool = false,
+  has_stalled: Bool = false,
+  received: Map<EditionId, Int> = Map(),  // for each promise that they're waiting on
+}
+
+fn Traveler.listen(edit self, edit kiosk: Kiosk, step: Step) {
+  while not @is_stalled and kiosk.has_output(@id) {
+    Output { notices, piece } = kiosk.take_output(@id)
+    for notice in notices { @hear(notice, step) }
+    got = piece else continue
+    expect @received.get(got.edition.id) == got.offset
+    @received[got.edition.id] = got.offset + got.size
+    kiosk.acknowledge(@id, got.edition.id, got.offset + got.size)
+  }
+}
+
+fn Traveler.hear(edit self, notice: Notice, step: Step) {
+  match notice {
+    :promised(edition) => @received[edition.id] = 0
+    :done(edition) =>
+      expect @received.swap_remove(edition) == (edition.name.to_int() else 0) * 1_000
+    :withdrawn(edition, reason) => {
+      expect @received.swap_remove(edition) is not none
+
+      // Someone who keeps up only loses a promise by canceling it or by a change of gate.
+      expect @has_stalled or reason is :canceled or (reason is :moved and step is :move(_, _))
+    }
+    :welcome(_) | :boarding(_) | :offer(_) | :refused(_, _) => {}
+  }
+}
+
+fn take_step(edit kiosk: Kiosk, edit travelers: List<Traveler>, step: Step) {
+  match step {
+    :want(who, size) => kiosk.request(travelers[who].id, [wish("t{kiosk.last_id}", [size])])
+    :cancel(who) => if travelers[who].received.keys().first() is some(edition) {
+      kiosk.withdraw(travelers[who].id, edition, :canceled)
+    }
+    :move(who, leave_at) => {
+      travelers[who].leave_at = leave_at
+      flight = kiosk.passengers.at(travelers[who].id).flight
+      kiosk.follow_timetable(name => if name == flight { leaving_at(leave_at) } else { none })
+    }
+    :stall(who) => travelers[who] = Traveler {
+      ..travelers[who],
+      is_stalled: true,
+      has_stalled: true,
+    }
+    :wake(who) => travelers[who].is_stalled = false
+    :pass_time => kiosk.advance(kiosk.plan.link.now + 200)
+  }
+
+  kiosk.fill_link()
+  for edit traveler in travelers { traveler.listen(edit kiosk, step) }
+}
+
+test "whatever the others do, a passenger who keeps up has each download in time" (
+  steps: List<Step>,
+) {
+  var kiosk = Kiosk.new(1, 0), travelers = List<Traveler>()
+  for leave_at in [5, 9, 14] {
+    travelers.push(Traveler { id: kiosk.arrive(leave_at), leave_at })
+  }
+
+  // A wait is long enough to run out a stalled passenger's window.
+  for step in steps {
+    take_step(edit kiosk, edit travelers, step)
+    for _ in 0..(if step is :pass_time { 10 } else { 0 }) { tick(edit kiosk, edit travelers) }
+  }
+
+  while kiosk.plan.link.now <= 16_000 { tick(edit kiosk, edit travelers) }
+  expect not kiosk.has_promises()
+  for who in 0..3 { take_step(edit kiosk, edit travelers, :wake(who)) }
+  expect travelers.all(traveler => traveler.received.is_empty())
+}
+
+fn tick(edit kiosk: Kiosk, edit travelers: List<Traveler>) {
+  take_step(edit kiosk, edit travelers, :pass_time)
+  for traveler in travelers {
+    is_waiting = not traveler.is_stalled and not traveler.received.is_empty()
+    expect not is_waiting or kiosk.plan.link.now <= traveler.leave_at * 1_000
+  }
 }

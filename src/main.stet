@@ -29,7 +29,7 @@ fn run_listener(address: net.Address, setup: talk.Setup) {
     port => Console.line("listening on {address.line_with_port(port)}"),
     connection => talk.handle_connection(edit connection, setup),
     talk.send_goodbye,
-    background: hub.run_link,
+    background: hub.run_background,
   )
   if not has_listened { tasks.quit(1) }
 }

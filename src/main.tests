@@ -1,6 +1,6 @@
 // These tests run the real main on a simulated network, disk and clock.
 import server/scenarios {
-  checkpoint, close, move_clock, power_loss, remove_file, send_sigterm, set_disk_fault, start,
+  checkpoint, close, move_clock, power_loss, remove_file, send_sigterm, set_disk_fault, start, wait,
   write_bytes, write_file,
 }
 
@@ -334,5 +334,60 @@ test "a longer walk withdraws a promise, whether the gate or the way to it chang
     expect ann.listen_until("WITHDRAWN film/hd moved", 1ms)
     expect ann.word("BOARDING", 1) == gate
     expect ann.ask("WANT film") == "OFFER film/sd"
+  })
+}
+
+test "a request that races with a gate change never keeps a promise that can't be met" {
+  with_airport(() => {
+    var phones = [arrive("ann", 1h)]
+    simulate(only: [], () => {
+      _ = tasks.all(
+        () => tasks.each(edit phones, (_, phone) => { _ = phone.ask("WANT film") }),
+        () => set_flight("ann", 1m + 10s),
+      )
+    })
+
+    edit ann = phones[0]
+    expect ann.has_heard("OFFER film/sd") or ann.listen_until("WITHDRAWN film/hd moved", 1ms)
+  })
+}
+
+test "whatever fails, a confirmed change is kept, and passengers hear of any that is saved" {
+  with_airport(() => {
+    var ann = arrive("ann", 1h)
+    before = send("desk", "SHOW ann")
+    reply = simulate(() => send("desk", "GATE A1 600"))
+
+    sign_in_staff("again")
+    after = send("again", "SHOW ann")
+    expect reply != "OK" or after != before
+    expect ann.listen_until(after, 1s) or ann.is_cut_off
+  })
+}
+
+test "a stalled disk delays a gate change, but no download" {
+  with_airport(() => {
+    var ann = arrive("ann", 1h)
+    set_disk_fault(:slow(5m))
+    expect send("desk", "GATE A1 600") == ""
+    close("desk")
+    expect ann.ask("WANT guide") == "PROMISED guide/pdf"
+    expect ann.download_until("DONE guide/pdf", 3s)
+
+    set_disk_fault(:ok)
+    wait(6m)
+    expect ann.listen_until("BOARDING A1 {ann.word("BOARDING", 2)} {ann.leave_by() - 9m}", 1s)
+  })
+}
+
+test "a shutdown doesn't wait for a download" {
+  with_airport(() => {
+    var ann = arrive("ann", 1h)
+    expect ann.ask("WANT film") == "PROMISED film/hd"
+    since = checkpoint()
+    send_sigterm()
+    expect since.exit_codes() == [0]
+    expect checkpoint().at - since.at < 1000
+    expect ann.listen_until("BYE shutdown", 1s)
   })
 }

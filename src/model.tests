@@ -23,15 +23,13 @@ pub fn Request.promise(self, id: Int) -> Promise {
   }
 }
 
-// Tries every order in which the requests could be sent.
-pub fn some_order_fits(requests: [Request], start: Int = 0) -> Bool {
-  for at, first in requests {
-    end = start + first.kilobytes
-    if end + first.walk > first.boarding { return false }  // It would only be later in its turn.
-    if some_order_fits(requests[..at] + requests[at + 1..], end) { return true }
-  }
-
-  requests.is_empty()
+// Some request has to be able to wait for all the rest. Any that can will do as the last, since
+// taking it out of an order only makes the others earlier.
+pub fn some_order_fits(requests: [Request]) -> Bool {
+  end = requests.sum(request => request.kilobytes)
+  last = requests.find_where(request => end + request.walk <= request.boarding)
+    else return requests.is_empty()
+  some_order_fits(requests[..last] + requests[last + 1..])
 }
 
 // Tries every choice of requests to withdraw.

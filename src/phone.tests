@@ -10,6 +10,7 @@ pub data Phone {
   answer: Text = "",       // the first two words of the answer to the last `ask`
   files: Map<Text, List<u8>> = Map(),
   unacknowledged: Set<Text> = Set(),  // the editions that have grown since their last ACK
+  is_cut_off: Bool = false,
 }
 
 pub fn Phone.file(self, edition: Str) -> List<u8> { @files.get(edition) else [] }
@@ -30,6 +31,7 @@ pub fn Phone.leave_by(self) -> Moment {
 fn Phone.exchange(edit self, text: Str) {
   reply = write_bytes_until(@connection, text, 100ms, reply => not reply.bytes().is_empty())
   @input.extend(reply.bytes())
+  @is_cut_off = reply.is_closed()
   while @take_message() {}
 }
 
@@ -66,7 +68,7 @@ pub fn Phone.ask(edit self, line: Str) -> Text {
 // Acknowledges nothing. Returns whether a line that begins with `start` came in time.
 pub fn Phone.listen_until(edit self, start: Str, limit: Duration) -> Bool {
   deadline = Clock.monotonic() + limit
-  while not @has_heard(start) and Clock.monotonic() < deadline { @exchange("") }
+  while not @has_heard(start) and not @is_cut_off and Clock.monotonic() < deadline { @exchange("") }
   @has_heard(start)
 }
 

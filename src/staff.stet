@@ -2,7 +2,6 @@
 import error
 import server/listener
 import server/rules
-import ./hub
 import ./protocol
 import ./rejection { Rejection }
 import ./timetable { database, Timetable }
@@ -30,7 +29,7 @@ fn respond(line: [u8]) -> Text {
   }
 }
 
-// Returns the reply, once the change is on disk and the kiosk has replanned.
+// Returns the reply, once the change is on disk. hub.follow_timetable takes it from there.
 fn change(apply: pure fn(edit Timetable, Moment) fails Rejection uses nothing) -> Text {
   database.change(
     rules.no_caller(),
@@ -40,8 +39,5 @@ fn change(apply: pure fn(edit Timetable, Moment) fails Rejection uses nothing) -
     fail Rejection.down
   }
 
-  // Another change may have been saved since, so the kiosk is given the latest timetable.
-  latest = database.state()
-  hub.change(kiosk => kiosk.follow_timetable(flight => latest.boarding(flight)))
   "OK\n"
 }

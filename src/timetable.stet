@@ -20,11 +20,16 @@ FlightIndexes is store.Indexes<Name, Flight> {
 pub type Timetable {
   gates: store.Table<Name, Gate> = store.Table(),
   flights: store.Table<Name, Flight, store.InMemory, FlightIndexes> = store.Table(),
+  pub readonly revision: Int = 0,  // goes up with every change
 }
 
 pub Timetable is store.Tables
 
 pub Timetable is saved_state.Stored {
+  fn add_to_change(_before: Timetable, edit after: Timetable, edit _tx: saved_state.Tx) {
+    after.revision += 1
+  }
+
   fn rules(before: Timetable, after: Timetable, edit tx: saved_state.Tx) {
     gates_exist = after.flights.all_new_values(
       before.flights,
