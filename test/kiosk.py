@@ -1,0 +1,159 @@
+#!/usr/bin/env python3
+"""Runs the built kiosk on real sockets, with a client that shares none of its code.
+
+The test runner sets PROGRAM and PORT, and starts this in an empty folder.
+"""
+import asyncio
+import os
+import resource
+import subprocess
+import time
+import zlib
+from datetime import datetime, timezone
+
+PORT = int(os.environ["PORT"])
+TOKEN = os.urandom(16).hex()
+LINK_SPEED = 12_500_000  # bytes a second
+WALK = 60
+MAX_PASSENGERS = 1000
+MAX_DOWNLOADS = 10
+
+
+class Client:
+    @classmethod
+    async def connect(cls, greeting):
+        client = cls()
+        client.reader, client.writer = await asyncio.open_connection("127.0.0.1", PORT)
+        client.file = bytearray()
+        client.greeted = await client.ask(greeting)
+        if client.greeted[0] == "WELCOME":
+            assert (await client.next_line())[0] == "BOARDING"
+        return client
+
+    def say(self, line):
+        self.writer.write(f"{line}\n".encode())
+
+    async def ask(self, line):
+        self.say(line)
+        return await self.next_line()
+
+    async def next_message(self):
+        words = (await self.reader.readline()).decode().split()
+        if words[0] != "PIECE":
+            return words, None
+        piece = await self.reader.readexactly(int(words[3]))
+        assert zlib.crc32(piece) == int(words[4], 16)
+        return words, piece
+
+    async def next_line(self):
+        """Skips any pieces, without acknowledging them."""
+        while True:
+            words, piece = await self.next_message()
+            if piece is None:
+                return words
+
+    async def download(self, size):
+        while len(self.file) < size:
+            words, piece = await self.next_message()
+            assert piece is not None and int(words[2]) == len(self.file), words
+            self.file += piece
+            self.say(f"ACK {words[1]} {len(self.file)}")
+
+
+async def set_flight(desk, flight, seconds_left):
+    boarding = datetime.fromtimestamp(time.time() + seconds_left + WALK, timezone.utc)
+    assert await desk.ask(f"FLIGHT {flight} A1 {boarding.isoformat()}") == ["OK"]
+
+
+def open_media(title, edition):
+    os.makedirs(f"media/{title}", exist_ok=True)
+    return open(f"media/{title}/{edition}", "wb")
+
+
+async def check_full_kiosk(desk):
+    """Every passenger has as many promises as they may, and then their flight moves earlier."""
+    titles = [f"title{number}" for number in range(MAX_DOWNLOADS)]
+    for title in titles:
+        with open_media(title, "hd") as file:
+            file.truncate(100 * LINK_SPEED)  # It's sparse, so it takes no room on the disk.
+    await set_flight(desk, "KL2", 2_000_000)
+
+    started = time.monotonic()
+    passengers = [await Client.connect("HELLO KL2") for _ in range(MAX_PASSENGERS)]
+    for passenger in passengers:
+        passenger.say("WANT " + " ".join(titles))
+        for _ in titles:
+            assert (await passenger.next_line())[0] == "PROMISED"
+    print(f"10,000 promises took {time.monotonic() - started:.2f} s")
+    assert (await Client.connect("HELLO KL2")).greeted == ["ERR", "full"]
+
+    # There's time for half of the promises, and the newest are the ones that go.
+    kept = MAX_PASSENGERS // 2
+    started = time.monotonic()
+    await set_flight(desk, "KL2", kept * MAX_DOWNLOADS * 100 + 30)
+    for passenger in passengers[kept:]:
+        assert (await passenger.next_line())[0] == "BOARDING"
+        for _ in titles:
+            assert (await passenger.next_line())[::2] == ["WITHDRAWN", "moved"]
+    print(f"5,000 withdrawals were heard in {time.monotonic() - started:.2f} s")
+
+    for passenger in passengers[:kept]:
+        assert (await passenger.next_line())[0] == "BOARDING"
+        assert await passenger.ask("EDITIONS none") == ["END"]
+    return passengers
+
+
+async def check_resumed_film(desk):
+    film = os.urandom(4 * LINK_SPEED)
+    with open_media("film", "hd") as file:
+        file.write(film)
+    await set_flight(desk, "KL1", 60)
+
+    started = time.monotonic()
+    ann = await Client.connect("HELLO KL1")
+    _, edition, _, version = await ann.ask("WANT film")
+    await ann.download(len(film) // 2)
+
+    back = await Client.connect(f"HELLO KL1 {ann.greeted[1]}")
+    back.file = ann.file
+    assert await ann.next_line() == ["BYE", "replaced"]
+    assert (await back.ask(f"RESUME {edition} {version} {len(back.file)}"))[0] == "PROMISED"
+    await back.download(len(film))
+    assert await back.next_line() == ["DONE", edition]
+    assert back.file == film
+
+    elapsed = time.monotonic() - started
+    print(f"4 s of film took {elapsed:.2f} s")
+    assert elapsed >= 3.7, "the link ran faster than its stated speed"
+
+
+async def check_all():
+    desk = await Client.connect(f"STAFF {TOKEN}")
+    assert await desk.ask(f"GATE A1 {WALK}") == ["OK"]
+    crowd = await check_full_kiosk(desk)
+    await check_resumed_film(desk)  # It shares the link with the crowd's 5,000 promises.
+    for passenger in crowd:
+        passenger.writer.close()
+
+
+def main():
+    _, most_files = resource.getrlimit(resource.RLIMIT_NOFILE)
+    resource.setrlimit(resource.RLIMIT_NOFILE, (min(most_files, 8192), most_files))
+    os.mkdir("media")
+    options = ["--listen", f"127.0.0.1:{PORT}", "--media", "media"]
+    options += ["--link-speed", str(LINK_SPEED // 1000)]
+    server = subprocess.Popen(
+        [os.environ["PROGRAM"], *options],
+        env={**os.environ, "STAFF_TOKENS": f"desk:{TOKEN}", "DATA": "data"},
+        stdout=subprocess.PIPE,
+    )
+    try:
+        assert server.stdout.readline().startswith(b"listening on")
+        asyncio.run(asyncio.wait_for(check_all(), 120))
+        server.terminate()
+        assert server.wait(10) == 0
+    finally:
+        server.kill()
+
+
+main()
