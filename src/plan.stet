@@ -6,7 +6,7 @@ import ./link { Link, Speed }
 import ./promise {
   DownloadId, PassengerId, Promise, ends_in_time, is_in_order, is_on_time, total_bytes,
 }
-import ./triage
+import ./triage { Triage }
 
 pub type Plan { pub readonly link: Link, pub readonly queue: List<Promise> = [] }
   // At the stated speed, every promise is kept before its passenger has to start walking.
@@ -82,7 +82,7 @@ pub fn Plan.advance(edit self, now: Millis) -> List<Promise> {
     return []
   }
 
-  triage.Triage { kept, withdrawn } = triage.withdraw_late(link, @queue)
+  Triage { kept, withdrawn } = triage.withdraw_late(link, @queue)
   self = Plan { link, queue: kept }
   withdrawn
 }
@@ -107,7 +107,7 @@ pub fn Plan.hand_over(edit self, at: Size, bytes: Size) -> List<Promise> {
     queue[later + queue.size - @queue.size] == @queue[later]
   }
 
-  triage.Triage { kept, withdrawn } = triage.withdraw_late(link, queue)
+  Triage { kept, withdrawn } = triage.withdraw_late(link, queue)
   self = Plan { link, queue: kept }
   withdrawn
 }
@@ -131,11 +131,18 @@ pub fn Plan.reschedule(edit self, departures: Map<PassengerId, Departure>) -> Li
   claim @link == old @link
   claim is_permutation(@queue + result, with_departures(old @queue, departures))
 
+  // No promise is lost or changes size, and those that are kept go by the new departures.
+  claim @queue.size + result.size == old @queue.size
+  claim total_bytes(@queue + result) == total_bytes(old @queue)
+  claim every promise in @queue {
+    if departures.get(promise.passenger) is some(departure) { promise.departure == departure }
+  }
+
   // No other choice of promises to withdraw would have kept more.
   claim fewest.no_more_fit(@link, with_departures(old @queue, departures), @queue.size)
 
   queue = with_departures(@queue, departures)
-  triage.Triage { kept, withdrawn } = triage.withdraw_fewest(@link, queue)
+  Triage { kept, withdrawn } = triage.withdraw_fewest(@link, queue)
   @queue = kept
   withdrawn
 }
