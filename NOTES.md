@@ -16,3 +16,20 @@
 5. What I'm sent is the file that I asked for, and I can check every piece of it.
 6. If what I want fits, I get it. If only a smaller edition fits, I'm offered that.
 7. A passenger who stalls doesn't cost me my download.
+
+## Other rules
+
+- Earlier wishes in a list get the first pick of the link's time. An offer is the largest smaller edition that fits.
+- The offers in one reply fit together, but they reserve nothing, so accepting one is a new request.
+- When withdrawals are needed, the one with the most left to send goes, from among the late one and those ahead of it. Of equals, the newest goes. A withdrawn promise doesn't come back by itself if the flight is then delayed.
+- The link is handed its bytes up to 250 ms early, and those aren't taken back. Once a download's last byte has been handed over, no change of gate withdraws it, however slowly the device reads.
+- A passenger with two seconds of the link's time unacknowledged is passed over until they acknowledge more.
+- If the server itself is held up for longer than the link's backlog lasts, the promises that no longer fit are withdrawn as `behind`.
+- The device remembers how much it has acknowledged, so resuming works after a restart. Promises and passes aren't saved.
+- A `RESUME` of a download that's under way gives up its promise first, even if the new request is then refused.
+- A file's version is its size and the time that it was modified. Empty files, links and names that the protocol can't carry aren't offered.
+- A wish list has at most 20 wishes, and a line at most 4,096 bytes. A passenger has at most 10 downloads at once, and one edition of each title.
+- At most 1,000 passengers are connected. A newcomer then replaces the earliest who has no download or should already have left, and otherwise gets `ERR full`.
+- There are at most 10,000 gates and 100,000 flights, and a walk is at most a day. A flight is forgotten at the first `FLIGHT` command that comes more than a day after it boards.
+- A change to the timetable takes effect only once it's saved. After `ERR down`, staff should send it again.
+- Nothing is encrypted, so staff should connect over a network that passengers can't listen to.
