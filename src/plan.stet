@@ -98,6 +98,11 @@ pub fn Plan.hand_over(edit self, at: Size, bytes: Size) -> List<Promise> {
 
   // Only a promise that was passed over can suffer for it.
   claim if at == 0 { result.is_empty() }
+  spec served = old @queue[at]
+  claim if bytes < served.unsent {
+    @queue.has(Promise { ..served, unsent: served.unsent - bytes })
+  }
+
   claim every later in at + 1..old @queue.size { @queue.has(old @queue[later]) }
 
   link = Link { ..@link, backlog: @link.backlog + bytes }
