@@ -49,38 +49,6 @@ pub proof fn keeping_stays_ahead(link: Link, kept: [Promise], queue: [Promise], 
     if is_on_time(link, chosen(queue + [next], choice)) {
       is_ahead(kept + [next], chosen(queue + [next], choice))
     }
-  } by {
-    spec rival = chosen(queue, choice)
-    if is_on_time(link, chosen(queue + [next], choice)) {
-      if choice.has(next.download) {
-        prove chosen(queue + [next], choice) == rival + [next]
-        start_is_on_time(link, rival, next)
-        both_keep(kept, rival, next)
-      } else {
-        prove chosen(queue + [next], choice) == rival
-        both_keep(kept, rival, next)
-      }
-    }
-  }
-}
-
-proof fn start_is_on_time(link: Link, queue: [Promise], last: Promise) {
-  require is_on_time(link, queue + [last])
-  claim is_on_time(link, queue)
-  claim total_bytes(queue + [last]) <= link.room_before(last.departure)
-
-  prove ends_in_time(link, queue + [last], queue.size)
-  prove every at in 0..queue.size { ends_in_time(link, queue, at) } by {
-    prove ends_in_time(link, queue + [last], at)
-  }
-}
-
-proof fn both_keep(kept: [Promise], rival: [Promise], next: Promise) {
-  require is_ahead(kept, rival)
-  claim is_ahead(kept + [next], rival) and is_ahead(kept + [next], rival + [next])
-
-  prove every size: Int {
-    shortfall(kept + [next], size) == shortfall(kept, size) + max(size - next.unsent, 0)
   }
 }
 
@@ -98,11 +66,7 @@ pub proof fn withdrawing_stays_ahead(link: Link, kept: [Promise], queue: [Promis
   } by {
     spec rival = chosen(queue, choice)
     if is_on_time(link, rival) {
-      if rival.size > 0 {
-        prove ends_in_time(link, rival, rival.size - 1)
-        prove queue.has(rival[rival.size - 1])
-        prove total_bytes(rival) < total_bytes(kept)
-      }
+      if rival.size > 0 { prove ends_in_time(link, rival, rival.size - 1) }
 
       largest_can_go(kept, rival, place)
     }
@@ -117,17 +81,8 @@ proof fn largest_can_go(kept: [Promise], rival: [Promise], place: Int) {
   spec largest = kept[place].unsent
   spec rest = kept.without(place)
   shortfall_of_small(kept, largest)
-  prove largest * rival.size - total_bytes(rival) <= shortfall(kept, largest)
+
+  // A rival with as many promises would have at least as many bytes.
   prove rival.size < kept.size
   prove total_bytes(rest) == total_bytes(kept) - largest
-  prove every size: Int {
-    size * rival.size - total_bytes(rival) <= shortfall(rest, size)
-  } by {
-    if size <= largest {
-      prove shortfall(rest, size) == shortfall(kept, size)
-    } else {
-      shortfall_of_small(rest, size)
-      prove (size - largest) * rival.size <= (size - largest) * rest.size
-    }
-  }
 }

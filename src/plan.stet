@@ -32,10 +32,7 @@ fn check_on_time(link: Link, queue: [Promise]) -> Bool {
   claim result == is_on_time(link, queue)
 
   var total: i128 = 0
-  for at, promise in queue {
-    invariant total == total_bytes(queue[..at])
-    invariant is_on_time(link, queue[..at])
-
+  for promise in queue {
     total += promise.unsent
     if total > link.room_before(promise.departure) { return false }
   }

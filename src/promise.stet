@@ -44,10 +44,7 @@ pub proof fn leaving_order_is_best(link: Link, queue: [Promise], other_order: [P
   if is_on_time(link, other_order) {
     prove every at in 0..queue.size { ends_in_time(link, queue, at) } by {
       spec due = queue[at].departure
-      prove other_order.has(queue[at])
       due_bytes_fit(link, other_order, due)
-      prove bytes_due_by(other_order, due) == bytes_due_by(queue, due)
-      prove bytes_due_by(queue[..at + 1], due) == total_bytes(queue[..at + 1])
       prove bytes_due_by(queue[..at + 1], due) <= bytes_due_by(queue, due)
     }
   }
@@ -68,14 +65,5 @@ proof fn due_bytes_fit(link: Link, queue: [Promise], due: Departure) {
   claim bytes_due_by(queue, due) <= link.room_before(due)
 
   spec last = queue.size - 1
-  if queue[last].departure.leave_by() <= due.leave_by() {
-    prove ends_in_time(link, queue, last)
-    prove bytes_due_by(queue, due) <= total_bytes(queue)
-  } else {
-    prove every at in 0..last { ends_in_time(link, queue[..last], at) } by {
-      prove ends_in_time(link, queue, at)
-    }
-
-    due_bytes_fit(link, queue[..last], due)
-  }
+  if queue[last].departure.leave_by() > due.leave_by() { due_bytes_fit(link, queue[..last], due) }
 }

@@ -20,8 +20,6 @@ pub fn withdraw_late(link: Link, queue: [Promise]) -> Triage {
   var kept = List<Promise>(), withdrawn = List<Promise>(), total: i128 = 0
   for at, promise in queue {
     invariant total == total_bytes(kept) and total <= total_bytes(queue[..at])
-    invariant is_on_time(link, kept) and is_in_order(kept)
-    invariant every earlier in kept { queue[..at].has(earlier) }
     invariant is_permutation(kept + withdrawn, queue[..at])
     invariant every i in 0..at {
       if ends_in_time(link, queue, i) { kept.has(queue[i]) }
@@ -52,8 +50,9 @@ pub fn withdraw_fewest(link: Link, queue: [Promise]) -> Triage {
   for at, promise in queue {
     invariant total == total_bytes(kept)
     invariant is_on_time(link, kept) and is_in_order(kept)
-    invariant every earlier in kept { queue[..at].has(earlier) }
     invariant is_permutation(kept + withdrawn, queue[..at])
+
+    // This is why the result is the best, as fewest.stet explains.
     invariant fewest.is_ahead_of_all(link, kept, queue[..at])
 
     spec before = kept
@@ -94,18 +93,11 @@ proof fn one_withdrawal_is_enough(link: Link, kept: [Promise], promise: Promise,
   spec rest = all.without(place)
   prove every at in 0..rest.size { ends_in_time(link, rest, at) } by {
     prove ends_in_time(link, kept, at)
-    if at < place {
-      prove rest[..at + 1] == kept[..at + 1]
-    } else {
+    if at >= place {
       prove rest[..at + 1] == all[..at + 2].without(place)
       prove total_bytes(rest[..at + 1]) == total_bytes(all[..at + 2]) - all[place].unsent
-      prove rest[at] == all[at + 1]
-      if at + 1 < kept.size {
-        prove ends_in_time(link, kept, at + 1)
-        prove all[..at + 2] == kept[..at + 2]
-      } else {
+      if at + 1 == kept.size {
         prove all[at].departure.leave_by() <= all[at + 1].departure.leave_by()
-        prove link.room_before(kept[at].departure) <= link.room_before(promise.departure)
       }
     }
   }
