@@ -154,6 +154,70 @@ test "going back for a bad piece counts it again, and can't take another passeng
   expect kiosk.run_until(9, [ann, bo]) == ["6000 DONE b/5"]
 }
 
+// ## Leaving
+
+test "a passenger who leaves, or is replaced, frees the time of all their downloads" {
+  var kiosk = Kiosk.new(1, 0)
+  ann = kiosk.arrive(10)
+  bo = kiosk.arrive(10)
+  _ = kiosk.ask(ann, [wish("a", [2]), wish("b", [3]), wish("c", [4])])
+  _ = kiosk.ask(bo, [wish("d", [1])])
+  if each(false, true) { kiosk.leave(ann) } else { kiosk.dismiss_holder_of("pass 0") }
+
+  expect kiosk.ask(bo, [wish("e", [10, 9])]) == ["OFFER e/9 9000"]
+  expect kiosk.run_until(10, [bo]) == ["750 DONE d/1"]
+}
+
+// ## Changes to the timetable
+
+// Makes one change, which gives each of these passengers a new time to leave.
+fn Kiosk.move(edit self, moves: [(PassengerId, Int)]) {
+  times = Map.of(moves, ((id, leave_at)) => (@passengers.at(id).flight, leave_at))
+  @follow_timetable(flight => leaving_at(try times.get(flight)))
+}
+
+fn Kiosk.withdrawals(edit self, ids: [PassengerId]) -> List<Text> {
+  ids.flat_map(id => @news(id)).filter(line => line.starts_with("WITHDRAWN"))
+}
+
+// If Ann moved alone, Cy's film would go to save hers, and then hers would go to save Bo's guide.
+test "a change that moves several passengers withdraws the fewest for all of them together" {
+  var kiosk = Kiosk.new(1, 0)
+  ids = [kiosk.arrive(100), kiosk.arrive(101), kiosk.arrive(7)]
+  (ann, bo) = each((ids[0], ids[1]), (ids[1], ids[0]))
+  _ = kiosk.ask(ann, [wish("ann", [4])])
+  _ = kiosk.ask(bo, [wish("bo", [1])])
+  _ = kiosk.ask(ids[2], [wish("cy", [5])])
+
+  kiosk.move([(ann, 4), (bo, 4)])
+  expect kiosk.withdrawals(ids) == ["WITHDRAWN ann/4 moved"]
+}
+
+test "two passengers whose flights trade times both keep their promises" {
+  var kiosk = Kiosk.new(1, 0)
+  (first, second) = each((5, 10), (10, 5))
+  ann = kiosk.arrive(first)
+  bo = kiosk.arrive(second)
+  _ = kiosk.ask(ann, [wish("a", [5])])
+  _ = kiosk.ask(bo, [wish("b", [5])])
+
+  kiosk.move([(ann, second), (bo, first)])
+  expect kiosk.withdrawals([ann, bo]).is_empty()
+}
+
+test "after a delay, the promises that were already made can wait for a new request" {
+  var kiosk = Kiosk.new(1, 0)
+  ann = kiosk.arrive(5)
+  bo = kiosk.arrive(6)
+  _ = kiosk.ask(ann, [wish("a", [5])])
+  expect kiosk.ask(bo, [wish("b", [6])]) == ["REFUSED b time"]
+
+  kiosk.move([(ann, 11)])
+  expect kiosk.withdrawals([ann, bo]).is_empty()
+  expect kiosk.ask(bo, [wish("b", [6])]) == ["PROMISED b/6 6000 v"]
+  expect kiosk.run_until(11, [ann, bo]) == ["5750 DONE b/6", "10750 DONE a/5"]
+}
+
 // ## A full kiosk
 
 test "a newcomer replaces a passenger who is idle or should have left, and never one who's waiting" {

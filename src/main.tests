@@ -337,6 +337,22 @@ test "a longer walk withdraws a promise, whether the gate or the way to it chang
   })
 }
 
+test "a delay or a shorter walk lets an earlier promise wait for someone else's request" {
+  with_airport(() => {
+    var ann = arrive("ann", 21s)
+    expect send("desk", "GATE B2 60") == "OK"
+    set_flight("bo", 1m + 21s, gate: "B2")
+    var bo = Phone { connection: "bo" }
+    bo.say("HELLO bo")
+    expect bo.listen_until("BOARDING B2", 1s)
+    expect ann.ask("WANT film") == "PROMISED film/hd"
+    expect bo.ask("WANT film") == "REFUSED film"
+
+    if each(false, true) { set_flight("ann", 1h) } else { expect send("desk", "GATE A1 0") == "OK" }
+    expect bo.ask("WANT film") == "PROMISED film/hd"
+  })
+}
+
 test "a request that races with a gate change never keeps a promise that can't be met" {
   with_airport(() => {
     var phones = [arrive("ann", 1h)]
