@@ -1,7 +1,8 @@
 // In these tests the link carries 1,000 bytes a second, and every walk takes a minute.
 import ./departure { Departure }
 import ./library { EditionId }
-import ./model { Kilobytes, Seconds }
+import ./ledger { Ledger, Who }
+import ./model { Kilobytes, Seconds, ShortWalk, most_that_fit, some_order_fits }
 import ./protocol
 
 fn leaving_at(seconds: Int) -> Boarding {
@@ -236,8 +237,6 @@ test "a newcomer replaces a passenger who is idle or should have left, and never
 
 // ## Any mix of events
 
-type Who = Int where 0 <= it <= 2
-
 type Step =
   | want(Who, Kilobytes)
   | cancel(Who)
@@ -331,4 +330,157 @@ fn tick(edit kiosk: Kiosk, edit travelers: List<Traveler>) {
     is_waiting = not traveler.is_stalled and not traveler.received.is_empty()
     expect not is_waiting or kiosk.plan.link.now <= traveler.leave_at * 1_000
   }
+}
+
+// ## Against a ledger
+
+type Choice = Int where 0 <= it <= 5
+type ShortList = List<Choice> where it.size <= 4
+data Move { boards_in: Seconds, walk: ShortWalk }
+
+type Event =
+  | want(Who, ShortList)
+  | resume(Who, Choice, acknowledged: Kilobytes)
+  | cancel(Who, Choice)
+  | reconnect(Who)
+  | move([Move?; 3])
+  | stall_or_wake(Who)
+  | pass_a_second
+
+// There are few titles, so that a wish often names one that's under way.
+fn wish_for(choice: Choice) -> Wish {
+  match choice {
+    0..=2 => wish("film", [6, 3, 1][choice..])
+    3 | 4 => wish("guide", [4, 2][choice - 3..])
+    else => wish("map", [1])
+  }
+}
+
+// A kiosk with three passengers, and the ledger of what they've been told.
+data Trial {
+  kiosk: Kiosk = Kiosk.new(1, 0),
+  ids: List<PassengerId> = [],
+  ledger: Ledger = Ledger {},
+}
+
+fn Trial.join(edit self, who: Who) -> PassengerId {
+  @kiosk.join("pass {who}", "KL{who}", @ledger.boardings[who])
+}
+
+// Like the hub, this only sends to those that the kiosk wakes. Returns what each was told.
+fn Trial.deliver(edit self) -> List<List<Notice>> {
+  var heard = List.filled(3, List<Notice>())
+  for id in @kiosk.take_to_wake() {
+    who = @ids.find(id) else continue
+    while @kiosk.has_output(id) {
+      Output { notices, piece } = @kiosk.take_output(id)
+      for notice in notices { @ledger.hear(who, notice) }
+      heard[who].extend(notices)
+      if piece is some(got) { @ledger.receive(who, got) }
+    }
+  }
+
+  expect not @ids.any(id => @kiosk.has_output(id))
+  @ledger.link_free_at = @kiosk.plan.link.now + @kiosk.plan.link.backlog
+  heard
+}
+
+fn Trial.expect_told(edit self, who: Who, expected: [Notice]) {
+  for listener, notices in @deliver() {
+    expect notices == if listener == who { expected } else { [] }
+  }
+}
+
+// Runs the link, and has everyone who isn't stalled acknowledge what they have.
+fn Trial.settle(edit self) {
+  @acknowledge_all()
+  @kiosk.fill_link()
+  for who, notices in @deliver() {
+    expect notices.all(notice => notice is :done(_) or @ledger.is_stalled[who])
+  }
+
+  @acknowledge_all()
+  _ = @deliver()
+  expect some_order_fits(@ledger.jobs())
+  expect @ledger.owed.all(owed => owed.left() > 0 or @ledger.is_stalled[owed.who])
+}
+
+fn Trial.acknowledge_all(edit self) {
+  for owed in @ledger.owed {
+    if @ledger.is_stalled[owed.who] { continue }
+    @kiosk.acknowledge(@ids[owed.who], owed.edition.id, owed.received)
+  }
+}
+
+fn Trial.move(edit self, moves: [Move?]) {
+  before = @ledger.boardings
+  for who, move in moves {
+    Move { boards_in, walk } = move else continue
+    boarding = @kiosk.plan.link.now + boards_in * 1_000
+    @ledger.boardings[who].departure = Departure { boarding, walk_seconds: walk }
+  }
+
+  most = most_that_fit(@ledger.jobs())
+  boardings = Map.of(List.filled_by(3, who => who), who => ("KL{who}", @ledger.boardings[who]))
+  @kiosk.follow_timetable(flight => copy boardings.get(flight))
+  for who, notices in @deliver() {
+    after = @ledger.boardings[who]
+    expect notices.filter(notice => notice is not :withdrawn(_, :moved))
+      == if after == before[who] { [] } else { [Notice.boarding(after)] }
+  }
+
+  expect @ledger.jobs().size == most
+}
+
+fn Trial.play(edit self, event: Event) {
+  match event {
+    :want(who, choices) => {
+      wishes = choices.map(wish_for)
+      expected = @ledger.answers(who, wishes)
+      @kiosk.request(@ids[who], wishes)
+      @expect_told(who, expected)
+    }
+    :resume(who, choice, kilobytes) => {
+      var rest = wish_for(choice)
+      edition = copy rest.editions[0]
+      rest.acknowledged = min(kilobytes * 1_000, edition.size)
+      @ledger.give_up(who, edition.id)
+      expected = @ledger.answers(who, [rest])
+      @ledger.resumes_at = rest.acknowledged
+      @kiosk.resume(@ids[who], rest)
+      @expect_told(who, expected)
+      @ledger.resumes_at = 0
+    }
+    :cancel(who, choice) => {
+      edition = wish_for(choice).editions[0].id
+      is_owed = @ledger.find(who, edition) is not none
+      @kiosk.withdraw(@ids[who], edition, :canceled)
+      @expect_told(who, if is_owed { [Notice.withdrawn(edition, :canceled)] } else { [] })
+    }
+    :reconnect(who) => {
+      @ledger.owed.retain(owed => owed.who != who)
+      @kiosk.dismiss_holder_of("pass {who}")
+      @ids[who] = @join(who)
+      @expect_told(who, [:welcome("pass {who}"), :boarding(@ledger.boardings[who])])
+    }
+    :move(moves) => @move(moves)
+    :stall_or_wake(who) => @ledger.is_stalled[who] = not @ledger.is_stalled[who]
+    :pass_a_second => for _ in 0..5 {
+      @kiosk.advance(@kiosk.plan.link.now + 200)
+      @settle()
+    }
+  }
+
+  @settle()
+}
+
+test "every answer and withdrawal agrees with a ledger of what passengers have seen" (
+  events: List<Event>,
+) {
+  var trial = Trial {}
+  trial.ledger.boardings = [5, 9, 14].map(leaving_at)
+  for who in 0..3 { trial.ids.push(trial.join(who)) }
+  _ = trial.deliver()
+
+  for event in events { trial.play(event) }
 }

@@ -23,19 +23,28 @@ pub fn Request.promise(self, id: Int) -> Promise {
   }
 }
 
-// Some request has to be able to wait for all the rest. Any that can will do as the last, since
-// taking it out of an order only makes the others earlier.
-pub fn some_order_fits(requests: [Request]) -> Bool {
-  end = requests.sum(request => request.kilobytes)
-  last = requests.find_where(request => end + request.walk <= request.boarding)
-    else return requests.is_empty()
-  some_order_fits(requests[..last] + requests[last + 1..])
+// The link's time that a download needs, and the time that there is for it, in milliseconds.
+pub data Job { needs: Int, has: Int }
+
+pub fn jobs_for(requests: [Request]) -> List<Job> {
+  requests.map(request => Job {
+    needs: request.kilobytes * 1_000,
+    has: (request.boarding - request.walk) * 1_000,
+  })
 }
 
-// Tries every choice of requests to withdraw.
-pub fn most_that_fit(requests: [Request], chosen: [Request] = []) -> Int {
-  first = requests.first() else return chosen.size
-  without = most_that_fit(requests[1..], chosen)
+// Some job has to be able to wait for all the rest. Any that can will do as the last, since taking
+// it out of an order only makes the others earlier.
+pub fn some_order_fits(jobs: [Job]) -> Bool {
+  end = jobs.sum(job => job.needs)
+  last = jobs.find_where(job => end <= job.has) else return jobs.is_empty()
+  some_order_fits(jobs[..last] + jobs[last + 1..])
+}
+
+// Tries every choice of jobs to withdraw.
+pub fn most_that_fit(jobs: [Job], chosen: [Job] = []) -> Int {
+  first = jobs.first() else return chosen.size
+  without = most_that_fit(jobs[1..], chosen)
   if not some_order_fits(chosen + [first]) { return without }
-  max(without, most_that_fit(requests[1..], chosen + [first]))
+  max(without, most_that_fit(jobs[1..], chosen + [first]))
 }

@@ -1,5 +1,5 @@
 import ./departure { Departure }
-import ./model { Request, most_that_fit, some_order_fits }
+import ./model { Request, jobs_for, most_that_fit, some_order_fits }
 
 test "a download that ends just as the walk begins fits, and one more byte doesn't" {
   var plan = Plan.new(1, 0)
@@ -33,7 +33,7 @@ test "a request is admitted exactly when some order would keep every promise" (
 ) {
   var plan = Plan.new(1, 0), admitted = List<Request>()
   for id, request in requests {
-    fits = some_order_fits(admitted + [request])
+    fits = some_order_fits(jobs_for(admitted + [request]))
     expect plan.admit(request.promise(id)) == fits
     if fits { admitted.push(request) }
   }
@@ -97,8 +97,8 @@ type FewRequests = List<Request> where it.size <= 9
 
 test "no choice or order would keep more promises" (requests: FewRequests) {
   (plan, withdrawn) = moved_earlier(requests)
-  expect plan.queue.size == most_that_fit(requests)
-  expect some_order_fits(downloads(plan.queue).map(id => requests[id]))
+  expect plan.queue.size == most_that_fit(jobs_for(requests))
+  expect some_order_fits(jobs_for(downloads(plan.queue).map(id => requests[id])))
   expect (downloads(plan.queue) + downloads(withdrawn)).sorted()
     == List.filled_by(requests.size, id => id)
 }

@@ -1,0 +1,79 @@
+// What three passengers are owed, going only by what they've been sent. From that and the spec, it
+// works out what the kiosk should say next. The link carries a byte each millisecond.
+import ./kiosk { Wish }
+import ./library { Edition, EditionId, Piece }
+import ./model { Job, some_order_fits }
+import ./notice { Notice }
+import ./timetable { Boarding }
+
+pub type Who = Int where 0 <= it <= 2
+
+pub data Owed { who: Who, edition: Edition, received: Size }
+
+pub fn Owed.left(self) -> Int { @edition.size - @received }
+
+pub data Ledger {
+  boardings: List<Boarding> = [],
+  is_stalled: [Bool; 3] = [false; 3],  // Such a passenger takes pieces, and acknowledges none.
+  owed: List<Owed> = [],
+  resumes_at: Size = 0,  // where the next download that's promised will begin
+  link_free_at: Int = 0,
+}
+
+pub fn Ledger.find(self, who: Who, edition: EditionId) -> Size? {
+  @owed.find_where(owed => owed.who == who and owed.edition.id == edition)
+}
+
+pub fn Ledger.give_up(edit self, who: Who, edition: EditionId) {
+  if @find(who, edition) is some(at) { _ = @owed.remove(at) }
+}
+
+pub fn Ledger.hear(edit self, who: Who, notice: Notice) {
+  match notice {
+    :promised(edition) => @owed.push(Owed { who, edition, received: @resumes_at })
+    :done(edition) => if @find(who, edition) is some(at) { expect @owed.remove(at).left() == 0 }
+    :withdrawn(edition, _) => _ = @owed.remove(@find(who, edition) else panic("it isn't owed"))
+    :welcome(_) | :boarding(_) | :offer(_) | :refused(_, _) => {}
+  }
+}
+
+pub fn Ledger.receive(edit self, who: Who, piece: Piece) {
+  edit owed = @owed[@find(who, piece.edition.id) else panic("it isn't owed")]
+  expect piece.offset == owed.received and piece.size <= owed.left()
+  owed.received += piece.size
+}
+
+pub fn Ledger.jobs(self) -> List<Job> {
+  @owed.filter(owed => owed.left() > 0).map(owed => {
+    departure = @boardings[owed.who].departure
+    has = departure.boarding - departure.walk_seconds * 1_000 - @link_free_at
+    Job { needs: owed.left(), has }
+  })
+}
+
+// Each wish is answered as if the offers before it had been accepted.
+pub fn Ledger.answers(self, who: Who, wishes: [Wish]) -> List<Notice> {
+  var draft = copy self, answers = List<Notice>()
+  for wish in wishes { answers.push(draft.answer(who, wish)) }
+  answers
+}
+
+fn Ledger.answer(edit self, who: Who, wish: Wish) -> Notice {
+  wanted = wish.editions[0]
+  if wish.acknowledged == wanted.size { return :done(wanted.id) }
+  if @owed.any(owed => owed.who == who and owed.edition.id.title == wish.title) {
+    return :refused(wish.title, :duplicate)
+  }
+
+  for edition in wish.editions {
+    received = if edition == wanted { wish.acknowledged } else { 0 }
+    @owed.push(Owed { who, edition, received })
+    if some_order_fits(@jobs()) {
+      return if edition == wanted { :promised(edition) } else { :offer(edition) }
+    }
+
+    _ = @owed.pop()
+  }
+
+  :refused(wish.title, :time)
+}
