@@ -126,6 +126,39 @@ test "bytes that haven't been sent can't be acknowledged" {
   kiosk.acknowledge(ann, edition, 250)
 }
 
+test "an acknowledgment for another edition of the title is ignored" {
+  var kiosk = Kiosk.new(1, 0)
+  ann = kiosk.arrive(10)
+  _ = kiosk.ask(ann, [wish("a", [6])])
+  kiosk.acknowledge(ann, EditionId { title: "a", name: "9" }, 250)
+  expect not kiosk.has_output(ann)
+}
+
+test "one window covers all of a passenger's downloads, and a piece is 64 KiB at most" {
+  var kiosk = Kiosk.new(1_000, 0)
+  ann = kiosk.arrive(100)
+  _ = kiosk.ask(ann, [wish("a", [1_010]), wish("b", [9_000])])
+  _ = kiosk.run_until(5, [])
+
+  var pieces = List<Piece>()
+  while kiosk.take_output(ann).piece is some(piece) { pieces.push(piece) }
+  expect pieces.sum(piece => piece.size) == 2_000_000
+  expect pieces.map(piece => piece.size).max() == 65_536
+  expect pieces.map(piece => piece.edition.id.title).is_sorted()
+}
+
+test "a window that's partly open lets only that much through" {
+  var kiosk = Kiosk.new(1, 0)
+  ann = kiosk.arrive(100)
+  _ = kiosk.ask(ann, [wish("a", [9])])
+  _ = kiosk.run_until(5, [])
+  expect kiosk.take_output(ann).piece?.size == 2_000
+
+  kiosk.acknowledge(ann, EditionId { title: "a", name: "9" }, 7)
+  kiosk.fill_link()
+  expect kiosk.take_output(ann).piece?.size == 7
+}
+
 // ## Resuming
 
 fn Kiosk.ask_for_rest(edit self, id: PassengerId, wish: Wish, acknowledged: Size) -> List<Text> {
@@ -167,6 +200,13 @@ test "a passenger who leaves, or is replaced, frees the time of all their downlo
 
   expect kiosk.ask(bo, [wish("e", [10, 9])]) == ["OFFER e/9 9000"]
   expect kiosk.run_until(10, [bo]) == ["750 DONE d/1"]
+}
+
+test "only the whole of a pass replaces its holder" {
+  var kiosk = Kiosk.new(1, 0)
+  ann = kiosk.arrive(10)
+  kiosk.dismiss_holder_of(each("", "pass", "0", "pass 00", "PASS 0"))
+  expect kiosk.has(ann)
 }
 
 // ## Changes to the timetable
@@ -219,6 +259,14 @@ test "after a delay, the promises that were already made can wait for a new requ
   expect kiosk.run_until(11, [ann, bo]) == ["5750 DONE b/6", "10750 DONE a/5"]
 }
 
+test "a new gate is announced, even if the time to leave is the same" {
+  var kiosk = Kiosk.new(1, 0)
+  ann = kiosk.arrive(10)
+  moved = Boarding { ..leaving_at(10), gate: "B2" }
+  kiosk.follow_timetable(_ => moved)
+  expect kiosk.take_output(ann).notices == [:boarding(moved)]
+}
+
 // ## A full kiosk
 
 test "a newcomer replaces a passenger who is idle or should have left, and never one who's waiting" {
@@ -233,6 +281,23 @@ test "a newcomer replaces a passenger who is idle or should have left, and never
   _ = kiosk.run_until(2, [])
   _ = kiosk.arrive(5_000)
   expect ids.filter(id => not kiosk.has(id)) == [ids[7], ids[999]]
+}
+
+test "the earliest idle passenger gives way, and their connection is woken to close" {
+  var kiosk = Kiosk.new(1, 0)
+  ids = List.filled_by(max_passengers, i => kiosk.arrive(if i == 0 { 1 } else { 5_000 }))
+  _ = kiosk.ask(ids[0], [wish("a", [1])])
+  _ = kiosk.run_until(1, [])
+
+  // The first passenger has to leave just now, and so isn't yet overdue.
+  _ = kiosk.arrive(5_000)
+  expect ids.filter(id => not kiosk.has(id)) == [ids[1]]
+
+  _ = kiosk.run_until(2, [])
+  _ = kiosk.take_to_wake()
+  _ = kiosk.arrive(5_000)
+  expect ids.filter(id => not kiosk.has(id)) == [ids[0], ids[1]]
+  expect kiosk.take_to_wake().has(ids[0])
 }
 
 // ## Any mix of events

@@ -109,6 +109,16 @@ test "the time to leave follows the flight's gate and the walk to it, and surviv
   })
 }
 
+test "a flight is forgotten at the first FLIGHT a day after it boards, however quiet the night" {
+  with_airport(() => {
+    set_flight("KL1", 1h)
+    wait(26h)
+    expect send("desk", "SHOW KL1").starts_with("BOARDING")
+    set_flight("KL2", 1h)
+    expect send("desk", "SHOW KL1") == "ERR missing"
+  })
+}
+
 test "without a token, the connection is closed and the next line isn't run" {
   with_server(() => {
     for (greeting, expected) in [("STAFF guess", "ERR denied\n"), ("GATE A1 60", "ERR bad\n")] {
@@ -157,6 +167,25 @@ test "the walk comes out of the time, and a smaller edition is offered if the la
     }
 
     expect ann.ask("WANT film/sd") == "PROMISED film/sd"
+  })
+}
+
+test "a list may have 20 wishes, and a line 4,096 bytes" {
+  with_airport(() => {
+    _ = arrive("ann", 1h)
+    expect send("ann", "WANT{" opera".repeat(20)}").count("REFUSED opera missing") == 20
+    expect send("ann", "WANT opera".pad_end(4_096)) == "REFUSED opera missing"
+
+    reply = write_bytes("ann", "WANT opera".pad_end(4_097) + "\n", 1s)
+    expect reply.bytes() == "ERR bad\n" and reply.is_closed()
+  })
+}
+
+test "a passenger may wait in silence, and the time that they've waited no longer counts" {
+  with_airport(() => {
+    var ann = arrive("ann", 3h + 10s)
+    wait(3h)
+    expect ann.ask("WANT film") == "OFFER film/sd"
   })
 }
 
@@ -230,6 +259,17 @@ test "a download is withdrawn if its file is changed or removed" {
   })
 }
 
+test "nothing is sent from a new file of the same size" {
+  with_airport(() => {
+    var ann = arrive("ann", 1h)
+    expect ann.ask("WANT film/sd") == "PROMISED film/sd"
+    wait(1s)
+    write_file("media/film/sd", film_sd.reversed())
+    expect ann.download_until("WITHDRAWN film/sd changed", 1s)
+    expect film_sd.starts_with(ann.file("film/sd"))
+  })
+}
+
 test "a download carries on when the clock is set back" {
   with_airport(() => {
     var ann = arrive("ann", 1h)
@@ -258,6 +298,17 @@ test "a download resumes when the whole file would no longer fit, even after a r
     expect ann.resume("film/hd") == "PROMISED film/hd"
     expect ann.download_until("DONE film/hd", 6s)
     expect ann.file("film/hd") == film_hd
+  })
+}
+
+test "a resumed download that has every byte is done, even with no time left" {
+  with_airport(() => {
+    var ann = arrive("ann", 4s)
+    expect ann.ask("WANT guide") == "PROMISED guide/pdf"
+    expect ann.download_until("DONE guide/pdf", 4s)
+    wait(1m)
+    ann.reconnect("HELLO ann")
+    expect ann.resume("guide/pdf") == "DONE guide/pdf"
   })
 }
 
@@ -294,6 +345,21 @@ test "a pass replaces the old connection, so that its promise doesn't block the 
     expect ann.listen_until("BYE replaced", 1s)
     expect back.download_until("DONE film/hd", 16s)
     expect back.file("film/hd") == film_hd
+  })
+}
+
+test "passengers on one flight each get a pass of their own, and hear nothing of the others'" {
+  with_airport(() => {
+    var ann = arrive("ann", 1h), bo = Phone { connection: "bo" }
+    expect bo.ask("HELLO ann").starts_with("WELCOME")
+    pass = ann.word("WELCOME", 1)
+    expect pass.size == 32
+
+    expect ann.ask("WANT film") == "PROMISED film/hd"
+    expect bo.ask("WANT film") == "PROMISED film/hd"
+    set_flight("ann", 1m + 25s)
+    expect bo.listen_until("WITHDRAWN film/hd moved", 1ms)
+    expect not bo.heard.any(line => line.contains(pass))
   })
 }
 

@@ -27,6 +27,12 @@ pub fn Phone.leave_by(self) -> Moment {
   time.parse(@word("BOARDING", 3)) else panic("that isn't a time")
 }
 
+// Whether the last word on an edition was a promise.
+fn Phone.is_promised(self, edition: Str) -> Bool {
+  line = @heard.last_where(line => line.words().get(1) == edition) else return false
+  line.starts_with("PROMISED")
+}
+
 // Sends some text, and takes in whatever arrives first.
 fn Phone.exchange(edit self, text: Str) {
   reply = write_bytes_until(@connection, text, 100ms, reply => not reply.bytes().is_empty())
@@ -43,6 +49,7 @@ fn Phone.take_message(edit self) -> Bool {
   if line.words().list() is ["PIECE", edition, offset, size, checksum] {
     end += size.to_int() else panic("that isn't a size")
     bytes = @input.slice(line_end + 1, end) else return false
+    expect @is_promised(edition)
     expect crc.crc32(0, bytes).hex(8) == checksum
     expect offset.to_int() == @file(edition).size
     @files.get_or_insert(edition, []).extend(bytes)

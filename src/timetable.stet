@@ -77,6 +77,18 @@ test "a full timetable takes no new gate, but a walk can still change" {
   expect timetable.gates.get("A0")?.walk_seconds == 90
 }
 
+test "a full timetable takes no new flight, but one that it has can still move" {
+  var timetable = Timetable {}
+  timetable.set_gate("A1", 60)
+  for number in 0..max_flights {
+    timetable.set_flight("KL{number}", "A1", Moment.epoch() + 2h)
+  }
+
+  expect timetable.set_flight("AF1", "A1", Moment.epoch()) fails :full
+  timetable.set_flight("KL0", "A1", Moment.epoch() + 1h)
+  expect timetable.boarding("KL0")?.departure.boarding == 3_600_000
+}
+
 test "a flight is forgotten a day after it boards" {
   var timetable = Timetable {}
   timetable.set_gate("A1", 60)
