@@ -21,11 +21,12 @@ pub fn Library.titles(self) -> List<Name> {
     .filter_map(entry => if entry.stat.kind is :folder { Name.of(entry.name) } else { none })
 }
 
-// The largest comes first. A title that doesn't exist has none.
+// The largest comes first. A title that doesn't exist, or is a link, has none.
 pub fn Library.editions(self, title: Name) -> List<Edition> {
-  entries = io.list("{@folder}/{title}") catch io.Error { reason: :missing | :not_folder, .. } {
-    return []
-  }
+  folder: Path = "{@folder}/{title}"
+  stat = io.stat_no_follow(folder) else return []
+  if stat.kind is not :folder { return [] }
+  entries = io.list(folder) catch io.Error { reason: :missing | :not_folder, .. } { return [] }
 
   entries.filter_map(entry => edition_of(title, entry)).sorted_by(edition => -edition.size)
 }

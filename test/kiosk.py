@@ -127,11 +127,34 @@ async def check_resumed_film(desk):
     assert elapsed >= 3.7, "the link ran faster than its stated speed"
 
 
+async def check_odd_files(desk):
+    """A link isn't offered, and a file that's cut short is noticed even if its time is put back."""
+    with open_media("guide", "pdf") as file:
+        file.write(bytes(2000))
+    os.symlink(os.path.abspath("media/guide/pdf"), "media/guide/link")
+    os.symlink(os.path.abspath("media/guide"), "media/shortcut")
+    await set_flight(desk, "KL3", 60)
+
+    ann = await Client.connect("HELLO KL3")
+    assert await ann.ask("WANT guide/link") == ["REFUSED", "guide", "missing"]
+    assert await ann.ask("WANT shortcut") == ["REFUSED", "shortcut", "missing"]
+    _, edition, _, version = await ann.ask("WANT guide")
+    await ann.download(2000)
+    assert await ann.next_line() == ["DONE", edition]
+
+    before = os.stat("media/guide/pdf")
+    os.truncate("media/guide/pdf", 1500)
+    os.utime("media/guide/pdf", ns=(before.st_atime_ns, before.st_mtime_ns))
+    assert await ann.ask(f"RESUME {edition} {version} 1000") == ["ERR", "changed"]
+    ann.writer.close()
+
+
 async def check_all():
     desk = await Client.connect(f"STAFF {TOKEN}")
     assert await desk.ask(f"GATE A1 {WALK}") == ["OK"]
     crowd = await check_full_kiosk(desk)
     await check_resumed_film(desk)  # It shares the link with the crowd's 5,000 promises.
+    await check_odd_files(desk)
     for passenger in crowd:
         passenger.writer.close()
 
