@@ -50,6 +50,7 @@ pub type Kiosk {
   last_id: Int = 0,
   to_wake: List<PassengerId> = [],  // who has been given something to send in this change
 }
+  claim every promise in @plan.queue { Int(promise.download) <= @last_id }
 
 pub fn Kiosk.new(speed: Speed, now: Millis) -> Kiosk { Kiosk { plan: Plan.new(speed, now) } }
 

@@ -4,7 +4,8 @@ import ./departure { Departure, Millis }
 import ./fewest
 import ./link { Link, Speed }
 import ./promise {
-  DownloadId, PassengerId, Promise, ends_in_time, is_in_order, is_on_time, total_bytes,
+  DownloadId, PassengerId, Promise, ends_in_time, has_no_repeats, is_in_order, is_on_time,
+  total_bytes,
 }
 import ./triage { Triage }
 
@@ -12,6 +13,7 @@ pub type Plan { pub readonly link: Link, pub readonly queue: List<Promise> = [] 
   // At the stated speed, every promise is kept before its passenger has to start walking.
   claim is_on_time(@link, @queue)
   claim is_in_order(@queue)
+  claim has_no_repeats(@queue)
 
 pub fn Plan.new(speed: Speed, now: Millis) -> Plan { Plan { link: Link { speed, now } } }
 
@@ -42,6 +44,8 @@ fn check_on_time(link: Link, queue: [Promise]) -> Bool {
 
 // Returns whether the promise was made.
 pub fn Plan.admit(edit self, promise: Promise) -> Bool {
+  proved require every other in @queue { other.download != promise.download }
+
   // It's refused only if it would be late, or would make another promise late.
   claim result == is_on_time(@link, with_promise(old @queue, promise))
 
@@ -61,14 +65,31 @@ pub fn Plan.release(edit self, download: DownloadId) {
   claim @link == old @link
   claim every promise in old @queue { promise.download == download or @queue.has(promise) }
 
+  // That promise is gone, and the others stay as they were.
+  claim @queue == (old @queue).filter(promise => promise.download != download)
+
   at = @queue.find_where(promise => promise.download == download) else return
+  proof removing_the_only_promise(@queue, at)
   _ = @queue.remove(at)
+}
+
+proof fn removing_the_only_promise(queue: [Promise], at: Int) {
+  require has_no_repeats(queue) and 0 <= at < queue.size
+  claim queue.without(at) == queue.filter(promise => promise.download != queue[at].download)
+
+  spec download = queue[at].download
+  prove queue == queue[..at] + [queue[at]] + queue[at + 1..]
+  prove queue[..at].count(promise => promise.download == download) == 0
+  prove queue[at + 1..].count(promise => promise.download == download) == 0
+  prove queue[..at].filter(promise => promise.download != download) == queue[..at]
+  prove queue[at + 1..].filter(promise => promise.download != download) == queue[at + 1..]
 }
 
 // Moves to a new time, and returns the promises that had to be withdrawn.
 pub fn Plan.advance(edit self, now: Millis) -> List<Promise> {
   claim @link == old @link.at(now)
   claim is_permutation(@queue + result, old @queue)
+  claim has_no_repeats(@queue + result)
 
   // Time alone costs nobody a promise, as long as the link has had something to carry.
   claim if old @link.is_busy_until(now) { @queue == old @queue and result.is_empty() }
@@ -102,6 +123,10 @@ pub fn Plan.hand_over(edit self, at: Size, bytes: Size) -> List<Promise> {
 
   claim every later in at + 1..old @queue.size { @queue.has(old @queue[later]) }
 
+  // Only the promise that's served shrinks, and each one that's left is either kept or returned.
+  claim is_permutation(@queue + result, after_sending(old @queue, at, bytes))
+  claim has_no_repeats(@queue + result)
+
   link = Link { ..@link, backlog: @link.backlog + bytes }
   queue = after_sending(@queue, at, bytes)
   prove every later in at..queue.size { ends_in_time(link, queue, later) }
@@ -118,6 +143,13 @@ fn after_sending(queue: [Promise], at: Size, bytes: Size) -> List<Promise> {
   require at < queue.size and bytes <= queue[at].unsent
   spec gone = if bytes == queue[at].unsent { 1 } else { 0 }
   claim result.size == queue.size - gone
+  claim result
+    == if gone == 1 {
+      queue.without(at)
+    } else {
+      queue.with_item_at(at, Promise { ..queue[at], unsent: queue[at].unsent - bytes })
+    }
+
   claim every i in at..result.size {
     result[i].departure == queue[i + gone].departure
       and total_bytes(result[..i + 1]) == total_bytes(queue[..i + gone + 1]) - bytes
@@ -132,6 +164,7 @@ fn after_sending(queue: [Promise], at: Size, bytes: Size) -> List<Promise> {
 pub fn Plan.reschedule(edit self, departures: Map<PassengerId, Departure>) -> List<Promise> {
   claim @link == old @link
   claim is_permutation(@queue + result, with_departures(old @queue, departures))
+  claim has_no_repeats(@queue + result)
 
   // No promise is lost or changes size, and those that are kept go by the new departures.
   claim @queue.size + result.size == old @queue.size

@@ -18,6 +18,11 @@ pub spec fn total_bytes(queue: [Promise]) -> Int {
   queue.sum(promise => promise.unsent)
 }
 
+// No download has two promises.
+pub spec fn has_no_repeats(queue: [Promise]) -> Bool {
+  every download: DownloadId { queue.count(promise => promise.download == download) <= 1 }
+}
+
 // If these are sent one after another, the one at `at` ends before its passenger has to leave.
 pub spec fn ends_in_time(link: Link, queue: [Promise], at: Int) -> Bool {
   0 <= at < queue.size and total_bytes(queue[..at + 1]) <= link.room_before(queue[at].departure)
