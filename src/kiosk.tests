@@ -1,6 +1,6 @@
 // In these tests the link carries 1,000 bytes a second, and every walk takes a minute.
 import ./departure { Departure }
-import ./library { EditionId }
+import ./library { EditionId, Piece }
 import ./ledger { Ledger, Who }
 import ./model { Kilobytes, Seconds, ShortWalk, most_that_fit, some_order_fits }
 import ./protocol
@@ -22,7 +22,7 @@ fn wish(title: Name, kilobytes: [Int]) -> Wish {
 }
 
 fn Kiosk.arrive(edit self, leave_at: Int) -> PassengerId {
-  id = @join("pass {@last_id}", "KL{leave_at}", leaving_at(leave_at))
+  id = @join("pass {@lounge.last_id}", "KL{leave_at}", leaving_at(leave_at))
   _ = @take_output(id)
   id
 }
@@ -213,7 +213,7 @@ test "only the whole of a pass replaces its holder" {
 
 // Makes one change, which gives each of these passengers a new time to leave.
 fn Kiosk.move(edit self, moves: [(PassengerId, Int)]) {
-  times = Map.of(moves, ((id, leave_at)) => (@passengers.at(id).flight, leave_at))
+  times = Map.of(moves, ((id, leave_at)) => (@lounge.passengers.at(id).flight, leave_at))
   @follow_timetable(flight => leaving_at(try times.get(flight)))
 }
 
@@ -347,13 +347,13 @@ fn Traveler.hear(edit self, notice: Notice, step: Step) {
 
 fn take_step(edit kiosk: Kiosk, edit travelers: List<Traveler>, step: Step) {
   match step {
-    :want(who, size) => kiosk.request(travelers[who].id, [wish("t{kiosk.last_id}", [size])])
+    :want(who, size) => kiosk.request(travelers[who].id, [wish("t{kiosk.lounge.last_id}", [size])])
     :cancel(who) => if travelers[who].received.keys().first() is some(edition) {
       kiosk.withdraw(travelers[who].id, edition, :canceled)
     }
     :move(who, leave_at) => {
       travelers[who].leave_at = leave_at
-      flight = kiosk.passengers.at(travelers[who].id).flight
+      flight = kiosk.lounge.passengers.at(travelers[who].id).flight
       kiosk.follow_timetable(name => if name == flight { leaving_at(leave_at) } else { none })
     }
     :stall(who) => travelers[who] = Traveler {
