@@ -1,7 +1,7 @@
 // Keeps the link's plan in step with the passengers in the lounge. Nothing here waits or reads the
 // clock, and hub.stet shares it among the connections.
 import shared_state { Visitor }
-import ./departure { Millis }
+import ./departure { Departure, Millis }
 import ./download { Download }
 import ./library { Edition, EditionId }
 import ./link { Speed }
@@ -9,7 +9,7 @@ import ./lounge { Lounge, Output }
 import ./name { Name }
 import ./notice { Notice, Refusal, Withdrawal }
 import ./plan { Plan }
-import ./promise { DownloadId, PassengerId }
+import ./promise { DownloadId, PassengerId, Promise, withdrawals_spare_the_rest }
 import ./rejection { Rejection }
 import ./timetable { Boarding }
 
@@ -25,7 +25,8 @@ const low_backlog_ms = 200
 const window_ms = 2_000
 
 pub type Kiosk { plan: Plan, lounge: Lounge = Lounge() }
-  claim every promise in @plan.queue { Int(promise.download) <= @lounge.last_id }
+  // The plan has a promise for each download that needs the link, and has no others.
+  claim every promise: Promise { @plan.queue.has(promise) == @lounge.is_owed(promise) }
 
 pub fn Kiosk.new(speed: Speed, now: Millis) -> Kiosk { Kiosk { plan: Plan.new(speed, now) } }
 
@@ -54,7 +55,16 @@ pub fn Kiosk.join(edit self, pass: Text, flight: Name, boarding: Boarding) -> Pa
 // Frees the passenger's share of the link.
 pub fn Kiosk.leave(edit self, id: PassengerId) {
   passenger = @lounge.passengers.get(id) else return
-  for download in passenger.downloads { @plan.release(download.id) }
+  for at, download in passenger.downloads {
+    invariant every promise: Promise {
+      @plan.queue.has(promise)
+        == ((old @plan.queue).has(promise)
+          and every ended in passenger.downloads[..at] { ended.id != promise.download })
+    }
+
+    @plan.release(download.id)
+  }
+
   @lounge.remove(id)
 }
 
@@ -118,9 +128,40 @@ fn Kiosk.reserve(edit self, id: PassengerId, edition: Edition, acknowledged: Siz
 
 // Tells each passenger whose gate or time has changed, and replans once for all of them.
 pub fn Kiosk.follow_timetable(edit self, boarding_of: fn(Name) -> Boarding?) {
+  claim @plan.link == old @plan.link
+
   departures = @lounge.follow_timetable(boarding_of)
-  if not departures.is_empty() {
-    @lounge.report_withdrawn(@plan.reschedule(departures), :moved)
+  if departures.is_empty() { return }
+
+  proof same_moves_keep_the_tie(@plan.queue, old @lounge, @lounge, departures)
+  withdrawn = @plan.reschedule(departures)
+  prove every promise in @plan.queue + withdrawn { @lounge.is_owed(promise) }
+  prove every promise: Promise {
+    (@plan.queue + withdrawn).has(promise) == @lounge.is_owed(promise)
+  }
+
+  proof withdrawals_spare_the_rest(@plan.queue, withdrawn)
+  @lounge.report_withdrawn(withdrawn, :moved)
+}
+
+proof fn same_moves_keep_the_tie(
+  queue: [Promise],
+  before: Lounge,
+  after: Lounge,
+  departures: Map<PassengerId, Departure>,
+) {
+  require every promise: Promise { queue.has(promise) == before.is_owed(promise) }
+  require lounge.has_moved(after, before, departures)
+  claim every promise in queue { after.is_owed(promise.moved(departures)) }
+  claim every promise: Promise {
+    if after.is_owed(promise) {
+      any was in queue { promise == was.moved(departures) }
+    }
+  } by {
+    if before.passengers.get(promise.passenger) is some(passenger) {
+      spec was = Promise { ..promise, departure: passenger.boarding.departure }
+      prove if after.is_owed(promise) { before.is_owed(was) and was.moved(departures) == promise }
+    }
   }
 }
 
@@ -129,7 +170,9 @@ pub fn Kiosk.follow_timetable(edit self, boarding_of: fn(Name) -> Boarding?) {
 pub fn Kiosk.has_promises(self) -> Bool { not @plan.queue.is_empty() }
 
 pub fn Kiosk.advance(edit self, now: Millis) {
-  @lounge.report_withdrawn(@plan.advance(now), :behind)
+  withdrawn = @plan.advance(now)
+  proof withdrawals_spare_the_rest(@plan.queue, withdrawn)
+  @lounge.report_withdrawn(withdrawn, :behind)
 }
 
 // Gives the link its next bytes, from the first promises whose passengers are keeping up.
@@ -138,13 +181,21 @@ pub fn Kiosk.fill_link(edit self) {
   if @plan.link.backlog > low_backlog_ms * speed { return }
 
   while @plan.link.backlog < full_backlog_ms * speed {
+    invariant every promise: Promise { @plan.queue.has(promise) == @lounge.is_owed(promise) }
+
     at = @plan.queue.find_where(promise => @window_left(promise.passenger) > 0) else return
     promise = @plan.queue[at]
     backlog_left = full_backlog_ms * speed - @plan.link.backlog
     bytes = min(promise.unsent, min(backlog_left, @window_left(promise.passenger)))
 
     @lounge.grant(promise, bytes)
-    @lounge.report_withdrawn(@plan.hand_over(at, bytes), :behind)
+    withdrawn = @plan.hand_over(at, bytes)
+    prove every other: Promise {
+      (@plan.queue + withdrawn).has(other) == @lounge.is_owed(other)
+    }
+
+    proof withdrawals_spare_the_rest(@plan.queue, withdrawn)
+    @lounge.report_withdrawn(withdrawn, :behind)
   }
 }
 

@@ -41,14 +41,60 @@ pub type Lounge {
   // Who has been given something to send in this change.
   pub readonly to_wake: List<PassengerId> = [],
 }
+  // No id is used twice.
+  claim every id: PassengerId {
+    if @passengers.get(id) is some(passenger) {
+      Int(id) <= @last_id and has_distinct_ids(passenger.downloads, @last_id)
+    }
+  }
+  claim every one: PassengerId {
+    every other: PassengerId {
+      if @passengers.get(one) is some(a) and @passengers.get(other) is some(b) {
+        one == other or share_no_id(a.downloads, b.downloads)
+      }
+    }
+  }
+
+spec fn has_distinct_ids(downloads: [Download], last_id: Int) -> Bool {
+  every j in 0..downloads.size {
+    Int(downloads[j].id) <= last_id and every i in 0..j { downloads[i].id != downloads[j].id }
+  }
+}
+
+spec fn share_no_id(mine: [Download], theirs: [Download]) -> Bool {
+  every a in mine {
+    every b in theirs { a.id != b.id }
+  }
+}
+
+// Whether a passenger needs just this promise. It's for all the bytes of a download of theirs that
+// have yet to have their turn, and it has their present boarding time and walk.
+pub spec fn Lounge.is_owed(self, promise: Promise) -> Bool {
+  @passengers.get(promise.passenger) is some(passenger)
+    and promise.departure == passenger.boarding.departure
+    and promise.unsent > 0
+    and any download in passenger.downloads {
+      download.id == promise.download and download.granted + promise.unsent == download.edition.size
+    }
+}
+
+pub spec fn owe_the_same(after: Lounge, before: Lounge) -> Bool {
+  every promise: Promise { after.is_owed(promise) == before.is_owed(promise) }
+}
 
 pub fn Lounge.new() -> Lounge { Lounge {} }
 
-pub fn Lounge.visit_tables(edit self, edit visitor: Visitor) { @passengers.visit(edit visitor) }
+pub fn Lounge.visit_tables(edit self, edit visitor: Visitor) {
+  claim owe_the_same(self, old self)
+
+  @passengers.visit(edit visitor)
+}
 
 // ## Passengers
 
 pub fn Lounge.add(edit self, pass: Text, flight: Name, boarding: Boarding) -> PassengerId {
+  claim owe_the_same(self, old self)
+
   @last_id += 1
   id = PassengerId(@last_id)
   @passengers.put(id, Passenger { pass, flight, boarding })
@@ -58,6 +104,10 @@ pub fn Lounge.add(edit self, pass: Text, flight: Name, boarding: Boarding) -> Pa
 }
 
 pub fn Lounge.remove(edit self, id: PassengerId) {
+  claim every promise: Promise {
+    @is_owed(promise) == ((old self).is_owed(promise) and promise.passenger != id)
+  }
+
   @passengers.remove(id)
   @to_wake.push(id)
 }
@@ -68,8 +118,12 @@ pub fn Lounge.follow_timetable(
   edit self,
   boarding_of: fn(Name) -> Boarding?,
 ) -> Map<PassengerId, Departure> {
+  claim has_moved(self, old self, result)
+
   var departures = Map<PassengerId, Departure>()
   for id in @passengers.keys() {
+    invariant has_moved(self, old self, departures)
+
     boarding = boarding_of(@passengers.at(id).flight) else continue
     if boarding == @passengers.at(id).boarding { continue }
     @passengers.at_to_edit(id).boarding = boarding
@@ -80,30 +134,68 @@ pub fn Lounge.follow_timetable(
   departures
 }
 
+// Everyone has the same downloads, and only these passengers have new departures.
+pub spec fn has_moved(
+  after: Lounge,
+  before: Lounge,
+  departures: Map<PassengerId, Departure>,
+) -> Bool {
+  every id: PassengerId {
+    if before.passengers.get(id) is some(was) {
+      after.passengers.get(id) is some(now)
+        and now.downloads == was.downloads
+        and now.boarding.departure == (departures.get(id) else was.boarding.departure)
+    } else {
+      not after.passengers.has(id)
+    }
+  }
+}
+
 // ## Downloads
 
 pub fn Lounge.next_download_id(self) -> DownloadId { DownloadId(@last_id + 1) }
 
 pub fn Lounge.start_download(edit self, id: PassengerId, download: Download) {
-  require download.id == @next_download_id()
+  require download.id == @next_download_id() and download.ungranted() > 0
+  claim every promise: Promise {
+    @is_owed(promise)
+      == ((old self).is_owed(promise)
+        or promise == download.promise(id, (old @passengers).at(id).boarding.departure))
+  }
 
   @last_id += 1
   @passengers.at_to_edit(id).downloads.push(download)
 }
 
 pub fn Lounge.end_download(edit self, id: PassengerId, download: DownloadId) -> EditionId {
+  claim every promise: Promise {
+    @is_owed(promise) == ((old self).is_owed(promise) and promise.download != download)
+  }
+
   edit passenger = @passengers.at_to_edit(id)
   passenger.downloads.remove(passenger.place_of(download)).edition.id
 }
 
 // Gives some of a promise's bytes their turn.
 pub fn Lounge.grant(edit self, promise: Promise, bytes: Size) {
+  proved require @is_owed(promise) and bytes <= promise.unsent
+  claim every other: Promise {
+    @is_owed(other)
+      == if other.download == promise.download {
+        bytes < promise.unsent and other == Promise { ..promise, unsent: promise.unsent - bytes }
+      } else {
+        (old self).is_owed(other)
+      }
+  }
+
   edit passenger = @passengers.at_to_edit(promise.passenger)
   passenger.downloads[passenger.place_of(promise.download)].grant(bytes)
   @to_wake.push(promise.passenger)
 }
 
 pub fn Lounge.acknowledge(edit self, id: PassengerId, edition: EditionId, bytes: Size) {
+  claim owe_the_same(self, old self)
+
   edit passenger = @passengers.at_to_edit(id)
 
   // The acknowledgment may have crossed with a withdrawal, so this isn't an error.
@@ -117,7 +209,19 @@ pub fn Lounge.acknowledge(edit self, id: PassengerId, edition: EditionId, bytes:
 
 // Ends the downloads whose promises the plan has withdrawn, and tells their passengers.
 pub fn Lounge.report_withdrawn(edit self, promises: [Promise], reason: Withdrawal) {
-  for promise in promises {
+  claim every promise: Promise {
+    @is_owed(promise)
+      == ((old self).is_owed(promise)
+        and every gone in promises { gone.download != promise.download })
+  }
+
+  for at, promise in promises {
+    invariant every other: Promise {
+      @is_owed(other)
+        == ((old self).is_owed(other)
+          and every gone in promises[..at] { gone.download != other.download })
+    }
+
     edition = @end_download(promise.passenger, promise.download)
     @tell(promise.passenger, :withdrawn(edition, reason))
   }
@@ -126,6 +230,8 @@ pub fn Lounge.report_withdrawn(edit self, promises: [Promise], reason: Withdrawa
 // ## Output
 
 pub fn Lounge.tell(edit self, id: PassengerId, notice: Notice) {
+  claim owe_the_same(self, old self)
+
   @passengers.at_to_edit(id).notices.push(notice)
   @to_wake.push(id)
 }
@@ -141,6 +247,8 @@ pub fn Lounge.has_output(self, id: PassengerId) -> Bool {
 pub data Output { notices: List<Notice>, piece: Piece? }
 
 pub fn Lounge.take_output(edit self, id: PassengerId) -> Output {
+  claim owe_the_same(self, old self)
+
   edit passenger = @passengers.at_to_edit(id)
   notices = replace(edit passenger.notices, [])
   at = passenger.downloads.find_where(download => download.has_piece())

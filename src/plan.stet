@@ -126,7 +126,16 @@ pub fn Plan.hand_over(edit self, at: Size, bytes: Size) -> List<Promise> {
   // Only the promise that's served shrinks, and each one that's left is either kept or returned.
   claim is_permutation(@queue + result, after_sending(old @queue, at, bytes))
   claim has_no_repeats(@queue + result)
+  claim every promise: Promise {
+    (@queue + result).has(promise)
+      == if promise.download == served.download {
+        bytes < served.unsent and promise == Promise { ..served, unsent: served.unsent - bytes }
+      } else {
+        (old @queue).has(promise)
+      }
+  }
 
+  proof removing_the_only_promise(@queue, at)
   link = Link { ..@link, backlog: @link.backlog + bytes }
   queue = after_sending(@queue, at, bytes)
   prove every later in at..queue.size { ends_in_time(link, queue, later) }
@@ -173,6 +182,11 @@ pub fn Plan.reschedule(edit self, departures: Map<PassengerId, Departure>) -> Li
     if departures.get(promise.passenger) is some(departure) { promise.departure == departure }
   }
 
+  claim every promise in old @queue { (@queue + result).has(promise.moved(departures)) }
+  claim every promise in @queue + result {
+    any was in old @queue { promise == was.moved(departures) }
+  }
+
   // No other choice of promises to withdraw would have kept more.
   claim fewest.no_more_fit(@link, with_departures(old @queue, departures), @queue.size)
 
@@ -184,11 +198,12 @@ pub fn Plan.reschedule(edit self, departures: Map<PassengerId, Departure>) -> Li
 
 fn with_departures(queue: [Promise], departures: Map<PassengerId, Departure>) -> List<Promise> {
   claim is_in_order(result)
+  claim result.size == queue.size and total_bytes(result) == total_bytes(queue)
+  claim if has_no_repeats(queue) { has_no_repeats(result) }
+  claim every promise in queue { result.has(promise.moved(departures)) }
+  claim every promise in result {
+    any was in queue { promise == was.moved(departures) }
+  }
 
-  queue
-    .map(promise => Promise {
-      ..promise,
-      departure: departures.get(promise.passenger) else promise.departure,
-    })
-    .sorted_by(promise => promise.departure.leave_by())
+  queue.map(promise => promise.moved(departures)).sorted_by(promise => promise.departure.leave_by())
 }

@@ -12,6 +12,11 @@ pub data Promise {
   departure: Departure,
 }
 
+// The same promise, with its passenger's new departure if they have one.
+pub fn Promise.moved(self, departures: Map<PassengerId, Departure>) -> Promise {
+  Promise { ..self, departure: departures.get(@passenger) else @departure }
+}
+
 pub spec fn total_bytes(queue: [Promise]) -> Int {
   claim result >= 0
 
@@ -21,6 +26,17 @@ pub spec fn total_bytes(queue: [Promise]) -> Int {
 // No download has two promises.
 pub spec fn has_no_repeats(queue: [Promise]) -> Bool {
   every download: DownloadId { queue.count(promise => promise.download == download) <= 1 }
+}
+
+// So to end the downloads of the promises that are withdrawn is to end just those promises.
+pub proof fn withdrawals_spare_the_rest(kept: [Promise], withdrawn: [Promise]) {
+  require has_no_repeats(kept + withdrawn)
+  claim every promise in kept {
+    every gone in withdrawn { gone.download != promise.download }
+  } by {
+    prove kept.count(other => other.download == promise.download) > 0
+    prove withdrawn.count(other => other.download == promise.download) == 0
+  }
 }
 
 // If these are sent one after another, the one at `at` ends before its passenger has to leave.
