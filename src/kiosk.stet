@@ -9,7 +9,7 @@ import ./lounge { Lounge, Output }
 import ./name { Name }
 import ./notice { Notice, Refusal, Withdrawal }
 import ./plan { Plan }
-import ./promise { DownloadId, PassengerId, Promise, withdrawals_spare_the_rest }
+import ./promise { DownloadId, PassengerId, Promise, nobody_is_overdue, withdrawals_spare_the_rest }
 import ./rejection { Rejection }
 import ./timetable { Boarding }
 
@@ -43,10 +43,18 @@ pub fn Kiosk.dismiss_holder_of(edit self, pass: Str) {
 }
 
 pub fn Kiosk.join(edit self, pass: Text, flight: Name, boarding: Boarding) -> PassengerId {
+  // A newcomer costs nobody a promise, even when the kiosk is full.
+  claim every promise in old @plan.queue { @plan.queue.has(promise) }
+  claim if succeeds {
+    @lounge.passengers.get(result) is some(added) and added.boarding == boarding
+  }
+
   if @lounge.passengers.size() >= max_passengers {
-    now = @plan.link.now
-    idle = @lounge.passengers.keys_where((_, passenger) => passenger.is_idle(now))
-    @leave(idle.min_by(id => Int(id)) else fail Rejection.full)
+    idle = @lounge.idle_passengers(@plan.link.now)
+    earliest = idle.min_by(id => Int(id)) else fail Rejection.full
+    proof nobody_is_overdue(@plan.link, @plan.queue)
+    prove every promise in @plan.queue { promise.passenger != earliest }
+    @leave(earliest)
   }
 
   @lounge.add(pass, flight, boarding)
@@ -54,6 +62,11 @@ pub fn Kiosk.join(edit self, pass: Text, flight: Name, boarding: Boarding) -> Pa
 
 // Frees the passenger's share of the link.
 pub fn Kiosk.leave(edit self, id: PassengerId) {
+  claim not @has(id)
+  claim every promise: Promise {
+    @plan.queue.has(promise) == ((old @plan.queue).has(promise) and promise.passenger != id)
+  }
+
   passenger = @lounge.passengers.get(id) else return
   for at, download in passenger.downloads {
     invariant every promise: Promise {
@@ -76,19 +89,36 @@ pub data Wish { title: Name, editions: List<Edition>, acknowledged: Size = 0 }
 
 // Answers each wish with one notice. Earlier wishes get the first pick of the link's time.
 pub fn Kiosk.request(edit self, id: PassengerId, wishes: [Wish]) {
+  // Every promise that had been made still stands.
+  claim @plan.link == old @plan.link
+  claim every promise in old @plan.queue { @plan.queue.has(promise) }
+
   // An offer counts as a download until the end of the list, so that all of them can be accepted.
   var offers = List<DownloadId>()
   for wish in wishes {
+    invariant @plan.link == old @plan.link and @lounge.last_id >= old @lounge.last_id
+    invariant every promise in old @plan.queue { @plan.queue.has(promise) }
+    invariant every offer in offers { Int(offer) > old @lounge.last_id }
+
     answer = @answer(id, wish, edit offers) catch reason { Notice.refused(wish.title, reason) }
     @lounge.tell(id, answer)
   }
 
-  for offer in offers { @end_download(id, offer) }
+  for offer in offers {
+    invariant @plan.link == old @plan.link
+    invariant every promise in old @plan.queue { @plan.queue.has(promise) }
+
+    @end_download(id, offer)
+  }
 }
 
 // Decides afresh on the rest of an edition. If it's still being sent, as when a piece has failed
 // its check, the old promise gives way first.
 pub fn Kiosk.resume(edit self, id: PassengerId, wish: Wish) {
+  // Nobody else's promise gives way.
+  claim @plan.link == old @plan.link
+  claim every promise in old @plan.queue { promise.passenger == id or @plan.queue.has(promise) }
+
   edition = wish.editions[0]
   _ = @end_edition(id, edition.id)
   if wish.acknowledged == edition.size {
@@ -98,7 +128,44 @@ pub fn Kiosk.resume(edit self, id: PassengerId, wish: Wish) {
   }
 }
 
+// Whether there's time to send this passenger the rest of an edition, beside all that's promised.
+spec fn Kiosk.has_time_for(self, id: PassengerId, edition: Edition, acknowledged: Size) -> Bool {
+  @lounge.passengers.get(id) is some(passenger)
+    and acknowledged <= edition.size
+    and @plan.has_room_for(Promise {
+      passenger: id,
+      download: DownloadId(@lounge.last_id + 1),
+      unsent: edition.size - acknowledged,
+      departure: passenger.boarding.departure,
+    })
+}
+
 fn Kiosk.answer(edit self, id: PassengerId, wish: Wish, edit offers: List<DownloadId>) -> Notice {
+  spec before = old self
+  spec fallback = wish.editions[1..].first_where(smaller => before.has_time_for(id, smaller, 0))
+
+  // The wanted edition is promised if its unacknowledged bytes fit. Otherwise the first of the
+  // smaller ones that fits is offered, and only if none does is the wish refused for lack of time.
+  claim if succeeds or fails Refusal.time {
+    if before.has_time_for(id, wish.editions[0], wish.acknowledged) {
+      succeeds and result == :promised(wish.editions[0])
+    } else if fallback is some(smaller) {
+      succeeds and result == :offer(smaller)
+    } else {
+      fails
+    }
+  }
+
+  // There are only three other reasons to refuse.
+  spec under_way = before.lounge.passengers.at(id).downloads
+  claim if fails Refusal.missing { wish.editions.is_empty() }
+  claim if fails Refusal.duplicate { under_way.any(each => each.edition.id.title == wish.title) }
+  claim if fails Refusal.many { under_way.size >= 10 }
+
+  claim @plan.link == old @plan.link and @lounge.last_id >= old @lounge.last_id
+  claim every promise in old @plan.queue { @plan.queue.has(promise) }
+  claim every offer in offers { (old offers).has(offer) or Int(offer) > old @lounge.last_id }
+
   if wish.editions.is_empty() { fail Refusal.missing }
   taken = @lounge.passengers.at(id).downloads
   if taken.any(download => download.edition.id.title == wish.title) { fail Refusal.duplicate }
@@ -107,7 +174,10 @@ fn Kiosk.answer(edit self, id: PassengerId, wish: Wish, edit offers: List<Downlo
   wanted = wish.editions[0]
   if @reserve(id, wanted, wish.acknowledged) is not none { return :promised(wanted) }
 
-  for smaller in wish.editions[1..] {
+  for at, smaller in wish.editions[1..] {
+    invariant identical(self, old self) and offers == old offers
+    invariant every i in 0..at { not before.has_time_for(id, wish.editions[1..][i], 0) }
+
     offers.push(@reserve(id, smaller, 0) else continue)
     return :offer(smaller)
   }
@@ -117,6 +187,16 @@ fn Kiosk.answer(edit self, id: PassengerId, wish: Wish, edit offers: List<Downlo
 
 // Starts a download, or returns none if it doesn't fit in the plan.
 fn Kiosk.reserve(edit self, id: PassengerId, edition: Edition, acknowledged: Size) -> DownloadId? {
+  claim (result is not none) == (old self).has_time_for(id, edition, acknowledged)
+  claim if result is some(started) {
+    Int(started) == @lounge.last_id and @lounge.last_id > old @lounge.last_id
+  } else {
+    identical(self, old self)
+  }
+
+  claim @plan.link == old @plan.link
+  claim every promise in old @plan.queue { @plan.queue.has(promise) }
+
   download = Download.new(@lounge.next_download_id(), edition, acknowledged)
   promise = download.promise(id, @lounge.passengers.at(id).boarding.departure)
   if not @plan.admit(promise) { return none }
@@ -209,6 +289,8 @@ pub fn Kiosk.acknowledge(edit self, id: PassengerId, edition: EditionId, bytes: 
 
 // Withdraws a download that can't go on, unless it has already ended.
 pub fn Kiosk.withdraw(edit self, id: PassengerId, edition: EditionId, reason: Withdrawal) {
+  claim every promise in old @plan.queue { promise.passenger == id or @plan.queue.has(promise) }
+
   if @end_edition(id, edition) { @lounge.tell(id, :withdrawn(edition, reason)) }
 }
 
@@ -222,6 +304,11 @@ fn Kiosk.end_edition(edit self, id: PassengerId, edition: EditionId) -> Bool {
 }
 
 fn Kiosk.end_download(edit self, id: PassengerId, download: DownloadId) {
+  claim @plan.link == old @plan.link
+  claim every promise in old @plan.queue {
+    (promise.passenger == id and promise.download == download) or @plan.queue.has(promise)
+  }
+
   _ = @lounge.end_download(id, download)
   @plan.release(download)
 }

@@ -36,7 +36,7 @@ fn Passenger.place_of(self, id: DownloadId) -> Size {
 
 pub type Lounge {
   pub readonly passengers: Table<PassengerId, Passenger> = Table(),
-  pub readonly last_id: Int = 0,
+  pub readonly last_id: Size = 0,
 
   // Who has been given something to send in this change.
   pub readonly to_wake: List<PassengerId> = [],
@@ -94,6 +94,7 @@ pub fn Lounge.visit_tables(edit self, edit visitor: Visitor) {
 
 pub fn Lounge.add(edit self, pass: Text, flight: Name, boarding: Boarding) -> PassengerId {
   claim owe_the_same(self, old self)
+  claim @passengers.get(result) is some(added) and added.boarding == boarding
 
   @last_id += 1
   id = PassengerId(@last_id)
@@ -101,6 +102,14 @@ pub fn Lounge.add(edit self, pass: Text, flight: Name, boarding: Boarding) -> Pa
   @tell(id, :welcome(pass))
   @tell(id, :boarding(boarding))
   id
+}
+
+pub fn Lounge.idle_passengers(self, now: Millis) -> List<PassengerId> {
+  claim every id in result {
+    @passengers.get(id) is some(passenger) and passenger.is_idle(now)
+  }
+
+  @passengers.keys().filter(id => @passengers.at(id).is_idle(now))
 }
 
 pub fn Lounge.remove(edit self, id: PassengerId) {

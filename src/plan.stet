@@ -23,6 +23,11 @@ spec fn with_promise(queue: [Promise], promise: Promise) -> [Promise] {
   queue[..at] + [promise] + queue[at..]
 }
 
+// Whether this promise and all the existing ones would be on time.
+pub spec fn Plan.has_room_for(self, promise: Promise) -> Bool {
+  is_on_time(@link, with_promise(@queue, promise))
+}
+
 fn place_for(queue: [Promise], promise: Promise) -> Size {
   claim result <= queue.size
 
@@ -47,7 +52,7 @@ pub fn Plan.admit(edit self, promise: Promise) -> Bool {
   proved require every other in @queue { other.download != promise.download }
 
   // It's refused only if it would be late, or would make another promise late.
-  claim result == is_on_time(@link, with_promise(old @queue, promise))
+  claim result == (old self).has_room_for(promise)
 
   // The promises that were already made stay as they were.
   claim @queue == if result { with_promise(old @queue, promise) } else { old @queue }

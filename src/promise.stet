@@ -48,6 +48,14 @@ pub spec fn is_on_time(link: Link, queue: [Promise]) -> Bool {
   every at in 0..queue.size { ends_in_time(link, queue, at) }
 }
 
+pub proof fn nobody_is_overdue(link: Link, queue: [Promise]) {
+  require is_on_time(link, queue)
+  claim every at in 0..queue.size { queue[at].departure.leave_by() >= link.now } by {
+    prove ends_in_time(link, queue, at)
+    prove link.room_before(queue[at].departure) >= 0
+  }
+}
+
 // Whoever leaves first is served first.
 pub spec fn is_in_order(queue: [Promise]) -> Bool {
   every j in 0..queue.size {
