@@ -3,7 +3,9 @@
 // Think of a rival who keeps some other choice of the promises. As both go through the queue, we
 // stay ahead: we've kept at least as many, and ours are no larger.
 import ./link { Link }
-import ./promise { DownloadId, Promise, ends_in_time, is_on_time, total_bytes }
+import ./promise {
+  DownloadId, Promise, ends_in_time, is_in_order, is_on_time, leaving_order_is_best, total_bytes,
+}
 
 pub spec fn chosen(queue: [Promise], choice: Set<DownloadId>) -> [Promise] {
   queue.filter(promise => choice.has(promise.download))
@@ -13,6 +15,36 @@ pub spec fn chosen(queue: [Promise], choice: Set<DownloadId>) -> [Promise] {
 pub spec fn no_more_fit(link: Link, queue: [Promise], count: Int) -> Bool {
   every choice: Set<DownloadId> {
     if is_on_time(link, chosen(queue, choice)) { chosen(queue, choice).size <= count }
+  }
+}
+
+// The same, for promises in no particular order, however the ones that are chosen are sent.
+pub spec fn no_more_fit_in_any_order(link: Link, promises: [Promise], count: Int) -> Bool {
+  every choice: Set<DownloadId> {
+    every order: List<Promise> {
+      if is_permutation(order, chosen(promises, choice)) and is_on_time(link, order) {
+        order.size <= count
+      }
+    }
+  }
+}
+
+pub proof fn no_order_fits_more(link: Link, queue: [Promise], promises: [Promise], count: Int) {
+  require is_in_order(queue) and is_permutation(queue, promises) and no_more_fit(link, queue, count)
+  claim no_more_fit_in_any_order(link, promises, count)
+
+  prove every choice: Set<DownloadId> {
+    every order: List<Promise> {
+      if is_permutation(order, chosen(promises, choice)) and is_on_time(link, order) {
+        order.size <= count
+      }
+    }
+  } by {
+    prove is_permutation(chosen(queue, choice), chosen(promises, choice))
+    prove is_in_order(chosen(queue, choice))
+    if is_permutation(order, chosen(promises, choice)) {
+      leaving_order_is_best(link, chosen(queue, choice), order)
+    }
   }
 }
 

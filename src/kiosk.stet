@@ -3,6 +3,7 @@
 import shared_state { Visitor }
 import ./departure { Departure, Millis }
 import ./download { Download }
+import ./fewest
 import ./library { Edition, EditionId }
 import ./link { Speed }
 import ./lounge { Lounge, Output }
@@ -209,6 +210,15 @@ fn Kiosk.reserve(edit self, id: PassengerId, edition: Edition, acknowledged: Siz
 // Tells each passenger whose gate or time has changed, and replans once for all of them.
 pub fn Kiosk.follow_timetable(edit self, boarding_of: fn(Name) -> Boarding?) {
   claim @plan.link == old @plan.link
+  claim every id: PassengerId { lounge.follows(@lounge, old @lounge, id, boarding_of) }
+  claim lounge.tells_of_losses(@lounge, old @lounge, :moved)
+
+  // Now that everyone has moved, no choice of withdrawals would have kept more promises.
+  claim fewest.no_more_fit_in_any_order(
+    @plan.link,
+    up_to_date(old @plan.queue, @lounge),
+    @plan.queue.size,
+  )
 
   departures = @lounge.follow_timetable(boarding_of)
   if departures.is_empty() { return }
@@ -222,6 +232,16 @@ pub fn Kiosk.follow_timetable(edit self, boarding_of: fn(Name) -> Boarding?) {
 
   proof withdrawals_spare_the_rest(@plan.queue, withdrawn)
   @lounge.report_withdrawn(withdrawn, :moved)
+  prove up_to_date(old @plan.queue, @lounge)
+    == (old @plan.queue).map(promise => promise.moved(departures))
+}
+
+// The same promises, each with its passenger's present departure.
+spec fn up_to_date(promises: [Promise], now: Lounge) -> [Promise] {
+  promises.map(promise => Promise {
+    ..promise,
+    departure: now.passengers.get(promise.passenger)?.boarding.departure else promise.departure,
+  })
 }
 
 proof fn same_moves_keep_the_tie(
@@ -250,6 +270,9 @@ proof fn same_moves_keep_the_tie(
 pub fn Kiosk.has_promises(self) -> Bool { not @plan.queue.is_empty() }
 
 pub fn Kiosk.advance(edit self, now: Millis) {
+  claim lounge.tells_of_losses(@lounge, old @lounge, :behind)
+  claim if old @plan.link.is_busy_until(now) { @plan.queue == old @plan.queue }
+
   withdrawn = @plan.advance(now)
   proof withdrawals_spare_the_rest(@plan.queue, withdrawn)
   @lounge.report_withdrawn(withdrawn, :behind)
@@ -257,18 +280,24 @@ pub fn Kiosk.advance(edit self, now: Millis) {
 
 // Gives the link its next bytes, from the first promises whose passengers are keeping up.
 pub fn Kiosk.fill_link(edit self) {
+  claim lounge.tells_of_losses(@lounge, old @lounge, :behind)
+
   speed = @plan.link.speed
   if @plan.link.backlog > low_backlog_ms * speed { return }
 
   while @plan.link.backlog < full_backlog_ms * speed {
     invariant every promise: Promise { @plan.queue.has(promise) == @lounge.is_owed(promise) }
+    invariant lounge.tells_of_losses(@lounge, old @lounge, :behind)
 
     at = @plan.queue.find_where(promise => @window_left(promise.passenger) > 0) else return
     promise = @plan.queue[at]
     backlog_left = full_backlog_ms * speed - @plan.link.backlog
     bytes = min(promise.unsent, min(backlog_left, @window_left(promise.passenger)))
 
+    spec before = @lounge
     @lounge.grant(promise, bytes)
+    proof lounge.losses_add_up(old @lounge, before, @lounge, :behind)
+    spec granted = @lounge
     withdrawn = @plan.hand_over(at, bytes)
     prove every other: Promise {
       (@plan.queue + withdrawn).has(other) == @lounge.is_owed(other)
@@ -276,6 +305,7 @@ pub fn Kiosk.fill_link(edit self) {
 
     proof withdrawals_spare_the_rest(@plan.queue, withdrawn)
     @lounge.report_withdrawn(withdrawn, :behind)
+    proof lounge.losses_add_up(old @lounge, granted, @lounge, :behind)
   }
 }
 

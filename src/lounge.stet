@@ -82,6 +82,53 @@ pub spec fn owe_the_same(after: Lounge, before: Lounge) -> Bool {
   every promise: Promise { after.is_owed(promise) == before.is_owed(promise) }
 }
 
+// Nobody has gone, and whoever was to be told something or woken still is.
+pub spec fn keeps_news(after: Lounge, before: Lounge) -> Bool {
+  before.to_wake.all(id => after.to_wake.has(id)) and every id: PassengerId {
+    if before.passengers.get(id) is some(was) {
+      after.passengers.get(id) is some(now) and was.notices.all(notice => now.notices.has(notice))
+    }
+  }
+}
+
+pub spec fn keeps_flights(after: Lounge, before: Lounge) -> Bool {
+  every id: PassengerId {
+    if before.passengers.get(id) is some(was) {
+      after.passengers.get(id) is some(now)
+        and now.flight == was.flight
+        and now.boarding == was.boarding
+    }
+  }
+}
+
+// Whether the passenger's connection will be woken to send this notice.
+pub spec fn Lounge.will_tell(self, id: PassengerId, notice: Notice) -> Bool {
+  @passengers.get(id) is some(passenger) and passenger.notices.has(notice) and @to_wake.has(id)
+}
+
+spec fn Lounge.is_sending(self, id: PassengerId, download: DownloadId, edition: EditionId) -> Bool {
+  @passengers.get(id) is some(passenger)
+    and any each in passenger.downloads { each.id == download and each.edition.id == edition }
+}
+
+// Each download either goes on, or its passenger will be told that it was withdrawn.
+pub spec fn tells_of_losses(after: Lounge, before: Lounge, reason: Withdrawal) -> Bool {
+  every id: PassengerId {
+    if before.passengers.get(id) is some(was) {
+      every download in was.downloads {
+        after.is_sending(id, download.id, download.edition.id)
+          or after.will_tell(id, :withdrawn(download.edition.id, reason))
+      }
+    }
+  }
+}
+
+pub proof fn losses_add_up(first: Lounge, second: Lounge, third: Lounge, reason: Withdrawal) {
+  require tells_of_losses(second, first, reason) and tells_of_losses(third, second, reason)
+  require keeps_news(third, second)
+  claim tells_of_losses(third, first, reason)
+}
+
 pub fn Lounge.new() -> Lounge { Lounge {} }
 
 pub fn Lounge.visit_tables(edit self, edit visitor: Visitor) {
@@ -104,12 +151,20 @@ pub fn Lounge.add(edit self, pass: Text, flight: Name, boarding: Boarding) -> Pa
   id
 }
 
+fn Lounge.ids(self) -> List<PassengerId> {
+  claim every id: PassengerId {
+    if @passengers.has(id) { result.has(id) }
+  }
+
+  @passengers.keys()
+}
+
 pub fn Lounge.idle_passengers(self, now: Millis) -> List<PassengerId> {
   claim every id in result {
     @passengers.get(id) is some(passenger) and passenger.is_idle(now)
   }
 
-  @passengers.keys().filter(id => @passengers.at(id).is_idle(now))
+  @ids().filter(id => @passengers.at(id).is_idle(now))
 }
 
 pub fn Lounge.remove(edit self, id: PassengerId) {
@@ -128,10 +183,19 @@ pub fn Lounge.follow_timetable(
   boarding_of: fn(Name) -> Boarding?,
 ) -> Map<PassengerId, Departure> {
   claim has_moved(self, old self, result)
+  claim every id: PassengerId { follows(self, old self, id, boarding_of) }
 
   var departures = Map<PassengerId, Departure>()
-  for id in @passengers.keys() {
+  ids = @ids()
+  for at, id in ids {
     invariant has_moved(self, old self, departures)
+    invariant every other: PassengerId {
+      if ids[..at].has(other) {
+        follows(self, old self, other, boarding_of)
+      } else {
+        identical(@passengers.get(other), (old @passengers).get(other))
+      }
+    }
 
     boarding = boarding_of(@passengers.at(id).flight) else continue
     if boarding == @passengers.at(id).boarding { continue }
@@ -141,6 +205,21 @@ pub fn Lounge.follow_timetable(
   }
 
   departures
+}
+
+// The passenger has what the timetable says of their flight, and will be told if that's new.
+pub spec fn follows(
+  after: Lounge,
+  before: Lounge,
+  id: PassengerId,
+  boarding_of: fn(Name) -> Boarding?,
+) -> Bool {
+  was = before.passengers.get(id) else return true
+  boarding = boarding_of(was.flight) else was.boarding
+  after.passengers.get(id) is some(now)
+    and now.flight == was.flight
+    and now.boarding == boarding
+    and (boarding == was.boarding or after.will_tell(id, :boarding(boarding)))
 }
 
 // Everyone has the same downloads, and only these passengers have new departures.
@@ -188,6 +267,7 @@ pub fn Lounge.end_download(edit self, id: PassengerId, download: DownloadId) -> 
 // Gives some of a promise's bytes their turn.
 pub fn Lounge.grant(edit self, promise: Promise, bytes: Size) {
   proved require @is_owed(promise) and bytes <= promise.unsent
+  claim keeps_news(self, old self) and tells_of_losses(self, old self, :behind)
   claim every other: Promise {
     @is_owed(other)
       == if other.download == promise.download {
@@ -218,6 +298,8 @@ pub fn Lounge.acknowledge(edit self, id: PassengerId, edition: EditionId, bytes:
 
 // Ends the downloads whose promises the plan has withdrawn, and tells their passengers.
 pub fn Lounge.report_withdrawn(edit self, promises: [Promise], reason: Withdrawal) {
+  claim keeps_news(self, old self) and tells_of_losses(self, old self, reason)
+  claim keeps_flights(self, old self)
   claim every promise: Promise {
     @is_owed(promise)
       == ((old self).is_owed(promise)
@@ -225,6 +307,8 @@ pub fn Lounge.report_withdrawn(edit self, promises: [Promise], reason: Withdrawa
   }
 
   for at, promise in promises {
+    invariant keeps_news(self, old self) and tells_of_losses(self, old self, reason)
+    invariant keeps_flights(self, old self)
     invariant every other: Promise {
       @is_owed(other)
         == ((old self).is_owed(other)

@@ -194,15 +194,19 @@ pub fn Plan.reschedule(edit self, departures: Map<PassengerId, Departure>) -> Li
 
   // No other choice of promises to withdraw would have kept more.
   claim fewest.no_more_fit(@link, with_departures(old @queue, departures), @queue.size)
+  spec moved = (old @queue).map(promise => promise.moved(departures))
+  claim fewest.no_more_fit_in_any_order(@link, moved, @queue.size)
 
   queue = with_departures(@queue, departures)
   Triage { kept, withdrawn } = triage.withdraw_fewest(@link, queue)
+  proof fewest.no_order_fits_more(@link, queue, moved, kept.size)
   @queue = kept
   withdrawn
 }
 
 fn with_departures(queue: [Promise], departures: Map<PassengerId, Departure>) -> List<Promise> {
   claim is_in_order(result)
+  claim is_permutation(result, queue.map(promise => promise.moved(departures)))
   claim result.size == queue.size and total_bytes(result) == total_bytes(queue)
   claim if has_no_repeats(queue) { has_no_repeats(result) }
   claim every promise in queue { result.has(promise.moved(departures)) }

@@ -46,6 +46,16 @@ pub const database = saved_state.Database<Timetable>.new()
 pub data Boarding { gate: Name, departure: Departure }
 
 pub fn Timetable.boarding(self, name: Name) -> Boarding? {
+  // The time is the flight's own, and the walk is the one to its present gate.
+  claim if @flights.get(name) is some(flight) {
+    result is some(found)
+      and found.gate == flight.gate
+      and found.departure.boarding == flight.boarding.ms()
+      and @gates.get(flight.gate)?.walk_seconds == found.departure.walk_seconds
+  } else {
+    result is none
+  }
+
   flight = try @flights.get(name)
   gate = @gates.get(flight.gate) else panic("a gate is never removed")
   departure = Departure { boarding: flight.boarding.ms(), walk_seconds: gate.walk_seconds }
