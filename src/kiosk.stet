@@ -5,7 +5,7 @@ import ./departure { Departure, Millis }
 import ./download { Download }
 import ./fewest
 import ./library { Edition, EditionId }
-import ./link { Speed }
+import ./link { Link, Speed }
 import ./lounge { Lounge, Output }
 import ./name { Name }
 import ./notice { Notice, Refusal, Withdrawal }
@@ -282,12 +282,22 @@ pub fn Kiosk.advance(edit self, now: Millis) {
 pub fn Kiosk.fill_link(edit self) {
   claim lounge.tells_of_losses(@lounge, old @lounge, :behind)
 
+  // The link gets no more than a quarter of a second's work. It's left with over a fifth of a
+  // second's, unless everyone who's waiting has stalled.
+  claim @plan.link == Link { ..old @plan.link, backlog: @plan.link.backlog }
+  claim @plan.link.backlog <= max(old @plan.link.backlog, 250 * @plan.link.speed)
+  claim @plan.link.backlog > 200 * @plan.link.speed or every promise in @plan.queue {
+    @lounge.passengers.at(promise.passenger).unacknowledged() >= 2_000 * @plan.link.speed
+  }
+
   speed = @plan.link.speed
   if @plan.link.backlog > low_backlog_ms * speed { return }
 
   while @plan.link.backlog < full_backlog_ms * speed {
     invariant every promise: Promise { @plan.queue.has(promise) == @lounge.is_owed(promise) }
     invariant lounge.tells_of_losses(@lounge, old @lounge, :behind)
+    invariant @plan.link == Link { ..old @plan.link, backlog: @plan.link.backlog }
+    invariant @plan.link.backlog <= full_backlog_ms * speed
 
     at = @plan.queue.find_where(promise => @window_left(promise.passenger) > 0) else return
     promise = @plan.queue[at]

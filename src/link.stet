@@ -18,7 +18,11 @@ pub fn Link.room_before(self, departure: Departure) -> i128 {
 }
 
 // Whether the backlog lasts until then, so that none of the link's time is lost.
-pub fn Link.is_busy_until(self, now: Millis) -> Bool { i128(now - @now) * @speed <= @backlog }
+pub fn Link.is_busy_until(self, now: Millis) -> Bool {
+  claim result == (now <= @now + @backlog / @speed)
+
+  i128(now - @now) * @speed <= @backlog
+}
 
 // The link as it is at another time. If the clock has been set back, no time counts as passed.
 pub fn Link.at(self, now: Millis) -> Link {
