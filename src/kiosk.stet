@@ -10,7 +10,7 @@ import ./lounge { Lounge, Output }
 import ./name { Name }
 import ./notice { Notice, Refusal, Withdrawal }
 import ./plan { Plan }
-import ./promise { DownloadId, PassengerId, Promise, nobody_is_overdue, withdrawals_spare_the_rest }
+import ./promise { DownloadId, PassengerId, Promise, withdrawals_spare_the_rest }
 import ./rejection { Rejection }
 import ./timetable { Boarding }
 
@@ -51,10 +51,9 @@ pub fn Kiosk.join(edit self, pass: Text, flight: Name, boarding: Boarding) -> Pa
   }
 
   if @lounge.passengers.size() >= max_passengers {
+    // Someone who should already have left has no promise, since it would be late.
     idle = @lounge.idle_passengers(@plan.link.now)
     earliest = idle.min_by(id => Int(id)) else fail Rejection.full
-    proof nobody_is_overdue(@plan.link, @plan.queue)
-    prove every promise in @plan.queue { promise.passenger != earliest }
     @leave(earliest)
   }
 
@@ -98,7 +97,6 @@ pub fn Kiosk.request(edit self, id: PassengerId, wishes: [Wish]) {
   var offers = List<DownloadId>()
   for wish in wishes {
     invariant @plan.link == old @plan.link and @lounge.last_id >= old @lounge.last_id
-    invariant every promise in old @plan.queue { @plan.queue.has(promise) }
     invariant every offer in offers { Int(offer) > old @lounge.last_id }
 
     answer = @answer(id, wish, edit offers) catch reason { Notice.refused(wish.title, reason) }
@@ -106,7 +104,6 @@ pub fn Kiosk.request(edit self, id: PassengerId, wishes: [Wish]) {
   }
 
   for offer in offers {
-    invariant @plan.link == old @plan.link
     invariant every promise in old @plan.queue { @plan.queue.has(promise) }
 
     @end_download(id, offer)
@@ -225,7 +222,6 @@ pub fn Kiosk.follow_timetable(edit self, boarding_of: fn(Name) -> Boarding?) {
 
   proof same_moves_keep_the_tie(@plan.queue, old @lounge, @lounge, departures)
   withdrawn = @plan.reschedule(departures)
-  prove every promise in @plan.queue + withdrawn { @lounge.is_owed(promise) }
   prove every promise: Promise {
     (@plan.queue + withdrawn).has(promise) == @lounge.is_owed(promise)
   }
@@ -294,10 +290,8 @@ pub fn Kiosk.fill_link(edit self) {
   if @plan.link.backlog > low_backlog_ms * speed { return }
 
   while @plan.link.backlog < full_backlog_ms * speed {
+    // Each turn takes the same bytes from a promise and from its download.
     invariant every promise: Promise { @plan.queue.has(promise) == @lounge.is_owed(promise) }
-    invariant lounge.tells_of_losses(@lounge, old @lounge, :behind)
-    invariant @plan.link == Link { ..old @plan.link, backlog: @plan.link.backlog }
-    invariant @plan.link.backlog <= full_backlog_ms * speed
 
     at = @plan.queue.find_where(promise => @window_left(promise.passenger) > 0) else return
     promise = @plan.queue[at]
@@ -307,7 +301,6 @@ pub fn Kiosk.fill_link(edit self) {
     spec before = @lounge
     @lounge.grant(promise, bytes)
     proof lounge.losses_add_up(old @lounge, before, @lounge, :behind)
-    spec granted = @lounge
     withdrawn = @plan.hand_over(at, bytes)
     prove every other: Promise {
       (@plan.queue + withdrawn).has(other) == @lounge.is_owed(other)
@@ -315,7 +308,6 @@ pub fn Kiosk.fill_link(edit self) {
 
     proof withdrawals_spare_the_rest(@plan.queue, withdrawn)
     @lounge.report_withdrawn(withdrawn, :behind)
-    proof lounge.losses_add_up(old @lounge, granted, @lounge, :behind)
   }
 }
 

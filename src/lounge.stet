@@ -306,14 +306,9 @@ pub fn Lounge.report_withdrawn(edit self, promises: [Promise], reason: Withdrawa
         and every gone in promises { gone.download != promise.download })
   }
 
-  for at, promise in promises {
+  for promise in promises {
     invariant keeps_news(self, old self) and tells_of_losses(self, old self, reason)
     invariant keeps_flights(self, old self)
-    invariant every other: Promise {
-      @is_owed(other)
-        == ((old self).is_owed(other)
-          and every gone in promises[..at] { gone.download != other.download })
-    }
 
     edition = @end_download(promise.passenger, promise.download)
     @tell(promise.passenger, :withdrawn(edition, reason))

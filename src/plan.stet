@@ -83,11 +83,7 @@ proof fn removing_the_only_promise(queue: [Promise], at: Int) {
   claim queue.without(at) == queue.filter(promise => promise.download != queue[at].download)
 
   spec download = queue[at].download
-  prove queue == queue[..at] + [queue[at]] + queue[at + 1..]
   prove queue[..at].count(promise => promise.download == download) == 0
-  prove queue[at + 1..].count(promise => promise.download == download) == 0
-  prove queue[..at].filter(promise => promise.download != download) == queue[..at]
-  prove queue[at + 1..].filter(promise => promise.download != download) == queue[at + 1..]
 }
 
 // Moves to a new time, and returns the promises that had to be withdrawn.

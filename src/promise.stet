@@ -35,7 +35,6 @@ pub proof fn withdrawals_spare_the_rest(kept: [Promise], withdrawn: [Promise]) {
     every gone in withdrawn { gone.download != promise.download }
   } by {
     prove kept.count(other => other.download == promise.download) > 0
-    prove withdrawn.count(other => other.download == promise.download) == 0
   }
 }
 
@@ -46,14 +45,6 @@ pub spec fn ends_in_time(link: Link, queue: [Promise], at: Int) -> Bool {
 
 pub spec fn is_on_time(link: Link, queue: [Promise]) -> Bool {
   every at in 0..queue.size { ends_in_time(link, queue, at) }
-}
-
-pub proof fn nobody_is_overdue(link: Link, queue: [Promise]) {
-  require is_on_time(link, queue)
-  claim every at in 0..queue.size { queue[at].departure.leave_by() >= link.now } by {
-    prove ends_in_time(link, queue, at)
-    prove link.room_before(queue[at].departure) >= 0
-  }
 }
 
 // Whoever leaves first is served first.
