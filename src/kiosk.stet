@@ -138,6 +138,15 @@ spec fn Kiosk.has_time_for(self, id: PassengerId, edition: Edition, acknowledged
     })
 }
 
+// Whether the passenger has a download of that edition, for all but the acknowledged bytes.
+spec fn Kiosk.is_getting(self, id: PassengerId, edition: Edition, acknowledged: Size) -> Bool {
+  @lounge.passengers.get(id) is some(passenger) and any download in passenger.downloads {
+    download.edition == edition
+      and download.sent == acknowledged
+      and download.granted == acknowledged
+  }
+}
+
 fn Kiosk.answer(edit self, id: PassengerId, wish: Wish, edit offers: List<DownloadId>) -> Notice {
   spec before = old self
   spec fallback = wish.editions[1..].first_where(smaller => before.has_time_for(id, smaller, 0))
@@ -152,6 +161,10 @@ fn Kiosk.answer(edit self, id: PassengerId, wish: Wish, edit offers: List<Downlo
     } else {
       fails
     }
+  }
+
+  claim if succeeds and result is :promised(edition) {
+    @is_getting(id, edition, wish.acknowledged) and offers == old offers
   }
 
   // There are only three other reasons to refuse.
@@ -187,7 +200,9 @@ fn Kiosk.answer(edit self, id: PassengerId, wish: Wish, edit offers: List<Downlo
 fn Kiosk.reserve(edit self, id: PassengerId, edition: Edition, acknowledged: Size) -> DownloadId? {
   claim (result is not none) == (old self).has_time_for(id, edition, acknowledged)
   claim if result is some(started) {
-    Int(started) == @lounge.last_id and @lounge.last_id > old @lounge.last_id
+    @is_getting(id, edition, acknowledged)
+      and Int(started) == @lounge.last_id
+      and @lounge.last_id > old @lounge.last_id
   } else {
     identical(self, old self)
   }
@@ -266,6 +281,7 @@ proof fn same_moves_keep_the_tie(
 pub fn Kiosk.has_promises(self) -> Bool { not @plan.queue.is_empty() }
 
 pub fn Kiosk.advance(edit self, now: Millis) {
+  claim @plan.link == old @plan.link.at(now)
   claim lounge.tells_of_losses(@lounge, old @lounge, :behind)
   claim if old @plan.link.is_busy_until(now) { @plan.queue == old @plan.queue }
 
