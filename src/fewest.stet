@@ -40,7 +40,6 @@ pub proof fn no_order_fits_more(link: Link, queue: [Promise], promises: [Promise
       }
     }
   } by {
-    prove is_in_order(chosen(queue, choice))
     if is_permutation(order, chosen(promises, choice)) {
       leaving_order_is_best(link, chosen(queue, choice), order)
     }

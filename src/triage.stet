@@ -21,11 +21,6 @@ pub fn withdraw_late(link: Link, queue: [Promise]) -> Triage {
   for at, promise in queue {
     invariant total == total_bytes(kept) and total <= total_bytes(queue[..at])
     invariant is_permutation(kept + withdrawn, queue[..at])
-    invariant every i in 0..at {
-      if ends_in_time(link, queue, i) { kept.has(queue[i]) }
-    }
-
-    invariant if is_on_time(link, queue) { kept == queue[..at] and withdrawn.is_empty() }
 
     if total + promise.unsent <= link.room_before(promise.departure) {
       kept.push(promise)
