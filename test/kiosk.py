@@ -17,6 +17,7 @@ LINK_SPEED = 12_500_000  # bytes a second
 WALK = 60
 MAX_PASSENGERS = 1000
 MAX_DOWNLOADS = 10
+FLOODERS = 400
 
 
 class Client:
@@ -127,6 +128,52 @@ async def check_resumed_film(desk):
     assert elapsed >= 3.7, "the link ran faster than its stated speed"
 
 
+async def flood(client, line):
+    """Sends a line as often as the kiosk will take it, and throws the replies away."""
+    lines = f"{line}\n".encode() * (16_000 // len(line))
+    try:
+        while True:
+            if client.writer.transport.get_write_buffer_size() == 0:
+                client.writer.write(lines)
+            await client.reader.read(1 << 20)
+            await asyncio.sleep(0.2)  # The test's own work mustn't hold up the film.
+    finally:
+        client.writer.transport.abort()
+
+
+async def check_flood(desk, line):
+    """A film is promised with time to spare, and then other passengers ask without a pause."""
+    await set_flight(desk, "KL5", 3600)
+    flooders = [await Client.connect("HELLO KL5") for _ in range(FLOODERS)]
+    await set_flight(desk, "KL4", 8)
+    started = time.monotonic()
+    ann = await Client.connect("HELLO KL4")
+    assert (await ann.ask("WANT short"))[0] == "PROMISED"
+
+    floods = [asyncio.create_task(flood(client, line)) for client in flooders]
+    await ann.download(3 * LINK_SPEED)
+    elapsed = time.monotonic() - started
+    print(f"3 s of film took {elapsed:.2f} s beside a flood of {line.split()[0]}")
+    assert elapsed < 8, "the film was late"
+    assert await ann.next_line() == ["DONE", "short/hd"]
+
+    assert not any(task.done() for task in floods), "a flooder was cut off"
+    for task in floods:
+        task.cancel()
+    await asyncio.wait(floods)
+    ann.writer.close()
+
+
+async def check_floods(desk):
+    with open_media("short", "hd") as file:
+        file.truncate(3 * LINK_SPEED)
+    for edition in range(4):
+        with open_media("epic", edition) as file:
+            file.truncate(4000 * LINK_SPEED)  # No flooder has time for it.
+
+    await check_flood(desk, "WANT" + " epic" * 20)
+
+
 async def check_odd_files(desk):
     """A link isn't offered, and a file that's cut short is noticed even if its time is put back."""
     with open_media("guide", "pdf") as file:
@@ -154,6 +201,7 @@ async def check_all():
     assert await desk.ask(f"GATE A1 {WALK}") == ["OK"]
     crowd = await check_full_kiosk(desk)
     await check_resumed_film(desk)  # It shares the link with the crowd's 5,000 promises.
+    await check_floods(desk)
     await check_odd_files(desk)
     for passenger in crowd:
         passenger.writer.close()
