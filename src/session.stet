@@ -33,6 +33,11 @@ pub fn serve(
   flight: Name,
   old_pass: Text?,
 ) {
+  // A connection does none of a request's costly work, or enough of them could crowd out the one
+  // that has pieces to send.
+  claim never uses files except [Library.read]
+  claim Kiosk.request never called
+
   boarding = database.state().boarding(flight) else fail Rejection.missing
   pass = codec.hex(Random.bytes(16))
   id = hub.change(kiosk => {

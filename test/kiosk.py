@@ -4,6 +4,7 @@
 The test runner sets PROGRAM and PORT, and starts this in an empty folder.
 """
 import asyncio
+import contextlib
 import os
 import resource
 import subprocess
@@ -135,7 +136,8 @@ async def flood(client, line):
         while True:
             if client.writer.transport.get_write_buffer_size() == 0:
                 client.writer.write(lines)
-            await client.reader.read(1 << 20)
+            with contextlib.suppress(asyncio.TimeoutError):
+                assert await asyncio.wait_for(client.reader.read(1 << 20), 0.2)
             await asyncio.sleep(0.2)  # The test's own work mustn't hold up the film.
     finally:
         client.writer.transport.abort()
@@ -170,8 +172,20 @@ async def check_floods(desk):
     for edition in range(4):
         with open_media("epic", edition) as file:
             file.truncate(4000 * LINK_SPEED)  # No flooder has time for it.
+    for number in range(3000):
+        os.mkdir(f"media/empty{number}")
 
-    await check_flood(desk, "WANT" + " epic" * 20)
+    # There's a line of each kind, and one that isn't a command.
+    for line in [
+        "WANT" + " epic" * 20,
+        "TITLES",
+        "EDITIONS epic",
+        "RESUME epic/0 stale 1",
+        "CANCEL epic/0",
+        "ACK epic/0 0",
+        "NONSENSE",
+    ]:
+        await check_flood(desk, line)
 
 
 async def check_odd_files(desk):
