@@ -32,6 +32,16 @@ pub fn change<R: Owned, E>(apply: pure fn(edit Kiosk) -> R fails E uses nothing)
   })
 }
 
+// The passenger has left, or another connection has taken their place.
+pub data Gone {}
+
+pub fn change_for<R: Owned, E>(
+  id: PassengerId,
+  apply: pure fn(edit Kiosk) -> R fails E | Gone uses nothing,
+) -> R fails E | Gone {
+  change(kiosk => if kiosk.has(id) { apply(edit kiosk) } else { fail Gone {} })
+}
+
 pub fn output_key(id: PassengerId) -> tasks.Notify { output_added.derive(Int(id)) }
 
 // Whether the passenger's connection has something to send, or has been replaced.

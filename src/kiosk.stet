@@ -363,6 +363,8 @@ fn Kiosk.end_download(edit self, id: PassengerId, download: DownloadId) {
 
 // ## Output
 
+pub fn Kiosk.tell(edit self, id: PassengerId, notice: Notice) { @lounge.tell(id, notice) }
+
 pub fn Kiosk.take_to_wake(edit self) -> List<PassengerId> { @lounge.take_to_wake() }
 
 pub fn Kiosk.has_output(self, id: PassengerId) -> Bool { @lounge.has_output(id) }

@@ -342,6 +342,7 @@ fn Traveler.hear(edit self, notice: Notice, step: Step) {
       expect @has_stalled or reason is :canceled or (reason is :moved and step is :move(_, _))
     }
     :welcome(_) | :boarding(_) | :offer(_) | :refused(_, _) => {}
+    :titles(_) | :editions(_) | :rejected(_) => panic("only the clerk says that")
   }
 }
 

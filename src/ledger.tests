@@ -34,6 +34,7 @@ pub fn Ledger.hear(edit self, who: Who, notice: Notice) {
     :done(edition) => if @find(who, edition) is some(at) { expect @owed.remove(at).left() == 0 }
     :withdrawn(edition, _) => _ = @owed.remove(@find(who, edition) else panic("it isn't owed"))
     :welcome(_) | :boarding(_) | :offer(_) | :refused(_, _) => {}
+    :titles(_) | :editions(_) | :rejected(_) => panic("only the clerk says that")
   }
 }
 

@@ -9,6 +9,7 @@ import tasks
 import server/config
 import server/listener
 import server/saved_state
+import ./clerk { Requests }
 import ./hub { Hub }
 import ./library { Library }
 import ./link { Speed }
@@ -29,7 +30,9 @@ fn run_listener(address: net.Address, setup: talk.Setup) {
     port => Console.line("listening on {address.line_with_port(port)}"),
     connection => talk.handle_connection(edit connection, setup),
     talk.send_goodbye,
-    background: hub.run_background,
+    background: () => {
+      _ = tasks.all(hub.run_background, () => clerk.run(setup.library))
+    },
   )
   if not has_listened { tasks.quit(1) }
 }
@@ -41,7 +44,9 @@ fn main() {
   setup = talk.Setup { library, staff_tokens: config.tokens_from_env("STAFF_TOKENS") }
   Log.line("found {library.titles().size} titles")  // A mistyped folder stops the server here.
 
-  with saved_state.Store = database.open(), Hub = hub.new(options.link_speed) {
+  with saved_state.Store = database.open(),
+      Hub = hub.new(options.link_speed),
+      Requests = clerk.Line() {
     database.upkeep().run(() => run_listener(options.listen, setup))
   }
 }

@@ -181,6 +181,25 @@ test "a list may have 20 wishes, and a line 4,096 bytes" {
   })
 }
 
+test "lines that are sent together are answered in order, even if the last is too long" {
+  with_airport(() => {
+    _ = arrive("ann", 10s)
+    lines = "WANT film\nTITLES\nOPEN\nEDITIONS guide\nWANT opera\n"
+    answers = """
+      OFFER film/sd 8000
+      TITLE film
+      TITLE guide
+      END
+      ERR bad
+      EDITION guide/pdf 3000
+      END
+      REFUSED opera missing
+      """
+    expect send("ann", lines.trim_end()) == answers
+    expect send("ann", lines + "x".repeat(5_000)) == answers + "\nERR bad"
+  })
+}
+
 test "a passenger may wait in silence, and the time that they've waited no longer counts" {
   with_airport(() => {
     var ann = arrive("ann", 3h + 10s)

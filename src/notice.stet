@@ -1,6 +1,7 @@
 // What the kiosk tells a passenger.
 import ./library { Edition, EditionId }
 import ./name { Name }
+import ./rejection { Rejection }
 import ./timetable { Boarding }
 
 pub type Refusal =
@@ -19,6 +20,9 @@ pub type Withdrawal =
 pub type Notice =
   | welcome(pass: Text)
   | boarding(Boarding)
+  | titles(List<Name>)
+  | editions(List<Edition>)
+  | rejected(Rejection)
   | promised(Edition)
   | offer(Edition)
   | refused(title: Name, reason: Refusal)

@@ -90,11 +90,11 @@ fn parse_size(word: Str) -> Size? { Size.of(try word.parse_digits(10)) }
 
 pub fn rejection_line(reason: Rejection) -> Text { "ERR {reason.name}\n" }
 
-pub fn titles_reply(titles: [Name]) -> Text {
+fn titles_reply(titles: [Name]) -> Text {
   titles.map(title => "TITLE {title}\n").join("") + "END\n"
 }
 
-pub fn editions_reply(editions: [Edition]) -> Text {
+fn editions_reply(editions: [Edition]) -> Text {
   editions.map(edition => "EDITION {edition.id} {edition.size}\n").join("") + "END\n"
 }
 
@@ -108,6 +108,9 @@ pub fn notice_line(notice: Notice) -> Text {
   match notice {
     :welcome(pass) => "WELCOME {pass}\n"
     :boarding(boarding) => boarding_line(boarding)
+    :titles(titles) => titles_reply(titles)
+    :editions(editions) => editions_reply(editions)
+    :rejected(reason) => rejection_line(reason)
     :promised(edition) => "PROMISED {edition.id} {edition.size} {edition.version}\n"
     :offer(edition) => "OFFER {edition.id} {edition.size}\n"
     :refused(title, reason) => "REFUSED {title} {reason.name}\n"

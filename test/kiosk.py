@@ -153,6 +153,8 @@ async def check_flood(desk, line):
     assert (await ann.ask("WANT short"))[0] == "PROMISED"
 
     floods = [asyncio.create_task(flood(client, line)) for client in flooders]
+    await ann.download(LINK_SPEED // 2)
+    ann.say("CANCEL epic/0")  # This waits its turn, and mustn't hold up her pieces or her ACKs.
     await ann.download(3 * LINK_SPEED)
     elapsed = time.monotonic() - started
     print(f"3 s of film took {elapsed:.2f} s beside a flood of {line.split()[0]}")
@@ -210,6 +212,14 @@ async def check_odd_files(desk):
     ann.writer.close()
 
 
+async def check_half_closed():
+    """A client that has stopped sending still gets its answers."""
+    ann = await Client.connect("HELLO KL3")
+    ann.say("WANT opera\nEDITIONS opera")
+    ann.writer.write_eof()
+    assert await ann.reader.read() == b"REFUSED opera missing\nEND\n"
+
+
 async def check_all():
     desk = await Client.connect(f"STAFF {TOKEN}")
     assert await desk.ask(f"GATE A1 {WALK}") == ["OK"]
@@ -217,6 +227,7 @@ async def check_all():
     await check_resumed_film(desk)  # It shares the link with the crowd's 5,000 promises.
     await check_floods(desk)
     await check_odd_files(desk)
+    await check_half_closed()
     for passenger in crowd:
         passenger.writer.close()
 

@@ -1,0 +1,111 @@
+// Answers passengers' requests one at a time, in the order that they came. However many there are,
+// that leaves the server half of its time for sending what has been promised.
+import io
+import tasks
+import ./hub
+import ./kiosk { Wish }
+import ./library { EditionId, Library }
+import ./promise { PassengerId }
+import ./protocol { PassengerCommand, Wanted }
+import ./rejection { Rejection }
+
+// A request that took longer than this was waiting for the disk, and not keeping the server busy.
+const longest_rest = 100ms
+
+// `command` is none for a line that isn't one.
+pub data Request { passenger: PassengerId, command: PassengerCommand? }
+
+pub shared port Requests = Line { add, first, has, remove }
+
+// A request stays in line until it has been answered.
+pub type Line { waiting: List<Request> = [] }
+
+const request_added = tasks.Notify.new()
+
+pub fn Line.new() -> Line { Line {} }
+
+pub fn Line.add(edit self, take request: Request) {
+  @waiting.push(request)
+  request_added.wake_all()
+}
+
+pub fn Line.first(self) -> Request? { copy @waiting.first() }
+
+pub fn Line.has(self, id: PassengerId) -> Bool { @waiting.any(request => request.passenger == id) }
+
+pub fn Line.remove(edit self, id: PassengerId) {
+  @waiting.retain(request => request.passenger != id)
+  hub.output_key(id).wake_all()
+}
+
+// Runs until this task is canceled.
+pub fn run(library: Library) {
+  while request_added.wait_for_item(() => Requests.first()) is :ok(request) {
+    started = Clock.monotonic()
+    tasks.isolated(() => answer(library, request)) catch stop {
+      Log.line("can't answer a request: {stop}")
+      reject(request.passenger, :down)
+    }
+
+    Requests.remove(request.passenger)
+    _ = tasks.sleep(min(Clock.monotonic() - started, longest_rest))
+  }
+}
+
+// The answer waits its turn among the passenger's other notices.
+fn answer(library: Library, request: Request) {
+  command = request.command else return reject(request.passenger, :bad)
+  carry_out(library, request.passenger, command) catch e {
+    match e {
+      hub.Gone(_) => {}
+      Rejection(reason) => reject(request.passenger, reason)
+      io.Error(failure) => {
+        Log.line("can't list the media: {failure}")
+        reject(request.passenger, :down)
+      }
+    }
+  }
+}
+
+fn reject(id: PassengerId, reason: Rejection) {
+  hub.change(kiosk => if kiosk.has(id) { kiosk.tell(id, :rejected(reason)) })
+}
+
+fn carry_out(library: Library, id: PassengerId, command: PassengerCommand) {
+  match command {
+    :titles => {
+      titles = library.titles()
+      hub.change_for(id, kiosk => kiosk.tell(id, :titles(titles)))
+    }
+    :editions(title) => {
+      editions = library.editions(title)
+      hub.change_for(id, kiosk => kiosk.tell(id, :editions(editions)))
+    }
+    :want(list) => {
+      wishes = list.map(wanted => look_up(library, wanted))
+      hub.change_for(id, kiosk => kiosk.request(id, wishes))
+    }
+    :resume(edition, version, acknowledged) => {
+      wish = look_up_rest(library, edition, version, acknowledged)
+      hub.change_for(id, kiosk => kiosk.resume(id, wish))
+    }
+    :cancel(edition) => hub.change_for(id, kiosk => kiosk.withdraw(id, edition, :canceled))
+    :acknowledge(edition, bytes) =>
+      hub.change_for(id, kiosk => kiosk.acknowledge(id, edition, bytes))
+  }
+}
+
+fn look_up(library: Library, wanted: Wanted) -> Wish {
+  editions = library.editions(wanted.title)
+  name = wanted.edition else return Wish { title: wanted.title, editions }
+  first = editions.find_where(edition => edition.id.name == name) else editions.size
+  Wish { title: wanted.title, editions: editions[first..] }
+}
+
+fn look_up_rest(library: Library, id: EditionId, version: Str, acknowledged: Size) -> Wish {
+  wish = look_up(library, Wanted { title: id.title, edition: id.name })
+  edition = wish.editions.first() else fail Rejection.missing
+  if edition.version != version { fail Rejection.changed }
+  if acknowledged > edition.size { fail Rejection.bad }
+  Wish { ..wish, acknowledged }
+}
