@@ -481,6 +481,37 @@ test "a stalled disk delays a gate change, but no download" {
   })
 }
 
+test "a request that waits for the disk holds up no pieces and no news, even of those behind it" {
+  with_airport(() => {
+    var ann = arrive("ann", 1h), bo = arrive("bo", 1h)
+    expect ann.ask("WANT film/sd") == "PROMISED film/sd"
+    set_disk_fault(:stalled("media/guide"))
+    bo.say(each("EDITIONS guide", "WANT guide", "RESUME guide/pdf stale 1"))
+    ann.say("WANT opera")
+
+    set_flight("ann", 2h)
+    expect ann.listen_until(send("desk", "SHOW ann"), 1ms)
+    expect ann.download_until("DONE film/sd", 8s)
+    expect not ann.has_heard("REFUSED")
+
+    set_disk_fault(:ok)
+    expect ann.listen_until("REFUSED opera missing", 1s)
+  })
+}
+
+test "a piece that waits for the disk holds up nobody else" {
+  with_airport(() => {
+    var ann = arrive("ann", 1h), bo = arrive("bo", 30m)
+    expect bo.ask("WANT guide") == "PROMISED guide/pdf"
+    expect ann.ask("WANT film/sd") == "PROMISED film/sd"
+    set_disk_fault(:stalled("media/guide"))
+    expect ann.download_until("DONE film/sd", 11s)
+
+    set_disk_fault(:ok)
+    expect bo.download_until("DONE guide/pdf", 3s)
+  })
+}
+
 test "a shutdown doesn't wait for a download" {
   with_airport(() => {
     var ann = arrive("ann", 1h)
