@@ -1,5 +1,6 @@
 // Answers passengers' requests one at a time, in the order that they came. However many there are,
 // that leaves the server half of its time for sending what has been promised.
+import cores
 import io
 import tasks
 import ./hub
@@ -57,7 +58,7 @@ fn answer(library: Library, request: Request) {
   command = request.command else return reject(request.passenger, :bad)
   carry_out(library, request.passenger, command) catch e {
     match e {
-      hub.Gone(_) => {}
+      hub.Gone(_) | cores.Interrupted(_) => {}  // The passenger or the server is going.
       Rejection(reason) => reject(request.passenger, reason)
       io.Error(failure) => {
         Log.line("can't list the media: {failure}")

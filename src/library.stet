@@ -1,5 +1,7 @@
 // The media folder. It has a folder for each title, which has a file for each edition. Nothing is
-// cached, so media can be added while the kiosk runs.
+// cached, so media can be added while the kiosk runs. Other tasks run while a call waits for the
+// disk.
+import cores
 import io
 import ./name { Name }
 
@@ -17,13 +19,17 @@ pub data Piece { edition: Edition, offset: Size, size: Size }
 pub data Library { folder: Path }
 
 pub fn Library.titles(self) -> List<Name> {
-  io.list(@folder)
+  cores
+    .without_blocking(() => io.list(@folder))
     .filter_map(entry => if entry.stat.kind is :folder { Name.of(entry.name) } else { none })
 }
 
 // The largest comes first. A title that doesn't exist, or is a link, has none.
 pub fn Library.editions(self, title: Name) -> List<Edition> {
-  folder: Path = "{@folder}/{title}"
+  cores.without_blocking(() => list_editions("{@folder}/{title}", title))
+}
+
+fn list_editions(folder: Path, title: Name) -> List<Edition> {
   stat = io.stat_no_follow(folder) else return []
   if stat.kind is not :folder { return [] }
   entries = io.list(folder) catch io.Error { reason: :missing | :not_folder, .. } { return [] }
@@ -41,7 +47,12 @@ fn version_of(stat: io.Stat) -> Text { "{stat.size}-{stat.modified}" }
 
 // Returns none if the file is no longer the one that was promised.
 pub fn Library.read(self, piece: Piece) -> List<u8>? {
-  file = io.open("{@folder}/{piece.edition.id.title}/{piece.edition.id.name}")
+  path: Path = "{@folder}/{piece.edition.id.title}/{piece.edition.id.name}"
+  cores.without_blocking(() => read_piece(path, piece))
+}
+
+fn read_piece(path: Path, piece: Piece) -> List<u8>? {
+  file = io.open(path)
   var bytes = List.filled(piece.size, u8(0))
   size = file.read_at(piece.offset, edit bytes)
 
