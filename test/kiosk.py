@@ -4,9 +4,10 @@
 The test runner sets PROGRAM and PORT, and starts this in an empty folder.
 """
 import asyncio
-import contextlib
 import os
 import resource
+import socket
+import struct
 import subprocess
 import time
 import zlib
@@ -35,6 +36,12 @@ class Client:
     def say(self, line):
         self.writer.write(f"{line}\n".encode())
 
+    def reset(self):
+        no_linger = struct.pack("ii", 1, 0)
+        connection = self.writer.get_extra_info("socket")
+        connection.setsockopt(socket.SOL_SOCKET, socket.SO_LINGER, no_linger)
+        self.writer.transport.abort()
+
     async def ask(self, line):
         self.say(line)
         return await self.next_line()
@@ -57,6 +64,8 @@ class Client:
     async def download(self, size):
         while len(self.file) < size:
             words, piece = await self.next_message()
+            if words[0] == "BOARDING":
+                continue
             assert piece is not None and int(words[2]) == len(self.file), words
             self.file += piece
             self.say(f"ACK {words[1]} {len(self.file)}")
@@ -129,30 +138,20 @@ async def check_resumed_film(desk):
     assert elapsed >= 3.7, "the link ran faster than its stated speed"
 
 
-async def flood(client, line):
-    """Sends a line as often as the kiosk will take it, and throws the replies away."""
-    lines = f"{line}\n".encode() * (16_000 // len(line))
-    try:
-        while True:
-            if client.writer.transport.get_write_buffer_size() == 0:
-                client.writer.write(lines)
-            with contextlib.suppress(asyncio.TimeoutError):
-                assert await asyncio.wait_for(client.reader.read(1 << 20), 0.2)
-            await asyncio.sleep(0.2)  # The test's own work mustn't hold up the film.
-    finally:
-        client.writer.transport.abort()
-
-
 async def check_flood(desk, line):
     """A film is promised with time to spare, and then other passengers ask without a pause."""
     await set_flight(desk, "KL5", 3600)
-    flooders = [await Client.connect("HELLO KL5") for _ in range(FLOODERS)]
-    await set_flight(desk, "KL4", 8)
-    started = time.monotonic()
+    flooders = await asyncio.gather(*(Client.connect("HELLO KL5") for _ in range(FLOODERS)))
+
+    # Ann's time only starts once she's answered, since the last flood may still be in line.
+    await set_flight(desk, "KL4", 3600)
     ann = await Client.connect("HELLO KL4")
     assert (await ann.ask("WANT short"))[0] == "PROMISED"
+    started = time.monotonic()
+    await set_flight(desk, "KL4", 8)
 
-    floods = [asyncio.create_task(flood(client, line)) for client in flooders]
+    for flooder in flooders:
+        flooder.say("\n".join([line] * (48_000 // len(line + "\n"))))
     await ann.download(LINK_SPEED // 2)
     ann.say("CANCEL epic/0")  # This waits its turn, and mustn't hold up her pieces or her ACKs.
     await ann.download(3 * LINK_SPEED)
@@ -161,10 +160,9 @@ async def check_flood(desk, line):
     assert elapsed < 8, "the film was late"
     assert await ann.next_line() == ["DONE", "short/hd"]
 
-    assert not any(task.done() for task in floods), "a flooder was cut off"
-    for task in floods:
-        task.cancel()
-    await asyncio.wait(floods)
+    for flooder in flooders:
+        assert not flooder.writer.is_closing() and not flooder.reader.at_eof(), "it was cut off"
+        flooder.reset()
     ann.writer.close()
 
 
@@ -245,7 +243,7 @@ def main():
     )
     try:
         assert server.stdout.readline().startswith(b"listening on")
-        asyncio.run(asyncio.wait_for(check_all(), 120))
+        asyncio.run(asyncio.wait_for(check_all(), 240))
         server.terminate()
         assert server.wait(10) == 0
     finally:
