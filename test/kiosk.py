@@ -210,6 +210,24 @@ async def check_odd_files(desk):
     ann.writer.close()
 
 
+async def check_corrected_file():
+    """A file is replaced by one of the same size and time, as `rsync -t` would do it."""
+    with open_media("map", "pdf") as file:
+        file.write(b"gate 1" * 1000)
+    ann = await Client.connect("HELLO KL3")
+    _, edition, _, version = await ann.ask("WANT map")
+    await ann.download(6000)
+    assert await ann.next_line() == ["DONE", edition]
+
+    before = os.stat("media/map/pdf")
+    with open_media("map", ".new") as file:
+        file.write(b"gate 2" * 1000)
+    os.utime("media/map/.new", ns=(before.st_atime_ns, before.st_mtime_ns))
+    os.rename("media/map/.new", "media/map/pdf")
+    assert await ann.ask(f"RESUME {edition} {version} 3000") == ["ERR", "changed"]
+    ann.writer.close()
+
+
 async def check_half_closed():
     """A client that has stopped sending still gets its answers."""
     ann = await Client.connect("HELLO KL3")
@@ -225,6 +243,7 @@ async def check_all():
     await check_resumed_film(desk)  # It shares the link with the crowd's 5,000 promises.
     await check_floods(desk)
     await check_odd_files(desk)
+    await check_corrected_file()
     await check_half_closed()
     for passenger in crowd:
         passenger.writer.close()
