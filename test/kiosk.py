@@ -210,21 +210,28 @@ async def check_odd_files(desk):
     ann.writer.close()
 
 
-async def check_corrected_file():
-    """A file is replaced by one of the same size and time, as `rsync -t` would do it."""
+async def check_corrected_file(written_as):
+    """A file's last byte changes, but not its size or time. No download goes on from the old one."""
+    size = 3 * LINK_SPEED  # It's more than can be sent with no ACK.
     with open_media("map", "pdf") as file:
-        file.write(b"gate 1" * 1000)
+        file.truncate(size)
+    before = os.stat("media/map/pdf")
     ann = await Client.connect("HELLO KL3")
     _, edition, _, version = await ann.ask("WANT map")
-    await ann.download(6000)
-    assert await ann.next_line() == ["DONE", edition]
+    await ann.download(LINK_SPEED // 2)
 
-    before = os.stat("media/map/pdf")
-    with open_media("map", ".new") as file:
-        file.write(b"gate 2" * 1000)
-    os.utime("media/map/.new", ns=(before.st_atime_ns, before.st_mtime_ns))
-    os.rename("media/map/.new", "media/map/pdf")
-    assert await ann.ask(f"RESUME {edition} {version} 3000") == ["ERR", "changed"]
+    with open(os.open(written_as, os.O_WRONLY | os.O_CREAT), "wb") as file:
+        file.seek(size - 1)
+        file.write(b"!")
+    os.utime(written_as, ns=(before.st_atime_ns, before.st_mtime_ns))
+    os.rename(written_as, "media/map/pdf")
+
+    words, piece = await ann.next_message()
+    while piece is not None:
+        ann.say(f"ACK {edition} {int(words[2]) + len(piece)}")
+        words, piece = await ann.next_message()
+    assert words == ["WITHDRAWN", edition, "changed"], words
+    assert await ann.ask(f"RESUME {edition} {version} 1000") == ["ERR", "changed"]
     ann.writer.close()
 
 
@@ -243,7 +250,8 @@ async def check_all():
     await check_resumed_film(desk)  # It shares the link with the crowd's 5,000 promises.
     await check_floods(desk)
     await check_odd_files(desk)
-    await check_corrected_file()
+    for written_as in ["media/map/pdf", "media/map/.new"]:  # in place, and by a rename
+        await check_corrected_file(written_as)
     await check_half_closed()
     for passenger in crowd:
         passenger.writer.close()
