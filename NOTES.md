@@ -28,7 +28,7 @@
 - If the server itself is held up for longer than the link's backlog lasts, the promises that no longer fit are withdrawn as `behind`.
 - The device remembers how much it has acknowledged, so resuming works after a restart. Promises and passes aren't saved.
 - A `RESUME` of a download that's under way gives up its promise first, even if the new request is then refused.
-- A file's version is its size and the time that it was modified. Empty files, links (to a file or to a title's folder) and names that the protocol can't carry aren't offered.
+- A file's version is its size and the times that it was modified and last changed in any way. So a `chmod` or a new hard link also withdraws its downloads as `changed`, and they start again from nothing. Empty files, links (to a file or to a title's folder) and names that the protocol can't carry aren't offered.
 - A wish list has at most 20 wishes, and a line at most 4,096 bytes. A passenger has at most 10 downloads at once, and one edition of each title.
 - At most 1,000 passengers are connected. A newcomer then replaces the earliest who has no download or should already have left, and otherwise gets `ERR full`.
 - There are at most 10,000 gates and 100,000 flights, and a walk is at most a day. A flight is forgotten at the first `FLIGHT` command that comes more than a day after it boards.

@@ -2,7 +2,9 @@
 // cached, so media can be added while the kiosk runs. Other tasks run while a call waits for the
 // disk.
 import cores
+import file_details
 import io
+import unix
 import ./name { Name }
 
 pub data EditionId { title: Name, name: Name }
@@ -32,18 +34,21 @@ pub fn Library.editions(self, title: Name) -> List<Edition> {
 fn list_editions(folder: Path, title: Name) -> List<Edition> {
   stat = io.stat_no_follow(folder) else return []
   if stat.kind is not :folder { return [] }
-  entries = io.list(folder) catch io.Error { reason: :missing | :not_folder, .. } { return [] }
+  names = io.list_names(folder) catch io.Error { reason: :missing | :not_folder, .. } { return [] }
 
-  entries.filter_map(entry => edition_of(title, entry)).sorted_by(edition => -edition.size)
+  names
+    .filter_map(name => edition_of(folder, EditionId { title, name: try Name.of(name) }))
+    .sorted_by(edition => -edition.size)
 }
 
-fn edition_of(title: Name, entry: io.Entry) -> Edition? {
-  if entry.stat.kind is not :file or entry.stat.size <= 0 { return none }
-  id = EditionId { title, name: try Name.of(entry.name) }
-  Edition { id, size: entry.stat.size, version: version_of(entry.stat) }
+fn edition_of(folder: Path, id: EditionId) -> Edition? {
+  file = try file_details.metadata("{folder}/{id.name}", follow: false)
+  if file.kind is not :file or file.size <= 0 { return none }
+  Edition { id, size: file.size, version: version_of(file) }
 }
 
-fn version_of(stat: io.Stat) -> Text { "{stat.size}-{stat.modified}" }
+// A copy can be given any time of modification, but only the system sets the time of a change.
+fn version_of(file: unix.Metadata) -> Text { "{file.size}-{file.modified}-{file.changed}" }
 
 // Returns none if the file is no longer the one that was promised.
 pub fn Library.read(self, piece: Piece) -> List<u8>? {
@@ -57,6 +62,7 @@ fn read_piece(path: Path, piece: Piece) -> List<u8>? {
   size = file.read_at(piece.offset, edit bytes)
 
   // The version is checked last, so that a change during the read is noticed too.
-  if size < piece.size or version_of(file.stat()) != piece.edition.version { return none }
+  version = version_of(file_details.metadata_of(file))
+  if size < piece.size or version != piece.edition.version { return none }
   bytes
 }
