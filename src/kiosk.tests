@@ -259,6 +259,16 @@ test "after a delay, the promises that were already made can wait for a new requ
   expect kiosk.run_until(11, [ann, bo]) == ["5750 DONE b/6", "10750 DONE a/5"]
 }
 
+test "a slow device whose flight moves too early is told, though all its bytes have had their turn" {
+  var kiosk = Kiosk.new(1, 0)
+  ann = kiosk.arrive(100)
+  _ = kiosk.ask(ann, [wish("a", [2])])
+  _ = kiosk.run_until(5, [])
+
+  kiosk.move([(ann, 4)])
+  expect kiosk.withdrawals([ann]) == ["WITHDRAWN a/2 moved"]
+}
+
 test "a new gate is announced, even if the time to leave is the same" {
   var kiosk = Kiosk.new(1, 0)
   ann = kiosk.arrive(10)
