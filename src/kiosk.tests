@@ -269,6 +269,39 @@ test "a slow device whose flight moves too early is told, though all its bytes h
   expect kiosk.withdrawals([ann]) == ["WITHDRAWN a/2 moved"]
 }
 
+test "an earlier flight withdraws a download exactly when what's left can't be sent in time" (
+  size: Kilobytes,
+  takes_pieces_for: ShortWalk,
+  leave_at: Seconds,
+) {
+  var kiosk = Kiosk.new(1, 0), received = 0
+  ann = kiosk.arrive(100)
+  _ = kiosk.ask(ann, [wish("a", [size])])
+  for second in 0..takes_pieces_for {
+    _ = kiosk.run_until(second, [])
+    while kiosk.take_output(ann).piece is some(piece) { received += piece.size }
+  }
+
+  _ = kiosk.run_until(5, [])
+  kiosk.move([(ann, leave_at)])
+  left = size * 1_000 - received
+  is_too_late = left > 0 and left > (leave_at - 5) * 1_000
+  expect kiosk.withdrawals([ann]).size == if is_too_late { 1 } else { 0 }
+}
+
+// Ann's last kilobyte would fit by itself, but not with the two that she has yet to take.
+test "a download that can't be sent in time doesn't cost anyone else theirs" {
+  var kiosk = Kiosk.new(1, 0)
+  ann = kiosk.arrive(100)
+  bo = kiosk.arrive(7)
+  _ = kiosk.ask(ann, [wish("a", [3])])
+  _ = kiosk.run_until(5, [])
+  _ = kiosk.ask(bo, [wish("b", [2])])
+
+  kiosk.move([(ann, 7)])
+  expect kiosk.withdrawals([ann, bo]) == ["WITHDRAWN a/3 moved"]
+}
+
 test "a new gate is announced, even if the time to leave is the same" {
   var kiosk = Kiosk.new(1, 0)
   ann = kiosk.arrive(10)
