@@ -22,8 +22,9 @@
 - Earlier wishes in a list get the first pick of the link's time. An offer is the largest smaller edition that fits.
 - The offers in one reply fit together, but they reserve nothing, so accepting one is a new request.
 - Passengers' requests are answered one at a time, in at most about half of the server's time, so a flood of them delays answers and not downloads. One `ACK` for each piece skips that line. A passenger who sends a second request before the first is answered holds up their own later `ACK`s.
+- When a passenger has to leave earlier, a download of theirs goes first if even the whole link couldn't send the rest in time, counting the pieces that their device has yet to take.
 - When withdrawals are needed, the one with the most left to send goes, from among the late one and those ahead of it. Of equals, the newest goes. A withdrawn promise doesn't come back by itself if the flight is then delayed.
-- The link is handed its bytes up to 250 ms early, and those aren't taken back. Once a download's last byte has been handed over, no change of gate withdraws it, however slowly the device reads.
+- The link is handed its bytes up to 250 ms early, and those aren't taken back. Once a download's last piece has been written to its connection, no change of gate withdraws it.
 - A passenger with two seconds of the link's time unacknowledged is passed over until they acknowledge more.
 - If the server itself is held up for longer than the link's backlog lasts, the promises that no longer fit are withdrawn as `behind`.
 - The device remembers how much it has acknowledged, so resuming works after a restart. Promises and passes aren't saved.

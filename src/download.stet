@@ -1,6 +1,7 @@
 // How far one download has got.
 import ./departure { Departure }
 import ./library { Edition, Piece }
+import ./link { Link }
 import ./promise { DownloadId, PassengerId, Promise }
 
 const max_piece_size = 64 << 10
@@ -43,6 +44,17 @@ pub fn Download.grant(edit self, bytes: Size) {
 }
 
 pub fn Download.has_piece(self) -> Bool { @sent < @granted }
+
+// Whether pieces are waiting for the passenger, and even the whole link couldn't send them and the
+// rest in time. The plan can't tell, since it takes those pieces as sent.
+pub fn Download.is_stranded(self, link: Link, departure: Departure) -> Bool {
+  claim result
+    == (@sent < @granted
+      and @edition.size - @sent
+        > (departure.boarding - departure.walk_seconds * 1_000 - link.now) * link.speed)
+
+  @has_piece() and @edition.size - @sent > link.room_before(departure) + link.backlog
+}
 
 pub fn Download.take_piece(edit self) -> Piece {
   require @has_piece()

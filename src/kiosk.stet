@@ -219,11 +219,48 @@ fn Kiosk.reserve(edit self, id: PassengerId, edition: Edition, acknowledged: Siz
 
 // ## Changes to the timetable
 
-// Tells each passenger whose gate or time has changed, and replans once for all of them.
+// Stranded downloads go first, so that the replan withdraws no other promise to save one of those.
 pub fn Kiosk.follow_timetable(edit self, boarding_of: fn(Name) -> Boarding?) {
   claim @plan.link == old @plan.link
   claim every id: PassengerId { lounge.follows(@lounge, old @lounge, id, boarding_of) }
   claim lounge.tells_of_losses(@lounge, old @lounge, :moved)
+
+  @withdraw_stranded(boarding_of)
+  spec between = @lounge
+  @replan(boarding_of)
+  proof lounge.losses_add_up(old @lounge, between, @lounge, :moved)
+}
+
+fn Kiosk.withdraw_stranded(edit self, boarding_of: fn(Name) -> Boarding?) {
+  claim @plan.link == old @plan.link
+  claim lounge.keeps_flights(@lounge, old @lounge)
+  claim lounge.tells_of_losses(@lounge, old @lounge, :moved)
+
+  // No promise goes that could have been kept.
+  claim every promise in old @plan.queue {
+    @plan.queue.has(promise) or (old @lounge).would_strand(promise, boarding_of, @plan.link)
+  }
+
+  stranded = @lounge.stranded_by(boarding_of, @plan.link)
+  for at, promise in stranded {
+    invariant every other: Promise {
+      @plan.queue.has(other)
+        == ((old @plan.queue).has(other)
+          and every gone in stranded[..at] { gone.download != other.download })
+    }
+
+    @plan.release(promise.download)
+  }
+
+  @lounge.report_withdrawn(stranded, :moved)
+}
+
+// Tells each passenger whose gate or time has changed, and replans once for all of them.
+fn Kiosk.replan(edit self, boarding_of: fn(Name) -> Boarding?) {
+  claim @plan.link == old @plan.link
+  claim every id: PassengerId { lounge.follows(@lounge, old @lounge, id, boarding_of) }
+  claim lounge.tells_of_losses(@lounge, old @lounge, :moved)
+  claim lounge.keeps_news(@lounge, old @lounge)
 
   // Now that everyone has moved, no choice of withdrawals would have kept more promises.
   claim fewest.no_more_fit_in_any_order(

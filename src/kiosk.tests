@@ -289,6 +289,17 @@ test "an earlier flight withdraws a download exactly when what's left can't be s
   expect kiosk.withdrawals([ann]).size == if is_too_late { 1 } else { 0 }
 }
 
+test "a slow device loses nothing by a delay, or by a change to someone else's flight" {
+  var kiosk = Kiosk.new(1, 0)
+  ann = kiosk.arrive(3)
+  bo = kiosk.arrive(100)
+  _ = kiosk.ask(ann, [wish("a", [2])])
+  _ = kiosk.run_until(5, [])
+
+  kiosk.move([(ann, each(3, 4)), (bo, 50)])
+  expect kiosk.withdrawals([ann]).is_empty()
+}
+
 // Ann's last kilobyte would fit by itself, but not with the two that she has yet to take.
 test "a download that can't be sent in time doesn't cost anyone else theirs" {
   var kiosk = Kiosk.new(1, 0)

@@ -3,6 +3,7 @@ import shared_state { Table, Visitor }
 import ./departure { Departure, Millis }
 import ./download { Download }
 import ./library { EditionId, Piece }
+import ./link { Link }
 import ./name { Name }
 import ./notice { Notice, Withdrawal }
 import ./promise { DownloadId, PassengerId, Promise }
@@ -183,12 +184,14 @@ pub fn Lounge.follow_timetable(
   boarding_of: fn(Name) -> Boarding?,
 ) -> Map<PassengerId, Departure> {
   claim has_moved(self, old self, result)
+  claim keeps_news(self, old self)
   claim every id: PassengerId { follows(self, old self, id, boarding_of) }
 
   var departures = Map<PassengerId, Departure>()
   ids = @ids()
   for at, id in ids {
     invariant has_moved(self, old self, departures)
+    invariant keeps_news(self, old self)
     invariant every other: PassengerId {
       if ids[..at].has(other) {
         follows(self, old self, other, boarding_of)
@@ -205,6 +208,36 @@ pub fn Lounge.follow_timetable(
   }
 
   departures
+}
+
+// The promises of the downloads that an earlier time to leave would strand.
+pub fn Lounge.stranded_by(self, boarding_of: fn(Name) -> Boarding?, link: Link) -> List<Promise> {
+  claim every promise in result { @would_strand(promise, boarding_of, link) }
+
+  var stranded = List<Promise>()
+  for id in @ids() {
+    passenger = @passengers.at(id)
+    departure = boarding_of(passenger.flight)?.departure else continue
+    if departure.leave_by() >= passenger.boarding.departure.leave_by() { continue }
+    for download in passenger.downloads {
+      if download.is_stranded(link, departure) { stranded.push(download.promise(id, departure)) }
+    }
+  }
+
+  stranded
+}
+
+pub spec fn Lounge.would_strand(
+  self,
+  promise: Promise,
+  boarding_of: fn(Name) -> Boarding?,
+  link: Link,
+) -> Bool {
+  @passengers.get(promise.passenger) is some(passenger)
+    and boarding_of(passenger.flight) is some(boarding)
+    and any download in passenger.downloads {
+      download.id == promise.download and download.is_stranded(link, boarding.departure)
+    }
 }
 
 // The passenger has what the timetable says of their flight, and will be told if that's new.
