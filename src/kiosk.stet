@@ -113,9 +113,11 @@ pub fn Kiosk.request(edit self, id: PassengerId, wishes: [Wish]) {
 // Decides afresh on the rest of an edition. If it's still being sent, as when a piece has failed
 // its check, the old promise gives way first.
 pub fn Kiosk.resume(edit self, id: PassengerId, wish: Wish) {
-  // Nobody else's promise gives way.
+  // No other promise gives way, whether it's this passenger's or anyone else's.
   claim @plan.link == old @plan.link
-  claim every promise in old @plan.queue { promise.passenger == id or @plan.queue.has(promise) }
+  claim every promise in old @plan.queue {
+    (old self).is_for(promise, id, wish.editions[0].id) or @plan.queue.has(promise)
+  }
 
   edition = wish.editions[0]
   _ = @end_edition(id, edition.id)
@@ -124,6 +126,11 @@ pub fn Kiosk.resume(edit self, id: PassengerId, wish: Wish) {
   } else {
     @request(id, [wish])
   }
+}
+
+// Whether the promise is for this passenger's download of that edition.
+spec fn Kiosk.is_for(self, promise: Promise, id: PassengerId, edition: EditionId) -> Bool {
+  promise.passenger == id and @lounge.is_sending(id, promise.download, edition)
 }
 
 // Whether there's time to send this passenger the rest of an edition, beside all that's promised.
@@ -374,7 +381,9 @@ pub fn Kiosk.acknowledge(edit self, id: PassengerId, edition: EditionId, bytes: 
 
 // Withdraws a download that can't go on, unless it has already ended.
 pub fn Kiosk.withdraw(edit self, id: PassengerId, edition: EditionId, reason: Withdrawal) {
-  claim every promise in old @plan.queue { promise.passenger == id or @plan.queue.has(promise) }
+  claim every promise in old @plan.queue {
+    (old self).is_for(promise, id, edition) or @plan.queue.has(promise)
+  }
 
   if @end_edition(id, edition) { @lounge.tell(id, :withdrawn(edition, reason)) }
 }

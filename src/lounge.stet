@@ -107,7 +107,12 @@ pub spec fn Lounge.will_tell(self, id: PassengerId, notice: Notice) -> Bool {
   @passengers.get(id) is some(passenger) and passenger.notices.has(notice) and @to_wake.has(id)
 }
 
-spec fn Lounge.is_sending(self, id: PassengerId, download: DownloadId, edition: EditionId) -> Bool {
+pub spec fn Lounge.is_sending(
+  self,
+  id: PassengerId,
+  download: DownloadId,
+  edition: EditionId,
+) -> Bool {
   @passengers.get(id) is some(passenger)
     and any each in passenger.downloads { each.id == download and each.edition.id == edition }
 }
