@@ -512,6 +512,19 @@ test "a piece that waits for the disk holds up nobody else" {
   })
 }
 
+test "a shutdown doesn't wait long for a disk that has hung" {
+  with_airport(() => {
+    var ann = arrive("ann", 1h), bo = arrive("bo", 1h)
+    expect ann.ask("WANT film") == "PROMISED film/hd"
+    set_disk_fault(:stalled("media/film"))
+    bo.say("WANT film")
+    since = checkpoint()
+    send_sigterm()
+    expect since.exit_codes() == [0]
+    expect checkpoint().at - since.at < 5_000
+  })
+}
+
 test "a shutdown doesn't wait for a download" {
   with_airport(() => {
     var ann = arrive("ann", 1h)

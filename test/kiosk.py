@@ -235,6 +235,15 @@ async def check_corrected_file(written_as):
     ann.writer.close()
 
 
+async def check_lost_media():
+    ann = await Client.connect("HELLO KL3")
+    os.rename("media", "elsewhere")
+    assert await ann.ask("TITLES") == ["ERR", "down"]
+    os.rename("elsewhere", "media")
+    assert await ann.ask("EDITIONS guide") == ["EDITION", "guide/pdf", "1500"]
+    ann.writer.close()
+
+
 async def check_half_closed():
     """A client that has stopped sending still gets its answers."""
     ann = await Client.connect("HELLO KL3")
@@ -253,6 +262,7 @@ async def check_all():
     for written_as in ["media/map/pdf", "media/map/.new"]:  # in place, and by a rename
         await check_corrected_file(written_as)
     await check_half_closed()
+    await check_lost_media()
     for passenger in crowd:
         passenger.writer.close()
 
