@@ -1,6 +1,6 @@
 // The media folder. It has a folder for each title, which has a file for each edition. Nothing is
-// cached, so media can be added while the kiosk runs. Other tasks run while a call waits for the
-// disk.
+// cached, so media can be added while the kiosk runs. Other tasks run while a listing waits for
+// the disk.
 import cores
 import file_details
 import io
@@ -52,12 +52,9 @@ fn version_of(file: unix.Metadata) -> Text { "{file.size}-{file.modified}-{file.
 
 // Returns none if the file is no longer the one that was promised.
 pub fn Library.read(self, piece: Piece) -> List<u8>? {
-  path: Path = "{@folder}/{piece.edition.id.title}/{piece.edition.id.name}"
-  cores.without_blocking(() => read_piece(path, piece))
-}
-
-fn read_piece(path: Path, piece: Piece) -> List<u8>? {
-  file = io.open(path)
+  // This stays on the core. On another thread, each of its calls would have to wait for all the
+  // other busy connections, and a storm of new ones would starve the download.
+  file = io.open("{@folder}/{piece.edition.id.title}/{piece.edition.id.name}")
   var bytes = List.filled(piece.size, u8(0))
   size = file.read_at(piece.offset, edit bytes)
 

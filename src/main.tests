@@ -499,25 +499,12 @@ test "a request that waits for the disk holds up no pieces and no news, even of 
   })
 }
 
-test "a piece that waits for the disk holds up nobody else" {
-  with_airport(() => {
-    var ann = arrive("ann", 1h), bo = arrive("bo", 30m)
-    expect bo.ask("WANT guide") == "PROMISED guide/pdf"
-    expect ann.ask("WANT film/sd") == "PROMISED film/sd"
-    set_disk_fault(:stalled("media/guide"))
-    expect ann.download_until("DONE film/sd", 11s)
-
-    set_disk_fault(:ok)
-    expect bo.download_until("DONE guide/pdf", 3s)
-  })
-}
-
-test "a shutdown doesn't wait long for a disk that has hung" {
+test "a shutdown doesn't wait long for a request whose disk has hung" {
   with_airport(() => {
     var ann = arrive("ann", 1h), bo = arrive("bo", 1h)
     expect ann.ask("WANT film") == "PROMISED film/hd"
-    set_disk_fault(:stalled("media/film"))
-    bo.say("WANT film")
+    set_disk_fault(:stalled("media/guide"))
+    bo.say("WANT guide")
     since = checkpoint()
     send_sigterm()
     expect since.exit_codes() == [0]
