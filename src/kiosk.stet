@@ -233,9 +233,7 @@ pub fn Kiosk.follow_timetable(edit self, boarding_of: fn(Name) -> Boarding?) {
   claim lounge.tells_of_losses(@lounge, old @lounge, :moved)
 
   @withdraw_stranded(boarding_of)
-  spec between = @lounge
   @replan(boarding_of)
-  proof lounge.losses_add_up(old @lounge, between, @lounge, :moved)
 }
 
 fn Kiosk.withdraw_stranded(edit self, boarding_of: fn(Name) -> Boarding?) {
