@@ -3,13 +3,6 @@
 ## Open questions
 
 - **Who pays when stalled devices wake up?** Today, whoever is downloading then, against rule 7. Each stalled passenger may hold two seconds of the link's time that the plan takes as carried, and those bytes cross the link when the device reads again. Four that woke together cost a fifth passenger a 5 s download with a second to spare. The kiosk could keep room for all unacknowledged bytes, and so refuse more, or cut off a stalled connection, whose passenger then isn't told.
-- **Should a promise have a margin?** It has none, and the plan takes the link to carry bytes in the order that it gets them. On a link that's shared evenly, the next download competes with a promise's last 250 ms, and one with no time to spare ended 0.1 s late.
-- **May an offer keep out a later wish in the same list?** It does, so that all the offers can be accepted. A guide that would fit is refused for `time` if the film's offer took the room, and `WANT film/hd film/sd` can get an offer of `film/sd` and then `duplicate`. The other reading of rule 6 is to promise every wish that fits first, and make offers from what's left.
-- **Should a gate change count before it's saved?** It doesn't, so while the disk is full or hung, passengers aren't told of it. The alternative is to act at once, and maybe forget the change at a restart.
-- **Should one device be limited?** It isn't, since passengers may share an address. It can take all 1,000 places, or promise away the link and stall. About 3,000 `HELLO`s a second, beside 9,000 promises, nearly halved a download's speed on a 1 Gbit/s link.
-- **Does a promise outlive its connection?** The spec has the server decide whether a resumed download fits, so here it doesn't. A passenger who drops off frees the link, and resuming is a new request for the unacknowledged bytes.
-- **Whose promise goes when a flight moves earlier?** The spec only asks for the fewest withdrawals. So one large film is withdrawn to save two small guides, even if the film's own flight didn't move.
-- **Who checks a passenger's flight?** Nobody. The spec has no boarding passes, so a passenger may name any flight. Only staff may change the timetable.
 - **What if a passenger's device is slower than the link?** Its turn goes to the next passenger, and its promise is withdrawn once it no longer fits. But the last two seconds of the link's time are never withdrawn as `behind`, so such a download can end late with no warning. The alternative is to withdraw it at the time to leave, even if it's nearly whole.
 
 ## Rules that must always hold
@@ -24,11 +17,13 @@
 
 ## Other rules
 
+- A promise has no margin. On a link that's shared evenly, the next download competes with its last 250 ms, so one with no time to spare can end a little late. Staff can add a margin to the walk.
+- A promise ends with its connection. Resuming is a new request for the unacknowledged bytes.
 - Earlier wishes in a list get the first pick of the link's time. An offer is the largest smaller edition that fits.
-- The offers in one reply fit together, but they reserve nothing, so accepting one is a new request.
+- The offers in one reply fit together, but they reserve nothing, so accepting one is a new request. An offer may keep out a later wish for another title.
 - Passengers' requests are answered one at a time, in at most about half of the server's time, so a flood of them delays answers and not downloads. One `ACK` for each piece skips that line. A passenger who sends a second request before the first is answered holds up their own later `ACK`s.
 - When a passenger has to leave earlier, a download of theirs goes first if even the whole link couldn't send the rest in time, counting the pieces that their device has yet to take.
-- When withdrawals are needed, the one with the most left to send goes, from among the late one and those ahead of it. Of equals, the newest goes. A withdrawn promise doesn't come back by itself if the flight is then delayed.
+- The fewest withdrawals come first, whoever's flight moved. The one with the most left to send goes, from among the late one and those ahead of it. Of equals, the newest goes. A withdrawn promise doesn't come back by itself if the flight is then delayed.
 - The link is handed its bytes up to 250 ms early, and those aren't taken back. Once a download's last piece has been written to its connection, no change of gate withdraws it.
 - A passenger with two seconds of the link's time unacknowledged is passed over until they acknowledge more.
 - If the server itself is held up for longer than the link's backlog lasts, the promises that no longer fit are withdrawn as `behind`.
@@ -36,9 +31,10 @@
 - A `RESUME` of a download that's under way gives up its promise first, even if the new request is then refused.
 - A file's version is its size and the times that it was modified and last changed in any way. So a `chmod` or a new hard link also withdraws its downloads as `changed`, and they start again from nothing. Empty files, links (to a file or to a title's folder) and names that the protocol can't carry aren't offered.
 - A wish list has at most 20 wishes, and a line at most 4,096 bytes. A passenger has at most 10 downloads at once, and one edition of each title.
+- A device isn't limited, so one may take every place. Nobody checks a passenger's flight.
 - At most 1,000 passengers are connected. A newcomer then replaces the earliest who has no download or should already have left, and otherwise gets `ERR full`.
 - There are at most 10,000 gates and 100,000 flights, and a walk is at most a day. A flight is forgotten at the first `FLIGHT` command that comes more than a day after it boards.
 - A passenger who reads nothing for a minute, while there's something to send, is disconnected.
 - A media disk that hangs holds up every request, and the whole server if a piece is being read from it.
-- A change to the timetable takes effect only once it's saved. After `ERR down`, staff should send it again.
+- A change to the timetable counts once it's saved, so passengers aren't told of it while the disk is full or hung. After `ERR down`, staff should send it again.
 - Nothing is encrypted, so staff should connect over a network that passengers can't listen to.
