@@ -499,6 +499,26 @@ test "a request that waits for the disk holds up no pieces and no news, even of 
   })
 }
 
+// If Bo's request were still in line, it would hang on the film's disk, with Cy's behind it.
+test "a passenger who has gone leaves no request in line to delay the next" {
+  with_airport(() => {
+    var ann = arrive("ann", 1h), bo = arrive("bo", 1h), cy = arrive("cy", 1h)
+    set_disk_fault(:stalled("media/guide"))
+    ann.say("EDITIONS guide")
+    bo.say("EDITIONS film")
+    cy.say("WANT opera")
+
+    var back = copy bo
+    back.reconnect("HELLO bo {bo.word("WELCOME", 1)}")
+    expect bo.listen_until("BYE replaced", 1s)
+    expect not cy.has_heard("REFUSED")
+
+    set_disk_fault(:stalled("media/film"), optional: true)
+    expect ann.listen_until("END", 1s)
+    expect cy.listen_until("REFUSED opera missing", 1s)
+  })
+}
+
 test "a shutdown doesn't wait long for a request whose disk has hung" {
   with_airport(() => {
     var ann = arrive("ann", 1h), bo = arrive("bo", 1h)
