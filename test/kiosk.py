@@ -235,11 +235,20 @@ async def check_corrected_file(written_as):
     ann.writer.close()
 
 
-async def check_lost_media():
-    ann = await Client.connect("HELLO KL3")
+async def check_lost_media(desk):
+    await set_flight(desk, "KL6", 3600)
+    ann = await Client.connect("HELLO KL6")
+    _, edition, _, version = await ann.ask("WANT film")
+    assert await ann.ask(f"CANCEL {edition}") == ["WITHDRAWN", edition, "canceled"]
+    resume = f"RESUME {edition} {version} 0"
+
     os.rename("media", "elsewhere")
-    assert await ann.ask("TITLES") == ["ERR", "down"]
+    for line in ["TITLES", "EDITIONS film", "WANT film guide", resume]:
+        answer = await ann.ask(line)
+        assert answer == ["ERR", "down"], (line, answer)
     os.rename("elsewhere", "media")
+    assert (await ann.ask(resume))[:2] == ["PROMISED", edition]
+    assert await ann.ask("WANT nothing") == ["REFUSED", "nothing", "missing"]
     assert await ann.ask("EDITIONS guide") == ["EDITION", "guide/pdf", "1500"]
     ann.writer.close()
 
@@ -262,7 +271,7 @@ async def check_all():
     for written_as in ["media/map/pdf", "media/map/.new"]:  # in place, and by a rename
         await check_corrected_file(written_as)
     await check_half_closed()
-    await check_lost_media()
+    await check_lost_media(desk)
     for passenger in crowd:
         passenger.writer.close()
 
