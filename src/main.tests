@@ -1,7 +1,8 @@
 // These tests run the real main on a simulated network, disk and clock.
+import io
 import server/scenarios {
-  checkpoint, close, move_clock, power_loss, remove_file, send_sigterm, set_disk_fault, start, wait,
-  write_bytes, write_file,
+  checkpoint, close, main_host, move_clock, power_loss, remove_file, send_sigterm, set_disk_fault,
+  start, wait, write_bytes, write_file,
 }
 
 import ./phone { Phone }
@@ -379,6 +380,50 @@ test "passengers on one flight each get a pass of their own, and hear nothing of
     set_flight("ann", 1m + 25s)
     expect bo.listen_until("WITHDRAWN film/hd moved", 1ms)
     expect not bo.heard.any(line => line.contains(pass))
+  })
+}
+
+// ## A lost media folder
+
+type Loss = renamed | replaced_by_a_file | denied
+
+fn without_media(loss: Loss, scene: fn()) {
+  if loss is :denied {
+    main_host().edit_disk(disk => disk.denied.push("media"))
+    scene()
+    return main_host().edit_disk(disk => disk.denied.clear())
+  }
+
+  main_host().run_function(() => io.rename("media", "elsewhere"))
+  if loss is :replaced_by_a_file { write_file("media", guide) }
+  scene()
+  if loss is :replaced_by_a_file { remove_file("media") }
+  main_host().run_function(() => io.rename("elsewhere", "media"))
+}
+
+test "however the media folder is lost, a request about it gets one ERR down and changes nothing" {
+  with_airport(() => {
+    var ann = arrive("ann", 1h)
+    expect ann.ask("WANT film/sd") == "PROMISED film/sd"
+    wait(3s)  // Nothing more is read from the file until she acknowledges some of it.
+    _ = ann.listen_until("DONE", 1s)
+
+    without_media(each(Loss.all), () => {
+      expect send("ann", "TITLES") == "ERR down"
+      for title in ["film", "guide", "opera", "readme"] {
+        for line in [
+          "EDITIONS {title}",
+          "WANT {title}",
+          "WANT guide {title}/sd opera",
+          "RESUME {title}/sd {ann.word("PROMISED", 3)} 0",
+        ] {
+          expect send("ann", line) == "ERR down"
+        }
+      }
+    })
+
+    expect ann.download_until("DONE film/sd", 8s)
+    expect ann.ask("WANT guide") == "PROMISED guide/pdf"
   })
 }
 
