@@ -26,10 +26,19 @@ pub fn Library.titles(self) -> List<Name> {
     .filter_map(entry => if entry.stat.kind is :folder { Name.of(entry.name) } else { none })
 }
 
-// The largest comes first. A title that doesn't exist, or is a link, has none.
+// The largest comes first. A title that doesn't exist, or is a link, has none. It fails if the
+// media folder itself can't be read.
 pub fn Library.editions(self, title: Name) -> List<Edition> {
-  cores.without_blocking(() => list_editions("{@folder}/{title}", title))
+  cores.without_blocking(() => {
+    // Without that folder every title looks missing, and it may come or go during the listing.
+    @check_readable()
+    editions = list_editions("{@folder}/{title}", title)
+    @check_readable()
+    editions
+  })
 }
+
+fn Library.check_readable(self) { _ = io.open("{@folder}/.") }
 
 fn list_editions(folder: Path, title: Name) -> List<Edition> {
   stat = io.stat_no_follow(folder) else return []
