@@ -55,6 +55,28 @@ test "an offer keeps no room from other passengers" {
   expect kiosk.ask(ann, [wish("a", [9])]) == ["REFUSED a time"]
 }
 
+// The answers to the only passenger, who has 100 s at 1,000 kB/s.
+fn first_answers(wishes: [Wish]) -> List<Text> {
+  var kiosk = Kiosk.new(1_000, 0)
+  kiosk.ask(kiosk.arrive(100), wishes)
+}
+
+test "a later wish for a title that was only offered is answered afresh" {
+  hd = wish("film", [900_000, 90_000, 9_000])
+  sd = wish("film", [90_000, 9_000])
+  low = wish("film", [9_000])
+  guide = wish("guide", [30_000])
+
+  offer = "OFFER film/90000 90000000"
+  promise = "PROMISED film/90000 90000000 v"
+  expect first_answers([hd, sd]) == [offer, promise]
+  expect first_answers([hd, low, guide])
+    == [offer, "PROMISED film/9000 9000000 v", "PROMISED guide/30000 30000000 v"]
+  expect first_answers([hd, wish("film", []), guide])
+    == [offer, "REFUSED film missing", "REFUSED guide time"]
+  expect first_answers([sd, low]) == [promise, "REFUSED film duplicate"]
+}
+
 test "a passenger gets one edition of a title, and ten titles at once" {
   var kiosk = Kiosk.new(1, 0)
   ann = kiosk.arrive(100)
