@@ -626,3 +626,16 @@ test "every answer and withdrawal agrees with a ledger of what passengers have s
 
   for event in events { trial.play(event) }
 }
+
+test "every list of four wishes agrees with the ledger, however much time there is" {
+  choices = List.filled_by(5, choice => wish_for(choice)) + [wish("film", [])]
+  leave_at = each(1..=8)
+  for number in 0..choices.size.pow(4) {
+    wishes = List.filled_by(4, at => copy choices[number / choices.size.pow(at) % choices.size])
+    var kiosk = Kiosk.new(1, 0)
+    ann = kiosk.arrive(leave_at)
+    kiosk.request(ann, wishes)
+    expect kiosk.take_output(ann).notices
+      == Ledger { boardings: [leaving_at(leave_at)] }.answers(0, wishes)
+  }
+}

@@ -52,15 +52,27 @@ pub fn Ledger.jobs(self) -> List<Job> {
   })
 }
 
-// Each wish is answered as if the offers before it had been accepted.
+// Each wish is answered as if the latest offer of each other title had been accepted.
 pub fn Ledger.answers(self, who: Who, wishes: [Wish]) -> List<Notice> {
-  var draft = copy self, answers = List<Notice>()
-  for wish in wishes { answers.push(draft.answer(who, wish)) }
+  var promised = copy @owed, offers = Map<Text, Owed>(), answers = List<Notice>()
+  for wish in wishes {
+    others = offers.values().filter(offer => offer.edition.id.title != wish.title)
+    var draft = Ledger { ..self, owed: promised + others }
+    answer = draft.answer(who, wish)
+    if answer is :offer(edition) { offers[wish.title] = Owed { who, edition, received: 0 } }
+    if answer is :promised(edition) {
+      promised.push(Owed { who, edition, received: wish.acknowledged })
+      offers.swap_remove(wish.title)
+    }
+
+    answers.push(answer)
+  }
+
   answers
 }
 
 fn Ledger.answer(edit self, who: Who, wish: Wish) -> Notice {
-  wanted = wish.editions[0]
+  wanted = wish.editions.first() else return :refused(wish.title, :missing)
   if wish.acknowledged == wanted.size { return :done(wanted.id) }
   if @owed.any(owed => owed.who == who and owed.edition.id.title == wish.title) {
     return :refused(wish.title, :duplicate)
