@@ -20,7 +20,8 @@
 - A promise has no margin. On a link that's shared evenly, the next download competes with its last 250 ms, so one with no time to spare can end a little late. Staff can add a margin to the walk.
 - A promise ends with its connection. Resuming is a new request for the unacknowledged bytes.
 - Earlier wishes in a list get the first pick of the link's time. An offer is the largest smaller edition that fits.
-- The offers in one reply fit together, but they reserve nothing, so accepting one is a new request. An offer may keep out a later wish for another title.
+- A later wish for a title that has only been offered is answered as if that offer hadn't been made. A promise or a new offer replaces it and frees its room, and a refusal leaves it standing.
+- The offers that stand at the end of a reply fit together, but they reserve nothing, so accepting one is a new request. An offer may keep out a later wish for another title.
 - Passengers' requests are answered one at a time, in at most about half of the server's time, so a flood of them delays answers and not downloads. One `ACK` for each piece skips that line. A passenger who sends a second request before the first is answered holds up their own later `ACK`s.
 - When a passenger has to leave earlier, a download of theirs goes first if even the whole link couldn't send the rest in time, counting the pieces that their device has yet to take.
 - The fewest withdrawals come first, whoever's flight moved. The one with the most left to send goes, from among the late one and those ahead of it. Of equals, the newest goes. A withdrawn promise doesn't come back by itself if the flight is then delayed.

@@ -98,8 +98,12 @@ pub fn Kiosk.request(edit self, id: PassengerId, wishes: [Wish]) {
   for wish in wishes {
     invariant @plan.link == old @plan.link and @lounge.last_id >= old @lounge.last_id
     invariant every offer in offers { Int(offer) > old @lounge.last_id }
+    invariant every promise in old @plan.queue { @plan.queue.has(promise) }
 
-    answer = @answer(id, wish, edit offers) catch reason { Notice.refused(wish.title, reason) }
+    answer = @answer_afresh(id, wish, edit offers) catch reason {
+      Notice.refused(wish.title, reason)
+    }
+
     @lounge.tell(id, answer)
   }
 
@@ -151,6 +155,31 @@ spec fn Kiosk.is_getting(self, id: PassengerId, edition: Edition, acknowledged: 
     download.edition == edition
       and download.sent == acknowledged
       and download.granted == acknowledged
+  }
+}
+
+// Answers as if no edition of the title had been offered. If it's refused, that offer still stands.
+fn Kiosk.answer_afresh(
+  edit self,
+  id: PassengerId,
+  wish: Wish,
+  edit offers: List<DownloadId>,
+) -> Notice {
+  claim @plan.link == old @plan.link and @lounge.last_id >= old @lounge.last_id
+  claim every offer in offers { (old offers).has(offer) or Int(offer) > old @lounge.last_id }
+  claim every promise in old @plan.queue {
+    (old offers).has(promise.download) or @plan.queue.has(promise)
+  }
+
+  taken = @lounge.passengers.at(id).downloads
+  earlier = taken.first_where(each => offers.has(each.id) and each.edition.id.title == wish.title)
+    else return @answer(id, wish, edit offers)
+
+  @end_download(id, earlier.id)
+  offers.retain(offer => offer != earlier.id)
+  @answer(id, wish, edit offers) catch reason {
+    offers.push(@reserve(id, earlier.edition, 0) else panic("nothing has taken its room"))
+    fail reason
   }
 }
 

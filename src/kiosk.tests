@@ -85,6 +85,12 @@ test "a passenger gets one edition of a title, and ten titles at once" {
   expect answers[8..] == ["PROMISED t8/1 1000 v", "REFUSED t9 many"]
 }
 
+test "an offer that's replaced doesn't count among the ten" {
+  nine = List.filled_by(9, i => wish("t{i}", [1]))
+  expect first_answers(nine + [wish("a", [900_000, 2]), wish("a", [1]), wish("b", [1])])[9..]
+    == ["OFFER a/2 2000", "PROMISED a/1 1000 v", "REFUSED b many"]
+}
+
 // Runs the link in steps of 50 ms until the time `end`. The passengers in `keeping_up` acknowledge
 // each piece at once, and the rest take nothing. Returns the notices that those were sent, each
 // after the time in milliseconds.
