@@ -1,0 +1,137 @@
+// The kiosk with a real link in front of it. Each connection holds some of what's written to it,
+// and the phones that are awake take turns to read, a piece at a time.
+import ./departure { Departure }
+import ./kiosk { Kiosk, Wish }
+import ./library { Edition, EditionId, Piece }
+import ./notice { Notice }
+import ./promise { PassengerId }
+import ./timetable { Boarding }
+
+const speed = 10_000  // bytes a millisecond
+const step_ms = 10
+
+type Message = notice(Notice) | piece(Piece)
+
+// Each wants one file.
+pub data Device {
+  id: PassengerId,
+  leave_by: Int,
+  is_awake: Bool = true,
+  pace: Int = speed,  // the most that it reads in a millisecond
+  busy_until_us: Int = 0,
+  unread: Deque<Message> = Deque(),
+  written: Size = 0,
+  received: Size = 0,
+  heard: Text = "",  // the last word on its file
+  heard_at: Int = 0,
+}
+
+pub fn Device.is_done_in_time(self) -> Bool { @heard == "done" and @heard_at <= @leave_by }
+
+pub data Air {
+  buffer: Size = 4_000_000,  // what a connection holds
+  kiosk: Kiosk = Kiosk.new(speed, 0),
+  devices: List<Device> = [],
+  now: Int = 0,
+  free_at_us: Int = 0,  // when the link will have carried the last piece that it began
+  turn: Size = 0,
+}
+
+// A new passenger asks for a file. Returns their place in `devices`.
+pub fn Air.ask(edit self, megabytes: Int, ms_left: Int, is_awake: Bool = true) -> Size {
+  who = @devices.size
+  departure = Departure { boarding: @now + ms_left, walk_seconds: 0 }
+  id = @kiosk.join("pass {who}", "KL{who}", Boarding { gate: "A1", departure })
+  size = megabytes * 1_000_000
+  edition = Edition { id: EditionId { title: "file", name: "hd" }, size, version: "v" }
+  @kiosk.request(id, [Wish { title: "file", editions: [edition] }])
+
+  var device = Device { id, leave_by: departure.leave_by(), is_awake }
+  for notice in @kiosk.take_output(id).notices { device.hear(notice, @now) }
+  @devices.push(device)
+  who
+}
+
+fn Device.hear(edit self, notice: Notice, now: Int) {
+  @heard = match notice {
+    :promised(_) => "promised"
+    :done(_) => "done"
+    :refused(_, reason) => "refused {reason.name}"
+    :withdrawn(_, reason) => "withdrawn {reason.name}"
+    else => return
+  }
+
+  @heard_at = now
+}
+
+pub fn Air.wake_all(edit self) {
+  for edit device in @devices { device.is_awake = true }
+}
+
+pub fn Air.run(edit self, ms: Int) {
+  for _ in 0..ms / step_ms {
+    @kiosk.fill_link()
+    for who in 0..@devices.size { @write_to(who) }
+    @carry()
+    @now += step_ms
+    @kiosk.advance(@now)
+  }
+}
+
+fn Air.write_to(edit self, who: Size) {
+  edit device = @devices[who]
+  while device.written - device.received < @buffer and @kiosk.has_output(device.id) {
+    output = @kiosk.take_output(device.id)
+    for notice in output.notices { device.unread.push_back(:notice(notice)) }
+    piece = output.piece else continue
+    device.unread.push_back(:piece(piece))
+    device.written += piece.size
+  }
+}
+
+// Gives the phones their turns, until the link is busy for this step or none of them can read.
+fn Air.carry(edit self) {
+  @free_at_us = max(@free_at_us, @now * 1_000)
+  var passed = 0
+  while passed < @devices.size and @free_at_us < (@now + step_ms) * 1_000 {
+    @turn = (@turn + 1) % @devices.size
+    passed = if @read_next(@turn) { 0 } else { passed + 1 }
+  }
+}
+
+fn Air.read_next(edit self, who: Size) -> Bool {
+  edit device = @devices[who]
+  if not device.is_awake or device.busy_until_us >= (@now + step_ms) * 1_000 { return false }
+  match device.unread.pop_front() else return false {
+    :notice(notice) => device.hear(notice, @now)
+    :piece(piece) => {
+      @free_at_us += piece.size * 1_000 / speed
+      device.busy_until_us =
+        max(device.busy_until_us, @now * 1_000) + piece.size * 1_000 / device.pace
+      device.received += piece.size
+      @kiosk.acknowledge(device.id, piece.edition.id, device.received)
+    }
+  }
+
+  true
+}
+
+// ## A slow phone
+
+test "a slow phone that can't finish is told before the last piece" {
+  var air = Air {}
+  ann = air.ask(18, 3_000)
+  air.devices[ann].pace = 2_000
+  air.run(10_000)
+  expect air.devices[ann].heard == "withdrawn behind"
+  expect air.devices[ann].received < 18_000_000
+}
+
+test "a slow phone with time to spare finishes at its own pace" {
+  var air = Air {}
+  ann = air.ask(18, 60_000)
+  air.devices[ann].pace = 2_000
+  air.run(10_000)
+  expect air.devices[ann].heard == "done"
+  expect 8_900 <= air.devices[ann].heard_at <= 9_100
+}
