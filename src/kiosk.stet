@@ -442,4 +442,13 @@ pub fn Kiosk.take_to_wake(edit self) -> List<PassengerId> { @lounge.take_to_wake
 
 pub fn Kiosk.has_output(self, id: PassengerId) -> Bool { @lounge.has_output(id) }
 
-pub fn Kiosk.take_output(edit self, id: PassengerId) -> Output { @lounge.take_output(id) }
+pub fn Kiosk.take_output(edit self, id: PassengerId) -> Output {
+  // No piece is sent unless the whole link could still send it and the rest of its file in time.
+  spec departure = old @lounge.passengers.at(id).boarding.departure
+  spec ms_left = departure.boarding - departure.walk_seconds * 1_000 - old @plan.link.now
+  claim if result.piece is some(piece) {
+    piece.edition.size - piece.offset <= ms_left * @plan.link.speed
+  }
+
+  @lounge.take_output(id)
+}
