@@ -3,7 +3,6 @@
 ## Open questions
 
 - **Who pays when stalled devices wake up?** Today, whoever is downloading then, against rule 7. Each stalled passenger may hold two seconds of the link's time that the plan takes as carried, and those bytes cross the link when the device reads again. Four that woke together cost a fifth passenger a 5 s download with a second to spare. The kiosk could keep room for all unacknowledged bytes, and so refuse more, or cut off a stalled connection, whose passenger then isn't told.
-- **What if a passenger's device is slower than the link?** Its turn goes to the next passenger, and its promise is withdrawn once it no longer fits. But the last two seconds of the link's time are never withdrawn as `behind`, so such a download can end late with no warning. The alternative is to withdraw it at the time to leave, even if it's nearly whole.
 
 ## Rules that must always hold
 
@@ -14,6 +13,7 @@
 5. What I'm sent is the file that I asked for, and I can check every piece of it.
 6. If what I want fits, I get it. If only a smaller edition fits, I'm offered that.
 7. A passenger who stalls doesn't cost me my download.
+8. The kiosk never goes on sending me a download that it knows will be late.
 
 ## Other rules
 
@@ -25,7 +25,7 @@
 - Passengers' requests are answered one at a time, in at most about half of the server's time, so a flood of them delays answers and not downloads. One `ACK` for each piece skips that line. A passenger who sends a second request before the first is answered holds up their own later `ACK`s.
 - When a passenger has to leave earlier, a download of theirs goes first if even the whole link couldn't send the rest in time, counting the pieces that their device has yet to take.
 - The fewest withdrawals come first, whoever's flight moved. The one with the most left to send goes, from among the late one and those ahead of it. Of equals, the newest goes. A withdrawn promise doesn't come back by itself if the flight is then delayed.
-- The link is handed its bytes up to 250 ms early, and those aren't taken back. Once a download's last piece has been written to its connection, no change of gate withdraws it.
+- The link is handed its bytes up to 250 ms early, and those aren't taken back. Once a download's last piece has been written to its connection, neither a change of gate nor the time to leave withdraws it.
 - A passenger with two seconds of the link's time unacknowledged is passed over until they acknowledge more.
 - If the server itself is held up for longer than the link's backlog lasts, the promises that no longer fit are withdrawn as `behind`.
 - The device remembers how much it has acknowledged, so resuming works after a restart. Promises and passes aren't saved.

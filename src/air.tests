@@ -9,6 +9,7 @@ import ./timetable { Boarding }
 
 const speed = 10_000  // bytes a millisecond
 const step_ms = 10
+const tick_ms = 50
 
 type Message = notice(Notice) | piece(Piece)
 
@@ -75,6 +76,7 @@ pub fn Air.run(edit self, ms: Int) {
     @carry()
     @now += step_ms
     @kiosk.advance(@now)
+    if @now % tick_ms == 0 { @kiosk.check_progress() }
   }
 }
 

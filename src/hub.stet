@@ -24,9 +24,9 @@ pub fn change<R: Owned, E>(apply: pure fn(edit Kiosk) -> R fails E uses nothing)
     kiosk.advance(Clock.now().ms())
     was_idle = not kiosk.has_promises()
     value = apply(edit kiosk)
+    if was_idle and kiosk.has_promises() { tx.wake_all(promise_made) }
     kiosk.fill_link()
 
-    if was_idle and kiosk.has_promises() { tx.wake_all(promise_made) }
     for id in kiosk.take_to_wake() { tx.wake_all(output_key(id)) }
     value
   })
@@ -53,12 +53,11 @@ pub fn has_news(id: PassengerId) -> Bool {
 pub fn run_background() { _ = tasks.all(feed_link, follow_timetable) }
 
 fn feed_link() {
-  while promise_made.wait_until(
-    forever,
-    () => shared_state.read(Hub, kiosk => kiosk.has_promises()),
-  ) {
+  while promise_made.wait_until(forever, () => shared_state.read(Hub, kiosk => kiosk.is_busy())) {
     if tasks.sleep(tick) is not :woke { return }
-    tasks.isolated(() => change(_ => {})) catch stop { Log.line("can't feed the link: {stop}") }
+    tasks.isolated(() => change(kiosk => kiosk.check_progress())) catch stop {
+      Log.line("can't feed the link: {stop}")
+    }
   }
 }
 

@@ -351,6 +351,11 @@ proof fn same_moves_keep_the_tie(
 
 pub fn Kiosk.has_promises(self) -> Bool { not @plan.queue.is_empty() }
 
+// Whether anything can happen just because time passes.
+pub fn Kiosk.is_busy(self) -> Bool {
+  @has_promises() or @lounge.passengers.any((_, passenger) => passenger.unacknowledged() > 0)
+}
+
 pub fn Kiosk.advance(edit self, now: Millis) {
   claim @plan.link == old @plan.link.at(now)
   claim lounge.tells_of_losses(@lounge, old @lounge, :behind)
@@ -359,6 +364,39 @@ pub fn Kiosk.advance(edit self, now: Millis) {
   withdrawn = @plan.advance(now)
   proof withdrawals_spare_the_rest(@plan.queue, withdrawn)
   @lounge.report_withdrawn(withdrawn, :behind)
+}
+
+// Deals with the passengers who aren't keeping up. It looks at everyone, so it's called on a timer
+// and not at every change.
+pub fn Kiosk.check_progress(edit self) {
+  claim @plan.link == old @plan.link
+  claim lounge.tells_of_losses(@lounge, old @lounge, :behind)
+
+  link = @plan.link
+  for id in @lounge.passengers.keys_where((_, each) => each.first_stranded(link) is not none) {
+    @withdraw_hopeless(id)
+  }
+}
+
+// Withdraws each download whose unwritten bytes even the whole link couldn't send in time.
+fn Kiosk.withdraw_hopeless(edit self, id: PassengerId) {
+  claim @plan.link == old @plan.link
+  claim lounge.tells_of_losses(@lounge, old @lounge, :behind)
+  claim lounge.keeps_news(@lounge, old @lounge) and lounge.keeps_flights(@lounge, old @lounge)
+  claim every promise in old @plan.queue { promise.passenger == id or @plan.queue.has(promise) }
+  claim @lounge.passengers.get(id) is some(passenger) and every download in passenger.downloads {
+    not download.is_stranded(@plan.link, passenger.boarding.departure)
+  }
+
+  while @lounge.passengers.at(id).first_stranded(@plan.link) is some(download) {
+    @withdraw_behind(id, download)
+  }
+}
+
+fn Kiosk.withdraw_behind(edit self, id: PassengerId, download: Download) {
+  promise = download.promise(id, @lounge.passengers.at(id).boarding.departure)
+  @plan.release(download.id)
+  @lounge.report_withdrawn([promise], :behind)
 }
 
 // Gives the link its next bytes, from the first promises whose passengers are keeping up.
@@ -444,11 +482,15 @@ pub fn Kiosk.has_output(self, id: PassengerId) -> Bool { @lounge.has_output(id) 
 
 pub fn Kiosk.take_output(edit self, id: PassengerId) -> Output {
   // No piece is sent unless the whole link could still send it and the rest of its file in time.
-  spec departure = old @lounge.passengers.at(id).boarding.departure
-  spec ms_left = departure.boarding - departure.walk_seconds * 1_000 - old @plan.link.now
   claim if result.piece is some(piece) {
-    piece.edition.size - piece.offset <= ms_left * @plan.link.speed
+    @lounge.passengers.get(id) is some(passenger)
+      and piece.edition.size - piece.offset
+        <= (passenger.boarding.departure.leave_by() - @plan.link.now) * @plan.link.speed
   }
 
+  // Nobody else's promise suffers for it.
+  claim every promise in old @plan.queue { promise.passenger == id or @plan.queue.has(promise) }
+
+  @withdraw_hopeless(id)
   @lounge.take_output(id)
 }

@@ -98,6 +98,7 @@ fn Kiosk.run_until(edit self, end: Int, keeping_up: [PassengerId]) -> List<Text>
   var heard = List<Text>()
   for now in @plan.link.now..=end * 1_000 by 50 {
     @advance(now)
+    @check_progress()
     @fill_link()
     for id in keeping_up {
       while @has_output(id) {
@@ -130,16 +131,41 @@ test "a passenger who stalls loses their own promise, and nobody else's" {
   bo = kiosk.arrive(4)
   _ = kiosk.ask(ann, [wish("a", [6])])
   _ = kiosk.ask(bo, [wish("b", [4])])
-  expect kiosk.run_until(10, [ann]) == ["7750 DONE a/6"]
+  expect kiosk.run_until(10, [ann]) == ["6000 DONE a/6"]
   expect kiosk.news(bo) == ["WITHDRAWN b/4 behind"]
 }
 
 test "a passenger who stalls and has time to spare carries on" {
   var kiosk = Kiosk.new(1, 0)
-  ann = kiosk.arrive(10)
+  ann = kiosk.arrive(11)
   _ = kiosk.ask(ann, [wish("a", [6])])
   _ = kiosk.run_until(5, [])
   expect kiosk.run_until(10, [ann]) == ["8800 DONE a/6"]
+}
+
+test "a slow device's download is withdrawn just when what's unwritten can't be sent in time" (
+  size: Kilobytes,
+  takes_pieces_for: ShortWalk,
+  spare_seconds: ShortWalk,
+) {
+  var kiosk = Kiosk.new(1, 0), written = 0
+  leave_at = size + spare_seconds + 4
+  ann = kiosk.arrive(leave_at)
+  _ = kiosk.ask(ann, [wish("a", [size])])
+  for second in 0..takes_pieces_for {
+    _ = kiosk.run_until(second, [])
+    while kiosk.take_output(ann).piece is some(piece) { written += piece.size }
+  }
+
+  // Her connection is blocked from here on, so nothing asks for her output.
+  left = size * 1_000 - written
+  for second in takes_pieces_for..=leave_at + 1 {
+    _ = kiosk.run_until(second, [])
+    is_told =
+      kiosk.lounge.passengers.at(ann).notices.any(notice => notice is :withdrawn(_, :behind))
+    expect is_told == (left > 0 and left > (leave_at - second) * 1_000)
+    expect is_told or kiosk.is_busy()
+  }
 }
 
 test "bytes that haven't been sent can't be acknowledged" {
@@ -319,12 +345,12 @@ test "an earlier flight withdraws a download exactly when what's left can't be s
 
 test "a slow device loses nothing by a delay, or by a change to someone else's flight" {
   var kiosk = Kiosk.new(1, 0)
-  ann = kiosk.arrive(3)
+  ann = kiosk.arrive(7)
   bo = kiosk.arrive(100)
   _ = kiosk.ask(ann, [wish("a", [2])])
   _ = kiosk.run_until(5, [])
 
-  kiosk.move([(ann, each(3, 4)), (bo, 50)])
+  kiosk.move([(ann, each(7, 8)), (bo, 50)])
   expect kiosk.withdrawals([ann]).is_empty()
 }
 
@@ -367,15 +393,17 @@ test "a newcomer replaces a passenger who is idle or should have left, and never
 
 test "the earliest idle passenger gives way, and their connection is woken to close" {
   var kiosk = Kiosk.new(1, 0)
-  ids = List.filled_by(max_passengers, i => kiosk.arrive(if i == 0 { 1 } else { 5_000 }))
+  ids = List.filled_by(max_passengers, i => kiosk.arrive(if i == 0 { 2 } else { 5_000 }))
   _ = kiosk.ask(ids[0], [wish("a", [1])])
   _ = kiosk.run_until(1, [])
+  expect kiosk.take_output(ids[0]).piece?.size == 1_000
+  _ = kiosk.run_until(2, [])
 
   // The first passenger has to leave just now, and so isn't yet overdue.
   _ = kiosk.arrive(5_000)
   expect ids.filter(id => not kiosk.has(id)) == [ids[1]]
 
-  _ = kiosk.run_until(2, [])
+  _ = kiosk.run_until(3, [])
   _ = kiosk.take_to_wake()
   _ = kiosk.arrive(5_000)
   expect ids.filter(id => not kiosk.has(id)) == [ids[0], ids[1]]
@@ -445,7 +473,10 @@ fn take_step(edit kiosk: Kiosk, edit travelers: List<Traveler>, step: Step) {
       has_stalled: true,
     }
     :wake(who) => travelers[who].is_stalled = false
-    :pass_time => kiosk.advance(kiosk.plan.link.now + 200)
+    :pass_time => {
+      kiosk.advance(kiosk.plan.link.now + 200)
+      kiosk.check_progress()
+    }
   }
 
   kiosk.fill_link()
@@ -615,6 +646,7 @@ fn Trial.play(edit self, event: Event) {
     :stall_or_wake(who) => @ledger.is_stalled[who] = not @ledger.is_stalled[who]
     :pass_a_second => for _ in 0..5 {
       @kiosk.advance(@kiosk.plan.link.now + 200)
+      @kiosk.check_progress()
       @settle()
     }
   }

@@ -31,6 +31,10 @@ pub fn Passenger.find(self, edition: EditionId) -> Size? {
   @downloads.find_where(download => download.edition.id == edition)
 }
 
+pub fn Passenger.first_stranded(self, link: Link) -> Download? {
+  copy @downloads.first_where(download => download.is_stranded(link, @boarding.departure))
+}
+
 fn Passenger.place_of(self, id: DownloadId) -> Size {
   @downloads.find_where(download => download.id == id) else panic("each promise has a download")
 }
