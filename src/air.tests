@@ -137,3 +137,41 @@ test "a slow phone with time to spare finishes at its own pace" {
   expect air.devices[ann].heard == "done"
   expect 8_900 <= air.devices[ann].heard_at <= 9_100
 }
+
+// ## Phones that stall and wake
+
+// Four phones with an hour to go are each promised a film, and read nothing for nine seconds.
+fn with_four_asleep() -> Air {
+  var air = Air {}
+  for _ in 0..4 { _ = air.ask(500, 3_600_000, is_awake: false) }
+  air.run(9_000)
+  air
+}
+
+test "phones that wake together don't cost a later promise its download, or lose their own" {
+  var air = with_four_asleep()
+  eve = air.ask(50, 15_000)
+  air.wake_all()
+  air.run(15_000)
+  expect air.devices[eve].is_done_in_time()
+  expect air.devices[..4].all(device => device.heard == "promised")
+}
+
+test "a wish is refused if phones that are asleep could make it late" {
+  var air = with_four_asleep()
+  eve = air.ask(50, 6_000)
+  air.wake_all()
+  air.run(7_000)
+  expect air.devices[eve].heard == "refused time" or air.devices[eve].is_done_in_time()
+}
+
+test "phones that stall ahead of a promise pay for the time that they lose" {
+  var air = Air {}
+  for _ in 0..4 { _ = air.ask(20, 15_500, is_awake: false) }
+  eve = air.ask(50, 16_000)
+  air.run(8_000)
+  air.wake_all()
+  air.run(10_000)
+  expect air.devices[eve].is_done_in_time()
+  expect air.devices[..4].all(device => ["done", "withdrawn behind"].has(device.heard))
+}

@@ -1,0 +1,170 @@
+#!/usr/bin/env python3
+"""Stalls and wakes phones on real sockets, behind a link that they share evenly.
+
+Its timings need a quiet machine, so the gate doesn't run it: `stet build && slow/stalls.py tmp/main`
+"""
+import asyncio
+import os
+import socket
+import subprocess
+import sys
+import tempfile
+import time
+from datetime import datetime, timezone
+
+SPEED = 10_000_000  # bytes a second
+HOUR = 3600
+MEGABYTES = {"film": 500, "guide": 50, "map": 20, "leaflet": 18}
+
+
+class Pace:
+    """Lets one piece through at a time, in the order that they come."""
+
+    def __init__(self, speed):
+        self.speed, self.free_at = speed, 0
+
+    async def carry(self, size):
+        now = time.monotonic()
+        self.free_at = max(self.free_at, now - 0.02) + size / self.speed  # A timer can be late.
+        await asyncio.sleep(self.free_at - now)
+
+
+class Phone:
+    def __init__(self, kiosk, speed):
+        self.paces = [kiosk.link] if speed is None else [kiosk.link, Pace(speed)]
+        self.received, self.heard = 0, []
+
+    async def next_line(self):
+        return (await self.reader.readline()).decode().split()
+
+    async def download(self):
+        """Reads until the last word on the file, and returns it."""
+        while (words := await self.next_line())[0] in ["PIECE", "BOARDING"]:
+            if words[0] == "PIECE":
+                for pace in self.paces:
+                    await pace.carry(int(words[3]))
+                self.received += len(await self.reader.readexactly(int(words[3])))
+                self.writer.write(f"ACK {words[1]} {self.received}\n".encode())
+        self.heard, self.spare = words, self.leave_by - time.time()
+        return words
+
+    def wake(self):
+        self.task = asyncio.create_task(self.download())
+
+    async def expect_done_in_time(self):
+        assert (await self.download())[0] == "DONE" and self.spare >= 0, (self.heard, self.spare)
+        return f"done with {self.spare:.2f} s to spare"
+
+
+class Kiosk:
+    def __init__(self, port):
+        self.port, self.link, self.phones = port, Pace(SPEED), []
+
+    async def connect(self, *lines):
+        connection = socket.socket()
+        connection.setsockopt(socket.SOL_SOCKET, socket.SO_RCVBUF, 32 << 10)
+        connection.connect(("127.0.0.1", self.port))
+        reader, writer = await asyncio.open_connection(sock=connection, limit=32 << 10)
+        writer.write("".join(f"{line}\n" for line in lines).encode())
+        return reader, writer
+
+    async def set_flight(self, phone, seconds_left):
+        phone.leave_by = time.time() + seconds_left
+        boarding = datetime.fromtimestamp(phone.leave_by, timezone.utc).isoformat()
+        flight = f"FLIGHT KL{id(phone)} A1 {boarding}"
+        reader, writer = await self.connect(f"STAFF {'x' * 20}", "GATE A1 0", flight)
+        assert await reader.readexactly(9) == b"OK\n" * 3
+        writer.close()
+
+    async def ask(self, title, seconds_left, speed=None):
+        phone = Phone(self, speed)
+        self.phones.append(phone)
+        await self.set_flight(phone, seconds_left)
+        phone.reader, phone.writer = await self.connect(f"HELLO KL{id(phone)}", f"WANT {title}")
+        phone.answer = [await phone.next_line() for _ in range(3)][-1]
+        return phone
+
+    async def films_asleep(self, count):
+        phones = [await self.ask("film", HOUR) for _ in range(count)]
+        await asyncio.sleep(count + 5)
+        return phones
+
+
+async def wish_after_stalls(kiosk, count, seconds_left, may_refuse=False):
+    sleepers = await kiosk.films_asleep(count)
+    eve = await kiosk.ask("guide", seconds_left)
+    if may_refuse and eve.answer == ["REFUSED", "guide", "time"]:
+        return "refused"
+    assert eve.answer[0] == "PROMISED", eve.answer
+    for phone in sleepers:
+        phone.wake()
+    outcome = await eve.expect_done_in_time()
+    assert not any(phone.task.done() for phone in sleepers), "a film was withdrawn"
+    return outcome
+
+
+async def wish_before_stalls(kiosk):
+    sleepers = [await kiosk.ask("map", 15.5) for _ in range(4)]
+    eve = await kiosk.ask("guide", 16)
+    for phone in sleepers:
+        asyncio.get_running_loop().call_later(8, phone.wake)
+    outcome = await eve.expect_done_in_time()
+    await asyncio.sleep(1)
+    for phone in sleepers:
+        assert await phone.task in [["DONE", "map/pdf"], ["WITHDRAWN", "map/pdf", "behind"]]
+    return f"{outcome}, and {sum(phone.heard[0] == 'DONE' for phone in sleepers)} maps"
+
+
+async def too_slow(kiosk):
+    ann = await kiosk.ask("leaflet", 3, speed=2_000_000)
+    assert await ann.download() == ["WITHDRAWN", "leaflet/pdf", "behind"], ann.heard
+    assert ann.received < 18_000_000
+    return f"withdrawn at {ann.received / 1e6:.1f} MB"
+
+
+async def slow_with_time(kiosk):
+    ann = await kiosk.ask("leaflet", 60, speed=2_000_000)
+    outcome = await ann.expect_done_in_time()
+    assert ann.spare > 50
+    return outcome
+
+
+SCENES = [
+    (wish_after_stalls, 4, 15),
+    (wish_after_stalls, 4, 6, True),
+    (wish_before_stalls,),
+    (too_slow,),
+    (slow_with_time,),
+]
+
+
+async def play(scene, *arguments):
+    with tempfile.TemporaryDirectory() as folder:
+        for title, megabytes in MEGABYTES.items():
+            os.makedirs(f"{folder}/media/{title}")
+            with open(f"{folder}/media/{title}/pdf", "wb") as file:
+                file.truncate(megabytes * 1_000_000)
+        options = ["--listen", "127.0.0.1:0", "--media", "media", "--link-speed", str(SPEED // 1000)]
+        server = subprocess.Popen(
+            [os.path.abspath(sys.argv[1]), *options],
+            cwd=folder,
+            env={**os.environ, "STAFF_TOKENS": f"desk:{'x' * 20}", "DATA": "data"},
+            stdout=subprocess.PIPE,
+            stderr=subprocess.DEVNULL,
+        )
+        try:
+            kiosk = Kiosk(int(server.stdout.readline().split(b":")[-1]))
+            print(scene.__name__, *arguments, "-", end=" ", flush=True)
+            print(await asyncio.wait_for(scene(kiosk, *arguments), 90))
+            return True
+        except AssertionError as failure:
+            print("FAILED", failure)
+            return False
+        finally:
+            for task in asyncio.all_tasks() - {asyncio.current_task()}:
+                task.cancel()
+            server.kill()
+            server.wait()
+
+
+sys.exit(0 if all([asyncio.run(play(*scene)) for scene in SCENES]) else 1)
