@@ -175,3 +175,86 @@ test "phones that stall ahead of a promise pay for the time that they lose" {
   expect air.devices[eve].is_done_in_time()
   expect air.devices[..4].all(device => ["done", "withdrawn behind"].has(device.heard))
 }
+
+type Seconds = Int where 0 <= it <= 6
+type Megabytes = Int where 1 <= it <= 40
+type Pace = Int where 1 <= it <= 10  // MB a second
+type Spare = Int where 0 <= it <= 8
+
+// It has an hour to go, unless it has only `spare` seconds more than it and those before it need.
+data Sleeper {
+  megabytes: Megabytes,
+  spare: Spare?,
+  sleeps_at: Seconds,
+  sleeps_for: Seconds,
+  pace: Pace?,
+}
+
+type Sleepers = List<Sleeper> where it.size <= 5
+
+fn Air.add_sleepers(edit self, sleepers: [Sleeper]) {
+  for who, sleeper in sleepers {
+    needs_ms = sleepers[..=who].sum(each => each.megabytes) * 100
+    _ = @ask(sleeper.megabytes, sleeper.spare.map(spare => needs_ms + spare * 1_000) else 3_600_000)
+    @devices[who].pace = (sleeper.pace else 10) * 1_000
+  }
+}
+
+fn Air.run_with(edit self, sleepers: [Sleeper], until: Int) {
+  while @now < until {
+    for who, sleeper in sleepers {
+      @devices[who].is_awake = not (0 <= @now / 1_000 - sleeper.sleeps_at < sleeper.sleeps_for)
+    }
+
+    @run(100)
+  }
+}
+
+// The least time for which the kiosk would promise this, to a tenth of a second.
+fn Air.least_ms_for(self, megabytes: Int) -> Int {
+  var ms = megabytes * 100
+  loop {
+    var trial = copy self
+    who = trial.ask(megabytes, ms)
+    if trial.devices[who].heard == "promised" { return ms }
+    ms += 100
+  }
+}
+
+// A promise has no margin, and the next download competes with its last quarter of a second.
+const margin_ms = 300
+
+test "whoever stalls or wakes, a phone that keeps up loses no more than README.md allows" (
+  sleepers: Sleepers,
+  asks_at: Seconds,
+  megabytes: Megabytes,
+  has_bystander: Bool,
+  has_small_buffers: Bool,
+) {
+  var air = Air { buffer: if has_small_buffers { 200_000 } else { 20_000_000 } }
+  air.add_sleepers(sleepers)
+  if has_bystander { _ = air.ask(500, 3_600_000) }
+  air.run_with(sleepers, asks_at * 1_000)
+
+  // Only a phone that goes first can fall behind after the promise, and each may cost a second.
+  ms_left = air.least_ms_for(megabytes)
+    + margin_ms
+    + sleepers.count(sleeper => sleeper.spare is not none) * 1_000
+  eve = air.ask(megabytes, ms_left)
+  air.run_with(sleepers, air.now + ms_left)
+
+  expect air.devices[eve].is_done_in_time()
+  expect air.devices.all(
+    device => device.leave_by < 3_600_000 or device.heard != "withdrawn behind"
+  )
+}
+
+test "a phone that stalls with enough left to give up costs the next promise nothing" {
+  var air = Air { buffer: each(200_000, 20_000_000) }
+  (sleeps_at, sleeps_for) = (each(0, 1), each(1..=4))
+  sleepers = [Sleeper { megabytes: 40, spare: 3, sleeps_at, sleeps_for, pace: none }]
+  air.add_sleepers(sleepers)
+  eve = air.ask(30, 7_000 + margin_ms)
+  air.run_with(sleepers, 7_000 + margin_ms)
+  expect air.devices[eve].is_done_in_time()
+}
