@@ -26,7 +26,8 @@
 - When a passenger has to leave earlier, a download of theirs goes first if even the whole link couldn't send the rest in time, counting the pieces that their device has yet to take.
 - The fewest withdrawals come first, whoever's flight moved. The one with the most left to send goes, from among the late one and those ahead of it. Of equals, the newest goes. A withdrawn promise doesn't come back by itself if the flight is then delayed.
 - The link is handed its bytes up to 250 ms early, and those aren't taken back. Once a download's last piece has been written to its connection, neither a change of gate nor the time to leave withdraws it.
-- A passenger with two seconds of the link's time unacknowledged is passed over until they acknowledge more.
+- A passenger with a second of the link's time outstanding is passed over until they acknowledge more. Bytes are outstanding from their turn until they're acknowledged.
+- A wish only fits if it, and each promise that it would go before, could also wait for all that's outstanding.
 - If the server itself is held up for longer than the link's backlog lasts, the promises that no longer fit are withdrawn as `behind`.
 - The device remembers how much it has acknowledged, so resuming works after a restart. Promises and passes aren't saved.
 - A `RESUME` of a download that's under way gives up its promise first, even if the new request is then refused.

@@ -22,8 +22,9 @@ const max_downloads_each = 10
 const full_backlog_ms = 250
 const low_backlog_ms = 200
 
-// A passenger who has this much of the link's time unacknowledged is passed over.
-const window_ms = 2_000
+// A passenger who has this much of the link's time outstanding is passed over. It's the most that
+// one stall can leave to cross the link later, and it has to cover the backlog and a late ACK.
+const window_ms = 1_000
 
 pub type Kiosk { plan: Plan, lounge: Lounge = Lounge() }
   // The plan has a promise for each download that needs the link, and has no others.
@@ -95,12 +96,13 @@ pub fn Kiosk.request(edit self, id: PassengerId, wishes: [Wish]) {
 
   // An offer counts as a download until the end of the list, so that all of them can be accepted.
   var offers = List<DownloadId>()
+  outstanding = @lounge.outstanding()
   for wish in wishes {
     invariant @plan.link == old @plan.link and @lounge.last_id >= old @lounge.last_id
     invariant every offer in offers { Int(offer) > old @lounge.last_id }
     invariant every promise in old @plan.queue { @plan.queue.has(promise) }
 
-    answer = @answer_afresh(id, wish, edit offers) catch reason {
+    answer = @answer_afresh(id, wish, outstanding, edit offers) catch reason {
       Notice.refused(wish.title, reason)
     }
 
@@ -137,16 +139,26 @@ spec fn Kiosk.is_for(self, promise: Promise, id: PassengerId, edition: EditionId
   promise.passenger == id and @lounge.is_sending(id, promise.download, edition)
 }
 
-// Whether there's time to send this passenger the rest of an edition, beside all that's promised.
-spec fn Kiosk.has_time_for(self, id: PassengerId, edition: Edition, acknowledged: Size) -> Bool {
+// Whether there's time to send this passenger the rest of an edition, beside all that's promised
+// and all that's outstanding.
+spec fn Kiosk.has_time_for(
+  self,
+  id: PassengerId,
+  edition: Edition,
+  acknowledged: Size,
+  outstanding: Size,
+) -> Bool {
   @lounge.passengers.get(id) is some(passenger)
     and acknowledged <= edition.size
-    and @plan.has_room_for(Promise {
-      passenger: id,
-      download: DownloadId(@lounge.last_id + 1),
-      unsent: edition.size - acknowledged,
-      departure: passenger.boarding.departure,
-    })
+    and @plan.has_room_for(
+      Promise {
+        passenger: id,
+        download: DownloadId(@lounge.last_id + 1),
+        unsent: edition.size - acknowledged,
+        departure: passenger.boarding.departure,
+      },
+      outstanding,
+    )
 }
 
 // Whether the passenger has a download of that edition, for all but the acknowledged bytes.
@@ -163,6 +175,7 @@ fn Kiosk.answer_afresh(
   edit self,
   id: PassengerId,
   wish: Wish,
+  outstanding: Size,
   edit offers: List<DownloadId>,
 ) -> Notice {
   claim @plan.link == old @plan.link and @lounge.last_id >= old @lounge.last_id
@@ -173,24 +186,33 @@ fn Kiosk.answer_afresh(
 
   taken = @lounge.passengers.at(id).downloads
   earlier = taken.first_where(each => offers.has(each.id) and each.edition.id.title == wish.title)
-    else return @answer(id, wish, edit offers)
+    else return @answer(id, wish, outstanding, edit offers)
 
   @end_download(id, earlier.id)
   offers.retain(offer => offer != earlier.id)
-  @answer(id, wish, edit offers) catch reason {
-    offers.push(@reserve(id, earlier.edition, 0) else panic("nothing has taken its room"))
+  @answer(id, wish, outstanding, edit offers) catch reason {
+    offers.push(
+      @reserve(id, earlier.edition, 0, outstanding) else panic("nothing has taken its room")
+    )
     fail reason
   }
 }
 
-fn Kiosk.answer(edit self, id: PassengerId, wish: Wish, edit offers: List<DownloadId>) -> Notice {
+fn Kiosk.answer(
+  edit self,
+  id: PassengerId,
+  wish: Wish,
+  outstanding: Size,
+  edit offers: List<DownloadId>,
+) -> Notice {
   spec before = old self
-  spec fallback = wish.editions[1..].first_where(smaller => before.has_time_for(id, smaller, 0))
+  spec fallback =
+    wish.editions[1..].first_where(smaller => before.has_time_for(id, smaller, 0, outstanding))
 
   // The wanted edition is promised if its unacknowledged bytes fit. Otherwise the first of the
   // smaller ones that fits is offered, and only if none does is the wish refused for lack of time.
   claim if succeeds or fails Refusal.time {
-    if before.has_time_for(id, wish.editions[0], wish.acknowledged) {
+    if before.has_time_for(id, wish.editions[0], wish.acknowledged, outstanding) {
       succeeds and result == :promised(wish.editions[0])
     } else if fallback is some(smaller) {
       succeeds and result == :offer(smaller)
@@ -219,13 +241,15 @@ fn Kiosk.answer(edit self, id: PassengerId, wish: Wish, edit offers: List<Downlo
   if taken.size >= max_downloads_each { fail Refusal.many }
 
   wanted = wish.editions[0]
-  if @reserve(id, wanted, wish.acknowledged) is not none { return :promised(wanted) }
+  if @reserve(id, wanted, wish.acknowledged, outstanding) is not none { return :promised(wanted) }
 
   for at, smaller in wish.editions[1..] {
     invariant identical(self, old self) and offers == old offers
-    invariant every i in 0..at { not before.has_time_for(id, wish.editions[1..][i], 0) }
+    invariant every i in 0..at {
+      not before.has_time_for(id, wish.editions[1..][i], 0, outstanding)
+    }
 
-    offers.push(@reserve(id, smaller, 0) else continue)
+    offers.push(@reserve(id, smaller, 0, outstanding) else continue)
     return :offer(smaller)
   }
 
@@ -233,8 +257,14 @@ fn Kiosk.answer(edit self, id: PassengerId, wish: Wish, edit offers: List<Downlo
 }
 
 // Starts a download, or returns none if it doesn't fit in the plan.
-fn Kiosk.reserve(edit self, id: PassengerId, edition: Edition, acknowledged: Size) -> DownloadId? {
-  claim (result is not none) == (old self).has_time_for(id, edition, acknowledged)
+fn Kiosk.reserve(
+  edit self,
+  id: PassengerId,
+  edition: Edition,
+  acknowledged: Size,
+  outstanding: Size,
+) -> DownloadId? {
+  claim (result is not none) == (old self).has_time_for(id, edition, acknowledged, outstanding)
   claim if result is some(started) {
     @is_getting(id, edition, acknowledged)
       and Int(started) == @lounge.last_id
@@ -248,7 +278,7 @@ fn Kiosk.reserve(edit self, id: PassengerId, edition: Edition, acknowledged: Siz
 
   download = Download.new(@lounge.next_download_id(), edition, acknowledged)
   promise = download.promise(id, @lounge.passengers.at(id).boarding.departure)
-  if not @plan.admit(promise) { return none }
+  if not @plan.admit(promise, outstanding) { return none }
   @lounge.start_download(id, download)
   download.id
 }
@@ -353,7 +383,7 @@ pub fn Kiosk.has_promises(self) -> Bool { not @plan.queue.is_empty() }
 
 // Whether anything can happen just because time passes.
 pub fn Kiosk.is_busy(self) -> Bool {
-  @has_promises() or @lounge.passengers.any((_, passenger) => passenger.unacknowledged() > 0)
+  @has_promises() or @lounge.passengers.any((_, passenger) => passenger.outstanding() > 0)
 }
 
 pub fn Kiosk.advance(edit self, now: Millis) {
@@ -408,7 +438,7 @@ pub fn Kiosk.fill_link(edit self) {
   claim @plan.link == Link { ..old @plan.link, backlog: @plan.link.backlog }
   claim @plan.link.backlog <= max(old @plan.link.backlog, 250 * @plan.link.speed)
   claim @plan.link.backlog > 200 * @plan.link.speed or every promise in @plan.queue {
-    @lounge.passengers.at(promise.passenger).unacknowledged() >= 2_000 * @plan.link.speed
+    @lounge.passengers.at(promise.passenger).outstanding() >= 1_000 * @plan.link.speed
   }
 
   speed = @plan.link.speed
@@ -437,7 +467,7 @@ pub fn Kiosk.fill_link(edit self) {
 }
 
 fn Kiosk.window_left(self, id: PassengerId) -> Int {
-  window_ms * @plan.link.speed - @lounge.passengers.at(id).unacknowledged()
+  window_ms * @plan.link.speed - @lounge.passengers.at(id).outstanding()
 }
 
 pub fn Kiosk.acknowledge(edit self, id: PassengerId, edition: EditionId, bytes: Size) {

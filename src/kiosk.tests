@@ -140,7 +140,7 @@ test "a passenger who stalls and has time to spare carries on" {
   ann = kiosk.arrive(11)
   _ = kiosk.ask(ann, [wish("a", [6])])
   _ = kiosk.run_until(5, [])
-  expect kiosk.run_until(10, [ann]) == ["8800 DONE a/6"]
+  expect kiosk.run_until(10, [ann]) == ["9800 DONE a/6"]
 }
 
 test "a slow device's download is withdrawn just when what's unwritten can't be sent in time" (
@@ -168,6 +168,16 @@ test "a slow device's download is withdrawn just when what's unwritten can't be 
   }
 }
 
+test "a wish leaves room for exactly what a stalled passenger could still draw" {
+  var kiosk = Kiosk.new(1, 0)
+  ann = kiosk.arrive(100)
+  bo = kiosk.arrive(10)
+  _ = kiosk.ask(ann, [wish("a", [9])])
+  _ = kiosk.run_until(5, [])
+  expect kiosk.ask_for_rest(bo, wish("b", [5]), 999) == ["REFUSED b time"]
+  expect kiosk.ask_for_rest(bo, wish("b", [5]), 1_000) == ["PROMISED b/5 5000 v"]
+}
+
 test "bytes that haven't been sent can't be acknowledged" {
   var kiosk = Kiosk.new(1, 0)
   ann = kiosk.arrive(10)
@@ -191,12 +201,12 @@ test "an acknowledgment for another edition of the title is ignored" {
 test "one window covers all of a passenger's downloads, and a piece is 64 KiB at most" {
   var kiosk = Kiosk.new(1_000, 0)
   ann = kiosk.arrive(100)
-  _ = kiosk.ask(ann, [wish("a", [1_010]), wish("b", [9_000])])
+  _ = kiosk.ask(ann, [wish("a", [510]), wish("b", [9_000])])
   _ = kiosk.run_until(5, [])
 
   var pieces = List<Piece>()
   while kiosk.take_output(ann).piece is some(piece) { pieces.push(piece) }
-  expect pieces.sum(piece => piece.size) == 2_000_000
+  expect pieces.sum(piece => piece.size) == 1_000_000
   expect pieces.map(piece => piece.size).max() == 65_536
   expect pieces.map(piece => piece.edition.id.title).is_sorted()
 }
@@ -206,7 +216,7 @@ test "a window that's partly open lets only that much through" {
   ann = kiosk.arrive(100)
   _ = kiosk.ask(ann, [wish("a", [9])])
   _ = kiosk.run_until(5, [])
-  expect kiosk.take_output(ann).piece?.size == 2_000
+  expect kiosk.take_output(ann).piece?.size == 1_000
 
   kiosk.acknowledge(ann, EditionId { title: "a", name: "9" }, 7)
   kiosk.fill_link()
@@ -316,11 +326,11 @@ test "after a delay, the promises that were already made can wait for a new requ
 test "a slow device whose flight moves too early is told, though all its bytes have had their turn" {
   var kiosk = Kiosk.new(1, 0)
   ann = kiosk.arrive(100)
-  _ = kiosk.ask(ann, [wish("a", [2])])
+  _ = kiosk.ask(ann, [wish("a", [1])])
   _ = kiosk.run_until(5, [])
 
   kiosk.move([(ann, 4)])
-  expect kiosk.withdrawals([ann]) == ["WITHDRAWN a/2 moved"]
+  expect kiosk.withdrawals([ann]) == ["WITHDRAWN a/1 moved"]
 }
 
 test "an earlier flight withdraws a download exactly when what's left can't be sent in time" (
@@ -354,14 +364,14 @@ test "a slow device loses nothing by a delay, or by a change to someone else's f
   expect kiosk.withdrawals([ann]).is_empty()
 }
 
-// Ann's last kilobyte would fit by itself, but not with the two that she has yet to take.
+// Ann's last two kilobytes would fit by themselves, but not with the one that she has yet to take.
 test "a download that can't be sent in time doesn't cost anyone else theirs" {
   var kiosk = Kiosk.new(1, 0)
   ann = kiosk.arrive(100)
-  bo = kiosk.arrive(7)
+  bo = kiosk.arrive(8)
   _ = kiosk.ask(ann, [wish("a", [3])])
   _ = kiosk.run_until(5, [])
-  _ = kiosk.ask(bo, [wish("b", [2])])
+  expect kiosk.ask(bo, [wish("b", [2])]) == ["PROMISED b/2 2000 v"]
 
   kiosk.move([(ann, 7)])
   expect kiosk.withdrawals([ann, bo]) == ["WITHDRAWN a/3 moved"]
@@ -560,6 +570,7 @@ fn Trial.deliver(edit self) -> List<List<Notice>> {
   }
 
   expect not @ids.any(id => @kiosk.has_output(id))
+  @ledger.now = @kiosk.plan.link.now
   @ledger.link_free_at = @kiosk.plan.link.now + @kiosk.plan.link.backlog
   heard
 }
@@ -585,8 +596,9 @@ fn Trial.settle(edit self) {
 }
 
 fn Trial.acknowledge_all(edit self) {
-  for owed in @ledger.owed {
+  for edit owed in @ledger.owed {
     if @ledger.is_stalled[owed.who] { continue }
+    owed.acknowledged = owed.received
     @kiosk.acknowledge(@ids[owed.who], owed.edition.id, owed.received)
   }
 }

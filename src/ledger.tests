@@ -8,7 +8,7 @@ import ./timetable { Boarding }
 
 pub type Who = Int where 0 <= it <= 2
 
-pub data Owed { who: Who, edition: Edition, received: Size }
+pub data Owed { who: Who, edition: Edition, received: Size, acknowledged: Size = 0 }
 
 pub fn Owed.left(self) -> Int { @edition.size - @received }
 
@@ -17,6 +17,7 @@ pub data Ledger {
   is_stalled: [Bool; 3] = [false; 3],  // Such a passenger takes pieces, and acknowledges none.
   owed: List<Owed> = [],
   resumes_at: Size = 0,  // where the next download that's promised will begin
+  now: Int = 0,
   link_free_at: Int = 0,
 }
 
@@ -30,7 +31,8 @@ pub fn Ledger.give_up(edit self, who: Who, edition: EditionId) {
 
 pub fn Ledger.hear(edit self, who: Who, notice: Notice) {
   match notice {
-    :promised(edition) => @owed.push(Owed { who, edition, received: @resumes_at })
+    :promised(edition) =>
+      @owed.push(Owed { who, edition, received: @resumes_at, acknowledged: @resumes_at })
     :done(edition) => if @find(who, edition) is some(at) { expect @owed.remove(at).left() == 0 }
     :withdrawn(edition, _) => _ = @owed.remove(@find(who, edition) else panic("it isn't owed"))
     :welcome(_) | :boarding(_) | :offer(_) | :refused(_, _) => {}
@@ -44,11 +46,24 @@ pub fn Ledger.receive(edit self, who: Who, piece: Piece) {
   owed.received += piece.size
 }
 
+fn Ledger.leave_by(self, who: Who) -> Int {
+  @boardings[who].departure.boarding - @boardings[who].departure.walk_seconds * 1_000
+}
+
 pub fn Ledger.jobs(self) -> List<Job> {
-  @owed.filter(owed => owed.left() > 0).map(owed => {
-    departure = @boardings[owed.who].departure
-    has = departure.boarding - departure.walk_seconds * 1_000 - @link_free_at
-    Job { needs: owed.left(), has }
+  @owed
+    .filter(owed => owed.left() > 0)
+    .map(owed => Job { needs: owed.left(), has: @leave_by(owed.who) - @link_free_at })
+}
+
+// Whether this passenger and all who leave later would be on time, if every byte that nobody has
+// acknowledged had yet to cross the link.
+fn Ledger.survives_waking(self, who: Who) -> Bool {
+  unacknowledged = @owed.sum(owed => owed.received - owed.acknowledged)
+  @owed.all(owed => {
+    due = @leave_by(owed.who)
+    needs = @owed.filter(each => @leave_by(each.who) <= due).sum(each => each.left())
+    owed.left() == 0 or due < @leave_by(who) or @now + unacknowledged + needs <= due
   })
 }
 
@@ -61,7 +76,13 @@ pub fn Ledger.answers(self, who: Who, wishes: [Wish]) -> List<Notice> {
     answer = draft.answer(who, wish)
     if answer is :offer(edition) { offers[wish.title] = Owed { who, edition, received: 0 } }
     if answer is :promised(edition) {
-      promised.push(Owed { who, edition, received: wish.acknowledged })
+      promised.push(Owed {
+        who,
+        edition,
+        received: wish.acknowledged,
+        acknowledged: wish.acknowledged,
+      })
+
       offers.swap_remove(wish.title)
     }
 
@@ -80,8 +101,8 @@ fn Ledger.answer(edit self, who: Who, wish: Wish) -> Notice {
 
   for edition in wish.editions {
     received = if edition == wanted { wish.acknowledged } else { 0 }
-    @owed.push(Owed { who, edition, received })
-    if some_order_fits(@jobs()) {
+    @owed.push(Owed { who, edition, received, acknowledged: received })
+    if some_order_fits(@jobs()) and @survives_waking(who) {
       return if edition == wanted { :promised(edition) } else { :offer(edition) }
     }
 

@@ -17,6 +17,14 @@ pub fn Link.room_before(self, departure: Departure) -> i128 {
   i128(departure.leave_by() - @now) * @speed - @backlog
 }
 
+// The link as it would be if passengers drew all that's outstanding for them. The backlog is the
+// newest part of that, so it isn't counted again.
+pub fn Link.at_worst(self, outstanding: Size) -> Link {
+  claim result == Link { ..self, backlog: max(@backlog, outstanding) }
+
+  if outstanding <= @backlog { self } else { Link { ..self, backlog: outstanding } }
+}
+
 // Whether the backlog lasts until then, so that none of the link's time is lost.
 pub fn Link.is_busy_until(self, now: Millis) -> Bool {
   claim result == (now <= @now + @backlog / @speed)

@@ -18,7 +18,8 @@ pub data Passenger {
   notices: List<Notice> = [],  // what they have yet to be told
 }
 
-pub fn Passenger.unacknowledged(self) -> Int {
+// The bytes that have had their turn, and that the passenger could still draw on the link.
+pub fn Passenger.outstanding(self) -> Size {
   @downloads.sum(download => download.granted - download.acknowledged)
 }
 
@@ -168,6 +169,8 @@ fn Lounge.ids(self) -> List<PassengerId> {
 
   @passengers.keys()
 }
+
+pub fn Lounge.outstanding(self) -> Size { @ids().sum(id => @passengers.at(id).outstanding()) }
 
 pub fn Lounge.idle_passengers(self, now: Millis) -> List<PassengerId> {
   claim every id in result {

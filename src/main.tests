@@ -471,7 +471,7 @@ test "a delay or a shorter walk lets an earlier promise wait for someone else's 
   with_airport(() => {
     var ann = arrive("ann", 21s)
     expect send("desk", "GATE B2 60") == "OK"
-    set_flight("bo", 1m + 21s, gate: "B2")
+    set_flight("bo", 1m + 22s, gate: "B2")
     var bo = Phone { connection: "bo" }
     bo.say("HELLO bo")
     expect bo.listen_until("BOARDING B2", 1s)

@@ -23,9 +23,18 @@ spec fn with_promise(queue: [Promise], promise: Promise) -> [Promise] {
   queue[..at] + [promise] + queue[at..]
 }
 
-// Whether this promise and all the existing ones would be on time.
-pub spec fn Plan.has_room_for(self, promise: Promise) -> Bool {
-  is_on_time(@link, with_promise(@queue, promise))
+// Whether this promise, and each one that it goes before, would be on time even if passengers first
+// drew all that's outstanding. It makes no difference to the others.
+pub spec fn Plan.has_room_for(self, promise: Promise, outstanding: Size) -> Bool {
+  is_on_time_from(
+    @link.at_worst(outstanding),
+    with_promise(@queue, promise),
+    place_for(@queue, promise),
+  )
+}
+
+spec fn is_on_time_from(link: Link, queue: [Promise], first: Size) -> Bool {
+  every at in first..queue.size { ends_in_time(link, queue, at) }
 }
 
 fn place_for(queue: [Promise], promise: Promise) -> Size {
@@ -35,32 +44,38 @@ fn place_for(queue: [Promise], promise: Promise) -> Size {
     else queue.size
 }
 
-fn check_on_time(link: Link, queue: [Promise]) -> Bool {
-  claim result == is_on_time(link, queue)
+fn check_on_time_from(link: Link, queue: [Promise], first: Size) -> Bool {
+  claim result == is_on_time_from(link, queue, first)
 
   var total: i128 = 0
-  for promise in queue {
+  for at, promise in queue {
     total += promise.unsent
-    if total > link.room_before(promise.departure) { return false }
+    if at >= first and total > link.room_before(promise.departure) { return false }
   }
 
   true
 }
 
 // Returns whether the promise was made.
-pub fn Plan.admit(edit self, promise: Promise) -> Bool {
+pub fn Plan.admit(edit self, promise: Promise, outstanding: Size) -> Bool {
   proved require every other in @queue { other.download != promise.download }
 
   // It's refused only if it would be late, or would make another promise late.
-  claim result == (old self).has_room_for(promise)
+  claim result == (old self).has_room_for(promise, outstanding)
+
+  // While nothing is outstanding beyond the backlog, no room is kept back.
+  claim if outstanding <= @link.backlog {
+    result == is_on_time(@link, with_promise(old @queue, promise))
+  }
 
   // The promises that were already made stay as they were.
   claim @queue == if result { with_promise(old @queue, promise) } else { old @queue }
   claim @link == old @link
 
   var queue = @queue
-  queue.insert(place_for(@queue, promise), promise)
-  if not check_on_time(@link, queue) { return false }
+  place = place_for(@queue, promise)
+  queue.insert(place, promise)
+  if not check_on_time_from(@link.at_worst(outstanding), queue, place) { return false }
   @queue = queue
   true
 }

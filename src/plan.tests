@@ -4,26 +4,37 @@ import ./model { Request, jobs_for, most_that_fit, some_order_fits }
 test "a download that ends just as the walk begins fits, and one more byte doesn't" {
   var plan = Plan.new(1, 0)
   exact = Request { kilobytes: 5, boarding: 8, walk: 3 }.promise(1)
-  expect not plan.admit(Promise { ..exact, unsent: 5_001 })
-  expect plan.admit(exact)
+  expect not plan.admit(Promise { ..exact, unsent: 5_001 }, 0)
+  expect plan.admit(exact, 0)
 }
 
 test "an urgent request goes first if the others can wait, and is refused if they can't" {
   var plan = Plan.new(1, 0)
-  expect plan.admit(Request { kilobytes: 6, boarding: 8, walk: 0 }.promise(1))
-  expect not plan.admit(Request { kilobytes: 3, boarding: 4, walk: 0 }.promise(2))
-  expect plan.admit(Request { kilobytes: 2, boarding: 4, walk: 0 }.promise(3))
+  expect plan.admit(Request { kilobytes: 6, boarding: 8, walk: 0 }.promise(1), 0)
+  expect not plan.admit(Request { kilobytes: 3, boarding: 4, walk: 0 }.promise(2), 0)
+  expect plan.admit(Request { kilobytes: 2, boarding: 4, walk: 0 }.promise(3), 0)
   expect downloads(plan.queue) == [3, 1]
 
   plan.release(DownloadId(1))
-  expect plan.admit(Request { kilobytes: 6, boarding: 8, walk: 0 }.promise(4))
+  expect plan.admit(Request { kilobytes: 6, boarding: 8, walk: 0 }.promise(4), 0)
+}
+
+test "room is kept for what's outstanding, of which the backlog is a part" {
+  var plan = Plan.new(1, 0)
+  expect plan.admit(Request { kilobytes: 1, boarding: 1, walk: 0 }.promise(1), 0)
+  expect plan.hand_over(0, 250).is_empty()
+
+  // The first promise would be late if all that were drawn, but that isn't this one's doing.
+  later = Request { kilobytes: 5, boarding: 8, walk: 0 }.promise(2)
+  expect not plan.admit(later, 2_251)
+  expect plan.admit(later, 2_250)
 }
 
 test "the largest file fits before a flight in the year 9999, and not before one in the year 0" {
   var plan = Plan.new(1_250_000, 1_800_000_000_000)
   huge = Promise { ..Request { kilobytes: 1, boarding: 0, walk: 0 }.promise(1), unsent: 1 << 56 }
   for (boarding, fits) in [(253_402_300_799_000, true), (-62_167_219_200_000, false)] {
-    expect plan.admit(Promise { ..huge, departure: Departure { boarding, walk_seconds: 0 } })
+    expect plan.admit(Promise { ..huge, departure: Departure { boarding, walk_seconds: 0 } }, 0)
       == fits
   }
 }
@@ -34,7 +45,7 @@ test "a request is admitted exactly when some order would keep every promise" (
   var plan = Plan.new(1, 0), admitted = List<Request>()
   for id, request in requests {
     fits = some_order_fits(jobs_for(admitted + [request]))
-    expect plan.admit(request.promise(id)) == fits
+    expect plan.admit(request.promise(id), 0) == fits
     if fits { admitted.push(request) }
   }
 }
@@ -45,7 +56,7 @@ test "served in order, each promise is carried before its passenger leaves" (
   requests: List<Request>,
 ) {
   var plan = Plan.new(1, 0), now = 0
-  for id, request in requests { _ = plan.admit(request.promise(id)) }
+  for id, request in requests { _ = plan.admit(request.promise(id), 0) }
   while plan.queue.first() is some(next) {
     leave_by = next.departure.leave_by()
     expect plan.hand_over(0, 500).is_empty()
@@ -57,8 +68,8 @@ test "served in order, each promise is carried before its passenger leaves" (
 
 test "a promise that's passed over uses up its slack, and then only that one is withdrawn" {
   var plan = Plan.new(1, 0)
-  expect plan.admit(Request { kilobytes: 2, boarding: 3, walk: 0 }.promise(1))
-  expect plan.admit(Request { kilobytes: 6, boarding: 8, walk: 0 }.promise(2))
+  expect plan.admit(Request { kilobytes: 2, boarding: 3, walk: 0 }.promise(1), 0)
+  expect plan.admit(Request { kilobytes: 6, boarding: 8, walk: 0 }.promise(2), 0)
   expect plan.hand_over(1, 1_000).is_empty()
   expect downloads(plan.hand_over(1, 1)) == [1]
   expect downloads(plan.queue) == [2]
@@ -66,8 +77,8 @@ test "a promise that's passed over uses up its slack, and then only that one is 
 
 test "time that the link spends idle is lost" {
   var plan = Plan.new(1, 0)
-  expect plan.admit(Request { kilobytes: 2, boarding: 3, walk: 0 }.promise(1))
-  expect plan.admit(Request { kilobytes: 6, boarding: 8, walk: 0 }.promise(2))
+  expect plan.admit(Request { kilobytes: 2, boarding: 3, walk: 0 }.promise(1), 0)
+  expect plan.admit(Request { kilobytes: 6, boarding: 8, walk: 0 }.promise(2), 0)
   expect downloads(plan.advance(1_500)) == [1]
   expect plan.advance(2_000).is_empty()
   expect downloads(plan.advance(2_001)) == [2]
@@ -78,7 +89,7 @@ fn moved_earlier(requests: [Request]) -> (Plan, List<Promise>) {
   var plan = Plan.new(1, 0), departures = Map<PassengerId, Departure>()
   for id, request in requests {
     far_off = Departure { boarding: 1_000_000, walk_seconds: 0 }
-    expect plan.admit(Promise { ..request.promise(id), departure: far_off })
+    expect plan.admit(Promise { ..request.promise(id), departure: far_off }, 0)
     departures[PassengerId(id)] = request.departure()
   }
 
