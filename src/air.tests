@@ -221,8 +221,15 @@ fn Air.least_ms_for(self, megabytes: Int) -> Int {
   }
 }
 
-// A promise has no margin, and the next download competes with its last quarter of a second.
-const margin_ms = 300
+// A promise has no margin, so other downloads may compete with its last quarter of a second. If
+// the connection can't hold all of that, what's left of it may be withdrawn as too late.
+fn Air.expect_kept(edit self, sleepers: [Sleeper], who: Size, megabytes: Int) {
+  @run_with(sleepers, @devices[who].leave_by)
+  expect @devices[who].received >= megabytes * 1_000_000 - 250 * speed
+  @run_with(sleepers, @now + 250 * @devices.size)
+  heard = @devices[who].heard
+  expect heard == "done" or (heard == "withdrawn behind" and @buffer < 250 * speed)
+}
 
 test "whoever stalls or wakes, a phone that keeps up loses no more than README.md allows" (
   sleepers: Sleepers,
@@ -237,13 +244,10 @@ test "whoever stalls or wakes, a phone that keeps up loses no more than README.m
   air.run_with(sleepers, asks_at * 1_000)
 
   // Only a phone that goes first can fall behind after the promise, and each may cost a second.
-  ms_left = air.least_ms_for(megabytes)
-    + margin_ms
-    + sleepers.count(sleeper => sleeper.spare is not none) * 1_000
+  ms_left =
+    air.least_ms_for(megabytes) + sleepers.count(sleeper => sleeper.spare is not none) * 1_000
   eve = air.ask(megabytes, ms_left)
-  air.run_with(sleepers, air.now + ms_left)
-
-  expect air.devices[eve].is_done_in_time()
+  air.expect_kept(sleepers, eve, megabytes)
   expect air.devices.all(
     device => device.leave_by < 3_600_000 or device.heard != "withdrawn behind"
   )
@@ -254,7 +258,6 @@ test "a phone that stalls with enough left to give up costs the next promise not
   (sleeps_at, sleeps_for) = (each(0, 1), each(1..=4))
   sleepers = [Sleeper { megabytes: 40, spare: 3, sleeps_at, sleeps_for, pace: none }]
   air.add_sleepers(sleepers)
-  eve = air.ask(30, 7_000 + margin_ms)
-  air.run_with(sleepers, 7_000 + margin_ms)
-  expect air.devices[eve].is_done_in_time()
+  eve = air.ask(30, 7_000)
+  air.expect_kept(sleepers, eve, 30)
 }

@@ -30,6 +30,8 @@ pub fn Download.new(id: DownloadId, edition: Edition, acknowledged: Size) -> Dow
 
 pub fn Download.ungranted(self) -> Size { @edition.size - @granted }
 
+pub fn Download.unwritten(self) -> Size { @edition.size - @sent }
+
 pub fn Download.promise(self, passenger: PassengerId, departure: Departure) -> Promise {
   claim result.unsent == @ungranted()
   claim result.departure == departure

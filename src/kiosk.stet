@@ -26,7 +26,11 @@ const low_backlog_ms = 200
 // one stall can leave to cross the link later, and it has to cover the backlog and a late ACK.
 const window_ms = 1_000
 
-pub type Kiosk { plan: Plan, lounge: Lounge = Lounge() }
+pub type Kiosk {
+  plan: Plan,
+  lounge: Lounge = Lounge(),
+  drawn_late: Size = 0,  // the bytes that have crossed the link out of turn since `check_progress`
+}
   // The plan has a promise for each download that needs the link, and has no others.
   claim every promise: Promise { @plan.queue.has(promise) == @lounge.is_owed(promise) }
 
@@ -399,13 +403,71 @@ pub fn Kiosk.advance(edit self, now: Millis) {
 // Deals with the passengers who aren't keeping up. It looks at everyone, so it's called on a timer
 // and not at every change.
 pub fn Kiosk.check_progress(edit self) {
-  claim @plan.link == old @plan.link
+  claim @plan.link == Link { ..old @plan.link, backlog: @plan.link.backlog }
   claim lounge.tells_of_losses(@lounge, old @lounge, :behind)
 
   link = @plan.link
   for id in @lounge.passengers.keys_where((_, each) => each.first_stranded(link) is not none) {
     @withdraw_hopeless(id)
   }
+
+  @make_way_for_late_bytes()
+  @hold_back_laggards()
+  @withdraw_laggard()
+}
+
+// A passenger who lags has to wait, while someone who leaves earlier can't spare the time for all
+// that's outstanding.
+fn Kiosk.hold_back_laggards(edit self) {
+  link = @plan.link
+  due = @passengers_at_risk()
+    .filter(id => not @lounge.passengers.at(id).has_stalled(link))
+    .map(id => @lounge.passengers.at(id).leave_by())
+    .min()
+
+  @lounge.hold_back(each => each.is_lagging(link) and due is some(time) and time < each.leave_by())
+}
+
+// That includes those who have had their last turn, and whose last pieces are on their way.
+fn Kiosk.passengers_at_risk(self) -> List<PassengerId> {
+  outstanding = @lounge.outstanding()
+  link = @plan.link.at_worst(outstanding)
+  finishing = @lounge.passengers.keys_where((_, each) => {
+    each.outstanding() > 0 and link.room_before(each.boarding.departure) < 0
+  })
+
+  finishing + @plan.at_risk(outstanding).map(promise => promise.passenger)
+}
+
+// If a passenger who keeps up still can't spare the time, it has to come from one who lags and
+// doesn't leave later. That frees the rest of one download, and the next call looks again.
+fn Kiosk.withdraw_laggard(edit self) {
+  link = @plan.link
+  withheld = @lounge.total(each => if each.is_held_back { each.waiting() } else { 0 })
+  at_risk = @plan.at_risk(@lounge.outstanding() - withheld)
+  last = at_risk.last_where(
+    promise => not @lounge.passengers.at(promise.passenger).is_lagging(link)
+  ) else return
+
+  laggards = @lounge.passengers.keys_where((_, each) => {
+    each.is_lagging(link)
+      and each.leave_by() <= last.departure.leave_by()
+      and each.downloads.any(download => download.unwritten() > 0)
+  })
+
+  id = laggards.min_by(id => @lounge.passengers.at(id).last_turn) else return
+  largest = @lounge.passengers.at(id).downloads.max_by(download => download.unwritten())
+  @withdraw_behind(id, largest else panic("it has one"))
+}
+
+// When phones wake, they take a share of the link from whoever has the turn. If the link were
+// filled as usual, that passenger would look slow, and be passed over for as long as it lasted.
+fn Kiosk.make_way_for_late_bytes(edit self) {
+  if @drawn_late == 0 { return }
+
+  // The link can't have more to carry than is outstanding.
+  most = max(@lounge.outstanding() - @plan.link.backlog, 0)
+  @plan.make_way_for(min(replace(edit @drawn_late, 0), most))
 }
 
 // Withdraws each download whose unwritten bytes even the whole link couldn't send in time.
@@ -434,11 +496,12 @@ pub fn Kiosk.fill_link(edit self) {
   claim lounge.tells_of_losses(@lounge, old @lounge, :behind)
 
   // The link gets no more than a quarter of a second's work. It's left with over a fifth of a
-  // second's, unless everyone who's waiting has stalled.
+  // second's, unless everyone who's waiting has stalled or is held back.
   claim @plan.link == Link { ..old @plan.link, backlog: @plan.link.backlog }
   claim @plan.link.backlog <= max(old @plan.link.backlog, 250 * @plan.link.speed)
   claim @plan.link.backlog > 200 * @plan.link.speed or every promise in @plan.queue {
     @lounge.passengers.at(promise.passenger).outstanding() >= 1_000 * @plan.link.speed
+      or @lounge.passengers.at(promise.passenger).is_held_back
   }
 
   speed = @plan.link.speed
@@ -454,7 +517,7 @@ pub fn Kiosk.fill_link(edit self) {
     bytes = min(promise.unsent, min(backlog_left, @window_left(promise.passenger)))
 
     spec before = @lounge
-    @lounge.grant(promise, bytes)
+    @lounge.grant(promise, bytes, @plan.link.now)
     proof lounge.losses_add_up(old @lounge, before, @lounge, :behind)
     withdrawn = @plan.hand_over(at, bytes)
     prove every other: Promise {
@@ -467,11 +530,24 @@ pub fn Kiosk.fill_link(edit self) {
 }
 
 fn Kiosk.window_left(self, id: PassengerId) -> Int {
-  window_ms * @plan.link.speed - @lounge.passengers.at(id).outstanding()
+  passenger = @lounge.passengers.at(id)
+  if passenger.is_held_back { 0 } else { window_ms * @plan.link.speed - passenger.outstanding() }
 }
 
 pub fn Kiosk.acknowledge(edit self, id: PassengerId, edition: EditionId, bytes: Size) {
+  is_late = @is_out_of_turn(id)
+  before = @lounge.passengers.at(id).outstanding()
   @lounge.acknowledge(id, edition, bytes)
+  if is_late {
+    @drawn_late += before - @lounge.passengers.at(id).outstanding()
+  }
+}
+
+// A slow passenger who is first in the plan isn't, since new turns pay for what they draw.
+fn Kiosk.is_out_of_turn(self, id: PassengerId) -> Bool {
+  @lounge.passengers.at(id).is_lagging(@plan.link)
+    and @plan.queue.first() is some(first)
+    and first.passenger != id
 }
 
 // Withdraws a download that can't go on, unless it has already ended.

@@ -178,6 +178,30 @@ test "a wish leaves room for exactly what a stalled passenger could still draw" 
   expect kiosk.ask_for_rest(bo, wish("b", [5]), 1_000) == ["PROMISED b/5 5000 v"]
 }
 
+// Bo's download fits with the time that his flight has moved to, but not beside Ann's last second.
+test "a stalled passenger's unwritten pieces wait for someone who can't spare the time" {
+  var kiosk = Kiosk.new(1, 0)
+  ann = kiosk.arrive(100)
+  bo = kiosk.arrive(50)
+  _ = kiosk.ask(ann, [wish("a", [1])])
+  _ = kiosk.run_until(5, [])
+  _ = kiosk.ask(bo, [wish("b", [3])])
+  kiosk.move([(bo, 8)])
+  _ = kiosk.news(bo)
+  expect kiosk.run_until(9, [ann, bo]) == ["7750 DONE b/3", "7800 DONE a/1"]
+}
+
+test "a laggard's download goes when the next passenger can't spare the time, and no sooner" {
+  var kiosk = Kiosk.new(1, 0)
+  spare = each(0, 1)
+  ann = kiosk.arrive(10)
+  bo = kiosk.arrive(10 + spare)
+  _ = kiosk.ask(ann, [wish("a", [4])])
+  _ = kiosk.ask(bo, [wish("b", [6])])
+  _ = kiosk.run_until(2, [bo])
+  expect kiosk.withdrawals([ann]) == if spare == 0 { ["WITHDRAWN a/4 behind"] } else { [] }
+}
+
 test "bytes that haven't been sent can't be acknowledged" {
   var kiosk = Kiosk.new(1, 0)
   ann = kiosk.arrive(10)

@@ -10,17 +10,43 @@ import ./promise { DownloadId, PassengerId, Promise }
 import ./rejection { Rejection }
 import ./timetable { Boarding }
 
+// How soon bytes are acknowledged by a passenger who keeps up. It allows for the link's backlog.
+const keeping_up_ms = 750
+
+// Even on a crowded link, a passenger who is awake and first in the plan has a turn this often.
+const stalled_ms = 2_000
+
 pub data Passenger {
   pass: Text,  // a secret by which a new connection can replace this one
   flight: Name,
   boarding: Boarding,
   downloads: List<Download> = [],
   notices: List<Notice> = [],  // what they have yet to be told
+  last_turn: Millis = 0,
+  is_held_back: Bool = false,  // They're given no turns or pieces, for someone else's sake.
 }
+
+pub fn Passenger.leave_by(self) -> Int { @boarding.departure.leave_by() }
 
 // The bytes that have had their turn, and that the passenger could still draw on the link.
 pub fn Passenger.outstanding(self) -> Size {
   @downloads.sum(download => download.granted - download.acknowledged)
+}
+
+// The part of that which has yet to be written, and so can be held back.
+pub fn Passenger.waiting(self) -> Size {
+  @downloads.sum(download => download.granted - download.sent)
+}
+
+// Whether more is outstanding than someone who keeps up could have, this long after their last
+// turn.
+pub fn Passenger.is_lagging(self, link: Link) -> Bool {
+  ms_allowed = (keeping_up_ms - (link.now - @last_turn)).clamp(0, keeping_up_ms)
+  @outstanding() > ms_allowed * link.speed
+}
+
+pub fn Passenger.has_stalled(self, link: Link) -> Bool {
+  @outstanding() > 0 and link.now - @last_turn > stalled_ms
 }
 
 // When the kiosk is full, the first of these to have come gives way to a newcomer.
@@ -34,6 +60,10 @@ pub fn Passenger.find(self, edition: EditionId) -> Size? {
 
 pub fn Passenger.first_stranded(self, link: Link) -> Download? {
   copy @downloads.first_where(download => download.is_stranded(link, @boarding.departure))
+}
+
+fn Passenger.next_to_send(self) -> Size? {
+  if @is_held_back { none } else { @downloads.find_where(download => download.has_piece()) }
 }
 
 fn Passenger.place_of(self, id: DownloadId) -> Size {
@@ -170,7 +200,23 @@ fn Lounge.ids(self) -> List<PassengerId> {
   @passengers.keys()
 }
 
-pub fn Lounge.outstanding(self) -> Size { @ids().sum(id => @passengers.at(id).outstanding()) }
+pub fn Lounge.total(self, bytes_of: fn(Passenger) -> Size) -> Size {
+  @ids().sum(id => bytes_of(@passengers.at(id)))
+}
+
+pub fn Lounge.outstanding(self) -> Size { @total(passenger => passenger.outstanding()) }
+
+// Holds back just the passengers that `is_in_the_way` picks.
+pub fn Lounge.hold_back(edit self, is_in_the_way: fn(Passenger) -> Bool) {
+  claim owe_the_same(self, old self)
+  claim keeps_news(self, old self) and tells_of_losses(self, old self, :behind)
+
+  for id in @passengers.keys_where((_, each) => each.is_held_back != is_in_the_way(each)) {
+    edit passenger = @passengers.at_to_edit(id)
+    passenger.is_held_back = not passenger.is_held_back
+    @to_wake.push(id)
+  }
+}
 
 pub fn Lounge.idle_passengers(self, now: Millis) -> List<PassengerId> {
   claim every id in result {
@@ -310,7 +356,7 @@ pub fn Lounge.end_download(edit self, id: PassengerId, download: DownloadId) -> 
 }
 
 // Gives some of a promise's bytes their turn.
-pub fn Lounge.grant(edit self, promise: Promise, bytes: Size) {
+pub fn Lounge.grant(edit self, promise: Promise, bytes: Size, now: Millis) {
   proved require @is_owed(promise) and bytes <= promise.unsent
   claim keeps_news(self, old self) and tells_of_losses(self, old self, :behind)
   claim every other: Promise {
@@ -324,6 +370,7 @@ pub fn Lounge.grant(edit self, promise: Promise, bytes: Size) {
 
   edit passenger = @passengers.at_to_edit(promise.passenger)
   passenger.downloads[passenger.place_of(promise.download)].grant(bytes)
+  passenger.last_turn = now
   @to_wake.push(promise.passenger)
 }
 
@@ -373,7 +420,7 @@ pub fn Lounge.take_to_wake(edit self) -> List<PassengerId> { replace(edit @to_wa
 
 pub fn Lounge.has_output(self, id: PassengerId) -> Bool {
   passenger = @passengers.at(id)
-  not passenger.notices.is_empty() or passenger.downloads.any(download => download.has_piece())
+  not passenger.notices.is_empty() or passenger.next_to_send() is not none
 }
 
 // There's one piece at most, so that a notice never waits behind more than that.
@@ -384,7 +431,6 @@ pub fn Lounge.take_output(edit self, id: PassengerId) -> Output {
 
   edit passenger = @passengers.at_to_edit(id)
   notices = replace(edit passenger.notices, [])
-  at = passenger.downloads.find_where(download => download.has_piece())
-    else return Output { notices, piece: none }
+  at = passenger.next_to_send() else return Output { notices, piece: none }
   Output { notices, piece: passenger.downloads[at].take_piece() }
 }

@@ -121,6 +121,33 @@ pub fn Plan.advance(edit self, now: Millis) -> List<Promise> {
   withdrawn
 }
 
+// The promises that would be late if passengers first drew all that's outstanding.
+pub fn Plan.at_risk(self, outstanding: Size) -> List<Promise> {
+  link = @link.at_worst(outstanding)
+  var late = List<Promise>(), total: i128 = 0
+  for promise in @queue {
+    total += promise.unsent
+    if total > link.room_before(promise.departure) { late.push(promise) }
+  }
+
+  late
+}
+
+// Adds bytes that crossed the link out of turn to its backlog, as far as every promise can wait.
+pub fn Plan.make_way_for(edit self, bytes: Size) {
+  claim @queue == old @queue
+  claim @link == Link { ..old @link, backlog: @link.backlog }
+  claim old @link.backlog <= @link.backlog <= old @link.backlog + bytes
+
+  var spare = i128(bytes), total: i128 = 0
+  for promise in @queue {
+    total += promise.unsent
+    spare = min(spare, @link.room_before(promise.departure) - total)
+  }
+
+  @link = Link { ..@link, backlog: @link.backlog + Size(spare) }
+}
+
 // Hands some bytes of the promise at `at` to the link, and returns the promises that had to be
 // withdrawn. A promise leaves the queue with its last byte.
 pub fn Plan.hand_over(edit self, at: Size, bytes: Size) -> List<Promise> {

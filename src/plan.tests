@@ -75,6 +75,16 @@ test "a promise that's passed over uses up its slack, and then only that one is 
   expect downloads(plan.queue) == [2]
 }
 
+test "bytes that cross out of turn delay promises, but only as far as all of them can wait" {
+  var plan = Plan.new(1, 0)
+  expect plan.admit(Request { kilobytes: 2, boarding: 5, walk: 0 }.promise(1), 0)
+  expect plan.admit(Request { kilobytes: 4, boarding: 8, walk: 0 }.promise(2), 0)
+  plan.make_way_for(1_500)
+  expect plan.link.backlog == 1_500
+  plan.make_way_for(1_500)
+  expect plan.link.backlog == 2_000
+}
+
 test "time that the link spends idle is lost" {
   var plan = Plan.new(1, 0)
   expect plan.admit(Request { kilobytes: 2, boarding: 3, walk: 0 }.promise(1), 0)
