@@ -112,6 +112,7 @@ fn Air.read_next(edit self, who: Size) -> Bool {
         max(device.busy_until_us, @now * 1_000) + piece.size * 1_000 / device.pace
       device.received += piece.size
       @kiosk.acknowledge(device.id, piece.edition.id, device.received)
+      @kiosk.note_queue(device.id, device.written - device.received)
     }
   }
 
@@ -243,9 +244,12 @@ test "whoever stalls or wakes, a phone that keeps up loses no more than README.m
   if has_bystander { _ = air.ask(500, 3_600_000) }
   air.run_with(sleepers, asks_at * 1_000)
 
-  // Only a phone that goes first can fall behind after the promise, and each may cost a second.
-  ms_left =
-    air.least_ms_for(megabytes) + sleepers.count(sleeper => sleeper.spare is not none) * 1_000
+  // Each phone that goes first may fall behind after the promise, and cost it a second. Any that
+  // falls behind too little to count as lagging can add 500 ms to the part that's competed with.
+  going_first = sleepers.count(sleeper => sleeper.spare is not none)
+  falls_behind = sleepers.any(sleeper => sleeper.sleeps_for > 0 or sleeper.pace is not none)
+  spare_ms = going_first * 1_000 + (if falls_behind { 500 } else { 0 })
+  ms_left = air.least_ms_for(megabytes + spare_ms * speed / 1_000_000)
   eve = air.ask(megabytes, ms_left)
   air.expect_kept(sleepers, eve, megabytes)
   expect air.devices.all(

@@ -44,9 +44,13 @@ pub fn change_for<R: Owned, E>(
 
 pub fn output_key(id: PassengerId) -> tasks.Notify { output_added.derive(Int(id)) }
 
-// Whether the passenger's connection has something to send, or has been replaced.
-pub fn has_news(id: PassengerId) -> Bool {
-  shared_state.read(Hub, kiosk => not kiosk.has(id) or kiosk.has_output(id))
+// Whether the passenger's connection has something to send, has been replaced, or holds fewer
+// bytes than the kiosk is keeping room for.
+pub fn has_news(id: PassengerId, queued: Size) -> Bool {
+  shared_state.read(
+    Hub,
+    kiosk => not kiosk.has(id) or kiosk.has_output(id) or queued < kiosk.queued(id),
+  )
 }
 
 // Runs until this task is canceled.

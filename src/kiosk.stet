@@ -414,6 +414,7 @@ pub fn Kiosk.check_progress(edit self) {
   @make_way_for_late_bytes()
   @hold_back_laggards()
   @withdraw_laggard()
+  @lounge.wake_for_leftovers()
 }
 
 // A passenger who lags has to wait, while someone who leaves earlier can't spare the time for all
@@ -535,19 +536,32 @@ fn Kiosk.window_left(self, id: PassengerId) -> Int {
 }
 
 pub fn Kiosk.acknowledge(edit self, id: PassengerId, edition: EditionId, bytes: Size) {
-  is_late = @is_out_of_turn(id)
-  before = @lounge.passengers.at(id).outstanding()
+  before = @out_of_turn(id)
   @lounge.acknowledge(id, edition, bytes)
-  if is_late {
-    @drawn_late += before - @lounge.passengers.at(id).outstanding()
-  }
+  @count_drawn(id, before)
 }
 
-// A slow passenger who is first in the plan isn't, since new turns pay for what they draw.
-fn Kiosk.is_out_of_turn(self, id: PassengerId) -> Bool {
-  @lounge.passengers.at(id).is_lagging(@plan.link)
-    and @plan.queue.first() is some(first)
-    and first.passenger != id
+pub fn Kiosk.queued(self, id: PassengerId) -> Size { @lounge.passengers.at(id).queued }
+
+// The passenger's connection holds no more than this many bytes.
+pub fn Kiosk.note_queue(edit self, id: PassengerId, bytes: Size) {
+  before = @out_of_turn(id)
+  @lounge.note_queue(id, bytes)
+  @count_drawn(id, before)
+}
+
+// What's outstanding, if the passenger would draw it out of turn. A slow one who is first in the
+// plan wouldn't, since new turns pay for what they draw.
+fn Kiosk.out_of_turn(self, id: PassengerId) -> Size? {
+  passenger = @lounge.passengers.at(id)
+  first = try @plan.queue.first()
+  if first.passenger == id or not passenger.is_lagging(@plan.link) { return none }
+  passenger.outstanding()
+}
+
+fn Kiosk.count_drawn(edit self, id: PassengerId, out_of_turn: Size?) {
+  before = out_of_turn else return
+  @drawn_late += before - @lounge.passengers.at(id).outstanding()
 }
 
 // Withdraws a download that can't go on, unless it has already ended.

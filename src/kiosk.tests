@@ -91,6 +91,13 @@ test "an offer that's replaced doesn't count among the ten" {
     == ["OFFER a/2 2000", "PROMISED a/1 1000 v", "REFUSED b many"]
 }
 
+// Takes the output to a connection that's left with none of it.
+fn Kiosk.deliver(edit self, id: PassengerId) -> Output {
+  output = @take_output(id)
+  @note_queue(id, 0)
+  output
+}
+
 // Runs the link in steps of 50 ms until the time `end`. The passengers in `keeping_up` acknowledge
 // each piece at once, and the rest take nothing. Returns the notices that those were sent, each
 // after the time in milliseconds.
@@ -102,7 +109,7 @@ fn Kiosk.run_until(edit self, end: Int, keeping_up: [PassengerId]) -> List<Text>
     @fill_link()
     for id in keeping_up {
       while @has_output(id) {
-        Output { notices, piece } = @take_output(id)
+        Output { notices, piece } = @deliver(id)
         for notice in notices {
           heard.push("{now} {protocol.notice_line(notice).trim_end()}")
         }
@@ -202,6 +209,24 @@ test "a laggard's download goes when the next passenger can't spare the time, an
   expect kiosk.withdrawals([ann]) == if spare == 0 { ["WITHDRAWN a/4 behind"] } else { [] }
 }
 
+test "room is kept for the written pieces of a download that has ended, until they've gone" {
+  var kiosk = Kiosk.new(1, 0)
+  ann = kiosk.arrive(100)
+  bo = kiosk.arrive(10)
+  _ = kiosk.ask(ann, [wish("a", [9])])
+  _ = kiosk.run_until(4, [])
+  edition = kiosk.take_output(ann).piece?.edition.id else panic("there's a piece")
+  kiosk.withdraw(ann, edition, each(:canceled, :behind))
+  _ = kiosk.take_to_wake()
+  _ = kiosk.run_until(5, [])
+  expect kiosk.is_busy() and kiosk.take_to_wake().has(ann)
+
+  left = each(1_000, 400, 0)
+  kiosk.note_queue(ann, left)
+  expect kiosk.ask_for_rest(bo, wish("b", [6]), 999 + left) == ["REFUSED b time"]
+  expect kiosk.ask_for_rest(bo, wish("b", [6]), 1_000 + left) == ["PROMISED b/6 6000 v"]
+}
+
 test "bytes that haven't been sent can't be acknowledged" {
   var kiosk = Kiosk.new(1, 0)
   ann = kiosk.arrive(10)
@@ -240,7 +265,7 @@ test "a window that's partly open lets only that much through" {
   ann = kiosk.arrive(100)
   _ = kiosk.ask(ann, [wish("a", [9])])
   _ = kiosk.run_until(5, [])
-  expect kiosk.take_output(ann).piece?.size == 1_000
+  expect kiosk.deliver(ann).piece?.size == 1_000
 
   kiosk.acknowledge(ann, EditionId { title: "a", name: "9" }, 7)
   kiosk.fill_link()
@@ -465,7 +490,7 @@ data Traveler {
 
 fn Traveler.listen(edit self, edit kiosk: Kiosk, step: Step) {
   while not @is_stalled and kiosk.has_output(@id) {
-    Output { notices, piece } = kiosk.take_output(@id)
+    Output { notices, piece } = kiosk.deliver(@id)
     for notice in notices { @hear(notice, step) }
     got = piece else continue
     expect @received.get(got.edition.id) == got.offset
@@ -586,7 +611,7 @@ fn Trial.deliver(edit self) -> List<List<Notice>> {
   for id in @kiosk.take_to_wake() {
     who = @ids.find(id) else continue
     while @kiosk.has_output(id) {
-      Output { notices, piece } = @kiosk.take_output(id)
+      Output { notices, piece } = @kiosk.deliver(id)
       for notice in notices { @ledger.hear(who, notice) }
       heard[who].extend(notices)
       if piece is some(got) { @ledger.receive(who, got) }

@@ -22,6 +22,7 @@ pub data Passenger {
   boarding: Boarding,
   downloads: List<Download> = [],
   notices: List<Notice> = [],  // what they have yet to be told
+  queued: Size = 0,  // the most that their connection may still hold of the pieces it was given
   last_turn: Millis = 0,
   is_held_back: Bool = false,  // They're given no turns or pieces, for someone else's sake.
 }
@@ -29,11 +30,16 @@ pub data Passenger {
 pub fn Passenger.leave_by(self) -> Int { @boarding.departure.leave_by() }
 
 // The bytes that have had their turn, and that the passenger could still draw on the link.
-pub fn Passenger.outstanding(self) -> Size {
-  @downloads.sum(download => download.granted - download.acknowledged)
+pub fn Passenger.outstanding(self) -> Size { @waiting() + max(@unacknowledged(), @queued) }
+
+fn Passenger.unacknowledged(self) -> Size {
+  @downloads.sum(download => download.sent - download.acknowledged)
 }
 
-// The part of that which has yet to be written, and so can be held back.
+// Whether the connection may hold pieces of a download that has ended. No ACK will come for those.
+pub fn Passenger.has_leftovers(self) -> Bool { @queued > @unacknowledged() }
+
+// The part of what's outstanding that has yet to be written, and so can be held back.
 pub fn Passenger.waiting(self) -> Size {
   @downloads.sum(download => download.granted - download.sent)
 }
@@ -432,5 +438,22 @@ pub fn Lounge.take_output(edit self, id: PassengerId) -> Output {
   edit passenger = @passengers.at_to_edit(id)
   notices = replace(edit passenger.notices, [])
   at = passenger.next_to_send() else return Output { notices, piece: none }
-  Output { notices, piece: passenger.downloads[at].take_piece() }
+  piece = passenger.downloads[at].take_piece()
+  passenger.queued += piece.size
+  Output { notices, piece }
+}
+
+// The connection holds no more than this.
+pub fn Lounge.note_queue(edit self, id: PassengerId, bytes: Size) {
+  claim owe_the_same(self, old self)
+
+  edit passenger = @passengers.at_to_edit(id)
+  passenger.queued = min(passenger.queued, bytes)
+}
+
+// Nothing wakes a connection as its queue drains, so it has to be asked to look.
+pub fn Lounge.wake_for_leftovers(edit self) {
+  claim owe_the_same(self, old self)
+
+  @to_wake.extend(@passengers.keys_where((_, passenger) => passenger.has_leftovers()))
 }

@@ -1,6 +1,7 @@
 // Serves one passenger's connection. Only this task writes to it, so a slow passenger delays nobody
 // else. Requests go to clerk.stet, and pieces and notices keep flowing while one waits there.
 import codec
+import net
 import server/listener
 import ./clerk { Request, Requests }
 import ./hub
@@ -56,12 +57,12 @@ pub fn serve(
 
 // Sends what's waiting, and then takes a line unless there's more to send first.
 fn take_turn(edit connection: listener.Connection, library: Library, edit visit: Visit) {
-  id = visit.id
+  (id, socket) = (visit.id, connection.socket)
   send_output(edit connection, library, edit visit)
   input = connection.read_line_or(
     protocol.max_line_size,
     hub.output_key(id),
-    () => hub.has_news(id),
+    () => hub.has_news(id, queued_in(socket)),
   ) catch reason {
     // The passenger may still be listening for the answer to their last request.
     if reason is :closed | :too_long | :draining {
@@ -84,7 +85,7 @@ fn take_turn(edit connection: listener.Connection, library: Library, edit visit:
 
 // Returns once the passenger has no request in line, and has been sent the answer to the last.
 fn send_until_answered(edit connection: listener.Connection, library: Library, edit visit: Visit) {
-  id = visit.id
+  (id, socket) = (visit.id, connection.socket)
   loop {
     is_answered = not Requests.has(id)
     send_output(edit connection, library, edit visit)
@@ -93,15 +94,20 @@ fn send_until_answered(edit connection: listener.Connection, library: Library, e
     _ = connection.wait_for(
       hub.output_key(id),
       forever,
-      () => hub.has_news(id) or not Requests.has(id),
+      () => hub.has_news(id, queued_in(socket)) or not Requests.has(id),
     )
   }
 }
 
 fn send_output(edit connection: listener.Connection, library: Library, edit visit: Visit) {
   id = visit.id
-  if hub.has_news(id) {
-    output = hub.change_for(id, kiosk => kiosk.take_output(id))
+  queued = queued_in(connection.socket)
+  if hub.has_news(id, queued) {
+    output = hub.change_for(id, kiosk => {
+      kiosk.note_queue(id, queued)
+      kiosk.take_output(id)
+    })
+
     connection.send(output.notices.map(protocol.notice_line).join(""))
     if output.piece is some(piece) {
       send_piece(edit connection, library, id, piece)
@@ -126,4 +132,8 @@ fn send_piece(
 
   unchanged = bytes else return hub.change_for(id, kiosk => kiosk.withdraw(id, edition, :changed))
   connection.send(protocol.piece_message(piece, unchanged))
+  connection.flush()  // `queued_in` can't see a piece that's held back.
 }
+
+// The bytes that have been written, and that the system has yet to get across the link.
+fn queued_in(socket: net.ConnId) -> Size { Net.unacked_bytes(socket) }
