@@ -115,6 +115,30 @@ async def wish_before_stalls(kiosk):
     return f"{outcome}, and {sum(phone.heard[0] == 'DONE' for phone in sleepers)} maps"
 
 
+async def moved_after_stalls(kiosk):
+    """The guide fits its new time beside what's been written for the sleepers, but not the rest."""
+    sleepers = await kiosk.films_asleep(4)
+    eve = await kiosk.ask("guide", 60)
+    await kiosk.set_flight(eve, 7.5)
+    await asyncio.sleep(0.1)
+    for phone in sleepers:
+        phone.wake()
+    return await eve.expect_done_in_time()
+
+
+async def canceled_while_asleep(kiosk):
+    """Room is kept for the pieces in a connection until they've been read, with no ACK."""
+    [ann] = await kiosk.films_asleep(1)
+    ann.writer.write(b"CANCEL film/pdf\n")
+    ann.writer.write = lambda _: None
+    await asyncio.sleep(0.2)
+    assert (await kiosk.ask("guide", 5.1)).answer == ["REFUSED", "guide", "time"]
+    assert await ann.download() == ["WITHDRAWN", "film/pdf", "canceled"]
+    await asyncio.sleep(0.2)
+    assert (await kiosk.ask("guide", 5.1)).answer[0] == "PROMISED"
+    return "refused, then promised"
+
+
 async def too_slow(kiosk):
     ann = await kiosk.ask("leaflet", 3, speed=2_000_000)
     assert await ann.download() == ["WITHDRAWN", "leaflet/pdf", "behind"], ann.heard
@@ -132,7 +156,11 @@ async def slow_with_time(kiosk):
 SCENES = [
     (wish_after_stalls, 4, 15),
     (wish_after_stalls, 4, 6, True),
+    (wish_after_stalls, 4, 9.5),
+    (wish_after_stalls, 20, 25.5),
     (wish_before_stalls,),
+    (moved_after_stalls,),
+    (canceled_while_asleep,),
     (too_slow,),
     (slow_with_time,),
 ]

@@ -265,3 +265,35 @@ test "a phone that stalls with enough left to give up costs the next promise not
   eve = air.ask(30, 7_000)
   air.expect_kept(sleepers, eve, 30)
 }
+
+test "slow phones that don't fill the link between them each keep their own pace" {
+  var air = Air {}
+  for who in 0..4 {
+    _ = air.ask(40, 60_000)
+    air.devices[who].pace = 2_000
+  }
+
+  // Each starts once the one before it has a second in hand.
+  air.run(10_000)
+  before = air.devices.map(device => device.received)
+  air.run(5_000)
+  for who, device in air.devices { expect device.received - before[who] >= 9_900_000 }
+}
+
+test "slow phones that go first don't use up the next passenger's spare time" {
+  var air = Air { buffer: 20_000_000 }
+  sleepers = [(29, 8, 5, 3), (29, 6, 0, 0), (27, 6, 3, 5), (29, 5, 0, 0)].map(
+    ((megabytes, spare, sleeps_at, sleeps_for)) => Sleeper {
+      megabytes,
+      spare,
+      sleeps_at,
+      sleeps_for,
+      pace: 3,
+    }
+  )
+
+  air.add_sleepers(sleepers)
+  air.run_with(sleepers, 1_000)
+  eve = air.ask(9, air.least_ms_for(54))
+  air.expect_kept(sleepers, eve, 9)
+}

@@ -29,7 +29,9 @@ const window_ms = 1_000
 pub type Kiosk {
   plan: Plan,
   lounge: Lounge = Lounge(),
-  drawn_late: Size = 0,  // the bytes that have crossed the link out of turn since `check_progress`
+
+  // What laggards have drawn on the link, less the turns that they've had in the meantime.
+  drawn_late: Int = 0,
 }
   // The plan has a promise for each download that needs the link, and has no others.
   claim every promise: Promise { @plan.queue.has(promise) == @lounge.is_owed(promise) }
@@ -464,11 +466,13 @@ fn Kiosk.withdraw_laggard(edit self) {
 // When phones wake, they take a share of the link from whoever has the turn. If the link were
 // filled as usual, that passenger would look slow, and be passed over for as long as it lasted.
 fn Kiosk.make_way_for_late_bytes(edit self) {
-  if @drawn_late == 0 { return }
+  // A slow phone's ACKs and turns come in separate bursts, so a little credit is carried over.
+  drawn = @drawn_late
+  @drawn_late = drawn.clamp(-full_backlog_ms * @plan.link.speed, 0)
+  if drawn <= 0 or not @has_promises() { return }
 
   // The link can't have more to carry than is outstanding.
-  most = max(@lounge.outstanding() - @plan.link.backlog, 0)
-  @plan.make_way_for(min(replace(edit @drawn_late, 0), most))
+  @plan.make_way_for(min(drawn, max(@lounge.outstanding() - @plan.link.backlog, 0)))
 }
 
 // Withdraws each download whose unwritten bytes even the whole link couldn't send in time.
@@ -516,6 +520,7 @@ pub fn Kiosk.fill_link(edit self) {
     promise = @plan.queue[at]
     backlog_left = full_backlog_ms * speed - @plan.link.backlog
     bytes = min(promise.unsent, min(backlog_left, @window_left(promise.passenger)))
+    if @lounge.passengers.at(promise.passenger).is_lagging(@plan.link) { @drawn_late -= bytes }
 
     spec before = @lounge
     @lounge.grant(promise, bytes, @plan.link.now)
@@ -536,31 +541,28 @@ fn Kiosk.window_left(self, id: PassengerId) -> Int {
 }
 
 pub fn Kiosk.acknowledge(edit self, id: PassengerId, edition: EditionId, bytes: Size) {
-  before = @out_of_turn(id)
+  lag = @lag_of(id)
   @lounge.acknowledge(id, edition, bytes)
-  @count_drawn(id, before)
+  @count_drawn(id, lag)
 }
 
 pub fn Kiosk.queued(self, id: PassengerId) -> Size { @lounge.passengers.at(id).queued }
 
 // The passenger's connection holds no more than this many bytes.
 pub fn Kiosk.note_queue(edit self, id: PassengerId, bytes: Size) {
-  before = @out_of_turn(id)
+  lag = @lag_of(id)
   @lounge.note_queue(id, bytes)
-  @count_drawn(id, before)
+  @count_drawn(id, lag)
 }
 
-// What's outstanding, if the passenger would draw it out of turn. A slow one who is first in the
-// plan wouldn't, since new turns pay for what they draw.
-fn Kiosk.out_of_turn(self, id: PassengerId) -> Size? {
+// What's outstanding for the passenger, or none if they're keeping up.
+fn Kiosk.lag_of(self, id: PassengerId) -> Size? {
   passenger = @lounge.passengers.at(id)
-  first = try @plan.queue.first()
-  if first.passenger == id or not passenger.is_lagging(@plan.link) { return none }
-  passenger.outstanding()
+  if passenger.is_lagging(@plan.link) { passenger.outstanding() } else { none }
 }
 
-fn Kiosk.count_drawn(edit self, id: PassengerId, out_of_turn: Size?) {
-  before = out_of_turn else return
+fn Kiosk.count_drawn(edit self, id: PassengerId, lag: Size?) {
+  before = lag else return
   @drawn_late += before - @lounge.passengers.at(id).outstanding()
 }
 
