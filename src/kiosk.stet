@@ -410,25 +410,36 @@ pub fn Kiosk.check_progress(edit self) {
 
   link = @plan.link
   for id in @lounge.passengers.keys_where((_, each) => each.first_stranded(link) is not none) {
+    invariant @plan.link == link and lounge.tells_of_losses(@lounge, old @lounge, :behind)
+
     @withdraw_hopeless(id)
   }
 
   @make_way_for_late_bytes()
+  spec before_holding = @lounge
   @hold_back_laggards()
+  proof lounge.losses_add_up(old @lounge, before_holding, @lounge, :behind)
+  spec before_withdrawing = @lounge
   @withdraw_laggard()
+  proof lounge.losses_add_up(old @lounge, before_withdrawing, @lounge, :behind)
   @lounge.wake_for_leftovers()
 }
 
 // A passenger who lags has to wait, while someone who leaves earlier can't spare the time for all
 // that's outstanding.
 fn Kiosk.hold_back_laggards(edit self) {
+  claim @plan == old @plan
+  claim lounge.keeps_news(@lounge, old @lounge)
+    and lounge.tells_of_losses(@lounge, old @lounge, :behind)
+  claim every id: PassengerId { @lounge.is_fair_to(id, @plan.link) }
+
   link = @plan.link
   due = @passengers_at_risk()
     .filter(id => not @lounge.passengers.at(id).has_stalled(link))
     .map(id => @lounge.passengers.at(id).leave_by())
     .min()
 
-  @lounge.hold_back(each => each.is_lagging(link) and due is some(time) and time < each.leave_by())
+  @lounge.hold_back(link, due)
 }
 
 // That includes those who have had their last turn, and whose last pieces are on their way.
@@ -445,6 +456,16 @@ fn Kiosk.passengers_at_risk(self) -> List<PassengerId> {
 // If a passenger who keeps up still can't spare the time, it has to come from one who lags and
 // doesn't leave later. That frees the rest of one download, and the next call looks again.
 fn Kiosk.withdraw_laggard(edit self) {
+  claim @plan.link == old @plan.link
+  claim lounge.keeps_news(@lounge, old @lounge)
+    and lounge.tells_of_losses(@lounge, old @lounge, :behind)
+
+  // Nobody who keeps up pays for it.
+  claim every promise in old @plan.queue {
+    @plan.queue.has(promise)
+      or (old @lounge).passengers.at(promise.passenger).is_lagging(@plan.link)
+  }
+
   link = @plan.link
   withheld = @lounge.total(each => if each.is_held_back { each.waiting() } else { 0 })
   at_risk = @plan.at_risk(@lounge.outstanding() - withheld)
@@ -452,12 +473,7 @@ fn Kiosk.withdraw_laggard(edit self) {
     promise => not @lounge.passengers.at(promise.passenger).is_lagging(link)
   ) else return
 
-  laggards = @lounge.passengers.keys_where((_, each) => {
-    each.is_lagging(link)
-      and each.leave_by() <= last.departure.leave_by()
-      and each.downloads.any(download => download.unwritten() > 0)
-  })
-
+  laggards = @lounge.laggards(link, last.departure.leave_by())
   id = laggards.min_by(id => @lounge.passengers.at(id).last_turn) else return
   largest = @lounge.passengers.at(id).downloads.max_by(download => download.unwritten())
   @withdraw_behind(id, largest else panic("it has one"))
@@ -491,6 +507,12 @@ fn Kiosk.withdraw_hopeless(edit self, id: PassengerId) {
 }
 
 fn Kiosk.withdraw_behind(edit self, id: PassengerId, download: Download) {
+  proved require @lounge.passengers.get(id) is some(passenger) and passenger.downloads.has(download)
+  claim @plan.link == old @plan.link
+  claim lounge.keeps_news(@lounge, old @lounge) and lounge.keeps_flights(@lounge, old @lounge)
+  claim lounge.tells_of_losses(@lounge, old @lounge, :behind)
+  claim every promise in old @plan.queue { promise.passenger == id or @plan.queue.has(promise) }
+
   promise = download.promise(id, @lounge.passengers.at(id).boarding.departure)
   @plan.release(download.id)
   @lounge.report_withdrawn([promise], :behind)

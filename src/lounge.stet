@@ -212,16 +212,44 @@ pub fn Lounge.total(self, bytes_of: fn(Passenger) -> Size) -> Size {
 
 pub fn Lounge.outstanding(self) -> Size { @total(passenger => passenger.outstanding()) }
 
-// Holds back just the passengers that `is_in_the_way` picks.
-pub fn Lounge.hold_back(edit self, is_in_the_way: fn(Passenger) -> Bool) {
+// Holds back just those who lag and leave after `due`.
+pub fn Lounge.hold_back(edit self, link: Link, due: Int?) {
   claim owe_the_same(self, old self)
   claim keeps_news(self, old self) and tells_of_losses(self, old self, :behind)
+  claim every id: PassengerId { @is_fair_to(id, link) }
 
-  for id in @passengers.keys_where((_, each) => each.is_held_back != is_in_the_way(each)) {
-    edit passenger = @passengers.at_to_edit(id)
-    passenger.is_held_back = not passenger.is_held_back
+  ids = @ids()
+  for at, id in ids {
+    invariant owe_the_same(self, old self)
+    invariant keeps_news(self, old self) and tells_of_losses(self, old self, :behind)
+    invariant every other: PassengerId { ids[at..].has(other) or @is_fair_to(other, link) }
+
+    passenger = @passengers.at(id)
+    has_to_wait = due is some(time) and time < passenger.leave_by() and passenger.is_lagging(link)
+    if has_to_wait == passenger.is_held_back { continue }
+    @passengers.at_to_edit(id).is_held_back = has_to_wait
     @to_wake.push(id)
   }
+}
+
+// A passenger who keeps up isn't held back.
+pub spec fn Lounge.is_fair_to(self, id: PassengerId, link: Link) -> Bool {
+  passenger = @passengers.get(id) else return true
+  not passenger.is_held_back or passenger.is_lagging(link)
+}
+
+// Those who lag, leave by `due`, and have bytes that can still be taken back.
+pub fn Lounge.laggards(self, link: Link, due: Int) -> List<PassengerId> {
+  claim every id in result {
+    @passengers.get(id) is some(passenger) and passenger.is_lagging(link)
+  }
+
+  @ids().filter(id => {
+    passenger = @passengers.at(id)
+    passenger.is_lagging(link)
+      and passenger.leave_by() <= due
+      and passenger.downloads.any(download => download.unwritten() > 0)
+  })
 }
 
 pub fn Lounge.idle_passengers(self, now: Millis) -> List<PassengerId> {
@@ -454,6 +482,7 @@ pub fn Lounge.note_queue(edit self, id: PassengerId, bytes: Size) {
 // Nothing wakes a connection as its queue drains, so it has to be asked to look.
 pub fn Lounge.wake_for_leftovers(edit self) {
   claim owe_the_same(self, old self)
+  claim identical(@passengers, old @passengers) and (old @to_wake).all(id => @to_wake.has(id))
 
   @to_wake.extend(@passengers.keys_where((_, passenger) => passenger.has_leftovers()))
 }

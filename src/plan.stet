@@ -140,7 +140,12 @@ pub fn Plan.make_way_for(edit self, bytes: Size) {
   claim old @link.backlog <= @link.backlog <= old @link.backlog + bytes
 
   var spare = i128(bytes), total: i128 = 0
-  for promise in @queue {
+  for at, promise in @queue {
+    invariant total == total_bytes(@queue[..at]) and 0 <= spare <= bytes
+    invariant every done in 0..at {
+      total_bytes(@queue[..done + 1]) + spare <= @link.room_before(@queue[done].departure)
+    }
+
     total += promise.unsent
     spare = min(spare, @link.room_before(promise.departure) - total)
   }
