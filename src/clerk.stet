@@ -5,7 +5,7 @@ import io
 import tasks
 import ./hub
 import ./kiosk { Wish }
-import ./library { EditionId, Library }
+import ./library { Edition, EditionId, Library }
 import ./promise { PassengerId }
 import ./protocol { PassengerCommand, Wanted }
 import ./rejection { Rejection }
@@ -83,7 +83,7 @@ fn carry_out(library: Library, id: PassengerId, command: PassengerCommand) {
       hub.change_for(id, kiosk => kiosk.tell(id, :editions(editions)))
     }
     :want(list) => {
-      wishes = list.map(wanted => look_up(library, wanted))
+      wishes = look_up(library, list)
       hub.change_for(id, kiosk => kiosk.request(id, wishes))
     }
     :resume(edition, version, acknowledged) => {
@@ -96,15 +96,19 @@ fn carry_out(library: Library, id: PassengerId, command: PassengerCommand) {
   }
 }
 
-fn look_up(library: Library, wanted: Wanted) -> Wish {
-  editions = library.editions(wanted.title)
+fn look_up(library: Library, list: [Wanted]) -> List<Wish> {
+  editions = library.editions_of_each(list.map(wanted => wanted.title))
+  List.filled_by(list.size, at => wish_for(list[at], editions[at]))
+}
+
+fn wish_for(wanted: Wanted, editions: [Edition]) -> Wish {
   name = wanted.edition else return Wish { title: wanted.title, editions }
   first = editions.find_where(edition => edition.id.name == name) else editions.size
   Wish { title: wanted.title, editions: editions[first..] }
 }
 
 fn look_up_rest(library: Library, id: EditionId, version: Str, acknowledged: Size) -> Wish {
-  wish = look_up(library, Wanted { title: id.title, edition: id.name })
+  wish = wish_for(Wanted { title: id.title, edition: id.name }, library.editions(id.title))
   edition = wish.editions.first() else fail Rejection.missing
   if edition.version != version { fail Rejection.changed }
   if acknowledged > edition.size { fail Rejection.bad }

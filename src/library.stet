@@ -28,11 +28,13 @@ pub fn Library.titles(self) -> List<Name> {
 
 // The largest comes first. A title that doesn't exist, or is a link, has none. It fails if the
 // media folder itself can't be read.
-pub fn Library.editions(self, title: Name) -> List<Edition> {
+pub fn Library.editions(self, title: Name) -> List<Edition> { @editions_of_each([title])[0] }
+
+pub fn Library.editions_of_each(self, titles: [Name]) -> List<List<Edition>> {
   cores.without_blocking(() => {
     // Without that folder every title looks missing, and it may come or go during the listing.
     @check_readable()
-    editions = list_editions("{@folder}/{title}", title)
+    editions = titles.map(title => list_editions("{@folder}/{title}", title))
     @check_readable()
     editions
   })
