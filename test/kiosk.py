@@ -111,6 +111,9 @@ async def check_full_kiosk(desk):
     for passenger in passengers[:kept]:
         assert (await passenger.next_line())[0] == "BOARDING"
         assert await passenger.ask("EDITIONS none") == ["END"]
+
+    # They all stall, and the room that's kept for them mustn't use up the later checks' time.
+    await set_flight(desk, "KL2", 2_000_000)
     return passengers
 
 
@@ -118,7 +121,7 @@ async def check_resumed_film(desk):
     film = os.urandom(4 * LINK_SPEED)
     with open_media("film", "hd") as file:
         file.write(film)
-    await set_flight(desk, "KL1", 60)
+    await set_flight(desk, "KL1", 3600)
 
     started = time.monotonic()
     ann = await Client.connect("HELLO KL1")
@@ -194,7 +197,7 @@ async def check_odd_files(desk):
         file.write(bytes(2000))
     os.symlink(os.path.abspath("media/guide/pdf"), "media/guide/link")
     os.symlink(os.path.abspath("media/guide"), "media/shortcut")
-    await set_flight(desk, "KL3", 60)
+    await set_flight(desk, "KL3", 3600)
 
     ann = await Client.connect("HELLO KL3")
     assert await ann.ask("WANT guide/link") == ["REFUSED", "guide", "missing"]
