@@ -2,7 +2,8 @@
 
 ## Open questions
 
-- **Who pays when stalled devices wake up?** Today, whoever is downloading then, against rule 7. Each stalled passenger may hold two seconds of the link's time that the plan takes as carried, and those bytes cross the link when the device reads again. Four that woke together cost a fifth passenger a 5 s download with a second to spare. The kiosk could keep room for all unacknowledged bytes, and so refuse more, or cut off a stalled connection, whose passenger then isn't told.
+- **Should a gate change keep room for stalled phones?** It doesn't, since rule 4 asks for the fewest withdrawals and they may never wake. Their unwritten pieces are held back, but what's been written can still cost a moved promise the time that README.md gives. The alternative is to withdraw that promise at once.
+- **Should a phone be able to pause for over a minute?** If its connection is full, it's disconnected then, as it always was, and has to `RESUME`. The alternative is to keep its place, and its second of room, until it has to leave.
 
 ## Rules that must always hold
 
@@ -12,12 +13,12 @@
 4. When a flight moves earlier, as few promises as possible are withdrawn, and I'm told at once if mine is one.
 5. What I'm sent is the file that I asked for, and I can check every piece of it.
 6. If what I want fits, I get it. If only a smaller edition fits, I'm offered that.
-7. A passenger who stalls doesn't cost me my download.
+7. A passenger who stalls, and then wakes, doesn't cost me my download. README.md gives the most that bytes already written to them can cost.
 8. The kiosk never goes on sending me a download that it knows will be late.
 
 ## Other rules
 
-- A promise has no margin. On a link that's shared evenly, the next download competes with its last 250 ms, so one with no time to spare can end a little late. Staff can add a margin to the walk.
+- A promise has no margin. One with no time to spare can end a little late, or be withdrawn as `behind` near its end. Staff can add a margin to the walk.
 - A promise ends with its connection. Resuming is a new request for the unacknowledged bytes.
 - Earlier wishes in a list get the first pick of the link's time. An offer is the largest smaller edition that fits.
 - A later wish for a title that has only been offered is answered as if that offer hadn't been made. A promise or a new offer replaces it and frees its room, and a refusal leaves it standing.
@@ -26,10 +27,10 @@
 - When a passenger has to leave earlier, a download of theirs goes first if even the whole link couldn't send the rest in time, counting the pieces that their device has yet to take.
 - The fewest withdrawals come first, whoever's flight moved. The one with the most left to send goes, from among the late one and those ahead of it. Of equals, the newest goes. A withdrawn promise doesn't come back by itself if the flight is then delayed.
 - The link is handed its bytes up to 250 ms early, and those aren't taken back. Once a download's last piece has been written to its connection, neither a change of gate nor the time to leave withdraws it.
-- A passenger with a second of the link's time outstanding is passed over until they acknowledge more. Bytes are outstanding from their turn until they're acknowledged.
+- A passenger with a second of the link's time outstanding is passed over until they acknowledge more. Bytes are outstanding from their turn until they're acknowledged. The written pieces of a download that has ended stay so until the system has delivered them, or the connection ends.
 - A wish only fits if it, and each promise that it would go before, could also wait for all that's outstanding.
 - A passenger lags once they've over 750 ms of the link's time outstanding, less the time since their last turn. What those who lag draw beyond their new turns takes the link's time again, as far as every promise can wait.
-- A passenger who lags is sent nothing while someone who leaves earlier, and hasn't stalled for two seconds, couldn't wait for all that's outstanding.
+- A passenger who lags is sent no pieces while someone who leaves earlier, and hasn't stalled for two seconds, couldn't wait for all that's outstanding.
 - If a passenger who keeps up still couldn't wait for it, those who lag and leave no later lose downloads as `behind`, until there's time. The one who has gone longest without a turn goes first, and loses their largest.
 - If the server itself is held up for longer than the link's backlog lasts, the promises that no longer fit are withdrawn as `behind`.
 - The device remembers how much it has acknowledged, so resuming works after a restart. Promises and passes aren't saved.
