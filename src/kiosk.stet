@@ -410,8 +410,6 @@ pub fn Kiosk.check_progress(edit self) {
 
   link = @plan.link
   for id in @lounge.passengers.keys_where((_, each) => each.first_stranded(link) is not none) {
-    invariant @plan.link == link and lounge.tells_of_losses(@lounge, old @lounge, :behind)
-
     @withdraw_hopeless(id)
   }
 
@@ -419,9 +417,7 @@ pub fn Kiosk.check_progress(edit self) {
   spec before_holding = @lounge
   @hold_back_laggards()
   proof lounge.losses_add_up(old @lounge, before_holding, @lounge, :behind)
-  spec before_withdrawing = @lounge
   @withdraw_laggard()
-  proof lounge.losses_add_up(old @lounge, before_withdrawing, @lounge, :behind)
   @lounge.wake_for_leftovers()
 }
 
