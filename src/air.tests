@@ -236,6 +236,7 @@ test "whoever stalls or wakes, a phone that keeps up loses no more than README.m
   sleepers: Sleepers,
   asks_at: Seconds,
   megabytes: Megabytes,
+  next_megabytes: Megabytes?,
   has_bystander: Bool,
   has_small_buffers: Bool,
 ) {
@@ -249,12 +250,19 @@ test "whoever stalls or wakes, a phone that keeps up loses no more than README.m
   going_first = sleepers.count(sleeper => sleeper.spare is not none)
   falls_behind = sleepers.any(sleeper => sleeper.sleeps_for > 0 or sleeper.pace is not none)
   spare_ms = going_first * 1_000 + (if falls_behind { 500 } else { 0 })
-  ms_left = air.least_ms_for(megabytes + spare_ms * speed / 1_000_000)
-  eve = air.ask(megabytes, ms_left)
-  air.expect_kept(sleepers, eve, megabytes)
-  expect air.devices.all(
-    device => device.leave_by < 3_600_000 or device.heard != "withdrawn behind"
-  )
+  sizes = [megabytes, next_megabytes].filter_map(size => size)
+  first = air.devices.size
+  for size in sizes {
+    _ = air.ask(size, air.least_ms_for(size + spare_ms * speed / 1_000_000))
+  }
+
+  for at, size in sizes {
+    var outcome = copy air
+    outcome.expect_kept(sleepers, first + at, size)
+    expect outcome.devices.all(
+      device => device.leave_by < 3_600_000 or device.heard != "withdrawn behind"
+    )
+  }
 }
 
 test "a phone that stalls with enough left to give up costs the next promise nothing" {
@@ -296,4 +304,13 @@ test "slow phones that go first don't use up the next passenger's spare time" {
   air.run_with(sleepers, 1_000)
   eve = air.ask(9, air.least_ms_for(54))
   air.expect_kept(sleepers, eve, 9)
+}
+
+test "a phone that pauses with time to spare gets the link back from the one that it was lent to" {
+  var air = Air { buffer: each(200_000, 4_000_000, 20_000_000) }
+  sleepers = [Sleeper { megabytes: 40, spare: 5, sleeps_at: 0, sleeps_for: 4, pace: none }]
+  air.add_sleepers(sleepers)
+  _ = air.ask(500, 3_600_000)
+  air.run_with(sleepers, 9_000)
+  expect air.devices[0].is_done_in_time()
 }

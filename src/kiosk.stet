@@ -30,7 +30,7 @@ pub type Kiosk {
   plan: Plan,
   lounge: Lounge = Lounge(),
 
-  // What laggards have drawn on the link, less the turns that they've had in the meantime.
+  // What laggards have drawn on the link, less the turns that steadily slow ones have had for it.
   drawn_late: Int = 0,
 }
   // The plan has a promise for each download that needs the link, and has no others.
@@ -431,7 +431,7 @@ fn Kiosk.hold_back_laggards(edit self) {
 
   link = @plan.link
   due = @passengers_at_risk()
-    .filter(id => not @lounge.passengers.at(id).has_stalled(link))
+    .filter(id => not @lounge.passengers.at(id).has_stalled(link.now))
     .map(id => @lounge.passengers.at(id).leave_by())
     .min()
 
@@ -538,7 +538,9 @@ pub fn Kiosk.fill_link(edit self) {
     promise = @plan.queue[at]
     backlog_left = full_backlog_ms * speed - @plan.link.backlog
     bytes = min(promise.unsent, min(backlog_left, @window_left(promise.passenger)))
-    if @lounge.passengers.at(promise.passenger).is_lagging(@plan.link) { @drawn_late -= bytes }
+    if @lounge.passengers.at(promise.passenger).is_steadily_slow(@plan.link) {
+      @drawn_late -= bytes
+    }
 
     spec before = @lounge
     @lounge.grant(promise, bytes, @plan.link.now)

@@ -24,6 +24,7 @@ pub data Passenger {
   notices: List<Notice> = [],  // what they have yet to be told
   queued: Size = 0,  // the most that their connection may still hold of the pieces it was given
   last_turn: Millis = 0,
+  woke_at: Millis? = none,     // their first turn after their last stall
   is_held_back: Bool = false,  // They're given no turns or pieces, for someone else's sake.
 }
 
@@ -51,8 +52,14 @@ pub fn Passenger.is_lagging(self, link: Link) -> Bool {
   @outstanding() > ms_allowed * link.speed
 }
 
-pub fn Passenger.has_stalled(self, link: Link) -> Bool {
-  @outstanding() > 0 and link.now - @last_turn > stalled_ms
+pub fn Passenger.has_stalled(self, now: Millis) -> Bool {
+  @outstanding() > 0 and now - @last_turn > stalled_ms
+}
+
+// One who has only just woken may be quick enough, and only be sharing the link with whoever
+// borrowed their turn.
+pub fn Passenger.is_steadily_slow(self, link: Link) -> Bool {
+  @is_lagging(link) and not (@woke_at is some(time) and link.now - time <= stalled_ms)
 }
 
 // When the kiosk is full, the first of these to have come gives way to a newcomer.
@@ -403,6 +410,7 @@ pub fn Lounge.grant(edit self, promise: Promise, bytes: Size, now: Millis) {
   }
 
   edit passenger = @passengers.at_to_edit(promise.passenger)
+  if passenger.has_stalled(now) { passenger.woke_at = now }
   passenger.downloads[passenger.place_of(promise.download)].grant(bytes)
   passenger.last_turn = now
   @to_wake.push(promise.passenger)
