@@ -30,7 +30,7 @@
 - A passenger with a second of the link's time outstanding is passed over until they acknowledge more. Bytes are outstanding from their turn until they're acknowledged. The written pieces of a download that has ended stay so until the system has delivered them, or the connection ends.
 - A wish only fits if it, and each promise that it would go before, could also wait for all that's outstanding.
 - A passenger lags once they've over 750 ms of the link's time outstanding, less the time since their last turn. What those who lag draw beyond their new turns takes the link's time again, as far as every promise can wait. For two seconds after a stall, so does all that they draw, which lets them catch up.
-- A passenger who lags is sent no pieces while someone who leaves earlier, and hasn't stalled for two seconds, couldn't wait for all that's outstanding.
+- A passenger who lags is sent no pieces while someone who leaves earlier, and has kept up in the last two seconds, couldn't wait for all that's outstanding.
 - If a passenger who keeps up still couldn't wait for it, those who lag and leave no later lose downloads as `behind`, until there's time. The one who has gone longest without a turn goes first, and loses their largest.
 - If the server itself is held up for longer than the link's backlog lasts, the promises that no longer fit are withdrawn as `behind`.
 - The device remembers how much it has acknowledged, so resuming works after a restart. Promises and passes aren't saved.

@@ -314,3 +314,34 @@ test "a phone that pauses with time to spare gets the link back from the one tha
   air.run_with(sleepers, 9_000)
   expect air.devices[0].is_done_in_time()
 }
+
+// The sleepers' outstanding bytes soon put Ann at risk, but Bo's waiting wouldn't help her.
+test "a slow phone doesn't wait for another that's too slow to finish" {
+  var air = with_four_asleep()
+  (ann, bo) = (air.ask(40, 9_000), air.ask(40, 60_000))
+  for who in [ann, bo] { air.devices[who].pace = 2_000 }
+  air.run(4_000)
+  before = air.devices[bo].received
+  air.run(3_000)
+  expect air.devices[bo].received - before >= 5_900_000
+}
+
+test "slow phones that fall behind again and again leave the next two passengers their time" {
+  var air = Air { buffer: 20_000_000 }
+  sleepers = [(35, 0, 1), (36, 1, 1), (36, 2, 1), (33, 0, 0)].map(
+    ((megabytes, sleeps_at, sleeps_for)) => Sleeper {
+      megabytes,
+      spare: 8,
+      sleeps_at,
+      sleeps_for,
+      pace: 2,
+    }
+  )
+
+  air.add_sleepers(sleepers)
+  air.run_with(sleepers, 1_000)
+  eve = air.ask(26, air.least_ms_for(26 + 45))
+  fay = air.ask(10, air.least_ms_for(10 + 45))
+  (who, megabytes) = each((eve, 26), (fay, 10))
+  air.expect_kept(sleepers, who, megabytes)
+}

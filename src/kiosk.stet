@@ -431,7 +431,7 @@ fn Kiosk.hold_back_laggards(edit self) {
 
   link = @plan.link
   due = @passengers_at_risk()
-    .filter(id => not @lounge.passengers.at(id).has_stalled(link.now))
+    .filter(id => @lounge.passengers.at(id).has_kept_up_lately(link))
     .map(id => @lounge.passengers.at(id).leave_by())
     .min()
 
@@ -543,7 +543,7 @@ pub fn Kiosk.fill_link(edit self) {
     }
 
     spec before = @lounge
-    @lounge.grant(promise, bytes, @plan.link.now)
+    @lounge.grant(promise, bytes, @plan.link)
     proof lounge.losses_add_up(old @lounge, before, @lounge, :behind)
     withdrawn = @plan.hand_over(at, bytes)
     prove every other: Promise {

@@ -13,7 +13,7 @@ import ./timetable { Boarding }
 // How soon bytes are acknowledged by a passenger who keeps up. It allows for the link's backlog.
 const keeping_up_ms = 750
 
-// Even on a crowded link, a passenger who is awake and first in the plan has a turn this often.
+// A crowded link can make a good phone lag, or miss its turns, for up to this long.
 const stalled_ms = 2_000
 
 pub data Passenger {
@@ -24,6 +24,7 @@ pub data Passenger {
   notices: List<Notice> = [],  // what they have yet to be told
   queued: Size = 0,  // the most that their connection may still hold of the pieces it was given
   last_turn: Millis = 0,
+  kept_up_at: Millis = 0,      // their last turn that didn't find them lagging
   woke_at: Millis? = none,     // their first turn after their last stall
   is_held_back: Bool = false,  // They're given no turns or pieces, for someone else's sake.
 }
@@ -52,7 +53,11 @@ pub fn Passenger.is_lagging(self, link: Link) -> Bool {
   @outstanding() > ms_allowed * link.speed
 }
 
-pub fn Passenger.has_stalled(self, now: Millis) -> Bool {
+pub fn Passenger.has_kept_up_lately(self, link: Link) -> Bool {
+  not @is_lagging(link) or link.now - @kept_up_at <= stalled_ms
+}
+
+fn Passenger.has_stalled(self, now: Millis) -> Bool {
   @outstanding() > 0 and now - @last_turn > stalled_ms
 }
 
@@ -60,6 +65,12 @@ pub fn Passenger.has_stalled(self, now: Millis) -> Bool {
 // borrowed their turn.
 pub fn Passenger.is_steadily_slow(self, link: Link) -> Bool {
   @is_lagging(link) and not (@woke_at is some(time) and link.now - time <= stalled_ms)
+}
+
+fn Passenger.note_turn(edit self, link: Link) {
+  if not @is_lagging(link) { @kept_up_at = link.now }
+  if @has_stalled(link.now) { @woke_at = link.now }
+  @last_turn = link.now
 }
 
 // When the kiosk is full, the first of these to have come gives way to a newcomer.
@@ -397,7 +408,7 @@ pub fn Lounge.end_download(edit self, id: PassengerId, download: DownloadId) -> 
 }
 
 // Gives some of a promise's bytes their turn.
-pub fn Lounge.grant(edit self, promise: Promise, bytes: Size, now: Millis) {
+pub fn Lounge.grant(edit self, promise: Promise, bytes: Size, link: Link) {
   proved require @is_owed(promise) and bytes <= promise.unsent
   claim keeps_news(self, old self) and tells_of_losses(self, old self, :behind)
   claim every other: Promise {
@@ -410,9 +421,8 @@ pub fn Lounge.grant(edit self, promise: Promise, bytes: Size, now: Millis) {
   }
 
   edit passenger = @passengers.at_to_edit(promise.passenger)
-  if passenger.has_stalled(now) { passenger.woke_at = now }
+  passenger.note_turn(link)
   passenger.downloads[passenger.place_of(promise.download)].grant(bytes)
-  passenger.last_turn = now
   @to_wake.push(promise.passenger)
 }
 
