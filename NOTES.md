@@ -1,10 +1,5 @@
 # Notes
 
-## Open questions
-
-- **Should a gate change keep room for stalled phones?** It doesn't, since rule 4 asks for the fewest withdrawals and they may never wake. Their unwritten pieces are held back, but what's been written can still cost a moved promise the time that README.md gives. The alternative is to withdraw that promise at once.
-- **Should a phone be able to pause for over a minute?** If its connection is full, it's disconnected then, as it always was, and has to `RESUME`. The alternative is to keep its place, and its second of room, until it has to leave.
-
 ## Rules that must always hold
 
 1. Someone else's request never makes my promised download late, at the stated link speed.
@@ -26,6 +21,7 @@
 - Passengers' requests are answered one at a time, in at most about half of the server's time, so a flood of them delays answers and not downloads. One `ACK` for each piece skips that line. A passenger who sends a second request before the first is answered holds up their own later `ACK`s.
 - When a passenger has to leave earlier, a download of theirs goes first if even the whole link couldn't send the rest in time, counting the pieces that their device has yet to take.
 - The fewest withdrawals come first, whoever's flight moved. The one with the most left to send goes, from among the late one and those ahead of it. Of equals, the newest goes. A withdrawn promise doesn't come back by itself if the flight is then delayed.
+- A gate change keeps no room for stalled phones, since the fewest withdrawals come first. What's been written to them can still cost a moved promise the time that README.md gives.
 - The link is handed its bytes up to 250 ms early, and those aren't taken back. Once a download's last piece has been written to its connection, neither a change of gate nor the time to leave withdraws it.
 - A passenger with a second of the link's time outstanding is passed over until they acknowledge more. Bytes are outstanding from their turn until they're acknowledged. The written pieces of a download that has ended stay so until the system has delivered them, or the connection ends.
 - A wish only fits if it, and each promise that it would go before, could also wait for all that's outstanding.
@@ -40,7 +36,7 @@
 - A device isn't limited, so one may take every place. Nobody checks a passenger's flight.
 - At most 1,000 passengers are connected. A newcomer then replaces the earliest who has no download or should already have left, and otherwise gets `ERR full`.
 - There are at most 10,000 gates and 100,000 flights, and a walk is at most a day. A flight is forgotten at the first `FLIGHT` command that comes more than a day after it boards.
-- A passenger who reads nothing for a minute, while there's something to send, is disconnected.
+- A passenger who reads nothing for a minute, while there's something to send, is disconnected, and has to `RESUME`. The minute counts from when their connection is full.
 - A media disk that hangs holds up every request, and the whole server if a piece is being read from it.
 - A change to the timetable counts once it's saved, so passengers aren't told of it while the disk is full or hung. After `ERR down`, staff should send it again.
 - Nothing is encrypted, so staff should connect over a network that passengers can't listen to.

@@ -267,6 +267,19 @@ test "a passenger who stops acknowledging is told, and the next one finishes in 
   })
 }
 
+test "a passenger who reads nothing for a minute, while there's something to send, is disconnected" {
+  with_airport(() => {
+    var ann = arrive("ann", 1h)
+
+    // The answers are more than her connection holds.
+    ann.say("EDITIONS film\n".repeat(3_000) + "WANT opera")
+    pause = each(55s, 70s)
+    wait(pause)
+    expect ann.listen_until("REFUSED opera", 1m) == (pause < 1m)
+    expect ann.is_cut_off == (pause > 1m)
+  })
+}
+
 test "a download is withdrawn if its file is changed or removed" {
   with_airport(() => {
     var ann = arrive("ann", 1h)
