@@ -2,8 +2,10 @@
 """Stalls and wakes phones on real sockets, behind a link that they share evenly.
 
 Its timings need a quiet machine, so the gate doesn't run it: `stet build && slow/stalls.py tmp/main`
+Names after the program choose which scenes are played.
 """
 import asyncio
+import multiprocessing
 import os
 import socket
 import subprocess
@@ -15,6 +17,7 @@ from datetime import datetime, timezone
 SPEED = 10_000_000  # bytes a second
 HOUR = 3600
 MEGABYTES = {"film": 500, "guide": 50, "map": 20, "leaflet": 18}
+MEGABYTES |= {f"{size}MB": size for size in [40, 100, 120, 150, 200]}
 
 
 class Pace:
@@ -33,6 +36,7 @@ class Phone:
     def __init__(self, kiosk, speed):
         self.paces = [kiosk.link] if speed is None else [kiosk.link, Pace(speed)]
         self.received, self.heard = 0, []
+        self.pauses = []  # when each begins, in seconds after the promise, and how long it lasts
 
     async def next_line(self):
         return (await self.reader.readline()).decode().split()
@@ -40,6 +44,8 @@ class Phone:
     async def download(self):
         """Reads until the last word on the file, and returns it."""
         while (words := await self.next_line())[0] in ["PIECE", "BOARDING"]:
+            if self.pauses and time.time() >= self.asked_at + self.pauses[0][0]:
+                await asyncio.sleep(self.pauses.pop(0)[1])
             if words[0] == "PIECE":
                 for pace in self.paces:
                     await pace.carry(int(words[3]))
@@ -54,6 +60,12 @@ class Phone:
     async def expect_done_in_time(self):
         assert (await self.download())[0] == "DONE" and self.spare >= 0, (self.heard, self.spare)
         return f"done with {self.spare:.2f} s to spare"
+
+    async def expect_done_within(self, seconds):
+        await self.expect_done_in_time()
+        took = time.time() - self.asked_at
+        assert took <= seconds, f"it took {took:.2f} s"
+        return f"done in {took:.2f} s"
 
 
 class Kiosk:
@@ -82,6 +94,7 @@ class Kiosk:
         await self.set_flight(phone, seconds_left)
         phone.reader, phone.writer = await self.connect(f"HELLO KL{id(phone)}", f"WANT {title}")
         phone.answer = [await phone.next_line() for _ in range(3)][-1]
+        phone.asked_at = time.time()
         return phone
 
     async def films_asleep(self, count):
@@ -153,16 +166,52 @@ async def slow_with_time(kiosk):
     return outcome
 
 
+async def pauses_beside_films(kiosk, count, pauses):
+    ann = await kiosk.ask("200MB", 30)
+    ann.pauses = list(pauses)
+    films = [await kiosk.ask("film", HOUR) for _ in range(count)]
+    for phone in films:
+        phone.wake()
+    outcome = await ann.expect_done_within(20 + sum(length + 2 for _, length in pauses))
+    assert not any(phone.task.done() for phone in films), "a film was withdrawn"
+    return outcome
+
+
+async def pause_before_next(kiosk):
+    ann, bo = await kiosk.ask("150MB", 20), await kiosk.ask("150MB", 35)
+    ann.pauses = [(2, 1.5)]
+    return await asyncio.gather(ann.expect_done_in_time(), bo.expect_done_in_time())
+
+
+async def slow_beside_fast(kiosk):
+    ann, bo = await kiosk.ask("40MB", 60, speed=2_000_000), await kiosk.ask("120MB", HOUR)
+    return await asyncio.gather(ann.expect_done_within(22), bo.expect_done_within(22))
+
+
+async def too_slow_beside_fast(kiosk):
+    ann, bo = await kiosk.ask("100MB", 15, speed=2_000_000), await kiosk.ask("100MB", 22)
+    ann.wake()
+    outcome = await bo.expect_done_in_time()
+    assert ann.heard == ["WITHDRAWN", "100MB/pdf", "behind"], ann.heard
+    return outcome
+
+
 SCENES = [
     (wish_after_stalls, 4, 15),
     (wish_after_stalls, 4, 6, True),
-    (wish_after_stalls, 4, 9.5),
+    *[(wish_after_stalls, 4, seconds_left) for seconds_left in [9.5, 10, 12] for _ in range(20)],
     (wish_after_stalls, 20, 25.5),
     (wish_before_stalls,),
     (moved_after_stalls,),
     (canceled_while_asleep,),
     (too_slow,),
     (slow_with_time,),
+    *[(pauses_beside_films, 1, [(2, length)]) for length in [1, 1.5, 2.5, 4]],
+    (pauses_beside_films, 3, [(2, 2)]),
+    (pauses_beside_films, 1, [(2, 1), (8, 1), (14, 1)]),
+    (pause_before_next,),
+    (slow_beside_fast,),
+    (too_slow_beside_fast,),
 ]
 
 
@@ -182,11 +231,11 @@ async def play(scene, *arguments):
         )
         try:
             kiosk = Kiosk(int(server.stdout.readline().split(b":")[-1]))
-            print(scene.__name__, *arguments, "-", end=" ", flush=True)
-            print(await asyncio.wait_for(scene(kiosk, *arguments), 90))
+            outcome = await asyncio.wait_for(scene(kiosk, *arguments), 90)
+            print(scene.__name__, *arguments, "-", outcome, flush=True)
             return True
         except AssertionError as failure:
-            print("FAILED", failure)
+            print(scene.__name__, *arguments, "- FAILED", failure, flush=True)
             return False
         finally:
             for task in asyncio.all_tasks() - {asyncio.current_task()}:
@@ -195,4 +244,11 @@ async def play(scene, *arguments):
             server.wait()
 
 
-sys.exit(0 if all([asyncio.run(play(*scene)) for scene in SCENES]) else 1)
+def passes(scene):
+    return asyncio.run(play(*scene))
+
+
+if __name__ == "__main__":
+    chosen = [scene for scene in SCENES if not sys.argv[2:] or scene[0].__name__ in sys.argv[2:]]
+    with multiprocessing.Pool() as pool:  # Each scene has a kiosk and a link of its own.
+        sys.exit(0 if all(pool.map(passes, chosen, chunksize=1)) else 1)

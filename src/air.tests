@@ -345,3 +345,77 @@ test "slow phones that fall behind again and again leave the next two passengers
   (who, megabytes) = each((eve, 26), (fay, 10))
   air.expect_kept(sleepers, who, megabytes)
 }
+
+// ## A fast phone that pauses
+
+// The phone reads nothing from that time on, for that long.
+fn Air.pause(edit self, who: Size, at: Int, ms: Int) {
+  @run(at - @now)
+  @devices[who].is_awake = false
+  @run(ms)
+  @devices[who].is_awake = true
+}
+
+fn Air.expect_done_by(edit self, who: Size, time: Int) {
+  while @devices[who].heard == "promised" and @now <= time { @run(step_ms) }
+  expect @devices[who].heard == "done"
+  expect @devices[who].heard_at <= time
+}
+
+fn expect_guide_beside_films(films: Int, pauses: [(Int, Int)], done_by: Int) {
+  var air = Air { buffer: each(200_000, 4_000_000) }
+  ann = air.ask(200, 30_000)
+  for _ in 0..films { _ = air.ask(500, 3_600_000) }
+  for (at, ms) in pauses { air.pause(ann, at, ms) }
+  air.expect_done_by(ann, done_by)
+  expect air.devices[1..].all(device => device.heard == "promised")
+}
+
+test "a pause delays a guide beside a film by no more than its length and two seconds" {
+  ms = each(1_000, 1_500, 2_500, 4_000)
+  expect_guide_beside_films(1, [(2_000, ms)], 22_000 + ms)
+}
+
+test "a pause costs no more beside three films" {
+  expect_guide_beside_films(3, [(2_000, 2_000)], 24_000)
+}
+
+test "each of three pauses costs no more than the first" {
+  expect_guide_beside_films(1, [(2_000, 1_000), (8_000, 1_000), (14_000, 1_000)], 29_000)
+}
+
+test "a phone that pauses and the next in line both finish, when there's time for both" {
+  var air = Air { buffer: each(200_000, 4_000_000) }
+  (ann, bo) = (air.ask(150, 20_000), air.ask(150, 35_000))
+  air.pause(ann, 2_000, 1_500)
+  air.expect_done_by(ann, 20_000)
+  air.expect_done_by(bo, 35_000)
+}
+
+// ## A slow phone beside a fast one
+
+test "a fast phone gets the link's time that a slow one can't use" {
+  var air = Air { buffer: each(200_000, 4_000_000) }
+  (ann, bo) = (air.ask(40, 60_000), air.ask(120, 3_600_000))
+  air.devices[ann].pace = 2_000
+  air.expect_done_by(bo, 22_000)
+  air.expect_done_by(ann, 22_000)
+}
+
+test "a phone that's too slow is withdrawn, and the fast one after it finishes in time" {
+  var air = Air { buffer: each(200_000, 4_000_000) }
+  (ann, bo) = (air.ask(100, 15_000), air.ask(100, 22_000))
+  air.devices[ann].pace = 2_000
+  air.expect_done_by(bo, 22_000)
+  expect air.devices[ann].heard == "withdrawn behind"
+}
+
+test "a slow phone with time to spare and a fast one with little both finish" {
+  var air = Air { buffer: each(200_000, 4_000_000) }
+  pace = each(2..=5)
+  ann = air.ask(20 * pace, 25_000)
+  bo = air.ask(300 - 20 * pace, 31_500)
+  air.devices[ann].pace = pace * 1_000
+  air.expect_done_by(ann, 25_000)
+  air.expect_done_by(bo, 31_500)
+}
