@@ -1,5 +1,6 @@
 // The kiosk with a real link in front of it. Each connection holds some of what's written to it,
 // and the phones that are awake take turns to read, a piece at a time.
+import random
 import ./departure { Departure }
 import ./kiosk { Kiosk, Wish }
 import ./library { Edition, EditionId, Piece }
@@ -10,6 +11,7 @@ import ./timetable { Boarding }
 const speed = 10_000  // bytes a millisecond
 const step_ms = 10
 const tick_ms = 50
+const file = EditionId { title: "file", name: "hd" }
 
 type Message = notice(Notice) | piece(Piece)
 
@@ -23,7 +25,9 @@ pub data Device {
   unread: Deque<Message> = Deque(),
   written: Size = 0,
   received: Size = 0,
-  heard: Text = "",  // the last word on its file
+  acknowledged: Size = 0,
+  is_blocked: Bool = false,  // Its session is waiting to write, and so reads no ACKs.
+  heard: Text = "",          // the last word on its file
   heard_at: Int = 0,
 }
 
@@ -36,6 +40,8 @@ pub data Air {
   now: Int = 0,
   free_at_us: Int = 0,  // when the link will have carried the last piece that it began
   turn: Size = 0,
+  next_tick: Int = tick_ms,
+  jitter: random.Rng? = none,  // This makes the timer as uneven as a real one.
 }
 
 // A new passenger asks for a file. Returns their place in `devices`.
@@ -44,7 +50,7 @@ pub fn Air.ask(edit self, megabytes: Int, ms_left: Int, is_awake: Bool = true) -
   departure = Departure { boarding: @now + ms_left, walk_seconds: 0 }
   id = @kiosk.join("pass {who}", "KL{who}", Boarding { gate: "A1", departure })
   size = megabytes * 1_000_000
-  edition = Edition { id: EditionId { title: "file", name: "hd" }, size, version: "v" }
+  edition = Edition { id: file, size, version: "v" }
   @kiosk.request(id, [Wish { title: "file", editions: [edition] }])
 
   var device = Device { id, leave_by: departure.leave_by(), is_awake }
@@ -74,21 +80,39 @@ pub fn Air.run(edit self, ms: Int) {
     @kiosk.fill_link()
     for who in 0..@devices.size { @write_to(who) }
     @carry()
+    for who in 0..@devices.size { @read_acks(who) }
     @now += step_ms
     @kiosk.advance(@now)
-    if @now % tick_ms == 0 { @kiosk.check_progress() }
+    if @now >= @next_tick { @tick() }
   }
+}
+
+fn Air.tick(edit self) {
+  @kiosk.check_progress()
+  @next_tick += if edit @jitter is some(rng) { step_ms * (1 + rng.below(9)) } else { tick_ms }
 }
 
 fn Air.write_to(edit self, who: Size) {
   edit device = @devices[who]
-  while device.written - device.received < @buffer and @kiosk.has_output(device.id) {
+  while not device.is_blocked and @kiosk.has_output(device.id) {
     output = @kiosk.take_output(device.id)
     for notice in output.notices { device.unread.push_back(:notice(notice)) }
     piece = output.piece else continue
     device.unread.push_back(:piece(piece))
     device.written += piece.size
+    device.is_blocked = device.written - device.received >= @buffer
   }
+}
+
+// The system lets a blocked session go on once a third of its buffer is free.
+fn Air.read_acks(edit self, who: Size) {
+  edit device = @devices[who]
+  queued = device.written - device.received
+  if queued <= @buffer * 2 / 3 { device.is_blocked = false }
+  if device.is_blocked or device.acknowledged == device.received { return }
+  device.acknowledged = device.received
+  @kiosk.acknowledge(device.id, file, device.received)
+  @kiosk.note_queue(device.id, queued)
 }
 
 // Gives the phones their turns, until the link is busy for this step or none of them can read.
@@ -111,8 +135,6 @@ fn Air.read_next(edit self, who: Size) -> Bool {
       device.busy_until_us =
         max(device.busy_until_us, @now * 1_000) + piece.size * 1_000 / device.pace
       device.received += piece.size
-      @kiosk.acknowledge(device.id, piece.edition.id, device.received)
-      @kiosk.note_queue(device.id, device.written - device.received)
     }
   }
 
@@ -142,8 +164,8 @@ test "a slow phone with time to spare finishes at its own pace" {
 // ## Phones that stall and wake
 
 // Four phones with an hour to go are each promised a film, and read nothing for nine seconds.
-fn with_four_asleep() -> Air {
-  var air = Air {}
+fn with_four_asleep(buffer: Size = 4_000_000) -> Air {
+  var air = Air { buffer }
   for _ in 0..4 { _ = air.ask(500, 3_600_000, is_awake: false) }
   air.run(9_000)
   air
@@ -155,6 +177,15 @@ test "phones that wake together don't cost a later promise its download, or lose
   air.wake_all()
   air.run(15_000)
   expect air.devices[eve].is_done_in_time()
+  expect air.devices[..4].all(device => device.heard == "promised")
+}
+
+test "four phones that wake cost a guide no more than four seconds, on every try" {
+  var air = with_four_asleep(buffer: 500_000)
+  air.jitter = random.new(each(0..20))
+  eve = air.ask(50, each(9_500, 10_000, 12_000))
+  air.wake_all()
+  air.expect_done_by(eve, air.now + 9_500)
   expect air.devices[..4].all(device => device.heard == "promised")
 }
 
