@@ -377,6 +377,49 @@ test "slow phones that fall behind again and again leave the next two passengers
   air.expect_kept(sleepers, who, megabytes)
 }
 
+type Tenths = Int where 0 <= it <= 60  // of a second
+type Buffer = Int where 2 <= it <= 40  // in units of 100 kB
+
+fn uneven_air(buffer: Buffer, seed: u8) -> Air {
+  Air { buffer: buffer * 100_000, jitter: random.new(seed) }
+}
+
+data Stall { begins: Tenths, lasts: Tenths }
+type Stalls = List<Stall> where it.size <= 8
+
+test "whenever others stall and wake, each costs a fast phone no more than a second" (
+  stalls: Stalls,
+  asks_at: Tenths,
+  megabytes: Megabytes,
+  next_megabytes: Megabytes?,
+  buffer: Buffer,
+  seed: u8,
+) {
+  var air = uneven_air(buffer, seed)
+  for _ in 0..=stalls.size { _ = air.ask(500, 3_600_000) }
+  air.run_through(stalls, asks_at * 100)
+
+  // Even with no stall, a film shares the link with her first and last 250 ms.
+  ms = megabytes * 100 + 500 + stalls.size * 1_000 + step_ms
+  eve = air.ask(megabytes, ms)
+
+  // She mustn't be made to pay for the next passenger, who has no time to spare.
+  if next_megabytes is some(size) { _ = air.ask(size, max(air.least_ms_for(size), ms)) }
+  air.run_through(stalls, air.now + ms)
+  expect air.devices[eve].is_done_in_time()
+  expect air.devices[..eve].all(device => device.heard == "promised")
+}
+
+fn Air.run_through(edit self, stalls: [Stall], until: Int) {
+  while @now < until {
+    for who, stall in stalls {
+      @devices[who].is_awake = not (0 <= @now / 100 - stall.begins < stall.lasts)
+    }
+
+    @run(100)
+  }
+}
+
 // ## A fast phone that pauses
 
 // The phone reads nothing from that time on, for that long.
@@ -421,6 +464,42 @@ test "a phone that pauses and the next in line both finish, when there's time fo
   air.pause(ann, 2_000, 1_500)
   air.expect_done_by(ann, 20_000)
   air.expect_done_by(bo, 35_000)
+}
+
+type LongTenths = Int where 0 <= it <= 530
+
+// Most are short, and none lasts a minute.
+data Pause { after: Tenths, lasts: Tenths, and_longer: LongTenths? }
+type Pauses = List<Pause> where it.size <= 4
+
+// Each wants a film, unless it has a size.
+data Neighbor { megabytes: Megabytes?, is_on_same_flight: Bool }
+type Neighbors = List<Neighbor> where it.size <= 6
+
+test "each pause delays a fast phone by no more than its length and two seconds" (
+  pauses: Pauses,
+  neighbors: Neighbors,
+  size: Megabytes,
+  buffer: Buffer,
+  seed: u8,
+) {
+  var air = uneven_air(buffer, seed)
+  ann = air.ask(size * 5, 1_800_000)
+  for each in neighbors {
+    _ = air.ask(each.megabytes else 500, if each.is_on_same_flight { 1_800_000 } else { 3_600_000 })
+  }
+
+  var unpaused = copy air
+  unpaused.expect_done_by(ann, 1_800_000)
+  var due = unpaused.now
+  for pause in pauses {
+    ms = (pause.lasts + (pause.and_longer else 0)) * 100
+    air.pause(ann, air.now + pause.after * 100, ms)
+    due += ms + 2_000
+  }
+
+  air.expect_done_by(ann, due)
+  expect air.devices.all(device => device.heard != "withdrawn behind")
 }
 
 // ## A slow phone beside a fast one
