@@ -7,6 +7,7 @@ import ./fewest
 import ./library { Edition, EditionId }
 import ./link { Link, Speed }
 import ./lounge { Lounge, Output }
+import ./meter { Meter }
 import ./name { Name }
 import ./notice { Notice, Refusal, Withdrawal }
 import ./plan { Plan }
@@ -26,17 +27,17 @@ const low_backlog_ms = 200
 // one stall can leave to cross the link later, and it has to cover the backlog and a late ACK.
 const window_ms = 1_000
 
-pub type Kiosk {
-  plan: Plan,
-  lounge: Lounge = Lounge(),
+// Trying a slow phone again wastes a little of the link's time, so it's only done while everyone
+// who keeps up has this much to spare.
+const spare_to_retry_ms = 500
 
-  // What laggards have drawn on the link, less the turns that steadily slow ones have had for it.
-  drawn_late: Int = 0,
-}
+pub type Kiosk { plan: Plan, lounge: Lounge = Lounge(), meter: Meter }
   // The plan has a promise for each download that needs the link, and has no others.
   claim every promise: Promise { @plan.queue.has(promise) == @lounge.is_owed(promise) }
 
-pub fn Kiosk.new(speed: Speed, now: Millis) -> Kiosk { Kiosk { plan: Plan.new(speed, now) } }
+pub fn Kiosk.new(speed: Speed, now: Millis) -> Kiosk {
+  Kiosk { plan: Plan.new(speed, now), meter: Meter(now) }
+}
 
 pub fn Kiosk.visit_tables(edit self, edit visitor: Visitor) { @lounge.visit_tables(edit visitor) }
 
@@ -413,12 +414,24 @@ pub fn Kiosk.check_progress(edit self) {
     @withdraw_hopeless(id)
   }
 
-  @make_way_for_late_bytes()
+  @find_crowded()
   spec before_holding = @lounge
   @hold_back_laggards()
   proof lounge.losses_add_up(old @lounge, before_holding, @lounge, :behind)
   @withdraw_laggard()
   @lounge.wake_for_leftovers()
+}
+
+fn Kiosk.find_crowded(edit self) {
+  claim @plan == old @plan
+  claim lounge.keeps_news(@lounge, old @lounge)
+    and lounge.tells_of_losses(@lounge, old @lounge, :behind)
+
+  link = @plan.link
+  short_of_time = @plan.at_risk(@lounge.outstanding() + spare_to_retry_ms * link.speed)
+  may_retry =
+    short_of_time.all(promise => @lounge.passengers.at(promise.passenger).is_lagging(link))
+  @lounge.note_reading(@meter.take_reading(link), may_retry, link)
 }
 
 // A passenger who lags has to wait, while someone who leaves earlier can't spare the time for all
@@ -475,18 +488,6 @@ fn Kiosk.withdraw_laggard(edit self) {
   @withdraw_behind(id, largest else panic("it has one"))
 }
 
-// When phones wake, they take a share of the link from whoever has the turn. If the link were
-// filled as usual, that passenger would look slow, and be passed over for as long as it lasted.
-fn Kiosk.make_way_for_late_bytes(edit self) {
-  // A slow phone's ACKs and turns come in separate bursts, so a little credit is carried over.
-  drawn = @drawn_late
-  @drawn_late = drawn.clamp(-full_backlog_ms * @plan.link.speed, 0)
-  if drawn <= 0 or not @has_promises() { return }
-
-  // The link can't have more to carry than is outstanding.
-  @plan.make_way_for(min(drawn, max(@lounge.outstanding() - @plan.link.backlog, 0)))
-}
-
 // Withdraws each download whose unwritten bytes even the whole link couldn't send in time.
 fn Kiosk.withdraw_hopeless(edit self, id: PassengerId) {
   claim @plan.link == old @plan.link
@@ -536,12 +537,13 @@ pub fn Kiosk.fill_link(edit self) {
 
     at = @plan.queue.find_where(promise => @window_left(promise.passenger) > 0) else return
     promise = @plan.queue[at]
-    backlog_left = full_backlog_ms * speed - @plan.link.backlog
-    bytes = min(promise.unsent, min(backlog_left, @window_left(promise.passenger)))
-    if @lounge.passengers.at(promise.passenger).is_steadily_slow(@plan.link) {
-      @drawn_late -= bytes
+    if @would_crowd(at) {
+      @plan.make_way_for(full_backlog_ms * speed - @plan.link.backlog)
+      if @plan.link.backlog == full_backlog_ms * speed { return }
     }
 
+    backlog_left = full_backlog_ms * speed - @plan.link.backlog
+    bytes = min(promise.unsent, min(backlog_left, @window_left(promise.passenger)))
     spec before = @lounge
     @lounge.grant(promise, bytes, @plan.link)
     proof lounge.losses_add_up(old @lounge, before, @lounge, :behind)
@@ -555,35 +557,44 @@ pub fn Kiosk.fill_link(edit self) {
   }
 }
 
+// Whether a turn for the promise at `at` would compete with a crowded passenger who comes before
+// it. That passenger would then look slow, and be passed over for as long as the borrower kept it
+// up.
+fn Kiosk.would_crowd(self, at: Size) -> Bool {
+  promise = @plan.queue[at]
+  @plan.queue[..at].any(earlier => @lounge.passengers.at(earlier.passenger).is_crowded)
+    or @lounge.passengers.any((id, other) => {
+      other.is_crowded
+        and other.is_finishing()
+        and id != promise.passenger
+        and other.leave_by() <= promise.departure.leave_by()
+    })
+}
+
 fn Kiosk.window_left(self, id: PassengerId) -> Int {
   passenger = @lounge.passengers.at(id)
   if passenger.is_held_back { 0 } else { window_ms * @plan.link.speed - passenger.outstanding() }
 }
 
 pub fn Kiosk.acknowledge(edit self, id: PassengerId, edition: EditionId, bytes: Size) {
-  lag = @lag_of(id)
+  outstanding = @lounge.passengers.at(id).outstanding()
   @lounge.acknowledge(id, edition, bytes)
-  @count_drawn(id, lag)
+  @count_drawn(id, outstanding)
 }
 
 pub fn Kiosk.queued(self, id: PassengerId) -> Size { @lounge.passengers.at(id).queued }
 
 // The passenger's connection holds no more than this many bytes.
 pub fn Kiosk.note_queue(edit self, id: PassengerId, bytes: Size) {
-  lag = @lag_of(id)
+  outstanding = @lounge.passengers.at(id).outstanding()
   @lounge.note_queue(id, bytes)
-  @count_drawn(id, lag)
+  @count_drawn(id, outstanding)
 }
 
-// What's outstanding for the passenger, or none if they're keeping up.
-fn Kiosk.lag_of(self, id: PassengerId) -> Size? {
-  passenger = @lounge.passengers.at(id)
-  if passenger.is_lagging(@plan.link) { passenger.outstanding() } else { none }
-}
-
-fn Kiosk.count_drawn(edit self, id: PassengerId, lag: Size?) {
-  before = lag else return
-  @drawn_late += before - @lounge.passengers.at(id).outstanding()
+fn Kiosk.count_drawn(edit self, id: PassengerId, was_outstanding: Size) {
+  bytes = was_outstanding - @lounge.passengers.at(id).outstanding()
+  @meter.count(bytes)
+  @lounge.count_drawn(id, bytes)
 }
 
 // Withdraws a download that can't go on, unless it has already ended.

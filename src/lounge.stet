@@ -4,6 +4,7 @@ import ./departure { Departure, Millis }
 import ./download { Download }
 import ./library { EditionId, Piece }
 import ./link { Link }
+import ./meter { Pace, Reading }
 import ./name { Name }
 import ./notice { Notice, Withdrawal }
 import ./promise { DownloadId, PassengerId, Promise }
@@ -24,8 +25,9 @@ pub data Passenger {
   notices: List<Notice> = [],  // what they have yet to be told
   queued: Size = 0,  // the most that their connection may still hold of the pieces it was given
   last_turn: Millis = 0,
-  kept_up_at: Millis = 0,      // their last turn that didn't find them lagging
-  woke_at: Millis? = none,     // their first turn after their last stall
+  kept_up_at: Millis = 0,  // their last turn that didn't find them lagging
+  pace: Pace = Pace(),
+  is_crowded: Bool = false,    // They lag, but for all that the kiosk can tell, they're fast.
   is_held_back: Bool = false,  // They're given no turns or pieces, for someone else's sake.
 }
 
@@ -54,22 +56,27 @@ pub fn Passenger.is_lagging(self, link: Link) -> Bool {
 }
 
 pub fn Passenger.has_kept_up_lately(self, link: Link) -> Bool {
-  not @is_lagging(link) or link.now - @kept_up_at <= stalled_ms
+  not @is_lagging(link) or @is_crowded or link.now - @kept_up_at <= stalled_ms
 }
 
-fn Passenger.has_stalled(self, now: Millis) -> Bool {
-  @outstanding() > 0 and now - @last_turn > stalled_ms
+// Whether one of their downloads has had its last turn, and is still on its way.
+pub fn Passenger.is_finishing(self) -> Bool {
+  @downloads.any(download => download.ungranted() == 0)
 }
 
-// One who has only just woken may be quick enough, and only be sharing the link with whoever
-// borrowed their turn.
-pub fn Passenger.is_steadily_slow(self, link: Link) -> Bool {
-  @is_lagging(link) and not (@woke_at is some(time) and link.now - time <= stalled_ms)
+fn Passenger.note_reading(edit self, reading: Reading, fastest: Pace, may_retry: Bool, link: Link) {
+  if @is_lagging(link) {
+    @is_crowded =
+      @pace.may_be_fast(reading, fastest, link) and (may_retry or not @pace.has_proved_slow(link))
+    @pace.note_lagging(reading)
+  } else {
+    @is_crowded = false
+    @pace.note_keeping_up(reading, max(@outstanding() - link.backlog, 0))
+  }
 }
 
 fn Passenger.note_turn(edit self, link: Link) {
   if not @is_lagging(link) { @kept_up_at = link.now }
-  if @has_stalled(link.now) { @woke_at = link.now }
   @last_turn = link.now
 }
 
@@ -229,6 +236,31 @@ pub fn Lounge.total(self, bytes_of: fn(Passenger) -> Size) -> Size {
 }
 
 pub fn Lounge.outstanding(self) -> Size { @total(passenger => passenger.outstanding()) }
+
+pub fn Lounge.count_drawn(edit self, id: PassengerId, bytes: Size) {
+  claim owe_the_same(self, old self)
+
+  @passengers.at_to_edit(id).pace.count(bytes)
+}
+
+// Decides who is crowded, until the next reading. Someone who has proved slow can only be if
+// `may_retry` is set.
+pub fn Lounge.note_reading(edit self, reading: Reading, may_retry: Bool, link: Link) {
+  claim owe_the_same(self, old self)
+  claim keeps_news(self, old self) and tells_of_losses(self, old self, :behind)
+
+  active = @passengers.keys_where(
+    (_, each) => each.outstanding() > 0 or each.pace != Pace() or each.is_crowded
+  )
+  paces = active.map(id => @passengers.at(id).pace)
+  fastest = paces.max_by(pace => pace.drawn) else return
+  for id in active {
+    invariant owe_the_same(self, old self)
+    invariant keeps_news(self, old self) and tells_of_losses(self, old self, :behind)
+
+    @passengers.at_to_edit(id).note_reading(reading, fastest, may_retry, link)
+  }
+}
 
 // Holds back just those who lag and leave after `due`.
 pub fn Lounge.hold_back(edit self, link: Link, due: Int?) {

@@ -1,0 +1,90 @@
+// What phones really draw on the link, as their ACKs show it. The plan only knows what they've been
+// given.
+import ./departure { Millis }
+import ./link { Link }
+
+// The link counts as full while it carries more than this much of its stated speed.
+const full_percent = 90
+
+// ACKs come in bursts, so a link that has been full for long counts as full for this much longer.
+const max_surplus_ms = 500
+
+// A passenger's pace is what they've drawn in about this long.
+const pace_ms = 500
+
+// Bursts can make this much difference between the paces of phones that share the link evenly.
+const burst_ms = 150
+
+// No single pause leaves this much of the link's time unused, since a full window is passed over.
+const slow_ms = 900
+
+// A phone that has proved slow is tried again once the link has been full for this long.
+const retry_ms = 1_000
+
+pub type Meter {
+  read_at: Millis,
+  drawn: Size = 0,  // since then
+  full_for_ms: Int = 0,
+  surplus: Size = 0,  // what has been drawn beyond `full_percent` in that time
+}
+
+// What the link did between two readings.
+pub data Reading {
+  ms: Int,
+  unused: i128,  // what it could have carried as well, which is negative after a burst of ACKs
+  full_for_ms: Int,
+}
+
+pub fn Meter.new(now: Millis) -> Meter { Meter { read_at: now } }
+
+pub fn Meter.count(edit self, bytes: Size) { @drawn += bytes }
+
+pub fn Meter.take_reading(edit self, link: Link) -> Reading {
+  ms = max(link.now - replace(edit @read_at, link.now), 0)  // The clock can be set back.
+  drawn = replace(edit @drawn, 0)
+  capacity = i128(ms) * link.speed
+  surplus = @surplus + drawn - capacity * full_percent / 100
+  @surplus = Size(min(max(surplus, 0), max_surplus_ms * link.speed))
+  @full_for_ms = if @surplus > 0 { @full_for_ms + ms } else { 0 }
+  Reading { ms, unused: capacity - drawn, full_for_ms: @full_for_ms }
+}
+
+// How one passenger has used the link.
+pub type Pace {
+  pub readonly drawn: Size = 0,  // lately
+
+  // What the link could have carried as well, while they fell behind and since.
+  unused: i128 = 0,
+}
+
+pub fn Pace.new() -> Pace { Pace {} }
+
+pub fn Pace.count(edit self, bytes: Size) { @drawn += bytes }
+
+pub fn Pace.note_lagging(edit self, reading: Reading) {
+  @pass_time(reading)
+
+  // They didn't use the room that there was, so what they drew before says nothing for them.
+  if reading.full_for_ms == 0 { @drawn = 0 }
+}
+
+// `overdue` is what they have outstanding beyond the link's backlog.
+pub fn Pace.note_keeping_up(edit self, reading: Reading, overdue: Size) {
+  @pass_time(reading)
+  @unused = min(@unused, overdue)
+}
+
+fn Pace.pass_time(edit self, reading: Reading) {
+  @drawn = @drawn * max(pace_ms - reading.ms, 0) / pace_ms
+  @unused = max(@unused + reading.unused, 0)
+}
+
+pub fn Pace.has_proved_slow(self, link: Link) -> Bool { @unused > slow_ms * link.speed }
+
+// Whether it may be only the link that holds them up. That's shared evenly, so it isn't if it has
+// room, or if someone else draws faster.
+pub fn Pace.may_be_fast(self, reading: Reading, fastest: Pace, link: Link) -> Bool {
+  reading.full_for_ms > (if @has_proved_slow(link) { retry_ms } else { 0 })
+    and @drawn > 0
+    and fastest.drawn - @drawn <= burst_ms * link.speed
+}
