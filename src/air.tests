@@ -410,6 +410,16 @@ test "whenever others stall and wake, each costs a fast phone no more than a sec
   expect air.devices[..eve].all(device => device.heard == "promised")
 }
 
+test "a phone that lags only because another woke isn't withdrawn for the next passenger" {
+  var air = uneven_air(2, 16)
+  _ = air.ask(500, 3_600_000, is_awake: false)
+  air.run(800)
+  eve = air.ask(19, 3_400)
+  _ = air.ask(5, 3_400)
+  air.run_through([Stall { begins: 0, lasts: 13 }], 4_200)
+  expect air.devices[eve].is_done_in_time()
+}
+
 fn Air.run_through(edit self, stalls: [Stall], until: Int) {
   while @now < until {
     for who, stall in stalls {

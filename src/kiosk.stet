@@ -430,7 +430,7 @@ fn Kiosk.find_crowded(edit self) {
   link = @plan.link
   short_of_time = @plan.at_risk(@lounge.outstanding() + spare_to_retry_ms * link.speed)
   may_retry =
-    short_of_time.all(promise => @lounge.passengers.at(promise.passenger).is_lagging(link))
+    short_of_time.all(promise => @lounge.passengers.at(promise.passenger).is_at_fault(link))
   @lounge.note_reading(@meter.take_reading(link), may_retry, link)
 }
 
@@ -462,24 +462,24 @@ fn Kiosk.passengers_at_risk(self) -> List<PassengerId> {
   finishing + @plan.at_risk(outstanding).map(promise => promise.passenger)
 }
 
-// If a passenger who keeps up still can't spare the time, it has to come from one who lags and
-// doesn't leave later. That frees the rest of one download, and the next call looks again.
+// If a passenger who keeps up still can't spare the time, it has to come from one who is at fault
+// and doesn't leave later. That frees the rest of one download, and the next call looks again.
 fn Kiosk.withdraw_laggard(edit self) {
   claim @plan.link == old @plan.link
   claim lounge.keeps_news(@lounge, old @lounge)
     and lounge.tells_of_losses(@lounge, old @lounge, :behind)
 
-  // Nobody who keeps up pays for it.
+  // Nobody pays for it who keeps up, or who has only been crowded.
   claim every promise in old @plan.queue {
     @plan.queue.has(promise)
-      or (old @lounge).passengers.at(promise.passenger).is_lagging(@plan.link)
+      or (old @lounge).passengers.at(promise.passenger).is_at_fault(@plan.link)
   }
 
   link = @plan.link
   withheld = @lounge.total(each => if each.is_held_back { each.waiting() } else { 0 })
   at_risk = @plan.at_risk(@lounge.outstanding() - withheld)
   last = at_risk.last_where(
-    promise => not @lounge.passengers.at(promise.passenger).is_lagging(link)
+    promise => not @lounge.passengers.at(promise.passenger).is_at_fault(link)
   ) else return
 
   laggards = @lounge.laggards(link, last.departure.leave_by())

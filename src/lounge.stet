@@ -55,6 +55,11 @@ pub fn Passenger.is_lagging(self, link: Link) -> Bool {
   @outstanding() > ms_allowed * link.speed
 }
 
+// Whether they lag, and not just because others have crowded the link.
+pub fn Passenger.is_at_fault(self, link: Link) -> Bool {
+  @is_lagging(link) and (not @is_crowded or @pace.has_wasted_time(link))
+}
+
 pub fn Passenger.has_kept_up_lately(self, link: Link) -> Bool {
   not @is_lagging(link) or @is_crowded or link.now - @kept_up_at <= stalled_ms
 }
@@ -288,15 +293,15 @@ pub spec fn Lounge.is_fair_to(self, id: PassengerId, link: Link) -> Bool {
   not passenger.is_held_back or passenger.is_lagging(link)
 }
 
-// Those who lag, leave by `due`, and have bytes that can still be taken back.
+// Those who are at fault, leave by `due`, and have bytes that can still be taken back.
 pub fn Lounge.laggards(self, link: Link, due: Int) -> List<PassengerId> {
   claim every id in result {
-    @passengers.get(id) is some(passenger) and passenger.is_lagging(link)
+    @passengers.get(id) is some(passenger) and passenger.is_at_fault(link)
   }
 
   @ids().filter(id => {
     passenger = @passengers.at(id)
-    passenger.is_lagging(link)
+    passenger.is_at_fault(link)
       and passenger.leave_by() <= due
       and passenger.downloads.any(download => download.unwritten() > 0)
   })

@@ -15,6 +15,10 @@ const pace_ms = 500
 // Bursts can make this much difference between the paces of phones that share the link evenly.
 const burst_ms = 150
 
+// A phone that falls behind by itself leaves more than this of the link's time unused before it
+// lags.
+const own_fault_ms = 250
+
 // No single pause leaves this much of the link's time unused, since a full window is passed over.
 const slow_ms = 900
 
@@ -78,6 +82,8 @@ fn Pace.pass_time(edit self, reading: Reading) {
   @drawn = @drawn * max(pace_ms - reading.ms, 0) / pace_ms
   @unused = max(@unused + reading.unused, 0)
 }
+
+pub fn Pace.has_wasted_time(self, link: Link) -> Bool { @unused > own_fault_ms * link.speed }
 
 pub fn Pace.has_proved_slow(self, link: Link) -> Bool { @unused > slow_ms * link.speed }
 
