@@ -71,10 +71,11 @@ class Phone:
 class Kiosk:
     def __init__(self, port):
         self.port, self.link, self.phones = port, Pace(SPEED), []
+        self.buffer = 32 << 10  # The server's buffer grows to match the phone's.
 
     async def connect(self, *lines):
         connection = socket.socket()
-        connection.setsockopt(socket.SOL_SOCKET, socket.SO_RCVBUF, 32 << 10)
+        connection.setsockopt(socket.SOL_SOCKET, socket.SO_RCVBUF, self.buffer)
         connection.connect(("127.0.0.1", self.port))
         reader, writer = await asyncio.open_connection(sock=connection, limit=32 << 10)
         writer.write("".join(f"{line}\n" for line in lines).encode())
@@ -114,6 +115,12 @@ async def wish_after_stalls(kiosk, count, seconds_left, may_refuse=False):
     outcome = await eve.expect_done_in_time()
     assert not any(phone.task.done() for phone in sleepers), "a film was withdrawn"
     return outcome
+
+
+async def wish_with_large_buffers(kiosk):
+    """Room to write then comes over a megabyte at a time, and ACKs mustn't wait for it."""
+    kiosk.buffer = 2 << 20
+    return await wish_after_stalls(kiosk, 4, 9.5)
 
 
 async def wish_before_stalls(kiosk):
@@ -201,6 +208,7 @@ SCENES = [
     (wish_after_stalls, 4, 6, True),
     *[(wish_after_stalls, 4, seconds_left) for seconds_left in [9.5, 10, 12] for _ in range(20)],
     (wish_after_stalls, 20, 25.5),
+    (wish_with_large_buffers,),
     (wish_before_stalls,),
     (moved_after_stalls,),
     (canceled_while_asleep,),

@@ -11,6 +11,7 @@ import ./timetable { Boarding }
 const speed = 10_000  // bytes a millisecond
 const step_ms = 10
 const tick_ms = 50
+const max_burst = 170_000
 const file = EditionId { title: "file", name: "hd" }
 
 type Message = notice(Notice) | piece(Piece)
@@ -26,8 +27,7 @@ pub data Device {
   written: Size = 0,
   received: Size = 0,
   acknowledged: Size = 0,
-  is_blocked: Bool = false,  // Its session is waiting to write, and so reads no ACKs.
-  heard: Text = "",          // the last word on its file
+  heard: Text = "",  // the last word on its file
   heard_at: Int = 0,
 }
 
@@ -94,22 +94,21 @@ fn Air.tick(edit self) {
 
 fn Air.write_to(edit self, who: Size) {
   edit device = @devices[who]
-  while not device.is_blocked and @kiosk.has_output(device.id) {
+  while device.written - device.received < @buffer and @kiosk.has_output(device.id) {
     output = @kiosk.take_output(device.id)
     for notice in output.notices { device.unread.push_back(:notice(notice)) }
     piece = output.piece else continue
     device.unread.push_back(:piece(piece))
     device.written += piece.size
-    device.is_blocked = device.written - device.received >= @buffer
   }
 }
 
-// The system lets a blocked session go on once a third of its buffer is free.
+// While a phone has more to read, its ACKs come in bursts.
 fn Air.read_acks(edit self, who: Size) {
   edit device = @devices[who]
   queued = device.written - device.received
-  if queued <= @buffer * 2 / 3 { device.is_blocked = false }
-  if device.is_blocked or device.acknowledged == device.received { return }
+  burst = device.received - device.acknowledged
+  if burst == 0 or (queued > 0 and burst < min(@buffer / 3, max_burst)) { return }
   device.acknowledged = device.received
   @kiosk.acknowledge(device.id, file, device.received)
   @kiosk.note_queue(device.id, queued)

@@ -19,8 +19,8 @@ const film_sd = contents(8_000)
 const film_audio = contents(2_000)
 const guide = contents(3_000)
 
-// The link carries 1,000 bytes a second, so the film's editions take 20, 8 and 2 seconds.
-fn with_server(scene: fn()) {
+// The link usually carries 1,000 bytes a second, so the film's editions take 20, 8 and 2 seconds.
+fn with_server(scene: fn(), link_speed: Int = 1) {
   scenarios.run(
     main,
     settings: [
@@ -29,7 +29,7 @@ fn with_server(scene: fn()) {
       "--media",
       "media",
       "--link-speed",
-      "1",
+      "{link_speed}",
       "STAFF_TOKENS=desk:{staff_token}",
     ],
     files: [
@@ -58,8 +58,8 @@ fn set_flight(flight: Str, boards_in: Duration, gate: Str = "A1") {
   expect send("desk", "FLIGHT {flight} {gate} {boarding}") == "OK"
 }
 
-fn with_airport(scene: fn()) {
-  with_server(() => {
+fn with_airport(scene: fn(), link_speed: Int = 1) {
+  with_server(link_speed: link_speed, () => {
     sign_in_staff("desk")
     expect send("desk", "GATE A1 60") == "OK"
     scene()
@@ -277,6 +277,36 @@ test "a passenger who reads nothing for a minute, while there's something to sen
     wait(pause)
     expect ann.listen_until("REFUSED opera", 1m) == (pause < 1m)
     expect ann.is_cut_off == (pause > 1m)
+  })
+}
+
+// A second of this link is several times what a connection holds.
+fn with_full_connection(scene: fn(edit Phone)) {
+  with_airport(link_speed: 300, () => {
+    write_file("media/film/long", contents(600_000))
+    var ann = arrive("ann", 1h)
+    expect ann.ask("WANT film/long") == "PROMISED film/long"
+    wait(1s)
+    scene(edit ann)
+  })
+}
+
+test "a pause in the middle of a piece ends the connection only if it lasts a minute" {
+  with_full_connection(ann => {
+    pause = each(58s, 62s)
+    wait(pause)
+    _ = ann.listen_until("BYE", 1s)
+    expect ann.is_cut_off == (pause > 1m)
+    if not ann.is_cut_off { expect ann.download_until("DONE film/long", 10s) }
+  })
+}
+
+test "lines that come in the middle of a piece are answered after it, in order" {
+  with_full_connection(ann => {
+    ann.say("ACK film/long 1\nACK film/long 600000\nWANT opera\nACK film/long 2\nNONSENSE")
+    expect ann.download_until("DONE film/long", 10s)
+    expect ann.heard[3..] == ["ERR unsent", "REFUSED opera missing", "ERR bad", "DONE film/long"]
+    expect ann.file("film/long") == contents(600_000)
   })
 }
 

@@ -2,6 +2,7 @@
 // else. Requests go to clerk.stet, and pieces and notices keep flowing while one waits there.
 import codec
 import net
+import tasks
 import server/listener
 import ./clerk { Request, Requests }
 import ./hub
@@ -12,6 +13,9 @@ import ./promise { PassengerId }
 import ./protocol
 import ./rejection { Rejection }
 import ./timetable { database }
+
+// A passenger who reads nothing for this long, while there's something to send, is disconnected.
+pub const longest_pause = 60s
 
 // However the connection ends, this is dropped, and the passenger's promises end with it.
 unique type Visit {
@@ -110,7 +114,7 @@ fn send_output(edit connection: listener.Connection, library: Library, edit visi
 
     connection.send(output.notices.map(protocol.notice_line).join(""))
     if output.piece is some(piece) {
-      send_piece(edit connection, library, id, piece)
+      send_piece(edit connection, library, edit visit, piece)
       visit.acks_due += 1
     }
   }
@@ -121,18 +125,65 @@ fn send_output(edit connection: listener.Connection, library: Library, edit visi
 fn send_piece(
   edit connection: listener.Connection,
   library: Library,
-  id: PassengerId,
+  edit visit: Visit,
   piece: Piece,
 ) {
-  edition = piece.edition.id
+  (id, edition) = (visit.id, piece.edition.id)
   bytes = library.read(piece) catch failure {
     Log.line("can't read a piece: {failure}")
     return hub.change_for(id, kiosk => kiosk.withdraw(id, edition, :unreadable))
   }
 
   unchanged = bytes else return hub.change_for(id, kiosk => kiosk.withdraw(id, edition, :changed))
-  connection.send(protocol.piece_message(piece, unchanged))
-  connection.flush()  // `queued_in` can't see a piece that's held back.
+  send_taking_acks(edit connection, edit visit, protocol.piece_message(piece, unchanged))
+}
+
+// `Connection.send` reads nothing while it waits for room, which can come megabytes at a time. The
+// ACKs that lay unread meanwhile would make the phone look slow, and the link idle.
+fn send_taking_acks(edit connection: listener.Connection, edit visit: Visit, bytes: [u8]) {
+  connection.flush()
+  socket = connection.socket
+  var sent = 0, moved_at = Clock.monotonic()
+  var to_read: List<net.ConnId> = [socket]
+  loop {
+    :sent(count) = Net.write_some(socket, bytes[sent..]) else fail listener.EndReason.aborted
+    sent += count
+    if sent == bytes.size { return }
+    if count > 0 { moved_at = Clock.monotonic() }
+    if Clock.monotonic() - moved_at >= longest_pause { fail listener.EndReason.aborted }
+
+    // A little room doesn't end this wait, so the write is tried each second.
+    outcome = tasks.limit_waits(1s, () => Net.wait_for_any(to_read, [socket]))
+    if outcome is :canceled | :malformed { fail listener.EndReason.aborted }
+    if not to_read.is_empty() and not take_acks(edit connection, edit visit, bytes.size - sent) {
+      to_read.clear()
+    }
+  }
+}
+
+// Takes the ACKs that have arrived. Returns false if it comes to anything else, or to one that's
+// rejected, and leaves that for `take_turn`.
+fn take_acks(edit connection: listener.Connection, edit visit: Visit, unsent: Size) -> Bool {
+  id = visit.id
+  if connection.wait_for(hub.output_key(id), 0s, () => false) is :peer_closed { return false }
+
+  queued = queued_in(connection.socket) + unsent
+  while connection.buffered().first_items(protocol.max_line_size).find('\n') is some(end) {
+    command = protocol.parse_passenger_command(connection.buffered()[..end])
+    some(:acknowledge(edition, bytes)) = command else return false
+    if visit.acks_due == 0 { return false }
+    hub.change_for(id, kiosk => {
+      kiosk.acknowledge(id, edition, bytes)
+      kiosk.note_queue(id, queued)
+    }) catch _ {
+      return false
+    }
+
+    visit.acks_due -= 1
+    connection.skip(end + 1)
+  }
+
+  connection.buffered_size() < protocol.max_line_size
 }
 
 // The bytes that have been written, and that the system has yet to get across the link.

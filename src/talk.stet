@@ -11,6 +11,7 @@ import ./staff
 
 pub const options: listener.Options = listener.Options {
   read_timeout: 60s,
+  write_timeout: session.longest_pause,
   shutdown_timeout: 4s,
   memory_per_connection: 160 << 10,  // A piece is held twice while it's being sent.
 }
