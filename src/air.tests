@@ -27,7 +27,9 @@ pub data Device {
   written: Size = 0,
   received: Size = 0,
   acknowledged: Size = 0,
-  heard: Text = "",  // the last word on its file
+  ack_delay_ms: Int = 0,
+  acks: Deque<(Int, Size)> = Deque(),  // when each will arrive, and its count
+  heard: Text = "",                    // the last word on its file
   heard_at: Int = 0,
 }
 
@@ -108,10 +110,16 @@ fn Air.read_acks(edit self, who: Size) {
   edit device = @devices[who]
   queued = device.written - device.received
   burst = device.received - device.acknowledged
-  if burst == 0 or (queued > 0 and burst < min(@buffer / 3, max_burst)) { return }
-  device.acknowledged = device.received
-  @kiosk.acknowledge(device.id, file, device.received)
-  @kiosk.note_queue(device.id, queued)
+  if burst > 0 and (queued == 0 or burst >= min(@buffer / 3, max_burst)) {
+    device.acknowledged = device.received
+    device.acks.push_back((@now + device.ack_delay_ms, device.received))
+    @kiosk.note_queue(device.id, queued)
+  }
+
+  while device.acks.first() is some((due, count)) and due <= @now {
+    @kiosk.acknowledge(device.id, file, count)
+    _ = device.acks.pop_front()
+  }
 }
 
 // Gives the phones their turns, until the link is busy for this step or none of them can read.
@@ -473,6 +481,27 @@ test "a phone that pauses and the next in line both finish, when there's time fo
   air.pause(ann, 2_000, 1_500)
   air.expect_done_by(ann, 20_000)
   air.expect_done_by(bo, 35_000)
+}
+
+test "a few seconds after a pause, the next wish fits as well as ever, and can't cost the download" {
+  var air = Air { buffer: each(200_000, 20_000_000) }
+  ann = air.ask(200, 30_000)
+  if each(false, true) { _ = air.ask(500, 3_600_000) }
+  air.pause(ann, 2_000, each(1_000, 4_000))
+  air.run(4_000)
+  expect air.least_ms_for(10) == 1_300
+
+  _ = air.ask(100, air.least_ms_for(100))
+  air.expect_done_by(ann, 30_000)
+}
+
+test "a fast phone whose ACKs are late still gets the whole link" {
+  var air = Air {}
+  ann = air.ask(200, 30_000)
+  _ = air.ask(500, 3_600_000)
+  delay = each(300, 600, 700)
+  air.devices[ann].ack_delay_ms = delay
+  air.expect_done_by(ann, 20_300 + delay)
 }
 
 type LongTenths = Int where 0 <= it <= 530

@@ -31,6 +31,9 @@ const window_ms = 1_000
 // who keeps up has this much to spare.
 const spare_to_retry_ms = 500
 
+// Once the link has been full for this long, a crowded passenger is left to catch up.
+const catch_up_after_ms = 2_000
+
 pub type Kiosk { plan: Plan, lounge: Lounge = Lounge(), meter: Meter }
   // The plan has a promise for each download that needs the link, and has no others.
   claim every promise: Promise { @plan.queue.has(promise) == @lounge.is_owed(promise) }
@@ -537,7 +540,7 @@ pub fn Kiosk.fill_link(edit self) {
 
     at = @plan.queue.find_where(promise => @window_left(promise.passenger) > 0) else return
     promise = @plan.queue[at]
-    if @would_crowd(at) {
+    if @would_crowd(at) or @is_catching_up(promise.passenger) {
       @plan.make_way_for(full_backlog_ms * speed - @plan.link.backlog)
       if @plan.link.backlog == full_backlog_ms * speed { return }
     }
@@ -569,6 +572,15 @@ fn Kiosk.would_crowd(self, at: Size) -> Bool {
         and id != promise.passenger
         and other.leave_by() <= promise.departure.leave_by()
     })
+}
+
+// A fast phone that was given turns as fast as it drew would lag for ever. It needs none while it
+// has more than the link's backlog still to receive.
+fn Kiosk.is_catching_up(self, id: PassengerId) -> Bool {
+  passenger = @lounge.passengers.at(id)
+  passenger.is_crowded
+    and @meter.full_for_ms > catch_up_after_ms
+    and passenger.waiting() + passenger.queued > full_backlog_ms * @plan.link.speed
 }
 
 fn Kiosk.window_left(self, id: PassengerId) -> Int {

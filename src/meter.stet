@@ -7,7 +7,7 @@ import ./link { Link }
 const full_percent = 90
 
 // ACKs come in bursts, so a link that has been full for long counts as full for this much longer.
-const max_surplus_ms = 500
+const max_surplus_ms = 250
 
 // A passenger's pace is what they've drawn in about this long.
 const pace_ms = 500
@@ -28,7 +28,7 @@ const retry_ms = 1_000
 pub type Meter {
   read_at: Millis,
   drawn: Size = 0,  // since then
-  full_for_ms: Int = 0,
+  pub readonly full_for_ms: Int = 0,
   surplus: Size = 0,  // what has been drawn beyond `full_percent` in that time
 }
 
