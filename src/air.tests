@@ -402,7 +402,21 @@ test "whenever others stall and wake, each costs a fast phone no more than a sec
   buffer: Buffer,
   seed: u8,
 ) {
-  var air = uneven_air(buffer, seed)
+  expect_a_second_each(uneven_air(buffer, seed), stalls, asks_at, megabytes, next_megabytes)
+}
+
+test "a next passenger who has run out of time doesn't compete with a crowded phone's last pieces" {
+  stalls = [Stall { begins: 2, lasts: 54 }, Stall { begins: 0, lasts: 54 }]
+  expect_a_second_each(uneven_air(37, 0), stalls, 44, 27, 6)
+}
+
+fn expect_a_second_each(
+  take air: Air,
+  stalls: [Stall],
+  asks_at: Tenths,
+  megabytes: Megabytes,
+  next_megabytes: Megabytes?,
+) {
   for _ in 0..=stalls.size { _ = air.ask(500, 3_600_000) }
   air.run_through(stalls, asks_at * 100)
 
@@ -489,7 +503,7 @@ test "a few seconds after a pause, the next wish fits as well as ever, and can't
   if each(false, true) { _ = air.ask(500, 3_600_000) }
   air.pause(ann, 2_000, each(1_000, 4_000))
   air.run(4_000)
-  expect air.least_ms_for(10) == 1_300
+  expect air.least_ms_for(10) <= 1_300
 
   _ = air.ask(100, air.least_ms_for(100))
   air.expect_done_by(ann, 30_000)

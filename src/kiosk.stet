@@ -6,7 +6,7 @@ import ./download { Download }
 import ./fewest
 import ./library { Edition, EditionId }
 import ./link { Link, Speed }
-import ./lounge { Lounge, Output }
+import ./lounge { Lounge, Output, Passenger }
 import ./meter { Meter }
 import ./name { Name }
 import ./notice { Notice, Refusal, Withdrawal }
@@ -523,13 +523,16 @@ pub fn Kiosk.fill_link(edit self) {
   claim lounge.tells_of_losses(@lounge, old @lounge, :behind)
 
   // The link gets no more than a quarter of a second's work. It's left with over a fifth of a
-  // second's, unless everyone who's waiting has stalled or is held back.
+  // second's, unless everyone who's waiting has stalled or is held back, or a crowded passenger has
+  // more than that to draw already.
   claim @plan.link == Link { ..old @plan.link, backlog: @plan.link.backlog }
   claim @plan.link.backlog <= max(old @plan.link.backlog, 250 * @plan.link.speed)
-  claim @plan.link.backlog > 200 * @plan.link.speed or every promise in @plan.queue {
-    @lounge.passengers.at(promise.passenger).outstanding() >= 1_000 * @plan.link.speed
-      or @lounge.passengers.at(promise.passenger).is_held_back
-  }
+  claim @plan.link.backlog > 200 * @plan.link.speed
+    or @is_link_crowded()
+    or every promise in @plan.queue {
+      @lounge.passengers.at(promise.passenger).outstanding() >= 1_000 * @plan.link.speed
+        or @lounge.passengers.at(promise.passenger).is_held_back
+    }
 
   speed = @plan.link.speed
   if @plan.link.backlog > low_backlog_ms * speed { return }
@@ -540,9 +543,14 @@ pub fn Kiosk.fill_link(edit self) {
 
     at = @plan.queue.find_where(promise => @window_left(promise.passenger) > 0) else return
     promise = @plan.queue[at]
-    if @would_crowd(at) or @is_catching_up(promise.passenger) {
+
+    // Whoever competed with a crowded passenger would make them look slow, and so keep their turn.
+    if @comes_after(at, other => other.is_crowded) or @is_catching_up(promise.passenger) {
       @plan.make_way_for(full_backlog_ms * speed - @plan.link.backlog)
       if @plan.link.backlog == full_backlog_ms * speed { return }
+
+      // Some promise can't wait, but that isn't for someone to pay who has only been crowded.
+      if @comes_after(at, other => keeps_link_busy(other, @plan.link)) { return }
     }
 
     backlog_left = full_backlog_ms * speed - @plan.link.backlog
@@ -560,18 +568,28 @@ pub fn Kiosk.fill_link(edit self) {
   }
 }
 
-// Whether a turn for the promise at `at` would compete with a crowded passenger who comes before
-// it. That passenger would then look slow, and be passed over for as long as the borrower kept it
-// up.
-fn Kiosk.would_crowd(self, at: Size) -> Bool {
+// Whether the promise at `at` comes after a download of such a passenger, even one that has had its
+// last turn.
+fn Kiosk.comes_after(self, at: Size, is_such: fn(Passenger) -> Bool) -> Bool {
+  claim if result {
+    any id: PassengerId { @lounge.passengers.get(id) is some(other) and is_such(other) }
+  }
+
   promise = @plan.queue[at]
-  @plan.queue[..at].any(earlier => @lounge.passengers.at(earlier.passenger).is_crowded)
+  @plan.queue[..at].any(earlier => is_such(@lounge.passengers.at(earlier.passenger)))
     or @lounge.passengers.any((id, other) => {
-      other.is_crowded
+      is_such(other)
         and other.is_finishing()
         and id != promise.passenger
         and other.leave_by() <= promise.departure.leave_by()
     })
+}
+
+// Whether others have crowded the passenger, and left them more to draw than a full backlog.
+fn keeps_link_busy(passenger: Passenger, link: Link) -> Bool {
+  passenger.is_crowded
+    and not passenger.is_at_fault(link)
+    and passenger.outstanding() > full_backlog_ms * link.speed
 }
 
 // A fast phone that was given turns as fast as it drew would lag for ever. It needs none while it
@@ -581,6 +599,14 @@ fn Kiosk.is_catching_up(self, id: PassengerId) -> Bool {
   passenger.is_crowded
     and @meter.full_for_ms > catch_up_after_ms
     and passenger.waiting() + passenger.queued > full_backlog_ms * @plan.link.speed
+}
+
+spec fn Kiosk.is_link_crowded(self) -> Bool {
+  any id: PassengerId {
+    @lounge.passengers.get(id) is some(passenger)
+      and passenger.is_crowded
+      and passenger.outstanding() > 250 * @plan.link.speed
+  }
 }
 
 fn Kiosk.window_left(self, id: PassengerId) -> Int {

@@ -27,7 +27,7 @@ pub data Passenger {
   last_turn: Millis = 0,
   kept_up_at: Millis = 0,  // their last turn that didn't find them lagging
   pace: Pace = Pace(),
-  is_crowded: Bool = false,    // They lag, but for all that the kiosk can tell, they're fast.
+  is_crowded: Bool = false,    // They've lagged, but for all that the kiosk can tell, they're fast.
   is_held_back: Bool = false,  // They're given no turns or pieces, for someone else's sake.
 }
 
@@ -70,12 +70,12 @@ pub fn Passenger.is_finishing(self) -> Bool {
 }
 
 fn Passenger.note_reading(edit self, reading: Reading, fastest: Pace, may_retry: Bool, link: Link) {
+  @is_crowded = (@is_crowded or @is_lagging(link))
+    and @pace.may_be_fast(reading, fastest, link)
+    and (may_retry or not @pace.has_proved_slow(link))
   if @is_lagging(link) {
-    @is_crowded =
-      @pace.may_be_fast(reading, fastest, link) and (may_retry or not @pace.has_proved_slow(link))
     @pace.note_lagging(reading)
   } else {
-    @is_crowded = false
     @pace.note_keeping_up(reading, max(@outstanding() - link.backlog, 0))
   }
 }

@@ -133,7 +133,7 @@ pub fn Plan.at_risk(self, outstanding: Size) -> List<Promise> {
   late
 }
 
-// Adds bytes that crossed the link out of turn to its backlog, as far as every promise can wait.
+// Adds bytes that cross the link out of turn to its backlog, as far as every promise can wait.
 pub fn Plan.make_way_for(edit self, bytes: Size) {
   claim @queue == old @queue
   claim @link == Link { ..old @link, backlog: @link.backlog }
