@@ -497,6 +497,14 @@ test "a phone that pauses and the next in line both finish, when there's time fo
   air.expect_done_by(bo, 35_000)
 }
 
+test "repeated pauses aren't taken for slowness, even when the next in line has little to spare" {
+  var air = Air { buffer: each(200_000, 4_000_000) }
+  (ann, bo) = (air.ask(150, 22_000), air.ask(150, 31_600))
+  for at in [2_000, 5_000, 8_000] { air.pause(ann, at, 1_000) }
+  air.expect_done_by(ann, 22_000)
+  air.expect_done_by(bo, 31_600)
+}
+
 test "a few seconds after a pause, the next wish fits as well as ever, and can't cost the download" {
   var air = Air { buffer: each(200_000, 20_000_000) }
   ann = air.ask(200, 30_000)
@@ -580,4 +588,36 @@ test "a slow phone with time to spare and a fast one with little both finish" {
   air.devices[ann].pace = pace * 1_000
   air.expect_done_by(ann, 25_000)
   air.expect_done_by(bo, 31_500)
+}
+
+type Percent = Int where 1 <= it <= 99
+
+test "however slow a phone is, it and the fast one after it both finish if there's time" (
+  percent: Percent,
+  spare: Tenths,
+  buffer: Buffer,
+  seed: u8,
+) {
+  expect_both_done(uneven_air(buffer, seed), percent, spare)
+}
+
+test "trying a phone that's a little slow doesn't use up the next passenger's time" {
+  expect_both_done(uneven_air(2, 0), 83, 2)
+  expect_both_done(uneven_air(5, 220), 78, 16)
+}
+
+fn expect_both_done(take air: Air, percent: Percent, spare: Tenths) {
+  (ann, bo) = (air.ask(percent * 2, 45_000), air.ask(500 - percent * 2, 51_500 + spare * 100))
+  _ = air.ask(500, 3_600_000)
+  air.devices[ann].pace = percent * 100
+
+  // Little of the link is left idle, and none once she's plainly the slower.
+  air.run(3_000)
+  before = air.devices.sum(device => device.received)
+  air.run(10_000)
+  used_percent = (air.devices.sum(device => device.received) - before) / 1_000_000
+  expect used_percent >= if percent <= 25 { 99 } else { 80 }
+
+  air.expect_done_by(ann, 45_000)
+  air.expect_done_by(bo, air.devices[bo].leave_by)
 }

@@ -28,13 +28,13 @@ const low_backlog_ms = 200
 const window_ms = 1_000
 
 // Trying a slow phone again wastes a little of the link's time, so it's only done while everyone
-// who keeps up has this much to spare.
-const spare_to_retry_ms = 500
+// who keeps up has this much to spare. That covers the end that other downloads may compete with.
+const spare_to_retry_ms = 750
 
 // Once the link has been full for this long, a crowded passenger is left to catch up.
 const catch_up_after_ms = 2_000
 
-pub type Kiosk { plan: Plan, lounge: Lounge = Lounge(), meter: Meter }
+pub type Kiosk { plan: Plan, lounge: Lounge = Lounge(), meter: Meter, may_catch_up: Bool = false }
   // The plan has a promise for each download that needs the link, and has no others.
   claim every promise: Promise { @plan.queue.has(promise) == @lounge.is_owed(promise) }
 
@@ -431,10 +431,18 @@ fn Kiosk.find_crowded(edit self) {
     and lounge.tells_of_losses(@lounge, old @lounge, :behind)
 
   link = @plan.link
-  short_of_time = @plan.at_risk(@lounge.outstanding() + spare_to_retry_ms * link.speed)
-  may_retry =
-    short_of_time.all(promise => @lounge.passengers.at(promise.passenger).is_at_fault(link))
-  @lounge.note_reading(@meter.take_reading(link), may_retry, link)
+  reading = @meter.take_reading(link)
+  @lounge.note_reading(reading, @can_spare(spare_to_retry_ms), link)
+
+  // A phone that's only a little slow would fall a window behind again, so that needs more time.
+  @may_catch_up =
+    reading.full_for_ms > catch_up_after_ms and @can_spare(spare_to_retry_ms + window_ms)
+}
+
+// Whether everyone who isn't at fault could wait this long, after all that's outstanding.
+fn Kiosk.can_spare(self, ms: Size) -> Bool {
+  @plan.at_risk(@lounge.outstanding() + ms * @plan.link.speed)
+    .all(promise => @lounge.passengers.at(promise.passenger).is_at_fault(@plan.link))
 }
 
 // A passenger who lags has to wait, while someone who leaves earlier can't spare the time for all
@@ -597,7 +605,7 @@ fn keeps_link_busy(passenger: Passenger, link: Link) -> Bool {
 fn Kiosk.is_catching_up(self, id: PassengerId) -> Bool {
   passenger = @lounge.passengers.at(id)
   passenger.is_crowded
-    and @meter.full_for_ms > catch_up_after_ms
+    and @may_catch_up
     and passenger.waiting() + passenger.queued > full_backlog_ms * @plan.link.speed
 }
 

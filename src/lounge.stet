@@ -254,9 +254,10 @@ pub fn Lounge.note_reading(edit self, reading: Reading, may_retry: Bool, link: L
   claim owe_the_same(self, old self)
   claim keeps_news(self, old self) and tells_of_losses(self, old self, :behind)
 
-  active = @passengers.keys_where(
-    (_, each) => each.outstanding() > 0 or each.pace != Pace() or each.is_crowded
-  )
+  active = @passengers.keys_where((_, each) => {
+    each.pace.drawn > 0 or each.is_crowded or link.now - each.last_turn <= stalled_ms
+  })
+
   paces = active.map(id => @passengers.at(id).pace)
   fastest = paces.max_by(pace => pace.drawn) else return
   for id in active {

@@ -19,8 +19,11 @@ const burst_ms = 150
 // lags.
 const own_fault_ms = 250
 
-// No single pause leaves this much of the link's time unused, since a full window is passed over.
-const slow_ms = 900
+// A phone has proved slow once it has left this much unused without pausing.
+const slow_ms = 500
+
+// A longer gap between a phone's ACKs is a pause.
+const pause_ms = 250
 
 // A phone that has proved slow is tried again once the link has been full for this long.
 const retry_ms = 1_000
@@ -28,7 +31,7 @@ const retry_ms = 1_000
 pub type Meter {
   read_at: Millis,
   drawn: Size = 0,  // since then
-  pub readonly full_for_ms: Int = 0,
+  full_for_ms: Int = 0,
   surplus: Size = 0,  // what has been drawn beyond `full_percent` in that time
 }
 
@@ -57,13 +60,26 @@ pub fn Meter.take_reading(edit self, link: Link) -> Reading {
 pub type Pace {
   pub readonly drawn: Size = 0,  // lately
 
-  // What the link could have carried as well, while they fell behind and since.
+  // What the link could have carried as well, since they began to fall behind.
   unused: i128 = 0,
+  unused_outside_pauses: i128 = 0,
+
+  // The gap since they last drew, which may yet turn out to be a pause.
+  gap_ms: Int = 0,
+  unused_in_gap: i128 = 0,
 }
 
 pub fn Pace.new() -> Pace { Pace {} }
 
-pub fn Pace.count(edit self, bytes: Size) { @drawn += bytes }
+pub fn Pace.count(edit self, bytes: Size) {
+  if bytes == 0 { return }
+
+  @drawn += bytes
+  unused = replace(edit @unused_in_gap, 0)
+  if replace(edit @gap_ms, 0) <= pause_ms {
+    @unused_outside_pauses = max(@unused_outside_pauses + unused, 0)
+  }
+}
 
 pub fn Pace.note_lagging(edit self, reading: Reading) {
   @pass_time(reading)
@@ -76,16 +92,21 @@ pub fn Pace.note_lagging(edit self, reading: Reading) {
 pub fn Pace.note_keeping_up(edit self, reading: Reading, overdue: Size) {
   @pass_time(reading)
   @unused = min(@unused, overdue)
+  @unused_outside_pauses = min(@unused_outside_pauses, overdue)
 }
 
 fn Pace.pass_time(edit self, reading: Reading) {
   @drawn = @drawn * max(pace_ms - reading.ms, 0) / pace_ms
   @unused = max(@unused + reading.unused, 0)
+  @gap_ms += reading.ms
+  @unused_in_gap += reading.unused
 }
 
 pub fn Pace.has_wasted_time(self, link: Link) -> Bool { @unused > own_fault_ms * link.speed }
 
-pub fn Pace.has_proved_slow(self, link: Link) -> Bool { @unused > slow_ms * link.speed }
+pub fn Pace.has_proved_slow(self, link: Link) -> Bool {
+  @unused_outside_pauses > slow_ms * link.speed
+}
 
 // Whether it may be only the link that holds them up. That's shared evenly, so it isn't if it has
 // room, or if someone else draws faster.
