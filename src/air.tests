@@ -11,7 +11,6 @@ import ./timetable { Boarding }
 const speed = 10_000  // bytes a millisecond
 const step_ms = 10
 const tick_ms = 50
-const max_burst = 170_000
 const file = EditionId { title: "file", name: "hd" }
 
 type Message = notice(Notice) | piece(Piece)
@@ -36,7 +35,9 @@ pub data Device {
 pub fn Device.is_done_in_time(self) -> Bool { @heard == "done" and @heard_at <= @leave_by }
 
 pub data Air {
-  buffer: Size = 4_000_000,  // what a connection holds
+  speed: Int = speed,
+  buffer: Size = 4_000_000,   // what a connection holds
+  max_burst: Size = 170_000,  // what a phone may read before its ACKs arrive
   kiosk: Kiosk = Kiosk.new(speed, 0),
   devices: List<Device> = [],
   now: Int = 0,
@@ -110,7 +111,7 @@ fn Air.read_acks(edit self, who: Size) {
   edit device = @devices[who]
   queued = device.written - device.received
   burst = device.received - device.acknowledged
-  if burst > 0 and (queued == 0 or burst >= min(@buffer / 3, max_burst)) {
+  if burst > 0 and (queued == 0 or burst >= min(@buffer / 3, @max_burst)) {
     device.acknowledged = device.received
     device.acks.push_back((@now + device.ack_delay_ms, device.received))
     @kiosk.note_queue(device.id, queued)
@@ -138,7 +139,7 @@ fn Air.read_next(edit self, who: Size) -> Bool {
   match device.unread.pop_front() else return false {
     :notice(notice) => device.hear(notice, @now)
     :piece(piece) => {
-      @free_at_us += piece.size * 1_000 / speed
+      @free_at_us += piece.size * 1_000 / @speed
       device.busy_until_us =
         max(device.busy_until_us, @now * 1_000) + piece.size * 1_000 / device.pace
       device.received += piece.size
@@ -439,6 +440,16 @@ test "a phone that lags only because another woke isn't withdrawn for the next p
   _ = air.ask(5, 3_400)
   air.run_through([Stall { begins: 0, lasts: 13 }], 4_200)
   expect air.devices[eve].is_done_in_time()
+}
+
+test "a crowd that wakes costs a second each, even when it makes pieces seconds apart" {
+  link_speed = each(100, 200, 1_000)
+  var air = Air { speed: link_speed, kiosk: Kiosk.new(link_speed, 0), buffer: 70_000, max_burst: 1 }
+  for _ in 0..100 { _ = air.ask(50, 360_000_000, is_awake: false) }
+  air.run(103_000)
+  eve = air.ask(link_speed / 100, 110_500)
+  air.wake_all()
+  air.expect_done_by(eve, air.devices[eve].leave_by)
 }
 
 fn Air.run_through(edit self, stalls: [Stall], until: Int) {

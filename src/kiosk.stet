@@ -639,6 +639,7 @@ pub fn Kiosk.note_queue(edit self, id: PassengerId, bytes: Size) {
 
 fn Kiosk.count_drawn(edit self, id: PassengerId, was_outstanding: Size) {
   bytes = was_outstanding - @lounge.passengers.at(id).outstanding()
+  if bytes == 0 { return }
   @meter.count(bytes)
   @lounge.count_drawn(id, bytes)
 }

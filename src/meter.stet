@@ -30,7 +30,8 @@ const retry_ms = 1_000
 
 pub type Meter {
   read_at: Millis,
-  drawn: Size = 0,  // since then
+  drawn: Size = 0,      // since then
+  last_step: Size = 0,  // what the last ACK was for, which is a lot of a slow link's time
   full_for_ms: Int = 0,
   surplus: Size = 0,  // what has been drawn beyond `full_percent` in that time
 }
@@ -44,14 +45,17 @@ pub data Reading {
 
 pub fn Meter.new(now: Millis) -> Meter { Meter { read_at: now } }
 
-pub fn Meter.count(edit self, bytes: Size) { @drawn += bytes }
+pub fn Meter.count(edit self, bytes: Size) {
+  @drawn += bytes
+  @last_step = bytes
+}
 
 pub fn Meter.take_reading(edit self, link: Link) -> Reading {
   ms = max(link.now - replace(edit @read_at, link.now), 0)  // The clock can be set back.
   drawn = replace(edit @drawn, 0)
   capacity = i128(ms) * link.speed
   surplus = @surplus + drawn - capacity * full_percent / 100
-  @surplus = Size(min(max(surplus, 0), max_surplus_ms * link.speed))
+  @surplus = Size(min(max(surplus, 0), max_surplus_ms * link.speed + @last_step))
   @full_for_ms = if @surplus > 0 { @full_for_ms + ms } else { 0 }
   Reading { ms, unused: capacity - drawn, full_for_ms: @full_for_ms }
 }
@@ -59,6 +63,7 @@ pub fn Meter.take_reading(edit self, link: Link) -> Reading {
 // How one passenger has used the link.
 pub type Pace {
   pub readonly drawn: Size = 0,  // lately
+  last_step: Size = 0,           // what their last ACK was for
 
   // What the link could have carried as well, since they began to fall behind.
   unused: i128 = 0,
@@ -72,9 +77,8 @@ pub type Pace {
 pub fn Pace.new() -> Pace { Pace {} }
 
 pub fn Pace.count(edit self, bytes: Size) {
-  if bytes == 0 { return }
-
   @drawn += bytes
+  @last_step = bytes
   unused = replace(edit @unused_in_gap, 0)
   if replace(edit @gap_ms, 0) <= pause_ms {
     @unused_outside_pauses = max(@unused_outside_pauses + unused, 0)
@@ -82,10 +86,12 @@ pub fn Pace.count(edit self, bytes: Size) {
 }
 
 pub fn Pace.note_lagging(edit self, reading: Reading) {
+  least = min(@drawn, 1)
   @pass_time(reading)
 
-  // They didn't use the room that there was, so what they drew before says nothing for them.
-  if reading.full_for_ms == 0 { @drawn = 0 }
+  // In a large crowd their pieces are far apart, so only room on the link shows that they've
+  // stopped.
+  @drawn = if reading.full_for_ms == 0 { 0 } else { max(@drawn, least) }
 }
 
 // `overdue` is what they have outstanding beyond the link's backlog.
@@ -113,5 +119,5 @@ pub fn Pace.has_proved_slow(self, link: Link) -> Bool {
 pub fn Pace.may_be_fast(self, reading: Reading, fastest: Pace, link: Link) -> Bool {
   reading.full_for_ms > (if @has_proved_slow(link) { retry_ms } else { 0 })
     and @drawn > 0
-    and fastest.drawn - @drawn <= burst_ms * link.speed
+    and fastest.drawn - @drawn <= burst_ms * link.speed + fastest.last_step
 }
