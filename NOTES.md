@@ -8,8 +8,9 @@
 4. When a flight moves earlier, as few promises as possible are withdrawn, and I'm told at once if mine is one.
 5. What I'm sent is the file that I asked for, and I can check every piece of it.
 6. If what I want fits, I get it. If only a smaller edition fits, I'm offered that.
-7. A passenger who stalls, and then wakes, doesn't cost me my download. README.md gives the most that bytes already written to them can cost.
+7. A passenger who stalls, and then wakes, doesn't cost me my download. Bytes already written to them cost me at most a second of the link's time, whenever they wake.
 8. The kiosk never goes on sending me a download that it knows will be late.
+9. If my phone is fast enough and I have time to spare, a short pause doesn't cost me my download. Rule 7 comes first, if there's no longer time for both me and those after me.
 
 ## Other rules
 
@@ -25,9 +26,13 @@
 - The link is handed its bytes up to 250 ms early, and those aren't taken back. Once a download's last piece has been written to its connection, neither a change of gate nor the time to leave withdraws it.
 - A passenger with a second of the link's time outstanding is passed over until they acknowledge more. Bytes are outstanding from their turn until they're acknowledged. The written pieces of a download that has ended stay so until the system has delivered them, or the connection ends.
 - A wish only fits if it, and each promise that it would go before, could also wait for all that's outstanding.
-- A passenger lags once they've over 750 ms of the link's time outstanding, less the time since their last turn. What those who lag draw beyond their new turns takes the link's time again, as far as every promise can wait. For two seconds after a stall, so does all that they draw, which lets them catch up.
-- A passenger who lags is sent no pieces while someone who leaves earlier, and has kept up in the last two seconds, couldn't wait for all that's outstanding.
-- If a passenger who keeps up still couldn't wait for it, those who lag and leave no later lose downloads as `behind`, until there's time. The one who has gone longest without a turn goes first, and loses their largest.
+- A passenger lags once they've over 750 ms of the link's time outstanding, less the time since their last turn.
+- A passenger who has lagged is crowded for as long as the link is full and nobody draws clearly faster. Full is over 90% of the stated speed, going by ACKs, and clearly faster is by about a third of that speed. Nobody after a crowded passenger gets a turn, even once that passenger has had their last, as far as every promise can wait.
+- A passenger who lags is at fault, unless they're crowded and no more than 250 ms of the link's time has gone unused since they began to fall behind. One who isn't at fault doesn't share the link with a later promise that can't wait, apart from their last 250 ms.
+- A passenger has proved slow once 500 ms has gone unused, not counting their pauses of over 250 ms. Until they catch up, they only count as crowded after the link has been full for a second, and while everyone who isn't at fault has 750 ms to spare.
+- Once the link has been full for two seconds, a crowded passenger gets no turns until they've caught up, provided that everyone who isn't at fault has 1.75 s to spare.
+- A passenger who lags is sent no pieces while someone who leaves earlier, and is crowded or has kept up in the last two seconds, couldn't wait for all that's outstanding.
+- If a passenger who isn't at fault still couldn't wait for it, those who are, and leave no later, lose downloads as `behind`, until there's time. The one who has gone longest without a turn goes first, and loses their largest.
 - If the server itself is held up for longer than the link's backlog lasts, the promises that no longer fit are withdrawn as `behind`.
 - The device remembers how much it has acknowledged, so resuming works after a restart. Promises and passes aren't saved.
 - A `RESUME` of a download that's under way gives up its promise first, even if the new request is then refused.
