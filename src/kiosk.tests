@@ -718,6 +718,29 @@ fn Trial.play(edit self, event: Event) {
 test "every answer and withdrawal agrees with a ledger of what passengers have seen" (
   events: List<Event>,
 ) {
+  expect_ledger_agrees(events)
+}
+
+test "a passenger who was held back, and has caught up, keeps a promise with no time to spare" {
+  expect_ledger_agrees([
+    :stall_or_wake(1),
+    :pass_a_second,
+    :pass_a_second,
+    :resume(0, 3, 1),
+    :pass_a_second,
+    :resume(1, 3, 1),
+    :pass_a_second,
+    :stall_or_wake(0),
+    :pass_a_second,
+    :pass_a_second,
+    :stall_or_wake(0),
+    :stall_or_wake(1),
+    :resume(1, 3, 1),
+    :pass_a_second,
+  ])
+}
+
+fn expect_ledger_agrees(events: [Event]) {
   var trial = Trial {}
   trial.ledger.boardings = [5, 9, 14].map(leaving_at)
   for who in 0..3 { trial.ids.push(trial.join(who)) }
