@@ -539,7 +539,8 @@ pub fn Kiosk.fill_link(edit self) {
     or @is_link_crowded()
     or every promise in @plan.queue {
       @lounge.passengers.at(promise.passenger).outstanding() >= 1_000 * @plan.link.speed
-        or @lounge.passengers.at(promise.passenger).is_held_back
+        or (@lounge.passengers.at(promise.passenger).is_held_back
+          and @lounge.passengers.at(promise.passenger).is_lagging(@plan.link))
     }
 
   speed = @plan.link.speed
@@ -619,7 +620,8 @@ spec fn Kiosk.is_link_crowded(self) -> Bool {
 
 fn Kiosk.window_left(self, id: PassengerId) -> Int {
   passenger = @lounge.passengers.at(id)
-  if passenger.is_held_back { 0 } else { window_ms * @plan.link.speed - passenger.outstanding() }
+  if passenger.is_held_back and passenger.is_lagging(@plan.link) { return 0 }
+  window_ms * @plan.link.speed - passenger.outstanding()
 }
 
 pub fn Kiosk.acknowledge(edit self, id: PassengerId, edition: EditionId, bytes: Size) {

@@ -81,7 +81,11 @@ fn Passenger.note_reading(edit self, reading: Reading, fastest: Pace, may_retry:
 }
 
 fn Passenger.note_turn(edit self, link: Link) {
-  if not @is_lagging(link) { @kept_up_at = link.now }
+  if not @is_lagging(link) {
+    @kept_up_at = link.now
+    @is_held_back = false
+  }
+
   @last_turn = link.now
 }
 
