@@ -1,32 +1,44 @@
 # Notes
 
+## Open questions
+
+- Should a stated speed be able to cost someone else a promise at a gate change? The ticket says that it never may, but its case 6 withdraws two fast downloads to keep three slow ones. For now the fewest withdrawals come first, so rule 11 leaves gate changes out. Even a delay can then withdraw a promise, by putting a slow phone behind a large download.
+
 ## Rules that must always hold
 
 1. Someone else's request never makes my promised download late, at the stated link speed.
 2. My walk to the gate is never counted as time for downloading.
 3. When I resume, only the bytes that I haven't acknowledged count against me.
-4. When a flight moves earlier, as few promises as possible are withdrawn, and I'm told at once if mine is one.
+4. When a flight moves earlier, as few promises as possible are withdrawn, whatever the phones' speeds, and I'm told at once if mine is one.
 5. What I'm sent is the file that I asked for, and I can check every piece of it.
 6. If what I want fits, I get it. If only a smaller edition fits, I'm offered that.
 7. A passenger who stalls, and then wakes, doesn't cost me my download. Bytes already written to them cost me at most a second of the link's time, whenever they wake.
 8. The kiosk never goes on sending me a download that it knows will be late.
-9. If my phone is fast enough and I have time to spare, a short pause doesn't cost me my download. Rule 7 comes first, if there's no longer time for both me and those after me.
+9. If my phone can take its stated speed and I have time to spare, a short pause doesn't cost me my download. Rule 7 comes first, if there's no longer time for both me and those after me.
+10. At my stated speed, each promise to me ends by my time to leave.
+11. No speed that someone else states, true or false, costs me a promise, beyond the second in rule 7. At a gate change, rule 4 comes first.
+12. If my phone keeps to its stated speed, it's never held back, or withdrawn as `behind` for another's sake.
 
 ## Other rules
 
 - A promise has no margin. One with no time to spare can end a little late, or be withdrawn as `behind` near its end. Staff can add a margin to the walk.
 - A promise ends with its connection. Resuming is a new request for the unacknowledged bytes.
+- A passenger's speed is the link's until they state a lower one, and then their phone is called slow. It covers all of their downloads, and ends with the connection.
+- A download is in time if others' bytes ahead of it at the link's speed, and then its passenger's own at their speed, end by the time to leave. What a slow phone has been handed early counts at its own speed too, and for a wish, so does all that it has outstanding.
+- A slow phone's downloads stand together, at the place of the last of them. They don't move forward again when that one ends or the speed is raised, since that could make someone else late. An offer moves nothing.
+- A higher speed withdraws nothing. A lower one withdraws the passenger's download with the most left to write, the newest of equals, until the rest are in time. Their own outstanding bytes count for that, at the new speed, and other passengers' don't.
+- A slow phone is sent no more than its speed, apart from the first 250 ms, and the rest of the link goes to those after it.
 - Earlier wishes in a list get the first pick of the link's time. An offer is the largest smaller edition that fits.
 - A later wish for a title that has only been offered is answered as if that offer hadn't been made. A promise or a new offer replaces it and frees its room, and a refusal leaves it standing.
 - The offers that stand at the end of a reply fit together, but they reserve nothing, so accepting one is a new request. An offer may keep out a later wish for another title.
 - Passengers' requests are answered one at a time, in at most about half of the server's time, so a flood of them delays answers and not downloads. One `ACK` for each piece skips that line. A passenger who sends a second request before the first is answered holds up their own later `ACK`s.
-- When a passenger has to leave earlier, a download of theirs goes first if even the whole link couldn't send the rest in time, counting the pieces that their device has yet to take.
-- The fewest withdrawals come first, whoever's flight moved. The one with the most left to send goes, from among the late one and those ahead of it. Of equals, the newest goes. A withdrawn promise doesn't come back by itself if the flight is then delayed.
+- When a passenger has to leave earlier, a download of theirs goes first if their speed couldn't send the rest in time, counting the pieces that their device has yet to take.
+- The fewest withdrawals come first, whoever's flight moved, and then the fewest bytes left to send. While no slow phone has a promise, the one with the most left goes, from among the late one and those ahead of it, and the newest of equals. A withdrawn promise doesn't come back by itself if the flight is then delayed.
 - A gate change keeps no room for stalled phones, since the fewest withdrawals come first. What's been written to them can still cost a moved promise the time that README.md gives.
 - The link is handed its bytes up to 250 ms early, and those aren't taken back. Once a download's last piece has been written to its connection, neither a change of gate nor the time to leave withdraws it.
-- A passenger with a second of the link's time outstanding is passed over until they acknowledge more. Bytes are outstanding from their turn until they're acknowledged. The written pieces of a download that has ended stay so until the system has delivered them, or the connection ends.
+- A passenger with a second outstanding, at their own speed, is passed over until they acknowledge more. Bytes are outstanding from their turn until they're acknowledged. The written pieces of a download that has ended stay so until the system has delivered them, or the connection ends.
 - A wish only fits if it, and each promise that it would go before, could also wait for all that's outstanding.
-- A passenger lags once they've over 750 ms of the link's time outstanding, less the time since their last turn.
+- A passenger lags once they've over 750 ms outstanding at their own speed, less the time since their last turn. A slow phone doesn't lag while it draws over 90% of its speed.
 - A passenger who has lagged is crowded for as long as the link is full and nobody draws clearly faster. Full is over 90% of the stated speed, going by ACKs, and clearly faster is by about a third of that speed. Nobody after a crowded passenger gets a turn, even once that passenger has had their last, as far as every promise can wait.
 - A passenger who lags is at fault, unless they're crowded and no more than 250 ms of the link's time has gone unused since they began to fall behind. One who isn't at fault doesn't share the link with a later promise that can't wait, apart from their last 250 ms.
 - A passenger has proved slow once 500 ms has gone unused, not counting their pauses of over 250 ms. Until they catch up, they only count as crowded after the link has been full for a second, and while everyone who isn't at fault has 750 ms to spare.
