@@ -4,7 +4,8 @@
 // stay ahead: we've kept at least as many, and ours are no larger.
 import ./link { Link }
 import ./promise {
-  DownloadId, Promise, ends_in_time, is_in_order, is_on_time, leaving_order_is_best, total_bytes,
+  DownloadId, Promise, is_carried_in_time, is_in_order, fits_link, leaving_order_is_best,
+  total_bytes,
 }
 
 pub spec fn chosen(queue: [Promise], choice: Set<DownloadId>) -> [Promise] {
@@ -14,7 +15,7 @@ pub spec fn chosen(queue: [Promise], choice: Set<DownloadId>) -> [Promise] {
 // No choice of these promises that's on time has more than `count` of them.
 pub spec fn no_more_fit(link: Link, queue: [Promise], count: Int) -> Bool {
   every choice: Set<DownloadId> {
-    if is_on_time(link, chosen(queue, choice)) { chosen(queue, choice).size <= count }
+    if fits_link(link, chosen(queue, choice)) { chosen(queue, choice).size <= count }
   }
 }
 
@@ -22,7 +23,7 @@ pub spec fn no_more_fit(link: Link, queue: [Promise], count: Int) -> Bool {
 pub spec fn no_more_fit_in_any_order(link: Link, promises: [Promise], count: Int) -> Bool {
   every choice: Set<DownloadId> {
     every order: List<Promise> {
-      if is_permutation(order, chosen(promises, choice)) and is_on_time(link, order) {
+      if is_permutation(order, chosen(promises, choice)) and fits_link(link, order) {
         order.size <= count
       }
     }
@@ -35,7 +36,7 @@ pub proof fn no_order_fits_more(link: Link, queue: [Promise], promises: [Promise
 
   prove every choice: Set<DownloadId> {
     every order: List<Promise> {
-      if is_permutation(order, chosen(promises, choice)) and is_on_time(link, order) {
+      if is_permutation(order, chosen(promises, choice)) and fits_link(link, order) {
         order.size <= count
       }
     }
@@ -59,7 +60,7 @@ pub spec fn is_ahead(kept: [Promise], rival: [Promise]) -> Bool {
 
 pub spec fn is_ahead_of_all(link: Link, kept: [Promise], queue: [Promise]) -> Bool {
   every choice: Set<DownloadId> {
-    if is_on_time(link, chosen(queue, choice)) { is_ahead(kept, chosen(queue, choice)) }
+    if fits_link(link, chosen(queue, choice)) { is_ahead(kept, chosen(queue, choice)) }
   }
 }
 
@@ -76,7 +77,7 @@ pub proof fn keeping_stays_ahead(link: Link, kept: [Promise], queue: [Promise], 
   claim is_ahead_of_all(link, kept + [next], queue + [next])
 
   prove every choice: Set<DownloadId> {
-    if is_on_time(link, chosen(queue + [next], choice)) {
+    if fits_link(link, chosen(queue + [next], choice)) {
       is_ahead(kept + [next], chosen(queue + [next], choice))
     }
   }
@@ -90,13 +91,13 @@ pub proof fn withdrawing_stays_ahead(link: Link, kept: [Promise], queue: [Promis
   claim is_ahead_of_all(link, kept.without(place), queue)
 
   prove every choice: Set<DownloadId> {
-    if is_on_time(link, chosen(queue, choice)) {
+    if fits_link(link, chosen(queue, choice)) {
       is_ahead(kept.without(place), chosen(queue, choice))
     }
   } by {
     spec rival = chosen(queue, choice)
-    if is_on_time(link, rival) {
-      if rival.size > 0 { prove ends_in_time(link, rival, rival.size - 1) }
+    if fits_link(link, rival) {
+      if rival.size > 0 { prove is_carried_in_time(link, rival, rival.size - 1) }
 
       largest_can_go(kept, rival, place)
     }

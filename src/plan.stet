@@ -4,14 +4,14 @@ import ./departure { Departure, Millis }
 import ./fewest
 import ./link { Link, Speed }
 import ./promise {
-  DownloadId, PassengerId, Promise, ends_in_time, has_no_repeats, is_in_order, is_on_time,
+  DownloadId, PassengerId, Promise, is_carried_in_time, has_no_repeats, is_in_order, fits_link,
   total_bytes,
 }
 import ./triage { Triage }
 
 pub type Plan { pub readonly link: Link, pub readonly queue: List<Promise> = [] }
   // At the stated speed, every promise is kept before its passenger has to start walking.
-  claim is_on_time(@link, @queue)
+  claim fits_link(@link, @queue)
   claim is_in_order(@queue)
   claim has_no_repeats(@queue)
 
@@ -34,7 +34,7 @@ pub spec fn Plan.has_room_for(self, promise: Promise, outstanding: Size) -> Bool
 }
 
 spec fn is_on_time_from(link: Link, queue: [Promise], first: Size) -> Bool {
-  every at in first..queue.size { ends_in_time(link, queue, at) }
+  every at in first..queue.size { is_carried_in_time(link, queue, at) }
 }
 
 fn place_for(queue: [Promise], promise: Promise) -> Size {
@@ -65,7 +65,7 @@ pub fn Plan.admit(edit self, promise: Promise, outstanding: Size) -> Bool {
 
   // While nothing is outstanding beyond the backlog, no room is kept back.
   claim if outstanding <= @link.backlog {
-    result == is_on_time(@link, with_promise(old @queue, promise))
+    result == fits_link(@link, with_promise(old @queue, promise))
   }
 
   // The promises that were already made stay as they were.
@@ -186,7 +186,7 @@ pub fn Plan.hand_over(edit self, at: Size, bytes: Size) -> List<Promise> {
   proof removing_the_only_promise(@queue, at)
   link = Link { ..@link, backlog: @link.backlog + bytes }
   queue = after_sending(@queue, at, bytes)
-  prove every later in at..queue.size { ends_in_time(link, queue, later) }
+  prove every later in at..queue.size { is_carried_in_time(link, queue, later) }
   prove every later in at + 1..@queue.size {
     queue[later + queue.size - @queue.size] == @queue[later]
   }

@@ -1,4 +1,4 @@
-// A promised download, and what it means for a queue of them to be on time.
+// A promised download, and what it means for a queue of them to fit on the link.
 import ./departure { Departure }
 import ./link { Link }
 
@@ -38,13 +38,14 @@ pub proof fn withdrawals_spare_the_rest(kept: [Promise], withdrawn: [Promise]) {
   }
 }
 
-// If these are sent one after another, the one at `at` ends before its passenger has to leave.
-pub spec fn ends_in_time(link: Link, queue: [Promise], at: Int) -> Bool {
+// If these are sent one after another, the link has carried the one at `at` before its passenger
+// has to leave.
+pub spec fn is_carried_in_time(link: Link, queue: [Promise], at: Int) -> Bool {
   0 <= at < queue.size and total_bytes(queue[..at + 1]) <= link.room_before(queue[at].departure)
 }
 
-pub spec fn is_on_time(link: Link, queue: [Promise]) -> Bool {
-  every at in 0..queue.size { ends_in_time(link, queue, at) }
+pub spec fn fits_link(link: Link, queue: [Promise]) -> Bool {
+  every at in 0..queue.size { is_carried_in_time(link, queue, at) }
 }
 
 // Whoever leaves first is served first.
@@ -59,10 +60,10 @@ pub spec fn is_in_order(queue: [Promise]) -> Bool {
 // If that order is late, so is every other, so no refusal or withdrawal is the order's fault.
 pub proof fn leaving_order_is_best(link: Link, queue: [Promise], other_order: [Promise]) {
   require is_in_order(queue) and is_permutation(queue, other_order)
-  claim if is_on_time(link, other_order) { is_on_time(link, queue) }
+  claim if fits_link(link, other_order) { fits_link(link, queue) }
 
-  if is_on_time(link, other_order) {
-    prove every at in 0..queue.size { ends_in_time(link, queue, at) } by {
+  if fits_link(link, other_order) {
+    prove every at in 0..queue.size { is_carried_in_time(link, queue, at) } by {
       spec due = queue[at].departure
       due_bytes_fit(link, other_order, due)
       prove bytes_due_by(queue[..at + 1], due) <= bytes_due_by(queue, due)
@@ -80,7 +81,7 @@ spec fn bytes_due_by(queue: [Promise], due: Departure) -> Int {
 
 // The last of the promises that are due by some time ends after all the rest of them.
 proof fn due_bytes_fit(link: Link, queue: [Promise], due: Departure) {
-  require is_on_time(link, queue)
+  require fits_link(link, queue)
   require any promise in queue { promise.departure.leave_by() <= due.leave_by() }
   claim bytes_due_by(queue, due) <= link.room_before(due)
 

@@ -1,7 +1,7 @@
 // Chooses which promises to withdraw when a queue no longer fits on the link.
 import ./fewest
 import ./link { Link }
-import ./promise { Promise, ends_in_time, is_in_order, is_on_time, total_bytes }
+import ./promise { Promise, is_carried_in_time, is_in_order, fits_link, total_bytes }
 
 pub data Triage { kept: List<Promise> = [], withdrawn: List<Promise> = [] }
 
@@ -9,13 +9,13 @@ pub data Triage { kept: List<Promise> = [], withdrawn: List<Promise> = [] }
 // lost or lent out, and it leaves alone any passenger whose own promise is still on time.
 pub fn withdraw_late(link: Link, queue: [Promise]) -> Triage {
   proved require is_in_order(queue)
-  claim is_on_time(link, result.kept) and is_in_order(result.kept)
+  claim fits_link(link, result.kept) and is_in_order(result.kept)
   claim is_permutation(result.kept + result.withdrawn, queue)
   claim every at in 0..queue.size {
-    if ends_in_time(link, queue, at) { result.kept.has(queue[at]) }
+    if is_carried_in_time(link, queue, at) { result.kept.has(queue[at]) }
   }
 
-  claim if is_on_time(link, queue) { result.kept == queue and result.withdrawn.is_empty() }
+  claim if fits_link(link, queue) { result.kept == queue and result.withdrawn.is_empty() }
 
   var kept = List<Promise>(), withdrawn = List<Promise>(), total: i128 = 0
   for at, promise in queue {
@@ -37,14 +37,14 @@ pub fn withdraw_late(link: Link, queue: [Promise]) -> Triage {
 // whenever a promise would be late, withdraw the largest so far. Of equals, the newest goes.
 pub fn withdraw_fewest(link: Link, queue: [Promise]) -> Triage {
   proved require is_in_order(queue)
-  claim is_on_time(link, result.kept) and is_in_order(result.kept)
+  claim fits_link(link, result.kept) and is_in_order(result.kept)
   claim is_permutation(result.kept + result.withdrawn, queue)
   claim fewest.no_more_fit(link, queue, result.kept.size)
 
   var kept = List<Promise>(), withdrawn = List<Promise>(), total: i128 = 0
   for at, promise in queue {
     invariant total == total_bytes(kept)
-    invariant is_on_time(link, kept) and is_in_order(kept)
+    invariant fits_link(link, kept) and is_in_order(kept)
     invariant is_permutation(kept + withdrawn, queue[..at])
 
     // This is why the result is the best, as fewest.stet explains.
@@ -80,14 +80,14 @@ fn find_largest(queue: [Promise]) -> Size {
 proof fn one_withdrawal_is_enough(link: Link, kept: [Promise], promise: Promise, place: Int) {
   spec all = kept + [promise]
 
-  require is_on_time(link, kept) and is_in_order(all)
+  require fits_link(link, kept) and is_in_order(all)
   require 0 <= place < all.size and promise.unsent <= all[place].unsent
 
-  claim is_on_time(link, all.without(place))
+  claim fits_link(link, all.without(place))
 
   spec rest = all.without(place)
-  prove every at in 0..rest.size { ends_in_time(link, rest, at) } by {
-    prove ends_in_time(link, kept, at)
+  prove every at in 0..rest.size { is_carried_in_time(link, rest, at) } by {
+    prove is_carried_in_time(link, kept, at)
     if at >= place {
       prove rest[..at + 1] == all[..at + 2].without(place)
       prove total_bytes(rest[..at + 1]) == total_bytes(all[..at + 2]) - all[place].unsent
