@@ -10,7 +10,7 @@ import ./lounge { Lounge, Output, Passenger }
 import ./meter { Meter }
 import ./name { Name }
 import ./notice { Notice, Refusal, Withdrawal }
-import ./plan { Plan }
+import ./plan { Outstanding, Plan }
 import ./promise { DownloadId, PassengerId, Promise, withdrawals_spare_the_rest }
 import ./rejection { Rejection }
 import ./timetable { Boarding }
@@ -106,7 +106,7 @@ pub fn Kiosk.request(edit self, id: PassengerId, wishes: [Wish]) {
 
   // An offer counts as a download until the end of the list, so that all of them can be accepted.
   var offers = List<DownloadId>()
-  outstanding = @lounge.outstanding()
+  outstanding = Outstanding { total: @lounge.outstanding() }
   for wish in wishes {
     invariant @plan.link == old @plan.link and @lounge.last_id >= old @lounge.last_id
     invariant every offer in offers { Int(offer) > old @lounge.last_id }
@@ -156,7 +156,7 @@ spec fn Kiosk.has_time_for(
   id: PassengerId,
   edition: Edition,
   acknowledged: Size,
-  outstanding: Size,
+  outstanding: Outstanding,
 ) -> Bool {
   @lounge.passengers.get(id) is some(passenger)
     and acknowledged <= edition.size
@@ -185,7 +185,7 @@ fn Kiosk.answer_afresh(
   edit self,
   id: PassengerId,
   wish: Wish,
-  outstanding: Size,
+  outstanding: Outstanding,
   edit offers: List<DownloadId>,
 ) -> Notice {
   claim @plan.link == old @plan.link and @lounge.last_id >= old @lounge.last_id
@@ -212,7 +212,7 @@ fn Kiosk.answer(
   edit self,
   id: PassengerId,
   wish: Wish,
-  outstanding: Size,
+  outstanding: Outstanding,
   edit offers: List<DownloadId>,
 ) -> Notice {
   spec before = old self
@@ -272,7 +272,7 @@ fn Kiosk.reserve(
   id: PassengerId,
   edition: Edition,
   acknowledged: Size,
-  outstanding: Size,
+  outstanding: Outstanding,
 ) -> DownloadId? {
   claim (result is not none) == (old self).has_time_for(id, edition, acknowledged, outstanding)
   claim if result is some(started) {

@@ -3,11 +3,14 @@ must only panic explicitly
 
 import ./departure { Departure, Millis }
 
-// Bytes per millisecond, which is the same as kB per second. The most is 10 Gbit/s.
-pub type Speed = Int where 1 <= it <= 1_250_000
+pub const max_speed = 1_250_000  // 10 Gbit/s
+
+// Bytes per millisecond, which is the same as kB per second.
+pub type Speed = Int where 1 <= it <= max_speed
 
 // `backlog` is the bytes that have been handed to the link, and that it has yet to carry at `now`.
-pub data Link { speed: Speed, now: Millis, backlog: Size = 0 }
+// `elapsed` is the milliseconds that have passed, which don't go back when the clock does.
+pub data Link { speed: Speed, now: Millis, backlog: Size = 0, elapsed: Size = 0 }
 
 // How many more bytes the link can carry before a passenger has to leave. It's negative if the link
 // is busy until later than that.
@@ -36,10 +39,12 @@ pub fn Link.is_busy_until(self, now: Millis) -> Bool {
 pub fn Link.at(self, now: Millis) -> Link {
   claim result.now == now and result.speed == @speed
   claim result.backlog == max(@backlog - max(now - @now, 0) * @speed, 0)
+  claim result.elapsed == @elapsed + max(now - @now, 0)
 
   if now <= @now { return Link { ..self, now } }
-  if not @is_busy_until(now) { return Link { ..self, now, backlog: 0 } }
-  Link { ..self, now, backlog: @backlog - Size(i128(now - @now) * @speed) }
+  elapsed = Size.of(@elapsed + (now - @now)) else panic("that's two million years")
+  if not @is_busy_until(now) { return Link { ..self, now, elapsed, backlog: 0 } }
+  Link { ..self, now, elapsed, backlog: @backlog - Size(i128(now - @now) * @speed) }
 }
 
 test "the backlog drains at the link's speed, and stays as it is if the clock goes back" {

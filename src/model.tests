@@ -2,6 +2,7 @@
 // spec, and calls none of the server's code.
 import ./departure { Departure }
 import ./promise { DownloadId, PassengerId, Promise }
+import ./receiver { Receiver }
 
 pub type Kilobytes = Int where 1 <= it <= 6
 pub type Seconds = Int where 0 <= it <= 16
@@ -47,4 +48,49 @@ pub fn most_that_fit(jobs: [Job], chosen: [Job] = []) -> Int {
   without = most_that_fit(jobs[1..], chosen)
   if not some_order_fits(chosen + [first]) { return without }
   max(without, most_that_fit(jobs[1..], chosen + [first]))
+}
+
+// ## Phones with speeds of their own
+
+pub const fast = 4  // The link now carries this many kB a second.
+
+pub type PhoneSpeed = Int where 1 <= it <= fast
+pub type Member = Int where 0 <= it <= 3
+type Flight = Int where 1 <= it <= 4  // They're two seconds apart.
+type Wants = List<(Member, Kilobytes)> where it.size <= 9
+
+pub data Crowd { speeds: [PhoneSpeed; 4], flights: [Flight; 4], wants: Wants }
+
+pub fn Crowd.promises(self) -> List<Promise> {
+  List.filled_by(@wants.size, id => {
+    (who, kilobytes) = @wants[id]
+    Promise {
+      passenger: PassengerId(who),
+      download: DownloadId(id),
+      unsent: kilobytes * 1_000,
+      departure: Departure { boarding: @flights[who] * 2_000, walk_seconds: 0 },
+      receiver: Receiver { speed: @speeds[who] },
+    }
+  })
+}
+
+// They go by time to leave, and each slow phone's are at the place of its last.
+pub fn lined_up(promises: [Promise]) -> List<Promise> {
+  promises.sorted_by(promise => {
+    place = promises.find_last_where(other => {
+      other == promise or (other.passenger == promise.passenger and promise.receiver.speed < fast)
+    })
+
+    (promise.departure.boarding, place else panic("it's there"))
+  })
+}
+
+// In twelfths of a millisecond, every time is a whole number.
+pub fn is_in_time(line: [Promise]) -> Bool {
+  last = line.last() else return true
+  twelfths = line.sum(each => {
+    each.unsent * 12 / (if each.passenger == last.passenger { last.receiver.speed } else { fast })
+  })
+
+  twelfths <= last.departure.boarding * 12 and is_in_time(line[..line.size - 1])
 }

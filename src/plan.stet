@@ -3,38 +3,64 @@
 import ./departure { Departure, Millis }
 import ./fewest
 import ./link { Link, Speed }
-import ./promise {
-  DownloadId, PassengerId, Promise, is_carried_in_time, has_no_repeats, is_in_order, fits_link,
-  total_bytes,
-}
+import ./promise { DownloadId, PassengerId, Promise, has_no_repeats, is_in_order, total_bytes }
+import ./timing { Tally, ends_in_time, is_grouped, is_on_time, spare_after }
 import ./triage { Triage }
 
 pub type Plan { pub readonly link: Link, pub readonly queue: List<Promise> = [] }
-  // At the stated speed, every promise is kept before its passenger has to start walking.
-  claim fits_link(@link, @queue)
+  // At the stated speeds, every promise is kept before its passenger has to start walking.
+  claim is_on_time(@link, @queue)
   claim is_in_order(@queue)
+  claim is_grouped(@link, @queue)
   claim has_no_repeats(@queue)
 
 pub fn Plan.new(speed: Speed, now: Millis) -> Plan { Plan { link: Link { speed, now } } }
 
-// A new promise goes after those whose passengers leave no later.
-spec fn with_promise(queue: [Promise], promise: Promise) -> [Promise] {
+// The bytes that have had their turn, and that passengers could still draw on the link.
+pub data Outstanding { total: Size = 0, of_slow_phones: Map<PassengerId, Size> = Map() }
+
+fn Outstanding.of(self, id: PassengerId) -> Size { @of_slow_phones.get(id) else 0 }
+
+// A new promise goes after those whose passengers leave no later. A slow phone's others move back
+// to stand just before it.
+spec fn with_promise(link: Link, queue: [Promise], promise: Promise) -> [Promise] {
   at = place_for(queue, promise)
-  queue[..at] + [promise] + queue[at..]
+  left_ahead(link, queue, promise)
+    + queue[..at].filter(other => goes_with(link, other, promise))
+    + [promise]
+    + queue[at..]
 }
 
-// Whether this promise, and each one that it goes before, would be on time even if passengers first
-// drew all that's outstanding. It makes no difference to the others.
-pub spec fn Plan.has_room_for(self, promise: Promise, outstanding: Size) -> Bool {
+spec fn left_ahead(link: Link, queue: [Promise], promise: Promise) -> [Promise] {
+  queue[..place_for(queue, promise)].filter(other => not goes_with(link, other, promise))
+}
+
+fn goes_with(link: Link, other: Promise, promise: Promise) -> Bool {
+  other.passenger == promise.passenger and promise.receiver.is_slow(link)
+}
+
+// Whether this promise, those that go with it and each one that it goes before would be on time,
+// even if passengers first drew all that's outstanding. It makes no difference to the others.
+pub spec fn Plan.has_room_for(self, promise: Promise, outstanding: Outstanding) -> Bool {
   is_on_time_from(
-    @link.at_worst(outstanding),
-    with_promise(@queue, promise),
-    place_for(@queue, promise),
+    @link,
+    with_promise(@link, @queue, promise),
+    left_ahead(@link, @queue, promise).size,
+    outstanding,
   )
 }
 
-spec fn is_on_time_from(link: Link, queue: [Promise], first: Size) -> Bool {
-  every at in first..queue.size { is_carried_in_time(link, queue, at) }
+spec fn is_on_time_from(
+  link: Link,
+  queue: [Promise],
+  first: Int,
+  outstanding: Outstanding,
+) -> Bool {
+  worst = link.at_worst(outstanding.total)
+  every at in 0..queue.size {
+    at < first
+      or spare_after(worst, queue[..at], queue[at], outstanding.of(queue[at].passenger)) >= 0
+  }
 }
 
 fn place_for(queue: [Promise], promise: Promise) -> Size {
@@ -44,38 +70,45 @@ fn place_for(queue: [Promise], promise: Promise) -> Size {
     else queue.size
 }
 
-fn check_on_time_from(link: Link, queue: [Promise], first: Size) -> Bool {
-  claim result == is_on_time_from(link, queue, first)
+fn check_on_time_from(link: Link, queue: [Promise], first: Size, outstanding: Outstanding) -> Bool {
+  proved require is_grouped(link, queue)
+  claim result == is_on_time_from(link, queue, first, outstanding)
 
-  var total: i128 = 0
+  worst = link.at_worst(outstanding.total)
+  var tally = Tally {}
   for at, promise in queue {
-    total += promise.unsent
-    if at >= first and total > link.room_before(promise.departure) { return false }
+    tally = tally.plus(promise)
+    if at >= first and tally.spare(worst, promise, outstanding.of(promise.passenger)) < 0 {
+      return false
+    }
   }
 
   true
 }
 
 // Returns whether the promise was made.
-pub fn Plan.admit(edit self, promise: Promise, outstanding: Size) -> Bool {
+pub fn Plan.admit(edit self, promise: Promise, outstanding: Outstanding) -> Bool {
   proved require every other in @queue { other.download != promise.download }
 
   // It's refused only if it would be late, or would make another promise late.
   claim result == (old self).has_room_for(promise, outstanding)
 
-  // While nothing is outstanding beyond the backlog, no room is kept back.
-  claim if outstanding <= @link.backlog {
-    result == fits_link(@link, with_promise(old @queue, promise))
+  // While nothing is outstanding beyond the backlog, or for a slow phone, no room is kept back.
+  claim if outstanding.total <= @link.backlog and outstanding.of_slow_phones.is_empty() {
+    result == is_on_time(@link, with_promise(@link, old @queue, promise))
   }
 
   // The promises that were already made stay as they were.
-  claim @queue == if result { with_promise(old @queue, promise) } else { old @queue }
+  claim @queue == if result { with_promise(@link, old @queue, promise) } else { old @queue }
   claim @link == old @link
 
-  var queue = @queue
   place = place_for(@queue, promise)
-  queue.insert(place, promise)
-  if not check_on_time_from(@link.at_worst(outstanding), queue, place) { return false }
+  var queue = @queue[..place].filter(other => not goes_with(@link, other, promise))
+  first = queue.size
+  queue.extend(@queue[..place].filter(other => goes_with(@link, other, promise)))
+  queue.push(promise)
+  queue.extend(@queue[place..])
+  if not check_on_time_from(@link, queue, first, outstanding) { return false }
   @queue = queue
   true
 }
@@ -124,10 +157,10 @@ pub fn Plan.advance(edit self, now: Millis) -> List<Promise> {
 // The promises that would be late if passengers first drew all that's outstanding.
 pub fn Plan.at_risk(self, outstanding: Size) -> List<Promise> {
   link = @link.at_worst(outstanding)
-  var late = List<Promise>(), total: i128 = 0
+  var late = List<Promise>(), tally = Tally {}
   for promise in @queue {
-    total += promise.unsent
-    if total > link.room_before(promise.departure) { late.push(promise) }
+    tally = tally.plus(promise)
+    if tally.spare(link, promise) < 0 { late.push(promise) }
   }
 
   late
@@ -139,15 +172,12 @@ pub fn Plan.make_way_for(edit self, bytes: Size) {
   claim @link == Link { ..old @link, backlog: @link.backlog }
   claim old @link.backlog <= @link.backlog <= old @link.backlog + bytes
 
-  var spare = i128(bytes), total: i128 = 0
-  for at, promise in @queue {
-    invariant total == total_bytes(@queue[..at]) and 0 <= spare <= bytes
-    invariant every done in 0..at {
-      total_bytes(@queue[..done + 1]) + spare <= @link.room_before(@queue[done].departure)
-    }
-
-    total += promise.unsent
-    spare = min(spare, @link.room_before(promise.departure) - total)
+  // Whatever a promise would be short by, after all of them, has to be left out.
+  link = Link { ..@link, backlog: @link.backlog + bytes }
+  var spare = i128(bytes), tally = Tally {}
+  for promise in @queue {
+    tally = tally.plus(promise)
+    spare = min(spare, bytes + tally.spare(link, promise))
   }
 
   @link = Link { ..@link, backlog: @link.backlog + Size(spare) }
@@ -186,7 +216,7 @@ pub fn Plan.hand_over(edit self, at: Size, bytes: Size) -> List<Promise> {
   proof removing_the_only_promise(@queue, at)
   link = Link { ..@link, backlog: @link.backlog + bytes }
   queue = after_sending(@queue, at, bytes)
-  prove every later in at..queue.size { is_carried_in_time(link, queue, later) }
+  prove every later in at..queue.size { ends_in_time(link, queue, later) }
   prove every later in at + 1..@queue.size {
     queue[later + queue.size - @queue.size] == @queue[later]
   }

@@ -1,41 +1,46 @@
 import ./departure { Departure }
-import ./model { Request, jobs_for, most_that_fit, some_order_fits }
+import ./model { Crowd, Request, jobs_for, most_that_fit, some_order_fits }
+import ./receiver { Receiver }
+
+const nothing = Outstanding {}
 
 test "a download that ends just as the walk begins fits, and one more byte doesn't" {
   var plan = Plan.new(1, 0)
   exact = Request { kilobytes: 5, boarding: 8, walk: 3 }.promise(1)
-  expect not plan.admit(Promise { ..exact, unsent: 5_001 }, 0)
-  expect plan.admit(exact, 0)
+  expect not plan.admit(Promise { ..exact, unsent: 5_001 }, nothing)
+  expect plan.admit(exact, nothing)
 }
 
 test "an urgent request goes first if the others can wait, and is refused if they can't" {
   var plan = Plan.new(1, 0)
-  expect plan.admit(Request { kilobytes: 6, boarding: 8, walk: 0 }.promise(1), 0)
-  expect not plan.admit(Request { kilobytes: 3, boarding: 4, walk: 0 }.promise(2), 0)
-  expect plan.admit(Request { kilobytes: 2, boarding: 4, walk: 0 }.promise(3), 0)
+  expect plan.admit(Request { kilobytes: 6, boarding: 8, walk: 0 }.promise(1), nothing)
+  expect not plan.admit(Request { kilobytes: 3, boarding: 4, walk: 0 }.promise(2), nothing)
+  expect plan.admit(Request { kilobytes: 2, boarding: 4, walk: 0 }.promise(3), nothing)
   expect downloads(plan.queue) == [3, 1]
 
   plan.release(DownloadId(1))
-  expect plan.admit(Request { kilobytes: 6, boarding: 8, walk: 0 }.promise(4), 0)
+  expect plan.admit(Request { kilobytes: 6, boarding: 8, walk: 0 }.promise(4), nothing)
 }
 
 test "room is kept for what's outstanding, of which the backlog is a part" {
   var plan = Plan.new(1, 0)
-  expect plan.admit(Request { kilobytes: 1, boarding: 1, walk: 0 }.promise(1), 0)
+  expect plan.admit(Request { kilobytes: 1, boarding: 1, walk: 0 }.promise(1), nothing)
   expect plan.hand_over(0, 250).is_empty()
 
   // The first promise would be late if all that were drawn, but that isn't this one's doing.
   later = Request { kilobytes: 5, boarding: 8, walk: 0 }.promise(2)
-  expect not plan.admit(later, 2_251)
-  expect plan.admit(later, 2_250)
+  expect not plan.admit(later, Outstanding { total: 2_251 })
+  expect plan.admit(later, Outstanding { total: 2_250 })
 }
 
 test "the largest file fits before a flight in the year 9999, and not before one in the year 0" {
   var plan = Plan.new(1_250_000, 1_800_000_000_000)
   huge = Promise { ..Request { kilobytes: 1, boarding: 0, walk: 0 }.promise(1), unsent: 1 << 56 }
   for (boarding, fits) in [(253_402_300_799_000, true), (-62_167_219_200_000, false)] {
-    expect plan.admit(Promise { ..huge, departure: Departure { boarding, walk_seconds: 0 } }, 0)
-      == fits
+    expect plan.admit(
+      Promise { ..huge, departure: Departure { boarding, walk_seconds: 0 } },
+      nothing,
+    ) == fits
   }
 }
 
@@ -45,7 +50,7 @@ test "a request is admitted exactly when some order would keep every promise" (
   var plan = Plan.new(1, 0), admitted = List<Request>()
   for id, request in requests {
     fits = some_order_fits(jobs_for(admitted + [request]))
-    expect plan.admit(request.promise(id), 0) == fits
+    expect plan.admit(request.promise(id), nothing) == fits
     if fits { admitted.push(request) }
   }
 }
@@ -56,7 +61,7 @@ test "served in order, each promise is carried before its passenger leaves" (
   requests: List<Request>,
 ) {
   var plan = Plan.new(1, 0), now = 0
-  for id, request in requests { _ = plan.admit(request.promise(id), 0) }
+  for id, request in requests { _ = plan.admit(request.promise(id), nothing) }
   while plan.queue.first() is some(next) {
     leave_by = next.departure.leave_by()
     expect plan.hand_over(0, 500).is_empty()
@@ -68,8 +73,8 @@ test "served in order, each promise is carried before its passenger leaves" (
 
 test "a promise that's passed over uses up its slack, and then only that one is withdrawn" {
   var plan = Plan.new(1, 0)
-  expect plan.admit(Request { kilobytes: 2, boarding: 3, walk: 0 }.promise(1), 0)
-  expect plan.admit(Request { kilobytes: 6, boarding: 8, walk: 0 }.promise(2), 0)
+  expect plan.admit(Request { kilobytes: 2, boarding: 3, walk: 0 }.promise(1), nothing)
+  expect plan.admit(Request { kilobytes: 6, boarding: 8, walk: 0 }.promise(2), nothing)
   expect plan.hand_over(1, 1_000).is_empty()
   expect downloads(plan.hand_over(1, 1)) == [1]
   expect downloads(plan.queue) == [2]
@@ -77,8 +82,8 @@ test "a promise that's passed over uses up its slack, and then only that one is 
 
 test "bytes that cross out of turn delay promises, but only as far as all of them can wait" {
   var plan = Plan.new(1, 0)
-  expect plan.admit(Request { kilobytes: 2, boarding: 5, walk: 0 }.promise(1), 0)
-  expect plan.admit(Request { kilobytes: 4, boarding: 8, walk: 0 }.promise(2), 0)
+  expect plan.admit(Request { kilobytes: 2, boarding: 5, walk: 0 }.promise(1), nothing)
+  expect plan.admit(Request { kilobytes: 4, boarding: 8, walk: 0 }.promise(2), nothing)
   plan.make_way_for(1_500)
   expect plan.link.backlog == 1_500
   plan.make_way_for(1_500)
@@ -87,8 +92,8 @@ test "bytes that cross out of turn delay promises, but only as far as all of the
 
 test "time that the link spends idle is lost" {
   var plan = Plan.new(1, 0)
-  expect plan.admit(Request { kilobytes: 2, boarding: 3, walk: 0 }.promise(1), 0)
-  expect plan.admit(Request { kilobytes: 6, boarding: 8, walk: 0 }.promise(2), 0)
+  expect plan.admit(Request { kilobytes: 2, boarding: 3, walk: 0 }.promise(1), nothing)
+  expect plan.admit(Request { kilobytes: 6, boarding: 8, walk: 0 }.promise(2), nothing)
   expect downloads(plan.advance(1_500)) == [1]
   expect plan.advance(2_000).is_empty()
   expect downloads(plan.advance(2_001)) == [2]
@@ -99,7 +104,7 @@ fn moved_earlier(requests: [Request]) -> (Plan, List<Promise>) {
   var plan = Plan.new(1, 0), departures = Map<PassengerId, Departure>()
   for id, request in requests {
     far_off = Departure { boarding: 1_000_000, walk_seconds: 0 }
-    expect plan.admit(Promise { ..request.promise(id), departure: far_off }, 0)
+    expect plan.admit(Promise { ..request.promise(id), departure: far_off }, nothing)
     departures[PassengerId(id)] = request.departure()
   }
 
@@ -122,4 +127,62 @@ test "no choice or order would keep more promises" (requests: FewRequests) {
   expect some_order_fits(jobs_for(downloads(plan.queue).map(id => requests[id])))
   expect (downloads(plan.queue) + downloads(withdrawn)).sorted()
     == List.filled_by(requests.size, id => id)
+}
+
+// ## Slow phones
+
+// These are for a link that carries 10 bytes a millisecond.
+fn promise_to(who: Int, speed: Speed, download: Int, unsent: Size, leave_by: Millis) -> Promise {
+  Promise {
+    passenger: PassengerId(who),
+    download: DownloadId(download),
+    unsent,
+    departure: Departure { boarding: leave_by, walk_seconds: 0 },
+    receiver: Receiver { speed },
+  }
+}
+
+test "others' bytes count at the link's speed, and a slow phone's own at its speed" {
+  var plan = Plan.new(10, 0)
+  expect plan.admit(promise_to(1, 10, 1, 4_000, 500), nothing)
+  expect not plan.admit(promise_to(2, 3, 2, 1_801, 1_000), nothing)
+  expect plan.admit(promise_to(2, 3, 2, 1_500, 1_000), nothing)
+
+  // She has 100 ms to spare, and those after her only wait for the link.
+  expect not plan.admit(promise_to(3, 10, 3, 1_001, 999), nothing)
+  expect plan.admit(promise_to(3, 10, 3, 1_000, 999), nothing)
+  expect not plan.admit(promise_to(4, 10, 4, 3_501, 1_000), nothing)
+  expect plan.admit(promise_to(4, 10, 4, 3_500, 1_000), nothing)
+}
+
+test "a slow phone's downloads stand together, at the place of the last" {
+  (speed, order) = each((9, [2, 1, 3]), (10, [1, 2, 3]))
+  var plan = Plan.new(10, 0)
+  for at, who in [1, 2, 1] {
+    expect plan.admit(promise_to(who, speed, at + 1, 9, 1_000), nothing)
+  }
+
+  expect downloads(plan.queue) == order
+}
+
+test "what a slow phone has in hand or outstanding counts at its own speed" {
+  var plan = Plan.new(10, 0)
+  (handed, own, total, most) =
+    each((200, 0, 0, 1_800), (200, 600, 600, 1_400), (0, 600, 1_600, 1_200))
+  outstanding = Outstanding { total, of_slow_phones: Map.of_pairs([(PassengerId(1), Size(own))]) }
+  promise = Promise { ..promise_to(1, 2, 1, most, 1_000), receiver: Receiver { speed: 2, handed } }
+  expect not plan.admit(Promise { ..promise, unsent: most + 1 }, outstanding)
+  expect plan.admit(promise, outstanding)
+}
+
+test "whatever the speeds, a request is admitted exactly when the whole line is in time" (
+  crowd: Crowd,
+) {
+  var plan = Plan.new(model.fast, 0), line = List<Promise>()
+  for promise in crowd.promises() {
+    longer = model.lined_up(line + [promise])
+    expect plan.admit(promise, nothing) == model.is_in_time(longer)
+    if model.is_in_time(longer) { line = longer }
+    expect plan.queue == line
+  }
 }

@@ -1,6 +1,7 @@
 // A promised download, and what it means for a queue of them to fit on the link.
 import ./departure { Departure }
 import ./link { Link }
+import ./receiver { Receiver }
 
 pub type PassengerId = distinct Int
 pub type DownloadId = distinct Int
@@ -10,6 +11,7 @@ pub data Promise {
   download: DownloadId,
   unsent: Size,  // the bytes that still need their turn on the link
   departure: Departure,
+  receiver: Receiver = Receiver {},
 }
 
 // The same promise, with its passenger's new departure if they have one.

@@ -2,6 +2,7 @@
 import ./fewest
 import ./link { Link }
 import ./promise { Promise, is_carried_in_time, is_in_order, fits_link, total_bytes }
+import ./timing { Tally, ends_in_time, is_on_time }
 
 pub data Triage { kept: List<Promise> = [], withdrawn: List<Promise> = [] }
 
@@ -9,22 +10,21 @@ pub data Triage { kept: List<Promise> = [], withdrawn: List<Promise> = [] }
 // lost or lent out, and it leaves alone any passenger whose own promise is still on time.
 pub fn withdraw_late(link: Link, queue: [Promise]) -> Triage {
   proved require is_in_order(queue)
-  claim fits_link(link, result.kept) and is_in_order(result.kept)
+  claim is_on_time(link, result.kept) and is_in_order(result.kept)
   claim is_permutation(result.kept + result.withdrawn, queue)
   claim every at in 0..queue.size {
-    if is_carried_in_time(link, queue, at) { result.kept.has(queue[at]) }
+    if ends_in_time(link, queue, at) { result.kept.has(queue[at]) }
   }
 
-  claim if fits_link(link, queue) { result.kept == queue and result.withdrawn.is_empty() }
+  claim if is_on_time(link, queue) { result.kept == queue and result.withdrawn.is_empty() }
 
-  var kept = List<Promise>(), withdrawn = List<Promise>(), total: i128 = 0
+  var kept = List<Promise>(), withdrawn = List<Promise>(), tally = Tally {}
   for at, promise in queue {
-    invariant total == total_bytes(kept) and total <= total_bytes(queue[..at])
     invariant is_permutation(kept + withdrawn, queue[..at])
 
-    if total + promise.unsent <= link.room_before(promise.departure) {
+    if tally.plus(promise).spare(link, promise) >= 0 {
       kept.push(promise)
-      total += promise.unsent
+      tally = tally.plus(promise)
     } else {
       withdrawn.push(promise)
     }
