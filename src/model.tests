@@ -56,7 +56,7 @@ pub const fast = 4  // The link now carries this many kB a second.
 
 pub type PhoneSpeed = Int where 1 <= it <= fast
 pub type Member = Int where 0 <= it <= 3
-type Flight = Int where 1 <= it <= 4  // They're two seconds apart.
+pub type Flight = Int where 1 <= it <= 4  // They're two seconds apart.
 type Wants = List<(Member, Kilobytes)> where it.size <= 9
 
 pub data Crowd { speeds: [PhoneSpeed; 4], flights: [Flight; 4], wants: Wants }
@@ -93,4 +93,16 @@ pub fn is_in_time(line: [Promise]) -> Bool {
   })
 
   twelfths <= last.departure.boarding * 12 and is_in_time(line[..line.size - 1])
+}
+
+// More promises are better, and then fewer bytes.
+pub fn score(line: [Promise]) -> (Int, Int) { (line.size, -line.sum(promise => promise.unsent)) }
+
+// Tries every choice of promises to withdraw.
+pub fn best_score(line: [Promise], kept: [Promise] = []) -> (Int, Int) {
+  first = line.first() else return score(kept)
+  without = best_score(line[1..], kept)
+  if not is_in_time(kept + [first]) { return without }
+  with_it = best_score(line[1..], kept + [first])
+  if without < with_it { with_it } else { without }
 }

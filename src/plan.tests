@@ -1,5 +1,5 @@
 import ./departure { Departure }
-import ./model { Crowd, Request, jobs_for, most_that_fit, some_order_fits }
+import ./model { Crowd, Flight, Request, jobs_for, most_that_fit, some_order_fits }
 import ./receiver { Receiver }
 
 const nothing = Outstanding {}
@@ -185,4 +185,35 @@ test "whatever the speeds, a request is admitted exactly when the whole line is 
     if model.is_in_time(longer) { line = longer }
     expect plan.queue == line
   }
+}
+
+test "whatever the speeds, no choice would keep more promises, or as many with fewer bytes" (
+  crowd: Crowd,
+  earlier_flights: [Flight; 4],
+) {
+  var plan = Plan.new(model.fast, 0), departures = Map<PassengerId, Departure>()
+  for promise in crowd.promises() {
+    boarding = earlier_flights[Int(promise.passenger)] * 100_000
+    expect plan.admit(
+      Promise { ..promise, departure: Departure { boarding, walk_seconds: 0 } },
+      nothing,
+    )
+    departures[promise.passenger] = promise.departure
+  }
+
+  line = model.lined_up(downloads(plan.queue).map(id => crowd.promises()[id]))
+  withdrawn = plan.reschedule(departures)
+  expect plan.queue == line.filter(promise => not withdrawn.has(promise))
+  expect model.is_in_time(plan.queue)
+  expect model.score(plan.queue) == model.best_score(line)
+}
+
+test "of slow phones' equal promises, the newest go" {
+  var plan = Plan.new(10, 0)
+  for at, who in [1, 1, 2, 2] {
+    expect plan.admit(promise_to(who, 5, at, 500, 9_000), nothing)
+  }
+
+  soon = Departure { boarding: 200, walk_seconds: 0 }
+  expect downloads(plan.reschedule(Map.of([1, 2], who => (PassengerId(who), soon)))) == [3]
 }

@@ -2,6 +2,7 @@
 import ./fewest
 import ./link { Link }
 import ./promise { Promise, is_carried_in_time, is_in_order, fits_link, total_bytes }
+import ./search
 import ./timing { Tally, ends_in_time, is_on_time }
 
 pub data Triage { kept: List<Promise> = [], withdrawn: List<Promise> = [] }
@@ -33,9 +34,22 @@ pub fn withdraw_late(link: Link, queue: [Promise]) -> Triage {
   Triage { kept, withdrawn }
 }
 
-// Withdraws as few promises as it can. This is Moore and Hodgson's rule: go through the queue, and
-// whenever a promise would be late, withdraw the largest so far. Of equals, the newest goes.
+// Withdraws as few promises as it can, and of equally few, those that leave the fewest bytes.
 pub fn withdraw_fewest(link: Link, queue: [Promise]) -> Triage {
+  if not queue.any(promise => promise.receiver.is_slow(link)) {
+    return withdraw_largest(link, queue)
+  }
+
+  choice = search.best_choice(link, queue)
+  Triage {
+    kept: queue.filter(promise => choice.has(promise.download)),
+    withdrawn: queue.filter(promise => not choice.has(promise.download)),
+  }
+}
+
+// If only the link's speed matters, Moore and Hodgson's rule is enough: go through the queue, and
+// whenever a promise would be late, withdraw the largest so far. Of equals, the newest goes.
+fn withdraw_largest(link: Link, queue: [Promise]) -> Triage {
   proved require is_in_order(queue)
   claim fits_link(link, result.kept) and is_in_order(result.kept)
   claim is_permutation(result.kept + result.withdrawn, queue)
