@@ -74,6 +74,7 @@ fn reject(id: PassengerId, reason: Rejection) {
 
 fn carry_out(library: Library, id: PassengerId, command: PassengerCommand) {
   match command {
+    :speed(speed) => hub.change_for(id, kiosk => kiosk.set_speed(id, speed))
     :titles => {
       titles = library.titles()
       hub.change_for(id, kiosk => kiosk.tell(id, :titles(titles)))

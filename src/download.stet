@@ -3,6 +3,7 @@ import ./departure { Departure }
 import ./library { Edition, Piece }
 import ./link { Link }
 import ./promise { DownloadId, PassengerId, Promise }
+import ./receiver { Receiver }
 
 const max_piece_size = 64 << 10
 
@@ -32,11 +33,16 @@ pub fn Download.ungranted(self) -> Size { @edition.size - @granted }
 
 pub fn Download.unwritten(self) -> Size { @edition.size - @sent }
 
-pub fn Download.promise(self, passenger: PassengerId, departure: Departure) -> Promise {
+pub fn Download.promise(
+  self,
+  passenger: PassengerId,
+  departure: Departure,
+  receiver: Receiver,
+) -> Promise {
   claim result.unsent == @ungranted()
   claim result.departure == departure
 
-  Promise { passenger, download: @id, unsent: @ungranted(), departure }
+  Promise { passenger, download: @id, unsent: @ungranted(), departure, receiver }
 }
 
 pub fn Download.grant(edit self, bytes: Size) {

@@ -12,6 +12,7 @@ import ./name { Name }
 import ./notice { Notice, Refusal, Withdrawal }
 import ./plan { Outstanding, Plan }
 import ./promise { DownloadId, PassengerId, Promise, withdrawals_spare_the_rest }
+import ./receiver { Receiver }
 import ./rejection { Rejection }
 import ./timetable { Boarding }
 
@@ -106,7 +107,11 @@ pub fn Kiosk.request(edit self, id: PassengerId, wishes: [Wish]) {
 
   // An offer counts as a download until the end of the list, so that all of them can be accepted.
   var offers = List<DownloadId>()
-  outstanding = Outstanding { total: @lounge.outstanding() }
+  outstanding = Outstanding {
+    total: @lounge.outstanding(),
+    of_slow_phones: @lounge.outstanding_of_slow_phones(@plan.link),
+  }
+
   for wish in wishes {
     invariant @plan.link == old @plan.link and @lounge.last_id >= old @lounge.last_id
     invariant every offer in offers { Int(offer) > old @lounge.last_id }
@@ -287,10 +292,42 @@ fn Kiosk.reserve(
   claim every promise in old @plan.queue { @plan.queue.has(promise) }
 
   download = Download.new(@lounge.next_download_id(), edition, acknowledged)
-  promise = download.promise(id, @lounge.passengers.at(id).boarding.departure)
+  promise = @promise_of(id, download)
   if not @plan.admit(promise, outstanding) { return none }
   @lounge.start_download(id, download)
   download.id
+}
+
+fn Kiosk.promise_of(self, id: PassengerId, download: Download) -> Promise {
+  passenger = @lounge.passengers.at(id)
+  download.promise(id, passenger.boarding.departure, passenger.receiver)
+}
+
+// ## A phone's own speed
+
+pub fn Kiosk.set_speed(edit self, id: PassengerId, speed: Speed) {
+  link = @plan.link
+  was = @lounge.passengers.at(id).receiver
+  receiver = was.at_speed(speed, link)
+  @lounge.tell(id, :speed(receiver.speed_on(link)))
+  if speed >= was.speed_on(link) { return @speed_up(id, receiver) }
+
+  while not @slow_down(id, receiver) {
+    largest = @lounge.passengers.at(id).downloads.max_by(each => (each.unwritten(), Int(each.id)))
+    @withdraw_behind(id, largest else panic("one of them is late"))
+  }
+}
+
+fn Kiosk.speed_up(edit self, id: PassengerId, receiver: Receiver) {
+  @plan.speed_up(id, receiver)
+  @lounge.set_receiver(id, receiver)
+}
+
+// Returns false if one of the passenger's downloads would be late.
+fn Kiosk.slow_down(edit self, id: PassengerId, receiver: Receiver) -> Bool {
+  if not @plan.slow_down(id, receiver, @lounge.passengers.at(id).outstanding()) { return false }
+  @lounge.set_receiver(id, receiver)
+  true
 }
 
 // ## Changes to the timetable
@@ -499,14 +536,14 @@ fn Kiosk.withdraw_laggard(edit self) {
   @withdraw_behind(id, largest else panic("it has one"))
 }
 
-// Withdraws each download whose unwritten bytes even the whole link couldn't send in time.
+// Withdraws each download whose unwritten bytes the passenger's speed couldn't send in time.
 fn Kiosk.withdraw_hopeless(edit self, id: PassengerId) {
   claim @plan.link == old @plan.link
   claim lounge.tells_of_losses(@lounge, old @lounge, :behind)
   claim lounge.keeps_news(@lounge, old @lounge) and lounge.keeps_flights(@lounge, old @lounge)
   claim every promise in old @plan.queue { promise.passenger == id or @plan.queue.has(promise) }
   claim @lounge.passengers.get(id) is some(passenger) and every download in passenger.downloads {
-    not download.is_stranded(@plan.link, passenger.boarding.departure)
+    not download.is_stranded(passenger.own_link(@plan.link), passenger.boarding.departure)
   }
 
   while @lounge.passengers.at(id).first_stranded(@plan.link) is some(download) {
@@ -521,7 +558,7 @@ fn Kiosk.withdraw_behind(edit self, id: PassengerId, download: Download) {
   claim lounge.tells_of_losses(@lounge, old @lounge, :behind)
   claim every promise in old @plan.queue { promise.passenger == id or @plan.queue.has(promise) }
 
-  promise = download.promise(id, @lounge.passengers.at(id).boarding.departure)
+  promise = @promise_of(id, download)
   @plan.release(download.id)
   @lounge.report_withdrawn([promise], :behind)
 }
@@ -683,11 +720,13 @@ pub fn Kiosk.take_to_wake(edit self) -> List<PassengerId> { @lounge.take_to_wake
 pub fn Kiosk.has_output(self, id: PassengerId) -> Bool { @lounge.has_output(id) }
 
 pub fn Kiosk.take_output(edit self, id: PassengerId) -> Output {
-  // No piece is sent unless the whole link could still send it and the rest of its file in time.
+  // No piece is sent unless the link and the phone are both fast enough for it and the rest of its
+  // file in time.
   claim if result.piece is some(piece) {
     @lounge.passengers.get(id) is some(passenger)
       and piece.edition.size - piece.offset
-        <= (passenger.boarding.departure.leave_by() - @plan.link.now) * @plan.link.speed
+        <= (passenger.boarding.departure.leave_by() - @plan.link.now)
+          * min(@plan.link.speed, passenger.receiver.speed)
   }
 
   // Nobody else's promise suffers for it.

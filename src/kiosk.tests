@@ -434,6 +434,104 @@ test "a new gate is announced, even if the time to leave is the same" {
   expect kiosk.take_output(ann).notices == [:boarding(moved)]
 }
 
+// ## A phone's own speed
+
+// Here the link carries 10,000 kB a second.
+const film = wish("film", [60_000, 15_000])
+const small_film = wish("film", [15_000])
+const city_guide = wish("guide", [10_000])
+
+fn Kiosk.state_speed(edit self, id: PassengerId, speed: Speed) -> List<Text> {
+  @set_speed(id, speed)
+  @news(id)
+}
+
+fn Kiosk.arrive_with_speed(edit self, leave_at: Int, speed: Speed) -> PassengerId {
+  id = @arrive(leave_at)
+  expect @state_speed(id, speed) == ["SPEED {speed}"]
+  id
+}
+
+fn Kiosk.expect_promised(edit self, id: PassengerId, wishes: [Wish]) {
+  expect @ask(id, wishes).all(line => line.starts_with("PROMISED"))
+}
+
+test "wishes and offers go by the phone's speed, which covers all of its downloads" {
+  var kiosk = Kiosk.new(10_000, 0)
+  ann = kiosk.arrive_with_speed(20, 1_000)
+  expect kiosk.ask(ann, [film]) == ["OFFER film/15000 15000000"]
+  expect kiosk.ask(ann, [small_film, city_guide])
+    == ["PROMISED film/15000 15000000 v", "REFUSED guide time"]
+}
+
+test "a resume goes by the phone's speed, which ends with the connection" {
+  var kiosk = Kiosk.new(10_000, 0)
+  ann = kiosk.arrive_with_speed(20, 1_000)
+  expect kiosk.ask_for_rest(ann, film, 30_000_000) == ["OFFER film/15000 15000000"]
+  expect kiosk.ask_for_rest(ann, film, 45_000_000) == ["PROMISED film/60000 60000000 v"]
+  kiosk.dismiss_holder_of("pass 0")
+  expect kiosk.ask(kiosk.arrive(20), [film]) == ["PROMISED film/60000 60000000 v"]
+}
+
+test "two large downloads go to keep two or three slow ones, but not to keep one" {
+  var kiosk = Kiosk.new(10_000, 0)
+  fast = List.filled_by(2, _ => kiosk.arrive(100))
+  slow = List.filled_by(each(1..=3), _ => kiosk.arrive_with_speed(3_600, 100))
+  for id in fast { kiosk.expect_promised(id, [wish("epic", [400_000])]) }
+  for id in slow { kiosk.expect_promised(id, [city_guide]) }
+  kiosk.fill_link()
+
+  kiosk.move([(slow[0], 120)])
+  expect kiosk.withdrawals(fast + slow)
+    == if slow.size == 1 {
+      ["WITHDRAWN guide/10000 moved"]
+    } else {
+      List<Text>.filled(2, "WITHDRAWN epic/400000 moved")
+    }
+}
+
+test "a lower speed withdraws the largest, and the newest of equals, until the rest are in time" {
+  var kiosk = Kiosk.new(10_000, 0)
+  ann = kiosk.arrive(10)
+  kiosk.expect_promised(ann, [wish("a", [20]), wish("b", [30]), wish("c", [20]), wish("d", [10])])
+  (speed, count) = each((8, 0), (7, 1), (5, 1), (4, 2), (1, 3))
+  gone = ["b/30", "c/20", "a/20"][..count].map(edition => "WITHDRAWN {edition} behind")
+  expect kiosk.state_speed(ann, speed) == ["SPEED {speed}"] + gone
+}
+
+test "a lower speed has to allow for the passenger's own outstanding bytes, and nobody else's" {
+  var kiosk = Kiosk.new(10_000, 0)
+  kiosk.expect_promised(kiosk.arrive(3_600), [film])
+  _ = kiosk.run_until(5, [])
+  ann = kiosk.arrive(15)
+  kiosk.expect_promised(ann, [city_guide])
+  kiosk.fill_link()
+  expect kiosk.state_speed(ann, 1_000) == ["SPEED 1000"]
+  expect kiosk.state_speed(ann, 999) == ["SPEED 999", "WITHDRAWN guide/10000 behind"]
+}
+
+test "once a lower speed has cost the last download, the rest are judged at their own place" {
+  var kiosk = Kiosk.new(10_000, 0)
+  ann = kiosk.arrive(12)
+  kiosk.expect_promised(ann, [city_guide])
+  kiosk.expect_promised(kiosk.arrive(12), [film])
+  kiosk.expect_promised(ann, [small_film])
+  expect kiosk.state_speed(ann, 1_000) == ["SPEED 1000", "WITHDRAWN film/15000 behind"]
+}
+
+// Bo has no time to spare once he has slowed down, so Ann's first can't go back ahead of him.
+test "neither a higher speed nor a cancellation takes back a place in the line" {
+  var kiosk = Kiosk.new(10_000, 0)
+  (ann, bo) = (kiosk.arrive_with_speed(10, 5_000), kiosk.arrive(10))
+  for id in [ann, bo] { kiosk.expect_promised(id, [city_guide]) }
+  kiosk.expect_promised(ann, [small_film])
+  expect kiosk.state_speed(bo, 1_000) == ["SPEED 1000"]
+
+  if each(false, true) { kiosk.withdraw(ann, small_film.editions[0].id, :canceled) }
+  expect kiosk.state_speed(ann, 50_000).last() == "SPEED 10000"
+  expect kiosk.plan.queue[0].passenger == bo
+}
+
 // ## A full kiosk
 
 test "a newcomer replaces a passenger who is idle or should have left, and never one who's waiting" {
@@ -510,7 +608,7 @@ fn Traveler.hear(edit self, notice: Notice, step: Step) {
       // Someone who keeps up only loses a promise by canceling it or by a change of gate.
       expect @has_stalled or reason is :canceled or (reason is :moved and step is :move(_, _))
     }
-    :welcome(_) | :boarding(_) | :offer(_) | :refused(_, _) => {}
+    :welcome(_) | :boarding(_) | :speed(_) | :offer(_) | :refused(_, _) => {}
     :titles(_) | :editions(_) | :rejected(_) => panic("only the clerk says that")
   }
 }

@@ -35,7 +35,7 @@ pub fn Ledger.hear(edit self, who: Who, notice: Notice) {
       @owed.push(Owed { who, edition, received: @resumes_at, acknowledged: @resumes_at })
     :done(edition) => if @find(who, edition) is some(at) { expect @owed.remove(at).left() == 0 }
     :withdrawn(edition, _) => _ = @owed.remove(@find(who, edition) else panic("it isn't owed"))
-    :welcome(_) | :boarding(_) | :offer(_) | :refused(_, _) => {}
+    :welcome(_) | :boarding(_) | :speed(_) | :offer(_) | :refused(_, _) => {}
     :titles(_) | :editions(_) | :rejected(_) => panic("only the clerk says that")
   }
 }

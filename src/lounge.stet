@@ -8,6 +8,7 @@ import ./meter { Pace, Reading }
 import ./name { Name }
 import ./notice { Notice, Withdrawal }
 import ./promise { DownloadId, PassengerId, Promise }
+import ./receiver { Receiver }
 import ./rejection { Rejection }
 import ./timetable { Boarding }
 
@@ -21,6 +22,7 @@ pub data Passenger {
   pass: Text,  // a secret by which a new connection can replace this one
   flight: Name,
   boarding: Boarding,
+  receiver: Receiver = Receiver {},
   downloads: List<Download> = [],
   notices: List<Notice> = [],  // what they have yet to be told
   queued: Size = 0,  // the most that their connection may still hold of the pieces it was given
@@ -32,6 +34,11 @@ pub data Passenger {
 }
 
 pub fn Passenger.leave_by(self) -> Int { @boarding.departure.leave_by() }
+
+// As much of the link as their phone can take.
+pub fn Passenger.own_link(self, link: Link) -> Link {
+  Link { ..link, speed: @receiver.speed_on(link) }
+}
 
 // The bytes that have had their turn, and that the passenger could still draw on the link.
 pub fn Passenger.outstanding(self) -> Size { @waiting() + max(@unacknowledged(), @queued) }
@@ -99,7 +106,9 @@ pub fn Passenger.find(self, edition: EditionId) -> Size? {
 }
 
 pub fn Passenger.first_stranded(self, link: Link) -> Download? {
-  copy @downloads.first_where(download => download.is_stranded(link, @boarding.departure))
+  copy @downloads.first_where(
+    download => download.is_stranded(@own_link(link), @boarding.departure)
+  )
 }
 
 fn Passenger.next_to_send(self) -> Size? {
@@ -148,6 +157,7 @@ spec fn share_no_id(mine: [Download], theirs: [Download]) -> Bool {
 pub spec fn Lounge.is_owed(self, promise: Promise) -> Bool {
   @passengers.get(promise.passenger) is some(passenger)
     and promise.departure == passenger.boarding.departure
+    and promise.receiver == passenger.receiver
     and promise.unsent > 0
     and any download in passenger.downloads {
       download.id == promise.download and download.granted + promise.unsent == download.edition.size
@@ -245,6 +255,15 @@ pub fn Lounge.total(self, bytes_of: fn(Passenger) -> Size) -> Size {
 }
 
 pub fn Lounge.outstanding(self) -> Size { @total(passenger => passenger.outstanding()) }
+
+pub fn Lounge.outstanding_of_slow_phones(self, link: Link) -> Map<PassengerId, Size> {
+  slow = @passengers.keys_where((_, each) => each.receiver.is_slow(link))
+  Map.of(slow, id => (id, @passengers.at(id).outstanding()))
+}
+
+pub fn Lounge.set_receiver(edit self, id: PassengerId, receiver: Receiver) {
+  @passengers.at_to_edit(id).receiver = receiver
+}
 
 pub fn Lounge.count_drawn(edit self, id: PassengerId, bytes: Size) {
   claim owe_the_same(self, old self)
@@ -372,7 +391,9 @@ pub fn Lounge.stranded_by(self, boarding_of: fn(Name) -> Boarding?, link: Link) 
     departure = boarding_of(passenger.flight)?.departure else continue
     if departure.leave_by() >= passenger.boarding.departure.leave_by() { continue }
     for download in passenger.downloads {
-      if download.is_stranded(link, departure) { stranded.push(download.promise(id, departure)) }
+      if download.is_stranded(passenger.own_link(link), departure) {
+        stranded.push(download.promise(id, departure, passenger.receiver))
+      }
     }
   }
 
@@ -388,7 +409,8 @@ pub spec fn Lounge.would_strand(
   @passengers.get(promise.passenger) is some(passenger)
     and boarding_of(passenger.flight) is some(boarding)
     and any download in passenger.downloads {
-      download.id == promise.download and download.is_stranded(link, boarding.departure)
+      download.id == promise.download
+        and download.is_stranded(passenger.own_link(link), boarding.departure)
     }
 }
 
@@ -430,10 +452,11 @@ pub fn Lounge.next_download_id(self) -> DownloadId { DownloadId(@last_id + 1) }
 
 pub fn Lounge.start_download(edit self, id: PassengerId, download: Download) {
   require download.id == @next_download_id() and download.ungranted() > 0
+  spec passenger = (old @passengers).at(id)
   claim every promise: Promise {
     @is_owed(promise)
       == ((old self).is_owed(promise)
-        or promise == download.promise(id, (old @passengers).at(id).boarding.departure))
+        or promise == download.promise(id, passenger.boarding.departure, passenger.receiver))
   }
 
   @last_id += 1

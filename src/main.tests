@@ -227,6 +227,20 @@ test "a passenger who disconnects frees the link" {
   })
 }
 
+test "a phone states its speed, and anything else after SPEED changes nothing" {
+  with_airport(link_speed: 10_000, () => {
+    _ = arrive("ann", 10s)
+    expect send("ann", "SPEED 2500") == "SPEED 2500"
+    for speed in [50_000, 1_250_000] { expect send("ann", "SPEED {speed}") == "SPEED 10000" }
+    expect send("ann", "SPEED 1") == "SPEED 1"
+    for rest in [" 0", " 1250001", " 2.5", "", " -5", " +5", " 5 5", " {"9".repeat(30)}"] {
+      expect send("ann", "SPEED{rest}") == "ERR bad"
+    }
+
+    expect send("ann", "WANT film") == "OFFER film/sd 8000"
+  })
+}
+
 // ## Downloads
 
 test "a wish list arrives whole, at the link's speed" {

@@ -1,5 +1,6 @@
 // What the kiosk tells a passenger.
 import ./library { Edition, EditionId }
+import ./link { Speed }
 import ./name { Name }
 import ./rejection { Rejection }
 import ./timetable { Boarding }
@@ -12,7 +13,7 @@ pub type Refusal =
 
 pub type Withdrawal =
   | moved       // A flight or a gate changed, and there's no longer time for everything.
-  | behind      // The passenger, or the server, didn't keep up with the link.
+  | behind      // The passenger, or the server, didn't keep up, or their new speed is too low.
   | canceled    // The passenger asked for that.
   | changed     // The file was changed.
   | unreadable  // The file was removed, or the disk failed.
@@ -20,6 +21,7 @@ pub type Withdrawal =
 pub type Notice =
   | welcome(pass: Text)
   | boarding(Boarding)
+  | speed(Speed)
   | titles(List<Name>)
   | editions(List<Edition>)
   | rejected(Rejection)

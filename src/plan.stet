@@ -4,6 +4,7 @@ import ./departure { Departure, Millis }
 import ./fewest
 import ./link { Link, Speed }
 import ./promise { DownloadId, PassengerId, Promise, has_no_repeats, is_in_order, total_bytes }
+import ./receiver { Receiver }
 import ./timing { Tally, ends_in_time, is_grouped, is_on_time, spare_after }
 import ./triage { Triage }
 
@@ -132,6 +133,26 @@ proof fn removing_the_only_promise(queue: [Promise], at: Int) {
 
   spec download = queue[at].download
   prove queue[..at].count(promise => promise.download == download) == 0
+}
+
+// Nobody changes place, so nobody else can be made late.
+pub fn Plan.speed_up(edit self, id: PassengerId, receiver: Receiver) {
+  @queue = @queue.map(promise => promise.with_receiver(id, receiver))
+}
+
+// Moves a passenger's promises back to the last of them, at a lower speed. Returns false if they'd
+// be late, after the bytes that are `outstanding` for that passenger.
+pub fn Plan.slow_down(edit self, id: PassengerId, receiver: Receiver, outstanding: Size) -> Bool {
+  last = @queue.find_last_where(promise => promise.passenger == id) else return true
+  slowed = @queue[..=last].map(promise => promise.with_receiver(id, receiver))
+  var queue = slowed.filter(promise => promise.passenger != id)
+  first = queue.size
+  queue.extend(slowed.filter(promise => promise.passenger == id))
+
+  own = Outstanding { total: outstanding, of_slow_phones: Map.of_pairs([(id, outstanding)]) }
+  if not check_on_time_from(@link, queue, first, own) { return false }
+  @queue = queue + @queue[last + 1..]
+  true
 }
 
 // Moves to a new time, and returns the promises that had to be withdrawn.

@@ -19,6 +19,11 @@ pub fn Promise.moved(self, departures: Map<PassengerId, Departure>) -> Promise {
   Promise { ..self, departure: departures.get(@passenger) else @departure }
 }
 
+// The same promise, with that receiver if it's to that passenger.
+pub fn Promise.with_receiver(self, id: PassengerId, receiver: Receiver) -> Promise {
+  Promise { ..self, receiver: if @passenger == id { receiver } else { @receiver } }
+}
+
 pub spec fn total_bytes(queue: [Promise]) -> Int {
   claim result >= 0
 

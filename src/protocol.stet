@@ -3,6 +3,7 @@ import crc
 import time
 import ./departure { WalkSeconds }
 import ./library { Edition, EditionId, Piece }
+import ./link { Speed }
 import ./name { Name }
 import ./notice { Notice }
 import ./rejection { Rejection }
@@ -23,6 +24,7 @@ pub type StaffCommand =
 pub data Wanted { title: Name, edition: Name? }
 
 pub type PassengerCommand =
+  | speed(Speed)
   | titles
   | editions(title: Name)
   | want(List<Wanted>)
@@ -55,6 +57,7 @@ pub fn parse_staff_command(line: [u8]) -> StaffCommand? {
 pub fn parse_passenger_command(line: [u8]) -> PassengerCommand? {
   words = (try line.utf8()).words().list()
   match words {
+    ["SPEED", speed] => :speed(try Speed.of(try speed.parse_digits(10)))
     ["TITLES"] => :titles
     ["EDITIONS", title] => :editions(try Name.of(title))
     ["WANT", _, ..] => :want(try parse_wish_list(words[1..]))
@@ -108,6 +111,7 @@ pub fn notice_line(notice: Notice) -> Text {
   match notice {
     :welcome(pass) => "WELCOME {pass}\n"
     :boarding(boarding) => boarding_line(boarding)
+    :speed(speed) => "SPEED {speed}\n"
     :titles(titles) => titles_reply(titles)
     :editions(editions) => editions_reply(editions)
     :rejected(reason) => rejection_line(reason)

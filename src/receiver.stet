@@ -9,11 +9,19 @@ pub data Receiver {
 
 pub fn Receiver.is_slow(self, link: Link) -> Bool { @speed < link.speed }
 
+pub fn Receiver.speed_on(self, link: Link) -> Speed { min(@speed, link.speed) }
+
 // What it has been handed, and has yet to take at its stated speed. The link's own backlog covers
 // that for a phone that isn't slow.
 pub fn Receiver.backlog(self, link: Link) -> Size {
   taken = i128(link.elapsed - @handed_at) * @speed
   if not @is_slow(link) or taken >= @handed { 0 } else { Size(@handed - taken) }
+}
+
+// At a lower speed, its backlog still ends when it would have.
+pub fn Receiver.at_speed(self, speed: Speed, link: Link) -> Receiver {
+  handed = Size(i128(@backlog(link)) * min(speed, @speed) / @speed)
+  Receiver { speed, handed, handed_at: link.elapsed }
 }
 
 // How much longer it takes over some bytes than the link does. Like all of the plan's times, that's
