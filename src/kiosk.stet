@@ -107,6 +107,7 @@ pub fn Kiosk.request(edit self, id: PassengerId, wishes: [Wish]) {
 
   // An offer counts as a download until the end of the list, so that all of them can be accepted.
   var offers = List<DownloadId>()
+  before = @plan
   outstanding = Outstanding {
     total: @lounge.outstanding(),
     of_slow_phones: @lounge.outstanding_of_slow_phones(@plan.link),
@@ -129,6 +130,10 @@ pub fn Kiosk.request(edit self, id: PassengerId, wishes: [Wish]) {
 
     @end_download(id, offer)
   }
+
+  // A slow phone's downloads moved back to join its offers, and only a promise may leave them
+  // there.
+  if @plan.queue.size == before.queue.size { @plan = before }
 }
 
 // Decides afresh on the rest of an edition. If it's still being sent, as when a piece has failed

@@ -473,6 +473,15 @@ test "a resume goes by the phone's speed, which ends with the connection" {
   expect kiosk.ask(kiosk.arrive(20), [film]) == ["PROMISED film/60000 60000000 v"]
 }
 
+test "an offer doesn't cost a slow phone its place in the line" {
+  var kiosk = Kiosk.new(10_000, 0)
+  ann = kiosk.arrive_with_speed(20, 1_000)
+  kiosk.expect_promised(ann, [city_guide])
+  kiosk.expect_promised(kiosk.arrive(20), [film])
+  expect kiosk.ask(ann, [wish("map", [9_000, 1])]) == ["OFFER map/1 1000"]
+  kiosk.expect_promised(kiosk.arrive(10), [wish("epic", [100_000])])
+}
+
 test "two large downloads go to keep two or three slow ones, but not to keep one" {
   var kiosk = Kiosk.new(10_000, 0)
   fast = List.filled_by(2, _ => kiosk.arrive(100))
