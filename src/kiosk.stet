@@ -609,7 +609,9 @@ pub fn Kiosk.fill_link(edit self) {
     spec before = @lounge
     @lounge.grant(promise, bytes, @plan.link)
     proof lounge.losses_add_up(old @lounge, before, @lounge, :behind)
-    withdrawn = @plan.hand_over(at, bytes)
+    var round = @plan.start_round(at)
+    round.hand_over(bytes)
+    withdrawn = @plan.end_round(round)
     prove every other: Promise {
       (@plan.queue + withdrawn).has(other) == @lounge.is_owed(other)
     }

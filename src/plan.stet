@@ -5,6 +5,7 @@ import ./fewest
 import ./link { Link, Speed }
 import ./promise { DownloadId, PassengerId, Promise, has_no_repeats, is_in_order, total_bytes }
 import ./receiver { Receiver }
+import ./round { Round }
 import ./timing { Tally, ends_in_time, is_grouped, is_on_time, spare_after }
 import ./triage { Triage }
 
@@ -204,68 +205,24 @@ pub fn Plan.make_way_for(edit self, bytes: Size) {
   @link = Link { ..@link, backlog: @link.backlog + Size(spare) }
 }
 
-// Hands some bytes of the promise at `at` to the link, and returns the promises that had to be
-// withdrawn. A promise leaves the queue with its last byte.
-pub fn Plan.hand_over(edit self, at: Size, bytes: Size) -> List<Promise> {
-  require at < @queue.size and bytes <= @queue[at].unsent
-  claim @link == Link { ..old @link, backlog: old @link.backlog + bytes }
+// The round passes over the promises before `first`.
+pub fn Plan.start_round(self, first: Size) -> Round { Round.new(@link, @queue, first) }
 
-  // The link will have carried these bytes before their passenger has to leave.
-  claim @link.room_before(old @queue[at].departure) >= 0
+// Returns the promises that had to be withdrawn.
+pub fn Plan.end_round(edit self, round: Round) -> List<Promise> {
+  claim @link == round.link
 
   // Only a promise that was passed over can suffer for it.
-  claim if at == 0 { result.is_empty() }
-  spec served = old @queue[at]
-  claim if bytes < served.unsent {
-    @queue.has(Promise { ..served, unsent: served.unsent - bytes })
-  }
+  claim if round.at == 0 { result.is_empty() }
+  claim every later in round.at..round.queue.size { @queue.has(round.queue[later]) }
 
-  claim every later in at + 1..old @queue.size { @queue.has(old @queue[later]) }
-
-  // Only the promise that's served shrinks, and each one that's left is either kept or returned.
-  claim is_permutation(@queue + result, after_sending(old @queue, at, bytes))
+  // Each one is either kept or returned.
+  claim is_permutation(@queue + result, round.queue)
   claim has_no_repeats(@queue + result)
-  claim every promise: Promise {
-    (@queue + result).has(promise)
-      == if promise.download == served.download {
-        bytes < served.unsent and promise == Promise { ..served, unsent: served.unsent - bytes }
-      } else {
-        (old @queue).has(promise)
-      }
-  }
 
-  proof removing_the_only_promise(@queue, at)
-  link = Link { ..@link, backlog: @link.backlog + bytes }
-  queue = after_sending(@queue, at, bytes)
-  prove every later in at..queue.size { ends_in_time(link, queue, later) }
-  prove every later in at + 1..@queue.size {
-    queue[later + queue.size - @queue.size] == @queue[later]
-  }
-
-  Triage { kept, withdrawn } = triage.withdraw_late(link, queue)
-  self = Plan { link, queue: kept }
+  Triage { kept, withdrawn } = triage.withdraw_late(round.link, round.queue)
+  self = Plan { link: round.link, queue: kept }
   withdrawn
-}
-
-fn after_sending(queue: [Promise], at: Size, bytes: Size) -> List<Promise> {
-  require at < queue.size and bytes <= queue[at].unsent
-  spec gone = if bytes == queue[at].unsent { 1 } else { 0 }
-  claim result.size == queue.size - gone
-  claim result
-    == if gone == 1 {
-      queue.without(at)
-    } else {
-      queue.with_item_at(at, Promise { ..queue[at], unsent: queue[at].unsent - bytes })
-    }
-
-  claim every i in at..result.size {
-    result[i].departure == queue[i + gone].departure
-      and total_bytes(result[..i + 1]) == total_bytes(queue[..i + gone + 1]) - bytes
-  }
-
-  var rest = copy queue
-  if bytes == rest[at].unsent { _ = rest.remove(at) } else { rest[at].unsent -= bytes }
-  rest
 }
 
 // Gives some passengers new departures, and returns the promises that had to be withdrawn.

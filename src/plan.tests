@@ -4,6 +4,13 @@ import ./receiver { Receiver }
 
 const nothing = Outstanding {}
 
+// This is a round with just one turn.
+fn Plan.hand_over(edit self, at: Size, bytes: Size) -> List<Promise> {
+  var round = @start_round(at)
+  round.hand_over(bytes)
+  @end_round(round)
+}
+
 test "a download that ends just as the walk begins fits, and one more byte doesn't" {
   var plan = Plan.new(1, 0)
   exact = Request { kilobytes: 5, boarding: 8, walk: 3 }.promise(1)
