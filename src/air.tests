@@ -4,6 +4,7 @@ import random
 import ./departure { Departure }
 import ./kiosk { Kiosk, Wish }
 import ./library { Edition, EditionId, Piece }
+import ./link { Speed }
 import ./notice { Notice }
 import ./promise { PassengerId }
 import ./timetable { Boarding }
@@ -36,8 +37,9 @@ pub fn Device.is_done_in_time(self) -> Bool { @heard == "done" and @heard_at <= 
 
 pub data Air {
   speed: Int = speed,
-  buffer: Size = 4_000_000,   // what a connection holds
-  max_burst: Size = 170_000,  // what a phone may read before its ACKs arrive
+  buffer: Size = 4_000_000,    // what a connection holds
+  max_burst: Size = 170_000,   // what a phone may read before its ACKs arrive
+  megabyte: Size = 1_000_000,  // A test of small files can make it less.
   kiosk: Kiosk = Kiosk.new(speed, 0),
   devices: List<Device> = [],
   now: Int = 0,
@@ -47,16 +49,24 @@ pub data Air {
   jitter: random.Rng? = none,  // This makes the timer as uneven as a real one.
 }
 
-// A new passenger asks for a file. Returns their place in `devices`.
-pub fn Air.ask(edit self, megabytes: Int, ms_left: Int, is_awake: Bool = true) -> Size {
+// A new passenger asks for a file, and reads at any speed that they've stated. Returns their place
+// in `devices`.
+pub fn Air.ask(
+  edit self,
+  megabytes: Int,
+  ms_left: Int,
+  is_awake: Bool = true,
+  stated: Speed? = none,
+) -> Size {
   who = @devices.size
   departure = Departure { boarding: @now + ms_left, walk_seconds: 0 }
   id = @kiosk.join("pass {who}", "KL{who}", Boarding { gate: "A1", departure })
-  size = megabytes * 1_000_000
+  if stated is some(pace) { @kiosk.set_speed(id, pace) }
+  size = megabytes * @megabyte
   edition = Edition { id: file, size, version: "v" }
   @kiosk.request(id, [Wish { title: "file", editions: [edition] }])
 
-  var device = Device { id, leave_by: departure.leave_by(), is_awake }
+  var device = Device { id, leave_by: departure.leave_by(), is_awake, pace: stated else speed }
   for notice in @kiosk.take_output(id).notices { device.hear(notice, @now) }
   @devices.push(device)
   who
@@ -217,7 +227,7 @@ test "phones that stall ahead of a promise pay for the time that they lose" {
 }
 
 type Seconds = Int where 0 <= it <= 6
-type Megabytes = Int where 1 <= it <= 40
+pub type Megabytes = Int where 1 <= it <= 40
 type Pace = Int where 1 <= it <= 10  // MB a second
 type Spare = Int where 0 <= it <= 8
 
@@ -251,11 +261,11 @@ fn Air.run_with(edit self, sleepers: [Sleeper], until: Int) {
 }
 
 // The least time for which the kiosk would promise this, to a tenth of a second.
-fn Air.least_ms_for(self, megabytes: Int) -> Int {
-  var ms = megabytes * 100
+pub fn Air.least_ms_for(self, megabytes: Int, stated: Speed? = none) -> Int {
+  var ms = megabytes * @megabyte / (stated else speed)
   loop {
     var trial = copy self
-    who = trial.ask(megabytes, ms)
+    who = trial.ask(megabytes, ms, stated: stated)
     if trial.devices[who].heard == "promised" { return ms }
     ms += 100
   }
@@ -385,10 +395,10 @@ test "slow phones that fall behind again and again leave the next two passengers
   air.expect_kept(sleepers, who, megabytes)
 }
 
-type Tenths = Int where 0 <= it <= 60  // of a second
-type Buffer = Int where 2 <= it <= 40  // in units of 100 kB
+pub type Tenths = Int where 0 <= it <= 60  // of a second
+pub type Buffer = Int where 2 <= it <= 40  // in units of 100 kB
 
-fn uneven_air(buffer: Buffer, seed: u8) -> Air {
+pub fn uneven_air(buffer: Buffer, seed: u8) -> Air {
   Air { buffer: buffer * 100_000, jitter: random.new(seed) }
 }
 
@@ -465,14 +475,14 @@ fn Air.run_through(edit self, stalls: [Stall], until: Int) {
 // ## A fast phone that pauses
 
 // The phone reads nothing from that time on, for that long.
-fn Air.pause(edit self, who: Size, at: Int, ms: Int) {
+pub fn Air.pause(edit self, who: Size, at: Int, ms: Int) {
   @run(at - @now)
   @devices[who].is_awake = false
   @run(ms)
   @devices[who].is_awake = true
 }
 
-fn Air.expect_done_by(edit self, who: Size, time: Int) {
+pub fn Air.expect_done_by(edit self, who: Size, time: Int) {
   while @devices[who].heard == "promised" and @now <= time { @run(step_ms) }
   expect @devices[who].heard == "done"
   expect @devices[who].heard_at <= time
@@ -601,7 +611,7 @@ test "a slow phone with time to spare and a fast one with little both finish" {
   air.expect_done_by(bo, 31_500)
 }
 
-type Percent = Int where 1 <= it <= 99
+pub type Percent = Int where 1 <= it <= 99
 
 test "however slow a phone is, it and the fast one after it both finish if there's time" (
   percent: Percent,

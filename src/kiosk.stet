@@ -20,11 +20,12 @@ const max_passengers = 1_000
 const max_downloads_each = 10
 
 // The link is handed its bytes a little early, so that it doesn't go idle when a timer is late. Its
-// backlog is refilled to the first of these once it has fallen to the second.
+// backlog is refilled to the first of these once it has fallen to the second, and so is a slow
+// phone's.
 const full_backlog_ms = 250
 const low_backlog_ms = 200
 
-// A passenger who has this much of the link's time outstanding is passed over. It's the most that
+// A passenger who has this much outstanding, at their own speed, is passed over. It's the most that
 // one stall can leave to cross the link later, and it has to cover the backlog and a late ACK.
 const window_ms = 1_000
 
@@ -35,7 +36,16 @@ const spare_to_retry_ms = 750
 // Once the link has been full for this long, a crowded passenger is left to catch up.
 const catch_up_after_ms = 2_000
 
-pub type Kiosk { plan: Plan, lounge: Lounge = Lounge(), meter: Meter, may_catch_up: Bool = false }
+type BacklogMs = Int where 0 <= it <= full_backlog_ms
+
+pub type Kiosk {
+  plan: Plan,
+  lounge: Lounge = Lounge(),
+  meter: Meter,
+  may_catch_up: Bool = false,
+  paced_ms: BacklogMs = 0,     // how much longer the slow phones' latest turns will last them
+  has_new_work: Bool = false,  // There's been a promise or a new speed since the link was filled.
+}
   // The plan has a promise for each download that needs the link, and has no others.
   claim every promise: Promise { @plan.queue.has(promise) == @lounge.is_owed(promise) }
 
@@ -300,6 +310,7 @@ fn Kiosk.reserve(
   promise = @promise_of(id, download)
   if not @plan.admit(promise, outstanding) { return none }
   @lounge.start_download(id, download)
+  @has_new_work = true
   download.id
 }
 
@@ -315,6 +326,7 @@ pub fn Kiosk.set_speed(edit self, id: PassengerId, speed: Speed) {
   was = @lounge.passengers.at(id).receiver
   receiver = was.at_speed(speed, link)
   @lounge.tell(id, :speed(receiver.speed_on(link)))
+  @has_new_work = true
   if speed >= was.speed_on(link) { return @speed_up(id, receiver) }
 
   while not @slow_down(id, receiver) {
@@ -443,6 +455,7 @@ pub fn Kiosk.advance(edit self, now: Millis) {
   claim lounge.tells_of_losses(@lounge, old @lounge, :behind)
   claim if old @plan.link.is_busy_until(now) { @plan.queue == old @plan.queue }
 
+  @paced_ms = max(@paced_ms - max(now - @plan.link.now, 0), 0)
   withdrawn = @plan.advance(now)
   proof withdrawals_spare_the_rest(@plan.queue, withdrawn)
   @lounge.report_withdrawn(withdrawn, :behind)
@@ -588,37 +601,83 @@ pub fn Kiosk.fill_link(edit self) {
   speed = @plan.link.speed
   if @plan.link.backlog > low_backlog_ms * speed { return }
 
-  while @plan.link.backlog < full_backlog_ms * speed {
-    // Each turn takes the same bytes from a promise and from its download.
-    invariant every promise: Promise { @plan.queue.has(promise) == @lounge.is_owed(promise) }
+  // Slow phones may never fill the link, and to top them up at every change would make their pieces
+  // tiny. So until they run low, only new work gets a turn, and only for as long as theirs last.
+  is_early = @paced_ms > low_backlog_ms
+  if is_early and not @has_new_work { return }
+  ms = if is_early { @paced_ms } else { full_backlog_ms }
+  @has_new_work = false
 
-    at = @plan.queue.find_where(promise => @window_left(promise.passenger) > 0) else return
-    promise = @plan.queue[at]
+  while @plan.link.backlog < ms * speed {
+    at = @plan.queue.find_where(promise => allowance(@passenger_of(promise), @plan.link, ms) > 0)
+      else return
 
     // Whoever competed with a crowded passenger would make them look slow, and so keep their turn.
-    if @comes_after(at, other => other.is_crowded) or @is_catching_up(promise.passenger) {
-      @plan.make_way_for(full_backlog_ms * speed - @plan.link.backlog)
-      if @plan.link.backlog == full_backlog_ms * speed { return }
+    is_in_the_way =
+      @comes_after(at, other => other.is_crowded) or @is_catching_up(@plan.queue[at].passenger)
+    if is_in_the_way {
+      @plan.make_way_for(ms * speed - @plan.link.backlog)
+      if @plan.link.backlog == ms * speed { return }
 
       // Some promise can't wait, but that isn't for someone to pay who has only been crowded.
       if @comes_after(at, other => keeps_link_busy(other, @plan.link)) { return }
     }
 
-    backlog_left = full_backlog_ms * speed - @plan.link.backlog
-    bytes = min(promise.unsent, min(backlog_left, @window_left(promise.passenger)))
-    spec before = @lounge
-    @lounge.grant(promise, bytes, @plan.link)
-    proof lounge.losses_add_up(old @lounge, before, @lounge, :behind)
-    var round = @plan.start_round(at)
-    round.hand_over(bytes)
-    withdrawn = @plan.end_round(round)
-    prove every other: Promise {
-      (@plan.queue + withdrawn).has(other) == @lounge.is_owed(other)
+    count = @round_size(at, other => if is_in_the_way {
+      keeps_link_busy(other, @plan.link)
+    } else {
+      other.is_crowded
+    })
+
+    @give_turns(at, count, ms)
+  }
+}
+
+fn Kiosk.passenger_of(self, promise: Promise) -> read Passenger {
+  @lounge.passengers.at(promise.passenger)
+}
+
+// What a slow phone leaves goes down the queue in the same round. That stops short of such a
+// passenger, and of any promise that may come after their last turn.
+fn Kiosk.round_size(self, first: Size, is_such: fn(Passenger) -> Bool) -> Size {
+  promise = @plan.queue[first]
+  if not promise.receiver.is_slow(@plan.link) or is_such(@passenger_of(promise)) { return 1 }
+
+  such = Set.of(@lounge.passengers.keys_where((_, other) => is_such(other)))
+  due = such
+    .filter(id => @lounge.passengers.at(id).is_finishing())
+    .map(id => @lounge.passengers.at(id).leave_by())
+    .min()
+
+  rest = @plan.queue[first + 1..]
+  end = rest.find_where(next => {
+    such.has(next.passenger) or (due is some(time) and time <= next.departure.leave_by())
+  })
+
+  1 + (end else rest.size)
+}
+
+// Offers `count` promises a turn each, until the link has work for `ms`.
+fn Kiosk.give_turns(edit self, first: Size, count: Size, ms: BacklogMs) {
+  var round = @plan.start_round(first)
+  for _ in 0..count {
+    (link, promise) = (round.link, round.queue[round.at])
+    room = ms * link.speed - link.backlog
+    if room <= 0 { break }
+
+    bytes =
+      min(promise.unsent, min(room, allowance(@lounge.passengers.at(promise.passenger), link, ms)))
+    if bytes > 0 {
+      @lounge.grant(promise, bytes, link)
+      round.hand_over(bytes)
+      if promise.receiver.is_slow(link) { @paced_ms = ms }
     }
 
-    proof withdrawals_spare_the_rest(@plan.queue, withdrawn)
-    @lounge.report_withdrawn(withdrawn, :behind)
+    if bytes < promise.unsent { round.move_on() }
   }
+
+  withdrawn = @plan.end_round(round)
+  @lounge.report_withdrawn(withdrawn, :behind)
 }
 
 // Whether the promise at `at` comes after a download of such a passenger, even one that has had its
@@ -662,10 +721,12 @@ spec fn Kiosk.is_link_crowded(self) -> Bool {
   }
 }
 
-fn Kiosk.window_left(self, id: PassengerId) -> Int {
-  passenger = @lounge.passengers.at(id)
-  if passenger.is_held_back and passenger.is_lagging(@plan.link) { return 0 }
-  window_ms * @plan.link.speed - passenger.outstanding()
+// The most that a passenger may be given now, if bytes are handed over up to `ms` early.
+fn allowance(passenger: Passenger, link: Link, ms: BacklogMs) -> Int {
+  if passenger.is_held_back and passenger.is_lagging(link) { return 0 }
+  receiver = passenger.receiver
+  speed = receiver.speed_on(link)
+  min(window_ms * speed - passenger.outstanding(), ms * speed - receiver.backlog(link))
 }
 
 pub fn Kiosk.acknowledge(edit self, id: PassengerId, edition: EditionId, bytes: Size) {

@@ -541,6 +541,34 @@ test "neither a higher speed nor a cancellation takes back a place in the line" 
   expect kiosk.plan.queue[0].passenger == bo
 }
 
+test "a slow phone is sent its speed and 250 ms, for all its downloads, however often it's stated" {
+  var kiosk = Kiosk.new(10_000, 0)
+  ann = kiosk.arrive_with_speed(25, 1_000)
+  kiosk.expect_promised(ann, [city_guide, small_film])
+  for second in 0..5 {
+    _ = kiosk.run_until(second, [ann])
+    _ = kiosk.state_speed(ann, 1_000)
+  }
+
+  expect kiosk.run_until(25, [ann]) == ["9750 DONE guide/10000", "24750 DONE film/15000"]
+}
+
+test "a slow phone's pieces aren't made tiny, and a newcomer doesn't wait for its next turn" {
+  var kiosk = Kiosk.new(10_000, 0), sizes = List<Int>()
+  ann = kiosk.arrive_with_speed(3_600, 10)
+  kiosk.expect_promised(ann, [city_guide])
+  for now in 0..=100 {
+    kiosk.advance(now)
+    bo = kiosk.arrive_with_speed(7_200, 1)
+    kiosk.expect_promised(bo, [wish("map", [1])])
+    kiosk.fill_link()
+    expect kiosk.has_output(bo)
+    if kiosk.deliver(ann).piece is some(piece) { sizes.push(piece.size) }
+  }
+
+  expect sizes == [2_500, 500, 500]
+}
+
 // ## A full kiosk
 
 test "a newcomer replaces a passenger who is idle or should have left, and never one who's waiting" {

@@ -59,7 +59,7 @@ pub fn Passenger.waiting(self) -> Size {
 // turn.
 pub fn Passenger.is_lagging(self, link: Link) -> Bool {
   ms_allowed = (keeping_up_ms - (link.now - @last_turn)).clamp(0, keeping_up_ms)
-  @outstanding() > ms_allowed * link.speed
+  @outstanding() > ms_allowed * @receiver.speed_on(link)
 }
 
 // Whether they lag, and not just because others have crowded the link.
@@ -487,6 +487,7 @@ pub fn Lounge.grant(edit self, promise: Promise, bytes: Size, link: Link) {
 
   edit passenger = @passengers.at_to_edit(promise.passenger)
   passenger.note_turn(link)
+  passenger.receiver = passenger.receiver.after_turn(bytes, link)
   passenger.downloads[passenger.place_of(promise.download)].grant(bytes)
   @to_wake.push(promise.passenger)
 }

@@ -18,6 +18,11 @@ pub fn Receiver.backlog(self, link: Link) -> Size {
   if not @is_slow(link) or taken >= @handed { 0 } else { Size(@handed - taken) }
 }
 
+pub fn Receiver.after_turn(self, bytes: Size, link: Link) -> Receiver {
+  if not @is_slow(link) { return self }
+  Receiver { ..self, handed: @backlog(link) + bytes, handed_at: link.elapsed }
+}
+
 // At a lower speed, its backlog still ends when it would have.
 pub fn Receiver.at_speed(self, speed: Speed, link: Link) -> Receiver {
   handed = Size(i128(@backlog(link)) * min(speed, @speed) / @speed)

@@ -2,6 +2,7 @@
 // only checked at the end, so a turn takes the same time however long the queue is.
 import ./link { Link }
 import ./promise { Promise }
+import ./receiver { Receiver }
 
 pub type Round {
   pub readonly link: Link,
@@ -25,8 +26,23 @@ pub fn Round.hand_over(edit self, bytes: Size) {
   // Only the promise that's served shrinks.
   claim @queue == after_sending(old @queue, @at, bytes)
 
+  promise = @queue[@at]
+  if promise.receiver.is_slow(@link) {
+    set_receiver(edit @queue, @at, promise.receiver.after_turn(bytes, @link))
+  }
+
   if bytes == @queue[@at].unsent { _ = @queue.remove(@at) } else { @queue[@at].unsent -= bytes }
   @link = Link { ..@link, backlog: @link.backlog + bytes }
+}
+
+// A slow phone's promises stand together, and the first of them is at `first`.
+fn set_receiver(edit queue: List<Promise>, first: Size, receiver: Receiver) {
+  id = queue[first].passenger
+  var at = first
+  while at < queue.size and queue[at].passenger == id {
+    queue[at].receiver = receiver
+    at += 1
+  }
 }
 
 spec fn after_sending(queue: [Promise], at: Size, bytes: Size) -> [Promise] {
