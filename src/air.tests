@@ -22,6 +22,7 @@ pub data Device {
   leave_by: Int,
   is_awake: Bool = true,
   pace: Int = speed,  // the most that it reads in a millisecond
+  stated: Speed? = none,
   busy_until_us: Int = 0,
   unread: Deque<Message> = Deque(),
   written: Size = 0,
@@ -66,7 +67,14 @@ pub fn Air.ask(
   edition = Edition { id: file, size, version: "v" }
   @kiosk.request(id, [Wish { title: "file", editions: [edition] }])
 
-  var device = Device { id, leave_by: departure.leave_by(), is_awake, pace: stated else speed }
+  var device = Device {
+    id,
+    leave_by: departure.leave_by(),
+    is_awake,
+    stated,
+    pace: stated else speed,
+  }
+
   for notice in @kiosk.take_output(id).notices { device.hear(notice, @now) }
   @devices.push(device)
   who
@@ -82,6 +90,12 @@ fn Device.hear(edit self, notice: Notice, now: Int) {
   }
 
   @heard_at = now
+}
+
+pub fn Air.move_all(edit self, leave_by: Int) {
+  departure = Departure { boarding: leave_by, walk_seconds: 0 }
+  @kiosk.follow_timetable(_ => Boarding { gate: "A1", departure })
+  for edit device in @devices { device.leave_by = leave_by }
 }
 
 pub fn Air.wake_all(edit self) {
@@ -116,12 +130,13 @@ fn Air.write_to(edit self, who: Size) {
   }
 }
 
-// While a phone has more to read, its ACKs come in bursts.
+// While a phone has more to read, its ACKs come in bursts, of up to 100 ms at a stated speed.
 fn Air.read_acks(edit self, who: Size) {
   edit device = @devices[who]
   queued = device.written - device.received
   burst = device.received - device.acknowledged
-  if burst > 0 and (queued == 0 or burst >= min(@buffer / 3, @max_burst)) {
+  most = min(@max_burst, device.stated.map(stated => stated * 100) else @max_burst)
+  if burst > 0 and (queued == 0 or burst >= min(@buffer / 3, most)) {
     device.acknowledged = device.received
     device.acks.push_back((@now + device.ack_delay_ms, device.received))
     @kiosk.note_queue(device.id, queued)
@@ -145,7 +160,13 @@ fn Air.carry(edit self) {
 
 fn Air.read_next(edit self, who: Size) -> Bool {
   edit device = @devices[who]
-  if not device.is_awake or device.busy_until_us >= (@now + step_ms) * 1_000 { return false }
+
+  // To keep to a speed on a shared link, a phone has to be able to get a little ahead of it.
+  ahead_ms = if device.stated is none { 0 } else { 20 }
+  if not device.is_awake or device.busy_until_us >= (@now + step_ms + ahead_ms) * 1_000 {
+    return false
+  }
+
   match device.unread.pop_front() else return false {
     :notice(notice) => device.hear(notice, @now)
     :piece(piece) => {
@@ -402,8 +423,8 @@ pub fn uneven_air(buffer: Buffer, seed: u8) -> Air {
   Air { buffer: buffer * 100_000, jitter: random.new(seed) }
 }
 
-data Stall { begins: Tenths, lasts: Tenths }
-type Stalls = List<Stall> where it.size <= 8
+pub data Stall { begins: Tenths, lasts: Tenths }
+pub type Stalls = List<Stall> where it.size <= 8
 
 test "whenever others stall and wake, each costs a fast phone no more than a second" (
   stalls: Stalls,
@@ -462,7 +483,7 @@ test "a crowd that wakes costs a second each, even when it makes pieces seconds 
   air.expect_done_by(eve, air.devices[eve].leave_by)
 }
 
-fn Air.run_through(edit self, stalls: [Stall], until: Int) {
+pub fn Air.run_through(edit self, stalls: [Stall], until: Int) {
   while @now < until {
     for who, stall in stalls {
       @devices[who].is_awake = not (0 <= @now / 100 - stall.begins < stall.lasts)

@@ -5,7 +5,7 @@ import ./link { Link }
 import ./promise { DownloadId, PassengerId, Promise }
 import ./receiver { Receiver }
 
-const max_piece_size = 64 << 10
+pub const max_piece_size = 64 << 10
 
 // Each count is of bytes from the start of the file.
 pub type Download {

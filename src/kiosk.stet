@@ -337,13 +337,13 @@ pub fn Kiosk.set_speed(edit self, id: PassengerId, speed: Speed) {
 
 fn Kiosk.speed_up(edit self, id: PassengerId, receiver: Receiver) {
   @plan.speed_up(id, receiver)
-  @lounge.set_receiver(id, receiver)
+  @lounge.set_receiver(id, receiver, @plan.link)
 }
 
 // Returns false if one of the passenger's downloads would be late.
 fn Kiosk.slow_down(edit self, id: PassengerId, receiver: Receiver) -> Bool {
   if not @plan.slow_down(id, receiver, @lounge.passengers.at(id).outstanding()) { return false }
-  @lounge.set_receiver(id, receiver)
+  @lounge.set_receiver(id, receiver, @plan.link)
   true
 }
 
@@ -607,6 +607,7 @@ pub fn Kiosk.fill_link(edit self) {
   if is_early and not @has_new_work { return }
   ms = if is_early { @paced_ms } else { full_backlog_ms }
   @has_new_work = false
+  @keep_shares(ms)
 
   while @plan.link.backlog < ms * speed {
     at = @plan.queue.find_where(promise => allowance(@passenger_of(promise), @plan.link, ms) > 0)
@@ -631,6 +632,21 @@ pub fn Kiosk.fill_link(edit self) {
 
     @give_turns(at, count, ms)
   }
+}
+
+// A slow phone that misses turns may still be drawing older bytes at its full speed. If its share
+// of the link were lent then, the borrower would crowd it for good.
+fn Kiosk.keep_shares(edit self, ms: BacklogMs) {
+  link = @plan.link
+  room = Size.of(ms * link.speed - link.backlog) else return
+  bytes = @lounge.total(each => {
+    if not (each.is_draining or (each.is_at_speed() and each.is_finishing())) { return 0 }
+    speed = each.receiver.speed
+    overdue = max(each.outstanding() - full_backlog_ms * speed, each.waiting() + each.queued)
+    Size(min(each.receiver.missed(link), min(room * speed / link.speed, overdue)))
+  })
+
+  if bytes > 0 { @plan.make_way_for(min(bytes, room)) }
 }
 
 fn Kiosk.passenger_of(self, promise: Promise) -> read Passenger {
@@ -724,6 +740,7 @@ spec fn Kiosk.is_link_crowded(self) -> Bool {
 // The most that a passenger may be given now, if bytes are handed over up to `ms` early.
 fn allowance(passenger: Passenger, link: Link, ms: BacklogMs) -> Int {
   if passenger.is_held_back and passenger.is_lagging(link) { return 0 }
+  if passenger.is_draining { return 0 }
   receiver = passenger.receiver
   speed = receiver.speed_on(link)
   min(window_ms * speed - passenger.outstanding(), ms * speed - receiver.backlog(link))

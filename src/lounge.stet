@@ -1,10 +1,10 @@
 // The passengers who are connected, their downloads, and what each has yet to be told.
 import shared_state { Table, Visitor }
 import ./departure { Departure, Millis }
-import ./download { Download }
+import ./download { Download, max_piece_size }
 import ./library { EditionId, Piece }
 import ./link { Link }
-import ./meter { Pace, Reading }
+import ./meter { Pace, Reading, Speedometer }
 import ./name { Name }
 import ./notice { Notice, Withdrawal }
 import ./promise { DownloadId, PassengerId, Promise }
@@ -14,6 +14,9 @@ import ./timetable { Boarding }
 
 // How soon bytes are acknowledged by a passenger who keeps up. It allows for the link's backlog.
 const keeping_up_ms = 750
+
+// A slow phone with this much outstanding can have a full turn, and still be within that time.
+const caught_up_ms = 400
 
 // A crowded link can make a good phone lag, or miss its turns, for up to this long.
 const stalled_ms = 2_000
@@ -29,6 +32,9 @@ pub data Passenger {
   last_turn: Millis = 0,
   kept_up_at: Millis = 0,  // their last turn that didn't find them lagging
   pace: Pace = Pace(),
+  speedometer: Speedometer? = none,  // for a slow phone
+  // They're slow, and get no turns until they've drawn most of what they have.
+  is_draining: Bool = false,
   is_crowded: Bool = false,    // They've lagged, but for all that the kiosk can tell, they're fast.
   is_held_back: Bool = false,  // They're given no turns or pieces, for someone else's sake.
 }
@@ -57,10 +63,15 @@ pub fn Passenger.waiting(self) -> Size {
 
 // Whether more is outstanding than someone who keeps up could have, this long after their last
 // turn.
-pub fn Passenger.is_lagging(self, link: Link) -> Bool {
+fn Passenger.is_overdue(self, link: Link) -> Bool {
   ms_allowed = (keeping_up_ms - (link.now - @last_turn)).clamp(0, keeping_up_ms)
   @outstanding() > ms_allowed * @receiver.speed_on(link)
 }
+
+// A slow phone can't draw faster to make up for lost time, so it only has to keep to its speed.
+pub fn Passenger.is_lagging(self, link: Link) -> Bool { @is_overdue(link) and not @is_at_speed() }
+
+pub fn Passenger.is_at_speed(self) -> Bool { @speedometer?.is_at_speed else false }
 
 // Whether they lag, and not just because others have crowded the link.
 pub fn Passenger.is_at_fault(self, link: Link) -> Bool {
@@ -77,14 +88,55 @@ pub fn Passenger.is_finishing(self) -> Bool {
 }
 
 fn Passenger.note_reading(edit self, reading: Reading, fastest: Pace, may_retry: Bool, link: Link) {
-  @is_crowded = (@is_crowded or @is_lagging(link))
+  own_link = @own_link(link)
+
+  // Others can crowd a slow phone so little that it stays at speed, and only falls slowly behind.
+  // One that's slower than it said isn't tried again, since that would use up others' time.
+  has_just_fallen_behind = @note_speed(own_link)
+  @is_crowded = (@is_crowded or @is_lagging(link) or has_just_fallen_behind)
+    and (@is_draining or not @is_at_speed())
     and @pace.may_be_fast(reading, fastest, link)
-    and (may_retry or not @pace.has_proved_slow(link))
-  if @is_lagging(link) {
-    @pace.note_lagging(reading)
+    and ((may_retry and not @receiver.is_slow(link)) or not @pace.has_proved_slow(link))
+
+  if not @is_overdue(link) {
+    own_backlog = link.backlog * own_link.speed / link.speed
+    @pace.note_keeping_up(reading, max(@outstanding() - own_backlog, 0))
+  } else if @is_at_speed() and not @pace.falls_short_of(own_link) {
+    @pace.note_lagging(Reading { ..reading, unused: 0 })  // It never claimed the rest of the link.
   } else {
-    @pace.note_keeping_up(reading, max(@outstanding() - link.backlog, 0))
+    @pace.note_lagging(reading)
   }
+}
+
+// After a pause, turns at a phone's full speed would leave it a window behind for good, so it's
+// left to drain. Returns whether that has just begun.
+fn Passenger.note_speed(edit self, own_link: Link) -> Bool {
+  if edit @speedometer is some(speedometer) { speedometer.take_reading(own_link) }
+  caught_up = caught_up_ms * own_link.speed
+
+  // If it's only the ACKs that are late, there's nothing in the connection to drain. A phone that's
+  // a little slower than it said would fall behind again and again, and use up others' time.
+  begins = @is_at_speed()
+    and not @is_draining
+    and @outstanding() > keeping_up_ms * own_link.speed
+    and @waiting() + @queued > caught_up
+    and not @pace.falls_short_of(own_link)
+
+  @is_draining = begins or (@is_draining and @is_at_speed() and @outstanding() > caught_up)
+  begins
+}
+
+fn Passenger.count_drawn(edit self, bytes: Size) {
+  @pace.count(bytes)
+  if edit @speedometer is some(speedometer) { speedometer.count(bytes) }
+}
+
+// What's outstanding may be many seconds at a lower speed, but that isn't falling behind.
+fn Passenger.speedometer_for(self, receiver: Receiver, link: Link) -> Speedometer? {
+  if not receiver.is_slow(link) { return none }
+  if receiver.speed >= @receiver.speed { return @speedometer }
+  if @is_lagging(link) { return Speedometer(link.now) }
+  Speedometer.trusting(Link { ..link, speed: receiver.speed }, min(@outstanding(), max_piece_size))
 }
 
 fn Passenger.note_turn(edit self, link: Link) {
@@ -261,14 +313,17 @@ pub fn Lounge.outstanding_of_slow_phones(self, link: Link) -> Map<PassengerId, S
   Map.of(slow, id => (id, @passengers.at(id).outstanding()))
 }
 
-pub fn Lounge.set_receiver(edit self, id: PassengerId, receiver: Receiver) {
-  @passengers.at_to_edit(id).receiver = receiver
+pub fn Lounge.set_receiver(edit self, id: PassengerId, receiver: Receiver, link: Link) {
+  edit passenger = @passengers.at_to_edit(id)
+  passenger.speedometer = passenger.speedometer_for(receiver, link)
+  passenger.receiver = receiver
+  passenger.is_draining = false
 }
 
 pub fn Lounge.count_drawn(edit self, id: PassengerId, bytes: Size) {
   claim owe_the_same(self, old self)
 
-  @passengers.at_to_edit(id).pace.count(bytes)
+  @passengers.at_to_edit(id).count_drawn(bytes)
 }
 
 // Decides who is crowded, until the next reading. Someone who has proved slow can only be if
@@ -278,7 +333,10 @@ pub fn Lounge.note_reading(edit self, reading: Reading, may_retry: Bool, link: L
   claim keeps_news(self, old self) and tells_of_losses(self, old self, :behind)
 
   active = @passengers.keys_where((_, each) => {
-    each.pace.drawn > 0 or each.is_crowded or link.now - each.last_turn <= stalled_ms
+    each.pace.drawn > 0
+      or each.is_crowded
+      or each.is_at_speed()
+      or link.now - each.last_turn <= stalled_ms
   })
 
   paces = active.map(id => @passengers.at(id).pace)

@@ -60,6 +60,26 @@ pub fn Meter.take_reading(edit self, link: Link) -> Reading {
   Reading { ms, unused: capacity - drawn, full_for_ms: @full_for_ms }
 }
 
+// Whether a slow phone is drawing all that it said it could. That's read as a full link is.
+pub type Speedometer { meter: Meter, pub readonly is_at_speed: Bool = false }
+
+pub fn Speedometer.new(now: Millis) -> Speedometer { Speedometer { meter: Meter(now) } }
+
+// Takes the phone at its word, until it has had time to acknowledge a piece of that size.
+pub fn Speedometer.trusting(own_link: Link, piece: Size) -> Speedometer {
+  surplus = max_surplus_ms * own_link.speed + piece
+  Speedometer {
+    meter: Meter { read_at: own_link.now, last_step: piece, surplus },
+    is_at_speed: true,
+  }
+}
+
+pub fn Speedometer.count(edit self, bytes: Size) { @meter.count(bytes) }
+
+pub fn Speedometer.take_reading(edit self, own_link: Link) {
+  @is_at_speed = @meter.take_reading(own_link).full_for_ms > if @is_at_speed { 0 } else { burst_ms }
+}
+
 // How one passenger has used the link.
 pub type Pace {
   pub readonly drawn: Size = 0,  // lately
@@ -112,6 +132,11 @@ pub fn Pace.has_wasted_time(self, link: Link) -> Bool { @unused > own_fault_ms *
 
 pub fn Pace.has_proved_slow(self, link: Link) -> Bool {
   @unused_outside_pauses > slow_ms * link.speed
+}
+
+// Whether they've fallen behind mainly by being slower than that, and not by a pause or a crowd.
+pub fn Pace.falls_short_of(self, own_link: Link) -> Bool {
+  @unused_outside_pauses > max(@unused / 2, own_fault_ms * own_link.speed)
 }
 
 // Whether it may be only the link that holds them up. That's shared evenly, so it isn't if it has

@@ -18,9 +18,16 @@ pub fn Receiver.backlog(self, link: Link) -> Size {
   if not @is_slow(link) or taken >= @handed { 0 } else { Size(@handed - taken) }
 }
 
+// What it could have taken since its backlog ran out.
+pub fn Receiver.missed(self, link: Link) -> i128 {
+  max(i128(link.elapsed - @handed_at) * @speed - @handed, 0)
+}
+
+// It can't have taken these bytes before the link has carried them.
 pub fn Receiver.after_turn(self, bytes: Size, link: Link) -> Receiver {
   if not @is_slow(link) { return self }
-  Receiver { ..self, handed: @backlog(link) + bytes, handed_at: link.elapsed }
+  behind_link = Size(i128(link.backlog + bytes) * @speed / link.speed)
+  Receiver { ..self, handed: max(@backlog(link) + bytes, behind_link), handed_at: link.elapsed }
 }
 
 // At a lower speed, its backlog still ends when it would have.
