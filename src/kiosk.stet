@@ -403,7 +403,7 @@ fn Kiosk.replan(edit self, boarding_of: fn(Name) -> Boarding?) {
   proof same_moves_keep_the_tie(@plan.queue, old @lounge, @lounge, departures)
   withdrawn = @plan.reschedule(departures)
   prove every promise: Promise {
-    (@plan.queue + withdrawn).has(promise) == @lounge.is_owed(promise)
+    (@plan.queue.value + withdrawn).has(promise) == @lounge.is_owed(promise)
   }
 
   proof withdrawals_spare_the_rest(@plan.queue, withdrawn)

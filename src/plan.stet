@@ -9,7 +9,8 @@ import ./round { Round }
 import ./timing { Tally, ends_in_time, is_grouped, is_on_time, spare_after }
 import ./triage { Triage }
 
-pub type Plan { pub readonly link: Link, pub readonly queue: List<Promise> = [] }
+// Each change to the kiosk works on a copy of it, and most leave the queue alone, so that's shared.
+pub type Plan { pub readonly link: Link, pub readonly queue: Frozen<List<Promise>> = Frozen.of([]) }
   // At the stated speeds, every promise is kept before its passenger has to start walking.
   claim is_on_time(@link, @queue)
   claim is_in_order(@queue)
@@ -37,7 +38,7 @@ spec fn left_ahead(link: Link, queue: [Promise], promise: Promise) -> [Promise] 
   queue[..place_for(queue, promise)].filter(other => not goes_with(link, other, promise))
 }
 
-fn goes_with(link: Link, other: Promise, promise: Promise) -> Bool {
+spec fn goes_with(link: Link, other: Promise, promise: Promise) -> Bool {
   other.passenger == promise.passenger and promise.receiver.is_slow(link)
 }
 
@@ -70,6 +71,14 @@ fn place_for(queue: [Promise], promise: Promise) -> Size {
 
   queue.find_where(other => other.departure.leave_by() > promise.departure.leave_by())
     else queue.size
+}
+
+// Puts a passenger's promises after the others, and returns where they begin.
+fn move_to_back(edit queue: List<Promise>, id: PassengerId) -> Size {
+  own = queue.filter(promise => promise.passenger == id)
+  queue.retain(promise => promise.passenger != id)
+  queue.extend(own)
+  queue.size - own.size
 }
 
 fn check_on_time_from(link: Link, queue: [Promise], first: Size, outstanding: Outstanding) -> Bool {
@@ -105,13 +114,14 @@ pub fn Plan.admit(edit self, promise: Promise, outstanding: Outstanding) -> Bool
   claim @link == old @link
 
   place = place_for(@queue, promise)
-  var queue = @queue[..place].filter(other => not goes_with(@link, other, promise))
-  first = queue.size
-  queue.extend(@queue[..place].filter(other => goes_with(@link, other, promise)))
+  var queue = List<Promise>(), first = place
+  queue.reserve(@queue.size + 1)
+  queue.extend(@queue[..place])
+  if promise.receiver.is_slow(@link) { first = move_to_back(edit queue, promise.passenger) }
   queue.push(promise)
   queue.extend(@queue[place..])
   if not check_on_time_from(@link, queue, first, outstanding) { return false }
-  @queue = queue
+  @queue = Frozen.of(queue)
   true
 }
 
@@ -125,7 +135,7 @@ pub fn Plan.release(edit self, download: DownloadId) {
 
   at = @queue.find_where(promise => promise.download == download) else return
   proof removing_the_only_promise(@queue, at)
-  _ = @queue.remove(at)
+  @queue.edit_value(queue => { _ = queue.remove(at) })
 }
 
 proof fn removing_the_only_promise(queue: [Promise], at: Int) {
@@ -138,41 +148,38 @@ proof fn removing_the_only_promise(queue: [Promise], at: Int) {
 
 // Nobody changes place, so nobody else can be made late.
 pub fn Plan.speed_up(edit self, id: PassengerId, receiver: Receiver) {
-  @queue = @queue.map(promise => promise.with_receiver(id, receiver))
+  @queue = Frozen.of(@queue.map(promise => promise.with_receiver(id, receiver)))
 }
 
 // Moves a passenger's promises back to the last of them, at a lower speed. Returns false if they'd
 // be late, after the bytes that are `outstanding` for that passenger.
 pub fn Plan.slow_down(edit self, id: PassengerId, receiver: Receiver, outstanding: Size) -> Bool {
   last = @queue.find_last_where(promise => promise.passenger == id) else return true
-  slowed = @queue[..=last].map(promise => promise.with_receiver(id, receiver))
-  var queue = slowed.filter(promise => promise.passenger != id)
-  first = queue.size
-  queue.extend(slowed.filter(promise => promise.passenger == id))
-
+  var queue = @queue[..=last].map(promise => promise.with_receiver(id, receiver))
+  first = move_to_back(edit queue, id)
   own = Outstanding { total: outstanding, of_slow_phones: Map.of_pairs([(id, outstanding)]) }
   if not check_on_time_from(@link, queue, first, own) { return false }
-  @queue = queue + @queue[last + 1..]
+  @queue = Frozen.of(queue + @queue[last + 1..])
   true
 }
 
 // Moves to a new time, and returns the promises that had to be withdrawn.
 pub fn Plan.advance(edit self, now: Millis) -> List<Promise> {
   claim @link == old @link.at(now)
-  claim is_permutation(@queue + result, old @queue)
-  claim has_no_repeats(@queue + result)
+  claim is_permutation(@queue.value + result, old @queue)
+  claim has_no_repeats(@queue.value + result)
 
   // Time alone costs nobody a promise, as long as the link has had something to carry.
   claim if old @link.is_busy_until(now) { @queue == old @queue and result.is_empty() }
 
   link = @link.at(now)
-  if @link.is_busy_until(now) {
+  if @link.is_busy_until(now) or check_on_time_from(link, @queue, 0, Outstanding {}) {
     @link = link
     return []
   }
 
   Triage { kept, withdrawn } = triage.withdraw_late(link, @queue)
-  self = Plan { link, queue: kept }
+  self = Plan { link, queue: Frozen.of(kept) }
   withdrawn
 }
 
@@ -217,29 +224,29 @@ pub fn Plan.end_round(edit self, round: Round) -> List<Promise> {
   claim every later in round.at..round.queue.size { @queue.has(round.queue[later]) }
 
   // Each one is either kept or returned.
-  claim is_permutation(@queue + result, round.queue)
-  claim has_no_repeats(@queue + result)
+  claim is_permutation(@queue.value + result, round.queue)
+  claim has_no_repeats(@queue.value + result)
 
   Triage { kept, withdrawn } = triage.withdraw_late(round.link, round.queue)
-  self = Plan { link: round.link, queue: kept }
+  self = Plan { link: round.link, queue: Frozen.of(kept) }
   withdrawn
 }
 
 // Gives some passengers new departures, and returns the promises that had to be withdrawn.
 pub fn Plan.reschedule(edit self, departures: Map<PassengerId, Departure>) -> List<Promise> {
   claim @link == old @link
-  claim is_permutation(@queue + result, with_departures(old @queue, departures))
-  claim has_no_repeats(@queue + result)
+  claim is_permutation(@queue.value + result, with_departures(old @queue, departures))
+  claim has_no_repeats(@queue.value + result)
 
   // No promise is lost or changes size, and those that are kept go by the new departures.
   claim @queue.size + result.size == old @queue.size
-  claim total_bytes(@queue + result) == total_bytes(old @queue)
+  claim total_bytes(@queue.value + result) == total_bytes(old @queue)
   claim every promise in @queue {
     if departures.get(promise.passenger) is some(departure) { promise.departure == departure }
   }
 
-  claim every promise in old @queue { (@queue + result).has(promise.moved(departures)) }
-  claim every promise in @queue + result {
+  claim every promise in old @queue { (@queue.value + result).has(promise.moved(departures)) }
+  claim every promise in @queue.value + result {
     any was in old @queue { promise == was.moved(departures) }
   }
 
@@ -251,7 +258,7 @@ pub fn Plan.reschedule(edit self, departures: Map<PassengerId, Departure>) -> Li
   queue = with_departures(@queue, departures)
   Triage { kept, withdrawn } = triage.withdraw_fewest(@link, queue)
   proof fewest.no_order_fits_more(@link, queue, moved, kept.size)
-  @queue = kept
+  @queue = Frozen.of(kept)
   withdrawn
 }
 

@@ -190,7 +190,7 @@ test "whatever the speeds, a request is admitted exactly when the whole line is 
     longer = model.lined_up(line + [promise])
     expect plan.admit(promise, nothing) == model.is_in_time(longer)
     if model.is_in_time(longer) { line = longer }
-    expect plan.queue == line
+    expect plan.queue.value == line
   }
 }
 
@@ -210,7 +210,7 @@ test "whatever the speeds, no choice would keep more promises, or as many with f
 
   line = model.lined_up(downloads(plan.queue).map(id => crowd.promises()[id]))
   withdrawn = plan.reschedule(departures)
-  expect plan.queue == line.filter(promise => not withdrawn.has(promise))
+  expect plan.queue.value == line.filter(promise => not withdrawn.has(promise))
   expect model.is_in_time(plan.queue)
   expect model.score(plan.queue) == model.best_score(line)
 }

@@ -98,6 +98,17 @@ async def check_full_kiosk(desk):
     print(f"10,000 promises took {time.monotonic() - started:.2f} s")
     assert (await Client.connect("HELLO KL2")).greeted == ["ERR", "full"]
 
+    # With one slow phone among them, a small change takes the longest search that there can be.
+    assert await passengers[-1].ask("SPEED 12499") == ["SPEED", "12499"]
+    started = time.monotonic()
+    await set_flight(desk, "KL2", 1_999_999)
+    for passenger in passengers:
+        assert (await passenger.next_line())[0] == "BOARDING"
+    elapsed = time.monotonic() - started
+    print(f"the longest search was heard of in {elapsed:.2f} s")
+    assert elapsed < 2, "they weren't told at once"
+    assert await passengers[-1].ask("SPEED 12500") == ["SPEED", "12500"]
+
     # There's time for half of the promises, and the newest are the ones that go.
     kept = MAX_PASSENGERS // 2
     started = time.monotonic()
@@ -185,6 +196,7 @@ async def check_floods(desk):
         "EDITIONS epic",
         "RESUME epic/0 stale 1",
         "CANCEL epic/0",
+        "SPEED 5",
         "ACK epic/0 0",
         "NONSENSE",
     ]:
@@ -264,9 +276,7 @@ async def check_half_closed():
     assert await ann.reader.read() == b"REFUSED opera missing\nEND\n"
 
 
-async def check_all():
-    desk = await Client.connect(f"STAFF {TOKEN}")
-    assert await desk.ask(f"GATE A1 {WALK}") == ["OK"]
+async def check_all(desk):
     crowd = await check_full_kiosk(desk)
     await check_resumed_film(desk)  # It shares the link with the crowd's 5,000 promises.
     await check_floods(desk)
@@ -279,7 +289,13 @@ async def check_all():
         passenger.writer.close()
 
 
-def main():
+async def open_desk_for(check):
+    desk = await Client.connect(f"STAFF {TOKEN}")
+    assert await desk.ask(f"GATE A1 {WALK}") == ["OK"]
+    await check(desk)
+
+
+def run_against_server(check):
     _, most_files = resource.getrlimit(resource.RLIMIT_NOFILE)
     resource.setrlimit(resource.RLIMIT_NOFILE, (min(most_files, 8192), most_files))
     os.mkdir("media")
@@ -292,11 +308,12 @@ def main():
     )
     try:
         assert server.stdout.readline().startswith(b"listening on")
-        asyncio.run(asyncio.wait_for(check_all(), 240))
+        asyncio.run(asyncio.wait_for(open_desk_for(check), 240))
         server.terminate()
         assert server.wait(10) == 0
     finally:
         server.kill()
 
 
-main()
+if __name__ == "__main__":
+    run_against_server(check_all)
