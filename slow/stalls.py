@@ -17,7 +17,7 @@ from datetime import datetime, timezone
 SPEED = 10_000_000  # bytes a second
 HOUR = 3600
 MEGABYTES = {"film": 500, "guide": 50, "map": 20, "leaflet": 18}
-MEGABYTES |= {f"{size}MB": size for size in [40, 100, 120, 150, 200]}
+MEGABYTES |= {f"{size}MB": size for size in [0.5, 10, 15, 40, 60, 100, 120, 150, 180, 200]}
 
 
 class Pace:
@@ -89,12 +89,13 @@ class Kiosk:
         assert await reader.readexactly(9) == b"OK\n" * 3
         writer.close()
 
-    async def ask(self, title, seconds_left, speed=None):
+    async def ask(self, title, seconds_left, speed=None, stated=None):
         phone = Phone(self, speed)
         self.phones.append(phone)
         await self.set_flight(phone, seconds_left)
-        phone.reader, phone.writer = await self.connect(f"HELLO KL{id(phone)}", f"WANT {title}")
-        phone.answer = [await phone.next_line() for _ in range(3)][-1]
+        lines = [f"SPEED {stated}", f"WANT {title}"] if stated else [f"WANT {title}"]
+        phone.reader, phone.writer = await self.connect(f"HELLO KL{id(phone)}", *lines)
+        phone.answer = [await phone.next_line() for _ in range(2 + len(lines))][-1]
         phone.asked_at = time.time()
         return phone
 
@@ -203,6 +204,49 @@ async def too_slow_beside_fast(kiosk):
     return outcome
 
 
+async def stated_and_could_read_faster(kiosk):
+    ann = await kiosk.ask("15MB", 20, stated=1000)
+    outcome = await ann.expect_done_within(16)
+    assert time.time() - ann.asked_at >= 14
+    return outcome
+
+
+async def stated_beside_fast(kiosk):
+    ann = await kiosk.ask("15MB", 20, speed=1_000_000, stated=1000)
+    assert (await kiosk.ask("60MB", 10)).answer == ["REFUSED", "60MB", "time"]
+    cy = await kiosk.ask("180MB", 21)
+    return await asyncio.gather(ann.expect_done_in_time(), cy.expect_done_in_time())
+
+
+async def stated_crowd(kiosk):
+    for _ in range(200):
+        (await kiosk.ask("0.5MB", 30, speed=50_000, stated=50)).wake()
+    for phone in kiosk.phones:
+        assert (await phone.task)[0] == "DONE", phone.heard
+    took = time.time() - kiosk.phones[-1].asked_at
+    assert took <= 12, f"it took {took:.2f} s"
+    return f"done in {took:.2f} s"
+
+
+async def stated_pause_beside_film(kiosk, megabytes, stated):
+    ann = await kiosk.ask(f"{megabytes}MB", 60, speed=stated * 1000, stated=stated)
+    ann.pauses = [(2, 2)]
+    film = await kiosk.ask("film", HOUR)
+    film.wake()
+    outcome = await ann.expect_done_within(megabytes * 1000 / stated + 4)
+    assert not film.task.done(), "the film was withdrawn"
+    idle = time.time() - ann.asked_at - (ann.received + film.received) / SPEED
+    assert idle <= 1.2, f"the link was idle for {idle:.2f} s"
+    return f"{outcome}, with the link idle for {idle:.2f} s"
+
+
+async def slower_than_stated(kiosk, speed, stated):
+    ann = await kiosk.ask("100MB", 24, speed=speed * 1000, stated=stated)
+    bo = await kiosk.ask("150MB", 26.5)
+    ann.wake()
+    return await bo.expect_done_in_time()
+
+
 SCENES = [
     (wish_after_stalls, 4, 15),
     (wish_after_stalls, 4, 6, True),
@@ -220,6 +264,11 @@ SCENES = [
     (pause_before_next,),
     (slow_beside_fast,),
     (too_slow_beside_fast,),
+    (stated_and_could_read_faster,),
+    (stated_beside_fast,),
+    (stated_crowd,),
+    *[(stated_pause_beside_film, *case) for case in [(15, 1000), (150, 5500), (200, 8000)]],
+    *[(slower_than_stated, *case) for case in [(2000, 5000), (5000, 5700), (7000, 9000)]],
 ]
 
 
@@ -228,7 +277,7 @@ async def play(scene, *arguments):
         for title, megabytes in MEGABYTES.items():
             os.makedirs(f"{folder}/media/{title}")
             with open(f"{folder}/media/{title}/pdf", "wb") as file:
-                file.truncate(megabytes * 1_000_000)
+                file.truncate(int(megabytes * 1_000_000))
         options = ["--listen", "127.0.0.1:0", "--media", "media", "--link-speed", str(SPEED // 1000)]
         server = subprocess.Popen(
             [os.path.abspath(sys.argv[1]), *options],

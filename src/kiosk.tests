@@ -2,7 +2,7 @@
 import ./departure { Departure }
 import ./library { EditionId, Piece }
 import ./ledger { Ledger, Who }
-import ./model { Kilobytes, Seconds, ShortWalk, most_that_fit, some_order_fits }
+import ./model { Kilobytes, PhoneSpeed, Seconds, ShortWalk, most_that_fit, some_order_fits }
 import ./protocol
 
 fn leaving_at(seconds: Int) -> Boarding {
@@ -508,6 +508,16 @@ test "a lower speed withdraws the largest, and the newest of equals, until the r
   expect kiosk.state_speed(ann, speed) == ["SPEED {speed}"] + gone
 }
 
+test "a lower speed costs a phone its film, and its guide and the next download finish in time" {
+  var kiosk = Kiosk.new(10_000, 0)
+  (ann, bo) = (kiosk.arrive_with_speed(30, 5_000), kiosk.arrive(32))
+  kiosk.expect_promised(ann, [film, city_guide])
+  kiosk.fill_link()
+  kiosk.expect_promised(bo, [wish("epic", [200_000])])
+  expect kiosk.state_speed(ann, 1_000) == ["SPEED 1000", "WITHDRAWN film/60000 behind"]
+  expect kiosk.run_until(32, [ann, bo]) == ["10000 DONE guide/10000", "20900 DONE epic/200000"]
+}
+
 test "a lower speed has to allow for the passenger's own outstanding bytes, and nobody else's" {
   var kiosk = Kiosk.new(10_000, 0)
   kiosk.expect_promised(kiosk.arrive(3_600), [film])
@@ -612,6 +622,8 @@ type Step =
   | move(Who, Seconds)
   | stall(Who)
   | wake(Who)
+  | speed(Who, PhoneSpeed)
+  | pass_a_moment(Seconds)  // in units of 5 ms
   | pass_time
 
 // What one passenger has seen. Each edition's title is used only once.
@@ -620,6 +632,9 @@ data Traveler {
   leave_at: Int,
   is_stalled: Bool = false,
   has_stalled: Bool = false,
+  speed: Int,
+  // when a slow phone will have taken its pieces, in twelfths of a millisecond
+  busy_until: Int = 0,
   received: Map<EditionId, Int> = Map(),  // for each promise that they're waiting on
 }
 
@@ -631,6 +646,29 @@ fn Traveler.listen(edit self, edit kiosk: Kiosk, step: Step) {
     expect @received.get(got.edition.id) == got.offset
     @received[got.edition.id] = got.offset + got.size
     kiosk.acknowledge(@id, got.edition.id, got.offset + got.size)
+    if @speed < kiosk.plan.link.speed and not @has_stalled {
+      @take_slowly(got, kiosk.plan.link.now)
+    }
+  }
+}
+
+// At the stated speed, each piece is taken within 250 ms, and before the time to leave.
+fn Traveler.take_slowly(edit self, piece: Piece, now: Int) {
+  @busy_until = max(@busy_until, now * 12) + piece.size * 12 / @speed
+  expect @busy_until <= min(now + 250, @leave_at * 1_000) * 12
+}
+
+fn Traveler.change_speed(edit self, edit kiosk: Kiosk, stated: PhoneSpeed) {
+  link = kiosk.plan.link
+  speed = min(stated, link.speed)
+  bytes_left = max(@busy_until - link.now * 12, 0) * min(speed, @speed) / 12
+  @busy_until = if speed < link.speed { link.now * 12 + bytes_left * 12 / speed } else { 0 }
+
+  kiosk.set_speed(@id, stated)
+  if speed < replace(edit @speed, speed) and not @is_stalled {
+    for notice in kiosk.deliver(@id).notices {
+      if notice is :withdrawn(edition, :behind) { @received.swap_remove(edition) }
+    }
   }
 }
 
@@ -667,6 +705,8 @@ fn take_step(edit kiosk: Kiosk, edit travelers: List<Traveler>, step: Step) {
       has_stalled: true,
     }
     :wake(who) => travelers[who].is_stalled = false
+    :speed(who, speed) => travelers[who].change_speed(edit kiosk, speed)
+    :pass_a_moment(length) => kiosk.advance(kiosk.plan.link.now + length * 5)
     :pass_time => {
       kiosk.advance(kiosk.plan.link.now + 200)
       kiosk.check_progress()
@@ -680,9 +720,20 @@ fn take_step(edit kiosk: Kiosk, edit travelers: List<Traveler>, step: Step) {
 test "whatever the others do, a passenger who keeps up has each download in time" (
   steps: List<Step>,
 ) {
-  var kiosk = Kiosk.new(1, 0), travelers = List<Traveler>()
+  expect_promises_kept(1, steps)
+}
+
+test "whatever the speeds, a phone that keeps up is paced, and has each download in time" (
+  speeds: [PhoneSpeed; 3],
+  steps: List<Step>,
+) {
+  expect_promises_kept(model.fast, List.filled_by(3, who => Step.speed(who, speeds[who])) + steps)
+}
+
+fn expect_promises_kept(speed: Speed, steps: [Step]) {
+  var kiosk = Kiosk.new(speed, 0), travelers = List<Traveler>()
   for leave_at in [5, 9, 14] {
-    travelers.push(Traveler { id: kiosk.arrive(leave_at), leave_at })
+    travelers.push(Traveler { id: kiosk.arrive(leave_at), leave_at, speed })
   }
 
   // A wait is long enough to run out a stalled passenger's window.
