@@ -1,4 +1,4 @@
-// Why triage.withdraw_fewest can't be beaten. Nothing here runs.
+// What it means to withdraw the fewest, and why triage.withdraw_largest does. Nothing here runs.
 //
 // Think of a rival who keeps some other choice of the promises. As both go through the queue, we
 // stay ahead: we've kept at least as many, and ours are no larger.
@@ -7,12 +7,24 @@ import ./promise {
   DownloadId, Promise, is_carried_in_time, is_in_order, fits_link, leaving_order_is_best,
   total_bytes,
 }
+import ./timing { has_no_slow_phone, is_on_time }
 
 pub spec fn chosen(queue: [Promise], choice: Set<DownloadId>) -> [Promise] {
   queue.filter(promise => choice.has(promise.download))
 }
 
-// No choice of these promises that's on time has more than `count` of them.
+// No choice of these promises that's on time has more than `count` of them, or as many with fewer
+// bytes.
+pub spec fn none_is_better(link: Link, queue: [Promise], count: Int, bytes: Int) -> Bool {
+  every choice: Set<DownloadId> {
+    rival = chosen(queue, choice)
+    if is_on_time(link, rival) {
+      rival.size < count or (rival.size == count and total_bytes(rival) >= bytes)
+    }
+  }
+}
+
+// No choice of these promises that fits on the link has more than `count` of them.
 pub spec fn no_more_fit(link: Link, queue: [Promise], count: Int) -> Bool {
   every choice: Set<DownloadId> {
     if fits_link(link, chosen(queue, choice)) { chosen(queue, choice).size <= count }
@@ -69,6 +81,46 @@ proof fn shortfall_of_small(queue: [Promise], size: Int) {
   claim shortfall(queue, size) == size * queue.size - total_bytes(queue)
 
   if queue.size > 0 { shortfall_of_small(queue[..queue.size - 1], size) }
+}
+
+// While only the link's speed matters, to be ahead of every rival is to be the best.
+pub proof fn ahead_is_best(link: Link, kept: [Promise], queue: [Promise]) {
+  require has_no_slow_phone(link, queue) and is_ahead_of_all(link, kept, queue)
+  claim none_is_better(link, queue, kept.size, total_bytes(kept))
+
+  shortfall_of_small(kept, 1 << 56)
+  prove every choice: Set<DownloadId> {
+    is_on_time(link, chosen(queue, choice)) == fits_link(link, chosen(queue, choice))
+  } by {
+    timing.only_the_link_matters(link, chosen(queue, choice))
+  }
+}
+
+// No part of a queue has fewer bytes than as many of its smallest.
+pub proof fn smallest_are_least(queue: [Promise], sorted: [Promise], choice: Set<DownloadId>) {
+  require is_permutation(sorted, queue)
+  require every j in 0..sorted.size {
+    every i in 0..j { sorted[i].unsent <= sorted[j].unsent }
+  }
+
+  spec rival = chosen(queue, choice)
+  claim rival.size <= sorted.size and total_bytes(sorted[..rival.size]) <= total_bytes(rival)
+
+  if rival.size > 0 {
+    spec size = sorted[rival.size - 1].unsent
+    shortfall_of_small(sorted[..rival.size], size)
+    prove shortfall(sorted[rival.size..], size) == 0
+    prove shortfall(sorted, size) == shortfall(sorted[..rival.size], size)
+    prove shortfall(sorted, size) == shortfall(queue, size)
+    prove shortfall(rival, size) <= shortfall(queue, size)
+    shortfall_of_any(rival, size)
+  }
+}
+
+proof fn shortfall_of_any(queue: [Promise], size: Int) {
+  claim shortfall(queue, size) >= size * queue.size - total_bytes(queue)
+
+  if queue.size > 0 { shortfall_of_any(queue[..queue.size - 1], size) }
 }
 
 // Keeping the next promise leaves us ahead, whether or not the rival keeps it too.

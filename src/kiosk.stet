@@ -743,7 +743,7 @@ fn allowance(passenger: Passenger, link: Link, ms: BacklogMs) -> Int {
   if passenger.is_draining { return 0 }
   receiver = passenger.receiver
   speed = receiver.speed_on(link)
-  min(window_ms * speed - passenger.outstanding(), ms * speed - receiver.backlog(link))
+  min(window_ms * speed - passenger.outstanding(), ms * speed - Size(receiver.backlog(link)))
 }
 
 pub fn Kiosk.acknowledge(edit self, id: PassengerId, edition: EditionId, bytes: Size) {

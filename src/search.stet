@@ -4,9 +4,13 @@
 // hardest to keep. But all that a later promise needs to know of those ahead is their bytes. So
 // this goes through the queue, and finds the least bytes with which each number of promises can be
 // kept.
+part proofs/search
+
+import ./fewest { chosen }
 import ./link { Link }
-import ./promise { DownloadId, Promise }
-import ./timing { Tally }
+import ./promise { DownloadId, Promise, total_bytes }
+import ./receiver
+import ./timing { Tally, bytes_for, is_lined_up, is_on_time, spare_after }
 
 // A way to keep some of a group, which is in time if no more than `room` bytes are ahead of it.
 data Option { bytes: i128, room: i128 }
@@ -15,26 +19,54 @@ data Option { bytes: i128, room: i128 }
 // order to keep n of these and the ones ahead.
 data Group { smallest_first: List<Promise>, picks: List<u8> }
 
-// Returns the downloads to keep.
-pub fn best_choice(link: Link, queue: [Promise]) -> Set<DownloadId> {
+// The downloads to keep, how many they are, and their bytes.
+pub data Best { choice: Set<DownloadId>, count: Size, bytes: i128 }
+
+pub fn best_choice(link: Link, queue: [Promise]) -> Best {
+  proved require is_lined_up(link, queue)
+  claim fewest.none_is_better(link, queue, result.count, result.bytes)
+
   var least: List<i128> = [0], groups = List<Group>(), start = 0
   while start < queue.size {
+    invariant start <= queue.size
+    invariant is_least(link, queue[..start], least)
+
     end = end_of_group(link, queue, start)
     smallest_first = queue[start..end].sorted_by(promise => promise.unsent)
-    picks = add_group(edit least, options_for(link, smallest_first))
+    options = options_for(link, smallest_first)
+    spec before = least
+    picks = add_group(edit least, options)
+    proof group_keeps_least(
+      link,
+      queue[..start],
+      queue[start..end],
+      smallest_first,
+      options,
+      before,
+      least,
+    )
+    prove queue[..start] + queue[start..end] == queue[..end]
     groups.push(Group { smallest_first, picks })
     start = end
   }
 
-  trace_back(groups, least.size - 1)
+  count = least.size - 1
+  Best { choice: trace_back(groups, count), count, bytes: least[count] }
 }
 
 fn end_of_group(link: Link, queue: [Promise], start: Size) -> Size {
+  proved require start < queue.size and is_lined_up(link, queue)
+  claim start < result <= queue.size
+  claim is_group(queue[start..result])
+
   first = queue[start]
   var end = start + 1
   while end < queue.size
       and queue[end].passenger == first.passenger
       and first.receiver.is_slow(link) {
+    invariant start < end <= queue.size
+    invariant every at in start..end { queue[at].passenger == first.passenger }
+
     end += 1
   }
 
@@ -43,9 +75,18 @@ fn end_of_group(link: Link, queue: [Promise], start: Size) -> Size {
 
 // The first keeps the smallest promise, the next the smallest two, and so on.
 fn options_for(link: Link, smallest_first: [Promise]) -> List<Option> {
+  proved require is_group(smallest_first)
+  claim are_options_for(link, smallest_first, result)
+
   var options = List<Option>(), tally = Tally {}
-  for promise in smallest_first {
+  for at, promise in smallest_first {
+    invariant tally.is_of(smallest_first[..at]) and options.size == at
+    invariant every done in 0..at { is_option_for(link, smallest_first, done, options[done]) }
+
+    spec before = tally
     tally = tally.plus(promise)
+    prove smallest_first[..at] + [promise] == smallest_first[..at + 1]
+    proof timing.tally_is_right(link, smallest_first[..at], promise, before, tally)
     options.push(Option { bytes: tally.total, room: tally.spare(link, promise) })
   }
 
@@ -54,11 +95,20 @@ fn options_for(link: Link, smallest_first: [Promise]) -> List<Option> {
 
 // `least[n]` is the least bytes with which n promises can be kept. Returns the group's picks.
 fn add_group(edit least: List<i128>, options: [Option]) -> List<u8> {
+  claim improves_on(least, old least)
+  claim every at in 0..options.size { has_tried(least, old least, at + 1, options[at]) }
+
   before = copy least
   var picks = List.filled(least.size + options.size, u8(0))
   for at, option in options {
+    invariant improves_on(least, before)
+    invariant every done in 0..at { has_tried(least, before, done + 1, options[done]) }
+
+    spec so_far = least
     pick = u8(at + 1)
     for ahead, bytes in before {
+      invariant improves_on(least, so_far) and has_tried(least, before[..ahead], at + 1, option)
+
       if bytes > option.room { continue }
       count = ahead + pick
       if count == least.size {

@@ -1,6 +1,9 @@
 // What it means for a queue of promises to be on time, when some phones are slower than the link.
+part proofs/timing
+
 import ./link { Link }
-import ./promise { PassengerId, Promise, total_bytes }
+import ./promise { PassengerId, Promise, fits_link, is_carried_in_time, is_in_order, total_bytes }
+import ./receiver
 
 pub spec fn bytes_for(queue: [Promise], id: PassengerId) -> Int {
   claim result >= 0
@@ -28,6 +31,10 @@ pub spec fn is_on_time(link: Link, queue: [Promise]) -> Bool {
   every at in 0..queue.size { ends_in_time(link, queue, at) }
 }
 
+pub spec fn has_no_slow_phone(link: Link, queue: [Promise]) -> Bool {
+  every promise in queue { promise.receiver.speed >= link.speed }
+}
+
 // Nobody comes between two promises to a slow phone.
 pub spec fn is_grouped(link: Link, queue: [Promise]) -> Bool {
   every k in 0..queue.size {
@@ -41,11 +48,39 @@ pub spec fn is_grouped(link: Link, queue: [Promise]) -> Bool {
   }
 }
 
+// A passenger's promises all have the same time to leave and the same phone.
+pub spec fn is_consistent(queue: [Promise]) -> Bool {
+  every a in queue {
+    every b in queue { agree(a, b) }
+  }
+}
+
+pub spec fn agree(a: Promise, b: Promise) -> Bool {
+  a.passenger != b.passenger or (a.departure == b.departure and a.receiver == b.receiver)
+}
+
+pub spec fn is_lined_up(link: Link, queue: [Promise]) -> Bool {
+  is_in_order(queue) and is_consistent(queue) and is_grouped(link, queue)
+}
+
 // The bytes so far, on the way through a queue that's grouped.
 pub data Tally {
   total: i128 = 0,
   passenger: PassengerId? = none,  // who the last promise was for
   own: i128 = 0,                   // their bytes, since anyone else's
+}
+
+// Whether it has been through just these promises.
+pub spec fn Tally.is_of(self, ahead: [Promise]) -> Bool {
+  @total == total_bytes(ahead)
+    and @own == last_run_bytes(ahead)
+    and @passenger == ahead.last()?.passenger
+}
+
+spec fn last_run_bytes(queue: [Promise]) -> Int {
+  last = queue.last() else return 0
+  ahead = queue[..queue.size - 1]
+  last.unsent + if ahead.last()?.passenger == last.passenger { last_run_bytes(ahead) } else { 0 }
 }
 
 pub fn Tally.plus(self, promise: Promise) -> Tally {

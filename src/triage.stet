@@ -3,15 +3,15 @@ import ./fewest
 import ./link { Link }
 import ./promise { Promise, is_carried_in_time, is_in_order, fits_link, total_bytes }
 import ./search
-import ./timing { Tally, ends_in_time, is_on_time }
+import ./timing { Tally, ends_in_time, is_lined_up, is_on_time }
 
 pub data Triage { kept: List<Promise> = [], withdrawn: List<Promise> = [] }
 
 // Withdraws each promise that would end too late in its turn. This is for when link time has been
 // lost or lent out, and it leaves alone any passenger whose own promise is still on time.
 pub fn withdraw_late(link: Link, queue: [Promise]) -> Triage {
-  proved require is_in_order(queue)
-  claim is_on_time(link, result.kept) and is_in_order(result.kept)
+  proved require is_lined_up(link, queue)
+  claim is_on_time(link, result.kept) and is_lined_up(link, result.kept)
   claim is_permutation(result.kept + result.withdrawn, queue)
   claim every at in 0..queue.size {
     if ends_in_time(link, queue, at) { result.kept.has(queue[at]) }
@@ -21,11 +21,29 @@ pub fn withdraw_late(link: Link, queue: [Promise]) -> Triage {
 
   var kept = List<Promise>(), withdrawn = List<Promise>(), tally = Tally {}
   for at, promise in queue {
+    invariant tally.is_of(kept) and is_on_time(link, kept)
+    invariant is_lined_up(link, kept + queue[at..])
     invariant is_permutation(kept + withdrawn, queue[..at])
+    invariant every done in 0..at {
+      if ends_in_time(link, queue, done) { kept.has(queue[done]) }
+    }
 
-    if tally.plus(promise).spare(link, promise) >= 0 {
+    invariant if is_on_time(link, queue) { kept == queue[..at] and withdrawn.is_empty() }
+
+    next = tally.plus(promise)
+    proof timing.either_way_is_lined_up(link, kept, queue, at)
+    proof timing.tally_is_right(link, kept, promise, tally, next)
+    prove total_bytes(kept + withdrawn) == total_bytes(queue[..at])
+    prove timing.bytes_for(kept + withdrawn, promise.passenger)
+      == timing.bytes_for(queue[..at], promise.passenger)
+    proof timing.less_ahead_is_no_later(link, kept, queue[..at], promise)
+    proof timing.one_more_on_time(link, kept, promise)
+    spare = next.spare(link, promise)
+    prove spare == timing.spare_after(link, kept, promise, 0)
+    prove if ends_in_time(link, queue, at) { spare >= 0 }
+    if spare >= 0 {
       kept.push(promise)
-      tally = tally.plus(promise)
+      tally = next
     } else {
       withdrawn.push(promise)
     }
@@ -36,14 +54,35 @@ pub fn withdraw_late(link: Link, queue: [Promise]) -> Triage {
 
 // Withdraws as few promises as it can, and of equally few, those that leave the fewest bytes.
 pub fn withdraw_fewest(link: Link, queue: [Promise]) -> Triage {
-  if not queue.any(promise => promise.receiver.is_slow(link)) {
-    return withdraw_largest(link, queue)
+  proved require is_lined_up(link, queue)
+  claim is_on_time(link, result.kept) and is_lined_up(link, result.kept)
+  claim is_permutation(result.kept + result.withdrawn, queue)
+  claim fewest.none_is_better(link, queue, result.kept.size, total_bytes(result.kept))
+  claim if timing.has_no_slow_phone(link, queue) {
+    fewest.no_more_fit(link, queue, result.kept.size)
   }
 
-  choice = search.best_choice(link, queue)
+  if not queue.any(promise => promise.receiver.is_slow(link)) {
+    triage = withdraw_largest(link, queue)
+    prove every promise in triage.kept { queue.has(promise) }
+    proof timing.only_the_link_matters(link, triage.kept)
+    proof fewest.ahead_is_best(link, triage.kept, queue)
+    return triage
+  }
+
+  // It's proved that no choice beats the search's figures, but only checked that its own meets
+  // them.
+  best = search.best_choice(link, queue)
+  chosen = queue.filter(promise => best.choice.has(promise.download))
+  proof timing.part_is_lined_up(link, queue, promise => best.choice.has(promise.download))
+  Triage { kept, withdrawn } = withdraw_late(link, chosen)
+  if kept.size != best.count or kept.sum(promise => i128(promise.unsent)) != best.bytes {
+    panic("the search's choice isn't as good as it said")
+  }
+
   Triage {
-    kept: queue.filter(promise => choice.has(promise.download)),
-    withdrawn: queue.filter(promise => not choice.has(promise.download)),
+    kept,
+    withdrawn: withdrawn + queue.filter(promise => not best.choice.has(promise.download)),
   }
 }
 
@@ -54,6 +93,7 @@ fn withdraw_largest(link: Link, queue: [Promise]) -> Triage {
   claim fits_link(link, result.kept) and is_in_order(result.kept)
   claim is_permutation(result.kept + result.withdrawn, queue)
   claim fewest.no_more_fit(link, queue, result.kept.size)
+  claim fewest.is_ahead_of_all(link, result.kept, queue)
 
   var kept = List<Promise>(), withdrawn = List<Promise>(), total: i128 = 0
   for at, promise in queue {
