@@ -42,7 +42,58 @@ pub spec fn no_more_fit_in_any_order(link: Link, promises: [Promise], count: Int
   }
 }
 
-pub proof fn no_order_fits_more(link: Link, queue: [Promise], promises: [Promise], count: Int) {
+// No choice from the line of these promises is better than `kept`. If no phone is slow, no other
+// order would keep more either.
+pub spec fn is_best_of(link: Link, promises: [Promise], kept: [Promise]) -> Bool {
+  (not has_no_slow_phone(link, promises) or no_more_fit_in_any_order(link, promises, kept.size))
+    and every line: List<Promise> {
+      if timing.is_line_of(line, promises) {
+        none_is_better(link, line, kept.size, total_bytes(kept))
+      }
+    }
+}
+
+pub proof fn best_of_line(link: Link, queue: [Promise], promises: [Promise], kept: [Promise]) {
+  require timing.is_line_of(queue, promises)
+    and none_is_better(link, queue, kept.size, total_bytes(kept))
+  require not has_no_slow_phone(link, queue) or no_more_fit(link, queue, kept.size)
+  claim is_best_of(link, promises, kept)
+
+  if has_no_slow_phone(link, promises) { no_order_fits_more(link, queue, promises, kept.size) }
+  prove every line: List<Promise> {
+    if timing.is_line_of(line, promises) { line == queue }
+  } by {
+    timing.there_is_one_line(line, queue, promises)
+  }
+}
+
+pub proof fn keeping_all_is_best(link: Link, promises: [Promise]) {
+  claim is_best_of(link, promises, promises)
+
+  prove every line: List<Promise> {
+    if timing.is_line_of(line, promises) {
+      line.size == promises.size and total_bytes(line) == total_bytes(promises)
+    }
+  } by {
+    permutation_sum(line, promises, promise => promise.unsent)
+  }
+
+  prove every line: List<Promise> { none_is_better(link, line, line.size, total_bytes(line)) } by {
+    prove every choice: Set<DownloadId> {
+      chosen(line, choice).size < line.size or chosen(line, choice) == line
+    } by {
+      as_many_is_all(line, choice)
+    }
+  }
+}
+
+proof fn as_many_is_all(queue: [Promise], choice: Set<DownloadId>) {
+  claim chosen(queue, choice).size < queue.size or chosen(queue, choice) == queue
+
+  if queue.size > 0 { as_many_is_all(queue[..queue.size - 1], choice) }
+}
+
+proof fn no_order_fits_more(link: Link, queue: [Promise], promises: [Promise], count: Int) {
   require is_in_order(queue) and is_permutation(queue, promises) and no_more_fit(link, queue, count)
   claim no_more_fit_in_any_order(link, promises, count)
 

@@ -15,6 +15,7 @@ import ./promise { DownloadId, PassengerId, Promise, withdrawals_spare_the_rest 
 import ./receiver { Receiver }
 import ./rejection { Rejection }
 import ./timetable { Boarding }
+import ./timing { has_no_slow_phone }
 
 const max_passengers = 1_000
 const max_downloads_each = 10
@@ -143,7 +144,10 @@ pub fn Kiosk.request(edit self, id: PassengerId, wishes: [Wish]) {
 
   // A slow phone's downloads moved back to join its offers, and only a promise may leave them
   // there.
-  if @plan.queue.size == before.queue.size { @plan = before }
+  if @plan.queue.size == before.queue.size {
+    proof promise.nothing_was_added(before.queue, @plan.queue)
+    @plan = before
+  }
 }
 
 // Decides afresh on the rest of an edition. If it's still being sent, as when a piece has failed
@@ -186,6 +190,7 @@ spec fn Kiosk.has_time_for(
         download: DownloadId(@lounge.last_id + 1),
         unsent: edition.size - acknowledged,
         departure: passenger.boarding.departure,
+        receiver: passenger.receiver,
       },
       outstanding,
     )
@@ -322,6 +327,17 @@ fn Kiosk.promise_of(self, id: PassengerId, download: Download) -> Promise {
 // ## A phone's own speed
 
 pub fn Kiosk.set_speed(edit self, id: PassengerId, speed: Speed) {
+  claim @lounge.passengers.get(id) is some(passenger) and passenger.receiver.speed == speed
+  claim @plan.link == old @plan.link and lounge.tells_of_losses(@lounge, old @lounge, :behind)
+
+  // Nobody else's promise suffers for it, and a higher speed costs the passenger none either.
+  claim every promise in old @plan.queue { promise.passenger == id or @plan.queue.has(promise) }
+  claim every promise in old @plan.queue {
+    if promise.passenger == id and speed >= min(promise.receiver.speed, @plan.link.speed) {
+      @plan.queue.has(promise.with_receiver(id, @lounge.passengers.at(id).receiver))
+    }
+  }
+
   link = @plan.link
   was = @lounge.passengers.at(id).receiver
   receiver = was.at_speed(speed, link)
@@ -330,21 +346,54 @@ pub fn Kiosk.set_speed(edit self, id: PassengerId, speed: Speed) {
   if speed >= was.speed_on(link) { return @speed_up(id, receiver) }
 
   while not @slow_down(id, receiver) {
+    invariant @plan.link == link and lounge.tells_of_losses(@lounge, old @lounge, :behind)
+    invariant every promise in old @plan.queue {
+      promise.passenger == id or @plan.queue.has(promise)
+    }
+
     largest = @lounge.passengers.at(id).downloads.max_by(each => (each.unwritten(), Int(each.id)))
     @withdraw_behind(id, largest else panic("one of them is late"))
   }
 }
 
 fn Kiosk.speed_up(edit self, id: PassengerId, receiver: Receiver) {
+  proved require @lounge.passengers.get(id) is some(passenger)
+    and receiver.is_no_worse_than(passenger.receiver, @plan.link)
+  claim @has_taken(old self, id, receiver)
+
   @plan.speed_up(id, receiver)
   @lounge.set_receiver(id, receiver, @plan.link)
+  proof promise.new_receiver_is_undone(
+    old @plan.queue,
+    id,
+    (old @lounge).passengers.at(id).receiver,
+    receiver,
+  )
 }
 
 // Returns false if one of the passenger's downloads would be late.
 fn Kiosk.slow_down(edit self, id: PassengerId, receiver: Receiver) -> Bool {
+  claim if result { @has_taken(old self, id, receiver) } else { identical(self, old self) }
+
   if not @plan.slow_down(id, receiver, @lounge.passengers.at(id).outstanding()) { return false }
   @lounge.set_receiver(id, receiver, @plan.link)
+  proof promise.new_receiver_is_undone(
+    old @plan.queue,
+    id,
+    (old @lounge).passengers.at(id).receiver,
+    receiver,
+  )
   true
+}
+
+// Whether the passenger now has that receiver, and every promise still stands.
+spec fn Kiosk.has_taken(self, before: Kiosk, id: PassengerId, receiver: Receiver) -> Bool {
+  @plan.link == before.plan.link
+    and @lounge.passengers.get(id) is some(passenger)
+    and passenger.receiver == receiver
+    and lounge.keeps_news(@lounge, before.lounge)
+    and lounge.tells_of_losses(@lounge, before.lounge, :behind)
+    and every promise in before.plan.queue { @plan.queue.has(promise.with_receiver(id, receiver)) }
 }
 
 // ## Changes to the timetable
@@ -391,14 +440,14 @@ fn Kiosk.replan(edit self, boarding_of: fn(Name) -> Boarding?) {
   claim lounge.keeps_news(@lounge, old @lounge)
 
   // Now that everyone has moved, no choice of withdrawals would have kept more promises.
-  claim fewest.no_more_fit_in_any_order(
-    @plan.link,
-    up_to_date(old @plan.queue, @lounge),
-    @plan.queue.size,
-  )
+  claim fewest.is_best_of(@plan.link, up_to_date(old @plan.queue, @lounge), @plan.queue)
 
   departures = @lounge.follow_timetable(boarding_of)
-  if departures.is_empty() { return }
+  if departures.is_empty() {
+    prove up_to_date(@plan.queue, @lounge) == @plan.queue
+    proof fewest.keeping_all_is_best(@plan.link, @plan.queue)
+    return
+  }
 
   proof same_moves_keep_the_tie(@plan.queue, old @lounge, @lounge, departures)
   withdrawn = @plan.reschedule(departures)
@@ -586,17 +635,19 @@ pub fn Kiosk.fill_link(edit self) {
   claim lounge.tells_of_losses(@lounge, old @lounge, :behind)
 
   // The link gets no more than a quarter of a second's work. It's left with over a fifth of a
-  // second's, unless everyone who's waiting has stalled or is held back, or a crowded passenger has
-  // more than that to draw already.
+  // second's, unless nobody who's waiting can take more, a crowded passenger has
+  // more than that to draw already, or slow phones have had their turns in the last 50 ms.
   claim @plan.link == Link { ..old @plan.link, backlog: @plan.link.backlog }
   claim @plan.link.backlog <= max(old @plan.link.backlog, 250 * @plan.link.speed)
   claim @plan.link.backlog > 200 * @plan.link.speed
     or @is_link_crowded()
+    or @paced_ms > 200
     or every promise in @plan.queue {
-      @lounge.passengers.at(promise.passenger).outstanding() >= 1_000 * @plan.link.speed
-        or (@lounge.passengers.at(promise.passenger).is_held_back
-          and @lounge.passengers.at(promise.passenger).is_lagging(@plan.link))
+      cannot_take_more(@lounge.passengers.at(promise.passenger), @plan.link)
     }
+
+  // Only a slow phone's turn puts off the next filling.
+  claim (old self).has_slow_phone() or @paced_ms == old @paced_ms
 
   speed = @plan.link.speed
   if @plan.link.backlog > low_backlog_ms * speed { return }
@@ -610,6 +661,8 @@ pub fn Kiosk.fill_link(edit self) {
   @keep_shares(ms)
 
   while @plan.link.backlog < ms * speed {
+    invariant @has_filled(old self, ms)
+
     at = @plan.queue.find_where(promise => allowance(@passenger_of(promise), @plan.link, ms) > 0)
       else return
 
@@ -637,6 +690,8 @@ pub fn Kiosk.fill_link(edit self) {
 // A slow phone that misses turns may still be drawing older bytes at its full speed. If its share
 // of the link were lent then, the borrower would crowd it for good.
 fn Kiosk.keep_shares(edit self, ms: BacklogMs) {
+  claim @has_filled(old self, ms)
+
   link = @plan.link
   room = Size.of(ms * link.speed - link.backlog) else return
   bytes = @lounge.total(each => {
@@ -675,8 +730,20 @@ fn Kiosk.round_size(self, first: Size, is_such: fn(Passenger) -> Bool) -> Size {
 
 // Offers `count` promises a turn each, until the link has work for `ms`.
 fn Kiosk.give_turns(edit self, first: Size, count: Size, ms: BacklogMs) {
+  claim @has_filled(old self, ms)
+
   var round = @plan.start_round(first)
   for _ in 0..count {
+    // Each turn takes the same bytes from a promise and from its download.
+    invariant every promise: Promise { round.queue.has(promise) == @lounge.is_owed(promise) }
+    invariant lounge.keeps_news(@lounge, old @lounge)
+      and lounge.tells_of_losses(@lounge, old @lounge, :behind)
+    invariant round.link == Link { ..@plan.link, backlog: round.link.backlog }
+    invariant round.link.backlog <= max(@plan.link.backlog, ms * @plan.link.speed)
+    invariant if has_no_slow_phone(@plan.link, @plan.queue) {
+      has_no_slow_phone(@plan.link, round.queue) and @paced_ms == old @paced_ms
+    }
+
     (link, promise) = (round.link, round.queue[round.at])
     room = ms * link.speed - link.backlog
     if room <= 0 { break }
@@ -684,7 +751,9 @@ fn Kiosk.give_turns(edit self, first: Size, count: Size, ms: BacklogMs) {
     bytes =
       min(promise.unsent, min(room, allowance(@lounge.passengers.at(promise.passenger), link, ms)))
     if bytes > 0 {
+      spec before = @lounge
       @lounge.grant(promise, bytes, link)
+      proof lounge.losses_add_up(old @lounge, before, @lounge, :behind)
       round.hand_over(bytes)
       if promise.receiver.is_slow(link) { @paced_ms = ms }
     }
@@ -693,8 +762,27 @@ fn Kiosk.give_turns(edit self, first: Size, count: Size, ms: BacklogMs) {
   }
 
   withdrawn = @plan.end_round(round)
+  prove every other: Promise {
+    (@plan.queue.value + withdrawn).has(other) == @lounge.is_owed(other)
+  }
+
+  prove every other in @plan.queue { round.queue.has(other) }
+  proof withdrawals_spare_the_rest(@plan.queue, withdrawn)
+  spec granted = @lounge
   @lounge.report_withdrawn(withdrawn, :behind)
+  proof lounge.losses_add_up(old @lounge, granted, @lounge, :behind)
 }
+
+// What each part of filling the link to `ms` may have done.
+spec fn Kiosk.has_filled(self, before: Kiosk, ms: Int) -> Bool {
+  @plan.link == Link { ..before.plan.link, backlog: @plan.link.backlog }
+    and @plan.link.backlog <= max(before.plan.link.backlog, ms * @plan.link.speed)
+    and lounge.keeps_news(@lounge, before.lounge)
+    and lounge.tells_of_losses(@lounge, before.lounge, :behind)
+    and (before.has_slow_phone() or (not @has_slow_phone() and @paced_ms == before.paced_ms))
+}
+
+spec fn Kiosk.has_slow_phone(self) -> Bool { not has_no_slow_phone(@plan.link, @plan.queue) }
 
 // Whether the promise at `at` comes after a download of such a passenger, even one that has had its
 // last turn.
@@ -737,13 +825,23 @@ spec fn Kiosk.is_link_crowded(self) -> Bool {
   }
 }
 
+// They've stalled or are held back, or their phone is slow and has enough in hand.
+spec fn cannot_take_more(passenger: Passenger, link: Link) -> Bool {
+  speed = min(passenger.receiver.speed, link.speed)
+  passenger.outstanding() >= 1_000 * speed
+    or (passenger.is_held_back and passenger.is_lagging(link))
+    or (speed < link.speed
+      and (passenger.is_draining or passenger.receiver.backlog(link) > 200 * speed))
+}
+
 // The most that a passenger may be given now, if bytes are handed over up to `ms` early.
 fn allowance(passenger: Passenger, link: Link, ms: BacklogMs) -> Int {
   if passenger.is_held_back and passenger.is_lagging(link) { return 0 }
-  if passenger.is_draining { return 0 }
   receiver = passenger.receiver
-  speed = receiver.speed_on(link)
-  min(window_ms * speed - passenger.outstanding(), ms * speed - Size(receiver.backlog(link)))
+  window_left = window_ms * receiver.speed_on(link) - passenger.outstanding()
+  if not receiver.is_slow(link) { return window_left }
+  if passenger.is_draining { return 0 }
+  min(window_left, ms * receiver.speed - Size(receiver.backlog(link)))
 }
 
 pub fn Kiosk.acknowledge(edit self, id: PassengerId, edition: EditionId, bytes: Size) {

@@ -314,6 +314,15 @@ pub fn Lounge.outstanding_of_slow_phones(self, link: Link) -> Map<PassengerId, S
 }
 
 pub fn Lounge.set_receiver(edit self, id: PassengerId, receiver: Receiver, link: Link) {
+  claim keeps_news(self, old self) and tells_of_losses(self, old self, :behind)
+  claim @passengers.get(id) is some(changed) and changed.receiver == receiver
+  spec was = (old @passengers).at(id).receiver
+  claim every promise: Promise {
+    @is_owed(promise)
+      == ((old self).is_owed(promise.with_receiver(id, was))
+        and promise == promise.with_receiver(id, receiver))
+  }
+
   edit passenger = @passengers.at_to_edit(id)
   passenger.speedometer = passenger.speedometer_for(receiver, link)
   passenger.receiver = receiver
@@ -497,6 +506,7 @@ pub spec fn has_moved(
     if before.passengers.get(id) is some(was) {
       after.passengers.get(id) is some(now)
         and now.downloads == was.downloads
+        and now.receiver == was.receiver
         and now.boarding.departure == (departures.get(id) else was.boarding.departure)
     } else {
       not after.passengers.has(id)
@@ -517,6 +527,9 @@ pub fn Lounge.start_download(edit self, id: PassengerId, download: Download) {
         or promise == download.promise(id, passenger.boarding.departure, passenger.receiver))
   }
 
+  claim @last_id == old @last_id + 1
+  claim @passengers.get(id) is some(now) and now.downloads.has(download)
+
   @last_id += 1
   @passengers.at_to_edit(id).downloads.push(download)
 }
@@ -534,12 +547,15 @@ pub fn Lounge.end_download(edit self, id: PassengerId, download: DownloadId) -> 
 pub fn Lounge.grant(edit self, promise: Promise, bytes: Size, link: Link) {
   proved require @is_owed(promise) and bytes <= promise.unsent
   claim keeps_news(self, old self) and tells_of_losses(self, old self, :behind)
+  spec phone = promise.receiver.after_turn(bytes, link)
   claim every other: Promise {
     @is_owed(other)
       == if other.download == promise.download {
-        bytes < promise.unsent and other == Promise { ..promise, unsent: promise.unsent - bytes }
+        bytes < promise.unsent
+          and other == Promise { ..promise, unsent: promise.unsent - bytes, receiver: phone }
       } else {
-        (old self).is_owed(other)
+        other == other.with_receiver(promise.passenger, phone)
+          and (old self).is_owed(other.with_receiver(promise.passenger, promise.receiver))
       }
   }
 

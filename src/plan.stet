@@ -1,20 +1,23 @@
 // The order in which the link will send what has been promised. No other module can change it, so
 // the claims on Plan hold for the whole server.
+part proofs/plan
+
 import ./departure { Departure, Millis }
 import ./fewest
 import ./link { Link, Speed }
 import ./promise { DownloadId, PassengerId, Promise, has_no_repeats, is_in_order, total_bytes }
 import ./receiver { Receiver }
 import ./round { Round }
-import ./timing { Tally, ends_in_time, is_grouped, is_on_time, spare_after }
+import ./timing {
+  Tally, agree, bytes_for, ends_in_time, is_grouped, is_lined_up, is_on_time, spare_after,
+}
 import ./triage { Triage }
 
 // Each change to the kiosk works on a copy of it, and most leave the queue alone, so that's shared.
 pub type Plan { pub readonly link: Link, pub readonly queue: Frozen<List<Promise>> = Frozen.of([]) }
   // At the stated speeds, every promise is kept before its passenger has to start walking.
   claim is_on_time(@link, @queue)
-  claim is_in_order(@queue)
-  claim is_grouped(@link, @queue)
+  claim is_lined_up(@link, @queue)
   claim has_no_repeats(@queue)
 
 pub fn Plan.new(speed: Speed, now: Millis) -> Plan { Plan { link: Link { speed, now } } }
@@ -75,6 +78,10 @@ fn place_for(queue: [Promise], promise: Promise) -> Size {
 
 // Puts a passenger's promises after the others, and returns where they begin.
 fn move_to_back(edit queue: List<Promise>, id: PassengerId) -> Size {
+  spec others = (old queue).filter(promise => promise.passenger != id)
+  claim queue == others + (old queue).filter(promise => promise.passenger == id)
+  claim result == others.size and is_permutation(queue, old queue)
+
   own = queue.filter(promise => promise.passenger == id)
   queue.retain(promise => promise.passenger != id)
   queue.extend(own)
@@ -88,7 +95,17 @@ fn check_on_time_from(link: Link, queue: [Promise], first: Size, outstanding: Ou
   worst = link.at_worst(outstanding.total)
   var tally = Tally {}
   for at, promise in queue {
+    invariant tally.is_of(queue[..at])
+    invariant every done in 0..at {
+      done < first
+        or spare_after(worst, queue[..done], queue[done], outstanding.of(queue[done].passenger))
+          >= 0
+    }
+
+    spec before = tally
     tally = tally.plus(promise)
+    prove queue[..at] + [promise] == queue[..at + 1]
+    proof timing.tally_is_right(worst, queue[..at], promise, before, tally)
     if at >= first and tally.spare(worst, promise, outstanding.of(promise.passenger)) < 0 {
       return false
     }
@@ -99,7 +116,9 @@ fn check_on_time_from(link: Link, queue: [Promise], first: Size, outstanding: Ou
 
 // Returns whether the promise was made.
 pub fn Plan.admit(edit self, promise: Promise, outstanding: Outstanding) -> Bool {
-  proved require every other in @queue { other.download != promise.download }
+  proved require every other in @queue {
+    other.download != promise.download and agree(other, promise)
+  }
 
   // It's refused only if it would be late, or would make another promise late.
   claim result == (old self).has_room_for(promise, outstanding)
@@ -111,6 +130,7 @@ pub fn Plan.admit(edit self, promise: Promise, outstanding: Outstanding) -> Bool
 
   // The promises that were already made stay as they were.
   claim @queue == if result { with_promise(@link, old @queue, promise) } else { old @queue }
+  claim if result { is_permutation(@queue, old @queue.value + [promise]) }
   claim @link == old @link
 
   place = place_for(@queue, promise)
@@ -118,8 +138,26 @@ pub fn Plan.admit(edit self, promise: Promise, outstanding: Outstanding) -> Bool
   queue.reserve(@queue.size + 1)
   queue.extend(@queue[..place])
   if promise.receiver.is_slow(@link) { first = move_to_back(edit queue, promise.passenger) }
+  spec front = left_ahead(@link, @queue, promise)
+  prove first == front.size
+    and queue == front + @queue[..place].filter(other => goes_with(@link, other, promise))
   queue.push(promise)
   queue.extend(@queue[place..])
+
+  prove queue == with_promise(@link, @queue, promise) and queue[..first] == front
+  prove is_permutation(queue, @queue.value + [promise])
+  prove @queue.count(other => other.download == promise.download) == 0
+  prove has_no_repeats(@queue.value + [promise])
+  prove has_no_repeats(queue)
+  proof admission_is_lined_up(@link, @queue, promise, place)
+  prove is_lined_up(@link, queue)
+  proof timing.front_is_on_time(@link, @queue[..place], @queue[place..])
+  proof timing.part_is_on_time(
+    @link,
+    @queue[..place],
+    other => not goes_with(@link, other, promise),
+  )
+  proof checking_the_rest_is_enough(@link, queue, first, outstanding)
   if not check_on_time_from(@link, queue, first, outstanding) { return false }
   @queue = Frozen.of(queue)
   true
@@ -135,6 +173,8 @@ pub fn Plan.release(edit self, download: DownloadId) {
 
   at = @queue.find_where(promise => promise.download == download) else return
   proof removing_the_only_promise(@queue, at)
+  proof timing.one_less_is_lined_up(@link, @queue, at)
+  proof timing.part_is_on_time(@link, @queue, promise => promise.download != download)
   @queue.edit_value(queue => { _ = queue.remove(at) })
 }
 
@@ -148,17 +188,35 @@ proof fn removing_the_only_promise(queue: [Promise], at: Int) {
 
 // Nobody changes place, so nobody else can be made late.
 pub fn Plan.speed_up(edit self, id: PassengerId, receiver: Receiver) {
+  proved require every promise in @queue {
+    promise.passenger != id or receiver.is_no_worse_than(promise.receiver, @link)
+  }
+
+  claim @link == old @link
+  claim @queue == (old @queue).map(promise => promise.with_receiver(id, receiver))
+
+  proof speed_keeps_promises(@link, @queue, id, receiver)
   @queue = Frozen.of(@queue.map(promise => promise.with_receiver(id, receiver)))
 }
 
 // Moves a passenger's promises back to the last of them, at a lower speed. Returns false if they'd
 // be late, after the bytes that are `outstanding` for that passenger.
 pub fn Plan.slow_down(edit self, id: PassengerId, receiver: Receiver, outstanding: Size) -> Bool {
+  spec slowed = (old @queue).map(promise => promise.with_receiver(id, receiver))
+  claim if result { is_permutation(@queue, slowed) } else { @queue == old @queue }
+  claim @link == old @link
+
+  prove if @queue.all(promise => promise.passenger != id) { slowed == @queue }
   last = @queue.find_last_where(promise => promise.passenger == id) else return true
   var queue = @queue[..=last].map(promise => promise.with_receiver(id, receiver))
+  prove queue + @queue[last + 1..] == slowed
   first = move_to_back(edit queue, id)
+  proof slowing_is_lined_up(@link, @queue, last, id, receiver)
   own = Outstanding { total: outstanding, of_slow_phones: Map.of_pairs([(id, outstanding)]) }
   if not check_on_time_from(@link, queue, first, own) { return false }
+  proof checking_the_rest_is_enough(@link, queue, first, own)
+  proof back_is_unchanged(@link, @queue[..=last], queue, @queue[last + 1..])
+  prove is_permutation(queue + @queue[last + 1..], slowed) and has_no_repeats(slowed)
   @queue = Frozen.of(queue + @queue[last + 1..])
   true
 }
@@ -174,6 +232,10 @@ pub fn Plan.advance(edit self, now: Millis) -> List<Promise> {
 
   link = @link.at(now)
   if @link.is_busy_until(now) or check_on_time_from(link, @queue, 0, Outstanding {}) {
+    prove if @link.is_busy_until(now) { is_on_time(link, @queue) } by {
+      timing.time_keeps_promises(@link, link, @queue)
+    }
+
     @link = link
     return []
   }
@@ -204,12 +266,21 @@ pub fn Plan.make_way_for(edit self, bytes: Size) {
   // Whatever a promise would be short by, after all of them, has to be left out.
   link = Link { ..@link, backlog: @link.backlog + bytes }
   var spare = i128(bytes), tally = Tally {}
-  for promise in @queue {
+  for at, promise in @queue {
+    invariant tally.is_of(@queue[..at]) and spare <= bytes
+    invariant every done in 0..at {
+      spare <= bytes + spare_after(link, @queue[..done], @queue[done], 0)
+    }
+
+    spec before = tally
     tally = tally.plus(promise)
+    prove @queue[..at] + [promise] == @queue[..at + 1]
+    proof timing.tally_is_right(link, @queue[..at], promise, before, tally)
     spare = min(spare, bytes + tally.spare(link, promise))
   }
 
   @link = Link { ..@link, backlog: @link.backlog + Size(spare) }
+  proof spare_time_can_be_used(old @link, @link, link, @queue)
 }
 
 // The round passes over the promises before `first`.
@@ -250,20 +321,21 @@ pub fn Plan.reschedule(edit self, departures: Map<PassengerId, Departure>) -> Li
     any was in old @queue { promise == was.moved(departures) }
   }
 
-  // No other choice of promises to withdraw would have kept more.
-  claim fewest.no_more_fit(@link, with_departures(old @queue, departures), @queue.size)
+  // No other choice of promises to withdraw would have kept more, or as many with fewer bytes.
   spec moved = (old @queue).map(promise => promise.moved(departures))
-  claim fewest.no_more_fit_in_any_order(@link, moved, @queue.size)
+  claim fewest.is_best_of(@link, moved, @queue)
 
   queue = with_departures(@queue, departures)
+  proof timing.sorting_keeps_groups(@link, queue, moved)
   Triage { kept, withdrawn } = triage.withdraw_fewest(@link, queue)
-  proof fewest.no_order_fits_more(@link, queue, moved, kept.size)
+  proof fewest.best_of_line(@link, queue, moved, kept)
   @queue = Frozen.of(kept)
   withdrawn
 }
 
 fn with_departures(queue: [Promise], departures: Map<PassengerId, Departure>) -> List<Promise> {
   claim is_in_order(result)
+  claim timing.is_line_of(result, queue.map(promise => promise.moved(departures)))
   claim is_permutation(result, queue.map(promise => promise.moved(departures)))
   claim result.size == queue.size and total_bytes(result) == total_bytes(queue)
   claim if has_no_repeats(queue) { has_no_repeats(result) }

@@ -24,6 +24,27 @@ pub fn Promise.with_receiver(self, id: PassengerId, receiver: Receiver) -> Promi
   Promise { ..self, receiver: if @passenger == id { receiver } else { @receiver } }
 }
 
+// To tell whether a promise is among those with the new receiver, give it the old one back.
+pub proof fn new_receiver_is_undone(
+  queue: [Promise],
+  id: PassengerId,
+  was: Receiver,
+  now: Receiver,
+) {
+  require every each in queue { each.passenger != id or each.receiver == was }
+
+  spec after = queue.map(each => each.with_receiver(id, now))
+  claim every promise: Promise {
+    after.has(promise)
+      == (queue.has(promise.with_receiver(id, was)) and promise == promise.with_receiver(id, now))
+  } by {
+    if after.find(promise) is some(at) { prove queue[at] == promise.with_receiver(id, was) }
+    if queue.find(promise.with_receiver(id, was)) is some(at) {
+      prove after[at] == promise.with_receiver(id, now)
+    }
+  }
+}
+
 pub spec fn total_bytes(queue: [Promise]) -> Int {
   claim result >= 0
 
@@ -33,6 +54,26 @@ pub spec fn total_bytes(queue: [Promise]) -> Int {
 // No download has two promises.
 pub spec fn has_no_repeats(queue: [Promise]) -> Bool {
   every download: DownloadId { queue.count(promise => promise.download == download) <= 1 }
+}
+
+pub proof fn each_is_once(queue: [Promise], at: Int) {
+  require has_no_repeats(queue) and 0 <= at < queue.size
+  claim every other in 0..queue.size { other == at or queue[other].download != queue[at].download }
+
+  spec download = queue[at].download
+  prove queue[..at].count(promise => promise.download == download) == 0
+  prove queue[at + 1..].count(promise => promise.download == download) == 0
+}
+
+pub proof fn nothing_was_added(before: [Promise], after: [Promise]) {
+  require has_no_repeats(before) and after.size == before.size
+  require every promise in before { after.has(promise) }
+  claim every promise in after { before.has(promise) }
+
+  if before.last() is some(last) and after.find(last) is some(at) {
+    each_is_once(before, before.size - 1)
+    nothing_was_added(before[..before.size - 1], after.without(at))
+  }
 }
 
 // So to end the downloads of the promises that are withdrawn is to end just those promises.

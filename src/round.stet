@@ -1,16 +1,27 @@
 // One pass down the plan's queue, which gives promises their turns. Those that are passed over are
 // only checked at the end, so a turn takes the same time however long the queue is.
+part proofs/round
+
 import ./link { Link }
-import ./promise { Promise }
+import ./promise { PassengerId, Promise, has_no_repeats, total_bytes }
 import ./receiver { Receiver }
+import ./timing { bytes_for, ends_in_time, is_grouped, is_lined_up, is_on_time }
 
 pub type Round {
   pub readonly link: Link,
   pub readonly queue: List<Promise>,
   pub readonly at: Size,  // whose turn it is
 }
+  // Only a promise that has been passed over can be late.
+  claim every later in @at..@queue.size { ends_in_time(@link, @queue, later) }
+  claim is_lined_up(@link, @queue)
+  claim has_no_repeats(@queue)
 
-pub fn Round.new(link: Link, queue: [Promise], at: Size) -> Round { Round { link, queue, at } }
+pub fn Round.new(link: Link, queue: [Promise], at: Size) -> Round {
+  proved require is_on_time(link, queue) and is_lined_up(link, queue) and has_no_repeats(queue)
+
+  Round { link, queue, at }
+}
 
 pub fn Round.move_on(edit self) { @at += 1 }
 
@@ -19,34 +30,74 @@ pub fn Round.hand_over(edit self, bytes: Size) {
   require @at < @queue.size and bytes <= @queue[@at].unsent
   claim @link == Link { ..old @link, backlog: old @link.backlog + bytes }
   spec served = old @queue[@at]
+  spec phone = served.receiver.after_turn(bytes, old @link)
 
   // The link will have carried these bytes before their passenger has to leave.
   claim @link.room_before(served.departure) >= 0
 
   // Only the promise that's served shrinks.
-  claim @queue == after_sending(old @queue, @at, bytes)
-
-  promise = @queue[@at]
-  if promise.receiver.is_slow(@link) {
-    set_receiver(edit @queue, @at, promise.receiver.after_turn(bytes, @link))
+  claim every other: Promise {
+    @queue.has(other)
+      == if other.download == served.download {
+        bytes < served.unsent
+          and other == Promise { ..served, unsent: served.unsent - bytes, receiver: phone }
+      } else {
+        other == other.with_receiver(served.passenger, phone)
+          and (old @queue).has(other.with_receiver(served.passenger, served.receiver))
+      }
   }
 
-  if bytes == @queue[@at].unsent { _ = @queue.remove(@at) } else { @queue[@at].unsent -= bytes }
-  @link = Link { ..@link, backlog: @link.backlog + bytes }
+  proof promise.each_is_once(@queue, @at)
+  link = Link { ..@link, backlog: @link.backlog + bytes }
+  after = @queue[@at].receiver.after_turn(bytes, @link)
+  set_receiver(edit @queue, @at, after, @link)
+  @queue[@at].unsent -= bytes
+  proof turn_keeps_the_rest(@link, link, old @queue, @queue, @at, bytes, after)
+  if @queue[@at].unsent == 0 {
+    proof empty_promise_can_go(link, @queue, @at)
+    _ = @queue.remove(@at)
+  }
+
+  @link = link
 }
 
-// A slow phone's promises stand together, and the first of them is at `first`.
-fn set_receiver(edit queue: List<Promise>, first: Size, receiver: Receiver) {
+// Only a slow phone's receiver changes. Its promises stand together, and get their turns in order.
+fn set_receiver(edit queue: List<Promise>, first: Size, receiver: Receiver, link: Link) {
+  require first < queue.size
+  require first == 0 or queue[first - 1].passenger != queue[first].passenger
+  proved require is_lined_up(link, queue)
+  proved require queue[first].receiver.is_slow(link) or receiver == queue[first].receiver
+  claim queue.size == old queue.size
+  claim every i in 0..queue.size {
+    queue[i] == (old queue[i]).with_receiver(old queue[first].passenger, receiver)
+  }
+
+  if not queue[first].receiver.is_slow(link) { return }
   id = queue[first].passenger
   var at = first
   while at < queue.size and queue[at].passenger == id {
+    invariant first <= at <= queue.size and queue.size == old queue.size
+    invariant every i in 0..queue.size {
+      queue[i] == if i < at { (old queue[i]).with_receiver(id, receiver) } else { old queue[i] }
+    }
+
     queue[at].receiver = receiver
     at += 1
   }
 }
 
-spec fn after_sending(queue: [Promise], at: Size, bytes: Size) -> [Promise] {
-  served = queue.get(at) else return queue
-  if bytes >= served.unsent { return queue.without(at) }
-  queue.with_item_at(at, Promise { ..served, unsent: served.unsent - bytes })
+// A promise as it is once `served` has had a turn, which leaves its phone as `receiver`.
+pub spec fn after_turn(
+  promise: Promise,
+  served: Promise,
+  bytes: Size,
+  receiver: Receiver,
+) -> Promise {
+  unsent = if promise == served and bytes <= served.unsent {
+    served.unsent - bytes
+  } else {
+    promise.unsent
+  }
+
+  Promise { ..promise.with_receiver(served.passenger, receiver), unsent }
 }

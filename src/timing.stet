@@ -63,6 +63,12 @@ pub spec fn is_lined_up(link: Link, queue: [Promise]) -> Bool {
   is_in_order(queue) and is_consistent(queue) and is_grouped(link, queue)
 }
 
+// The same promises by time to leave, and otherwise in the order that they had.
+pub spec fn is_line_of(line: [Promise], promises: [Promise]) -> Bool {
+  is_in_order(line)
+    and keeps_ties(line, promises, (a, b) => a.departure.leave_by() < b.departure.leave_by())
+}
+
 // The bytes so far, on the way through a queue that's grouped.
 pub data Tally {
   total: i128 = 0,

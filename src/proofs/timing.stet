@@ -122,8 +122,7 @@ pub proof fn part_is_lined_up(link: Link, queue: [Promise], keeps: fn(Promise) -
 }
 
 pub proof fn sorting_keeps_groups(link: Link, sorted: [Promise], queue: [Promise]) {
-  require is_grouped(link, queue) and is_consistent(queue) and is_in_order(sorted)
-  require keeps_ties(sorted, queue, (a, b) => a.departure.leave_by() < b.departure.leave_by())
+  require is_grouped(link, queue) and is_consistent(queue) and is_line_of(sorted, queue)
   claim is_grouped(link, sorted)
 }
 
@@ -195,4 +194,16 @@ pub proof fn front_is_on_time(link: Link, front: [Promise], back: [Promise]) {
   prove every at in 0..front.size { ends_in_time(link, front, at) } by {
     prove ends_in_time(link, front + back, at) and (front + back)[..at] == front[..at]
   }
+}
+
+pub proof fn there_is_one_line(one: [Promise], other: [Promise], promises: [Promise]) {
+  require is_line_of(one, promises) and is_line_of(other, promises)
+  claim one == other
+
+  stable_sorts_agree(
+    one,
+    other,
+    promises,
+    (a, b) => a.departure.leave_by() < b.departure.leave_by(),
+  )
 }

@@ -1,0 +1,189 @@
+// Why the plan's changes keep it on time and in line. Nothing here runs.
+part of plan
+
+// One passenger's promises can go between two parts of a queue that share no slow phone.
+proof fn insertion_is_lined_up(
+  link: Link,
+  front: [Promise],
+  own: [Promise],
+  back: [Promise],
+  like: Promise,
+) {
+  require is_lined_up(link, front + back)
+  require every each in own { each.passenger == like.passenger and agree(each, like) }
+  require every each in front + back { agree(each, like) and not goes_with(link, each, like) }
+  require every each in front { each.departure.leave_by() <= like.departure.leave_by() }
+  require every each in back { like.departure.leave_by() <= each.departure.leave_by() }
+  require every a in front {
+    every b in back { not goes_with(link, a, b) }
+  }
+
+  claim is_lined_up(link, front + own + back) and is_grouped(link, front + own)
+
+  spec rest = front + back
+  prove rest[..front.size] == front and rest[front.size..] == back
+  halves_are_lined_up(link, rest, front.size)
+  prove is_lined_up(link, own)
+  joined_are_lined_up(link, front, own)
+  joined_are_lined_up(link, front + own, back)
+}
+
+proof fn halves_are_lined_up(link: Link, queue: [Promise], at: Int) {
+  require is_lined_up(link, queue) and 0 <= at <= queue.size
+  claim is_lined_up(link, queue[..at]) and is_lined_up(link, queue[at..])
+}
+
+proof fn joined_are_lined_up(link: Link, front: [Promise], back: [Promise]) {
+  require is_lined_up(link, front) and is_lined_up(link, back)
+  require every a in front {
+    every b in back {
+      agree(a, b) and not goes_with(link, a, b) and a.departure.leave_by() <= b.departure.leave_by()
+    }
+  }
+
+  claim is_lined_up(link, front + back)
+}
+
+proof fn admission_is_lined_up(link: Link, queue: [Promise], promise: Promise, place: Int) {
+  require is_lined_up(link, queue) and 0 <= place <= queue.size
+  require every other in queue { agree(other, promise) }
+  require every at in 0..queue.size {
+    (at < place) == (queue[at].departure.leave_by() <= promise.departure.leave_by())
+  }
+
+  spec front = queue[..place].filter(other => not goes_with(link, other, promise))
+  spec own = queue[..place].filter(other => goes_with(link, other, promise)) + [promise]
+  claim is_lined_up(link, front + own + queue[place..])
+
+  filter_all(queue[place..], other => not goes_with(link, other, promise))
+  filter_join(queue[..place], queue[place..], other => not goes_with(link, other, promise))
+  timing.part_is_lined_up(link, queue, other => not goes_with(link, other, promise))
+  insertion_is_lined_up(link, front, own, queue[place..], promise)
+}
+
+// If the front of a queue is on time, only the rest has to be checked.
+proof fn checking_the_rest_is_enough(
+  link: Link,
+  queue: [Promise],
+  first: Int,
+  outstanding: Outstanding,
+) {
+  require 0 <= first <= queue.size and is_on_time(link, queue[..first])
+  claim if is_on_time_from(link, queue, first, outstanding) { is_on_time(link, queue) }
+
+  if is_on_time_from(link, queue, first, outstanding) {
+    prove every at in 0..queue.size { ends_in_time(link, queue, at) } by {
+      if at < first {
+        prove ends_in_time(link, queue[..first], at) and queue[..first][..at] == queue[..at]
+      } else {
+        spec own = outstanding.of(queue[at].passenger)
+        timing.backlog_takes_spare(
+          link,
+          link.at_worst(outstanding.total),
+          queue[..at],
+          queue[at],
+          own,
+        )
+      }
+    }
+  }
+}
+
+// Whatever a passenger's speed, and wherever theirs stand, the promises after them end as they did.
+proof fn back_is_unchanged(link: Link, front: [Promise], new_front: [Promise], back: [Promise]) {
+  require is_on_time(link, front + back) and is_on_time(link, new_front)
+  require total_bytes(new_front) == total_bytes(front)
+  require every id: PassengerId { bytes_for(new_front, id) == bytes_for(front, id) }
+  claim is_on_time(link, new_front + back)
+
+  if back.last() is some(last) {
+    spec rest = back[..back.size - 1]
+    prove front + back == front + rest + [last] and new_front + back == new_front + rest + [last]
+    timing.one_more_on_time(link, front + rest, last)
+    back_is_unchanged(link, front, new_front, rest)
+    timing.one_more_on_time(link, new_front + rest, last)
+  }
+}
+
+proof fn slowing_is_lined_up(
+  link: Link,
+  queue: [Promise],
+  last: Int,
+  id: PassengerId,
+  receiver: Receiver,
+) {
+  require is_lined_up(link, queue) and is_on_time(link, queue) and 0 <= last < queue.size
+
+  require id == queue[last].passenger
+
+  spec back = queue[last + 1..]
+
+  require every each in back { each.passenger != id }
+
+  spec slowed = queue[..last + 1].map(each => each.with_receiver(id, receiver))
+  spec front = slowed.filter(each => each.passenger != id)
+  spec own = slowed.filter(each => each.passenger == id)
+  claim is_lined_up(link, front + own + back) and is_grouped(link, front + own)
+  claim is_on_time(link, front)
+
+  others_are_unchanged(queue[..last + 1], id, receiver)
+  filter_all(back, each => each.passenger != id)
+  filter_join(queue[..last + 1], back, each => each.passenger != id)
+  prove front + back == queue.filter(each => each.passenger != id)
+  timing.part_is_lined_up(link, queue, each => each.passenger != id)
+  timing.part_is_on_time(link, queue, each => each.passenger != id)
+  timing.front_is_on_time(link, front, back)
+  prove every a in queue[..last + 1] {
+    every b in back { not goes_with(link, a, b) }
+  }
+
+  insertion_is_lined_up(link, front, own, back, queue[last].with_receiver(id, receiver))
+}
+
+proof fn others_are_unchanged(queue: [Promise], id: PassengerId, receiver: Receiver) {
+  claim queue.map(each => each.with_receiver(id, receiver)).filter(each => each.passenger != id)
+    == queue.filter(each => each.passenger != id)
+
+  if queue.size > 0 { others_are_unchanged(queue[..queue.size - 1], id, receiver) }
+}
+
+proof fn speed_keeps_promises(link: Link, queue: [Promise], id: PassengerId, faster: Receiver) {
+  require is_on_time(link, queue) and is_lined_up(link, queue)
+  require every each in queue {
+    each.passenger != id or faster.is_no_worse_than(each.receiver, link)
+  }
+
+  spec after = queue.map(each => each.with_receiver(id, faster))
+  claim is_on_time(link, after) and is_lined_up(link, after)
+
+  prove every at in 0..queue.size { ends_in_time(link, after, at) } by {
+    spec was = queue[at]
+    prove ends_in_time(link, queue, at)
+    prove after[..at] == queue[..at].map(each => each.with_receiver(id, faster))
+    prove total_bytes(after[..at]) == total_bytes(queue[..at])
+    prove bytes_for(after[..at], was.passenger) == bytes_for(queue[..at], was.passenger)
+    if was.passenger == id {
+      receiver.speed_adds_no_delay(
+        was.receiver,
+        faster,
+        link,
+        bytes_for(queue[..at], id) + was.unsent,
+      )
+    }
+  }
+}
+
+proof fn spare_time_can_be_used(link: Link, fuller: Link, fullest: Link, queue: [Promise]) {
+  require is_on_time(link, queue) and link.backlog <= fuller.backlog <= fullest.backlog
+  require fuller == Link { ..link, backlog: fuller.backlog }
+    and fullest == Link { ..link, backlog: fullest.backlog }
+  require every at in 0..queue.size {
+    fuller.backlog <= fullest.backlog + spare_after(fullest, queue[..at], queue[at], 0)
+  }
+
+  claim is_on_time(fuller, queue)
+
+  prove every at in 0..queue.size { ends_in_time(fuller, queue, at) } by {
+    prove ends_in_time(link, queue, at)
+  }
+}
