@@ -53,7 +53,7 @@ pub fn Download.grant(edit self, bytes: Size) {
 
 pub fn Download.has_piece(self) -> Bool { @sent < @granted }
 
-// Whether pieces are waiting for the passenger, and even the whole link couldn't send them and the
+// Whether pieces are waiting for the passenger, and all of that link couldn't send them and the
 // rest in time. The plan can't tell, since it takes those pieces as sent.
 pub fn Download.is_stranded(self, link: Link, departure: Departure) -> Bool {
   claim result

@@ -695,7 +695,7 @@ fn Kiosk.keep_shares(edit self, ms: BacklogMs) {
   link = @plan.link
   room = Size.of(ms * link.speed - link.backlog) else return
   bytes = @lounge.total(each => {
-    if not (each.is_draining or (each.is_at_speed() and each.is_finishing())) { return 0 }
+    if not each.is_coasting() { return 0 }
     speed = each.receiver.speed
     overdue = max(each.outstanding() - full_backlog_ms * speed, each.waiting() + each.queued)
     Size(min(each.receiver.missed(link), min(room * speed / link.speed, overdue)))

@@ -87,6 +87,11 @@ pub fn Passenger.is_finishing(self) -> Bool {
   @downloads.any(download => download.ungranted() == 0)
 }
 
+// Whether they're drawing at their stated speed, though they get no turns.
+pub fn Passenger.is_coasting(self) -> Bool {
+  @is_draining or (@is_at_speed() and @downloads.all(download => download.ungranted() == 0))
+}
+
 fn Passenger.note_reading(edit self, reading: Reading, fastest: Pace, may_retry: Bool, link: Link) {
   own_link = @own_link(link)
 
@@ -131,11 +136,15 @@ fn Passenger.count_drawn(edit self, bytes: Size) {
   if edit @speedometer is some(speedometer) { speedometer.count(bytes) }
 }
 
-// What's outstanding may be many seconds at a lower speed, but that isn't falling behind.
+// What's outstanding may be many seconds at a lower speed, but that isn't falling behind. A phone
+// that had already fallen behind gains nothing by stating one.
 fn Passenger.speedometer_for(self, receiver: Receiver, link: Link) -> Speedometer? {
   if not receiver.is_slow(link) { return none }
-  if receiver.speed >= @receiver.speed { return @speedometer }
-  if @is_lagging(link) { return Speedometer(link.now) }
+  if receiver.speed > @receiver.speed { return Speedometer(link.now) }
+  if receiver.speed == @receiver.speed or @is_overdue(link) {
+    return @speedometer else Speedometer(link.now)
+  }
+
   Speedometer.trusting(Link { ..link, speed: receiver.speed }, min(@outstanding(), max_piece_size))
 }
 
@@ -326,7 +335,7 @@ pub fn Lounge.set_receiver(edit self, id: PassengerId, receiver: Receiver, link:
   edit passenger = @passengers.at_to_edit(id)
   passenger.speedometer = passenger.speedometer_for(receiver, link)
   passenger.receiver = receiver
-  passenger.is_draining = false
+  if not passenger.is_at_speed() { passenger.is_draining = false }
 }
 
 pub fn Lounge.count_drawn(edit self, id: PassengerId, bytes: Size) {

@@ -164,6 +164,19 @@ test "a crowd of slow phones competes with an earlier download's end for a secon
   air.expect_done_by(eve, 30_000_000 / air.devices[eve].pace + 1_000)
 }
 
+test "a stalled phone can't hold on to the link by stating one speed after another" {
+  var air = Air {}
+  ann = air.ask(each(5, 100), 60_000, is_awake: false, stated: 9_000)
+  bo = air.ask(100, 3_600_000)
+  change = each(-1, 0, 1)
+  for step in 0..110 {
+    air.kiosk.set_speed(air.devices[ann].id, 9_000 + step * change)
+    air.run(100)
+  }
+
+  expect air.devices[bo].heard == "done"
+}
+
 // What another phone states, and what it really reads.
 type Claims = [(Percent?, Percent?); 8]
 
