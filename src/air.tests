@@ -161,8 +161,8 @@ fn Air.carry(edit self) {
 fn Air.read_next(edit self, who: Size) -> Bool {
   edit device = @devices[who]
 
-  // To keep to a speed on a shared link, a phone has to be able to get a little ahead of it.
-  ahead_ms = if device.stated is none { 0 } else { 20 }
+  // Others' pieces come in bursts, so to keep to a speed a phone has to be able to get ahead of it.
+  ahead_ms = if device.stated is none { 0 } else { 100 }
   if not device.is_awake or device.busy_until_us >= (@now + step_ms + ahead_ms) * 1_000 {
     return false
   }

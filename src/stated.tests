@@ -189,7 +189,23 @@ test "phones that leave later cost a second at most for each stall or false spee
   buffer: Buffer,
   seed: u8,
 ) {
-  var air = Air { ..uneven_air(buffer, seed), megabyte: 100_000 }
+  expect_little_cost(uneven_air(buffer, seed), stalls, claims, percent, seconds, asks_at)
+}
+
+test "a phone keeps to its speed while three others' pieces come in bursts" {
+  stalls = List.filled(2, Stall { begins: 4, lasts: 4 })
+  expect_little_cost(uneven_air(29, 0), stalls, [(58, 4), (42, 4)], 58, 36, 3)
+}
+
+fn expect_little_cost(
+  take air: Air,
+  stalls: [Stall],
+  claims: [(Percent?, Percent?)],
+  percent: Percent?,
+  seconds: Int,
+  asks_at: Tenths,
+) {
+  air.megabyte = 100_000
   for who, (stated, real) in claims[..stalls.size] {
     _ = air.ask(5_000, 360_000_000, stated: stated.map(share => share * 100))
     air.devices[who].pace = (real else 100) * 100
