@@ -106,6 +106,7 @@ fn Passenger.note_reading(edit self, reading: Reading, fastest: Pace, may_retry:
   if not @is_overdue(link) {
     own_backlog = link.backlog * own_link.speed / link.speed
     @pace.note_keeping_up(reading, max(@outstanding() - own_backlog, 0))
+    if @is_at_speed() { @pace.forget_pauses() }
   } else if @is_at_speed() and not @pace.falls_short_of(own_link) {
     @pace.note_lagging(Reading { ..reading, unused: 0 })  // It never claimed the rest of the link.
   } else {

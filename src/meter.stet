@@ -121,6 +121,9 @@ pub fn Pace.note_keeping_up(edit self, reading: Reading, overdue: Size) {
   @unused_outside_pauses = min(@unused_outside_pauses, overdue)
 }
 
+// A slow phone never makes up for a pause, so that's forgiven once it's keeping up again.
+pub fn Pace.forget_pauses(edit self) { @unused = min(@unused, @unused_outside_pauses) }
+
 fn Pace.pass_time(edit self, reading: Reading) {
   @drawn = @drawn * max(pace_ms - reading.ms, 0) / pace_ms
   @unused = max(@unused + reading.unused, 0)

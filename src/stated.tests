@@ -61,7 +61,14 @@ test "after a pause, a phone that keeps to its speed isn't tried, or withdrawn f
   buffer: Buffer,
   seed: u8,
 ) {
-  var air = uneven_air(buffer, seed)
+  expect_pause_forgiven(uneven_air(buffer, seed), percent, pause)
+}
+
+test "an old pause isn't held against a phone when the next download crowds its last pieces" {
+  expect_pause_forgiven(uneven_air(2, 252), 90, 47)
+}
+
+fn expect_pause_forgiven(take air: Air, percent: Percent, pause: Tenths) {
   ann = air.ask(percent * 3, 40_000, stated: percent * 100)
   _ = air.ask(500, 3_600_000)
   air.pause(ann, 2_000, pause * 100)
