@@ -635,8 +635,8 @@ pub fn Kiosk.fill_link(edit self) {
   claim lounge.tells_of_losses(@lounge, old @lounge, :behind)
 
   // The link gets no more than a quarter of a second's work. It's left with over a fifth of a
-  // second's, unless nobody who's waiting can take more, a crowded passenger has
-  // more than that to draw already, or slow phones have had their turns in the last 50 ms.
+  // second's, unless nobody who's waiting can take more, a crowded passenger has more than that to
+  // draw already, or slow phones have had their turns in the last 50 ms.
   claim @plan.link == Link { ..old @plan.link, backlog: @plan.link.backlog }
   claim @plan.link.backlog <= max(old @plan.link.backlog, 250 * @plan.link.speed)
   claim @plan.link.backlog > 200 * @plan.link.speed

@@ -18,6 +18,9 @@ const keeping_up_ms = 750
 // A slow phone with this much outstanding can have a full turn, and still be within that time.
 const caught_up_ms = 400
 
+// Phones that draw each turn as it comes have less than this of the link's time outstanding.
+const between_turns_ms = 100
+
 // A crowded link can make a good phone lag, or miss its turns, for up to this long.
 const stalled_ms = 2_000
 
@@ -33,9 +36,8 @@ pub data Passenger {
   kept_up_at: Millis = 0,  // their last turn that didn't find them lagging
   pace: Pace = Pace(),
   speedometer: Speedometer? = none,  // for a slow phone
-  // They're slow, and get no turns until they've drawn most of what they have.
-  is_draining: Bool = false,
-  is_crowded: Bool = false,    // They've lagged, but for all that the kiosk can tell, they're fast.
+  is_draining: Bool = false,  // They get no turns until they've drawn most of what they have.
+  is_crowded: Bool = false,  // They've lagged, but for all that the kiosk can tell, they're fast.
   is_held_back: Bool = false,  // They're given no turns or pieces, for someone else's sake.
 }
 
@@ -92,13 +94,23 @@ pub fn Passenger.is_coasting(self) -> Bool {
   @is_draining or (@is_at_speed() and @downloads.all(download => download.ungranted() == 0))
 }
 
-fn Passenger.note_reading(edit self, reading: Reading, fastest: Pace, may_retry: Bool, link: Link) {
+// `drawing` is all that's outstanding for those who are drawing on the link.
+fn Passenger.note_reading(
+  edit self,
+  reading: Reading,
+  fastest: Pace,
+  drawing: Size,
+  may_retry: Bool,
+  link: Link,
+) {
   own_link = @own_link(link)
-
-  // Others can crowd a slow phone so little that it stays at speed, and only falls slowly behind.
-  // One that's slower than it said isn't tried again, since that would use up others' time.
   has_just_fallen_behind = @note_speed(own_link)
-  @is_crowded = (@is_crowded or @is_lagging(link) or has_just_fallen_behind)
+
+  // Others' old bytes can crowd a slow phone so little that it stays at speed, and only falls
+  // slowly behind. One that's slower than it said isn't tried again, since that would use up
+  // others' time.
+  is_squeezed = has_just_fallen_behind and drawing - @outstanding() > between_turns_ms * link.speed
+  @is_crowded = (@is_crowded or @is_lagging(link) or is_squeezed)
     and (@is_draining or not @is_at_speed())
     and @pace.may_be_fast(reading, fastest, link)
     and ((may_retry and not @receiver.is_slow(link)) or not @pace.has_proved_slow(link))
@@ -360,11 +372,12 @@ pub fn Lounge.note_reading(edit self, reading: Reading, may_retry: Bool, link: L
 
   paces = active.map(id => @passengers.at(id).pace)
   fastest = paces.max_by(pace => pace.drawn) else return
+  drawing = @total(each => if each.pace.drawn > 0 { each.outstanding() } else { 0 })
   for id in active {
     invariant owe_the_same(self, old self)
     invariant keeps_news(self, old self) and tells_of_losses(self, old self, :behind)
 
-    @passengers.at_to_edit(id).note_reading(reading, fastest, may_retry, link)
+    @passengers.at_to_edit(id).note_reading(reading, fastest, drawing, may_retry, link)
   }
 }
 

@@ -68,6 +68,10 @@ test "an old pause isn't held against a phone when the next download crowds its 
   expect_pause_forgiven(uneven_air(2, 252), 90, 47)
 }
 
+test "a phone that's only just behind after a pause isn't tried later on" {
+  expect_pause_forgiven(uneven_air(4, 0), 39, 7)
+}
+
 fn expect_pause_forgiven(take air: Air, percent: Percent, pause: Tenths) {
   ann = air.ask(percent * 3, 40_000, stated: percent * 100)
   _ = air.ask(500, 3_600_000)
