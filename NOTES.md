@@ -42,6 +42,8 @@
 - A passenger who has lagged is crowded for as long as the link is full and nobody draws clearly faster. Full is over 90% of the stated speed, going by ACKs, and clearly faster is by about a third of that speed. Nobody after a crowded passenger gets a turn, even once that passenger has had their last, as far as every promise can wait.
 - A passenger who lags is at fault, unless they're crowded and no more than 250 ms of the link's time has gone unused since they began to fall behind. One who isn't at fault doesn't share the link with a later promise that can't wait, apart from their last 250 ms.
 - A passenger has proved slow once 500 ms has gone unused, not counting their pauses of over 250 ms. Until they catch up, they only count as crowded after the link has been full for a second, and while everyone who isn't at fault has 750 ms to spare.
+- A slow phone that has proved slow doesn't count as crowded again until it has caught up.
+- A slow phone that's back at its speed with over 750 ms outstanding, after a pause or a crowd, gets no turns until that's down to 400 ms. Its share of the link isn't lent meanwhile, or while it draws its last pieces, as far as every promise can wait. It counts as crowded then if the link is full and others have over 100 ms of it to draw.
 - Once the link has been full for two seconds, a crowded passenger gets no turns until they've caught up, provided that everyone who isn't at fault has 1.75 s to spare.
 - A passenger who lags is sent no pieces while someone who leaves earlier, and is crowded or has kept up in the last two seconds, couldn't wait for all that's outstanding.
 - If a passenger who isn't at fault still couldn't wait for it, those who are, and leave no later, lose downloads as `behind`, until there's time. The one who has gone longest without a turn goes first, and loses their largest.
