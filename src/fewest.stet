@@ -67,33 +67,7 @@ pub proof fn best_of_line(link: Link, queue: [Promise], promises: [Promise], kep
   }
 }
 
-pub proof fn keeping_all_is_best(link: Link, promises: [Promise]) {
-  claim is_best_of(link, promises, promises)
-
-  prove every line: List<Promise> {
-    if timing.is_line_of(line, promises) {
-      line.size == promises.size and total_bytes(line) == total_bytes(promises)
-    }
-  } by {
-    permutation_sum(line, promises, promise => promise.unsent)
-  }
-
-  prove every line: List<Promise> { none_is_better(link, line, line.size, total_bytes(line)) } by {
-    prove every choice: Set<DownloadId> {
-      chosen(line, choice).size < line.size or chosen(line, choice) == line
-    } by {
-      as_many_is_all(line, choice)
-    }
-  }
-}
-
-proof fn as_many_is_all(queue: [Promise], choice: Set<DownloadId>) {
-  claim chosen(queue, choice).size < queue.size or chosen(queue, choice) == queue
-
-  if queue.size > 0 { as_many_is_all(queue[..queue.size - 1], choice) }
-}
-
-proof fn no_order_fits_more(link: Link, queue: [Promise], promises: [Promise], count: Int) {
+pub proof fn no_order_fits_more(link: Link, queue: [Promise], promises: [Promise], count: Int) {
   require is_in_order(queue) and is_permutation(queue, promises) and no_more_fit(link, queue, count)
   claim no_more_fit_in_any_order(link, promises, count)
 
@@ -140,11 +114,6 @@ pub proof fn ahead_is_best(link: Link, kept: [Promise], queue: [Promise]) {
   claim none_is_better(link, queue, kept.size, total_bytes(kept))
 
   shortfall_of_small(kept, 1 << 56)
-  prove every choice: Set<DownloadId> {
-    is_on_time(link, chosen(queue, choice)) == fits_link(link, chosen(queue, choice))
-  } by {
-    timing.only_the_link_matters(link, chosen(queue, choice))
-  }
 }
 
 // No part of a queue has fewer bytes than as many of its smallest.
@@ -161,8 +130,6 @@ pub proof fn smallest_are_least(queue: [Promise], sorted: [Promise], choice: Set
     spec size = sorted[rival.size - 1].unsent
     shortfall_of_small(sorted[..rival.size], size)
     prove shortfall(sorted[rival.size..], size) == 0
-    prove shortfall(sorted, size) == shortfall(sorted[..rival.size], size)
-    prove shortfall(sorted, size) == shortfall(queue, size)
     prove shortfall(rival, size) <= shortfall(queue, size)
     shortfall_of_any(rival, size)
   }

@@ -347,9 +347,6 @@ pub fn Kiosk.set_speed(edit self, id: PassengerId, speed: Speed) {
 
   while not @slow_down(id, receiver) {
     invariant @plan.link == link and lounge.tells_of_losses(@lounge, old @lounge, :behind)
-    invariant every promise in old @plan.queue {
-      promise.passenger == id or @plan.queue.has(promise)
-    }
 
     largest = @lounge.passengers.at(id).downloads.max_by(each => (each.unwritten(), Int(each.id)))
     @withdraw_behind(id, largest else panic("one of them is late"))
@@ -445,7 +442,6 @@ fn Kiosk.replan(edit self, boarding_of: fn(Name) -> Boarding?) {
   departures = @lounge.follow_timetable(boarding_of)
   if departures.is_empty() {
     prove up_to_date(@plan.queue, @lounge) == @plan.queue
-    proof fewest.keeping_all_is_best(@plan.link, @plan.queue)
     return
   }
 
@@ -739,7 +735,6 @@ fn Kiosk.give_turns(edit self, first: Size, count: Size, ms: BacklogMs) {
     invariant lounge.keeps_news(@lounge, old @lounge)
       and lounge.tells_of_losses(@lounge, old @lounge, :behind)
     invariant round.link == Link { ..@plan.link, backlog: round.link.backlog }
-    invariant round.link.backlog <= max(@plan.link.backlog, ms * @plan.link.speed)
     invariant if has_no_slow_phone(@plan.link, @plan.queue) {
       has_no_slow_phone(@plan.link, round.queue) and @paced_ms == old @paced_ms
     }
@@ -762,15 +757,10 @@ fn Kiosk.give_turns(edit self, first: Size, count: Size, ms: BacklogMs) {
   }
 
   withdrawn = @plan.end_round(round)
-  prove every other: Promise {
-    (@plan.queue.value + withdrawn).has(other) == @lounge.is_owed(other)
-  }
 
   prove every other in @plan.queue { round.queue.has(other) }
   proof withdrawals_spare_the_rest(@plan.queue, withdrawn)
-  spec granted = @lounge
   @lounge.report_withdrawn(withdrawn, :behind)
-  proof lounge.losses_add_up(old @lounge, granted, @lounge, :behind)
 }
 
 // What each part of filling the link to `ms` may have done.

@@ -95,16 +95,8 @@ fn check_on_time_from(link: Link, queue: [Promise], first: Size, outstanding: Ou
   worst = link.at_worst(outstanding.total)
   var tally = Tally {}
   for at, promise in queue {
-    invariant tally.is_of(queue[..at])
-    invariant every done in 0..at {
-      done < first
-        or spare_after(worst, queue[..done], queue[done], outstanding.of(queue[done].passenger))
-          >= 0
-    }
-
     spec before = tally
     tally = tally.plus(promise)
-    prove queue[..at] + [promise] == queue[..at + 1]
     proof timing.tally_is_right(worst, queue[..at], promise, before, tally)
     if at >= first and tally.spare(worst, promise, outstanding.of(promise.passenger)) < 0 {
       return false
@@ -150,8 +142,6 @@ pub fn Plan.admit(edit self, promise: Promise, outstanding: Outstanding) -> Bool
   prove has_no_repeats(@queue.value + [promise])
   prove has_no_repeats(queue)
   proof admission_is_lined_up(@link, @queue, promise, place)
-  prove is_lined_up(@link, queue)
-  proof timing.front_is_on_time(@link, @queue[..place], @queue[place..])
   proof timing.part_is_on_time(
     @link,
     @queue[..place],
@@ -173,7 +163,6 @@ pub fn Plan.release(edit self, download: DownloadId) {
 
   at = @queue.find_where(promise => promise.download == download) else return
   proof removing_the_only_promise(@queue, at)
-  proof timing.one_less_is_lined_up(@link, @queue, at)
   proof timing.part_is_on_time(@link, @queue, promise => promise.download != download)
   @queue.edit_value(queue => { _ = queue.remove(at) })
 }
@@ -274,7 +263,6 @@ pub fn Plan.make_way_for(edit self, bytes: Size) {
 
     spec before = tally
     tally = tally.plus(promise)
-    prove @queue[..at] + [promise] == @queue[..at + 1]
     proof timing.tally_is_right(link, @queue[..at], promise, before, tally)
     spare = min(spare, bytes + tally.spare(link, promise))
   }

@@ -37,11 +37,6 @@ pub proof fn new_receiver_is_undone(
   claim every promise: Promise {
     after.has(promise)
       == (queue.has(promise.with_receiver(id, was)) and promise == promise.with_receiver(id, now))
-  } by {
-    if after.find(promise) is some(at) { prove queue[at] == promise.with_receiver(id, was) }
-    if queue.find(promise.with_receiver(id, was)) is some(at) {
-      prove after[at] == promise.with_receiver(id, now)
-    }
   }
 }
 

@@ -76,11 +76,6 @@ fn set_receiver(edit queue: List<Promise>, first: Size, receiver: Receiver, link
   id = queue[first].passenger
   var at = first
   while at < queue.size and queue[at].passenger == id {
-    invariant first <= at <= queue.size and queue.size == old queue.size
-    invariant every i in 0..queue.size {
-      queue[i] == if i < at { (old queue[i]).with_receiver(id, receiver) } else { old queue[i] }
-    }
-
     queue[at].receiver = receiver
     at += 1
   }

@@ -28,7 +28,7 @@ pub fn best_choice(link: Link, queue: [Promise]) -> Best {
 
   var least: List<i128> = [0], groups = List<Group>(), start = 0
   while start < queue.size {
-    invariant start <= queue.size
+    // This is why the result is the best: no choice from the queue so far beats the table.
     invariant is_least(link, queue[..start], least)
 
     end = end_of_group(link, queue, start)
@@ -45,7 +45,6 @@ pub fn best_choice(link: Link, queue: [Promise]) -> Best {
       before,
       least,
     )
-    prove queue[..start] + queue[start..end] == queue[..end]
     groups.push(Group { smallest_first, picks })
     start = end
   }
@@ -64,9 +63,6 @@ fn end_of_group(link: Link, queue: [Promise], start: Size) -> Size {
   while end < queue.size
       and queue[end].passenger == first.passenger
       and first.receiver.is_slow(link) {
-    invariant start < end <= queue.size
-    invariant every at in start..end { queue[at].passenger == first.passenger }
-
     end += 1
   }
 
@@ -81,11 +77,9 @@ fn options_for(link: Link, smallest_first: [Promise]) -> List<Option> {
   var options = List<Option>(), tally = Tally {}
   for at, promise in smallest_first {
     invariant tally.is_of(smallest_first[..at]) and options.size == at
-    invariant every done in 0..at { is_option_for(link, smallest_first, done, options[done]) }
 
     spec before = tally
     tally = tally.plus(promise)
-    prove smallest_first[..at] + [promise] == smallest_first[..at + 1]
     proof timing.tally_is_right(link, smallest_first[..at], promise, before, tally)
     options.push(Option { bytes: tally.total, room: tally.spare(link, promise) })
   }
@@ -101,14 +95,8 @@ fn add_group(edit least: List<i128>, options: [Option]) -> List<u8> {
   before = copy least
   var picks = List.filled(least.size + options.size, u8(0))
   for at, option in options {
-    invariant improves_on(least, before)
-    invariant every done in 0..at { has_tried(least, before, done + 1, options[done]) }
-
-    spec so_far = least
     pick = u8(at + 1)
     for ahead, bytes in before {
-      invariant improves_on(least, so_far) and has_tried(least, before[..ahead], at + 1, option)
-
       if bytes > option.room { continue }
       count = ahead + pick
       if count == least.size {

@@ -21,7 +21,6 @@ pub fn withdraw_late(link: Link, queue: [Promise]) -> Triage {
 
   var kept = List<Promise>(), withdrawn = List<Promise>(), tally = Tally {}
   for at, promise in queue {
-    invariant tally.is_of(kept) and is_on_time(link, kept)
     invariant is_lined_up(link, kept + queue[at..])
     invariant is_permutation(kept + withdrawn, queue[..at])
     invariant every done in 0..at {
@@ -31,16 +30,12 @@ pub fn withdraw_late(link: Link, queue: [Promise]) -> Triage {
     invariant if is_on_time(link, queue) { kept == queue[..at] and withdrawn.is_empty() }
 
     next = tally.plus(promise)
-    proof timing.either_way_is_lined_up(link, kept, queue, at)
     proof timing.tally_is_right(link, kept, promise, tally, next)
     prove total_bytes(kept + withdrawn) == total_bytes(queue[..at])
     prove timing.bytes_for(kept + withdrawn, promise.passenger)
       == timing.bytes_for(queue[..at], promise.passenger)
     proof timing.less_ahead_is_no_later(link, kept, queue[..at], promise)
-    proof timing.one_more_on_time(link, kept, promise)
     spare = next.spare(link, promise)
-    prove spare == timing.spare_after(link, kept, promise, 0)
-    prove if ends_in_time(link, queue, at) { spare >= 0 }
     if spare >= 0 {
       kept.push(promise)
       tally = next

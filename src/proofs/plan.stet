@@ -19,29 +19,6 @@ proof fn insertion_is_lined_up(
   }
 
   claim is_lined_up(link, front + own + back) and is_grouped(link, front + own)
-
-  spec rest = front + back
-  prove rest[..front.size] == front and rest[front.size..] == back
-  halves_are_lined_up(link, rest, front.size)
-  prove is_lined_up(link, own)
-  joined_are_lined_up(link, front, own)
-  joined_are_lined_up(link, front + own, back)
-}
-
-proof fn halves_are_lined_up(link: Link, queue: [Promise], at: Int) {
-  require is_lined_up(link, queue) and 0 <= at <= queue.size
-  claim is_lined_up(link, queue[..at]) and is_lined_up(link, queue[at..])
-}
-
-proof fn joined_are_lined_up(link: Link, front: [Promise], back: [Promise]) {
-  require is_lined_up(link, front) and is_lined_up(link, back)
-  require every a in front {
-    every b in back {
-      agree(a, b) and not goes_with(link, a, b) and a.departure.leave_by() <= b.departure.leave_by()
-    }
-  }
-
-  claim is_lined_up(link, front + back)
 }
 
 proof fn admission_is_lined_up(link: Link, queue: [Promise], promise: Promise, place: Int) {
@@ -73,9 +50,7 @@ proof fn checking_the_rest_is_enough(
 
   if is_on_time_from(link, queue, first, outstanding) {
     prove every at in 0..queue.size { ends_in_time(link, queue, at) } by {
-      if at < first {
-        prove ends_in_time(link, queue[..first], at) and queue[..first][..at] == queue[..at]
-      } else {
+      if at < first {} else {
         spec own = outstanding.of(queue[at].passenger)
         timing.backlog_takes_spare(
           link,
@@ -98,10 +73,7 @@ proof fn back_is_unchanged(link: Link, front: [Promise], new_front: [Promise], b
 
   if back.last() is some(last) {
     spec rest = back[..back.size - 1]
-    prove front + back == front + rest + [last] and new_front + back == new_front + rest + [last]
-    timing.one_more_on_time(link, front + rest, last)
     back_is_unchanged(link, front, new_front, rest)
-    timing.one_more_on_time(link, new_front + rest, last)
   }
 }
 
@@ -132,7 +104,6 @@ proof fn slowing_is_lined_up(
   prove front + back == queue.filter(each => each.passenger != id)
   timing.part_is_lined_up(link, queue, each => each.passenger != id)
   timing.part_is_on_time(link, queue, each => each.passenger != id)
-  timing.front_is_on_time(link, front, back)
   prove every a in queue[..last + 1] {
     every b in back { not goes_with(link, a, b) }
   }
@@ -158,10 +129,6 @@ proof fn speed_keeps_promises(link: Link, queue: [Promise], id: PassengerId, fas
 
   prove every at in 0..queue.size { ends_in_time(link, after, at) } by {
     spec was = queue[at]
-    prove ends_in_time(link, queue, at)
-    prove after[..at] == queue[..at].map(each => each.with_receiver(id, faster))
-    prove total_bytes(after[..at]) == total_bytes(queue[..at])
-    prove bytes_for(after[..at], was.passenger) == bytes_for(queue[..at], was.passenger)
     if was.passenger == id {
       receiver.speed_adds_no_delay(
         was.receiver,

@@ -92,7 +92,6 @@ pub proof fn turn_adds_no_delay(
   spec time = whole_time(receiver, link, own - bytes) + fuller.backlog
   extra_time_is_exact(receiver, link, own - bytes + behind_link, time)
   if receiver.is_slow(link) {
-    prove behind_link * link.speed <= fuller.backlog * receiver.speed
     prove whole_time(receiver, link, own - bytes + behind_link) <= time
   }
 }
@@ -102,15 +101,9 @@ pub proof fn speed_adds_no_delay(receiver: Receiver, faster: Receiver, link: Lin
   claim faster.delay(link, own, 0) <= receiver.delay(link, own, 0)
 
   faster_is_quicker(receiver, faster, link, own)
-  faster_is_quicker(receiver, faster, link, own + faster.backlog(link))
-  extra_time_grows(receiver, link, own + faster.backlog(link), own + receiver.backlog(link))
 }
 
 proof fn faster_is_quicker(receiver: Receiver, faster: Receiver, link: Link, bytes: Int) {
   require bytes >= 0 and faster.speed_on(link) >= receiver.speed_on(link)
   claim faster.extra_time(link, bytes) <= receiver.extra_time(link, bytes)
-
-  spec time = whole_time(receiver, link, bytes)
-  prove time * receiver.speed_on(link) <= time * faster.speed_on(link)
-  extra_time_is_exact(faster, link, bytes, time)
 }

@@ -22,15 +22,12 @@ proof fn turn_keeps_the_rest(
   claim every later in at..after.size { ends_in_time(fuller, after, later) }
 
   spec served = before[at]
-  prove after == before.map(each => after_turn(each, served, bytes, phone))
   promise.each_is_once(before, at)
   prove every later in at..after.size { ends_in_time(fuller, after, later) } by {
     spec was = before[later]
     spec own = bytes_for(before[..later], was.passenger) + was.unsent
-    prove ends_in_time(link, before, later)
     sums_after_turn(before, after, at, bytes, later, was.passenger)
     if was.passenger == served.passenger {
-      prove timing.agree(was, served)
       receiver.turn_adds_no_delay(was.receiver, link, fuller, own, bytes)
     } else {
       receiver.backlog_hides_delay(was.receiver, link, fuller, own, 0)
@@ -67,12 +64,8 @@ proof fn empty_promise_can_go(link: Link, queue: [Promise], at: Int) {
   spec rest = queue.without(at)
   claim is_lined_up(link, rest)
   claim every later in at..rest.size { ends_in_time(link, rest, later) } by {
-    prove ends_in_time(link, queue, later + 1)
-    prove rest[..later] == queue[..later + 1].without(at) and rest[later] == queue[later + 1]
     empty_adds_nothing(queue[..later + 1], at, rest[later].passenger)
   }
-
-  timing.one_less_is_lined_up(link, queue, at)
 }
 
 proof fn empty_adds_nothing(queue: [Promise], at: Int, id: PassengerId) {

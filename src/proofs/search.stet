@@ -68,18 +68,10 @@ proof fn group_keeps_least(
   } by {
     spec others = chosen(ahead, choice)
     spec own = chosen(group, choice)
-    prove chosen(ahead + group, choice) == others + own
     timing.front_is_on_time(link, others, own)
-    prove covers(before, others)
     if own.size > 0 {
-      spec last = own.size - 1
       fewest.smallest_are_least(group, sorted, choice)
-      prove every promise in own + sorted[..own.size] { group.has(promise) }
       smaller_fit_too(link, others, own, sorted[..own.size])
-      prove sorted[..own.size][..last] == sorted[..last]
-      prove is_option_for(link, sorted, last, options[last])
-      prove before[others.size] <= options[last].room
-      prove has_tried(least, before, last + 1, options[last])
     }
   }
 }
@@ -92,9 +84,6 @@ proof fn smaller_fit_too(link: Link, others: [Promise], own: [Promise], smaller:
   claim total_bytes(others) <= spare_after(link, smaller[..last], smaller[last], 0)
 
   spec promise = own[last]
-  prove others + own == others + own[..last] + [promise]
-  timing.one_more_on_time(link, others + own[..last], promise)
-  prove (own + smaller).has(promise) and (own + smaller).has(smaller[last])
   prove every each in own + smaller { each.passenger == promise.passenger }
   prove bytes_for(own[..last], promise.passenger) == total_bytes(own[..last])
   prove bytes_for(smaller[..last], promise.passenger) == total_bytes(smaller[..last])

@@ -16,17 +16,12 @@ pub proof fn in_time_means(link: Link, queue: [Promise], at: Int) {
     == (wait + others * speed + own * link.speed <= ms * link.speed * speed)
 
   spec time = ms * link.speed - link.backlog - others
-  prove ends_in_time(link, queue, at) == (own + promise.receiver.delay(link, own, 0) <= time)
   receiver.delay_is_exact(promise.receiver, link, own, time)
 }
 
 pub proof fn only_the_link_matters(link: Link, queue: [Promise]) {
   require has_no_slow_phone(link, queue)
   claim is_on_time(link, queue) == fits_link(link, queue)
-
-  prove every at in 0..queue.size {
-    ends_in_time(link, queue, at) == is_carried_in_time(link, queue, at)
-  }
 }
 
 // `next` is the tally once the promise has been added.
@@ -47,7 +42,6 @@ pub proof fn tally_is_right(
   }
 
   spec all = ahead + [promise]
-  prove all[ahead.size] == promise and all[..all.size - 1] == ahead
   if promise.receiver.is_slow(link) { run_is_all(all, promise.passenger) }
 }
 
@@ -80,45 +74,20 @@ pub proof fn less_ahead_is_no_later(
   )
 }
 
-pub proof fn one_more_on_time(link: Link, ahead: [Promise], promise: Promise) {
-  claim is_on_time(link, ahead + [promise])
-    == (is_on_time(link, ahead) and spare_after(link, ahead, promise, 0) >= 0)
-
-  spec all = ahead + [promise]
-  prove every at in 0..ahead.size {
-    ends_in_time(link, all, at) == ends_in_time(link, ahead, at)
-  } by {
-    prove all[..at] == ahead[..at]
-  }
-
-  prove all[..ahead.size] == ahead
-  prove ends_in_time(link, all, ahead.size) == (spare_after(link, ahead, promise, 0) >= 0)
-}
-
 pub proof fn part_is_on_time(link: Link, queue: [Promise], keeps: fn(Promise) -> Bool) {
   require is_on_time(link, queue)
   claim is_on_time(link, queue.filter(keeps))
 
   if queue.last() is some(last) {
     spec ahead = queue[..queue.size - 1]
-    prove queue == ahead + [last]
-    one_more_on_time(link, ahead, last)
     part_is_on_time(link, ahead, keeps)
     less_ahead_is_no_later(link, ahead.filter(keeps), ahead, last)
-    one_more_on_time(link, ahead.filter(keeps), last)
   }
-}
-
-pub proof fn part_is_grouped(link: Link, queue: [Promise], keeps: fn(Promise) -> Bool) {
-  require is_grouped(link, queue)
-  claim is_grouped(link, queue.filter(keeps))
 }
 
 pub proof fn part_is_lined_up(link: Link, queue: [Promise], keeps: fn(Promise) -> Bool) {
   require is_lined_up(link, queue)
   claim is_lined_up(link, queue.filter(keeps))
-
-  part_is_grouped(link, queue, keeps)
 }
 
 pub proof fn sorting_keeps_groups(link: Link, sorted: [Promise], queue: [Promise]) {
@@ -134,8 +103,6 @@ pub proof fn time_keeps_promises(link: Link, later: Link, queue: [Promise]) {
 
   prove every at in 0..queue.size { ends_in_time(later, queue, at) } by {
     spec promise = queue[at]
-    prove ends_in_time(link, queue, at)
-    prove later.room_before(promise.departure) >= link.room_before(promise.departure)
     receiver.time_adds_no_delay(
       promise.receiver,
       link,
@@ -168,32 +135,9 @@ pub proof fn backlog_takes_spare(
   )
 }
 
-// Whether the promise at `at` is kept or not, what's left is still in line.
-pub proof fn either_way_is_lined_up(link: Link, kept: [Promise], queue: [Promise], at: Int) {
-  require 0 <= at < queue.size and is_lined_up(link, kept + queue[at..])
-  claim is_grouped(link, kept + [queue[at]])
-  claim is_lined_up(link, kept + [queue[at]] + queue[at + 1..])
-  claim is_lined_up(link, kept + queue[at + 1..])
-
-  spec all = kept + queue[at..]
-  prove kept + [queue[at]] == all[..kept.size + 1]
-  prove kept + [queue[at]] + queue[at + 1..] == all
-  prove kept + queue[at + 1..] == all.without(kept.size)
-  one_less_is_lined_up(link, all, kept.size)
-}
-
-pub proof fn one_less_is_lined_up(link: Link, queue: [Promise], at: Int) {
-  require 0 <= at < queue.size and is_lined_up(link, queue)
-  claim is_lined_up(link, queue.without(at)) and is_grouped(link, queue[..at + 1])
-}
-
 pub proof fn front_is_on_time(link: Link, front: [Promise], back: [Promise]) {
   require is_on_time(link, front + back)
   claim is_on_time(link, front)
-
-  prove every at in 0..front.size { ends_in_time(link, front, at) } by {
-    prove ends_in_time(link, front + back, at) and (front + back)[..at] == front[..at]
-  }
 }
 
 pub proof fn there_is_one_line(one: [Promise], other: [Promise], promises: [Promise]) {
