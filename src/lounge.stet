@@ -91,7 +91,7 @@ pub fn Passenger.is_finishing(self) -> Bool {
 
 // Whether they're drawing at their stated speed, though they get no turns.
 pub fn Passenger.is_coasting(self) -> Bool {
-  @is_draining or (@is_at_speed() and @downloads.all(download => download.ungranted() == 0))
+  @is_at_speed() and (@is_draining or @downloads.all(download => download.ungranted() == 0))
 }
 
 // `drawing` is all that's outstanding for those who are drawing on the link.
@@ -114,6 +114,7 @@ fn Passenger.note_reading(
     and (@is_draining or not @is_at_speed())
     and @pace.may_be_fast(reading, fastest, link)
     and ((may_retry and not @receiver.is_slow(link)) or not @pace.has_proved_slow(link))
+  if not @is_at_speed() and not @is_crowded { @is_draining = false }
 
   if not @is_overdue(link) {
     own_backlog = link.backlog * own_link.speed / link.speed
@@ -140,7 +141,7 @@ fn Passenger.note_speed(edit self, own_link: Link) -> Bool {
     and @waiting() + @queued > caught_up
     and not @pace.falls_short_of(own_link)
 
-  @is_draining = begins or (@is_draining and @is_at_speed() and @outstanding() > caught_up)
+  @is_draining = begins or (@is_draining and @outstanding() > caught_up)
   begins
 }
 

@@ -208,6 +208,10 @@ test "a phone keeps to its speed while three others' pieces come in bursts" {
   expect_little_cost(uneven_air(29, 0), stalls, [(58, 4), (42, 4)], 58, 36, 3)
 }
 
+test "a phone that's crowded as it begins to drain doesn't have to begin again and again" {
+  expect_little_cost(uneven_air(25, 28), [Stall { begins: 2, lasts: 13 }], [(none, none)], 98, 5, 7)
+}
+
 fn expect_little_cost(
   take air: Air,
   stalls: [Stall],
