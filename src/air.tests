@@ -98,6 +98,13 @@ pub fn Air.move_all(edit self, leave_by: Int) {
   for edit device in @devices { device.leave_by = leave_by }
 }
 
+// Each passenger has a flight of their own.
+pub fn Air.move(edit self, who: Size, leave_by: Int) {
+  boarding = Boarding { gate: "A1", departure: Departure { boarding: leave_by, walk_seconds: 0 } }
+  @kiosk.follow_timetable(flight => if flight == "KL{who}" { copy boarding } else { none })
+  @devices[who].leave_by = leave_by
+}
+
 pub fn Air.wake_all(edit self) {
   for edit device in @devices { device.is_awake = true }
 }

@@ -540,6 +540,41 @@ test "a delay or a shorter walk lets an earlier promise wait for someone else's 
   })
 }
 
+type Respite = later_boarding | shorter_walk | nearer_gate
+
+test "two more seconds for a slow phone are announced at once, and cost nobody a download" {
+  with_airport(link_speed: 10, () => {
+    write_file("media/guide/long", contents(15_000))
+    write_file("media/film/long", contents(180_000))
+    for line in ["GATE B2 60", "GATE C3 58"] { expect send("desk", line) == "OK" }
+    var phones = [arrive("ann", 20s), arrive("bo", 21s)]
+    boarding = phones[0].word("BOARDING", 2)
+    expect send("desk", "FLIGHT ann B2 {boarding}") == "OK"
+    expect phones[0].listen_until("BOARDING B2", 1ms)
+    expect phones[0].ask("SPEED 1") == "SPEED 1"
+    expect phones[0].ask("WANT guide") == "PROMISED guide/long"
+    expect phones[1].ask("WANT film") == "PROMISED film/long"
+    start_ms = checkpoint().at
+    tasks.each(edit phones, (_, phone) => { _ = phone.download_until("DONE", 500ms) })
+
+    leave_by = phones[0].leave_by() + 2s
+    change = match each(Respite.all) {
+      :later_boarding => "FLIGHT ann B2 {leave_by + 1m}"
+      :shorter_walk => "GATE B2 58"
+      :nearer_gate => "FLIGHT ann C3 {boarding}"
+    }
+
+    expect send("desk", change) == "OK"
+    expect phones[0].listen_until(send("desk", "SHOW ann"), 1ms)
+    expect phones[0].leave_by() == leave_by
+    tasks.each(edit phones, (who, phone) => {
+      expect phone.download_until("DONE", 21s)
+      took = checkpoint().at - start_ms
+      expect if who == 0 { 14_000 <= took <= 16_000 } else { took <= 21_000 }
+    })
+  })
+}
+
 test "a request that races with a gate change never keeps a promise that can't be met" {
   with_airport(() => {
     var phones = [arrive("ann", 1h)]
