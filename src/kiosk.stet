@@ -401,6 +401,11 @@ pub fn Kiosk.follow_timetable(edit self, boarding_of: fn(Name) -> Boarding?) {
   claim every id: PassengerId { lounge.follows(@lounge, old @lounge, id, boarding_of) }
   claim lounge.tells_of_losses(@lounge, old @lounge, :moved)
 
+  // A later boarding time, a nearer gate or a shorter walk costs nobody a download.
+  claim if (old @lounge).hurries_nobody(boarding_of) {
+    lounge.keeps_downloads(@lounge, old @lounge)
+  }
+
   @withdraw_stranded(boarding_of)
   @replan(boarding_of)
 }

@@ -2,7 +2,9 @@
 import ./departure { Departure }
 import ./library { EditionId, Piece }
 import ./ledger { Ledger, Who }
-import ./model { Kilobytes, PhoneSpeed, Seconds, ShortWalk, most_that_fit, some_order_fits }
+import ./model {
+  Crowd, Kilobytes, Member, PhoneSpeed, Seconds, ShortWalk, most_that_fit, some_order_fits,
+}
 import ./protocol
 
 fn leaving_at(seconds: Int) -> Boarding {
@@ -577,6 +579,45 @@ test "a slow phone's pieces aren't made tiny, and a newcomer doesn't wait for it
   }
 
   expect sizes == [2_500, 500, 500]
+}
+
+// ## Delays
+
+// Takes the largest download that fits, up to that many kB, so that there's often no time to spare.
+fn Kiosk.take_the_most(edit self, id: PassengerId, most: Int) {
+  for size in reverse 1..=most {
+    if @ask(id, [wish("t{@lounge.last_id}", [size])])[0].starts_with("PROMISED") { return }
+  }
+}
+
+// Each of four passengers is delayed by that many seconds, and then asks for more.
+data Delay { seconds: [ShortWalk; 4], wants: List<(Member, Kilobytes)> }
+type Delays = List<Delay> where it.size <= 5
+
+test "whatever the speeds, delays withdraw nothing, and every download ends by its new time" (
+  crowd: Crowd,
+  delays: Delays,
+) {
+  var kiosk = Kiosk.new(model.fast, 0), times = List<Int>(), ids = List<PassengerId>()
+  for who, speed in crowd.speeds {
+    times.push(crowd.flights[who] + 3)
+    ids.push(kiosk.join("pass {who}", "KL{who}", leaving_at(times[who])))
+    kiosk.set_speed(ids[who], speed)
+  }
+
+  for delay in [Delay { seconds: [0; 4], wants: crowd.wants }] + delays {
+    for who, seconds in delay.seconds { times[who] += seconds }
+    kiosk.move(List.filled_by(4, who => (ids[who], times[who])))
+    expect kiosk.withdrawals(ids).is_empty()
+    for (who, size) in delay.wants { kiosk.take_the_most(ids[who], size * 4) }
+  }
+
+  for second in 0..=22 {
+    expect not kiosk.run_until(second, ids).any(line => line.contains("WITHDRAWN"))
+    for who, id in ids {
+      expect second < times[who] or kiosk.lounge.passengers.at(id).downloads.is_empty()
+    }
+  }
 }
 
 // ## A full kiosk

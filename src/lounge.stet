@@ -262,6 +262,14 @@ pub spec fn keeps_flights(after: Lounge, before: Lounge) -> Bool {
   }
 }
 
+pub spec fn keeps_downloads(after: Lounge, before: Lounge) -> Bool {
+  every id: PassengerId {
+    if before.passengers.get(id) is some(was) {
+      after.passengers.get(id) is some(now) and now.downloads == was.downloads
+    }
+  }
+}
+
 // Whether the passenger's connection will be woken to send this notice.
 pub spec fn Lounge.will_tell(self, id: PassengerId, notice: Notice) -> Bool {
   @passengers.get(id) is some(passenger) and passenger.notices.has(notice) and @to_wake.has(id)
@@ -503,6 +511,15 @@ pub spec fn Lounge.would_strand(
       download.id == promise.download
         and download.is_stranded(passenger.own_link(link), boarding.departure)
     }
+}
+
+// By this timetable, no passenger has to leave earlier than they do now.
+pub spec fn Lounge.hurries_nobody(self, boarding_of: fn(Name) -> Boarding?) -> Bool {
+  every id: PassengerId {
+    if @passengers.get(id) is some(passenger) and boarding_of(passenger.flight) is some(boarding) {
+      boarding.departure.leave_by() >= passenger.leave_by()
+    }
+  }
 }
 
 // The passenger has what the timetable says of their flight, and will be told if that's new.
