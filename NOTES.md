@@ -2,7 +2,7 @@
 
 ## Open questions
 
-- Should a stated speed be able to cost someone else a promise at a gate change? The ticket says that it never may, but its case 6 withdraws two fast downloads to keep three slow ones. For now the fewest withdrawals come first, so rule 11 leaves gate changes out. Even a delay can then withdraw a promise, by putting a slow phone behind a large download.
+- Should a kept place be given up when an earlier flight withdraws promises either way, but fewer without it? A passenger may only be moved back "if everything is then in time", and yet as few promises as possible have to go. For now the fewest withdrawals come first, so places are given up if that saves a promise, and kept otherwise.
 
 ## Rules that must always hold
 
@@ -15,9 +15,10 @@
 7. A passenger who stalls, and then wakes, doesn't cost me my download. Bytes already written to them cost me at most a second of the link's time, whenever they wake.
 8. The kiosk never goes on sending me a download that it knows will be late.
 9. If my phone can take its stated speed and I have time to spare, a short pause doesn't cost me my download. Rule 7 comes first, if there's no longer time for both me and those after me.
-10. At my stated speed, each promise to me ends by my time to leave.
-11. No speed that someone else states, true or false, costs me a promise, beyond the second in rule 7. At a gate change, rule 4 comes first.
+10. At my stated speed, each promise to me ends by my time to leave, whoever has kept a place.
+11. No speed that someone else states, true or false, costs me a promise, beyond the second in rule 7. When someone has to leave earlier, rule 4 comes first.
 12. If my phone keeps to its stated speed, it's never held back, or withdrawn as `behind` for another's sake.
+13. A later boarding time, a nearer gate or a shorter walk never costs anyone a promise.
 
 ## Other rules
 
@@ -34,6 +35,8 @@
 - Passengers' requests are answered one at a time, in at most about half of the server's time, so a flood of them delays answers and not downloads. One `ACK` for each piece skips that line. A passenger who sends a second request before the first is answered holds up their own later `ACK`s.
 - When a passenger has to leave earlier, a download of theirs goes first if their speed couldn't send the rest in time, counting the pieces that their device has yet to take.
 - The fewest withdrawals come first, whoever's flight moved, and then the fewest bytes left to send. While no slow phone has a promise, the one with the most left goes, from among the late one and those ahead of it, and the newest of equals. A withdrawn promise doesn't come back by itself if the flight is then delayed.
+- At each change to the timetable, everyone stands by their own time to leave if everything is then in time, or if no slow phone has a promise. Otherwise everyone who has been delayed keeps their place, which is the earliest time to leave that they've had since they last stood by their own.
+- A kept place only settles the order. The new time to leave decides what's in time, and who is `behind`.
 - A gate change keeps no room for stalled phones, since the fewest withdrawals come first. What's been written to them can still cost a moved promise the time that README.md gives.
 - The link is handed its bytes up to 250 ms early, and those aren't taken back. Once a download's last piece has been written to its connection, neither a change of gate nor the time to leave withdraws it.
 - A passenger with a second outstanding, at their own speed, is passed over until they acknowledge more. Bytes are outstanding from their turn until they're acknowledged. The written pieces of a download that has ended stay so until the system has delivered them, or the connection ends.

@@ -19,3 +19,41 @@ test "a slow phone's short delay costs neither it nor the next passenger a downl
   expect air.now >= 14_000
   air.expect_done_by(bo, 21_000)
 }
+
+fn expect_all_done(edit air: Air) {
+  while air.devices.any(device => device.heard == "promised") { air.run(100) }
+  expect air.devices.all(device => device.is_done_in_time() or device.heard == "refused time")
+}
+
+test "a kept place lasts through further delays, and through earlier flights that it can bear" {
+  var air = guide_and_film()
+  for leave_by in [22_000, 26_000, 22_000] { air.move(ann, leave_by) }
+  cy = air.ask(5, 3_600_000)
+  expect air.devices[cy].heard == "promised"
+  air.move(cy, air.devices[cy].leave_by - 600_000)
+  expect_all_done(edit air)
+}
+
+test "a long delay frees room for others" {
+  var air = guide_and_film()
+  air.move(ann, 80_000)
+  cy = air.ask(20, 20_500)
+  expect air.devices[cy].heard == "promised"
+  expect_all_done(edit air)
+}
+
+test "a wish has to wait for the bytes at a kept place" {
+  var air = guide_and_film()
+  air.move(ann, 22_000)
+  (cy, di) = (air.ask(20, 20_500), air.ask(5, 20_500))
+  expect air.devices[cy].heard == "refused time" and air.devices[di].heard == "promised"
+  expect_all_done(edit air)
+}
+
+test "a phone that pauses at a kept place has until its new time to leave" {
+  var air = guide_and_film(Air { buffer: each(200_000, 4_000_000) })
+  air.move(ann, 30_000)
+  air.pause(ann, each(2_000, 2_500), 7_000)
+  air.expect_done_by(bo, 21_000)
+  air.expect_done_by(ann, 25_000)
+}

@@ -15,4 +15,14 @@ pub fn Departure.leave_by(self) -> Int {
   @boarding - @walk_seconds * 1_000
 }
 
+// The time that a passenger stands in line by. After a delay, they may have kept an earlier one.
+pub fn Departure.place(self, kept_place: Int?) -> Int {
+  min(@leave_by(), kept_place else @leave_by())
+}
+
+// What a passenger keeps of the place that they had before they were given this departure.
+pub fn Departure.keep(self, place: Int) -> Int? {
+  if place < @leave_by() { place } else { none }
+}
+
 expect Departure { boarding: 600_000, walk_seconds: 240 }.leave_by() == 360_000

@@ -38,11 +38,12 @@ pub fn Download.promise(
   passenger: PassengerId,
   departure: Departure,
   receiver: Receiver,
+  kept_place: Int?,
 ) -> Promise {
   claim result.unsent == @ungranted()
   claim result.departure == departure
 
-  Promise { passenger, download: @id, unsent: @ungranted(), departure, receiver }
+  Promise { passenger, download: @id, unsent: @ungranted(), departure, receiver, kept_place }
 }
 
 pub fn Download.grant(edit self, bytes: Size) {

@@ -10,7 +10,7 @@ import ./lounge { Lounge, Output, Passenger }
 import ./meter { Meter }
 import ./name { Name }
 import ./notice { Notice, Refusal, Withdrawal }
-import ./plan { Outstanding, Plan }
+import ./plan { Outstanding, Plan, Replan }
 import ./promise { DownloadId, PassengerId, Promise, withdrawals_spare_the_rest }
 import ./receiver { Receiver }
 import ./rejection { Rejection }
@@ -191,6 +191,7 @@ spec fn Kiosk.has_time_for(
         unsent: edition.size - acknowledged,
         departure: passenger.boarding.departure,
         receiver: passenger.receiver,
+        kept_place: passenger.kept_place,
       },
       outstanding,
     )
@@ -321,7 +322,7 @@ fn Kiosk.reserve(
 
 fn Kiosk.promise_of(self, id: PassengerId, download: Download) -> Promise {
   passenger = @lounge.passengers.at(id)
-  download.promise(id, passenger.boarding.departure, passenger.receiver)
+  download.promise(id, passenger.boarding.departure, passenger.receiver, passenger.kept_place)
 }
 
 // ## A phone's own speed
@@ -445,13 +446,14 @@ fn Kiosk.replan(edit self, boarding_of: fn(Name) -> Boarding?) {
   claim fewest.is_best_of(@plan.link, up_to_date(old @plan.queue, @lounge), @plan.queue)
 
   departures = @lounge.follow_timetable(boarding_of)
-  if departures.is_empty() {
+  if departures.is_empty() and @plan.queue.all(promise => promise.kept_place is none) {
     prove up_to_date(@plan.queue, @lounge) == @plan.queue
     return
   }
 
   proof same_moves_keep_the_tie(@plan.queue, old @lounge, @lounge, departures)
-  withdrawn = @plan.reschedule(departures)
+  Replan { withdrawn, keeps_places } = @plan.reschedule(departures)
+  if not keeps_places { @lounge.give_up_places() }
   prove every promise: Promise {
     (@plan.queue.value + withdrawn).has(promise) == @lounge.is_owed(promise)
   }

@@ -583,6 +583,70 @@ test "a slow phone's pieces aren't made tiny, and a newcomer doesn't wait for it
 
 // ## Delays
 
+const long_guide = wish("guide", [15_000])
+const long_film = wish("film", [180_000])
+
+// Ann's phone is slow, and she would be late if she had to wait for Bo's film.
+fn Kiosk.promise_guide_and_film(edit self) -> (PassengerId, PassengerId) {
+  (ann, bo) = (@arrive_with_speed(20, 1_000), @arrive(21))
+  @expect_promised(ann, [long_guide])
+  @expect_promised(bo, [long_film])
+  (ann, bo)
+}
+
+fn Kiosk.line(self) -> List<PassengerId> { @plan.queue.map(promise => promise.passenger) }
+
+test "a further wish joins the downloads at a kept place, and goes by the new time to leave" {
+  var kiosk = Kiosk.new(10_000, 0)
+  (ann, bo) = kiosk.promise_guide_and_film()
+  _ = kiosk.run_until(each(0, 1), [ann, bo])
+  kiosk.move([(ann, 30)])
+  _ = kiosk.news(ann)
+  kiosk.expect_promised(ann, [wish("map", [5_000])])
+  expect kiosk.run_until(21, [ann, bo])
+    == ["14750 DONE guide/15000", "19750 DONE map/5000", "19750 DONE film/180000"]
+}
+
+test "a fast phone keeps its place too, if it would be late behind one that has been kept" {
+  var kiosk = Kiosk.new(10_000, 0)
+  (ann, bo, cy) = (kiosk.arrive_with_speed(20, 1_000), kiosk.arrive(21), kiosk.arrive(1))
+  kiosk.expect_promised(ann, [long_guide])
+  kiosk.expect_promised(bo, [long_film])
+  kiosk.expect_promised(cy, [city_guide])
+  kiosk.move([(ann, 22)])
+  kiosk.move([(cy, 21)])
+  expect kiosk.withdrawals([ann, bo, cy]).is_empty()
+  expect kiosk.line() == [cy, ann, bo]
+}
+
+test "a kept place is given up at any change to the timetable, once everything is in time" {
+  var kiosk = Kiosk.new(10_000, 0)
+  (ann, bo) = kiosk.promise_guide_and_film()
+  kiosk.move([(ann, 30)])
+  _ = kiosk.run_until(2, [ann, bo])
+  kiosk.move([])
+  expect kiosk.line() == [ann, bo]
+
+  _ = kiosk.run_until(4, [ann, bo])
+  expect kiosk.line() == [ann, bo]
+  kiosk.move([])
+  expect kiosk.line() == [bo, ann]
+}
+
+test "an earlier flight leaves kept places alone, unless fewer would be withdrawn without them" {
+  var kiosk = Kiosk.new(10_000, 0)
+  (ann, bo) = kiosk.promise_guide_and_film()
+  (cy, di) = (kiosk.arrive(40), kiosk.arrive(100))
+  count = each(1, 4)
+  kiosk.expect_promised(cy, List.filled_by(4, at => wish("t{at}", [50_000])))
+  kiosk.expect_promised(di, List.filled_by(count, at => wish("t{at}", [100_000])))
+  kiosk.move([(ann, 22), (cy, 3_600)])
+
+  kiosk.move([(di, 45)])
+  expect kiosk.withdrawals([ann, bo, cy, di]) == ["WITHDRAWN film/180000 moved"]
+  expect kiosk.line().last() == if count == 1 { di } else { cy }
+}
+
 // Takes the largest download that fits, up to that many kB, so that there's often no time to spare.
 fn Kiosk.take_the_most(edit self, id: PassengerId, most: Int) {
   for size in reverse 1..=most {

@@ -28,6 +28,7 @@ pub data Passenger {
   pass: Text,  // a secret by which a new connection can replace this one
   flight: Name,
   boarding: Boarding,
+  kept_place: Int? = none,  // an earlier time to leave, which they still stand in line by
   receiver: Receiver = Receiver {},
   downloads: List<Download> = [],
   notices: List<Notice> = [],  // what they have yet to be told
@@ -42,6 +43,8 @@ pub data Passenger {
 }
 
 pub fn Passenger.leave_by(self) -> Int { @boarding.departure.leave_by() }
+
+pub fn Passenger.place(self) -> Int { @boarding.departure.place(@kept_place) }
 
 // As much of the link as their phone can take.
 pub fn Passenger.own_link(self, link: Link) -> Link {
@@ -228,10 +231,11 @@ spec fn share_no_id(mine: [Download], theirs: [Download]) -> Bool {
 }
 
 // Whether a passenger needs just this promise. It's for all the bytes of a download of theirs that
-// have yet to have their turn, and it has their present boarding time and walk.
+// have yet to have their turn, and it has their present boarding time, walk and place.
 pub spec fn Lounge.is_owed(self, promise: Promise) -> Bool {
   @passengers.get(promise.passenger) is some(passenger)
     and promise.departure == passenger.boarding.departure
+    and promise.kept_place == passenger.kept_place
     and promise.receiver == passenger.receiver
     and promise.unsent > 0
     and any download in passenger.downloads {
@@ -448,7 +452,8 @@ pub fn Lounge.remove(edit self, id: PassengerId) {
 }
 
 // Tells each passenger whose gate or time has changed, and returns their new departures. Whoever
-// has a flight that's been forgotten keeps its last details.
+// is delayed keeps their place, and whoever has a flight that's been forgotten keeps its last
+// details.
 pub fn Lounge.follow_timetable(
   edit self,
   boarding_of: fn(Name) -> Boarding?,
@@ -472,12 +477,20 @@ pub fn Lounge.follow_timetable(
 
     boarding = boarding_of(@passengers.at(id).flight) else continue
     if boarding == @passengers.at(id).boarding { continue }
-    @passengers.at_to_edit(id).boarding = boarding
+    edit passenger = @passengers.at_to_edit(id)
+    passenger.kept_place = boarding.departure.keep(passenger.place())
+    passenger.boarding = boarding
     @tell(id, :boarding(boarding))
     departures[id] = boarding.departure
   }
 
   departures
+}
+
+pub fn Lounge.give_up_places(edit self) {
+  for id in @ids() {
+    if @passengers.at(id).kept_place is not none { @passengers.at_to_edit(id).kept_place = none }
+  }
 }
 
 // The promises of the downloads that an earlier time to leave would strand.
@@ -491,7 +504,7 @@ pub fn Lounge.stranded_by(self, boarding_of: fn(Name) -> Boarding?, link: Link) 
     if departure.leave_by() >= passenger.boarding.departure.leave_by() { continue }
     for download in passenger.downloads {
       if download.is_stranded(passenger.own_link(link), departure) {
-        stranded.push(download.promise(id, departure, passenger.receiver))
+        stranded.push(download.promise(id, departure, passenger.receiver, passenger.kept_place))
       }
     }
   }
@@ -549,6 +562,12 @@ pub spec fn has_moved(
         and now.downloads == was.downloads
         and now.receiver == was.receiver
         and now.boarding.departure == (departures.get(id) else was.boarding.departure)
+        and now.kept_place
+          == if departures.has(id) {
+            now.boarding.departure.keep(was.place())
+          } else {
+            was.kept_place
+          }
     } else {
       not after.passengers.has(id)
     }
@@ -565,7 +584,9 @@ pub fn Lounge.start_download(edit self, id: PassengerId, download: Download) {
   claim every promise: Promise {
     @is_owed(promise)
       == ((old self).is_owed(promise)
-        or promise == download.promise(id, passenger.boarding.departure, passenger.receiver))
+        or promise == download.promise(
+          id, passenger.boarding.departure, passenger.receiver, passenger.kept_place,
+        ))
   }
 
   claim @last_id == old @last_id + 1

@@ -1,6 +1,6 @@
 // A slow, plain account of what fits on the link, to compare the plan with. It's written from the
 // spec, and calls none of the server's code.
-import ./departure { Departure }
+import ./departure { Departure, Millis }
 import ./promise { DownloadId, PassengerId, Promise }
 import ./receiver { Receiver }
 
@@ -74,14 +74,14 @@ pub fn Crowd.promises(self) -> List<Promise> {
   })
 }
 
-// They go by time to leave, and each slow phone's are at the place of its last.
+// They go by kept place or time to leave, and each slow phone's are at the place of its last.
 pub fn lined_up(promises: [Promise]) -> List<Promise> {
   promises.sorted_by(promise => {
     place = promises.find_last_where(other => {
       other == promise or (other.passenger == promise.passenger and promise.receiver.speed < fast)
     })
 
-    (promise.departure.boarding, place else panic("it's there"))
+    (promise.kept_place else promise.departure.boarding, place else panic("it's there"))
   })
 }
 
@@ -105,4 +105,27 @@ pub fn best_score(line: [Promise], kept: [Promise] = []) -> (Int, Int) {
   if not is_in_time(kept + [first]) { return without }
   with_it = best_score(line[1..], kept + [first])
   if without < with_it { with_it } else { without }
+}
+
+// ## Delays
+
+// The line from which withdrawals are chosen, once each passenger has to leave at these times.
+pub fn after_change(line: [Promise], times: [Millis]) -> List<Promise> {
+  by_place = lined_up(line.map(promise => {
+    (was, boarding) =
+      (promise.kept_place else promise.departure.boarding, times[Int(promise.passenger)])
+    kept_place: Int? = if was < boarding { was } else { none }
+    Promise { ..promise, departure: Departure { boarding, walk_seconds: 0 }, kept_place }
+  }))
+
+  by_time = lined_up(line.map(promise => Promise {
+    ..promise,
+    departure: Departure { boarding: times[Int(promise.passenger)], walk_seconds: 0 },
+    kept_place: none,
+  }))
+
+  keeps_places = not is_in_time(by_time)
+    and line.any(promise => promise.receiver.speed < fast)
+    and best_score(by_place).0 >= best_score(by_time).0
+  if keeps_places { by_place } else { by_time }
 }

@@ -5,7 +5,7 @@ part proofs/plan
 import ./departure { Departure, Millis }
 import ./fewest
 import ./link { Link, Speed }
-import ./promise { DownloadId, PassengerId, Promise, has_no_repeats, is_in_order, total_bytes }
+import ./promise { DownloadId, PassengerId, Promise, has_no_repeats, total_bytes }
 import ./receiver { Receiver }
 import ./round { Round }
 import ./timing {
@@ -27,7 +27,7 @@ pub data Outstanding { total: Size = 0, of_slow_phones: Map<PassengerId, Size> =
 
 fn Outstanding.of(self, id: PassengerId) -> Size { @of_slow_phones.get(id) else 0 }
 
-// A new promise goes after those whose passengers leave no later. A slow phone's others move back
+// A new promise goes after those whose places are no later. A slow phone's others move back
 // to stand just before it.
 spec fn with_promise(link: Link, queue: [Promise], promise: Promise) -> [Promise] {
   at = place_for(queue, promise)
@@ -72,8 +72,7 @@ spec fn is_on_time_from(
 fn place_for(queue: [Promise], promise: Promise) -> Size {
   claim result <= queue.size
 
-  queue.find_where(other => other.departure.leave_by() > promise.departure.leave_by())
-    else queue.size
+  queue.find_where(other => other.place() > promise.place()) else queue.size
 }
 
 // Puts a passenger's promises after the others, and returns where they begin.
@@ -291,46 +290,47 @@ pub fn Plan.end_round(edit self, round: Round) -> List<Promise> {
   withdrawn
 }
 
-// Gives some passengers new departures, and returns the promises that had to be withdrawn.
-pub fn Plan.reschedule(edit self, departures: Map<PassengerId, Departure>) -> List<Promise> {
+// ## Changes to the timetable
+
+// Either all who have been delayed keep their places, or nobody does.
+pub data Replan { withdrawn: List<Promise>, keeps_places: Bool }
+
+// Gives some passengers new departures.
+pub fn Plan.reschedule(edit self, departures: Map<PassengerId, Departure>) -> Replan {
   claim @link == old @link
-  claim is_permutation(@queue.value + result, with_departures(old @queue, departures))
-  claim has_no_repeats(@queue.value + result)
 
-  // No promise is lost or changes size, and those that are kept go by the new departures.
-  claim @queue.size + result.size == old @queue.size
-  claim total_bytes(@queue.value + result) == total_bytes(old @queue)
-  claim every promise in @queue {
-    if departures.get(promise.passenger) is some(departure) { promise.departure == departure }
-  }
-
-  claim every promise in old @queue { (@queue.value + result).has(promise.moved(departures)) }
-  claim every promise in @queue.value + result {
-    any was in old @queue { promise == was.moved(departures) }
-  }
-
-  // No other choice of promises to withdraw would have kept more, or as many with fewer bytes.
-  spec moved = (old @queue).map(promise => promise.moved(departures))
-  claim fewest.is_best_of(@link, moved, @queue)
-
-  queue = with_departures(@queue, departures)
-  proof timing.sorting_keeps_groups(@link, queue, moved)
-  Triage { kept, withdrawn } = triage.withdraw_fewest(@link, queue)
-  proof fewest.best_of_line(@link, queue, moved, kept)
+  moved = @queue.map(promise => promise.moved(departures))
+  (Triage { kept, withdrawn }, keeps_places) = choose_line(@link, moved)
   @queue = Frozen.of(kept)
-  withdrawn
+  Replan { withdrawn, keeps_places }
 }
 
-fn with_departures(queue: [Promise], departures: Map<PassengerId, Departure>) -> List<Promise> {
-  claim is_in_order(result)
-  claim timing.is_line_of(result, queue.map(promise => promise.moved(departures)))
-  claim is_permutation(result, queue.map(promise => promise.moved(departures)))
-  claim result.size == queue.size and total_bytes(result) == total_bytes(queue)
-  claim if has_no_repeats(queue) { has_no_repeats(result) }
-  claim every promise in queue { result.has(promise.moved(departures)) }
-  claim every promise in result {
-    any was in queue { promise == was.moved(departures) }
+// Returns the new line, and whether places are kept in it.
+fn choose_line(link: Link, with_places: [Promise]) -> (Triage, Bool) {
+  without_places = with_places.map(promise => promise.without_place())
+  by_time = line_up(without_places)
+  if check_on_time_from(link, by_time, 0, Outstanding {}) {
+    return (Triage { kept: by_time }, false)
   }
 
-  queue.map(promise => promise.moved(departures)).sorted_by(promise => promise.departure.leave_by())
+  // A place can only help beside a slow phone.
+  if with_places == without_places or not by_time.any(promise => promise.receiver.is_slow(link)) {
+    return (triage.withdraw_fewest(link, by_time), false)
+  }
+
+  by_place = line_up(with_places)
+  if check_on_time_from(link, by_place, 0, Outstanding {}) {
+    return (Triage { kept: by_place }, true)
+  }
+
+  // Someone has to leave earlier, and the fewest withdrawals come before anyone's place.
+  keeping = triage.withdraw_fewest(link, by_place)
+  giving_up = triage.withdraw_fewest(link, by_time)
+  if giving_up.kept.size > keeping.kept.size { (giving_up, false) } else { (keeping, true) }
+}
+
+fn line_up(promises: [Promise]) -> List<Promise> {
+  claim timing.is_line_of(result, promises)
+
+  promises.sorted_by(promise => promise.place())
 }

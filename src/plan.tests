@@ -1,5 +1,5 @@
 import ./departure { Departure }
-import ./model { Crowd, Flight, Request, jobs_for, most_that_fit, some_order_fits }
+import ./model { Crowd, Flight, Member, Request, jobs_for, most_that_fit, some_order_fits }
 import ./receiver { Receiver }
 
 const nothing = Outstanding {}
@@ -115,7 +115,7 @@ fn moved_earlier(requests: [Request]) -> (Plan, List<Promise>) {
     departures[PassengerId(id)] = request.departure()
   }
 
-  withdrawn = plan.reschedule(departures)
+  withdrawn = plan.reschedule(departures).withdrawn
   (plan, withdrawn)
 }
 
@@ -209,7 +209,7 @@ test "whatever the speeds, no choice would keep more promises, or as many with f
   }
 
   line = model.lined_up(downloads(plan.queue).map(id => crowd.promises()[id]))
-  withdrawn = plan.reschedule(departures)
+  withdrawn = plan.reschedule(departures).withdrawn
   expect plan.queue.value == line.filter(promise => not withdrawn.has(promise))
   expect model.is_in_time(plan.queue)
   expect model.score(plan.queue) == model.best_score(line)
@@ -222,5 +222,50 @@ test "of slow phones' equal promises, the newest go" {
   }
 
   soon = Departure { boarding: 200, walk_seconds: 0 }
-  expect downloads(plan.reschedule(Map.of([1, 2], who => (PassengerId(who), soon)))) == [3]
+  expect downloads(plan.reschedule(Map.of([1, 2], who => (PassengerId(who), soon))).withdrawn)
+    == [3]
+}
+
+// ## Delays
+
+type Shift = Int where -2 <= it <= 4  // seconds
+data Change { shifts: [Shift; 4], then_wants: Member? }
+type Changes = List<Change> where it.size <= 4
+
+// Makes the promise as large as the model allows, up to four times its size.
+fn Plan.admit_the_most(edit self, promise: Promise) {
+  for unsent in reverse 1_000..=promise.unsent * 4 by 1_000 {
+    longer = model.lined_up(@queue.value + [Promise { ..promise, unsent }])
+    expect @admit(Promise { ..promise, unsent }, nothing) == model.is_in_time(longer)
+    if model.is_in_time(longer) {
+      expect @queue.value == longer
+      return
+    }
+  }
+}
+
+test "through delays and earlier flights, the line and its withdrawals are the model's" (
+  crowd: Crowd,
+  changes: Changes,
+) {
+  var plan = Plan.new(model.fast, 0)
+  var times = List<Millis>.filled_by(4, who => crowd.flights[who] * 2_000)
+  for promise in crowd.promises() { plan.admit_the_most(promise) }
+  for number, change in changes {
+    for who, shift in change.shifts { times[who] += shift * 1_000 }
+    departures = Map.of(
+      [0, 1, 2, 3],
+      who => (PassengerId(who), Departure { boarding: times[who], walk_seconds: 0 }),
+    )
+
+    line = model.after_change(plan.queue, times)
+    gone = downloads(plan.reschedule(departures).withdrawn)
+    expect plan.queue.value == line.filter(promise => not gone.has(Int(promise.download)))
+    expect model.is_in_time(plan.queue) and model.score(plan.queue) == model.best_score(line)
+
+    who = change.then_wants else continue
+    kept_place = plan.queue.first_where(each => Int(each.passenger) == who)?.kept_place
+    wanted = promise_to(who, crowd.speeds[who], 100 + number, 1_000, times[who])
+    plan.admit_the_most(Promise { ..wanted, kept_place })
+  }
 }

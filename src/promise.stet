@@ -12,12 +12,19 @@ pub data Promise {
   unsent: Size,  // the bytes that still need their turn on the link
   departure: Departure,
   receiver: Receiver = Receiver {},
+  kept_place: Int? = none,  // an earlier time to leave, which only settles the order
 }
 
-// The same promise, with its passenger's new departure if they have one.
+pub fn Promise.place(self) -> Int { @departure.place(@kept_place) }
+
+// The same promise, with its passenger's new departure if they have one. A delay leaves it at the
+// same place.
 pub fn Promise.moved(self, departures: Map<PassengerId, Departure>) -> Promise {
-  Promise { ..self, departure: departures.get(@passenger) else @departure }
+  departure = departures.get(@passenger) else return self
+  Promise { ..self, departure, kept_place: departure.keep(@place()) }
 }
+
+pub fn Promise.without_place(self) -> Promise { Promise { ..self, kept_place: none } }
 
 // The same promise, with that receiver if it's to that passenger.
 pub fn Promise.with_receiver(self, id: PassengerId, receiver: Receiver) -> Promise {
@@ -89,6 +96,12 @@ pub spec fn is_carried_in_time(link: Link, queue: [Promise], at: Int) -> Bool {
 
 pub spec fn fits_link(link: Link, queue: [Promise]) -> Bool {
   every at in 0..queue.size { is_carried_in_time(link, queue, at) }
+}
+
+pub spec fn is_by_place(queue: [Promise]) -> Bool {
+  every j in 0..queue.size {
+    every i in 0..j { queue[i].place() <= queue[j].place() }
+  }
 }
 
 // Whoever leaves first is served first.

@@ -2,7 +2,7 @@
 part proofs/timing
 
 import ./link { Link }
-import ./promise { PassengerId, Promise, fits_link, is_carried_in_time, is_in_order, total_bytes }
+import ./promise { PassengerId, Promise, fits_link, is_by_place, is_carried_in_time, total_bytes }
 import ./receiver
 
 pub spec fn bytes_for(queue: [Promise], id: PassengerId) -> Int {
@@ -48,7 +48,7 @@ pub spec fn is_grouped(link: Link, queue: [Promise]) -> Bool {
   }
 }
 
-// A passenger's promises all have the same time to leave and the same phone.
+// A passenger's promises all have the same time to leave, place and phone.
 pub spec fn is_consistent(queue: [Promise]) -> Bool {
   every a in queue {
     every b in queue { agree(a, b) }
@@ -56,17 +56,17 @@ pub spec fn is_consistent(queue: [Promise]) -> Bool {
 }
 
 pub spec fn agree(a: Promise, b: Promise) -> Bool {
-  a.passenger != b.passenger or (a.departure == b.departure and a.receiver == b.receiver)
+  a.passenger != b.passenger
+    or (a.departure == b.departure and a.kept_place == b.kept_place and a.receiver == b.receiver)
 }
 
 pub spec fn is_lined_up(link: Link, queue: [Promise]) -> Bool {
-  is_in_order(queue) and is_consistent(queue) and is_grouped(link, queue)
+  is_by_place(queue) and is_consistent(queue) and is_grouped(link, queue)
 }
 
-// The same promises by time to leave, and otherwise in the order that they had.
+// The same promises by place, and otherwise in the order that they had.
 pub spec fn is_line_of(line: [Promise], promises: [Promise]) -> Bool {
-  is_in_order(line)
-    and keeps_ties(line, promises, (a, b) => a.departure.leave_by() < b.departure.leave_by())
+  is_by_place(line) and keeps_ties(line, promises, (a, b) => a.place() < b.place())
 }
 
 // The bytes so far, on the way through a queue that's grouped.

@@ -50,6 +50,7 @@ pub fn withdraw_late(link: Link, queue: [Promise]) -> Triage {
 // Withdraws as few promises as it can, and of equally few, those that leave the fewest bytes.
 pub fn withdraw_fewest(link: Link, queue: [Promise]) -> Triage {
   proved require is_lined_up(link, queue)
+  proved require is_in_order(queue) or not timing.has_no_slow_phone(link, queue)
   claim is_on_time(link, result.kept) and is_lined_up(link, result.kept)
   claim is_permutation(result.kept + result.withdrawn, queue)
   claim fewest.none_is_better(link, queue, result.kept.size, total_bytes(result.kept))

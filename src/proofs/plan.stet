@@ -12,8 +12,8 @@ proof fn insertion_is_lined_up(
   require is_lined_up(link, front + back)
   require every each in own { each.passenger == like.passenger and agree(each, like) }
   require every each in front + back { agree(each, like) and not goes_with(link, each, like) }
-  require every each in front { each.departure.leave_by() <= like.departure.leave_by() }
-  require every each in back { like.departure.leave_by() <= each.departure.leave_by() }
+  require every each in front { each.place() <= like.place() }
+  require every each in back { like.place() <= each.place() }
   require every a in front {
     every b in back { not goes_with(link, a, b) }
   }
@@ -24,9 +24,7 @@ proof fn insertion_is_lined_up(
 proof fn admission_is_lined_up(link: Link, queue: [Promise], promise: Promise, place: Int) {
   require is_lined_up(link, queue) and 0 <= place <= queue.size
   require every other in queue { agree(other, promise) }
-  require every at in 0..queue.size {
-    (at < place) == (queue[at].departure.leave_by() <= promise.departure.leave_by())
-  }
+  require every at in 0..queue.size { (at < place) == (queue[at].place() <= promise.place()) }
 
   spec front = queue[..place].filter(other => not goes_with(link, other, promise))
   spec own = queue[..place].filter(other => goes_with(link, other, promise)) + [promise]

@@ -144,10 +144,5 @@ pub proof fn there_is_one_line(one: [Promise], other: [Promise], promises: [Prom
   require is_line_of(one, promises) and is_line_of(other, promises)
   claim one == other
 
-  stable_sorts_agree(
-    one,
-    other,
-    promises,
-    (a, b) => a.departure.leave_by() < b.departure.leave_by(),
-  )
+  stable_sorts_agree(one, other, promises, (a, b) => a.place() < b.place())
 }
