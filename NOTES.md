@@ -48,8 +48,8 @@
 - A slow phone that has proved slow doesn't count as crowded again until it has caught up.
 - A slow phone that's back at its speed with over 750 ms outstanding, after a pause or a crowd, gets no turns until that's down to 400 ms. Its share of the link isn't lent meanwhile, or while it draws its last pieces, as far as every promise can wait. It counts as crowded then if the link is full and others have over 100 ms of it to draw.
 - Once the link has been full for two seconds, a crowded passenger gets no turns until they've caught up, provided that everyone who isn't at fault has 1.75 s to spare.
-- A passenger who lags is sent no pieces while someone who leaves earlier, and is crowded or has kept up in the last two seconds, couldn't wait for all that's outstanding.
-- If a passenger who isn't at fault still couldn't wait for it, those who are, and leave no later, lose downloads as `behind`, until there's time. The one who has gone longest without a turn goes first, and loses their largest.
+- A passenger who lags is sent no pieces while someone with an earlier place, who is crowded or has kept up in the last two seconds, couldn't wait for all that's outstanding.
+- If a passenger who isn't at fault still couldn't wait for it, those who are, and have no later place, lose downloads as `behind`, until there's time. The one who has gone longest without a turn goes first, and loses their largest.
 - If the server itself is held up for longer than the link's backlog lasts, the promises that no longer fit are withdrawn as `behind`.
 - The device remembers how much it has acknowledged, so resuming works after a restart. Promises and passes aren't saved.
 - A `RESUME` of a download that's under way gives up its promise first, even if the new request is then refused.

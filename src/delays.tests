@@ -1,5 +1,5 @@
 // Flights that are delayed, on the link of air.tests, which carries 10,000 kB a second.
-import ./air { Air }
+import ./air { Air, Buffer, Percent, Stall, uneven_air }
 
 const ann = 0
 const bo = 1
@@ -56,4 +56,31 @@ test "a phone that pauses at a kept place has until its new time to leave" {
   air.pause(ann, each(2_000, 2_500), 7_000)
   air.expect_done_by(bo, 21_000)
   air.expect_done_by(ann, 25_000)
+}
+
+// Ann now leaves just after Bo, but has to go first. He has `spare_ms`, and a film comes after him.
+fn with_place_kept(take air: Air, percent: Percent, spare_ms: Int) -> Air {
+  air.megabyte = 100_000
+  _ = air.ask(percent * 20, 20_000, stated: percent * 100)
+  _ = air.ask(2_000, 20_000 + percent * 200 + spare_ms)
+  _ = air.ask(50_000, 360_000_000)
+  air.move(ann, air.devices[bo].leave_by + 100)
+  air
+}
+
+test "a phone that stalls at a kept place gives way to the next in line, who leaves earlier" {
+  var air = with_place_kept(Air { buffer: each(200_000, 4_000_000) }, 50, each(0, 200))
+  air.pause(ann, 2_000, each(1_500, 3_000))
+  air.expect_done_by(bo, air.devices[bo].leave_by)
+}
+
+test "a phone that pauses at a kept place costs the next in line a second at most" (
+  percent: Percent,
+  stall: Stall,
+  buffer: Buffer,
+  seed: u8,
+) {
+  var air = with_place_kept(uneven_air(buffer, seed), percent, 1_510)
+  air.run_through([stall], 12_100)
+  air.expect_done_by(bo, air.devices[bo].leave_by)
 }

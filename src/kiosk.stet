@@ -552,8 +552,8 @@ fn Kiosk.can_spare(self, ms: Size) -> Bool {
     .all(promise => @lounge.passengers.at(promise.passenger).is_at_fault(@plan.link))
 }
 
-// A passenger who lags has to wait, while someone who leaves earlier can't spare the time for all
-// that's outstanding.
+// A passenger who lags has to wait, while someone with an earlier place can't spare the time for
+// all that's outstanding.
 fn Kiosk.hold_back_laggards(edit self) {
   claim @plan == old @plan
   claim lounge.keeps_news(@lounge, old @lounge)
@@ -563,7 +563,7 @@ fn Kiosk.hold_back_laggards(edit self) {
   link = @plan.link
   due = @passengers_at_risk()
     .filter(id => @lounge.passengers.at(id).has_kept_up_lately(link))
-    .map(id => @lounge.passengers.at(id).leave_by())
+    .map(id => @lounge.passengers.at(id).place())
     .min()
 
   @lounge.hold_back(link, due)
@@ -581,7 +581,7 @@ fn Kiosk.passengers_at_risk(self) -> List<PassengerId> {
 }
 
 // If a passenger who keeps up still can't spare the time, it has to come from one who is at fault
-// and doesn't leave later. That frees the rest of one download, and the next call looks again.
+// and has no later place. That frees the rest of one download, and the next call looks again.
 fn Kiosk.withdraw_laggard(edit self) {
   claim @plan.link == old @plan.link
   claim lounge.keeps_news(@lounge, old @lounge)
@@ -600,7 +600,7 @@ fn Kiosk.withdraw_laggard(edit self) {
     promise => not @lounge.passengers.at(promise.passenger).is_at_fault(link)
   ) else return
 
-  laggards = @lounge.laggards(link, last.departure.leave_by())
+  laggards = @lounge.laggards(link, last.place())
   id = laggards.min_by(id => @lounge.passengers.at(id).last_turn) else return
   largest = @lounge.passengers.at(id).downloads.max_by(download => download.unwritten())
   @withdraw_behind(id, largest else panic("it has one"))
@@ -720,12 +720,12 @@ fn Kiosk.round_size(self, first: Size, is_such: fn(Passenger) -> Bool) -> Size {
   such = Set.of(@lounge.passengers.keys_where((_, other) => is_such(other)))
   due = such
     .filter(id => @lounge.passengers.at(id).is_finishing())
-    .map(id => @lounge.passengers.at(id).leave_by())
+    .map(id => @lounge.passengers.at(id).place())
     .min()
 
   rest = @plan.queue[first + 1..]
   end = rest.find_where(next => {
-    such.has(next.passenger) or (due is some(time) and time <= next.departure.leave_by())
+    such.has(next.passenger) or (due is some(time) and time <= next.place())
   })
 
   1 + (end else rest.size)
@@ -794,7 +794,7 @@ fn Kiosk.comes_after(self, at: Size, is_such: fn(Passenger) -> Bool) -> Bool {
       is_such(other)
         and other.is_finishing()
         and id != promise.passenger
-        and other.leave_by() <= promise.departure.leave_by()
+        and other.place() <= promise.place()
     })
 }
 

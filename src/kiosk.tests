@@ -633,6 +633,29 @@ test "a kept place is given up at any change to the timetable, once everything i
   expect kiosk.line() == [bo, ann]
 }
 
+test "a phone that stalls at a kept place loses its download if the next in line can't wait" {
+  var kiosk = Kiosk.new(10_000, 0)
+  (ann, bo) = (kiosk.arrive_with_speed(20, 5_000), kiosk.arrive(21))
+  kiosk.expect_promised(ann, [wish("guide", [50_000])])
+  kiosk.expect_promised(bo, [wish("film", [160_000])])
+  kiosk.move([(ann, 25)])
+  _ = kiosk.run_until(3, [bo])
+  expect kiosk.withdrawals([ann]) == ["WITHDRAWN guide/50000 behind"]
+}
+
+test "a phone that stalls behind a kept place is held back, and not withdrawn, for its sake" {
+  var kiosk = Kiosk.new(10_000, 0)
+  (ann, bo) = (kiosk.arrive_with_speed(20, 1_000), kiosk.arrive(21))
+  kiosk.expect_promised(ann, [long_guide])
+  kiosk.expect_promised(bo, [wish("film", [100_000])])
+  kiosk.move([(ann, 22)])
+  _ = kiosk.news(ann)
+  kiosk.expect_promised(ann, [wish("map", [7_000])])
+  _ = kiosk.run_until(3, [ann])
+  expect kiosk.lounge.passengers.at(bo).is_held_back
+  expect kiosk.withdrawals([ann, bo]).is_empty()
+}
+
 test "an earlier flight leaves kept places alone, unless fewer would be withdrawn without them" {
   var kiosk = Kiosk.new(10_000, 0)
   (ann, bo) = kiosk.promise_guide_and_film()

@@ -394,7 +394,7 @@ pub fn Lounge.note_reading(edit self, reading: Reading, may_retry: Bool, link: L
   }
 }
 
-// Holds back just those who lag and leave after `due`.
+// Holds back just those who lag and whose places are after `due`.
 pub fn Lounge.hold_back(edit self, link: Link, due: Int?) {
   claim owe_the_same(self, old self)
   claim keeps_news(self, old self) and tells_of_losses(self, old self, :behind)
@@ -407,7 +407,7 @@ pub fn Lounge.hold_back(edit self, link: Link, due: Int?) {
     invariant every other: PassengerId { ids[at..].has(other) or @is_fair_to(other, link) }
 
     passenger = @passengers.at(id)
-    has_to_wait = due is some(time) and time < passenger.leave_by() and passenger.is_lagging(link)
+    has_to_wait = due is some(time) and time < passenger.place() and passenger.is_lagging(link)
     if has_to_wait == passenger.is_held_back { continue }
     @passengers.at_to_edit(id).is_held_back = has_to_wait
     @to_wake.push(id)
@@ -420,7 +420,7 @@ pub spec fn Lounge.is_fair_to(self, id: PassengerId, link: Link) -> Bool {
   not passenger.is_held_back or passenger.is_lagging(link)
 }
 
-// Those who are at fault, leave by `due`, and have bytes that can still be taken back.
+// Those who are at fault, stand no later than `due`, and have bytes that can still be taken back.
 pub fn Lounge.laggards(self, link: Link, due: Int) -> List<PassengerId> {
   claim every id in result {
     @passengers.get(id) is some(passenger) and passenger.is_at_fault(link)
@@ -429,7 +429,7 @@ pub fn Lounge.laggards(self, link: Link, due: Int) -> List<PassengerId> {
   @ids().filter(id => {
     passenger = @passengers.at(id)
     passenger.is_at_fault(link)
-      and passenger.leave_by() <= due
+      and passenger.place() <= due
       and passenger.downloads.any(download => download.unwritten() > 0)
   })
 }
