@@ -607,6 +607,17 @@ test "a further wish joins the downloads at a kept place, and goes by the new ti
     == ["14750 DONE guide/15000", "19750 DONE map/5000", "19750 DONE film/180000"]
 }
 
+test "a wish doesn't move a kept place behind someone who leaves at just that time" {
+  var kiosk = Kiosk.new(10_000, 0)
+  (ann, bo) = (kiosk.arrive_with_speed(20, 1_000), kiosk.join("bo", "AF1", leaving_at(20)))
+  kiosk.expect_promised(ann, [long_guide])
+  kiosk.request(bo, [long_film])
+  kiosk.move([(ann, 30)])
+  _ = kiosk.news(ann)
+  kiosk.expect_promised(ann, [wish("map", [5_000])])
+  expect kiosk.line() == [ann, ann, bo]
+}
+
 test "a fast phone keeps its place too, if it would be late behind one that has been kept" {
   var kiosk = Kiosk.new(10_000, 0)
   (ann, bo, cy) = (kiosk.arrive_with_speed(20, 1_000), kiosk.arrive(21), kiosk.arrive(1))

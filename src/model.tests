@@ -85,6 +85,14 @@ pub fn lined_up(promises: [Promise]) -> List<Promise> {
   })
 }
 
+// A wish joins its passenger's downloads if they've kept a place.
+pub fn with_wish(line: [Promise], wish: Promise) -> List<Promise> {
+  last = line.find_last_where(
+    each => each.passenger == wish.passenger and each.kept_place is not none
+  ) else return lined_up(line + [wish])
+  line[..=last] + [wish] + line[last + 1..]
+}
+
 // In twelfths of a millisecond, every time is a whole number.
 pub fn is_in_time(line: [Promise]) -> Bool {
   last = line.last() else return true

@@ -27,8 +27,8 @@ pub data Outstanding { total: Size = 0, of_slow_phones: Map<PassengerId, Size> =
 
 fn Outstanding.of(self, id: PassengerId) -> Size { @of_slow_phones.get(id) else 0 }
 
-// A new promise goes after those whose places are no later. A slow phone's others move back
-// to stand just before it.
+// A new promise goes after those whose places are no later, and a slow phone's others move back to
+// stand just before it. At a kept place, it goes just after its passenger's last.
 spec fn with_promise(link: Link, queue: [Promise], promise: Promise) -> [Promise] {
   at = place_for(queue, promise)
   left_ahead(link, queue, promise)
@@ -71,6 +71,11 @@ spec fn is_on_time_from(
 
 fn place_for(queue: [Promise], promise: Promise) -> Size {
   claim result <= queue.size
+
+  if promise.kept_place is not none
+      and queue.find_last_where(other => other.passenger == promise.passenger) is some(last) {
+    return last + 1
+  }
 
   queue.find_where(other => other.place() > promise.place()) else queue.size
 }

@@ -235,7 +235,7 @@ type Changes = List<Change> where it.size <= 4
 // Makes the promise as large as the model allows, up to four times its size.
 fn Plan.admit_the_most(edit self, promise: Promise) {
   for unsent in reverse 1_000..=promise.unsent * 4 by 1_000 {
-    longer = model.lined_up(@queue.value + [Promise { ..promise, unsent }])
+    longer = model.with_wish(@queue, Promise { ..promise, unsent })
     expect @admit(Promise { ..promise, unsent }, nothing) == model.is_in_time(longer)
     if model.is_in_time(longer) {
       expect @queue.value == longer
