@@ -446,7 +446,7 @@ fn Kiosk.replan(edit self, boarding_of: fn(Name) -> Boarding?) {
   claim fewest.is_best_of(@plan.link, up_to_date(old @plan.queue, @lounge), @plan.queue)
 
   departures = @lounge.follow_timetable(boarding_of)
-  if departures.is_empty() and @plan.queue.all(promise => promise.kept_place is none) {
+  if departures.is_empty() and not @lounge.has_kept_places() {
     prove up_to_date(@plan.queue, @lounge) == @plan.queue
     return
   }

@@ -618,6 +618,30 @@ test "a wish doesn't move a kept place behind someone who leaves at just that ti
   expect kiosk.line() == [ann, ann, bo]
 }
 
+test "going back for a bad piece, or changing to another edition, doesn't lose a kept place" {
+  var kiosk = Kiosk.new(10_000, 0)
+  (ann, bo) = kiosk.promise_guide_and_film()
+  kiosk.move([(ann, 22)])
+  _ = kiosk.run_until(1, [ann, bo])
+  expect kiosk.ask_for_rest(ann, long_guide, 500_000) == ["PROMISED guide/15000 15000000 v"]
+
+  kiosk.withdraw(ann, long_guide.editions[0].id, :canceled)
+  _ = kiosk.news(ann)
+  kiosk.expect_promised(ann, [city_guide])
+  expect kiosk.line() == [ann, bo]
+}
+
+test "a passenger who had no download, or whose last is done, wishes by their own time to leave" {
+  var kiosk = Kiosk.new(10_000, 0)
+  (ann, bo) = kiosk.promise_guide_and_film()
+  cy = kiosk.arrive(19)
+  kiosk.move([(ann, 30), (cy, 3_600)])
+  _ = kiosk.run_until(15, [ann, bo, cy])
+  kiosk.expect_promised(ann, [wish("map", [1_000])])
+  kiosk.expect_promised(cy, [long_film])
+  expect kiosk.line() == [bo, ann, cy]
+}
+
 test "a fast phone keeps its place too, if it would be late behind one that has been kept" {
   var kiosk = Kiosk.new(10_000, 0)
   (ann, bo, cy) = (kiosk.arrive_with_speed(20, 1_000), kiosk.arrive(21), kiosk.arrive(1))

@@ -46,6 +46,11 @@ pub fn Passenger.leave_by(self) -> Int { @boarding.departure.leave_by() }
 
 pub fn Passenger.place(self) -> Int { @boarding.departure.place(@kept_place) }
 
+// Someone with no download isn't in the line, and has no place to keep.
+fn Passenger.place_to_keep(self, departure: Departure) -> Int? {
+  if @downloads.is_empty() { none } else { departure.keep(@place()) }
+}
+
 // As much of the link as their phone can take.
 pub fn Passenger.own_link(self, link: Link) -> Link {
   Link { ..link, speed: @receiver.speed_on(link) }
@@ -478,13 +483,17 @@ pub fn Lounge.follow_timetable(
     boarding = boarding_of(@passengers.at(id).flight) else continue
     if boarding == @passengers.at(id).boarding { continue }
     edit passenger = @passengers.at_to_edit(id)
-    passenger.kept_place = boarding.departure.keep(passenger.place())
+    passenger.kept_place = passenger.place_to_keep(boarding.departure)
     passenger.boarding = boarding
     @tell(id, :boarding(boarding))
     departures[id] = boarding.departure
   }
 
   departures
+}
+
+pub fn Lounge.has_kept_places(self) -> Bool {
+  @ids().any(id => @passengers.at(id).kept_place is not none)
 }
 
 pub fn Lounge.give_up_places(edit self) {
@@ -563,11 +572,7 @@ pub spec fn has_moved(
         and now.receiver == was.receiver
         and now.boarding.departure == (departures.get(id) else was.boarding.departure)
         and now.kept_place
-          == if departures.has(id) {
-            now.boarding.departure.keep(was.place())
-          } else {
-            was.kept_place
-          }
+          == if departures.get(id) is some(new) { was.place_to_keep(new) } else { was.kept_place }
     } else {
       not after.passengers.has(id)
     }
@@ -638,6 +643,7 @@ pub fn Lounge.acknowledge(edit self, id: PassengerId, edition: EditionId, bytes:
   if not passenger.downloads[at].acknowledge(bytes) { fail Rejection.unsent }
   if passenger.downloads[at].is_done() {
     _ = passenger.downloads.remove(at)
+    if passenger.downloads.is_empty() { passenger.kept_place = none }
     @tell(id, :done(edition))
   }
 }
