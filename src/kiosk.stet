@@ -344,7 +344,11 @@ pub fn Kiosk.set_speed(edit self, id: PassengerId, speed: Speed) {
   receiver = was.at_speed(speed, link)
   @lounge.tell(id, :speed(receiver.speed_on(link)))
   @has_new_work = true
-  if speed >= was.speed_on(link) { return @speed_up(id, receiver) }
+  if speed >= was.speed_on(link) {
+    @speed_up(id, receiver)
+    if was.is_slow(link) and not receiver.is_slow(link) { @give_up_place(id) }
+    return
+  }
 
   while not @slow_down(id, receiver) {
     invariant @plan.link == link and lounge.tells_of_losses(@lounge, old @lounge, :behind)
@@ -367,6 +371,12 @@ fn Kiosk.speed_up(edit self, id: PassengerId, receiver: Receiver) {
     (old @lounge).passengers.at(id).receiver,
     receiver,
   )
+}
+
+// The passenger goes back to their own time to leave, if everything is then in time.
+fn Kiosk.give_up_place(edit self, id: PassengerId) {
+  if @lounge.passengers.at(id).kept_place is none { return }
+  if @plan.give_up_place(id) { @lounge.give_up_place(id) }
 }
 
 // Returns false if one of the passenger's downloads would be late.

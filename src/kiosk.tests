@@ -691,6 +691,30 @@ test "a phone that stalls behind a kept place is held back, and not withdrawn, f
   expect kiosk.withdrawals([ann, bo]).is_empty()
 }
 
+test "a phone that's no longer slow gives up its kept place, and any other speed leaves it" {
+  var kiosk = Kiosk.new(10_000, 0)
+  (ann, bo) = kiosk.promise_guide_and_film()
+  kiosk.move([(ann, 30)])
+  speed = each(500, 1_000, 9_999, 10_000)
+  expect kiosk.state_speed(ann, speed).last() == "SPEED {speed}"
+  expect kiosk.line() == if speed == 10_000 { [bo, ann] } else { [ann, bo] }
+  expect kiosk.ask(kiosk.arrive(21), [wish("map", [20_000])])[0].starts_with("PROMISED")
+    == (speed == 10_000)
+}
+
+test "a phone that's no longer slow keeps its place if it would be late behind another" {
+  var kiosk = Kiosk.new(10_000, 0)
+  (ann, bo) = kiosk.promise_guide_and_film()
+  cy = kiosk.arrive(22)
+  kiosk.expect_promised(cy, [city_guide])
+  kiosk.move([(ann, 23), (cy, 60)])
+  kiosk.leave(bo)
+  _ = kiosk.news(cy)
+  kiosk.expect_promised(cy, [wish("epic", [300_000])])
+  _ = kiosk.state_speed(ann, 10_000)
+  expect kiosk.line() == [ann, cy, cy]
+}
+
 test "an earlier flight leaves kept places alone, unless fewer would be withdrawn without them" {
   var kiosk = Kiosk.new(10_000, 0)
   (ann, bo) = kiosk.promise_guide_and_film()

@@ -496,10 +496,12 @@ pub fn Lounge.has_kept_places(self) -> Bool {
   @ids().any(id => @passengers.at(id).kept_place is not none)
 }
 
+pub fn Lounge.give_up_place(edit self, id: PassengerId) {
+  if @passengers.at(id).kept_place is not none { @passengers.at_to_edit(id).kept_place = none }
+}
+
 pub fn Lounge.give_up_places(edit self) {
-  for id in @ids() {
-    if @passengers.at(id).kept_place is not none { @passengers.at_to_edit(id).kept_place = none }
-  }
+  for id in @ids() { @give_up_place(id) }
 }
 
 // The promises of the downloads that an earlier time to leave would strand.

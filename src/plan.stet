@@ -334,6 +334,14 @@ fn choose_line(link: Link, with_places: [Promise]) -> (Triage, Bool) {
   if giving_up.kept.size > keeping.kept.size { (giving_up, false) } else { (keeping, true) }
 }
 
+// Moves a passenger back to their own time to leave. Returns false if a promise would be late.
+pub fn Plan.give_up_place(edit self, id: PassengerId) -> Bool {
+  line = line_up(@queue.map(promise => promise.with_place(id, none)))
+  if not check_on_time_from(@link, line, 0, Outstanding {}) { return false }
+  @queue = Frozen.of(line)
+  true
+}
+
 fn line_up(promises: [Promise]) -> List<Promise> {
   claim timing.is_line_of(result, promises)
 

@@ -26,6 +26,11 @@ pub fn Promise.moved(self, departures: Map<PassengerId, Departure>) -> Promise {
 
 pub fn Promise.without_place(self) -> Promise { Promise { ..self, kept_place: none } }
 
+// The same promise, with that kept place if it's to that passenger.
+pub fn Promise.with_place(self, id: PassengerId, kept_place: Int?) -> Promise {
+  Promise { ..self, kept_place: if @passenger == id { kept_place } else { @kept_place } }
+}
+
 // The same promise, with that receiver if it's to that passenger.
 pub fn Promise.with_receiver(self, id: PassengerId, receiver: Receiver) -> Promise {
   Promise { ..self, receiver: if @passenger == id { receiver } else { @receiver } }
