@@ -218,6 +218,16 @@ async def stated_beside_fast(kiosk):
     return await asyncio.gather(ann.expect_done_in_time(), cy.expect_done_in_time())
 
 
+async def delayed_beside_fast(kiosk, delay, pauses, seconds):
+    ann = await kiosk.ask("15MB", 20, speed=1_000_000, stated=1000)
+    bo = await kiosk.ask("180MB", 21)
+    ann.pauses = list(pauses)
+    both = asyncio.gather(ann.expect_done_within(seconds), bo.expect_done_in_time())
+    await asyncio.sleep(0.5)
+    await kiosk.set_flight(ann, ann.leave_by + delay - time.time())
+    return await both
+
+
 async def stated_crowd(kiosk):
     for _ in range(200):
         (await kiosk.ask("0.5MB", 30, speed=50_000, stated=50)).wake()
@@ -266,6 +276,8 @@ SCENES = [
     (too_slow_beside_fast,),
     (stated_and_could_read_faster,),
     (stated_beside_fast,),
+    (delayed_beside_fast, 2, [], 16),
+    (delayed_beside_fast, 10, [(2, 7)], 25),
     (stated_crowd,),
     *[(stated_pause_beside_film, *case) for case in [(15, 1000), (150, 5500), (200, 8000)]],
     *[(slower_than_stated, *case) for case in [(2000, 5000), (5000, 5700), (7000, 9000)]],

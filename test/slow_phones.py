@@ -8,6 +8,21 @@ sys.dont_write_bytecode = True
 from kiosk import MAX_DOWNLOADS, MAX_PASSENGERS, Client, open_media, run_against_server, set_flight
 
 
+async def keep_up(passenger):
+    while True:
+        words, piece = await passenger.next_message()
+        if piece is None:
+            passenger.heard.append(words[0])
+        else:
+            passenger.received = int(words[2]) + len(piece)
+            passenger.say(f"ACK {words[1]} {passenger.received}")
+
+
+async def until_heard(passengers, word, count):
+    while sum(passenger.heard.count(word) for passenger in passengers) < count:
+        await asyncio.sleep(0.02)
+
+
 async def check_slow_crowd(desk):
     """A full kiosk of slow phones all download at once, and then their flight moves earlier."""
     speed, seconds = 10_000, 1000  # Together they take 80% of the link.
@@ -17,26 +32,13 @@ async def check_slow_crowd(desk):
             file.truncate(speed * seconds)
     await set_flight(desk, "KL7", 2_000_000)
 
-    async def keep_up(passenger):
-        while True:
-            words, piece = await passenger.next_message()
-            if piece is None:
-                passenger.heard.append(words[0])
-            else:
-                passenger.received = int(words[2]) + len(piece)
-                passenger.say(f"ACK {words[1]} {passenger.received}")
-
-    async def until_heard(word, count):
-        while sum(passenger.heard.count(word) for passenger in passengers) < count:
-            await asyncio.sleep(0.02)
-
     passengers = [await Client.connect("HELLO KL7") for _ in range(MAX_PASSENGERS)]
     started = time.monotonic()
     for passenger in passengers:
         passenger.heard, passenger.received = [], 0
         passenger.say(f"SPEED {speed // 1000}\nWANT " + " ".join(titles))
     readers = [asyncio.create_task(keep_up(passenger)) for passenger in passengers]
-    await until_heard("PROMISED", MAX_PASSENGERS * MAX_DOWNLOADS)
+    await until_heard(passengers, "PROMISED", MAX_PASSENGERS * MAX_DOWNLOADS)
     print(f"10,000 promises to slow phones took {time.monotonic() - started:.2f} s")
 
     before = [passenger.received for passenger in passengers]
@@ -49,11 +51,11 @@ async def check_slow_crowd(desk):
     # first 938 have time for all ten, as do a few more by now, and the rest have time for nine.
     started = time.monotonic()
     await set_flight(desk, "KL7", 17_500)
-    await until_heard("BOARDING", MAX_PASSENGERS)
+    await until_heard(passengers, "BOARDING", MAX_PASSENGERS)
     elapsed = time.monotonic() - started
     print(f"1,000 slow phones heard of their flight in {elapsed:.2f} s")
     assert elapsed < 2, "they weren't told at once"
-    await until_heard("WITHDRAWN", 1)
+    await until_heard(passengers, "WITHDRAWN", 1)
     losses = [passenger.heard.count("WITHDRAWN") for passenger in passengers]
     assert max(losses) == 1 and sum(losses) <= 62, sum(losses)
 
@@ -62,4 +64,54 @@ async def check_slow_crowd(desk):
         passenger.reset()
 
 
-run_against_server(check_slow_crowd)
+async def check_kept_places(desk):
+    """A full kiosk of slow phones is delayed, and can't wait for the one large download after it."""
+    with open_media("epic", "hd") as file:
+        file.truncate(10_000_000_000)
+    await set_flight(desk, "KL7", 18_100)
+    await set_flight(desk, "KL8", 18_110)
+    crowd = [await Client.connect("HELLO KL7") for _ in range(MAX_PASSENGERS - 1)]
+    passengers = crowd + [await Client.connect("HELLO KL8")]
+    for passenger in passengers:
+        passenger.heard = []
+    readers = [asyncio.create_task(keep_up(passenger)) for passenger in passengers]
+    for passenger in crowd:
+        passenger.say("SPEED 10\nWANT " + " ".join(f"small{n}" for n in range(MAX_DOWNLOADS)))
+    await until_heard(crowd, "PROMISED", len(crowd) * MAX_DOWNLOADS)
+    passengers[-1].say("WANT epic")
+    await until_heard(passengers[-1:], "PROMISED", 1)
+
+    started = time.monotonic()
+    await set_flight(desk, "KL7", 18_120)
+    await until_heard(crowd, "BOARDING", len(crowd))
+    elapsed = time.monotonic() - started
+    print(f"999 slow phones heard of their delay in {elapsed:.2f} s")
+    assert elapsed < 2, "they weren't told at once"
+
+    # While places are kept, a change to any flight is a chance to give them up.
+    started = time.monotonic()
+    for number in range(50):
+        await set_flight(desk, f"AF{number}", 3600)
+    print(f"50 other flights were added in {time.monotonic() - started:.2f} s")
+    assert not any("WITHDRAWN" in passenger.heard for passenger in passengers)
+
+    # Some of the crowd can't wait for the large download in either line, so both are searched.
+    started = time.monotonic()
+    await set_flight(desk, "KL8", 1_000)
+    await until_heard(passengers[-1:], "WITHDRAWN", 1)
+    elapsed = time.monotonic() - started
+    print(f"an earlier flight among kept places withdrew a download in {elapsed:.2f} s")
+    assert elapsed < 2, "they weren't told at once"
+    assert not any("WITHDRAWN" in passenger.heard for passenger in crowd)
+
+    for passenger, reader in zip(passengers, readers):
+        reader.cancel()
+        passenger.reset()
+
+
+async def check_all(desk):
+    await check_slow_crowd(desk)
+    await check_kept_places(desk)
+
+
+run_against_server(check_all)
