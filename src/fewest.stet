@@ -53,10 +53,44 @@ pub spec fn is_best_of(link: Link, promises: [Promise], kept: [Promise]) -> Bool
     }
 }
 
+// No choice from the line of these promises has more than `count` of them in time.
+pub spec fn none_keeps_more(link: Link, promises: [Promise], count: Int) -> Bool {
+  every line: List<Promise> {
+    every choice: Set<DownloadId> {
+      if timing.is_line_of(line, promises) and is_on_time(link, chosen(line, choice)) {
+        chosen(line, choice).size <= count
+      }
+    }
+  }
+}
+
+pub proof fn all_is_best(link: Link, promises: [Promise], kept: [Promise]) {
+  require is_permutation(kept, promises)
+  claim is_best_of(link, promises, kept)
+
+  prove every line: List<Promise> {
+    if is_permutation(line, promises) { none_is_better(link, line, kept.size, total_bytes(kept)) }
+  } by {
+    none_beats_all(link, line)
+    prove if is_permutation(line, promises) {
+      line.size == kept.size and total_bytes(line) == total_bytes(kept)
+    }
+  }
+}
+
+proof fn none_beats_all(link: Link, queue: [Promise]) {
+  claim none_is_better(link, queue, queue.size, total_bytes(queue))
+
+  prove every choice: Set<DownloadId> {
+    chosen(queue, choice).size < queue.size or chosen(queue, choice) == queue
+  }
+}
+
 pub proof fn best_of_line(link: Link, queue: [Promise], promises: [Promise], kept: [Promise]) {
   require timing.is_line_of(queue, promises)
     and none_is_better(link, queue, kept.size, total_bytes(kept))
-  require not has_no_slow_phone(link, queue) or no_more_fit(link, queue, kept.size)
+  require not has_no_slow_phone(link, queue)
+    or (is_in_order(queue) and no_more_fit(link, queue, kept.size))
   claim is_best_of(link, promises, kept)
 
   if has_no_slow_phone(link, promises) { no_order_fits_more(link, queue, promises, kept.size) }

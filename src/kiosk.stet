@@ -5,6 +5,7 @@ import ./departure { Departure, Millis }
 import ./download { Download }
 import ./fewest
 import ./library { Edition, EditionId }
+import ./line { placed }
 import ./link { Link, Speed }
 import ./lounge { Lounge, Output, Passenger }
 import ./meter { Meter }
@@ -335,7 +336,8 @@ pub fn Kiosk.set_speed(edit self, id: PassengerId, speed: Speed) {
   claim every promise in old @plan.queue { promise.passenger == id or @plan.queue.has(promise) }
   claim every promise in old @plan.queue {
     if promise.passenger == id and speed >= min(promise.receiver.speed, @plan.link.speed) {
-      @plan.queue.has(promise.with_receiver(id, @lounge.passengers.at(id).receiver))
+      now = @lounge.passengers.at(id)
+      @plan.queue.has(Promise { ..promise, receiver: now.receiver, kept_place: now.kept_place })
     }
   }
 
@@ -375,8 +377,14 @@ fn Kiosk.speed_up(edit self, id: PassengerId, receiver: Receiver) {
 
 // The passenger goes back to their own time to leave, if everything is then in time.
 fn Kiosk.give_up_place(edit self, id: PassengerId) {
-  if @lounge.passengers.at(id).kept_place is none { return }
-  if @plan.give_up_place(id) { @lounge.give_up_place(id) }
+  claim @plan.link == old @plan.link
+  claim identical(self, old self)
+    or (lounge.has_given_up(@lounge, old @lounge, other => other == id)
+      and every promise in old @plan.queue { @plan.queue.has(promise.without_place_for(id)) })
+
+  if @lounge.passengers.at(id).kept_place is none or not @plan.give_up_place(id) { return }
+  @lounge.give_up_places(other => other == id)
+  proof giving_up_keeps_the_tie(old @plan.queue, old @lounge, @lounge, other => other == id)
 }
 
 // Returns false if one of the passenger's downloads would be late.
@@ -425,6 +433,7 @@ fn Kiosk.withdraw_stranded(edit self, boarding_of: fn(Name) -> Boarding?) {
   claim @plan.link == old @plan.link
   claim lounge.keeps_flights(@lounge, old @lounge)
   claim lounge.tells_of_losses(@lounge, old @lounge, :moved)
+  claim if (old @lounge).hurries_nobody(boarding_of) { identical(@lounge, old @lounge) }
 
   // No promise goes that could have been kept.
   claim every promise in old @plan.queue {
@@ -452,34 +461,81 @@ fn Kiosk.replan(edit self, boarding_of: fn(Name) -> Boarding?) {
   claim lounge.tells_of_losses(@lounge, old @lounge, :moved)
   claim lounge.keeps_news(@lounge, old @lounge)
 
-  // Now that everyone has moved, no choice of withdrawals would have kept more promises.
+  claim if (old @lounge).hurries_nobody(boarding_of) {
+    lounge.keeps_downloads(@lounge, old @lounge)
+  }
+
+  // Now that everyone has moved, no choice of withdrawals would have kept more promises, even from
+  // the line by time to leave.
   claim fewest.is_best_of(@plan.link, up_to_date(old @plan.queue, @lounge), @plan.queue)
+  claim fewest.none_keeps_more(
+    @plan.link,
+    placed(up_to_date(old @plan.queue, @lounge), false),
+    @plan.queue.size,
+  )
 
   departures = @lounge.follow_timetable(boarding_of)
   if departures.is_empty() and not @lounge.has_kept_places() {
     prove up_to_date(@plan.queue, @lounge) == @plan.queue
+    proof fewest.all_is_best(@plan.link, @plan.queue, @plan.queue)
     return
   }
 
+  spec moved = @plan.queue.map(promise => promise.moved(departures))
+  spec told = @lounge
   proof same_moves_keep_the_tie(@plan.queue, old @lounge, @lounge, departures)
+  prove every promise: Promise { moved.has(promise) == @lounge.is_owed(promise) }
+  prove if (old @lounge).hurries_nobody(boarding_of) {
+    @plan.queue.all(promise => not promise.is_hurried(departures))
+  }
+
   Replan { withdrawn, keeps_places } = @plan.reschedule(departures)
-  if not keeps_places { @lounge.give_up_places() }
+  if not keeps_places {
+    @lounge.give_up_places(_ => true)
+    proof giving_up_keeps_the_tie(moved, told, @lounge, _ => true)
+  }
+
   prove every promise: Promise {
     (@plan.queue.value + withdrawn).has(promise) == @lounge.is_owed(promise)
   }
 
+  prove up_to_date(old @plan.queue, @lounge) == placed(moved, keeps_places)
   proof withdrawals_spare_the_rest(@plan.queue, withdrawn)
   @lounge.report_withdrawn(withdrawn, :moved)
-  prove up_to_date(old @plan.queue, @lounge)
-    == (old @plan.queue).map(promise => promise.moved(departures))
+  prove up_to_date(old @plan.queue, @lounge) == placed(moved, keeps_places)
+  prove placed(placed(moved, keeps_places), false) == placed(moved, false)
 }
 
-// The same promises, each with its passenger's present departure.
+// The same promises, each with its passenger's present departure and place.
 spec fn up_to_date(promises: [Promise], now: Lounge) -> [Promise] {
-  promises.map(promise => Promise {
-    ..promise,
-    departure: now.passengers.get(promise.passenger)?.boarding.departure else promise.departure,
+  promises.map(promise => if now.passengers.get(promise.passenger) is some(passenger) {
+    Promise { ..promise, departure: passenger.boarding.departure, kept_place: passenger.kept_place }
+  } else {
+    promise
   })
+}
+
+proof fn giving_up_keeps_the_tie(
+  queue: [Promise],
+  before: Lounge,
+  after: Lounge,
+  is_such: fn(PassengerId) -> Bool,
+) {
+  require every promise: Promise { queue.has(promise) == before.is_owed(promise) }
+  require lounge.has_given_up(after, before, is_such)
+
+  spec now = queue.map(each => if is_such(each.passenger) { each.without_place() } else { each })
+  claim every promise in now { after.is_owed(promise) }
+  claim every promise: Promise {
+    if after.is_owed(promise) { now.has(promise) }
+  } by {
+    if before.passengers.get(promise.passenger) is some(passenger) {
+      spec was = Promise { ..promise, kept_place: passenger.kept_place }
+      prove if after.is_owed(promise) { before.is_owed(was) and queue.has(was) }
+    }
+  }
+
+  prove every at in 0..now.size { after.is_owed(now[at]) } by { prove before.is_owed(queue[at]) }
 }
 
 proof fn same_moves_keep_the_tie(
@@ -497,7 +553,12 @@ proof fn same_moves_keep_the_tie(
     }
   } by {
     if before.passengers.get(promise.passenger) is some(passenger) {
-      spec was = Promise { ..promise, departure: passenger.boarding.departure }
+      spec was = Promise {
+        ..promise,
+        departure: passenger.boarding.departure,
+        kept_place: passenger.kept_place,
+      }
+
       prove if after.is_owed(promise) { before.is_owed(was) and was.moved(departures) == promise }
     }
   }

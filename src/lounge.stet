@@ -267,6 +267,7 @@ pub spec fn keeps_flights(after: Lounge, before: Lounge) -> Bool {
       after.passengers.get(id) is some(now)
         and now.flight == was.flight
         and now.boarding == was.boarding
+        and now.kept_place == was.kept_place
     }
   }
 }
@@ -493,20 +494,42 @@ pub fn Lounge.follow_timetable(
 }
 
 pub fn Lounge.has_kept_places(self) -> Bool {
+  claim result or every id: PassengerId { @passengers.get(id)?.kept_place is none }
+
   @ids().any(id => @passengers.at(id).kept_place is not none)
 }
 
-pub fn Lounge.give_up_place(edit self, id: PassengerId) {
-  if @passengers.at(id).kept_place is not none { @passengers.at_to_edit(id).kept_place = none }
+// Those passengers go back to their own times to leave.
+pub fn Lounge.give_up_places(edit self, is_such: fn(PassengerId) -> Bool) {
+  claim has_given_up(self, old self, is_such)
+
+  ids = @ids()
+  for at, id in ids {
+    invariant has_given_up(self, old self, other => ids[..at].has(other) and is_such(other))
+
+    if is_such(id) and @passengers.at(id).kept_place is not none {
+      @passengers.at_to_edit(id).kept_place = none
+    }
+  }
 }
 
-pub fn Lounge.give_up_places(edit self) {
-  for id in @ids() { @give_up_place(id) }
+// Those passengers keep no places, and nothing else has changed.
+pub spec fn has_given_up(after: Lounge, before: Lounge, is_such: fn(PassengerId) -> Bool) -> Bool {
+  after.to_wake == before.to_wake and every id: PassengerId {
+    if before.passengers.get(id) is some(was) {
+      after.passengers.get(id) is some(now)
+        and identical(now, Passenger { ..was, kept_place: now.kept_place })
+        and now.kept_place == if is_such(id) { none } else { was.kept_place }
+    } else {
+      not after.passengers.has(id)
+    }
+  }
 }
 
 // The promises of the downloads that an earlier time to leave would strand.
 pub fn Lounge.stranded_by(self, boarding_of: fn(Name) -> Boarding?, link: Link) -> List<Promise> {
   claim every promise in result { @would_strand(promise, boarding_of, link) }
+  claim if @hurries_nobody(boarding_of) { result.is_empty() }
 
   var stranded = List<Promise>()
   for id in @ids() {
@@ -654,6 +677,7 @@ pub fn Lounge.acknowledge(edit self, id: PassengerId, edition: EditionId, bytes:
 pub fn Lounge.report_withdrawn(edit self, promises: [Promise], reason: Withdrawal) {
   claim keeps_news(self, old self) and tells_of_losses(self, old self, reason)
   claim keeps_flights(self, old self)
+  claim if promises.is_empty() { identical(self, old self) }
   claim every promise: Promise {
     @is_owed(promise)
       == ((old self).is_owed(promise)
@@ -663,6 +687,7 @@ pub fn Lounge.report_withdrawn(edit self, promises: [Promise], reason: Withdrawa
   for promise in promises {
     invariant keeps_news(self, old self) and tells_of_losses(self, old self, reason)
     invariant keeps_flights(self, old self)
+    invariant if promises.is_empty() { identical(self, old self) }
 
     edition = @end_download(promise.passenger, promise.download)
     @tell(promise.passenger, :withdrawn(edition, reason))

@@ -4,6 +4,7 @@ part proofs/plan
 
 import ./departure { Departure, Millis }
 import ./fewest
+import ./line { placed }
 import ./link { Link, Speed }
 import ./promise { DownloadId, PassengerId, Promise, has_no_repeats, total_bytes }
 import ./receiver { Receiver }
@@ -145,6 +146,7 @@ pub fn Plan.admit(edit self, promise: Promise, outstanding: Outstanding) -> Bool
   prove @queue.count(other => other.download == promise.download) == 0
   prove has_no_repeats(@queue.value + [promise])
   prove has_no_repeats(queue)
+  proof place_is_right(@link, @queue, promise, place)
   proof admission_is_lined_up(@link, @queue, promise, place)
   proof timing.part_is_on_time(
     @link,
@@ -297,53 +299,47 @@ pub fn Plan.end_round(edit self, round: Round) -> List<Promise> {
 
 // ## Changes to the timetable
 
-// Either all who have been delayed keep their places, or nobody does.
 pub data Replan { withdrawn: List<Promise>, keeps_places: Bool }
 
 // Gives some passengers new departures.
 pub fn Plan.reschedule(edit self, departures: Map<PassengerId, Departure>) -> Replan {
+  spec moved = (old @queue).map(promise => promise.moved(departures))
   claim @link == old @link
 
-  moved = @queue.map(promise => promise.moved(departures))
-  (Triage { kept, withdrawn }, keeps_places) = choose_line(@link, moved)
+  // No promise is lost or changes size, and all go by the new departures.
+  claim is_permutation(@queue.value + result.withdrawn, placed(moved, result.keeps_places))
+  claim has_no_repeats(@queue.value + result.withdrawn)
+
+  // No other choice of promises to withdraw would have kept more, or as many with fewer bytes. Nor
+  // would the line by time to leave have kept more.
+  claim fewest.is_best_of(@link, placed(moved, result.keeps_places), @queue)
+  claim fewest.none_keeps_more(@link, placed(moved, false), @queue.size)
+
+  // Nothing is withdrawn unless someone has to leave earlier.
+  claim if (old @queue).all(promise => not promise.is_hurried(departures)) {
+    result.withdrawn.is_empty()
+  }
+
+  with_places = @queue.map(promise => promise.moved(departures))
+  proof delays_keep_the_line(@link, @queue, departures)
+  (Triage { kept, withdrawn }, keeps_places) = line.choose(@link, with_places)
+  proof promise.same_downloads_have_no_repeats(@queue, placed(with_places, keeps_places))
+  prove has_no_repeats(placed(with_places, keeps_places))
+  prove has_no_repeats(kept + withdrawn)
   @queue = Frozen.of(kept)
   Replan { withdrawn, keeps_places }
 }
 
-// Returns the new line, and whether places are kept in it.
-fn choose_line(link: Link, with_places: [Promise]) -> (Triage, Bool) {
-  without_places = with_places.map(promise => promise.without_place())
-  by_time = line_up(without_places)
-  if check_on_time_from(link, by_time, 0, Outstanding {}) {
-    return (Triage { kept: by_time }, false)
-  }
-
-  // A place can only help beside a slow phone.
-  if with_places == without_places or not by_time.any(promise => promise.receiver.is_slow(link)) {
-    return (triage.withdraw_fewest(link, by_time), false)
-  }
-
-  by_place = line_up(with_places)
-  if check_on_time_from(link, by_place, 0, Outstanding {}) {
-    return (Triage { kept: by_place }, true)
-  }
-
-  // Someone has to leave earlier, and the fewest withdrawals come before anyone's place.
-  keeping = triage.withdraw_fewest(link, by_place)
-  giving_up = triage.withdraw_fewest(link, by_time)
-  if giving_up.kept.size > keeping.kept.size { (giving_up, false) } else { (keeping, true) }
-}
-
 // Moves a passenger back to their own time to leave. Returns false if a promise would be late.
 pub fn Plan.give_up_place(edit self, id: PassengerId) -> Bool {
-  line = line_up(@queue.map(promise => promise.with_place(id, none)))
-  if not check_on_time_from(@link, line, 0, Outstanding {}) { return false }
-  @queue = Frozen.of(line)
+  spec moved = (old @queue).map(promise => promise.without_place_for(id))
+  claim if result { is_permutation(@queue, moved) } else { @queue == old @queue }
+  claim @link == old @link
+
+  promises = @queue.map(promise => promise.without_place_for(id))
+  prove has_no_repeats(promises)
+  queue = line.line_if_in_time(@link, promises) else return false
+  prove is_permutation(queue, promises) and has_no_repeats(queue)
+  @queue = Frozen.of(queue)
   true
-}
-
-fn line_up(promises: [Promise]) -> List<Promise> {
-  claim timing.is_line_of(result, promises)
-
-  promises.sorted_by(promise => promise.place())
 }

@@ -24,11 +24,14 @@ pub fn Promise.moved(self, departures: Map<PassengerId, Departure>) -> Promise {
   Promise { ..self, departure, kept_place: departure.keep(@place()) }
 }
 
+pub spec fn Promise.is_hurried(self, departures: Map<PassengerId, Departure>) -> Bool {
+  departures.get(@passenger) is some(departure) and departure.leave_by() < @departure.leave_by()
+}
+
 pub fn Promise.without_place(self) -> Promise { Promise { ..self, kept_place: none } }
 
-// The same promise, with that kept place if it's to that passenger.
-pub fn Promise.with_place(self, id: PassengerId, kept_place: Int?) -> Promise {
-  Promise { ..self, kept_place: if @passenger == id { kept_place } else { @kept_place } }
+pub fn Promise.without_place_for(self, id: PassengerId) -> Promise {
+  if @passenger == id { @without_place() } else { self }
 }
 
 // The same promise, with that receiver if it's to that passenger.
@@ -61,6 +64,19 @@ pub spec fn total_bytes(queue: [Promise]) -> Int {
 // No download has two promises.
 pub spec fn has_no_repeats(queue: [Promise]) -> Bool {
   every download: DownloadId { queue.count(promise => promise.download == download) <= 1 }
+}
+
+pub proof fn same_downloads_have_no_repeats(before: [Promise], after: [Promise]) {
+  require after.size == before.size
+  require every at in 0..after.size { after[at].download == before[at].download }
+  claim every download: DownloadId {
+    after.count(each => each.download == download)
+      == before.count(each => each.download == download)
+  }
+
+  if after.size > 0 {
+    same_downloads_have_no_repeats(before[..before.size - 1], after[..after.size - 1])
+  }
 }
 
 pub proof fn each_is_once(queue: [Promise], at: Int) {

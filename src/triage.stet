@@ -1,7 +1,7 @@
 // Chooses which promises to withdraw when a queue no longer fits on the link.
 import ./fewest
 import ./link { Link }
-import ./promise { Promise, is_carried_in_time, is_in_order, fits_link, total_bytes }
+import ./promise { Promise, is_by_place, is_carried_in_time, is_in_order, fits_link, total_bytes }
 import ./search
 import ./timing { Tally, ends_in_time, is_lined_up, is_on_time }
 
@@ -61,6 +61,7 @@ pub fn withdraw_fewest(link: Link, queue: [Promise]) -> Triage {
   if not queue.any(promise => promise.receiver.is_slow(link)) {
     triage = withdraw_largest(link, queue)
     prove every promise in triage.kept { queue.has(promise) }
+    prove is_lined_up(link, triage.kept)
     proof timing.only_the_link_matters(link, triage.kept)
     proof fewest.ahead_is_best(link, triage.kept, queue)
     return triage
@@ -87,6 +88,7 @@ pub fn withdraw_fewest(link: Link, queue: [Promise]) -> Triage {
 fn withdraw_largest(link: Link, queue: [Promise]) -> Triage {
   proved require is_in_order(queue)
   claim fits_link(link, result.kept) and is_in_order(result.kept)
+  claim if is_by_place(queue) { is_by_place(result.kept) }
   claim is_permutation(result.kept + result.withdrawn, queue)
   claim fewest.no_more_fit(link, queue, result.kept.size)
   claim fewest.is_ahead_of_all(link, result.kept, queue)
@@ -95,6 +97,7 @@ fn withdraw_largest(link: Link, queue: [Promise]) -> Triage {
   for at, promise in queue {
     invariant total == total_bytes(kept)
     invariant fits_link(link, kept) and is_in_order(kept)
+    invariant if is_by_place(queue) { is_by_place(kept) }
     invariant is_permutation(kept + withdrawn, queue[..at])
 
     // This is why the result is the best, as fewest.stet explains.

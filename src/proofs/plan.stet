@@ -21,10 +21,32 @@ proof fn insertion_is_lined_up(
   claim is_lined_up(link, front + own + back) and is_grouped(link, front + own)
 }
 
+// That's in order, parts no other slow phone's promises, and has none of a slow phone's own behind.
+spec fn can_go_at(link: Link, queue: [Promise], promise: Promise, place: Int) -> Bool {
+  0 <= place <= queue.size
+    and (every each in queue[..place] { each.place() <= promise.place() })
+    and (every each in queue[place..] {
+      promise.place() <= each.place() and each.passenger != promise.passenger
+    })
+    and every a in queue[..place] {
+      every b in queue[place..] { not goes_with(link, a, b) }
+    }
+}
+
+proof fn place_is_right(link: Link, queue: [Promise], promise: Promise, place: Int) {
+  require is_lined_up(link, queue) and every other in queue { agree(other, promise) }
+  require 0 <= place <= queue.size
+  require (every at in 0..queue.size { (at < place) == (queue[at].place() <= promise.place()) })
+    or (place > 0
+      and queue[place - 1].passenger == promise.passenger
+      and every at in place..queue.size { queue[at].passenger != promise.passenger })
+  claim can_go_at(link, queue, promise, place)
+}
+
 proof fn admission_is_lined_up(link: Link, queue: [Promise], promise: Promise, place: Int) {
   require is_lined_up(link, queue) and 0 <= place <= queue.size
   require every other in queue { agree(other, promise) }
-  require every at in 0..queue.size { (at < place) == (queue[at].place() <= promise.place()) }
+  require can_go_at(link, queue, promise, place)
 
   spec front = queue[..place].filter(other => not goes_with(link, other, promise))
   spec own = queue[..place].filter(other => goes_with(link, other, promise)) + [promise]
@@ -151,4 +173,21 @@ proof fn spare_time_can_be_used(link: Link, fuller: Link, fullest: Link, queue: 
   prove every at in 0..queue.size { ends_in_time(fuller, queue, at) } by {
     prove ends_in_time(link, queue, at)
   }
+}
+
+// A delay leaves each promise where it stood, and with no less time.
+proof fn delays_keep_the_line(
+  link: Link,
+  queue: [Promise],
+  departures: Map<PassengerId, Departure>,
+) {
+  require is_lined_up(link, queue) and is_on_time(link, queue)
+
+  spec moved = queue.map(promise => promise.moved(departures))
+  claim timing.is_consistent(moved) and is_grouped(link, moved)
+  claim if queue.all(promise => not promise.is_hurried(departures)) {
+    promise.is_by_place(moved) and is_on_time(link, moved)
+  }
+
+  timing.more_time_is_in_time(link, queue, moved)
 }

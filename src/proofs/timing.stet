@@ -146,3 +146,32 @@ pub proof fn there_is_one_line(one: [Promise], other: [Promise], promises: [Prom
 
   stable_sorts_agree(one, other, promises, (a, b) => a.place() < b.place())
 }
+
+// The same bytes go to the same phones, and nobody leaves earlier.
+pub spec fn has_more_time(after: [Promise], before: [Promise]) -> Bool {
+  after.size == before.size and every at in 0..after.size {
+    after[at].passenger == before[at].passenger
+      and after[at].unsent == before[at].unsent
+      and after[at].receiver == before[at].receiver
+      and after[at].departure.leave_by() >= before[at].departure.leave_by()
+  }
+}
+
+pub proof fn more_time_is_in_time(link: Link, before: [Promise], after: [Promise]) {
+  claim if has_more_time(after, before) and is_on_time(link, before) { is_on_time(link, after) }
+
+  if has_more_time(after, before) and is_on_time(link, before) {
+    prove every at in 0..after.size { ends_in_time(link, after, at) } by {
+      prove ends_in_time(link, before, at)
+      same_bytes_are_ahead(before, after, at, after[at].passenger)
+    }
+  }
+}
+
+proof fn same_bytes_are_ahead(before: [Promise], after: [Promise], end: Int, id: PassengerId) {
+  require has_more_time(after, before) and 0 <= end <= after.size
+  claim total_bytes(after[..end]) == total_bytes(before[..end])
+  claim bytes_for(after[..end], id) == bytes_for(before[..end], id)
+
+  if end > 0 { same_bytes_are_ahead(before, after, end - 1, id) }
+}
