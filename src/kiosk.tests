@@ -736,8 +736,15 @@ fn Kiosk.take_the_most(edit self, id: PassengerId, most: Int) {
   }
 }
 
-// Each of four passengers is delayed by that many seconds, and then asks for more.
-data Delay { seconds: [ShortWalk; 4], wants: List<(Member, Kilobytes)> }
+// Each of four passengers is delayed by that many seconds. Then some ask for more, a phone may
+// become fast, and time passes.
+data Delay {
+  seconds: [ShortWalk; 4],
+  wants: List<(Member, Kilobytes)>,
+  speeds_up: Member? = none,
+  lasts: ShortWalk = 0,
+}
+
 type Delays = List<Delay> where it.size <= 5
 
 test "whatever the speeds, delays withdraw nothing, and every download ends by its new time" (
@@ -756,12 +763,19 @@ test "whatever the speeds, delays withdraw nothing, and every download ends by i
     kiosk.move(List.filled_by(4, who => (ids[who], times[who])))
     expect kiosk.withdrawals(ids).is_empty()
     for (who, size) in delay.wants { kiosk.take_the_most(ids[who], size * 4) }
+    if delay.speeds_up is some(who) { kiosk.set_speed(ids[who], model.fast) }
+    if delay.lasts > 0 { kiosk.expect_in_time_for(delay.lasts, ids, times) }
   }
 
-  for second in 0..=22 {
-    expect not kiosk.run_until(second, ids).any(line => line.contains("WITHDRAWN"))
+  kiosk.expect_in_time_for(22, ids, times)
+}
+
+fn Kiosk.expect_in_time_for(edit self, seconds: Int, ids: [PassengerId], times: [Int]) {
+  start = @plan.link.now / 1_000
+  for second in start..=start + seconds {
+    expect not @run_until(second, ids).any(line => line.contains("WITHDRAWN"))
     for who, id in ids {
-      expect second < times[who] or kiosk.lounge.passengers.at(id).downloads.is_empty()
+      expect second < times[who] or @lounge.passengers.at(id).downloads.is_empty()
     }
   }
 }
