@@ -35,10 +35,9 @@
 - Passengers' requests are answered one at a time, in at most about half of the server's time, so a flood of them delays answers and not downloads. One `ACK` for each piece skips that line. A passenger who sends a second request before the first is answered holds up their own later `ACK`s.
 - When a passenger has to leave earlier, a download of theirs goes first if their speed couldn't send the rest in time, counting the pieces that their device has yet to take.
 - The fewest withdrawals come first, whoever's flight moved, and then the fewest bytes left to send. While no slow phone has a promise, the one with the most left goes, from among the late one and those ahead of it, and the newest of equals. A withdrawn promise doesn't come back by itself if the flight is then delayed.
-- At each change to the timetable, everyone stands by their own time to leave if everything is then in time, or if no slow phone has a promise. Otherwise everyone who has been delayed keeps their place, which is the earliest time to leave that they've had since they last stood by their own.
-- A kept place only settles the order. A further wish goes just after the passenger's last download there, even if others have that same time. The new time to leave decides what's in time, and who is `behind`.
-- A slow phone that states the link's speed or more gives up its own kept place, if everything is then in time.
-- A kept place also ends when its passenger's last download is `DONE`, or with the connection. It outlasts a `RESUME`, a `CANCEL` or a withdrawal. Someone with no download when they're delayed has none to keep.
+- README.md gives the rule for who keeps a place. The place is the earliest time to leave that the passenger has had since they last stood by their own.
+- A further wish goes just after the passenger's last promise at a kept place, even if others have that same time. If none is left, as at a `RESUME` of their only download, it goes after those others.
+- A kept place outlasts a `RESUME`, a `CANCEL` or a withdrawal. Someone with no download when they're delayed has none to keep.
 - A gate change keeps no room for stalled phones, since the fewest withdrawals come first. What's been written to them can still cost a moved promise the time that README.md gives.
 - The link is handed its bytes up to 250 ms early, and those aren't taken back. Once a download's last piece has been written to its connection, neither a change of gate nor the time to leave withdraws it.
 - A passenger with a second outstanding, at their own speed, is passed over until they acknowledge more. Bytes are outstanding from their turn until they're acknowledged. The written pieces of a download that has ended stay so until the system has delivered them, or the connection ends.

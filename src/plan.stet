@@ -311,9 +311,21 @@ pub fn Plan.reschedule(edit self, departures: Map<PassengerId, Departure>) -> Re
   claim has_no_repeats(@queue.value + result.withdrawn)
 
   // No other choice of promises to withdraw would have kept more, or as many with fewer bytes. Nor
-  // would the line by time to leave have kept more.
+  // would the other line have kept more.
   claim fewest.is_best_of(@link, placed(moved, result.keeps_places), @queue)
   claim fewest.none_keeps_more(@link, placed(moved, false), @queue.size)
+  claim if timing.has_no_slow_phone(@link, moved) {
+    not result.keeps_places
+  } else {
+    fewest.none_keeps_more(@link, moved, @queue.size)
+  }
+
+  // If everything is in time by time to leave, that's the line.
+  claim every by_time: List<Promise> {
+    if timing.is_line_of(by_time, placed(moved, false)) and is_on_time(@link, by_time) {
+      @queue == by_time and not result.keeps_places
+    }
+  }
 
   // Nothing is withdrawn unless someone has to leave earlier.
   claim if (old @queue).all(promise => not promise.is_hurried(departures)) {
