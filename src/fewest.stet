@@ -70,19 +70,6 @@ pub proof fn all_is_best(link: Link, promises: [Promise], kept: [Promise]) {
 
   prove every line: List<Promise> {
     if is_permutation(line, promises) { none_is_better(link, line, kept.size, total_bytes(kept)) }
-  } by {
-    none_beats_all(link, line)
-    prove if is_permutation(line, promises) {
-      line.size == kept.size and total_bytes(line) == total_bytes(kept)
-    }
-  }
-}
-
-proof fn none_beats_all(link: Link, queue: [Promise]) {
-  claim none_is_better(link, queue, queue.size, total_bytes(queue))
-
-  prove every choice: Set<DownloadId> {
-    chosen(queue, choice).size < queue.size or chosen(queue, choice) == queue
   }
 }
 

@@ -534,8 +534,6 @@ proof fn giving_up_keeps_the_tie(
       prove if after.is_owed(promise) { before.is_owed(was) and queue.has(was) }
     }
   }
-
-  prove every at in 0..now.size { after.is_owed(now[at]) } by { prove before.is_owed(queue[at]) }
 }
 
 proof fn same_moves_keep_the_tie(

@@ -81,7 +81,6 @@ pub fn line_if_in_time(link: Link, promises: [Promise]) -> List<Promise>? {
   proof order_of_leaving_is_in_time(link, queue, promises)
   Triage { kept, withdrawn } = triage.withdraw_late(link, queue)
   if not withdrawn.is_empty() { return none }
-  proof fewest.all_is_best(link, promises, kept)
   kept
 }
 
@@ -92,7 +91,6 @@ fn withdraw_fewest(link: Link, promises: [Promise]) -> Triage {
   claim is_best(link, promises, result)
 
   queue = line_up(link, promises)
-  proof without_places_is_in_order(link, queue, promises)
   best = triage.withdraw_fewest(link, queue)
   proof fewest.best_of_line(link, queue, promises, best.kept)
   best
@@ -114,12 +112,6 @@ fn line_up(link: Link, promises: [Promise]) -> List<Promise> {
   queue
 }
 
-proof fn without_places_is_in_order(link: Link, line: [Promise], promises: [Promise]) {
-  require is_by_place(line) and is_permutation(line, promises)
-  claim has_no_slow_phone(link, line) == has_no_slow_phone(link, promises)
-  claim if promises.all(promise => promise.kept_place is none) { is_in_order(line) }
-}
-
 proof fn order_of_leaving_is_in_time(link: Link, line: [Promise], promises: [Promise]) {
   require is_by_place(line) and is_permutation(line, promises)
   claim if has_no_slow_phone(link, promises)
@@ -128,10 +120,8 @@ proof fn order_of_leaving_is_in_time(link: Link, line: [Promise], promises: [Pro
     is_on_time(link, line)
   }
 
-  without_places_is_in_order(link, line, promises)
   if has_no_slow_phone(link, promises) and is_in_order(line) {
     timing.only_the_link_matters(link, promises)
-    timing.only_the_link_matters(link, line)
     promise.leaving_order_is_best(link, line, promises)
   }
 }

@@ -349,9 +349,7 @@ pub fn Plan.give_up_place(edit self, id: PassengerId) -> Bool {
   claim @link == old @link
 
   promises = @queue.map(promise => promise.without_place_for(id))
-  prove has_no_repeats(promises)
   queue = line.line_if_in_time(@link, promises) else return false
-  prove is_permutation(queue, promises) and has_no_repeats(queue)
   @queue = Frozen.of(queue)
   true
 }

@@ -53,7 +53,6 @@ proof fn admission_is_lined_up(link: Link, queue: [Promise], promise: Promise, p
   claim is_lined_up(link, front + own + queue[place..])
 
   filter_all(queue[place..], other => not goes_with(link, other, promise))
-  filter_join(queue[..place], queue[place..], other => not goes_with(link, other, promise))
   timing.part_is_lined_up(link, queue, other => not goes_with(link, other, promise))
   insertion_is_lined_up(link, front, own, queue[place..], promise)
 }
@@ -120,7 +119,6 @@ proof fn slowing_is_lined_up(
 
   others_are_unchanged(queue[..last + 1], id, receiver)
   filter_all(back, each => each.passenger != id)
-  filter_join(queue[..last + 1], back, each => each.passenger != id)
   prove front + back == queue.filter(each => each.passenger != id)
   timing.part_is_lined_up(link, queue, each => each.passenger != id)
   timing.part_is_on_time(link, queue, each => each.passenger != id)

@@ -163,15 +163,6 @@ pub proof fn more_time_is_in_time(link: Link, before: [Promise], after: [Promise
   if has_more_time(after, before) and is_on_time(link, before) {
     prove every at in 0..after.size { ends_in_time(link, after, at) } by {
       prove ends_in_time(link, before, at)
-      same_bytes_are_ahead(before, after, at, after[at].passenger)
     }
   }
-}
-
-proof fn same_bytes_are_ahead(before: [Promise], after: [Promise], end: Int, id: PassengerId) {
-  require has_more_time(after, before) and 0 <= end <= after.size
-  claim total_bytes(after[..end]) == total_bytes(before[..end])
-  claim bytes_for(after[..end], id) == bytes_for(before[..end], id)
-
-  if end > 0 { same_bytes_are_ahead(before, after, end - 1, id) }
 }
