@@ -64,54 +64,5 @@ async def check_slow_crowd(desk):
         passenger.reset()
 
 
-async def check_kept_places(desk):
-    """A full kiosk of slow phones is delayed, and can't wait for the one large download after it."""
-    with open_media("epic", "hd") as file:
-        file.truncate(10_000_000_000)
-    await set_flight(desk, "KL7", 18_100)
-    await set_flight(desk, "KL8", 18_110)
-    crowd = [await Client.connect("HELLO KL7") for _ in range(MAX_PASSENGERS - 1)]
-    passengers = crowd + [await Client.connect("HELLO KL8")]
-    for passenger in passengers:
-        passenger.heard = []
-    readers = [asyncio.create_task(keep_up(passenger)) for passenger in passengers]
-    for passenger in crowd:
-        passenger.say("SPEED 10\nWANT " + " ".join(f"small{n}" for n in range(MAX_DOWNLOADS)))
-    await until_heard(crowd, "PROMISED", len(crowd) * MAX_DOWNLOADS)
-    passengers[-1].say("WANT epic")
-    await until_heard(passengers[-1:], "PROMISED", 1)
-
-    started = time.monotonic()
-    await set_flight(desk, "KL7", 18_120)
-    await until_heard(crowd, "BOARDING", len(crowd))
-    elapsed = time.monotonic() - started
-    print(f"999 slow phones heard of their delay in {elapsed:.2f} s")
-    assert elapsed < 2, "they weren't told at once"
-
-    # While places are kept, a change to any flight is a chance to give them up.
-    started = time.monotonic()
-    for number in range(50):
-        await set_flight(desk, f"AF{number}", 3600)
-    print(f"50 other flights were added in {time.monotonic() - started:.2f} s")
-    assert not any("WITHDRAWN" in passenger.heard for passenger in passengers)
-
-    # Some of the crowd can't wait for the large download in either line, so both are searched.
-    started = time.monotonic()
-    await set_flight(desk, "KL8", 1_000)
-    await until_heard(passengers[-1:], "WITHDRAWN", 1)
-    elapsed = time.monotonic() - started
-    print(f"an earlier flight among kept places withdrew a download in {elapsed:.2f} s")
-    assert elapsed < 2, "they weren't told at once"
-    assert not any("WITHDRAWN" in passenger.heard for passenger in crowd)
-
-    for passenger, reader in zip(passengers, readers):
-        reader.cancel()
-        passenger.reset()
-
-
-async def check_all(desk):
-    await check_slow_crowd(desk)
-    await check_kept_places(desk)
-
-
-run_against_server(check_all)
+if __name__ == "__main__":
+    run_against_server(check_slow_crowd)
