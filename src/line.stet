@@ -49,9 +49,12 @@ pub fn choose(link: Link, with_places: [Promise]) -> (Triage, Bool) {
   if line_if_in_time(link, with_places) is some(kept) { return (Triage { kept }, true) }
 
   // Someone has to leave earlier, and the fewest withdrawals come before anyone's place.
-  giving_up = withdraw_fewest(link, without_places)
-  if with_places == without_places { return (giving_up, false) }
+  if with_places == without_places { return (withdraw_fewest(link, without_places), false) }
   keeping = withdraw_fewest(link, with_places)
+
+  // A search is slow in a full kiosk, and the other line would lose at least one too.
+  if keeping.withdrawn.size == 1 { return (keeping, true) }
+  giving_up = withdraw_fewest(link, without_places)
   if giving_up.kept.size > keeping.kept.size { (giving_up, false) } else { (keeping, true) }
 }
 
