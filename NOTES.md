@@ -2,23 +2,25 @@
 
 ## Open questions
 
-- Should a kept place be given up when an earlier flight withdraws promises either way, but fewer without it? A passenger may only be moved back "if everything is then in time", and yet as few promises as possible have to go. For now the fewest withdrawals come first, so places are given up if that saves a promise, and kept otherwise.
+- Does "as many as there is time for" after a `REBOOK` mean only the time that a wish could have? For now it does, since rules 1 and 7 come first. So a rebooking to an earlier flight keeps room for stalled phones, and leaves others their kept places, though staff moving that flight would do neither and might save a download.
 
 ## Rules that must always hold
 
-1. Someone else's request never makes my promised download late, at the stated link speed.
+1. Someone else's request never makes my promised download late, at the stated link speed. A rebooking is a request, so only the passenger who rebooks can lose a download by it.
 2. My walk to the gate is never counted as time for downloading.
 3. When I resume, only the bytes that I haven't acknowledged count against me.
-4. When a flight moves earlier, as few promises as possible are withdrawn, whatever the phones' speeds, and I'm told at once if mine is one.
+4. When staff move a flight earlier, as few promises as possible are withdrawn, whatever the phones' speeds, and I'm told at once if mine is one.
 5. What I'm sent is the file that I asked for, and I can check every piece of it.
 6. If what I want fits, I get it. If only a smaller edition fits, I'm offered that.
 7. A passenger who stalls, and then wakes, doesn't cost me my download. Bytes already written to them cost me at most a second of the link's time, whenever they wake.
 8. The kiosk never goes on sending me a download that it knows will be late.
 9. If my phone can take its stated speed and I have time to spare, a short pause doesn't cost me my download. Rule 7 comes first, if there's no longer time for both me and those after me.
 10. At my stated speed, each promise to me ends by my time to leave, whoever has kept a place.
-11. No speed that someone else states, true or false, costs me a promise, beyond the second in rule 7. When someone has to leave earlier, rule 4 comes first.
+11. No speed that someone else states, true or false, costs me a promise, beyond the second in rule 7. When staff make someone leave earlier, rule 4 comes first.
 12. If my phone keeps to its stated speed, it's never held back, or withdrawn as `behind` for another's sake.
 13. A later boarding time, a nearer gate or a shorter walk never costs anyone a promise.
+14. After rebooking, each promise that I keep ends by my new time to leave, at my stated speed.
+15. Rebooking to a flight that I can leave later for never costs me a download.
 
 ## Other rules
 
@@ -33,13 +35,16 @@
 - A later wish for a title that has only been offered is answered as if that offer hadn't been made. A promise or a new offer replaces it and frees its room, and a refusal leaves it standing.
 - The offers that stand at the end of a reply fit together, but they reserve nothing, so accepting one is a new request. An offer may keep out a later wish for another title.
 - Passengers' requests are answered one at a time, in at most about half of the server's time, so a flood of them delays answers and not downloads. One `ACK` for each piece skips that line. A passenger who sends a second request before the first is answered holds up their own later `ACK`s.
-- When a passenger has to leave earlier, a download of theirs goes first if their speed couldn't send the rest in time, counting the pieces that their device has yet to take.
+- When staff make a passenger leave earlier, a download of theirs goes first if their speed couldn't send the rest in time, counting the pieces that their device has yet to take.
 - The fewest withdrawals come first, whoever's flight moved, and then the fewest bytes left to send. While no slow phone has a promise, the one with the most left goes, from among the late one and those ahead of it, and the newest of equals. A withdrawn promise doesn't come back by itself if the flight is then delayed.
 - README.md gives the rule for who keeps a place. The place is the earliest time to leave that the passenger has had since they last stood by their own.
 - A further wish goes just after the passenger's last promise at a kept place, even if others have that same time. If none is left, as at a `RESUME` of their only download, it goes after those others.
 - A kept place outlasts a `RESUME`, a `CANCEL` or a withdrawal. Someone with no download when they're delayed has none to keep.
+- When staff move a flight earlier, kept places are given up if that saves a promise, and kept otherwise.
+- A passenger who rebooks to an earlier flight keeps the most downloads that fit, and then the fewest bytes left to write. Of equals, the newest goes. They fit if they, and each promise that they'd go ahead of, could also wait for all that's outstanding.
+- A passenger who rebooks to a flight that's no earlier stands by its time to leave, if their downloads could wait there for all that's outstanding. Otherwise they keep their place. A rebooking takes nobody else's.
 - A gate change keeps no room for stalled phones, since the fewest withdrawals come first. What's been written to them can still cost a moved promise the time that README.md gives.
-- The link is handed its bytes up to 250 ms early, and those aren't taken back. Once a download's last piece has been written to its connection, neither a change of gate nor the time to leave withdraws it.
+- The link is handed its bytes up to 250 ms early, and those aren't taken back. Once a download's last piece has been written to its connection, no change of gate, rebooking or time to leave withdraws it.
 - A passenger with a second outstanding, at their own speed, is passed over until they acknowledge more. Bytes are outstanding from their turn until they're acknowledged. The written pieces of a download that has ended stay so until the system has delivered them, or the connection ends.
 - A wish only fits if it, and each promise that it would go before, could also wait for all that's outstanding.
 - A passenger lags once they've over 750 ms outstanding at their own speed, less the time since their last turn. A slow phone doesn't lag while it draws over 90% of its speed.
