@@ -97,13 +97,24 @@ fn check_on_time_from(link: Link, queue: [Promise], first: Size, outstanding: Ou
   proved require is_grouped(link, queue)
   claim result == is_on_time_from(link, queue, first, outstanding)
 
+  check_on_time_where(link, queue, outstanding, (at, _) => at >= first)
+}
+
+fn check_on_time_where(
+  link: Link,
+  queue: [Promise],
+  outstanding: Outstanding,
+  matters: fn(Int, Promise) -> Bool,
+) -> Bool {
+  proved require is_grouped(link, queue)
+
   worst = link.at_worst(outstanding.total)
   var tally = Tally {}
   for at, promise in queue {
     spec before = tally
     tally = tally.plus(promise)
     proof timing.tally_is_right(worst, queue[..at], promise, before, tally)
-    if at >= first and tally.spare(worst, promise, outstanding.of(promise.passenger)) < 0 {
+    if matters(at, promise) and tally.spare(worst, promise, outstanding.of(promise.passenger)) < 0 {
       return false
     }
   }
@@ -352,4 +363,38 @@ pub fn Plan.give_up_place(edit self, id: PassengerId) -> Bool {
   queue = line.line_if_in_time(@link, promises) else return false
   @queue = Frozen.of(queue)
   true
+}
+
+// ## Rebooking
+
+// Moves one passenger's promises to a new departure and place. Like a wish, that's refused unless
+// they, and each promise that they go ahead of, could wait for all that's outstanding.
+pub fn Plan.rebook(
+  edit self,
+  id: PassengerId,
+  departure: Departure,
+  kept_place: Int?,
+  outstanding: Outstanding,
+) -> Bool {
+  last = @queue.find_last_where(promise => promise.passenger == id) else return true
+  promises = @queue.map(promise => promise.rebooked(id, departure, kept_place))
+  queue = line.line_if_in_time(@link, promises) else return false
+
+  // Those that they've gone ahead of now have a later place, and stand up to where their last did.
+  place = departure.place(kept_place)
+  has_room = check_on_time_where(
+    @link,
+    queue,
+    outstanding,
+    (at, promise) => promise.passenger == id or (at <= last and promise.place() > place),
+  )
+
+  if has_room { @queue = Frozen.of(queue) }
+  has_room
+}
+
+// Gives one passenger a departure that's no earlier, and leaves their promises where they stand.
+pub fn Plan.postpone(edit self, id: PassengerId, departure: Departure) {
+  departures = Map.of_pairs([(id, departure)])
+  @queue = Frozen.of(@queue.map(promise => promise.moved(departures)))
 }

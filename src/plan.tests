@@ -269,3 +269,37 @@ test "through delays and earlier flights, the line and its withdrawals are the m
     plan.admit_the_most(Promise { ..wanted, kept_place })
   }
 }
+
+// ## Rebooking
+
+fn leaving_by(boarding: Millis) -> Departure { Departure { boarding, walk_seconds: 0 } }
+
+test "a rebooking goes ahead of a promise only if that can wait, even for what's outstanding" {
+  var plan = Plan.new(10, 0)
+  (size, total, fits) =
+    each((4_000, 0, true), (4_001, 0, false), (3_000, 1_000, true), (3_000, 1_001, false))
+  expect plan.admit(promise_to(1, 10, 1, 6_000, 1_000), nothing)
+  expect plan.admit(promise_to(2, 10, 2, size, 9_000), nothing)
+  expect plan.rebook(PassengerId(2), leaving_by(900), none, Outstanding { total }) == fits
+  expect downloads(plan.queue) == if fits { [2, 1] } else { [1, 2] }
+}
+
+test "a rebooking isn't refused for a promise whose place in the line doesn't change" {
+  var plan = Plan.new(10, 0)
+  for who, (size, leave_by) in [(1_000, 100), (1_000, 900), (1_000, 950), (7_000, 1_000)] {
+    expect plan.admit(promise_to(who, 10, who, size, leave_by), nothing)
+  }
+
+  expect plan.rebook(PassengerId(2), leaving_by(500), none, Outstanding { total: 2_000 })
+  expect downloads(plan.queue) == [0, 2, 1, 3]
+}
+
+test "a slow phone that would be late further back can be postponed where it stands" {
+  var plan = Plan.new(10, 0)
+  expect plan.admit(promise_to(1, 1, 1, 900, 1_000), nothing)
+  expect plan.admit(promise_to(2, 10, 2, 9_000, 1_100), nothing)
+  expect not plan.rebook(PassengerId(1), leaving_by(1_200), none, nothing)
+
+  plan.postpone(PassengerId(1), leaving_by(1_200))
+  expect plan.queue[0] == Promise { ..promise_to(1, 1, 1, 900, 1_200), kept_place: 1_000 }
+}

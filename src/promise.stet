@@ -34,6 +34,11 @@ pub fn Promise.without_place_for(self, id: PassengerId) -> Promise {
   if @passenger == id { @without_place() } else { self }
 }
 
+// The same promise, with that departure and place if it's to that passenger.
+pub fn Promise.rebooked(self, id: PassengerId, departure: Departure, kept_place: Int?) -> Promise {
+  if @passenger == id { Promise { ..self, departure, kept_place } } else { self }
+}
+
 // The same promise, with that receiver if it's to that passenger.
 pub fn Promise.with_receiver(self, id: PassengerId, receiver: Receiver) -> Promise {
   Promise { ..self, receiver: if @passenger == id { receiver } else { @receiver } }
