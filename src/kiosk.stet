@@ -120,11 +120,7 @@ pub fn Kiosk.request(edit self, id: PassengerId, wishes: [Wish]) {
   // An offer counts as a download until the end of the list, so that all of them can be accepted.
   var offers = List<DownloadId>()
   before = @plan
-  outstanding = Outstanding {
-    total: @lounge.outstanding(),
-    of_slow_phones: @lounge.outstanding_of_slow_phones(@plan.link),
-  }
-
+  outstanding = @outstanding()
   for wish in wishes {
     invariant @plan.link == old @plan.link and @lounge.last_id >= old @lounge.last_id
     invariant every offer in offers { Int(offer) > old @lounge.last_id }
@@ -148,6 +144,13 @@ pub fn Kiosk.request(edit self, id: PassengerId, wishes: [Wish]) {
   if @plan.queue.size == before.queue.size {
     proof promise.nothing_was_added(before.queue, @plan.queue)
     @plan = before
+  }
+}
+
+fn Kiosk.outstanding(self) -> Outstanding {
+  Outstanding {
+    total: @lounge.outstanding(),
+    of_slow_phones: @lounge.outstanding_of_slow_phones(@plan.link),
   }
 }
 
@@ -356,7 +359,7 @@ pub fn Kiosk.set_speed(edit self, id: PassengerId, speed: Speed) {
     invariant @plan.link == link and lounge.tells_of_losses(@lounge, old @lounge, :behind)
 
     largest = @lounge.passengers.at(id).downloads.max_by(each => (each.unwritten(), Int(each.id)))
-    @withdraw_behind(id, largest else panic("one of them is late"))
+    @withdraw_download(id, largest else panic("one of them is late"), :behind)
   }
 }
 
@@ -562,6 +565,73 @@ proof fn same_moves_keep_the_tie(
   }
 }
 
+// ## Rebooking
+
+// Nobody checks a passenger's flight, so unlike a change to the timetable, this can only cost that
+// passenger a download.
+pub fn Kiosk.rebook(edit self, id: PassengerId, flight: Name, boarding: Boarding) {
+  was = copy @lounge.passengers.at(id)
+  if flight == was.flight { return @lounge.tell(id, :boarding(was.boarding)) }
+
+  @lounge.tell(id, :boarding(boarding))
+  if boarding.departure.leave_by() >= was.leave_by() {
+    if not @change_flight(id, flight, boarding, none) { @postpone(id, flight, boarding) }
+    return
+  }
+
+  kept_place = was.place_to_keep(boarding.departure)
+  @withdraw_all_but(id, most_to_keep(was.downloads, kept => {
+    var trial = copy self
+    trial.withdraw_all_but(id, kept)
+    trial.change_flight(id, flight, boarding, kept_place)
+      and trial.lounge.passengers.at(id).can_take_outstanding(@plan.link)
+  }))
+
+  if not @change_flight(id, flight, boarding, kept_place) { panic("the rest were found to fit") }
+}
+
+// Returns false if there's no time for the passenger's promises at that place.
+fn Kiosk.change_flight(
+  edit self,
+  id: PassengerId,
+  flight: Name,
+  boarding: Boarding,
+  kept_place: Int?,
+) -> Bool {
+  if not @plan.rebook(id, boarding.departure, kept_place, @outstanding()) { return false }
+  @lounge.rebook(id, flight, boarding, kept_place)
+  true
+}
+
+// The passenger keeps their place, on a flight that's no earlier.
+fn Kiosk.postpone(edit self, id: PassengerId, flight: Name, boarding: Boarding) {
+  kept_place = boarding.departure.keep(@lounge.passengers.at(id).place())
+  @plan.postpone(id, boarding.departure)
+  @lounge.rebook(id, flight, boarding, kept_place)
+}
+
+// It's too late to withdraw a download whose last piece has been written.
+fn Kiosk.withdraw_all_but(edit self, id: PassengerId, kept: [Download]) {
+  while @lounge.passengers.at(id).first_unwritten_but(kept) is some(download) {
+    @withdraw_download(id, download, :moved)
+  }
+}
+
+// The most downloads that fit together, and of equally many, those with the least left to write.
+// Others' can stand between them, so a small one may be late where a larger, earlier one isn't.
+fn most_to_keep(downloads: [Download], fits: fn([Download]) -> Bool) -> List<Download> {
+  in_line = downloads.filter(download => download.unwritten() > 0)
+  if fits(in_line) { return in_line }
+
+  var best = List<Download>()
+  for end in reverse 1..=in_line.size {
+    smallest = in_line[..end].sorted_by(download => download.unwritten())
+    while best.size < end and fits(smallest[..=best.size]) { best = smallest[..=best.size] }
+  }
+
+  best
+}
+
 // ## Sending
 
 pub fn Kiosk.has_promises(self) -> Bool { not @plan.queue.is_empty() }
@@ -672,7 +742,7 @@ fn Kiosk.withdraw_laggard(edit self) {
   laggards = @lounge.laggards(link, last.place())
   id = laggards.min_by(id => @lounge.passengers.at(id).last_turn) else return
   largest = @lounge.passengers.at(id).downloads.max_by(download => download.unwritten())
-  @withdraw_behind(id, largest else panic("it has one"))
+  @withdraw_download(id, largest else panic("it has one"), :behind)
 }
 
 // Withdraws each download whose unwritten bytes the passenger's speed couldn't send in time.
@@ -686,20 +756,20 @@ fn Kiosk.withdraw_hopeless(edit self, id: PassengerId) {
   }
 
   while @lounge.passengers.at(id).first_stranded(@plan.link) is some(download) {
-    @withdraw_behind(id, download)
+    @withdraw_download(id, download, :behind)
   }
 }
 
-fn Kiosk.withdraw_behind(edit self, id: PassengerId, download: Download) {
+fn Kiosk.withdraw_download(edit self, id: PassengerId, download: Download, reason: Withdrawal) {
   proved require @lounge.passengers.get(id) is some(passenger) and passenger.downloads.has(download)
   claim @plan.link == old @plan.link
   claim lounge.keeps_news(@lounge, old @lounge) and lounge.keeps_flights(@lounge, old @lounge)
-  claim lounge.tells_of_losses(@lounge, old @lounge, :behind)
+  claim lounge.tells_of_losses(@lounge, old @lounge, reason)
   claim every promise in old @plan.queue { promise.passenger == id or @plan.queue.has(promise) }
 
   promise = @promise_of(id, download)
   @plan.release(download.id)
-  @lounge.report_withdrawn([promise], :behind)
+  @lounge.report_withdrawn([promise], reason)
 }
 
 // Gives the link its next bytes, from the first promises whose passengers are keeping up.

@@ -47,7 +47,7 @@ pub fn Passenger.leave_by(self) -> Int { @boarding.departure.leave_by() }
 pub fn Passenger.place(self) -> Int { @boarding.departure.place(@kept_place) }
 
 // Someone with no download isn't in the line, and has no place to keep.
-fn Passenger.place_to_keep(self, departure: Departure) -> Int? {
+pub fn Passenger.place_to_keep(self, departure: Departure) -> Int? {
   if @downloads.is_empty() { none } else { departure.keep(@place()) }
 }
 
@@ -61,6 +61,12 @@ pub fn Passenger.outstanding(self) -> Size { @waiting() + max(@unacknowledged(),
 
 fn Passenger.unacknowledged(self) -> Size {
   @downloads.sum(download => download.sent - download.acknowledged)
+}
+
+// Whether their speed leaves time for that. The plan can't tell for a download that has had its
+// last turn.
+pub fn Passenger.can_take_outstanding(self, link: Link) -> Bool {
+  @outstanding() <= @own_link(link).room_before(@boarding.departure) + link.backlog
 }
 
 // Whether the connection may hold pieces of a download that has ended. No ACK will come for those.
@@ -192,6 +198,10 @@ pub fn Passenger.first_stranded(self, link: Link) -> Download? {
   copy @downloads.first_where(
     download => download.is_stranded(@own_link(link), @boarding.departure)
   )
+}
+
+pub fn Passenger.first_unwritten_but(self, kept: [Download]) -> Download? {
+  copy @downloads.first_where(download => download.unwritten() > 0 and not kept.has(download))
 }
 
 fn Passenger.next_to_send(self) -> Size? {
@@ -368,6 +378,19 @@ pub fn Lounge.set_receiver(edit self, id: PassengerId, receiver: Receiver, link:
   passenger.speedometer = passenger.speedometer_for(receiver, link)
   passenger.receiver = receiver
   if not passenger.is_at_speed() { passenger.is_draining = false }
+}
+
+pub fn Lounge.rebook(
+  edit self,
+  id: PassengerId,
+  flight: Name,
+  boarding: Boarding,
+  kept_place: Int?,
+) {
+  edit passenger = @passengers.at_to_edit(id)
+  passenger.flight = flight
+  passenger.boarding = boarding
+  passenger.kept_place = kept_place
 }
 
 pub fn Lounge.count_drawn(edit self, id: PassengerId, bytes: Size) {

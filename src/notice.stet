@@ -12,7 +12,7 @@ pub type Refusal =
   | many       // The passenger has too many downloads at once.
 
 pub type Withdrawal =
-  | moved       // A flight or a gate changed, and there's no longer time for everything.
+  | moved       // After a change of flight, time or gate, there's no longer time for everything.
   | behind      // The passenger, or the server, didn't keep up, or their new speed is too low.
   | canceled    // The passenger asked for that.
   | changed     // The file was changed.
