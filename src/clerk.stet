@@ -9,6 +9,7 @@ import ./library { Edition, EditionId, Library }
 import ./promise { PassengerId }
 import ./protocol { PassengerCommand, Wanted }
 import ./rejection { Rejection }
+import ./timetable { database }
 
 // A request that took longer than this was waiting for the disk, and not keeping the server busy.
 const longest_rest = 100ms
@@ -75,6 +76,10 @@ fn reject(id: PassengerId, reason: Rejection) {
 fn carry_out(library: Library, id: PassengerId, command: PassengerCommand) {
   match command {
     :speed(speed) => hub.change_for(id, kiosk => kiosk.set_speed(id, speed))
+    :rebook(flight) => {
+      boarding = database.state().boarding(flight) else fail Rejection.missing
+      hub.change_for(id, kiosk => kiosk.rebook(id, flight, boarding))
+    }
     :titles => {
       titles = library.titles()
       hub.change_for(id, kiosk => kiosk.tell(id, :titles(titles)))

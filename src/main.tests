@@ -680,3 +680,153 @@ test "a shutdown doesn't wait for a download" {
     expect ann.listen_until("BYE shutdown", 1s)
   })
 }
+
+// ## Rebooking
+
+// The link carries 10 kB a second, so the sizes are a thousandth of a real kiosk's. Ann is on that
+// flight, and has to leave for KL1 in 20 s, for KL2 in 60 s and for KL3 in 15 s.
+fn with_connections(flight: Str, scene: fn(edit Phone)) {
+  with_airport(link_speed: 10, () => {
+    for (path, kilobytes) in [
+      ("movie/hd", 300),
+      ("movie/sd", 50),
+      ("city/a", 40),
+      ("atlas/a", 100),
+    ] {
+      write_file("media/{path}", contents(kilobytes * 1_000))
+    }
+
+    for (name, time_left) in [("KL1", 20s), ("KL2", 60s), ("KL3", 15s)] {
+      expect send("desk", "GATE to-{name} 60") == "OK"
+      set_flight(name, time_left + 1m, gate: "to-{name}")
+    }
+
+    var ann = Phone { connection: "ann" }
+    ann.say("HELLO {flight}")
+    expect ann.listen_until("BOARDING", 1s)
+    scene(edit ann)
+  })
+}
+
+fn expect_rebooked(edit phone: Phone, flight: Str, withdrawn: [Text] = []) {
+  before = phone.heard.size
+  _ = phone.ask("REBOOK {flight}")
+  expect phone.heard[before..] == [send("desk", "SHOW {flight}")] + withdrawn
+}
+
+// A Phone checks that each piece begins where the last one ended.
+test "a download carries on through a rebooking to a later flight" {
+  with_connections("KL1", ann => {
+    expect ann.ask("WANT movie/sd") == "PROMISED movie/sd"
+    expect not ann.download_until("DONE", 1s)
+    expect_rebooked(edit ann, "KL2")
+    expect ann.download_until("DONE movie/sd", 5s)
+    expect ann.heard.size == 5 and ann.file("movie/sd") == contents(50_000)
+  })
+}
+
+test "wishes go by the new flight after a rebooking" {
+  with_connections("KL1", ann => {
+    expect ann.ask("WANT movie") == "OFFER movie/sd"
+    expect_rebooked(edit ann, "KL2")
+    expect ann.ask("WANT movie") == "PROMISED movie/hd"
+  })
+}
+
+test "a rebooking to an earlier flight withdraws nothing if there's still time" {
+  with_connections("KL2", ann => {
+    expect ann.ask("WANT movie/sd city") == "PROMISED movie/sd"
+    expect not ann.download_until("DONE", 1s)
+    expect_rebooked(edit ann, "KL1")
+    expect ann.download_until("DONE city/a", 9s)
+    expect ann.heard[5..] == ["DONE movie/sd", "DONE city/a"]
+  })
+}
+
+test "a rebooking withdraws what there's no time for, and a smaller edition is then offered" {
+  with_connections("KL2", ann => {
+    expect ann.ask("WANT movie city") == "PROMISED movie/hd"
+    expect not ann.download_until("DONE", 1s)
+    expect_rebooked(edit ann, "KL3", ["WITHDRAWN movie/hd moved"])
+    expect ann.ask("WANT movie") == "OFFER movie/sd"
+    expect ann.download_until("DONE city/a", 14s)
+    expect Moment.from_ms(checkpoint().at) <= ann.leave_by()
+  })
+}
+
+test "a passenger who has rebooked hears of the new flight, and not of the old one" {
+  with_connections("KL1", ann => {
+    expect ann.ask("WANT movie/sd") == "PROMISED movie/sd"
+    expect_rebooked(edit ann, "KL2")
+    set_flight("KL1", -1m, gate: "to-KL1")
+    set_flight("KL2", 3m, gate: "to-KL2")
+    expect ann.download_until("DONE movie/sd", 7s)
+    expect ann.heard[4..] == [send("desk", "SHOW KL2"), "DONE movie/sd"]
+  })
+}
+
+test "rebooking to an unknown flight or the present one, or with a bad line, changes nothing" {
+  with_connections("KL1", ann => {
+    expect ann.ask("WANT movie/sd") == "PROMISED movie/sd"
+    expect ann.ask("REBOOK ZZ9") == "ERR missing"
+    for line in ["REBOOK", "REBOOK KL2 KL3", "REBOOK KL/2"] { expect ann.ask(line) == "ERR bad" }
+    expect_rebooked(edit ann, "KL1")
+    expect ann.heard.last() == ann.heard[1]
+    expect ann.download_until("DONE movie/sd", 6s)
+    expect send("desk", "REBOOK KL2") == "ERR bad"
+  })
+}
+
+test "a stated speed and a pass outlast a rebooking" {
+  with_connections("KL1", ann => {
+    expect ann.ask("SPEED 1") == "SPEED 1"
+    expect send("ann", "WANT city") == "REFUSED city time"
+    expect_rebooked(edit ann, "KL2")
+    expect send("ann", "WANT atlas") == "REFUSED atlas time"
+    expect ann.ask("WANT city") == "PROMISED city/a"
+
+    var back = copy ann
+    back.reconnect("HELLO KL2 {ann.word("WELCOME", 1)}")
+    expect ann.listen_until("BYE replaced", 1s)
+  })
+}
+
+test "a flight that has gone can be rebooked to, and what that withdraws can be resumed" {
+  with_connections("KL2", ann => {
+    set_flight("KL0", -1m)
+    expect ann.ask("WANT movie") == "PROMISED movie/hd"
+    expect_rebooked(edit ann, "KL0", ["WITHDRAWN movie/hd moved"])
+    expect_rebooked(edit ann, "KL2")
+    expect ann.resume("movie/hd") == "PROMISED movie/hd"
+  })
+}
+
+test "of passengers who rebook at once for the last of the room, one keeps a download" {
+  with_airport(() => {
+    var phones = ["ann", "bo", "cy"].map(name => arrive(name, 1h)), di = arrive("di", 30s)
+    expect di.ask("WANT film") == "PROMISED film/hd"
+    for edit phone in phones { expect phone.ask("WANT film/sd") == "PROMISED film/sd" }
+    set_flight("KL1", 1m + 25s)
+    simulate(only: [], () => tasks.each(edit phones, (_, phone) => { _ = phone.ask("REBOOK KL1") }))
+    expect phones.count(phone => phone.has_heard("WITHDRAWN film/sd moved")) == 2
+    expect not di.listen_until("WITHDRAWN", 1ms)
+  })
+}
+
+test "a rebooking that races with a change to its flight ends with the flight's new time" {
+  with_airport(() => {
+    var phones = [arrive("ann", 1h)]
+    expect phones[0].ask("WANT film") == "PROMISED film/hd"
+    set_flight("KL1", 2h)
+    simulate(only: [], () => {
+      _ = tasks.all(
+        () => tasks.each(edit phones, (_, phone) => { _ = phone.ask("REBOOK KL1") }),
+        () => set_flight("KL1", 1m + 10s),
+      )
+    })
+
+    edit ann = phones[0]
+    expect ann.listen_until("WITHDRAWN film/hd moved", 1ms)
+    expect ann.heard[ann.heard.size - 2] == send("desk", "SHOW KL1")
+  })
+}

@@ -25,6 +25,7 @@ pub data Wanted { title: Name, edition: Name? }
 
 pub type PassengerCommand =
   | speed(Speed)
+  | rebook(flight: Name)
   | titles
   | editions(title: Name)
   | want(List<Wanted>)
@@ -58,6 +59,7 @@ pub fn parse_passenger_command(line: [u8]) -> PassengerCommand? {
   words = (try line.utf8()).words().list()
   match words {
     ["SPEED", speed] => :speed(try Speed.of(try speed.parse_digits(10)))
+    ["REBOOK", flight] => :rebook(try Name.of(flight))
     ["TITLES"] => :titles
     ["EDITIONS", title] => :editions(try Name.of(title))
     ["WANT", _, ..] => :want(try parse_wish_list(words[1..]))
