@@ -105,6 +105,12 @@ pub fn Air.move(edit self, who: Size, leave_by: Int) {
   @devices[who].leave_by = leave_by
 }
 
+pub fn Air.rebook(edit self, who: Size, leave_by: Int) {
+  boarding = Boarding { gate: "A1", departure: Departure { boarding: leave_by, walk_seconds: 0 } }
+  @kiosk.rebook(@devices[who].id, "AF{leave_by}", boarding)
+  @devices[who].leave_by = leave_by
+}
+
 pub fn Air.wake_all(edit self) {
   for edit device in @devices { device.is_awake = true }
 }
@@ -241,6 +247,20 @@ test "a wish is refused if phones that are asleep could make it late" {
   air.wake_all()
   air.run(7_000)
   expect air.devices[eve].heard == "refused time" or air.devices[eve].is_done_in_time()
+}
+
+test "a rebooking doesn't take the room that's kept for phones that are asleep" {
+  var air = with_four_asleep(buffer: each(500_000, 4_000_000))
+  eve = air.ask(50, 12_000)
+  megabytes = each(20, 60)
+  flo = air.ask(megabytes, 60_000)
+  air.rebook(flo, air.now + 11_000)
+  air.wake_all()
+  air.run(12_000)
+  expect air.devices[eve].is_done_in_time()
+  expect air.devices[flo].is_done_in_time() == (megabytes == 20)
+  expect megabytes == 20 or air.devices[flo].heard == "withdrawn moved"
+  expect air.devices[..4].all(device => device.heard == "promised")
 }
 
 test "phones that stall ahead of a promise pay for the time that they lose" {

@@ -1,4 +1,4 @@
-// Flights that are delayed, on the link of air.tests, which carries 10,000 kB a second.
+// Delays and later flights, on the link of air.tests, which carries 10,000 kB a second.
 import ./air { Air, Buffer, Percent, Stall, uneven_air }
 
 const ann = 0
@@ -31,6 +31,12 @@ test "a kept place lasts through further delays, and through earlier flights tha
   cy = air.ask(5, 3_600_000)
   expect air.devices[cy].heard == "promised"
   air.move(cy, air.devices[cy].leave_by - 600_000)
+  expect_all_done(edit air)
+}
+
+test "however much later a slow phone's new flight is, it and the next passenger finish in time" {
+  var air = guide_and_film(Air { buffer: each(200_000, 4_000_000) })
+  air.rebook(ann, each(20_001, 22_000, 32_000, 33_000, 33_250, 33_500, 80_000))
   expect_all_done(edit air)
 }
 

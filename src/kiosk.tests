@@ -890,6 +890,55 @@ test "at a kept place, a rebooking keeps a larger download if the smaller would 
   expect kiosk.rebook_for(cy, 25) == ["WITHDRAWN c/10000 moved"]
 }
 
+// Another flight than the one that they're on, and one that nobody else has.
+fn Kiosk.other_flight(self, id: PassengerId) -> Name {
+  if @lounge.passengers.at(id).flight == "A{Int(id)}" { "B{Int(id)}" } else { "A{Int(id)}" }
+}
+
+// The model knows nothing of walks.
+fn Kiosk.line_for_model(self) -> List<Promise> {
+  @plan.queue.map(promise => {
+    departure = Departure { boarding: promise.departure.leave_by(), walk_seconds: 0 }
+    Promise { ..promise, departure }
+  })
+}
+
+data Rebooking { after: Delay, who: Member, leave_at: Seconds }
+type Rebookings = List<Rebooking> where it.size <= 4
+
+test "whatever the speeds and places, a rebooking keeps what the model does, and that's in time" (
+  crowd: Crowd,
+  rebookings: Rebookings,
+) {
+  var kiosk = Kiosk.new(model.fast, 0), times = List<Int>(), ids = List<PassengerId>()
+  for who, speed in crowd.speeds {
+    times.push(crowd.flights[who] + 3)
+    ids.push(kiosk.join("pass {who}", "KL{who}", leaving_at(times[who])))
+    kiosk.set_speed(ids[who], speed)
+    _ = kiosk.news(ids[who])
+  }
+
+  for (who, size) in crowd.wants { kiosk.take_the_most(ids[who], size * 2) }
+  for Rebooking { after, who, leave_at } in rebookings {
+    for each_one, seconds in after.seconds { times[each_one] += seconds }
+    kiosk.move(List.filled_by(4, each_one => (ids[each_one], times[each_one])))
+    expect kiosk.withdrawals(ids).is_empty()
+    for (asker, size) in after.wants.first_items(4) { kiosk.take_the_most(ids[asker], size) }
+
+    id = ids[who]
+    line = model.after_rebooking(kiosk.line_for_model(), id, leave_at * 1_000)
+    kiosk.rebook(id, kiosk.other_flight(id), leaving_at(leave_at))
+    kept = kiosk.line_for_model()
+    expect kept == line.filter(promise => promise.passenger != id or kept.has(promise))
+    expect model.is_in_time(kept) and model.score(kept) == model.best_score_for(id, line)
+    expect kiosk.withdrawals([id]).size == line.size - kept.size
+    expect leave_at < times[who] or kept.size == line.size
+    times[who] = leave_at
+  }
+
+  kiosk.expect_in_time_for(times.max() else 0, ids, times)
+}
+
 // ## A full kiosk
 
 test "a newcomer replaces a passenger who is idle or should have left, and never one who's waiting" {
@@ -931,6 +980,7 @@ type Step =
   | want(Who, Kilobytes)
   | cancel(Who)
   | move(Who, Seconds)
+  | rebook(Who, Seconds)
   | stall(Who)
   | wake(Who)
   | speed(Who, PhoneSpeed)
@@ -983,6 +1033,12 @@ fn Traveler.change_speed(edit self, edit kiosk: Kiosk, stated: PhoneSpeed) {
   }
 }
 
+// An earlier flight may cost this passenger a download, as a change of gate may, but nobody else.
+fn Traveler.rebook(edit self, edit kiosk: Kiosk, leave_at: Seconds) {
+  kiosk.rebook(@id, kiosk.other_flight(@id), leaving_at(leave_at))
+  if leave_at < replace(edit @leave_at, leave_at) { @listen(edit kiosk, :move(0, leave_at)) }
+}
+
 fn Traveler.hear(edit self, notice: Notice, step: Step) {
   match notice {
     :promised(edition) => @received[edition.id] = 0
@@ -1010,6 +1066,7 @@ fn take_step(edit kiosk: Kiosk, edit travelers: List<Traveler>, step: Step) {
       flight = kiosk.lounge.passengers.at(travelers[who].id).flight
       kiosk.follow_timetable(name => if name == flight { leaving_at(leave_at) } else { none })
     }
+    :rebook(who, leave_at) => travelers[who].rebook(edit kiosk, leave_at)
     :stall(who) => travelers[who] = Traveler {
       ..travelers[who],
       is_stalled: true,

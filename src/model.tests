@@ -137,3 +137,38 @@ pub fn after_change(line: [Promise], times: [Millis]) -> List<Promise> {
     and best_score(by_place).0 >= best_score(by_time).0
   if keeps_places { by_place } else { by_time }
 }
+
+// ## Rebooking
+
+// The line once one passenger has to leave at that time, if nothing of theirs were withdrawn.
+pub fn after_rebooking(line: [Promise], id: PassengerId, boarding: Millis) -> List<Promise> {
+  own = line.first_where(promise => promise.passenger == id) else return line
+  departure = Departure { boarding, walk_seconds: 0 }
+  by_time = line_with(line, id, departure, none)
+  was = own.kept_place else own.departure.boarding
+  is_later = boarding >= own.departure.boarding
+  if was >= boarding or (is_later and is_in_time(by_time)) { return by_time }
+  line_with(line, id, departure, was)
+}
+
+fn line_with(
+  line: [Promise],
+  id: PassengerId,
+  departure: Departure,
+  kept_place: Int?,
+) -> List<Promise> {
+  lined_up(line.map(each => if each.passenger == id {
+    Promise { ..each, departure, kept_place }
+  } else {
+    each
+  }))
+}
+
+// Tries every choice of that passenger's promises to withdraw. It's none if the others are late.
+pub fn best_score_for(id: PassengerId, line: [Promise], kept: [Promise] = []) -> (Int, Int)? {
+  if not is_in_time(kept) { return none }
+  first = line.first() else return score(kept)
+  with_it = best_score_for(id, line[1..], kept + [first])
+  if first.passenger != id { return with_it }
+  [with_it, best_score_for(id, line[1..], kept)].filter_map(best => best).max()
+}
