@@ -52,6 +52,15 @@ async def check_kept_places(desk):
     print(f"50 other flights were added in {time.monotonic() - started:.2f} s")
     assert not any("WITHDRAWN" in passenger.heard for passenger in passengers)
 
+    # Going first would leave the last slow phone time for only half of its downloads.
+    await set_flight(desk, "KL9", 5_500)
+    started = time.monotonic()
+    crowd[-1].say("REBOOK KL9")
+    await until_heard(crowd[-1:], "WITHDRAWN", 5)
+    print(f"a rebooking among kept places took {time.monotonic() - started:.2f} s")
+    assert sum(passenger.heard.count("WITHDRAWN") for passenger in passengers) == 5
+    crowd[-1].heard.clear()
+
     # Neither line has time for either large download, so both lines are searched.
     started = time.monotonic()
     await set_flight(desk, "KL8", 1_000)

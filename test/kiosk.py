@@ -81,6 +81,24 @@ def open_media(title, edition):
     return open(f"media/{title}/{edition}", "wb")
 
 
+async def check_rebooking(desk, passenger, titles):
+    """The last in a full line goes to its head with half of their promises, and then loses those."""
+    for flight, seconds_left, lost in [("KL9", 590, titles[5:]), ("KL0", -60, titles[:5])]:
+        await set_flight(desk, flight, seconds_left)
+        started = time.monotonic()
+        assert await passenger.ask(f"REBOOK {flight}") == await desk.ask(f"SHOW {flight}")
+        for title in lost:
+            assert await passenger.next_line() == ["WITHDRAWN", f"{title}/hd", "moved"]
+        elapsed = time.monotonic() - started
+        print(f"a rebooking beside 9,990 other promises took {elapsed:.3f} s")
+        assert elapsed < 2, "they weren't told at once"
+
+    assert await passenger.ask("REBOOK KL2") == await desk.ask("SHOW KL2")
+    passenger.say("WANT " + " ".join(titles))
+    for _ in titles:
+        assert (await passenger.next_line())[0] == "PROMISED"
+
+
 async def check_full_kiosk(desk):
     """Every passenger has as many promises as they may, and then their flight moves earlier."""
     titles = [f"title{number}" for number in range(MAX_DOWNLOADS)]
@@ -108,6 +126,8 @@ async def check_full_kiosk(desk):
     print(f"the longest search was heard of in {elapsed:.2f} s")
     assert elapsed < 2, "they weren't told at once"
     assert await passengers[-1].ask("SPEED 12500") == ["SPEED", "12500"]
+
+    await check_rebooking(desk, passengers[-1], titles)
 
     # There's time for half of the promises, and the newest are the ones that go.
     kept = MAX_PASSENGERS // 2
@@ -197,6 +217,7 @@ async def check_floods(desk):
         "RESUME epic/0 stale 1",
         "CANCEL epic/0",
         "SPEED 5",
+        "REBOOK KL2\nREBOOK KL5",
         "ACK epic/0 0",
         "NONSENSE",
     ]:
