@@ -570,6 +570,27 @@ proof fn same_moves_keep_the_tie(
 // Nobody checks a passenger's flight, so unlike a change to the timetable, this can only cost that
 // passenger a download.
 pub fn Kiosk.rebook(edit self, id: PassengerId, flight: Name, boarding: Boarding) {
+  spec before = (old @lounge).passengers.at(id)
+  claim @plan.link == old @plan.link and lounge.tells_of_losses(@lounge, old @lounge, :moved)
+  claim lounge.carries_on(@lounge, old @lounge, id)
+  claim @lounge.passengers.get(id) is some(now)
+    and now.flight == flight
+    and now.boarding == (if flight == before.flight { before.boarding } else { boarding })
+    and @lounge.will_tell(id, :boarding(now.boarding))
+
+  // Nobody else loses a promise, a place or a download.
+  claim every promise in old @plan.queue { promise.passenger == id or @plan.queue.has(promise) }
+  claim lounge.leaves_others_alone(@lounge, old @lounge, id)
+
+  // A flight that's no earlier costs nothing, and the same one changes nothing.
+  claim if flight == before.flight or boarding.departure.leave_by() >= before.leave_by() {
+    lounge.keeps_downloads(@lounge, old @lounge)
+  }
+
+  claim if flight == before.flight {
+    @plan == old @plan and lounge.keeps_flights(@lounge, old @lounge)
+  }
+
   was = copy @lounge.passengers.at(id)
   if flight == was.flight { return @lounge.tell(id, :boarding(was.boarding)) }
 
@@ -598,23 +619,80 @@ fn Kiosk.change_flight(
   boarding: Boarding,
   kept_place: Int?,
 ) -> Bool {
+  proved require @has(id)
+  claim if result {
+    @has_rebooked(old self, id, flight, boarding)
+  } else {
+    identical(self, old self)
+  }
+
   if not @plan.rebook(id, boarding.departure, kept_place, @outstanding()) { return false }
   @lounge.rebook(id, flight, boarding, kept_place)
+  proof promise.rebooking_is_undone(
+    old @plan.queue,
+    id,
+    (old @lounge).passengers.at(id).boarding.departure,
+    (old @lounge).passengers.at(id).kept_place,
+    boarding.departure,
+    kept_place,
+  )
   true
 }
 
 // The passenger keeps their place, on a flight that's no earlier.
 fn Kiosk.postpone(edit self, id: PassengerId, flight: Name, boarding: Boarding) {
+  proved require @lounge.passengers.get(id) is some(passenger)
+    and passenger.leave_by() <= boarding.departure.leave_by()
+  claim @has_rebooked(old self, id, flight, boarding)
+
   kept_place = boarding.departure.keep(@lounge.passengers.at(id).place())
   @plan.postpone(id, boarding.departure)
   @lounge.rebook(id, flight, boarding, kept_place)
+  prove @plan.queue
+    == (old @plan.queue).map(each => each.rebooked(id, boarding.departure, kept_place))
+  proof promise.rebooking_is_undone(
+    old @plan.queue,
+    id,
+    (old @lounge).passengers.at(id).boarding.departure,
+    (old @lounge).passengers.at(id).kept_place,
+    boarding.departure,
+    kept_place,
+  )
+}
+
+// The passenger is on that flight, and everyone else's promises stand.
+spec fn Kiosk.has_rebooked(
+  self,
+  before: Kiosk,
+  id: PassengerId,
+  flight: Name,
+  boarding: Boarding,
+) -> Bool {
+  @plan.link == before.plan.link
+    and lounge.has_rebooked(@lounge, before.lounge, id, flight, boarding)
+    and every promise in before.plan.queue { promise.passenger == id or @plan.queue.has(promise) }
 }
 
 // It's too late to withdraw a download whose last piece has been written.
 fn Kiosk.withdraw_all_but(edit self, id: PassengerId, kept: [Download]) {
+  proved require @has(id)
+  claim @has_only_withdrawn(old self, id)
+
   while @lounge.passengers.at(id).first_unwritten_but(kept) is some(download) {
+    invariant @has_only_withdrawn(old self, id)
+
     @withdraw_download(id, download, :moved)
   }
+}
+
+// Only this passenger has lost any downloads, and they'll be told.
+spec fn Kiosk.has_only_withdrawn(self, before: Kiosk, id: PassengerId) -> Bool {
+  @plan.link == before.plan.link
+    and lounge.keeps_news(@lounge, before.lounge)
+    and lounge.tells_of_losses(@lounge, before.lounge, :moved)
+    and lounge.leaves_others_alone(@lounge, before.lounge, id)
+    and lounge.carries_on(@lounge, before.lounge, id)
+    and every promise in before.plan.queue { promise.passenger == id or @plan.queue.has(promise) }
 }
 
 // The most downloads that fit together, and of equally many, those with the least left to write.
@@ -765,11 +843,13 @@ fn Kiosk.withdraw_download(edit self, id: PassengerId, download: Download, reaso
   claim @plan.link == old @plan.link
   claim lounge.keeps_news(@lounge, old @lounge) and lounge.keeps_flights(@lounge, old @lounge)
   claim lounge.tells_of_losses(@lounge, old @lounge, reason)
+  claim lounge.leaves_others_alone(@lounge, old @lounge, id)
+  claim lounge.carries_on(@lounge, old @lounge, id)
   claim every promise in old @plan.queue { promise.passenger == id or @plan.queue.has(promise) }
 
-  promise = @promise_of(id, download)
   @plan.release(download.id)
-  @lounge.report_withdrawn([promise], reason)
+  edition = @lounge.end_download(id, download.id)
+  @lounge.tell(id, :withdrawn(edition, reason))
 }
 
 // Gives the link its next bytes, from the first promises whose passengers are keeping up.

@@ -387,10 +387,48 @@ pub fn Lounge.rebook(
   boarding: Boarding,
   kept_place: Int?,
 ) {
+  spec was = (old @passengers).at(id)
+  claim has_rebooked(self, old self, id, flight, boarding)
+  claim every promise: Promise {
+    @is_owed(promise)
+      == ((old self).is_owed(promise.rebooked(id, was.boarding.departure, was.kept_place))
+        and promise == promise.rebooked(id, boarding.departure, kept_place))
+  }
+
   edit passenger = @passengers.at_to_edit(id)
   passenger.flight = flight
   passenger.boarding = boarding
   passenger.kept_place = kept_place
+}
+
+// The passenger is on that flight, and nothing else has changed but their place.
+pub spec fn has_rebooked(
+  after: Lounge,
+  before: Lounge,
+  id: PassengerId,
+  flight: Name,
+  boarding: Boarding,
+) -> Bool {
+  after.to_wake == before.to_wake
+    and leaves_others_alone(after, before, id)
+    and before.passengers.get(id) is some(was)
+    and after.passengers.get(id) is some(now)
+    and identical(now, Passenger { ..was, flight, boarding, kept_place: now.kept_place })
+}
+
+pub spec fn leaves_others_alone(after: Lounge, before: Lounge, id: PassengerId) -> Bool {
+  every other: PassengerId {
+    other == id or identical(after.passengers.get(other), before.passengers.get(other))
+  }
+}
+
+// The passenger has the same pass and phone, and each download that's left is where it was.
+pub spec fn carries_on(after: Lounge, before: Lounge, id: PassengerId) -> Bool {
+  before.passengers.get(id) is some(was)
+    and after.passengers.get(id) is some(now)
+    and now.pass == was.pass
+    and now.receiver == was.receiver
+    and every download in now.downloads { was.downloads.has(download) }
 }
 
 pub fn Lounge.count_drawn(edit self, id: PassengerId, bytes: Size) {

@@ -63,11 +63,13 @@ spec fn is_on_time_from(
   first: Int,
   outstanding: Outstanding,
 ) -> Bool {
+  every at in 0..queue.size { at < first or can_wait(link, queue, at, outstanding) }
+}
+
+spec fn can_wait(link: Link, queue: [Promise], at: Int, outstanding: Outstanding) -> Bool {
   worst = link.at_worst(outstanding.total)
-  every at in 0..queue.size {
-    at < first
-      or spare_after(worst, queue[..at], queue[at], outstanding.of(queue[at].passenger)) >= 0
-  }
+  0 <= at < queue.size
+    and spare_after(worst, queue[..at], queue[at], outstanding.of(queue[at].passenger)) >= 0
 }
 
 fn place_for(queue: [Promise], promise: Promise) -> Size {
@@ -107,6 +109,9 @@ fn check_on_time_where(
   matters: fn(Int, Promise) -> Bool,
 ) -> Bool {
   proved require is_grouped(link, queue)
+  claim result == every at in 0..queue.size {
+    not matters(at, queue[at]) or can_wait(link, queue, at, outstanding)
+  }
 
   worst = link.at_worst(outstanding.total)
   var tally = Tally {}
@@ -376,8 +381,14 @@ pub fn Plan.rebook(
   kept_place: Int?,
   outstanding: Outstanding,
 ) -> Bool {
+  spec moved = (old @queue).map(promise => promise.rebooked(id, departure, kept_place))
+  claim if result { is_permutation(@queue, moved) } else { @queue == old @queue }
+  claim @link == old @link
+
+  prove if @queue.all(promise => promise.passenger != id) { moved == @queue }
   last = @queue.find_last_where(promise => promise.passenger == id) else return true
   promises = @queue.map(promise => promise.rebooked(id, departure, kept_place))
+  proof promise.same_downloads_have_no_repeats(@queue, promises)
   queue = line.line_if_in_time(@link, promises) else return false
 
   // Those that they've gone ahead of now have a later place, and stand up to where their last did.
@@ -395,6 +406,17 @@ pub fn Plan.rebook(
 
 // Gives one passenger a departure that's no earlier, and leaves their promises where they stand.
 pub fn Plan.postpone(edit self, id: PassengerId, departure: Departure) {
+  proved require every promise in @queue {
+    promise.passenger != id or promise.departure.leave_by() <= departure.leave_by()
+  }
+
+  claim @link == old @link
+  claim @queue
+    == (old @queue).map(promise => promise.rebooked(id, departure, departure.keep(promise.place())))
+
   departures = Map.of_pairs([(id, departure)])
-  @queue = Frozen.of(@queue.map(promise => promise.moved(departures)))
+  proof delays_keep_the_line(@link, @queue, departures)
+  queue = @queue.map(promise => promise.moved(departures))
+  proof promise.same_downloads_have_no_repeats(@queue, queue)
+  @queue = Frozen.of(queue)
 }

@@ -60,6 +60,25 @@ pub proof fn new_receiver_is_undone(
   }
 }
 
+// The same, for a new departure and place.
+pub proof fn rebooking_is_undone(
+  queue: [Promise],
+  id: PassengerId,
+  was: Departure,
+  had_place: Int?,
+  now: Departure,
+  has_place: Int?,
+) {
+  require every each in queue { each == each.rebooked(id, was, had_place) }
+
+  spec after = queue.map(each => each.rebooked(id, now, has_place))
+  claim every promise: Promise {
+    after.has(promise)
+      == (queue.has(promise.rebooked(id, was, had_place))
+        and promise == promise.rebooked(id, now, has_place))
+  }
+}
+
 pub spec fn total_bytes(queue: [Promise]) -> Int {
   claim result >= 0
 
