@@ -385,7 +385,6 @@ pub fn Plan.rebook(
   claim if result { is_permutation(@queue, moved) } else { @queue == old @queue }
   claim @link == old @link
 
-  prove if @queue.all(promise => promise.passenger != id) { moved == @queue }
   last = @queue.find_last_where(promise => promise.passenger == id) else return true
   promises = @queue.map(promise => promise.rebooked(id, departure, kept_place))
   proof promise.same_downloads_have_no_repeats(@queue, promises)
