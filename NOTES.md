@@ -37,12 +37,12 @@
 - Passengers' requests are answered one at a time, in at most about half of the server's time, so a flood of them delays answers and not downloads. One `ACK` for each piece skips that line. A passenger who sends a second request before the first is answered holds up their own later `ACK`s.
 - When staff make a passenger leave earlier, a download of theirs goes first if their speed couldn't send the rest in time, counting the pieces that their device has yet to take.
 - The fewest withdrawals come first, whoever's flight moved, and then the fewest bytes left to send. While no slow phone has a promise, the one with the most left goes, from among the late one and those ahead of it, and the newest of equals. A withdrawn promise doesn't come back by itself if the flight is then delayed.
-- README.md gives the rule for who keeps a place. The place is the earliest time to leave that the passenger has had since they last stood by their own.
+- README.md gives the rules for who keeps a place. The place is the earliest time to leave that the passenger has had since they last stood by their own.
 - A further wish goes just after the passenger's last promise at a kept place, even if others have that same time. If none is left, as at a `RESUME` of their only download, it goes after those others.
 - A kept place outlasts a `RESUME`, a `CANCEL` or a withdrawal. Someone with no download when they're delayed has none to keep.
-- When staff move a flight earlier, kept places are given up if that saves a promise, and kept otherwise.
-- A passenger who rebooks to an earlier flight keeps the most downloads that fit, and then the fewest bytes left to write. Of equals, the newest goes. They fit if they, and each promise that they'd go ahead of, could also wait for all that's outstanding.
-- A passenger who rebooks to a flight that's no earlier stands by its time to leave, if their downloads could wait there for all that's outstanding. Otherwise they keep their place. A rebooking takes nobody else's.
+- When staff move a flight earlier, kept places are given up if that saves a promise.
+- Of a rebooked passenger's downloads with equally much left to write, the newest goes first.
+- A passenger who rebooks to a later flight, and stands by its time to leave, goes ahead of others who have just that time. One who moves forward goes after them.
 - A gate change keeps no room for stalled phones, since the fewest withdrawals come first. What's been written to them can still cost a moved promise the time that README.md gives.
 - The link is handed its bytes up to 250 ms early, and those aren't taken back. Once a download's last piece has been written to its connection, no change of gate, rebooking or time to leave withdraws it.
 - A passenger with a second outstanding, at their own speed, is passed over until they acknowledge more. Bytes are outstanding from their turn until they're acknowledged. The written pieces of a download that has ended stay so until the system has delivered them, or the connection ends.
