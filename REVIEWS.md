@@ -51,7 +51,7 @@ README.md or NOTES.md allows each of these, but each cost a passenger a download
 
 ### What else was tried, with no fault found
 
-- Eight one-minute random runs of wishes and rebookings, by seven fast and slow phones that keep up. Every promise was `DONE` in time, or withdrawn at its own passenger's rebooking to an earlier flight.
+- Eight one-minute random runs of wishes and rebookings, by seven fast and slow phones that keep up. Every promise was `DONE` in time, or withdrawn at its own passenger's rebooking to an earlier flight. A `DONE` within 0.8 s of a rebooking wasn't timed, since its last piece may already have been written.
 - Three random runs of thousands of wish lists, rebookings, speeds, resumes, cancels, pauses and flight changes, on links of 3, 100 and 10,000 kB/s. There was no panic, `ERR down` or bad checksum.
 - Rebooking ahead of a promise that then has 60 ms to spare. Stalling or reading slowly after rebooking ahead of one with 400 ms. Rebooking from phones that read only 100 to 2,000 kB/s.
 - 998 slow phones that rebook at once and then all disconnect, beside a film that ended on time.
