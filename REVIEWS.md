@@ -57,3 +57,58 @@ README.md or NOTES.md allows each of these, but each cost a passenger a download
 - 998 slow phones that rebook at once and then all disconnect, beside a film that ended on time.
 - Malformed `REBOOK` lines, the longest names, the years 0 and 9999, a leap second, and a pipe and names that aren't UTF-8 in the media folder.
 - Killing the server in mid-download. The timetable was kept, and the download resumed.
+
+## 2027-01-08, a second review, at 413c72b
+
+The code is the same as above, and this review looked where that one didn't. There are two more bugs, and five more gaps for the owner to decide.
+
+Everything ran against the built program on real sockets. The phones share the link evenly, have 64 KiB receive buffers, and acknowledge each piece. This time replies and notices take their share of the link too, though `PIECE` lines don't unless it says so. The link is 10,000 kB/s unless it says otherwise, and times count from the first promise.
+
+### Bug 3: a stranger who keeps asking for the titles takes my promised film
+
+The link is 1,000 kB/s, as in README.md's example. There are 100 titles, with names like `city-guide-042`.
+
+1. Ann, with 25 s to go, is promised a 20 MB film. She reads all that the link gives her.
+2. Eve, with an hour to go, asks for no download. On one connection she sends `TITLES`, and sends it again at each `END`.
+
+- **Right answer:** the film is `DONE` in time. It takes 20 s without Eve. SPEC.md says that a new request never makes an existing promise late (rule 1), and NOTES.md that a flood of requests "delays answers and not downloads".
+- **What it did:** it sent Eve 5.4 MB of answers, a third of the link. At 16.4 s Ann got `WITHDRAWN film/hd behind`, with 11 MB of the film.
+
+That happened on all four tries, one of them with default buffers for Ann. If Eve's answers bypass the link, the film is `DONE` at 20 s. These also took the film:
+
+- Five such connections, even when Ann had 60 s to go.
+- In a kiosk with only the film, one connection that repeats a `WANT` of 20 missing titles, 19 of them with names of 64 letters.
+- At 10,000 kB/s with a 200 MB film, one connection and 500 titles of 30 characters. With the shorter names it only cost her 2.5 s.
+- At that speed, with 21 s for Ann, a staff feed that delays the flights of 100 other passengers, some 4,000 times a second (rule 13). If their `BOARDING` lines bypass the link, she's in time.
+
+### Bug 4: after a phone lowers its speed, an earlier flight withdraws two promises where one would do
+
+1. Ann, with ten minutes to go, is promised a 12 MB guide and a 3 MB map, in that order.
+2. At 1 s she sends `SPEED 100`, and from its reply on she reads at just that speed. Nothing is withdrawn.
+3. At 2 s Bo, who has to leave at 30 s, is promised a 180 MB film.
+4. At 3 s, staff move Ann's flight so that she has to leave at 35 s.
+
+- **Right answer:** only the map is withdrawn, as `moved` (SPEC.md and rule 4). Ann has 32 s, and needs 12.5 s for the rest of the guide and 30 s for the map, so she loses one whatever happens to Bo. His remaining 17 s and then her guide fit, even by README.md's sums.
+- **What it did:** Bo got `WITHDRAWN film/hd moved` at once. Ann got `BOARDING` and kept both, against rule 10. Two seconds after that line she got `WITHDRAWN map/hd behind`, so Bo lost his film for nothing.
+
+That happened on all five tries, one of them with default buffers. Without Bo, she's still not told of the map at the change. If she rebooks to such a flight, only the map goes and the film is `DONE` at 20 s. The same is true if she states 100 from the start, and has as much of a guide left at the change.
+
+### For the owner to decide
+
+README.md or NOTES.md allows each of these, but each can hurt a passenger.
+
+4. **Should one bad piece cost a slow phone its download?** Two of us on one flight have 30 s to go. I state 1,000 and am promised 20 MB, and then the other is promised 200 MB. Left alone, we're `DONE` at 20 s and 22 s. If at 2 s I send `RESUME`, as README.md says to after a bad piece, I get `REFUSED guide time`. Coming back at once with my pass ends the same way.
+5. **Should people who ought to have left still keep others out?** Twenty connections each read a 9 MB guide, acknowledge none of it, and stay open. Over a minute after their time to leave, a 10 s film with 25 s to go is refused with `time`. The link had been idle for 87 s, and they had nothing left to draw.
+6. **Should a file that's still being copied in be promised?** With 5 MB of a 50 MB film written, and the copy pausing for 2 s, I'm promised 5 MB and get `DONE`. Nothing tells me that it's a tenth of the film. README.md doesn't warn staff to copy under a name with a leading dot, and then rename it.
+7. **Should a phone's stated speed cover the `PIECE` lines?** A phone that can take 10 kB/s in all states `SPEED 10`, and is promised 400 kB with 42 s to go. It's sent 777 pieces, whose lines add 7%, and is `DONE` at 42.7 s with no warning.
+8. **Should a promise have a small margin?** In a random run, a fast phone that kept up was promised 5.6 MB with 90 ms to spare. It was withdrawn as `behind` at its time to leave, with 5.2 MB.
+
+### What else was tried, with no fault found
+
+- Sixteen random runs of 70 s, by eight fast and slow phones that keep up, with wishes, cancels, reconnections and staff's changes, and in half of them new speeds. Of some 2,400 promises, none was `DONE` over 0.3 s late. Only the one in question 8 was withdrawn as `behind` other than at its own `SPEED`.
+- The server's clock set back by 2 s and an hour, and forward by 2 s, a minute and an hour, during three downloads that still had time. Stopping the server for 3 s.
+- A disk that refuses writes and then recovers, during a download. Staff got `ERR down`, nobody heard of that change, and the next was saved. I didn't try a disk that hangs.
+- A second server on the same data, a changed byte in the saved timetable, and one cut short after a clean stop. Each refused to start. One cut short after a kill started with the flights before the cut, and logged the torn end.
+- A promised file replaced by a pipe, a folder or a link, or removed with its folder. Each was withdrawn at its turn, and the others were `DONE`.
+- 2,500 strangers, silent or with a `HELLO`, at README.md's limit of 2,200 files. Two downloads ended in time, and staff could connect.
+- Requests in mid-download at up to 100,000 kB/s, a shutdown in mid-download, 134,000 changes to other flights beside 9,980 promises, and forgetting 99,990 flights at once beside a promise with 0.4 s to spare.
