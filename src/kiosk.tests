@@ -303,6 +303,36 @@ test "going back for a bad piece counts it again, and can't take another passeng
   expect kiosk.run_until(9, [ann, bo]) == ["6000 DONE b/5"]
 }
 
+test "a slow phone that goes back for a bad piece keeps its place, even for its last piece" {
+  var kiosk = Kiosk.new(10_000, 0)
+  (ann, bo) = (kiosk.arrive_with_speed(30, 1_000), kiosk.arrive(30))
+  guide = wish("guide", [20_000])
+  kiosk.expect_promised(ann, [guide])
+  kiosk.expect_promised(bo, [wish("film", [200_000])])
+  second = each(2, 19)
+  _ = kiosk.run_until(second, [ann, bo])
+  _ = kiosk.run_until(second + 1, [bo])
+
+  acknowledged = second * 1_000_000 + 250_000
+  expect kiosk.ask_for_rest(ann, guide, acknowledged) == ["PROMISED guide/20000 20000000 v"]
+  expect kiosk.line() == [ann, bo]
+  _ = kiosk.run_until(second + 2, [bo])
+  expect kiosk.deliver(ann).piece?.offset == acknowledged
+  expect kiosk.run_until(23, [ann, bo]).count(line => line.contains("DONE")) == 2
+}
+
+test "a download that's resumed from its start can't keep a place that would make another late" {
+  var kiosk = Kiosk.new(10_000, 0)
+  leave_at = each(21, 25)
+  (ann, bo) = (kiosk.arrive(leave_at), kiosk.arrive(leave_at))
+  guide = wish("guide", [100_000])
+  kiosk.expect_promised(ann, [guide])
+  kiosk.expect_promised(bo, [wish("film", [100_000])])
+  _ = kiosk.run_until(5, [ann, bo])
+  expect kiosk.ask_for_rest(ann, guide, 0) == ["REFUSED guide time"]
+  expect kiosk.run_until(21, [ann, bo]) == ["15000 DONE film/100000"]
+}
+
 // ## Leaving
 
 test "a passenger who leaves, or is replaced, frees the time of all their downloads" {
