@@ -333,6 +333,59 @@ test "a download that's resumed from its start can't keep a place that would mak
   expect kiosk.run_until(21, [ann, bo]) == ["15000 DONE film/100000"]
 }
 
+// Each of the crowd's downloads is for the end of a file, so that it can go back for more.
+fn Kiosk.admit_crowd(edit self, crowd: Crowd) -> List<PassengerId> {
+  ids = List.filled_by(4, who => @arrive_with_speed(crowd.flights[who] * 2, crowd.speeds[who]))
+  for at, (who, size) in crowd.wants {
+    _ = @ask_for_rest(ids[who], wish("t{at}", [6]), (6 - size) * 1_000)
+  }
+
+  ids
+}
+
+fn Kiosk.go_back(edit self, id: PassengerId, download: Download, acknowledged: Size) -> List<Text> {
+  edition = download.edition
+  @ask_for_rest(id, Wish { title: edition.id.title, editions: [edition] }, acknowledged)
+}
+
+fn bytes_in(line: [Promise]) -> List<(PassengerId, Size)> {
+  line.map(promise => (promise.passenger, promise.unsent))
+}
+
+test "whatever the speeds, a download that's resumed stands where the model has it" (
+  crowd: Crowd,
+  left: Kilobytes,
+) {
+  var kiosk = Kiosk.new(model.fast, 0)
+  _ = kiosk.admit_crowd(crowd)
+  for at, promise in kiosk.plan.queue {
+    id = promise.passenger
+    download =
+      kiosk.lounge.passengers.at(id).downloads.first_where(each => { each.id == promise.download })
+
+    var trial = copy kiosk
+    _ = trial.go_back(id, download else panic("it has one"), (6 - left) * 1_000)
+    expect bytes_in(trial.plan.queue)
+      == bytes_in(model.after_resuming(kiosk.line_for_model(), at, left * 1_000))
+  }
+}
+
+test "resuming with no piece lost changes nothing for anyone, at any time" (
+  crowd: Crowd,
+  second: ShortWalk,
+) {
+  var kiosk = Kiosk.new(model.fast, 0)
+  ids = kiosk.admit_crowd(crowd)
+  _ = kiosk.run_until(second, ids)
+  for id in ids {
+    for download in kiosk.lounge.passengers.at(id).downloads {
+      var trial = copy kiosk
+      expect trial.go_back(id, download, download.acknowledged)[0].starts_with("PROMISED")
+      expect bytes_in(trial.plan.queue) == bytes_in(kiosk.plan.queue)
+    }
+  }
+}
+
 // ## Leaving
 
 test "a passenger who leaves, or is replaced, frees the time of all their downloads" {

@@ -93,6 +93,14 @@ pub fn with_wish(line: [Promise], wish: Promise) -> List<Promise> {
   line[..=last] + [wish] + line[last + 1..]
 }
 
+// A download that's resumed stays where it is if everything is then in time. Otherwise it's a wish.
+pub fn after_resuming(line: [Promise], at: Size, unsent: Size) -> List<Promise> {
+  resumed = Promise { ..line[at], unsent }
+  others = line[..at] + line[at + 1..]
+  lines = [line[..at] + [resumed] + line[at + 1..], with_wish(others, resumed)]
+  lines.first_where(each => is_in_time(each)) else others
+}
+
 // In twelfths of a millisecond, every time is a whole number.
 pub fn is_in_time(line: [Promise]) -> Bool {
   last = line.last() else return true
