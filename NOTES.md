@@ -38,7 +38,7 @@
 - When staff make a passenger leave earlier, a download of theirs goes first if their speed couldn't send the rest in time, counting the pieces that their device has yet to take.
 - The fewest withdrawals come first, whoever's flight moved, and then the fewest bytes left to send. While no slow phone has a promise, the one with the most left goes, from among the late one and those ahead of it, and the newest of equals. A withdrawn promise doesn't come back by itself if the flight is then delayed.
 - README.md gives the rules for who keeps a place. The place is the earliest time to leave that the passenger has had since they last stood by their own.
-- A further wish goes just after the passenger's last promise at a kept place, even if others have that same time. If none is left, as at a `RESUME` of their only download, it goes after those others.
+- A further wish goes just after the passenger's last promise at a kept place, even if others have that same time. If none is left, it goes after those others.
 - A kept place outlasts a `RESUME`, a `CANCEL` or a withdrawal. Someone with no download when they're delayed has none to keep.
 - When staff move a flight earlier, kept places are given up if that saves a promise.
 - Of a rebooked passenger's downloads with equally much left to write, the newest goes first.
@@ -58,7 +58,7 @@
 - If a passenger who isn't at fault still couldn't wait for it, those who are, and have no later place, lose downloads as `behind`, until there's time. The one who has gone longest without a turn goes first, and loses their largest.
 - If the server itself is held up for longer than the link's backlog lasts, the promises that no longer fit are withdrawn as `behind`.
 - The device remembers how much it has acknowledged, so resuming works after a restart. Promises and passes aren't saved.
-- A `RESUME` of a download that's under way gives up its promise first, even if the new request is then refused.
+- A `RESUME` of a download that's under way keeps its place if its unacknowledged bytes fit there, with the same room as a wish. Otherwise it gives up its promise first, even if the new request is then refused. Once a download has had its last turn, its place is ahead of those with the same time that were promised after it.
 - A file's version is its size and the times that it was modified and last changed in any way. So a `chmod` or a new hard link also withdraws its downloads as `changed`, and they start again from nothing. Empty files, links (to a file or to a title's folder) and names that the protocol can't carry aren't offered.
 - A wish list has at most 20 wishes, and a line at most 4,096 bytes. A passenger has at most 10 downloads at once, and one edition of each title.
 - A device isn't limited, so one may take every place. Nobody checks a passenger's flight.

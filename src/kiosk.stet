@@ -120,7 +120,7 @@ pub fn Kiosk.request(edit self, id: PassengerId, wishes: [Wish]) {
   // An offer counts as a download until the end of the list, so that all of them can be accepted.
   var offers = List<DownloadId>()
   before = @plan
-  outstanding = @outstanding()
+  outstanding = outstanding_in(@lounge, @plan.link)
   for wish in wishes {
     invariant @plan.link == old @plan.link and @lounge.last_id >= old @lounge.last_id
     invariant every offer in offers { Int(offer) > old @lounge.last_id }
@@ -147,15 +147,12 @@ pub fn Kiosk.request(edit self, id: PassengerId, wishes: [Wish]) {
   }
 }
 
-fn Kiosk.outstanding(self) -> Outstanding {
-  Outstanding {
-    total: @lounge.outstanding(),
-    of_slow_phones: @lounge.outstanding_of_slow_phones(@plan.link),
-  }
+fn outstanding_in(room: Lounge, link: Link) -> Outstanding {
+  Outstanding { total: room.outstanding(), of_slow_phones: room.outstanding_of_slow_phones(link) }
 }
 
-// Decides afresh on the rest of an edition. If it's still being sent, as when a piece has failed
-// its check, the old promise gives way first.
+// Asks for the rest of an edition. If it's still being sent, as when a piece has failed its check,
+// it keeps its place if the rest fits there. Otherwise the old promise gives way to a new request.
 pub fn Kiosk.resume(edit self, id: PassengerId, wish: Wish) {
   // No other promise gives way, whether it's this passenger's or anyone else's.
   claim @plan.link == old @plan.link
@@ -164,12 +161,33 @@ pub fn Kiosk.resume(edit self, id: PassengerId, wish: Wish) {
   }
 
   edition = wish.editions[0]
+  if wish.acknowledged < edition.size and @resume_in_place(id, edition, wish.acknowledged) {
+    return @lounge.tell(id, :promised(edition))
+  }
+
   _ = @end_edition(id, edition.id)
   if wish.acknowledged == edition.size {
     @lounge.tell(id, :done(edition.id))
   } else {
     @request(id, [wish])
   }
+}
+
+fn Kiosk.resume_in_place(edit self, id: PassengerId, edition: Edition, acknowledged: Size) -> Bool {
+  proved require acknowledged < edition.size
+
+  passenger = @lounge.passengers.at(id)
+  at = passenger.find(edition.id) else return false
+  download = Download.new(passenger.downloads[at].id, edition, acknowledged)
+  promise = @promise_of(id, download)
+  was = @lounge.replace_download(id, download)
+  if not @plan.renew(promise, outstanding_in(@lounge, @plan.link)) {
+    _ = @lounge.replace_download(id, was)
+    return false
+  }
+
+  @has_new_work = true
+  true
 }
 
 // Whether the promise is for this passenger's download of that edition.
@@ -626,7 +644,8 @@ fn Kiosk.change_flight(
     identical(self, old self)
   }
 
-  if not @plan.rebook(id, boarding.departure, kept_place, @outstanding()) { return false }
+  outstanding = outstanding_in(@lounge, @plan.link)
+  if not @plan.rebook(id, boarding.departure, kept_place, outstanding) { return false }
   @lounge.rebook(id, flight, boarding, kept_place)
   proof promise.rebooking_is_undone(
     old @plan.queue,

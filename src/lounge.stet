@@ -687,6 +687,26 @@ pub fn Lounge.start_download(edit self, id: PassengerId, download: Download) {
   @passengers.at_to_edit(id).downloads.push(download)
 }
 
+// Puts this download in place of the passenger's one with the same id, and returns that one.
+pub fn Lounge.replace_download(edit self, id: PassengerId, download: Download) -> Download {
+  spec passenger = (old @passengers).at(id)
+  claim every promise: Promise {
+    @is_owed(promise)
+      == if promise.download == download.id {
+        download.ungranted() > 0
+          and promise == download.promise(
+            id, passenger.boarding.departure, passenger.receiver, passenger.kept_place,
+          )
+      } else {
+        (old self).is_owed(promise)
+      }
+  }
+
+  edit owner = @passengers.at_to_edit(id)
+  at = owner.place_of(download.id)
+  replace(edit owner.downloads[at], download)
+}
+
 pub fn Lounge.end_download(edit self, id: PassengerId, download: DownloadId) -> EditionId {
   claim every promise: Promise {
     @is_owed(promise) == ((old self).is_owed(promise) and promise.download != download)

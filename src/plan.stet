@@ -42,7 +42,7 @@ spec fn left_ahead(link: Link, queue: [Promise], promise: Promise) -> [Promise] 
   queue[..place_for(queue, promise)].filter(other => not goes_with(link, other, promise))
 }
 
-spec fn goes_with(link: Link, other: Promise, promise: Promise) -> Bool {
+fn goes_with(link: Link, other: Promise, promise: Promise) -> Bool {
   other.passenger == promise.passenger and promise.receiver.is_slow(link)
 }
 
@@ -171,6 +171,43 @@ pub fn Plan.admit(edit self, promise: Promise, outstanding: Outstanding) -> Bool
   )
   proof checking_the_rest_is_enough(@link, queue, first, outstanding)
   if not check_on_time_from(@link, queue, first, outstanding) { return false }
+  @queue = Frozen.of(queue)
+  true
+}
+
+// Where a download that's under way stands. If it has had its last turn, that's just ahead of a
+// slow phone's others, or else ahead of those with its place that were promised after it.
+fn place_held_by(link: Link, queue: [Promise], promise: Promise) -> Size {
+  claim result <= queue.size
+
+  if queue.find_where(other => other.download == promise.download) is some(at) { return at }
+  if queue.find_where(other => goes_with(link, other, promise)) is some(at) { return at }
+  next = queue.find_where(other => {
+    (other.place(), Int(other.download)) > (promise.place(), Int(promise.download))
+  }) else return queue.size
+
+  queue[..next].find_where(other => goes_with(link, other, queue[next])) else next
+}
+
+// Changes how much a download that's under way needs of the link, and leaves it where it stands.
+// Returns false if it, or a promise after it, then couldn't wait for all that's outstanding.
+pub fn Plan.renew(edit self, promise: Promise, outstanding: Outstanding) -> Bool {
+  proved require every other in @queue {
+    agree(other, promise)
+      and (other.download != promise.download or other.passenger == promise.passenger)
+  }
+
+  spec place = place_held_by(old @link, old @queue, promise)
+  spec others = (old @queue).filter(other => other.download != promise.download)
+  spec renewed = others[..place] + [promise] + others[place..]
+  claim result == is_on_time_from(@link, renewed, place, outstanding)
+  claim @queue == if result { renewed } else { old @queue }
+  claim @link == old @link
+
+  at = place_held_by(@link, @queue, promise)
+  var queue = @queue.filter(other => other.download != promise.download)
+  queue.insert(at, promise)
+  if not check_on_time_from(@link, queue, at, outstanding) { return false }
   @queue = Frozen.of(queue)
   true
 }
