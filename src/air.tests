@@ -12,7 +12,7 @@ import ./timetable { Boarding }
 const speed = 10_000  // bytes a millisecond
 const step_ms = 10
 const tick_ms = 50
-const file = EditionId { title: "file", name: "hd" }
+pub const file = EditionId { title: "file", name: "hd" }
 
 type Message = notice(Notice) | piece(Piece)
 
