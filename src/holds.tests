@@ -1,6 +1,6 @@
 // Phones that pause while someone ahead of them has little to spare, on the link of air.tests,
 // which carries 10,000 kB a second.
-import ./air { Air, file }
+import ./air { Air, Buffer, Percent, Tenths, file, uneven_air }
 
 test "a phone that pauses behind a slow one with little to spare carries on when it wakes" {
   var air = Air { buffer: each(200_000, 4_000_000) }
@@ -38,23 +38,70 @@ fn add_stranger(edit air: Air, leave_by: Int) -> Size {
   eve
 }
 
-// The stranger acknowledges just enough to keep to her speed.
-fn run_with_stranger(edit air: Air, eve: Size, until: Int) {
-  while air.now < until {
+// Any stranger acknowledges just enough to keep to her speed.
+fn run_beside(edit air: Air, stranger: Size?, ms: Int) {
+  for _ in 0..ms / 50 {
     air.run(50)
-    air.kiosk.acknowledge(air.devices[eve].id, file, air.now * 11 / 10)
+    if stranger is some(eve) {
+      air.kiosk.acknowledge(air.devices[eve].id, file, air.now * 11 / 10)
+    }
   }
 }
 
 test "a stranger who should have left doesn't keep a phone waiting after its pause" {
   var air = Air { buffer: each(200_000, 4_000_000) }
   eve = add_stranger(edit air, -60_000)
-  run_with_stranger(edit air, eve, 1_000)
+  run_beside(edit air, eve, 750)
   bo = air.ask(100, 30_000)
-  run_with_stranger(edit air, eve, 5_000)
+  run_beside(edit air, eve, 4_000)
   air.devices[bo].is_awake = false
-  run_with_stranger(edit air, eve, 6_500)
+  run_beside(edit air, eve, 1_500)
   air.wake_all()
-  run_with_stranger(edit air, eve, 14_500)
+  run_beside(edit air, eve, 8_000)
+  expect air.devices[bo].heard == "done"
+}
+
+// Each states a speed and keeps to it, and has that much more time than the kiosk asks for.
+data Leader { percent: Percent, spare: Tenths }
+type Leaders = List<Leader> where it.size <= 3
+type Pauses = List<(Tenths, Tenths)> where it.size <= 3
+type Few = Int where 0 <= it <= 3
+
+test "whoever is ahead, each pause delays a phone by no more than its length and two seconds" (
+  leaders: Leaders,
+  stranger_leaves_by: Tenths?,
+  percent: Percent?,
+  pauses: Pauses,
+  films: Few,
+  buffer: Buffer,
+  seed: u8,
+) {
+  var air = uneven_air(buffer, seed)
+  eve = stranger_leaves_by.map(tenths => add_stranger(edit air, tenths * 200 - 1_000))
+  air.megabyte = 10_000
+  for leader in leaders {
+    stated = leader.percent * 90 / leaders.size
+    _ = air.ask(
+      stated * 3,
+      air.least_ms_for(stated * 3, stated) + leader.spare * 30,
+      stated: stated,
+    )
+  }
+
+  bo = air.ask((percent else 100) * 150, 1_800_000, stated: percent.map(share => share * 100))
+  for _ in 0..films { _ = air.ask(50_000, 3_600_000) }
+
+  var unpaused = copy air
+  while unpaused.devices[bo].heard == "promised" { run_beside(edit unpaused, eve, 100) }
+  var due = unpaused.now
+  for (after, lasts) in pauses {
+    run_beside(edit air, eve, after * 100)
+    air.devices[bo].is_awake = false
+    run_beside(edit air, eve, lasts * 100)
+    air.wake_all()
+    due += lasts * 100 + 2_000
+  }
+
+  run_beside(edit air, eve, due - air.now)
   expect air.devices[bo].heard == "done"
 }
