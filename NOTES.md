@@ -14,7 +14,7 @@
 6. If what I want fits, I get it. If only a smaller edition fits, I'm offered that.
 7. A passenger who stalls, and then wakes, doesn't cost me my download. Bytes already written to them cost me at most a second of the link's time, whenever they wake.
 8. The kiosk never goes on sending me a download that it knows will be late.
-9. If my phone can take its stated speed and I have time to spare, a short pause doesn't cost me my download. Rule 7 comes first, if there's no longer time for both me and those after me.
+9. If my phone can take its stated speed and I have time to spare, a short pause doesn't cost me my download, whoever else is there. Rule 7 comes first, if there's no longer time for both me and those after me.
 10. At my stated speed, each promise to me ends by my time to leave, whoever has kept a place.
 11. No speed that someone else states, true or false, costs me a promise, beyond the second in rule 7. When staff make someone leave earlier, rule 4 comes first.
 12. If my phone keeps to its stated speed, it's never held back, or withdrawn as `behind` for another's sake.
@@ -54,7 +54,8 @@
 - A slow phone that has proved slow doesn't count as crowded again until it has caught up.
 - A slow phone that's back at its speed with over 750 ms outstanding, after a pause or a crowd, gets no turns until that's down to 400 ms. Its share of the link isn't lent meanwhile, or while it draws its last pieces, as far as every promise can wait. It counts as crowded then if the link is full and others have over 100 ms of it to draw.
 - Once the link has been full for two seconds, a crowded passenger gets no turns until they've caught up, provided that everyone who isn't at fault has 1.75 s to spare.
-- A passenger who lags is sent no pieces while someone with an earlier place, who is crowded or has kept up in the last two seconds, couldn't wait for all that's outstanding.
+- A passenger who lags is sent no pieces while someone with an earlier place, who is crowded or has kept up in the last two seconds, couldn't wait for all that's outstanding. Nobody is held back for a passenger whose time is up.
+- Once a passenger who is held back has drawn all that they were sent, the rest goes back in line at its old place, if every promise is then in time.
 - If a passenger who isn't at fault still couldn't wait for it, those who are, and have no later place, lose downloads as `behind`, until there's time. The one who has gone longest without a turn goes first, and loses their largest.
 - If the server itself is held up for longer than the link's backlog lasts, the promises that no longer fit are withdrawn as `behind`.
 - The device remembers how much it has acknowledged, so resuming works after a restart. Promises and passes aren't saved.

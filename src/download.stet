@@ -52,6 +52,9 @@ pub fn Download.grant(edit self, bytes: Size) {
   @granted += bytes
 }
 
+// The same download, as if the bytes that have yet to be written had had no turn.
+pub fn Download.without_turns(self) -> Download { Download { ..self, granted: @sent } }
+
 pub fn Download.has_piece(self) -> Bool { @sent < @granted }
 
 // Whether pieces are waiting for the passenger, and all of that link couldn't send them and the

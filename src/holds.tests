@@ -64,7 +64,7 @@ test "a stranger who should have left doesn't keep a phone waiting after its pau
 // Each states a speed and keeps to it, and has that much more time than the kiosk asks for.
 data Leader { percent: Percent, spare: Tenths }
 type Leaders = List<Leader> where it.size <= 3
-type Pauses = List<(Tenths, Tenths)> where it.size <= 3
+type Pauses = List<(Tenths, Tenths)> where 1 <= it.size <= 3
 type Few = Int where 0 <= it <= 3
 
 test "whoever is ahead, each pause delays a phone by no more than its length and two seconds" (
@@ -91,7 +91,9 @@ test "whoever is ahead, each pause delays a phone by no more than its length and
   bo = air.ask((percent else 100) * 150, 1_800_000, stated: percent.map(share => share * 100))
   for _ in 0..films { _ = air.ask(50_000, 3_600_000) }
 
+  // A leader with nothing to spare can be withdrawn by chance, which would flatter this run.
   var unpaused = copy air
+  for who in bo - leaders.size..bo { unpaused.move(who, 1_000_000) }
   while unpaused.devices[bo].heard == "promised" { run_beside(edit unpaused, eve, 100) }
   var due = unpaused.now
   for (after, lasts) in pauses {

@@ -761,6 +761,7 @@ pub fn Kiosk.check_progress(edit self) {
   }
 
   @find_crowded()
+  @take_back_turns()
   spec before_holding = @lounge
   @hold_back_laggards()
   proof lounge.losses_add_up(old @lounge, before_holding, @lounge, :behind)
@@ -788,6 +789,34 @@ fn Kiosk.can_spare(self, ms: Size) -> Bool {
     .all(promise => @lounge.passengers.at(promise.passenger).is_at_fault(@plan.link))
 }
 
+// Nobody can catch up with bytes that are being held back. So once a passenger has drawn the rest,
+// those go back in line for new turns, if every promise is then in time.
+fn Kiosk.take_back_turns(edit self) {
+  claim @plan.link == old @plan.link
+  claim lounge.keeps_news(@lounge, old @lounge)
+    and lounge.tells_of_losses(@lounge, old @lounge, :behind)
+
+  for id in @lounge.passengers.keys_where((_, each) => each.is_kept_waiting()) {
+    for at in reverse 0..@lounge.passengers.at(id).downloads.size {
+      download = copy @lounge.passengers.at(id).downloads[at]
+      if download.has_piece() { @put_back_in_line(id, download) }
+    }
+  }
+}
+
+fn Kiosk.put_back_in_line(edit self, id: PassengerId, download: Download) {
+  proved require @lounge.passengers.get(id) is some(passenger) and passenger.downloads.has(download)
+  proved require download.has_piece()
+  claim @plan.link == old @plan.link
+  claim lounge.keeps_news(@lounge, old @lounge)
+    and lounge.tells_of_losses(@lounge, old @lounge, :behind)
+
+  waiting = download.without_turns()
+  if not @plan.renew(@promise_of(id, waiting), Outstanding {}) { return }
+  _ = @lounge.replace_download(id, waiting)
+  @has_new_work = true
+}
+
 // A passenger who lags has to wait, while someone with an earlier place can't spare the time for
 // all that's outstanding.
 fn Kiosk.hold_back_laggards(edit self) {
@@ -805,12 +834,15 @@ fn Kiosk.hold_back_laggards(edit self) {
   @lounge.hold_back(link, due)
 }
 
-// That includes those who have had their last turn, and whose last pieces are on their way.
+// That includes those who have had their last turn, and whose last pieces are on their way, until
+// their time is up.
 fn Kiosk.passengers_at_risk(self) -> List<PassengerId> {
   outstanding = @lounge.outstanding()
   link = @plan.link.at_worst(outstanding)
   finishing = @lounge.passengers.keys_where((_, each) => {
-    each.outstanding() > 0 and link.room_before(each.boarding.departure) < 0
+    each.outstanding() > 0
+      and each.leave_by() >= link.now
+      and link.room_before(each.boarding.departure) < 0
   })
 
   finishing + @plan.at_risk(outstanding).map(promise => promise.passenger)

@@ -197,7 +197,19 @@ test "a stalled passenger's unwritten pieces wait for someone who can't spare th
   _ = kiosk.ask(bo, [wish("b", [3])])
   kiosk.move([(bo, 8)])
   _ = kiosk.news(bo)
-  expect kiosk.run_until(9, [ann, bo]) == ["7750 DONE b/3", "7800 DONE a/1"]
+  expect kiosk.run_until(9, [ann, bo]) == ["7750 DONE b/3", "8750 DONE a/1"]
+}
+
+test "downloads that were held back go back in line in the order that they had" {
+  var kiosk = Kiosk.new(10, 0)
+  ann = kiosk.arrive(100)
+  bo = kiosk.arrive(50)
+  kiosk.expect_promised(ann, [wish("a", [4]), wish("c", [6])])
+  _ = kiosk.run_until(5, [])
+  kiosk.expect_promised(bo, [wish("b", [25])])
+  kiosk.move([(bo, 8)])
+  _ = kiosk.run_until(6, [bo])
+  expect kiosk.plan.queue[1..].map(promise => promise.unsent) == [4_000, 6_000]
 }
 
 test "a laggard's download goes when the next passenger can't spare the time, and no sooner" {

@@ -77,6 +77,9 @@ pub fn Passenger.waiting(self) -> Size {
   @downloads.sum(download => download.granted - download.sent)
 }
 
+// Whether they've drawn all that they were sent, and only lag by what's being held back.
+pub fn Passenger.is_kept_waiting(self) -> Bool { @is_held_back and @outstanding() == @waiting() }
+
 // Whether more is outstanding than someone who keeps up could have, this long after their last
 // turn.
 fn Passenger.is_overdue(self, link: Link) -> Bool {
