@@ -676,6 +676,94 @@ test "a slow phone's pieces aren't made tiny, and a newcomer doesn't wait for it
   expect sizes == [2_500, 500, 500]
 }
 
+// ## An earlier flight after a lower speed
+
+// A phone that has one piece at a time, and acknowledges it once it has read it at its speed.
+data Reader { id: PassengerId, speed: Int, piece: Piece? = none, credit: Int = 0 }
+
+// Returns the lines that it was sent in 50 ms.
+fn Reader.read(edit self, edit kiosk: Kiosk) -> List<Text> {
+  var heard = List<Text>()
+  @credit += 50 * @speed
+  loop {
+    if @piece is some(piece) {
+      if @credit < piece.size { return heard }
+      @credit -= piece.size
+      kiosk.note_queue(@id, 0)
+      kiosk.acknowledge(@id, piece.edition.id, piece.offset + piece.size)
+    }
+
+    Output { notices, piece } = kiosk.take_output(@id)
+    heard.extend(notices.map(notice => copy protocol.notice_line(notice).trim_end()))
+    @piece = piece
+    if piece is none {
+      @credit = 0
+      return heard
+    }
+  }
+}
+
+// Returns each reader's lines, with the times that they came.
+fn Kiosk.run_readers(edit self, edit readers: List<Reader>, end: Int) -> List<List<(Int, Text)>> {
+  var heard = List.filled(readers.size, List<(Int, Text)>())
+  for now in @plan.link.now + 50..=end * 1_000 by 50 {
+    @fill_link()
+    @advance(now)
+    @check_progress()
+    for who in 0..readers.size {
+      for line in readers[who].read(edit self) { heard[who].push((now, line)) }
+    }
+  }
+
+  heard
+}
+
+// After a second at the link's speed, a phone with ten minutes to go states and keeps to a lower
+// one.
+fn Kiosk.slow_down_midway(edit self, wishes: [Wish], speed: Speed) -> List<Reader> {
+  var readers: List<Reader> = [Reader { id: @arrive(600), speed: 10_000 }]
+  @expect_promised(readers[0].id, wishes)
+  _ = @run_readers(edit readers, 1)
+  @fill_link()
+  @set_speed(readers[0].id, speed)
+  readers[0].speed = speed
+  readers[0].credit = 0
+  _ = @run_readers(edit readers, 2)
+  readers
+}
+
+// The times to leave are in seconds. Returns what's withdrawn, which has to be at the change.
+fn Kiosk.hurry_first(edit self, edit readers: List<Reader>, times: [Int]) -> List<Text> {
+  _ = @run_readers(edit readers, 3)
+  @move([(readers[0].id, times[0])])
+  lost = readers
+    .flat_map(reader => @lounge.passengers.at(reader.id).notices)
+    .filter(notice => notice is :withdrawn(_, _))
+    .map(notice => copy protocol.notice_line(notice).trim_end())
+
+  for who, heard in @run_readers(edit readers, (times.max() else 0) + 1) {
+    expect @lounge.passengers.at(readers[who].id).downloads.is_empty()
+    for (at, line) in heard {
+      expect not line.ends_with("behind") and at <= max(times[who] * 1_000, 3_000) + 100
+    }
+  }
+
+  lost
+}
+
+test "after a lower speed, an earlier flight withdraws the one download that can't finish" {
+  var kiosk = Kiosk.new(10_000, 0), times: List<Int> = [35]
+  var readers =
+    kiosk.slow_down_midway([wish("guide", [each(11_500, 12_000)]), wish("map", [3_000])], 100)
+  if each(true, false) {
+    times.push(30)
+    readers.push(Reader { id: kiosk.arrive(30), speed: 10_000 })
+    kiosk.expect_promised(readers[1].id, [wish("film", [180_000])])
+  }
+
+  expect kiosk.hurry_first(edit readers, times) == ["WITHDRAWN map/3000 moved"]
+}
+
 // ## Delays
 
 const long_guide = wish("guide", [15_000])
