@@ -764,6 +764,67 @@ test "after a lower speed, an earlier flight withdraws the one download that can
   expect kiosk.hurry_first(edit readers, times) == ["WITHDRAWN map/3000 moved"]
 }
 
+type Tenth = Int where 1 <= it <= 30
+type Extras = List<Tenth> where it.size <= 4
+type Rivals = List<(Tenth, Seconds)> where it.size <= 3
+
+// The most downloads that README.md's sums have time for, with half a second to spare. It tries
+// every choice of them, and counts all that the phones have yet to read.
+fn Kiosk.most_in_time(self, readers: [Reader], times: [Int]) -> Int {
+  line = List
+    .filled_by(readers.size, who => who)
+    .sorted_by(who => (times[who], -who))
+    .flat_map(
+      who => @lounge.passengers.at(readers[who].id).downloads.map(each => (who, each.unwritten()))
+    )
+
+  var most = 0
+  for choice in 0..1 << line.size {
+    var count = 0, bytes = List.filled(readers.size, 0), is_in_time = true
+    for at, (who, unwritten) in line {
+      if (choice >> at) % 2 == 0 { continue }
+      count += 1
+      bytes[who] += unwritten
+      own = bytes[who] + (readers[who].piece?.size else 0)
+      ms = (bytes.sum() - bytes[who]) / 10_000 + own / readers[who].speed
+      if unwritten > 0 and @plan.link.now + ms + 500 > times[who] * 1_000 { is_in_time = false }
+    }
+
+    if is_in_time { most = max(most, count) }
+  }
+
+  most
+}
+
+test "whatever a phone had in hand when it slowed, the fewest go, and the rest are done in time" (
+  first: Tenth,
+  extras: Extras,
+  speed: Tenth,
+  rivals: Rivals,
+  leave_at: Tenth,
+) {
+  var kiosk = Kiosk.new(10_000, 0), times: List<Int> = [3 + leave_at]
+  sizes = [10_000 + first * 100] + extras.map(extra => extra * 50)
+  var readers = kiosk.slow_down_midway(
+    List.filled_by(sizes.size, at => wish("t{at}", [sizes[at]])),
+    50 + speed * 10,
+  )
+  for (seconds, spare) in rivals {
+    times.push(4 + seconds / 2 + spare + times.size)
+    readers.push(Reader {
+      id: kiosk.join("pass", "AF{times.size}", leaving_at(times[times.size - 1])),
+      speed: 10_000,
+    })
+
+    kiosk.request(readers[readers.size - 1].id, [wish("film", [seconds * 5_000 - 500])])
+  }
+
+  _ = kiosk.run_readers(edit readers, 3)
+  count = readers.sum(reader => kiosk.lounge.passengers.at(reader.id).downloads.size)
+  most = kiosk.most_in_time(readers, times)
+  expect kiosk.hurry_first(edit readers, times).size <= count - most
+}
+
 // ## Delays
 
 const long_guide = wish("guide", [15_000])
