@@ -9,7 +9,7 @@
 1. Someone else's request never makes my promised download late, at the stated link speed. A rebooking is a request, so only the passenger who rebooks can lose a download by it.
 2. My walk to the gate is never counted as time for downloading.
 3. When I resume, only the bytes that I haven't acknowledged count against me.
-4. When staff move a flight earlier, as few promises as possible are withdrawn, whatever the phones' speeds, and I'm told at once if mine is one.
+4. When staff move a flight earlier, as few promises as possible are withdrawn, whatever the phones' speeds, even after one has changed, and I'm told at once if mine is one.
 5. What I'm sent is the file that I asked for, and I can check every piece of it.
 6. If what I want fits, I get it. If only a smaller edition fits, I'm offered that.
 7. A passenger who stalls, and then wakes, doesn't cost me my download. Bytes already written to them cost me at most a second of the link's time, whenever they wake.
@@ -36,6 +36,8 @@
 - The offers that stand at the end of a reply fit together, but they reserve nothing, so accepting one is a new request. An offer may keep out a later wish for another title.
 - Passengers' requests are answered one at a time, in at most about half of the server's time, so a flood of them delays answers and not downloads. One `ACK` for each piece skips that line. A passenger who sends a second request before the first is answered holds up their own later `ACK`s.
 - When staff make a passenger leave earlier, a download of theirs goes first if their speed couldn't send the rest in time, counting the pieces that their device has yet to take.
+- A slow phone that has to leave earlier, and can't take all that's outstanding and the rest of its downloads by then, first keeps as many as it can take. Of equally many, it keeps those that have had their last turn, and then the smallest and oldest.
+- A slow phone's pieces are at most 250 ms at its speed.
 - The fewest withdrawals come first, whoever's flight moved, and then the fewest bytes left to send. While no slow phone has a promise, the one with the most left goes, from among the late one and those ahead of it, and the newest of equals. A withdrawn promise doesn't come back by itself if the flight is then delayed.
 - README.md gives the rules for who keeps a place. The place is the earliest time to leave that the passenger has had since they last stood by their own.
 - A further wish goes just after the passenger's last promise at a kept place, even if others have that same time. If none is left, it goes after those others.

@@ -68,14 +68,14 @@ pub fn Download.is_stranded(self, link: Link, departure: Departure) -> Bool {
   @has_piece() and @edition.size - @sent > link.room_before(departure) + link.backlog
 }
 
-pub fn Download.take_piece(edit self) -> Piece {
-  require @has_piece()
+pub fn Download.take_piece(edit self, most: Size) -> Piece {
+  require @has_piece() and most > 0
 
   // Each piece begins where the last one ended.
   claim result.edition == @edition and result.offset == old @sent
   claim result.size > 0 and @sent == result.offset + result.size
 
-  piece = Piece { edition: @edition, offset: @sent, size: min(@granted - @sent, max_piece_size) }
+  piece = Piece { edition: @edition, offset: @sent, size: min(@granted - @sent, most) }
   @sent += piece.size
   piece
 }
@@ -91,3 +91,20 @@ pub fn Download.acknowledge(edit self, bytes: Size) -> Bool {
 }
 
 pub fn Download.is_done(self) -> Bool { @acknowledged == @edition.size }
+
+// The most downloads whose unwritten bytes fit in `room` together. Of equally many, it prefers
+// those that have had their last turn, since they wait for nobody, and then the smallest and
+// oldest.
+pub fn most_within(downloads: [Download], room: i128) -> List<Download> {
+  smallest = downloads.filter(each => each.unwritten() > 0).sorted_by(each => each.unwritten())
+  granted = smallest.filter(each => each.ungranted() == 0)
+  in_line = smallest.filter(each => each.ungranted() > 0)
+  var best = List<Download>()
+  for count in reverse 0..=granted.size {
+    var kept = granted[..count] + in_line
+    while kept.size > best.size and kept.sum(each => each.unwritten()) > room { _ = kept.pop() }
+    if kept.size > best.size { best = kept }
+  }
+
+  best
+}

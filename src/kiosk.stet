@@ -1183,5 +1183,5 @@ pub fn Kiosk.take_output(edit self, id: PassengerId) -> Output {
   claim every promise in old @plan.queue { promise.passenger == id or @plan.queue.has(promise) }
 
   @withdraw_hopeless(id)
-  @lounge.take_output(id)
+  @lounge.take_output(id, @plan.link)
 }

@@ -741,6 +741,14 @@ fn Kiosk.hurry_first(edit self, edit readers: List<Reader>, times: [Int]) -> Lis
     .filter(notice => notice is :withdrawn(_, _))
     .map(notice => copy protocol.notice_line(notice).trim_end())
 
+  // Her phone has time for all that she keeps. A promise has no margin, so it takes half a second
+  // more to be sure of finishing.
+  unwritten = @lounge.passengers.at(readers[0].id).downloads.sum(each => each.unwritten())
+  spare_ms =
+    (times[0] - 3) * 1_000 - (unwritten + (readers[0].piece?.size else 0)) / readers[0].speed
+  expect spare_ms >= 0 or unwritten == 0
+  if spare_ms < 500 { return lost }
+
   for who, heard in @run_readers(edit readers, (times.max() else 0) + 1) {
     expect @lounge.passengers.at(readers[who].id).downloads.is_empty()
     for (at, line) in heard {
@@ -762,6 +770,27 @@ test "after a lower speed, an earlier flight withdraws the one download that can
   }
 
   expect kiosk.hurry_first(edit readers, times) == ["WITHDRAWN map/3000 moved"]
+}
+
+// The guide is the larger, but it has had its last turn, and the map would have to wait for the
+// film.
+test "of two downloads that a slowed phone has no time for together, the one that waits goes" {
+  var kiosk = Kiosk.new(10_000, 0)
+  var readers = kiosk.slow_down_midway([wish("guide", [12_450]), wish("map", [1_500])], 100)
+  readers.push(Reader { id: kiosk.arrive(20), speed: 10_000 })
+  kiosk.expect_promised(readers[1].id, [wish("film", [170_000])])
+  expect kiosk.hurry_first(edit readers, [30, 20]) == ["WITHDRAWN map/1500 moved"]
+}
+
+test "a slowed phone isn't taken to have stalled over bytes that had their turn before" {
+  var kiosk = Kiosk.new(10_000, 0)
+  var readers = kiosk.slow_down_midway([wish("guide", [10_100]), wish("map", [450])], 70)
+  for (leave_at, size) in [(13, 69_500), (11, 39_500)] {
+    readers.push(Reader { id: kiosk.arrive(leave_at), speed: 10_000 })
+    kiosk.expect_promised(readers[readers.size - 1].id, [wish("film", [size])])
+  }
+
+  expect kiosk.hurry_first(edit readers, [10, 13, 11]).is_empty()
 }
 
 type Tenth = Int where 1 <= it <= 30

@@ -1,7 +1,7 @@
 // The passengers who are connected, their downloads, and what each has yet to be told.
 import shared_state { Table, Visitor }
 import ./departure { Departure, Millis }
-import ./download { Download, max_piece_size }
+import ./download { Download, max_piece_size, most_within }
 import ./library { EditionId, Piece }
 import ./link { Link }
 import ./meter { Pace, Reading, Speedometer }
@@ -23,6 +23,9 @@ const between_turns_ms = 100
 
 // A crowded link can make a good phone lag, or miss its turns, for up to this long.
 const stalled_ms = 2_000
+
+// A slow phone takes no longer than this over a piece.
+const piece_ms = 250
 
 pub data Passenger {
   pass: Text,  // a secret by which a new connection can replace this one
@@ -66,7 +69,7 @@ fn Passenger.unacknowledged(self) -> Size {
 // Whether their speed leaves time for that. The plan can't tell for a download that has had its
 // last turn.
 pub fn Passenger.can_take_outstanding(self, link: Link) -> Bool {
-  @outstanding() <= @own_link(link).room_before(@boarding.departure) + link.backlog
+  @outstanding() <= @room_by(@boarding.departure, link)
 }
 
 // Whether the connection may hold pieces of a download that has ended. No ACK will come for those.
@@ -203,12 +206,47 @@ pub fn Passenger.first_stranded(self, link: Link) -> Download? {
   )
 }
 
+// Whether a slow phone has more outstanding than the plan knows of, as after a lower speed, and
+// couldn't take that and the rest of its downloads by then.
+pub fn Passenger.is_overloaded(self, link: Link, departure: Departure) -> Bool {
+  @receiver.is_slow(link)
+    and @outstanding() > @receiver.backlog(link)
+    and @outstanding() + @downloads.sum(download => download.ungranted())
+      > @room_by(departure, link)
+}
+
+// What their phone could take by then, if it had the link to itself.
+fn Passenger.room_by(self, departure: Departure, link: Link) -> i128 {
+  @own_link(link).room_before(departure) + link.backlog
+}
+
+// The downloads that they'd lose by leaving then, whatever became of anyone else's.
+fn Passenger.stranded_at(self, departure: Departure, link: Link) -> List<Download> {
+  if not @is_overloaded(link, departure) {
+    return @downloads.filter(download => download.is_stranded(@own_link(link), departure))
+  }
+
+  written = @outstanding() - @waiting()
+  kept = most_within(@downloads, @room_by(departure, link) - written)
+  @downloads.filter(download => download.unwritten() > 0 and not kept.has(download))
+}
+
 pub fn Passenger.first_unwritten_but(self, kept: [Download]) -> Download? {
   copy @downloads.first_where(download => download.unwritten() > 0 and not kept.has(download))
 }
 
 fn Passenger.next_to_send(self) -> Size? {
   if @is_held_back { none } else { @downloads.find_where(download => download.has_piece()) }
+}
+
+// Turns that were given before a lower speed are cut up too, or the phone's ACKs would be so far
+// apart that it seemed to have stalled.
+fn Passenger.piece_size(self, link: Link) -> Size {
+  if @receiver.is_slow(link) {
+    min(piece_ms * @receiver.speed, max_piece_size)
+  } else {
+    max_piece_size
+  }
 }
 
 fn Passenger.place_of(self, id: DownloadId) -> Size {
@@ -600,10 +638,8 @@ pub fn Lounge.stranded_by(self, boarding_of: fn(Name) -> Boarding?, link: Link) 
     passenger = @passengers.at(id)
     departure = boarding_of(passenger.flight)?.departure else continue
     if departure.leave_by() >= passenger.boarding.departure.leave_by() { continue }
-    for download in passenger.downloads {
-      if download.is_stranded(passenger.own_link(link), departure) {
-        stranded.push(download.promise(id, departure, passenger.receiver, passenger.kept_place))
-      }
+    for download in passenger.stranded_at(departure, link) {
+      stranded.push(download.promise(id, departure, passenger.receiver, passenger.kept_place))
     }
   }
 
@@ -620,7 +656,8 @@ pub spec fn Lounge.would_strand(
     and boarding_of(passenger.flight) is some(boarding)
     and any download in passenger.downloads {
       download.id == promise.download
-        and download.is_stranded(passenger.own_link(link), boarding.departure)
+        and (download.is_stranded(passenger.own_link(link), boarding.departure)
+          or passenger.is_overloaded(link, boarding.departure))
     }
 }
 
@@ -797,13 +834,13 @@ pub fn Lounge.has_output(self, id: PassengerId) -> Bool {
 // There's one piece at most, so that a notice never waits behind more than that.
 pub data Output { notices: List<Notice>, piece: Piece? }
 
-pub fn Lounge.take_output(edit self, id: PassengerId) -> Output {
+pub fn Lounge.take_output(edit self, id: PassengerId, link: Link) -> Output {
   claim owe_the_same(self, old self)
 
   edit passenger = @passengers.at_to_edit(id)
   notices = replace(edit passenger.notices, [])
   at = passenger.next_to_send() else return Output { notices, piece: none }
-  piece = passenger.downloads[at].take_piece()
+  piece = passenger.downloads[at].take_piece(passenger.piece_size(link))
   passenger.queued += piece.size
   Output { notices, piece }
 }
