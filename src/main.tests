@@ -1,5 +1,6 @@
 // These tests run the real main on a simulated network, disk and clock.
 import io
+import net
 import server/scenarios {
   checkpoint, close, main_host, move_clock, power_loss, remove_file, send_sigterm, set_disk_fault,
   start, wait, write_bytes, write_file,
@@ -828,5 +829,45 @@ test "a rebooking that races with a change to its flight ends with the flight's 
     edit ann = phones[0]
     expect ann.listen_until("WITHDRAWN film/hd moved", 1ms)
     expect ann.heard[ann.heard.size - 2] == send("desk", "SHOW KL1")
+  })
+}
+
+// ## Requests from a phone that has paused
+
+// Ann has that long for a film that takes 5 s. She reads for the first of them, and then pauses.
+// The scene begins a second later, when her connection is full.
+fn with_paused_phone(time_left: Duration, scene: fn(edit Phone)) {
+  with_airport(link_speed: 100, () => {
+    write_file("media/film/long", contents(500_000))
+    set_flight("KL2", 1h)
+    set_flight("ann", time_left + 1m)
+    socket = net.connect("127.0.0.1", 8090) catch e { panic("can't connect: {e}") }
+    var ann = Phone { connection: "ann", socket: socket.id() }
+    _ = ann.ask("HELLO ann")
+    expect ann.ask("WANT film/long") == "PROMISED film/long"
+    expect not ann.download_until("DONE", 1s)
+    wait(1s)
+    scene(edit ann)
+  })
+}
+
+test "a rebooking counts while the phone has paused, before the old flight's time runs out" {
+  with_paused_phone(10s, ann => {
+    wait(1s)
+    ann.say_unheeding("REBOOK KL2")
+    wait(6s)
+    expect ann.download_until("DONE film/long", 6s)
+    expect ann.heard[3..] == [send("desk", "SHOW KL2"), "DONE film/long"]
+  })
+}
+
+test "a phone that rebooked while it was paused hears nothing of its old flight" {
+  with_paused_phone(20s, ann => {
+    ann.say_unheeding("REBOOK KL2")
+    wait(1.2s)
+    set_flight("ann", 0s)
+    wait(700ms)
+    expect ann.download_until("DONE film/long", 6s)
+    expect ann.heard[3..] == [send("desk", "SHOW KL2"), "DONE film/long"]
   })
 }

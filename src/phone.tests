@@ -1,13 +1,16 @@
 // A passenger's device, for the tests in main.tests. It checks every piece that it's sent.
 import crc
+import net
+import tasks
 import time
 import server/scenarios { write_bytes_until }
 
 pub data Phone {
   connection: Text,
-  input: List<u8> = [],    // what has arrived of the next message
-  heard: List<Text> = [],  // every line, apart from those of pieces
-  answer: Text = "",       // the first two words of the answer to the last `ask`
+  socket: net.ConnId? = none,  // It's used in place of that connection, if it's given.
+  input: List<u8> = [],        // what has arrived of the next message
+  heard: List<Text> = [],      // every line, apart from those of pieces
+  answer: Text = "",           // the first two words of the answer to the last `ask`
   files: Map<Text, List<u8>> = Map(),
   unacknowledged: Set<Text> = Set(),  // the editions that have grown since their last ACK
   is_cut_off: Bool = false,
@@ -35,9 +38,16 @@ fn Phone.is_promised(self, edition: Str) -> Bool {
 
 // Sends some text, and takes in whatever arrives first.
 fn Phone.exchange(edit self, text: Str) {
-  reply = write_bytes_until(@connection, text, 100ms, reply => not reply.bytes().is_empty())
-  @input.extend(reply.bytes())
-  @is_cut_off = reply.is_closed()
+  if @socket is some(socket) {
+    expect Net.write(socket, text) is :sent
+    outcome = tasks.limit_waits(100ms, () => Net.read(socket, edit @input, 64 << 10))
+    @is_cut_off = outcome is :closed | :malformed
+  } else {
+    reply = write_bytes_until(@connection, text, 100ms, reply => not reply.bytes().is_empty())
+    @input.extend(reply.bytes())
+    @is_cut_off = reply.is_closed()
+  }
+
   while @take_message() {}
 }
 
@@ -63,6 +73,11 @@ fn Phone.take_message(edit self) -> Bool {
 }
 
 pub fn Phone.say(edit self, line: Str) { @exchange("{line}\n") }
+
+// Sends a line, and reads nothing.
+pub fn Phone.say_unheeding(self, line: Str) {
+  expect Net.write(@socket else panic("a scene's connection always reads"), "{line}\n") is :sent
+}
 
 pub fn Phone.ask(edit self, line: Str) -> Text {
   before = @heard.size
