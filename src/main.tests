@@ -871,3 +871,50 @@ test "a phone that rebooked while it was paused hears nothing of its old flight"
     expect ann.heard[3..] == [send("desk", "SHOW KL2"), "DONE film/long"]
   })
 }
+
+// These leave Ann's film as it is.
+table Chatter | line: Str        | reply: Str {
+  same_flight | "REBOOK ann"     | "BOARDING"
+  no_flight   | "REBOOK ZZ9"     | "ERR missing"
+  full_speed  | "SPEED 500"      | "SPEED 100"
+  editions    | "EDITIONS opera" | "END"
+  wish        | "WANT opera"     | "REFUSED opera"
+  nonsense    | "NONSENSE"       | "ERR bad"
+}
+
+// Each of these frees the film's time.
+table Change   | line: Str          | reply: Str {
+  later_flight | "REBOOK KL2"       | "BOARDING"
+  low_speed    | "SPEED 1"          | "SPEED 1"
+  cancel       | "CANCEL film/long" | "WITHDRAWN film/long canceled"
+}
+
+test "whatever a paused phone sent before, a change counts within a second, and replies are in order" (
+  chatter: List<Chatter>,
+  change: Change,
+) {
+  with_paused_phone(9s, ann => {
+    write_file("media/map/hd", contents(400_000))
+    var bo = arrive("bo", 6.5s)
+    for each in chatter { ann.say_unheeding(each.line) }
+    ann.say_unheeding(change.line)
+    wait(900ms)
+    expect bo.ask("WANT map") == "PROMISED map/hd"
+
+    replies = chatter.map(each => each.reply) + [change.reply]
+    while ann.heard.size < 3 + replies.size { _ = ann.listen_until("BYE", 100ms) }
+    for at, reply in replies { expect ann.heard[3 + at].starts_with(reply) }
+  })
+}
+
+test "a change counts while someone else's request waits for the disk" {
+  with_paused_phone(9s, ann => {
+    var cy = arrive("cy", 1h)
+    set_disk_fault(:stalled("media/guide"))
+    cy.say("EDITIONS guide")
+    change = each(Change.all)
+    ann.say(change.line)
+    _ = ann.listen_until("BYE", 1s)
+    expect ann.heard.get(3)?.starts_with(change.reply) == true
+  })
+}
