@@ -21,6 +21,7 @@
 13. A later boarding time, a nearer gate or a shorter walk never costs anyone a promise.
 14. After rebooking, each promise that I keep ends by my new time to leave, at my stated speed.
 15. Rebooking to a flight that I can leave later for never costs me a download.
+16. My `REBOOK`, `SPEED` and `CANCEL` count within a second, in the order sent, whether or not I'm reading, up to the limits in README.md.
 
 ## Other rules
 
@@ -34,7 +35,7 @@
 - Earlier wishes in a list get the first pick of the link's time. An offer is the largest smaller edition that fits.
 - A later wish for a title that has only been offered is answered as if that offer hadn't been made. A promise or a new offer replaces it and frees its room, and a refusal leaves it standing.
 - The offers that stand at the end of a reply fit together, but they reserve nothing, so accepting one is a new request. An offer may keep out a later wish for another title.
-- Passengers' requests are answered one at a time, in at most about half of the server's time, so a flood of them delays answers and not downloads. One `ACK` for each piece skips that line. A passenger who sends a second request before the first is answered holds up their own later `ACK`s.
+- Passengers' requests are carried out in at most about half of the server's time, so a flood of them delays answers and not downloads. Those about media have a line of their own. One `ACK` for each piece skips both lines. A passenger who sends a second request before the first is carried out holds up their own later `ACK`s.
 - When staff make a passenger leave earlier, a download of theirs goes first if their speed couldn't send the rest in time, counting the pieces that their device has yet to take.
 - A slow phone that has to leave earlier, and can't take all that's outstanding and the rest of its downloads by then, first keeps as many as it can take. Of equally many, it keeps those that have had their last turn, and then the smallest and oldest.
 - A slow phone's pieces are at most 250 ms at its speed.
@@ -68,6 +69,6 @@
 - At most 1,000 passengers are connected. A newcomer then replaces the earliest who has no download or should already have left, and otherwise gets `ERR full`.
 - There are at most 10,000 gates and 100,000 flights, and a walk is at most a day. A flight is forgotten at the first `FLIGHT` command that comes more than a day after it boards.
 - A passenger who reads nothing for a minute, while there's something to send, is disconnected, and has to `RESUME`. The minute counts from when their connection is full.
-- A media disk that hangs holds up every request, and the whole server if a piece is being read from it.
+- A media disk that hangs holds up every request about media, and the whole server if a piece is being read from it.
 - A change to the timetable counts once it's saved, so passengers aren't told of it while the disk is full or hung. After `ERR down`, staff should send it again.
 - Nothing is encrypted, so staff should connect over a network that passengers can't listen to.

@@ -1,5 +1,6 @@
-// Answers passengers' requests one at a time, in the order that they came. However many there are,
-// that leaves the server half of its time for sending what has been promised.
+// Answers passengers' requests in the order that they came. Those about media have a line of their
+// own, so that the rest never wait for the disk. However many there are, that leaves the server
+// half of its time for sending what has been promised.
 import cores
 import io
 import tasks
@@ -17,21 +18,23 @@ const longest_rest = 100ms
 // `command` is none for a line that isn't one.
 pub data Request { passenger: PassengerId, command: PassengerCommand? }
 
-pub shared port Requests = Line { add, first, has, remove }
+pub shared port Requests = Line { add, first, has, remove, rest_after }
 
 // A request stays in line until it has been answered.
-pub type Line { waiting: List<Request> = [] }
+pub type Line { waiting: List<Request> = [], rested_at: MonotonicTime }
 
 const request_added = tasks.Notify.new()
 
-pub fn Line.new() -> Line { Line {} }
+pub fn Line.new() -> Line { Line { rested_at: Clock.monotonic() } }
 
 pub fn Line.add(edit self, take request: Request) {
   @waiting.push(request)
   request_added.wake_all()
 }
 
-pub fn Line.first(self) -> Request? { copy @waiting.first() }
+pub fn Line.first(self, is_about_media: Bool) -> Request? {
+  copy @waiting.first_where(request => protocol.is_about_media(request.command) == is_about_media)
+}
 
 pub fn Line.has(self, id: PassengerId) -> Bool { @waiting.any(request => request.passenger == id) }
 
@@ -40,9 +43,19 @@ pub fn Line.remove(edit self, id: PassengerId) {
   hub.output_key(id).wake_all()
 }
 
+// How long to rest after this much work, so that both lines together work for half of the time.
+pub fn Line.rest_after(edit self, work: Duration, now: MonotonicTime) -> Duration {
+  @rested_at = max(@rested_at, now - work) + work * 2
+  @rested_at - now
+}
+
 // Runs until this task is canceled.
 pub fn run(library: Library) {
-  while request_added.wait_for_item(() => Requests.first()) is :ok(request) {
+  _ = tasks.map([true, false], is_about_media => serve_line(library, is_about_media))
+}
+
+fn serve_line(library: Library, is_about_media: Bool) {
+  while request_added.wait_for_item(() => Requests.first(is_about_media)) is :ok(request) {
     started = Clock.monotonic()
     tasks.isolated(() => answer(library, request)) catch stop {
       Log.line("can't answer a request: {stop}")
@@ -50,7 +63,8 @@ pub fn run(library: Library) {
     }
 
     Requests.remove(request.passenger)
-    _ = tasks.sleep(min(Clock.monotonic() - started, longest_rest))
+    now = Clock.monotonic()
+    _ = tasks.sleep(Requests.rest_after(min(now - started, longest_rest), now))
   }
 }
 
@@ -69,7 +83,7 @@ fn answer(library: Library, request: Request) {
   }
 }
 
-fn reject(id: PassengerId, reason: Rejection) {
+pub fn reject(id: PassengerId, reason: Rejection) {
   hub.change(kiosk => if kiosk.has(id) { kiosk.tell(id, :rejected(reason)) })
 }
 

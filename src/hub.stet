@@ -44,13 +44,14 @@ pub fn change_for<R: Owned, E>(
 
 pub fn output_key(id: PassengerId) -> tasks.Notify { output_added.derive(Int(id)) }
 
-// Whether the passenger's connection has something to send, has been replaced, or holds fewer
+// Whether the passenger's connection has something to take, has been replaced, or holds fewer
 // bytes than the kiosk is keeping room for.
-pub fn has_news(id: PassengerId, queued: Size) -> Bool {
-  shared_state.read(
-    Hub,
-    kiosk => not kiosk.has(id) or kiosk.has_output(id) or queued < kiosk.queued(id),
-  )
+pub fn has_news(id: PassengerId, queued: Size, wants_piece: Bool) -> Bool {
+  shared_state.read(Hub, kiosk => {
+    not kiosk.has(id)
+      or (if wants_piece { kiosk.has_output(id) } else { kiosk.has_notices(id) })
+      or queued < kiosk.queued(id)
+  })
 }
 
 // Runs until this task is canceled.

@@ -1167,6 +1167,12 @@ pub fn Kiosk.tell(edit self, id: PassengerId, notice: Notice) { @lounge.tell(id,
 
 pub fn Kiosk.take_to_wake(edit self) -> List<PassengerId> { @lounge.take_to_wake() }
 
+pub fn Kiosk.has_notices(self, id: PassengerId) -> Bool {
+  not @lounge.passengers.at(id).notices.is_empty()
+}
+
+pub fn Kiosk.take_notices(edit self, id: PassengerId) -> List<Notice> { @lounge.take_notices(id) }
+
 pub fn Kiosk.has_output(self, id: PassengerId) -> Bool { @lounge.has_output(id) }
 
 pub fn Kiosk.take_output(edit self, id: PassengerId) -> Output {

@@ -826,6 +826,12 @@ pub fn Lounge.tell(edit self, id: PassengerId, notice: Notice) {
 
 pub fn Lounge.take_to_wake(edit self) -> List<PassengerId> { replace(edit @to_wake, []) }
 
+pub fn Lounge.take_notices(edit self, id: PassengerId) -> List<Notice> {
+  claim owe_the_same(self, old self)
+
+  replace(edit @passengers.at_to_edit(id).notices, [])
+}
+
 pub fn Lounge.has_output(self, id: PassengerId) -> Bool {
   passenger = @passengers.at(id)
   not passenger.notices.is_empty() or passenger.next_to_send() is not none
@@ -837,8 +843,8 @@ pub data Output { notices: List<Notice>, piece: Piece? }
 pub fn Lounge.take_output(edit self, id: PassengerId, link: Link) -> Output {
   claim owe_the_same(self, old self)
 
+  notices = @take_notices(id)
   edit passenger = @passengers.at_to_edit(id)
-  notices = replace(edit passenger.notices, [])
   at = passenger.next_to_send() else return Output { notices, piece: none }
   piece = passenger.downloads[at].take_piece(passenger.piece_size(link))
   passenger.queued += piece.size

@@ -918,3 +918,14 @@ test "a change counts while someone else's request waits for the disk" {
     expect ann.heard.get(3)?.starts_with(change.reply) == true
   })
 }
+
+test "256 replies can wait for a paused phone, and later requests count once it reads again" {
+  with_paused_phone(10s, ann => {
+    before = each(255, 256)
+    ann.say_unheeding("SPEED 100\n".repeat(before) + "REBOOK KL2")
+    wait(7s)
+    expect ann.download_until(if before == 255 { "DONE film/long" } else { "WITHDRAWN" }, 6s)
+    expect ann.listen_until(send("desk", "SHOW KL2"), 1s)
+    expect ann.heard.count(line => line == "SPEED 100") == before
+  })
+}

@@ -33,6 +33,12 @@ pub type PassengerCommand =
   | acknowledge(edition: EditionId, bytes: Size)
   | cancel(edition: EditionId)
 
+// Whether the answer has to come from the media folder. `command` is none for a line that isn't
+// one.
+pub fn is_about_media(command: PassengerCommand?) -> Bool {
+  command is some(:titles | :editions(_) | :want(_) | :resume(_, _, _))
+}
+
 // ## Reading
 
 pub fn parse_greeting(line: [u8]) -> Greeting? {

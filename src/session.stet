@@ -1,5 +1,6 @@
 // Serves one passenger's connection. Only this task writes to it, so a slow passenger delays nobody
-// else. Requests go to clerk.stet, and pieces and notices keep flowing while one waits there.
+// else. Requests go to clerk.stet, whether or not the passenger is reading, and pieces and notices
+// keep flowing while one waits there.
 import codec
 import net
 import tasks
@@ -8,7 +9,9 @@ import ./clerk { Request, Requests }
 import ./hub
 import ./kiosk { Kiosk }
 import ./library { Library, Piece }
+import ./lounge { Output }
 import ./name { Name }
+import ./outbox { Outbox }
 import ./promise { PassengerId }
 import ./protocol
 import ./rejection { Rejection }
@@ -20,7 +23,14 @@ pub const longest_pause = 60s
 // However the connection ends, this is dropped, and the passenger's promises end with it.
 unique type Visit {
   id: PassengerId,
-  acks_due: Size = 0,  // Each piece earns one ACK that doesn't have to wait for the clerk.
+  socket: net.ConnId,
+  acks_due: Size = 0,     // Each piece earns one ACK that doesn't have to wait for the clerk.
+  next: Request? = none,  // It has been read, and can't join the line yet.
+  has_stopped_sending: Bool = false,
+  outbox: Outbox = Outbox(),
+  message: List<u8> = [],   // what's being written
+  written: Size = 0,        // of that
+  moved_at: MonotonicTime,  // when some of it last was
 } cleanup leave(id)
 
 fn leave(id: PassengerId) {
@@ -46,28 +56,34 @@ pub fn serve(
     kiosk.join(pass, flight, boarding)
   })
 
-  var visit = Visit { id }
+  var visit = Visit { id, socket: connection.socket, moved_at: Clock.monotonic() }
   connection.idle_timeout = forever  // A passenger has nothing to say until their turn comes.
   loop {
     take_turn(edit connection, library, edit visit) catch e {
       match e {
-        hub.Gone(_) => return connection.send("BYE replaced\n")
-        Rejection(reason) => connection.send(protocol.rejection_line(reason))
+        hub.Gone(_) => return connection.send(concat([visit.unwritten(), "BYE replaced\n"]))
         listener.EndReason(reason) => fail reason
       }
     }
   }
 }
 
-// Sends what's waiting, and then takes a line unless there's more to send first.
+// Writes what the connection has room for, and then takes a line unless there's more to send first.
 fn take_turn(edit connection: listener.Connection, library: Library, edit visit: Visit) {
-  (id, socket) = (visit.id, connection.socket)
+  id = visit.id
   send_output(edit connection, library, edit visit)
-  input = connection.read_line_or(
-    protocol.max_line_size,
-    hub.output_key(id),
-    () => hub.has_news(id, queued_in(socket)),
-  ) catch reason {
+
+  // A passenger has one place in the line, however many requests they've sent.
+  if visit.next is some(request) {
+    if Requests.has(id) or not visit.outbox.has_room_for(request.command) {
+      return wait(edit connection, visit, reads: false)
+    }
+
+    Requests.add(request)
+    visit.next = none
+  }
+
+  input = read_line(edit connection, edit visit) catch reason {
     // The passenger may still be listening for the answer to their last request.
     if reason is :closed | :too_long | :draining {
       send_until_answered(edit connection, library, edit visit)
@@ -79,111 +95,146 @@ fn take_turn(edit connection: listener.Connection, library: Library, edit visit:
   command = protocol.parse_passenger_command(input else return)
   if command is some(:acknowledge(edition, bytes)) and visit.acks_due > 0 {
     visit.acks_due -= 1
-    return hub.change_for(id, kiosk => kiosk.acknowledge(id, edition, bytes))
+    hub.change_for(id, kiosk => kiosk.acknowledge(id, edition, bytes)) catch Rejection(reason) {
+      clerk.reject(id, reason)
+    }
+  } else {
+    visit.next = Request { passenger: id, command }
+  }
+}
+
+// Returns none if there may be something else to do first.
+fn read_line(edit connection: listener.Connection, edit visit: Visit) -> List<u8>? {
+  (key, watch) = (hub.output_key(visit.id), visit.watch())
+  if not visit.is_full() {
+    return connection.read_line_or(protocol.max_line_size, key, () => watch.is_due())
   }
 
-  // A passenger has one place in the line, however many requests they've sent.
-  send_until_answered(edit connection, library, edit visit)
-  Requests.add(Request { passenger: id, command })
+  // Any other end of the input, or a line that's too long, is left until there's room to write.
+  if connection.wait_for(key, 0s, () => false) is :peer_closed { visit.has_stopped_sending = true }
+  if connection.buffered().first_items(protocol.max_line_size + 1).has('\n') {
+    return connection.read_line(protocol.max_line_size)
+  }
+
+  may_send_more =
+    connection.buffered_size() <= protocol.max_line_size and not visit.has_stopped_sending
+  wait(edit connection, visit, reads: may_send_more)
+  none
 }
 
 // Returns once the passenger has no request in line, and has been sent the answer to the last.
 fn send_until_answered(edit connection: listener.Connection, library: Library, edit visit: Visit) {
-  (id, socket) = (visit.id, connection.socket)
   loop {
-    is_answered = not Requests.has(id)
+    is_answered = not Requests.has(visit.id)
     send_output(edit connection, library, edit visit)
-    connection.flush()
-    if is_answered { return }
-    _ = connection.wait_for(
-      hub.output_key(id),
-      forever,
-      () => hub.has_news(id, queued_in(socket)) or not Requests.has(id),
-    )
+    if is_answered and visit.outbox.is_empty() and not visit.is_full() { return }
+    if is_answered or Requests.has(visit.id) { wait(edit connection, visit, reads: false) }
   }
+}
+
+// ## Waiting
+
+// What a connection waits for, apart from its socket.
+data Watch { id: PassengerId, socket: net.ConnId, unwritten: Size }
+
+fn Visit.watch(self) -> Watch {
+  Watch { id: @id, socket: @socket, unwritten: @unwritten().size }
+}
+
+fn Watch.is_due(self) -> Bool {
+  hub.has_news(@id, queued_in(@socket) + @unwritten, wants_piece: @unwritten == 0)
+}
+
+fn Watch.is_due_or_answered(self, was_in_line: Bool) -> Bool {
+  @is_due() or (was_in_line and not Requests.has(@id))
+}
+
+fn wait(edit connection: listener.Connection, visit: Visit, reads: Bool) {
+  (key, watch, socket) = (hub.output_key(visit.id), visit.watch(), visit.socket)
+  was_in_line = Requests.has(watch.id)
+  if not visit.is_full() {
+    _ = connection.wait_for(key, forever, () => watch.is_due_or_answered(was_in_line))
+    return
+  }
+
+  // A little room doesn't end this wait, so the write is tried each second.
+  to_read: List<net.ConnId> = if reads { [socket] } else { [] }
+  tasks.limit_waits(1s, () => if was_in_line {
+    _ = tasks.race(
+      () => Net.wait_for_any(to_read, [socket]),
+      () => key.wait_until(forever, () => watch.is_due_or_answered(true)),
+    )
+  } else {
+    _ = Net.wait_for_any(to_read, [socket])
+  })
+
+  if tasks.is_canceled() { fail listener.EndReason.aborted }
+}
+
+// ## Writing
+
+fn Visit.unwritten(self) -> [u8] { @message[@written..] }
+
+fn Visit.is_full(self) -> Bool { @written < @message.size }
+
+// `Connection.send` would read nothing while it waited for room, which can be as long as a pause.
+fn Visit.write(edit self) {
+  if not @is_full() { return }
+  :sent(count) = Net.write_some(@socket, @unwritten()) else fail listener.EndReason.aborted
+  @written += count
+  if count > 0 { @moved_at = Clock.monotonic() }
+  if Clock.monotonic() - @moved_at >= longest_pause { fail listener.EndReason.aborted }
+  if not @is_full() { @begin([]) }
+}
+
+fn Visit.begin(edit self, take message: List<u8>) {
+  @message = message
+  @written = 0
+  @moved_at = Clock.monotonic()
 }
 
 fn send_output(edit connection: listener.Connection, library: Library, edit visit: Visit) {
   id = visit.id
-  queued = queued_in(connection.socket)
-  if hub.has_news(id, queued) {
+  visit.write()
+  (queued, is_full) = (queued_in(visit.socket) + visit.unwritten().size, visit.is_full())
+  var piece = List<u8>()
+  if hub.has_news(id, queued, wants_piece: not is_full) {
     output = hub.change_for(id, kiosk => {
       kiosk.note_queue(id, queued)
-      kiosk.take_output(id)
+      if is_full {
+        Output { notices: kiosk.take_notices(id), piece: none }
+      } else {
+        kiosk.take_output(id)
+      }
     })
 
-    connection.send(output.notices.map(protocol.notice_line).join(""))
-    if output.piece is some(piece) {
-      send_piece(edit connection, library, edit visit, piece)
+    visit.outbox.add(output.notices)
+    if output.piece is some(next) {
+      piece = read_piece(library, id, next) else []
       visit.acks_due += 1
     }
   }
 
-  connection.mark_idle()
+  if is_full { return }
+  visit.begin(concat([visit.outbox.take_all(), piece]))
+  visit.write()
+  if not visit.is_full() { connection.mark_idle() }
 }
 
-fn send_piece(
-  edit connection: listener.Connection,
-  library: Library,
-  edit visit: Visit,
-  piece: Piece,
-) {
-  (id, edition) = (visit.id, piece.edition.id)
+// Returns none if the download had to be withdrawn.
+fn read_piece(library: Library, id: PassengerId, piece: Piece) -> List<u8>? {
+  edition = piece.edition.id
   bytes = library.read(piece) catch failure {
     Log.line("can't read a piece: {failure}")
-    return hub.change_for(id, kiosk => kiosk.withdraw(id, edition, :unreadable))
+    hub.change_for(id, kiosk => kiosk.withdraw(id, edition, :unreadable))
+    return none
   }
 
-  unchanged = bytes else return hub.change_for(id, kiosk => kiosk.withdraw(id, edition, :changed))
-  send_taking_acks(edit connection, edit visit, protocol.piece_message(piece, unchanged))
-}
-
-// `Connection.send` reads nothing while it waits for room, which can come megabytes at a time. The
-// ACKs that lay unread meanwhile would make the phone look slow, and the link idle.
-fn send_taking_acks(edit connection: listener.Connection, edit visit: Visit, bytes: [u8]) {
-  connection.flush()
-  socket = connection.socket
-  var sent = 0, moved_at = Clock.monotonic()
-  var to_read: List<net.ConnId> = [socket]
-  loop {
-    :sent(count) = Net.write_some(socket, bytes[sent..]) else fail listener.EndReason.aborted
-    sent += count
-    if sent == bytes.size { return }
-    if count > 0 { moved_at = Clock.monotonic() }
-    if Clock.monotonic() - moved_at >= longest_pause { fail listener.EndReason.aborted }
-
-    // A little room doesn't end this wait, so the write is tried each second.
-    outcome = tasks.limit_waits(1s, () => Net.wait_for_any(to_read, [socket]))
-    if outcome is :canceled | :malformed { fail listener.EndReason.aborted }
-    if not to_read.is_empty() and not take_acks(edit connection, edit visit, bytes.size - sent) {
-      to_read.clear()
-    }
-  }
-}
-
-// Takes the ACKs that have arrived. Returns false if it comes to anything else, or to one that's
-// rejected, and leaves that for `take_turn`.
-fn take_acks(edit connection: listener.Connection, edit visit: Visit, unsent: Size) -> Bool {
-  id = visit.id
-  if connection.wait_for(hub.output_key(id), 0s, () => false) is :peer_closed { return false }
-
-  queued = queued_in(connection.socket) + unsent
-  while connection.buffered().first_items(protocol.max_line_size).find('\n') is some(end) {
-    command = protocol.parse_passenger_command(connection.buffered()[..end])
-    some(:acknowledge(edition, bytes)) = command else return false
-    if visit.acks_due == 0 { return false }
-    hub.change_for(id, kiosk => {
-      kiosk.acknowledge(id, edition, bytes)
-      kiosk.note_queue(id, queued)
-    }) catch _ {
-      return false
-    }
-
-    visit.acks_due -= 1
-    connection.skip(end + 1)
+  if bytes is none {
+    hub.change_for(id, kiosk => kiosk.withdraw(id, edition, :changed))
   }
 
-  connection.buffered_size() < protocol.max_line_size
+  protocol.piece_message(piece, try bytes)
 }
 
 // The bytes that have been written, and that the system has yet to get across the link.
