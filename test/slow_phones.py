@@ -8,6 +8,14 @@ sys.dont_write_bytecode = True
 from kiosk import MAX_DOWNLOADS, MAX_PASSENGERS, Client, open_media, run_against_server, set_flight
 
 
+async def read_promises(passenger):
+    """It acknowledges nothing yet, since the server is slow to list media while a crowd downloads."""
+    while passenger.heard.count("PROMISED") < MAX_DOWNLOADS:
+        words, piece = await passenger.next_message()
+        assert piece is None, words
+        passenger.heard.append(words[0])
+
+
 async def keep_up(passenger):
     while True:
         words, piece = await passenger.next_message()
@@ -36,8 +44,15 @@ async def check_slow_crowd(desk):
     started = time.monotonic()
     for passenger in passengers:
         passenger.heard, passenger.received = [], 0
-        passenger.say(f"SPEED {speed // 1000}\nWANT " + " ".join(titles))
+    request = f"SPEED {speed // 1000}\nWANT " + " ".join(titles)
+    for passenger in passengers[:-5]:
+        passenger.say(request)
+        await read_promises(passenger)
+
+    # The last few ask while the rest download.
     readers = [asyncio.create_task(keep_up(passenger)) for passenger in passengers]
+    for passenger in passengers[-5:]:
+        passenger.say(request)
     await until_heard(passengers, "PROMISED", MAX_PASSENGERS * MAX_DOWNLOADS)
     print(f"10,000 promises to slow phones took {time.monotonic() - started:.2f} s")
 
