@@ -76,6 +76,10 @@ fn arrive(passenger: Str, time_left: Duration) -> Phone {
   phone
 }
 
+fn dial() -> net.Conn {
+  net.connect("127.0.0.1", 8090) catch e { panic("can't connect: {e}") }
+}
+
 // ## Staff
 
 test "staff set the walk to a gate" {
@@ -841,7 +845,7 @@ fn with_paused_phone(time_left: Duration, scene: fn(edit Phone)) {
     write_file("media/film/long", contents(500_000))
     set_flight("KL2", 1h)
     set_flight("ann", time_left + 1m)
-    socket = net.connect("127.0.0.1", 8090) catch e { panic("can't connect: {e}") }
+    socket = dial()
     var ann = Phone { connection: "ann", socket: socket.id() }
     _ = ann.ask("HELLO ann")
     expect ann.ask("WANT film/long") == "PROMISED film/long"
@@ -927,5 +931,81 @@ test "256 replies can wait for a paused phone, and later requests count once it 
     expect ann.download_until(if before == 255 { "DONE film/long" } else { "WITHDRAWN" }, 6s)
     expect ann.listen_until(send("desk", "SHOW KL2"), 1s)
     expect ann.heard.count(line => line == "SPEED 100") == before
+  })
+}
+
+// ## Answers share the link
+
+// The link carries 200 kB a second, and the kiosk has a hundred titles. Ann has 6 s to go for a
+// film that takes 5 s. Strangers are on a flight with an hour to go.
+fn with_tight_film(scene: fn(edit Phone)) {
+  with_airport(link_speed: 200, () => {
+    write_file("media/film/long", contents(1_000_000))
+    for number in 0..98 {
+      write_file("media/city-guide-{number.zero_pad(3)}/pdf", "guide")
+    }
+
+    set_flight("KL2", 1h)
+    var ann = arrive("ann", 6s)
+    expect ann.ask("WANT film/long") == "PROMISED film/long"
+    scene(edit ann)
+  })
+}
+
+// What README.md lets answers take of that link, in that long.
+fn allowance(ms: Int) -> Int { 20_000 + 2 * ms }
+
+const refused_list = "WANT" + " {"x".repeat(64)}".repeat(20)
+
+// A stranger sends `batch` copies of a request, and again whenever all of their `lines` have come.
+data Stranger { request: Text, lines: Int, batch: Int = 1, reconnects: Bool = false }
+
+// Returns the bytes that she had been sent by `end`. She then waits for the rest of her answers.
+fn Stranger.pester(self, end: MonotonicTime) -> Int {
+  var bytes = 0
+  while Clock.monotonic() < end {
+    socket = dial()
+    var eve = Phone { connection: "eve", socket: socket.id() }, due = 2
+    eve.say_unheeding("HELLO KL2")
+    while Clock.monotonic() < end and not (@reconnects and due > 2) {
+      eve.say_unheeding("{@request}\n".repeat(@batch).trim_end())
+      due += @lines * @batch
+      while eve.heard.size < due {
+        before = eve.heard.size
+        eve.listen()
+        expect not eve.is_cut_off and Clock.monotonic() < end + 1m
+        if Clock.monotonic() < end { bytes += eve.heard[before..].sum(line => line.size + 1) }
+      }
+
+      _ = tasks.sleep(10ms)
+    }
+  }
+
+  bytes
+}
+
+fn expect_within_allowance(edit ann: Phone, strangers: [Stranger], meanwhile: concurrent fn()) {
+  end = Clock.monotonic() + 4.5s
+  (_, sent, _) = tasks.all(
+    () => {
+      expect ann.download_until("DONE film/long", 6s)
+      expect Moment.from_ms(checkpoint().at) <= ann.leave_by()
+    },
+    () => tasks.map(strangers, stranger => stranger.pester(end)),
+    () => meanwhile(),
+  )
+
+  expect sent.sum() <= allowance(4_500)
+}
+
+test "strangers who keep asking take little of the link, and a newcomer is answered promptly" {
+  with_tight_film(ann => {
+    (request, lines) = each(("TITLES", 101), (refused_list, 20))
+    expect_within_allowance(edit ann, List.filled(each(1, 5), Stranger { request, lines }), () => {
+      _ = tasks.sleep(3.5s)
+      var cy = Phone { connection: "cy" }
+      cy.say("HELLO KL2\nTITLES")
+      expect cy.listen_until("END", 500ms) and cy.heard.size == 103
+    })
   })
 }

@@ -79,6 +79,8 @@ pub fn Phone.say_unheeding(self, line: Str) {
   expect Net.write(@socket else panic("a scene's connection always reads"), "{line}\n") is :sent
 }
 
+pub fn Phone.listen(edit self) { @exchange("") }
+
 pub fn Phone.ask(edit self, line: Str) -> Text {
   before = @heard.size
   @say(line)
