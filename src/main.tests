@@ -1009,3 +1009,38 @@ test "strangers who keep asking take little of the link, and a newcomer is answe
     })
   })
 }
+
+// There's one for each kind of answer that can be had again and again. VERSION stands for the
+// guide's.
+table Question       | line: Str                       | lines: Int {
+  titles             | "TITLES"                        | 101
+  editions           | "EDITIONS film"                 | 5
+  refused            | "WANT opera ballet"             | 2
+  promise_and_cancel | "WANT guide\nCANCEL guide/pdf"  | 2
+  all_acknowledged   | "RESUME guide/pdf VERSION 3000" | 1
+  speed              | "SPEED 1"                       | 1
+  rebook             | "REBOOK KL2"                    | 1
+  nonsense           | "NONSENSE"                      | 1
+}
+
+type Batch = Int where 1 <= it <= 30
+type Questions = List<(Question, Batch, Bool)> where 1 <= it.size <= 6
+
+test "whatever strangers ask, their answers keep to the allowance, and none is dropped" (
+  questions: Questions,
+) {
+  set_time_limit(120s)
+  with_tight_film(ann => {
+    var bo = arrive("bo", 1h)
+    expect bo.ask("WANT guide") == "PROMISED guide/pdf"
+    close("bo")
+    strangers = questions.map(((question, batch, reconnects)) => Stranger {
+      request: question.line.replace("VERSION", bo.word("PROMISED", 3)),
+      lines: question.lines,
+      batch,
+      reconnects,
+    })
+
+    expect_within_allowance(edit ann, strangers, () => {})
+  })
+}
