@@ -6,7 +6,7 @@
 
 ## Rules that must always hold
 
-1. Someone else's request never makes my promised download late, at the stated link speed. A rebooking is a request, so only the passenger who rebooks can lose a download by it.
+1. Someone else's request never makes my promised download late, at the stated link speed, and nor do the answers to any number of them, beyond the allowance in README.md. A rebooking is a request, so only the passenger who rebooks can lose a download by it.
 2. My walk to the gate is never counted as time for downloading.
 3. When I resume, only the bytes that I haven't acknowledged count against me.
 4. When staff move a flight earlier, as few promises as possible are withdrawn, whatever the phones' speeds, even after one has changed, and I'm told at once if mine is one.
@@ -36,6 +36,9 @@
 - A later wish for a title that has only been offered is answered as if that offer hadn't been made. A promise or a new offer replaces it and frees its room, and a refusal leaves it standing.
 - The offers that stand at the end of a reply fit together, but they reserve nothing, so accepting one is a new request. An offer may keep out a later wish for another title.
 - Passengers' requests are carried out in at most about half of the server's time, so a flood of them delays answers and not downloads. Those about media have a line of their own. One `ACK` for each piece skips both lines. A passenger who sends a second request before the first is carried out holds up their own later `ACK`s.
+- Half of the time for answers is reserved for connections that ask now and then, shortest answer first. The rest goes to everyone in turn, 4 kB at a time. A connection asks now and then until its answers have spent a second longer waiting than not, and does so again within two seconds of its last.
+- A request is carried out even while earlier answers wait, so a promise's time runs while its `PROMISED` waits. Its pieces and its withdrawal wait with it. News of a flight that overtakes a `REBOOK`'s reply is repeated after it.
+- A connection is written no more answers while 8 kB of them are undelivered.
 - When staff make a passenger leave earlier, a download of theirs goes first if their speed couldn't send the rest in time, counting the pieces that their device has yet to take.
 - A slow phone that has to leave earlier, and can't take all that's outstanding and the rest of its downloads by then, first keeps as many as it can take. Of equally many, it keeps those that have had their last turn, and then the smallest and oldest.
 - A slow phone's pieces are at most 250 ms at its speed.

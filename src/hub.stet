@@ -2,6 +2,7 @@
 import shared_state { SharedState }
 import tasks
 import ./kiosk { Kiosk }
+import ./library { EditionId }
 import ./link { Speed }
 import ./promise { PassengerId }
 import ./timetable { database }
@@ -46,10 +47,10 @@ pub fn output_key(id: PassengerId) -> tasks.Notify { output_added.derive(Int(id)
 
 // Whether the passenger's connection has something to take, has been replaced, or holds fewer
 // bytes than the kiosk is keeping room for.
-pub fn has_news(id: PassengerId, queued: Size, wants_piece: Bool) -> Bool {
+pub fn has_news(id: PassengerId, queued: Size, wants_piece: Bool, untold: [EditionId]) -> Bool {
   shared_state.read(Hub, kiosk => {
     not kiosk.has(id)
-      or (if wants_piece { kiosk.has_output(id) } else { kiosk.has_notices(id) })
+      or (if wants_piece { kiosk.has_output(id, untold) } else { kiosk.has_notices(id) })
       or queued < kiosk.queued(id)
   })
 }

@@ -38,6 +38,12 @@ const spare_to_retry_ms = 750
 // Once the link has been full for this long, a crowded passenger is left to catch up.
 const catch_up_after_ms = 2_000
 
+// Answers may always have the first of these shares of the link, and the second while everyone has
+// this much to spare, which covers the longest pause.
+const least_percent_for_answers = 1
+const easy_percent_for_answers = 10
+const spare_to_be_easy_ms = 60_000
+
 type BacklogMs = Int where 0 <= it <= full_backlog_ms
 
 pub type Kiosk {
@@ -47,6 +53,7 @@ pub type Kiosk {
   may_catch_up: Bool = false,
   paced_ms: BacklogMs = 0,     // how much longer the slow phones' latest turns will last them
   has_new_work: Bool = false,  // There's been a promise or a new speed since the link was filled.
+  answered: Size = 0,          // bytes of answers that the link's backlog has yet to make way for
 }
   // The plan has a promise for each download that needs the link, and has no others.
   claim every promise: Promise { @plan.queue.has(promise) == @lounge.is_owed(promise) }
@@ -167,7 +174,7 @@ pub fn Kiosk.resume(edit self, id: PassengerId, wish: Wish) {
 
   _ = @end_edition(id, edition.id)
   if wish.acknowledged == edition.size {
-    @lounge.tell(id, :done(edition.id))
+    @lounge.tell(id, :complete(edition.id))
   } else {
     @request(id, [wish])
   }
@@ -594,7 +601,7 @@ pub fn Kiosk.rebook(edit self, id: PassengerId, flight: Name, boarding: Boarding
   claim @lounge.passengers.get(id) is some(now)
     and now.flight == flight
     and now.boarding == (if flight == before.flight { before.boarding } else { boarding })
-    and @lounge.will_tell(id, :boarding(now.boarding))
+    and @lounge.will_tell(id, :booked(now.boarding))
 
   // Nobody else loses a promise, a place or a download.
   claim every promise in old @plan.queue { promise.passenger == id or @plan.queue.has(promise) }
@@ -610,9 +617,9 @@ pub fn Kiosk.rebook(edit self, id: PassengerId, flight: Name, boarding: Boarding
   }
 
   was = copy @lounge.passengers.at(id)
-  if flight == was.flight { return @lounge.tell(id, :boarding(was.boarding)) }
+  if flight == was.flight { return @lounge.tell(id, :booked(was.boarding)) }
 
-  @lounge.tell(id, :boarding(boarding))
+  @lounge.tell(id, :booked(boarding))
   if boarding.departure.leave_by() >= was.leave_by() {
     if not @change_flight(id, flight, boarding, none) { @postpone(id, flight, boarding) }
     return
@@ -826,7 +833,7 @@ fn Kiosk.hold_back_laggards(edit self) {
   claim every id: PassengerId { @lounge.is_fair_to(id, @plan.link) }
 
   link = @plan.link
-  due = @passengers_at_risk()
+  due = @passengers_at_risk(@lounge.outstanding())
     .filter(id => @lounge.passengers.at(id).has_kept_up_lately(link))
     .map(id => @lounge.passengers.at(id).place())
     .min()
@@ -836,8 +843,7 @@ fn Kiosk.hold_back_laggards(edit self) {
 
 // That includes those who have had their last turn, and whose last pieces are on their way, until
 // their time is up.
-fn Kiosk.passengers_at_risk(self) -> List<PassengerId> {
-  outstanding = @lounge.outstanding()
+fn Kiosk.passengers_at_risk(self, outstanding: Size) -> List<PassengerId> {
   link = @plan.link.at_worst(outstanding)
   finishing = @lounge.passengers.keys_where((_, each) => {
     each.outstanding() > 0
@@ -931,6 +937,7 @@ pub fn Kiosk.fill_link(edit self) {
   if is_early and not @has_new_work { return }
   ms = if is_early { @paced_ms } else { full_backlog_ms }
   @has_new_work = false
+  @make_way_for_answers(ms)
   @keep_shares(ms)
 
   while @plan.link.backlog < ms * speed {
@@ -958,6 +965,16 @@ pub fn Kiosk.fill_link(edit self) {
 
     @give_turns(at, count, ms)
   }
+}
+
+// Phones would seem to be falling behind if they were also given the time that answers have taken.
+fn Kiosk.make_way_for_answers(edit self, ms: BacklogMs) {
+  claim @has_filled(old self, ms)
+
+  bytes = min(@answered, ms * @plan.link.speed - @plan.link.backlog)
+  if bytes <= 0 { return }
+  @answered -= bytes
+  @plan.make_way_for(bytes)
 }
 
 // A slow phone that misses turns may still be drawing older bytes at its full speed. If its share
@@ -1163,6 +1180,24 @@ fn Kiosk.end_download(edit self, id: PassengerId, download: DownloadId) {
 
 // ## Output
 
+// Answers have taken this much of the link.
+pub fn Kiosk.note_answers(edit self, bytes: Size) {
+  @answered = if @has_promises() { @answered + bytes } else { 0 }
+}
+
+// The share of the link that answers may have for now. That includes half of what slow phones
+// leave.
+pub fn Kiosk.percent_for_answers(self) -> Size {
+  link = @plan.link
+  wanted =
+    @lounge.total(each => if each.is_idle(link.now) { 0 } else { each.receiver.speed_on(link) })
+  if wanted == 0 { return 100 }
+
+  is_easy = @passengers_at_risk(@lounge.outstanding() + spare_to_be_easy_ms * link.speed).is_empty()
+  least = if is_easy { easy_percent_for_answers } else { least_percent_for_answers }
+  max(least, 50 * (link.speed - wanted) / link.speed)
+}
+
 pub fn Kiosk.tell(edit self, id: PassengerId, notice: Notice) { @lounge.tell(id, notice) }
 
 pub fn Kiosk.take_to_wake(edit self) -> List<PassengerId> { @lounge.take_to_wake() }
@@ -1171,11 +1206,18 @@ pub fn Kiosk.has_notices(self, id: PassengerId) -> Bool {
   not @lounge.passengers.at(id).notices.is_empty()
 }
 
+pub fn Kiosk.has_promise_to_tell(self, id: PassengerId) -> Bool {
+  @lounge.passengers.at(id).notices.any(notice => notice is :promised(_))
+}
+
 pub fn Kiosk.take_notices(edit self, id: PassengerId) -> List<Notice> { @lounge.take_notices(id) }
 
-pub fn Kiosk.has_output(self, id: PassengerId) -> Bool { @lounge.has_output(id) }
+pub fn Kiosk.has_output(self, id: PassengerId, untold: [EditionId] = []) -> Bool {
+  @lounge.has_output(id, untold)
+}
 
-pub fn Kiosk.take_output(edit self, id: PassengerId) -> Output {
+// It gives no piece of the editions in `untold`.
+pub fn Kiosk.take_output(edit self, id: PassengerId, untold: [EditionId] = []) -> Output {
   // No piece is sent unless the link and the phone are both fast enough for it and the rest of its
   // file in time.
   claim if result.piece is some(piece) {
@@ -1189,5 +1231,5 @@ pub fn Kiosk.take_output(edit self, id: PassengerId) -> Output {
   claim every promise in old @plan.queue { promise.passenger == id or @plan.queue.has(promise) }
 
   @withdraw_hopeless(id)
-  @lounge.take_output(id, @plan.link)
+  @lounge.take_output(id, untold, @plan.link)
 }

@@ -1140,7 +1140,7 @@ test "naming the present flight, or someone else's rebooking, leaves a kept plac
   _ = kiosk.run_until(4, [ann, bo])  // She would now be in time behind the film.
   if each(false, true) {
     kiosk.rebook(ann, "KL20", leaving_at(30))
-    expect kiosk.take_output(ann).notices == [:boarding(leaving_at(30))]
+    expect kiosk.take_output(ann).notices == [:booked(leaving_at(30))]
   } else {
     expect kiosk.rebook_for(bo, each(20, 22)).is_empty()
   }
@@ -1210,6 +1210,28 @@ test "whatever the speeds and places, a rebooking keeps what the model does, and
   }
 
   kiosk.expect_in_time_for(times.max() else 0, ids, times)
+}
+
+// ## Answers
+
+test "answers have an idle link, half of what slow phones leave, and otherwise a small share" {
+  var kiosk = Kiosk.new(10_000, 0)
+  (leave_at, speed, percent) =
+    each((62, 10_000, 10), (60, 10_000, 1), (20, 1_000, 45), (20, 9_900, 1))
+  ann = kiosk.arrive_with_speed(leave_at, speed)
+  expect kiosk.percent_for_answers() == 100
+  kiosk.expect_promised(ann, [city_guide])
+  expect kiosk.percent_for_answers() == percent
+}
+
+test "the time that answers take comes out of what a promise can spare, and never withdraws it" {
+  var kiosk = Kiosk.new(1, 0)
+  ann = kiosk.arrive(5)
+  kiosk.note_answers(9_000)  // These had the link to themselves.
+  kiosk.expect_promised(ann, [wish("a", [4])])
+  (bytes, done_at) = each((500, 4_250), (3_000, 4_750))
+  kiosk.note_answers(bytes)
+  expect kiosk.run_until(5, [ann]) == ["{done_at} DONE a/4"]
 }
 
 // ## A full kiosk
@@ -1323,7 +1345,13 @@ fn Traveler.hear(edit self, notice: Notice, step: Step) {
       // Someone who keeps up only loses a promise by canceling it or by a change of gate.
       expect @has_stalled or reason is :canceled or (reason is :moved and step is :move(_, _))
     }
-    :welcome(_) | :boarding(_) | :speed(_) | :offer(_) | :refused(_, _) => {}
+    :welcome(_)
+      | :booked(_)
+      | :boarding(_)
+      | :complete(_)
+      | :speed(_)
+      | :offer(_)
+      | :refused(_, _) => {}
     :titles(_) | :editions(_) | :rejected(_) => panic("only the clerk says that")
   }
 }
@@ -1528,7 +1556,7 @@ fn Trial.play(edit self, event: Event) {
       @ledger.owed.retain(owed => owed.who != who)
       @kiosk.dismiss_holder_of("pass {who}")
       @ids[who] = @join(who)
-      @expect_told(who, [:welcome("pass {who}"), :boarding(@ledger.boardings[who])])
+      @expect_told(who, [:welcome("pass {who}"), :booked(@ledger.boardings[who])])
     }
     :move(moves) => @move(moves)
     :stall_or_wake(who) => @ledger.is_stalled[who] = not @ledger.is_stalled[who]

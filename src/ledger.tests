@@ -35,7 +35,13 @@ pub fn Ledger.hear(edit self, who: Who, notice: Notice) {
       @owed.push(Owed { who, edition, received: @resumes_at, acknowledged: @resumes_at })
     :done(edition) => if @find(who, edition) is some(at) { expect @owed.remove(at).left() == 0 }
     :withdrawn(edition, _) => _ = @owed.remove(@find(who, edition) else panic("it isn't owed"))
-    :welcome(_) | :boarding(_) | :speed(_) | :offer(_) | :refused(_, _) => {}
+    :welcome(_)
+      | :booked(_)
+      | :boarding(_)
+      | :complete(_)
+      | :speed(_)
+      | :offer(_)
+      | :refused(_, _) => {}
     :titles(_) | :editions(_) | :rejected(_) => panic("only the clerk says that")
   }
 }
@@ -94,7 +100,7 @@ pub fn Ledger.answers(self, who: Who, wishes: [Wish]) -> List<Notice> {
 
 fn Ledger.answer(edit self, who: Who, wish: Wish) -> Notice {
   wanted = wish.editions.first() else return :refused(wish.title, :missing)
-  if wish.acknowledged == wanted.size { return :done(wanted.id) }
+  if wish.acknowledged == wanted.size { return :complete(wanted.id) }
   if @owed.any(owed => owed.who == who and owed.edition.id.title == wish.title) {
     return :refused(wish.title, :duplicate)
   }

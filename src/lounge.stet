@@ -235,8 +235,10 @@ pub fn Passenger.first_unwritten_but(self, kept: [Download]) -> Download? {
   copy @downloads.first_where(download => download.unwritten() > 0 and not kept.has(download))
 }
 
-fn Passenger.next_to_send(self) -> Size? {
-  if @is_held_back { none } else { @downloads.find_where(download => download.has_piece()) }
+// `untold` has the editions whose promises the passenger has yet to be sent.
+fn Passenger.next_to_send(self, untold: [EditionId]) -> Size? {
+  if @is_held_back { return none }
+  @downloads.find_where(download => download.has_piece() and not untold.has(download.edition.id))
 }
 
 // Turns that were given before a lower speed are cut up too, or the phone's ACKs would be so far
@@ -382,7 +384,7 @@ pub fn Lounge.add(edit self, pass: Text, flight: Name, boarding: Boarding) -> Pa
   id = PassengerId(@last_id)
   @passengers.put(id, Passenger { pass, flight, boarding })
   @tell(id, :welcome(pass))
-  @tell(id, :boarding(boarding))
+  @tell(id, :booked(boarding))
   id
 }
 
@@ -832,20 +834,20 @@ pub fn Lounge.take_notices(edit self, id: PassengerId) -> List<Notice> {
   replace(edit @passengers.at_to_edit(id).notices, [])
 }
 
-pub fn Lounge.has_output(self, id: PassengerId) -> Bool {
+pub fn Lounge.has_output(self, id: PassengerId, untold: [EditionId]) -> Bool {
   passenger = @passengers.at(id)
-  not passenger.notices.is_empty() or passenger.next_to_send() is not none
+  not passenger.notices.is_empty() or passenger.next_to_send(untold) is not none
 }
 
 // There's one piece at most, so that a notice never waits behind more than that.
 pub data Output { notices: List<Notice>, piece: Piece? }
 
-pub fn Lounge.take_output(edit self, id: PassengerId, link: Link) -> Output {
+pub fn Lounge.take_output(edit self, id: PassengerId, untold: [EditionId], link: Link) -> Output {
   claim owe_the_same(self, old self)
 
   notices = @take_notices(id)
   edit passenger = @passengers.at_to_edit(id)
-  at = passenger.next_to_send() else return Output { notices, piece: none }
+  at = passenger.next_to_send(untold) else return Output { notices, piece: none }
   piece = passenger.downloads[at].take_piece(passenger.piece_size(link))
   passenger.queued += piece.size
   Output { notices, piece }

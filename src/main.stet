@@ -9,6 +9,7 @@ import tasks
 import server/config
 import server/listener
 import server/saved_state
+import ./airtime { Answers }
 import ./clerk { Requests }
 import ./hub { Hub }
 import ./library { Library }
@@ -31,7 +32,7 @@ fn run_listener(address: net.Address, setup: talk.Setup) {
     connection => talk.handle_connection(edit connection, setup),
     talk.send_goodbye,
     background: () => {
-      _ = tasks.all(hub.run_background, () => clerk.run(setup.library))
+      _ = tasks.all(hub.run_background, airtime.run, () => clerk.run(setup.library))
     },
   )
   if not has_listened { tasks.quit(1) }
@@ -46,6 +47,7 @@ fn main() {
 
   with saved_state.Store = database.open(),
       Hub = hub.new(options.link_speed),
+      Answers = airtime.Airtime(options.link_speed),
       Requests = clerk.Line() {
     database.upkeep().run(() => run_listener(options.listen, setup))
   }

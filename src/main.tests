@@ -256,7 +256,8 @@ test "a wish list arrives whole, at the link's speed" {
     expect ann.download_until("DONE film/sd", 12s)
     expect ann.has_heard("DONE guide/pdf")
     expect ann.file("guide/pdf") == guide and ann.file("film/sd") == film_sd
-    expect 10_700 <= checkpoint().at - start_ms <= 11_000
+    promises_ms = ann.heard[2..4].sum(line => line.size + 1)  // They share the link.
+    expect 10_700 <= checkpoint().at - start_ms - promises_ms <= 11_000
   })
 }
 
@@ -287,7 +288,7 @@ test "a passenger who stops acknowledging is told, and the next one finishes in 
 }
 
 test "a passenger who reads nothing for a minute, while there's something to send, is disconnected" {
-  with_airport(() => {
+  with_airport(link_speed: 100, () => {
     var ann = arrive("ann", 1h)
 
     // The answers are more than her connection holds.
@@ -985,7 +986,7 @@ fn Stranger.pester(self, end: MonotonicTime) -> Int {
 }
 
 fn expect_within_allowance(edit ann: Phone, strangers: [Stranger], meanwhile: concurrent fn()) {
-  end = Clock.monotonic() + 4.5s
+  end = Clock.monotonic() + 4s  // The film is still under way then.
   (_, sent, _) = tasks.all(
     () => {
       expect ann.download_until("DONE film/long", 6s)
@@ -995,14 +996,14 @@ fn expect_within_allowance(edit ann: Phone, strangers: [Stranger], meanwhile: co
     () => meanwhile(),
   )
 
-  expect sent.sum() <= allowance(4_500)
+  expect sent.sum() <= allowance(4_000)
 }
 
 test "strangers who keep asking take little of the link, and a newcomer is answered promptly" {
   with_tight_film(ann => {
     (request, lines) = each(("TITLES", 101), (refused_list, 20))
     expect_within_allowance(edit ann, List.filled(each(1, 5), Stranger { request, lines }), () => {
-      _ = tasks.sleep(3.5s)
+      _ = tasks.sleep(3s)
       var cy = Phone { connection: "cy" }
       cy.say("HELLO KL2\nTITLES")
       expect cy.listen_until("END", 500ms) and cy.heard.size == 103
@@ -1042,5 +1043,50 @@ test "whatever strangers ask, their answers keep to the allowance, and none is d
     })
 
     expect_within_allowance(edit ann, strangers, () => {})
+  })
+}
+
+// Eve has asked for so much that her answers have been waiting for two seconds.
+fn with_answers_waiting(scene: fn(edit Phone, edit Phone)) {
+  with_tight_film(ann => {
+    socket = dial()
+    var phones = [copy ann, Phone { connection: "eve", socket: socket.id() }]
+    set_flight("eve", 1h)
+    phones[1].say("HELLO eve\nWANT guide\n" + "TITLES\n".repeat(20).trim_end())
+    tasks.each(edit phones, (_, phone) => { _ = phone.download_until("BYE", 2s) })
+    expect phones[1].heard.count(line => line == "END") < 15
+    phones.edit_two(0, 1, (first, second) => scene(edit first, edit second))
+  })
+}
+
+test "news goes ahead of answers that are waiting, and those all follow once the link is free" {
+  with_answers_waiting((ann, eve) => {
+    set_flight("eve", 0s)
+    expect eve.listen_until("WITHDRAWN guide/pdf moved", 1ms)
+    expect eve.heard[eve.heard.size - 2..].has(send("desk", "SHOW eve"))
+
+    expect ann.download_until("DONE film/long", 4s)
+    _ = eve.listen_until("BYE", 500ms)
+    expect eve.heard.count(line => line == "END") == 20
+    expect eve.heard.count(line => line.starts_with("TITLE")) == 2_000
+  })
+}
+
+test "a change counts at once behind answers that are waiting, and its reply keeps its order" {
+  with_answers_waiting((ann, eve) => {
+    eve.say("REBOOK KL2")
+    set_flight("eve", 0s)
+    expect ann.download_until("DONE film/long", 4s)
+    expect eve.download_until("DONE guide/pdf", 1s)
+    expect eve.listen_until(send("desk", "SHOW KL2"), 1s)
+    expect eve.heard.count(line => line == "END") == 20 and not eve.has_heard("WITHDRAWN")
+  })
+}
+
+test "no piece comes before its promise, however long that has to wait" {
+  with_answers_waiting((ann, eve) => {
+    eve.say("WANT film/audio")
+    expect ann.ask("CANCEL film/long") == "WITHDRAWN film/long"
+    expect eve.download_until("DONE film/audio", 3s)
   })
 }

@@ -20,7 +20,8 @@ pub type Withdrawal =
 
 pub type Notice =
   | welcome(pass: Text)
-  | boarding(Boarding)
+  | booked(Boarding)    // the answer to HELLO or REBOOK
+  | boarding(Boarding)  // news of a change
   | speed(Speed)
   | titles(List<Name>)
   | editions(List<Edition>)
@@ -28,5 +29,6 @@ pub type Notice =
   | promised(Edition)
   | offer(Edition)
   | refused(title: Name, reason: Refusal)
+  | complete(EditionId)  // the answer to a RESUME that needs nothing more
   | done(EditionId)
   | withdrawn(edition: EditionId, reason: Withdrawal)

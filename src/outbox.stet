@@ -1,4 +1,6 @@
-// What a passenger has yet to be told, while their connection can't take it.
+// What a passenger has yet to be told. Answers stay in order and wait for airtime, and news goes
+// ahead of them.
+import ./library { EditionId }
 import ./notice { Notice }
 import ./protocol { PassengerCommand }
 
@@ -7,18 +9,95 @@ import ./protocol { PassengerCommand }
 const max_bytes_for_media = 32_000
 const max_notices = 256
 
-pub type Outbox { texts: List<Text> = [] }
+type Kind =
+  | welcome
+  | booking
+  | promise(EditionId)
+  | other_answer
+  | flight_news
+  | download_news(EditionId)
+
+// News can't be had just by asking for it.
+fn kind_of(notice: Notice) -> Kind {
+  match notice {
+    :welcome(_) => :welcome
+    :booked(_) => :booking
+    :promised(edition) => :promise(edition.id)
+    :speed(_) | :titles(_) | :editions(_) | :rejected(_) | :offer(_) | :refused(_, _) =>
+      :other_answer
+    :complete(_) | :withdrawn(_, :canceled) => :other_answer
+    :boarding(_) => :flight_news
+    :done(edition) | :withdrawn(edition, _) => :download_news(edition)
+  }
+}
+
+data Entry { kind: Kind, text: Text }
+
+fn Entry.is_answer(self) -> Bool { @kind is not :flight_news | :download_news(_) }
+
+// The size of as many of its first lines as fit in that many bytes.
+fn Entry.lines_within(self, bytes: Size) -> Size {
+  @text.bytes.first_items(bytes).find_last('\n').map(end => end + 1) else 0
+}
+
+pub type Outbox { entries: List<Entry> = [] }
 
 pub fn Outbox.new() -> Outbox { Outbox {} }
 
-pub fn Outbox.is_empty(self) -> Bool { @texts.is_empty() }
+pub fn Outbox.is_empty(self) -> Bool { @entries.is_empty() }
 
-pub fn Outbox.add(edit self, notices: [Notice]) { @texts.extend(notices.map(protocol.notice_line)) }
-
-pub fn Outbox.has_room_for(self, command: PassengerCommand?) -> Bool {
-  @texts.size < max_notices
-    and not (protocol.is_about_media(command)
-      and @texts.sum(text => text.size) >= max_bytes_for_media)
+pub fn Outbox.add(edit self, notices: [Notice]) {
+  for notice in notices {
+    @entries.push(Entry { kind: kind_of(notice), text: protocol.notice_line(notice) })
+  }
 }
 
-pub fn Outbox.take_all(edit self) -> Text { replace(edit @texts, []).join("") }
+pub fn Outbox.has_room_for(self, command: PassengerCommand?) -> Bool {
+  @entries.size < max_notices
+    and not (protocol.is_about_media(command)
+      and @entries.sum(entry => entry.text.size) >= max_bytes_for_media)
+}
+
+// The editions whose promises are still here, and whose pieces have to wait for those.
+pub fn Outbox.untold(self) -> List<EditionId> {
+  @entries.filter_map(entry => if entry.kind is :promise(edition) { copy edition } else { none })
+}
+
+// The size of the next lines of answers, up to `most`.
+pub fn Outbox.next_portion(self, most: Size) -> Size {
+  var bytes: Size = 0
+  for entry in @entries {
+    if not entry.is_answer() { continue }
+    size = entry.lines_within(most - bytes)
+    bytes += size
+    if size < entry.text.size { break }
+  }
+
+  bytes
+}
+
+// Returns the answers that this much airtime pays for, and the news.
+pub fn Outbox.take_out(edit self, airtime: Size) -> Text {
+  var text = "", left = airtime
+  for entry in replace(edit @entries, []) {
+    if entry.is_answer() {
+      size = if @is_empty() { entry.lines_within(left) } else { 0 }
+      text.add(entry.text[..size])
+      left -= size
+      if size < entry.text.size {
+        @entries.push(Entry { kind: entry.kind, text: entry.text[size..] })
+      }
+    } else if entry.kind is :download_news(edition) {
+      if @has(:promise(edition)) { @entries.push(entry) } else { text.add(entry.text) }
+    } else {
+      if not @has(:welcome) { text.add(entry.text) }
+
+      // An older time that's waiting mustn't be the last word.
+      if @has(:booking) { @entries.push(Entry { kind: :booking, text: entry.text }) }
+    }
+  }
+
+  text
+}
+
+fn Outbox.has(self, kind: Kind) -> Bool { @entries.any(entry => entry.kind == kind) }

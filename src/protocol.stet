@@ -118,7 +118,7 @@ pub fn boarding_line(boarding: Boarding) -> Text {
 pub fn notice_line(notice: Notice) -> Text {
   match notice {
     :welcome(pass) => "WELCOME {pass}\n"
-    :boarding(boarding) => boarding_line(boarding)
+    :booked(boarding) | :boarding(boarding) => boarding_line(boarding)
     :speed(speed) => "SPEED {speed}\n"
     :titles(titles) => titles_reply(titles)
     :editions(editions) => editions_reply(editions)
@@ -126,7 +126,7 @@ pub fn notice_line(notice: Notice) -> Text {
     :promised(edition) => "PROMISED {edition.id} {edition.size} {edition.version}\n"
     :offer(edition) => "OFFER {edition.id} {edition.size}\n"
     :refused(title, reason) => "REFUSED {title} {reason.name}\n"
-    :done(edition) => "DONE {edition}\n"
+    :complete(edition) | :done(edition) => "DONE {edition}\n"
     :withdrawn(edition, reason) => "WITHDRAWN {edition} {reason.name}\n"
   }
 }

@@ -5,6 +5,7 @@ import codec
 import net
 import tasks
 import server/listener
+import ./airtime { Asker }
 import ./clerk { Request, Requests }
 import ./hub
 import ./kiosk { Kiosk }
@@ -16,21 +17,17 @@ import ./promise { PassengerId }
 import ./protocol
 import ./rejection { Rejection }
 import ./timetable { database }
-
-// A passenger who reads nothing for this long, while there's something to send, is disconnected.
-pub const longest_pause = 60s
+import ./writer { Writer }
 
 // However the connection ends, this is dropped, and the passenger's promises end with it.
 unique type Visit {
   id: PassengerId,
-  socket: net.ConnId,
   acks_due: Size = 0,     // Each piece earns one ACK that doesn't have to wait for the clerk.
   next: Request? = none,  // It has been read, and can't join the line yet.
   has_stopped_sending: Bool = false,
   outbox: Outbox = Outbox(),
-  message: List<u8> = [],   // what's being written
-  written: Size = 0,        // of that
-  moved_at: MonotonicTime,  // when some of it last was
+  asker: Asker,
+  writer: Writer,
 } cleanup leave(id)
 
 fn leave(id: PassengerId) {
@@ -56,12 +53,12 @@ pub fn serve(
     kiosk.join(pass, flight, boarding)
   })
 
-  var visit = Visit { id, socket: connection.socket, moved_at: Clock.monotonic() }
+  var visit = Visit { id, asker: Asker(hub.output_key(id)), writer: Writer(connection.socket) }
   connection.idle_timeout = forever  // A passenger has nothing to say until their turn comes.
   loop {
     take_turn(edit connection, library, edit visit) catch e {
       match e {
-        hub.Gone(_) => return connection.send(concat([visit.unwritten(), "BYE replaced\n"]))
+        hub.Gone(_) => return connection.send(concat([visit.writer.unwritten(), "BYE replaced\n"]))
         listener.EndReason(reason) => fail reason
       }
     }
@@ -105,9 +102,16 @@ fn take_turn(edit connection: listener.Connection, library: Library, edit visit:
 
 // Returns none if there may be something else to do first.
 fn read_line(edit connection: listener.Connection, edit visit: Visit) -> List<u8>? {
-  (key, watch) = (hub.output_key(visit.id), visit.watch())
-  if not visit.is_full() {
-    return connection.read_line_or(protocol.max_line_size, key, () => watch.is_due())
+  key = hub.output_key(visit.id)
+  if not visit.writer.is_full() {
+    if visit.is_backed_up() {
+      timeout = visit.writer.time_to_retry()
+      if connection.wait_for_input_or(key, timeout, () => visit.is_due()) is not :input {
+        return none
+      }
+    }
+
+    return connection.read_line_or(protocol.max_line_size, key, () => visit.is_due())
   }
 
   // Any other end of the input, or a line that's too long, is left until there's room to write.
@@ -127,42 +131,48 @@ fn send_until_answered(edit connection: listener.Connection, library: Library, e
   loop {
     is_answered = not Requests.has(visit.id)
     send_output(edit connection, library, edit visit)
-    if is_answered and visit.outbox.is_empty() and not visit.is_full() { return }
+    if is_answered and visit.outbox.is_empty() and not visit.writer.is_full() { return }
     if is_answered or Requests.has(visit.id) { wait(edit connection, visit, reads: false) }
   }
 }
 
 // ## Waiting
 
-// What a connection waits for, apart from its socket.
-data Watch { id: PassengerId, socket: net.ConnId, unwritten: Size }
-
-fn Visit.watch(self) -> Watch {
-  Watch { id: @id, socket: @socket, unwritten: @unwritten().size }
+// Whether there's something to do, apart from reading a line or writing more of a message.
+fn Visit.is_due(self) -> Bool {
+  is_full = @writer.is_full()
+  hub.has_news(@id, @writer.queued(), not is_full, @outbox.untold())
+    or (not is_full
+      and (if @asker.is_waiting { @asker.is_granted() } else { @may_ask_for_airtime() }))
 }
 
-fn Watch.is_due(self) -> Bool {
-  hub.has_news(@id, queued_in(@socket) + @unwritten, wants_piece: @unwritten == 0)
+fn Visit.may_ask_for_airtime(self) -> Bool {
+  not @outbox.is_empty() and @writer.has_room_for_answers()
 }
 
-fn Watch.is_due_or_answered(self, was_in_line: Bool) -> Bool {
-  @is_due() or (was_in_line and not Requests.has(@id))
+// Whether answers are waiting for the passenger to read earlier ones.
+fn Visit.is_backed_up(self) -> Bool {
+  not @outbox.is_empty() and not @writer.has_room_for_answers()
 }
 
 fn wait(edit connection: listener.Connection, visit: Visit, reads: Bool) {
-  (key, watch, socket) = (hub.output_key(visit.id), visit.watch(), visit.socket)
-  was_in_line = Requests.has(watch.id)
-  if not visit.is_full() {
-    _ = connection.wait_for(key, forever, () => watch.is_due_or_answered(was_in_line))
+  (id, key, socket) = (visit.id, hub.output_key(visit.id), connection.socket)
+  was_in_line = Requests.has(id)
+  if not visit.writer.is_full() {
+    timeout = if visit.is_backed_up() { visit.writer.time_to_retry() } else { forever }
+    _ = connection.wait_for(
+      key,
+      timeout,
+      () => visit.is_due() or (was_in_line and not Requests.has(id)),
+    )
     return
   }
 
-  // A little room doesn't end this wait, so the write is tried each second.
   to_read: List<net.ConnId> = if reads { [socket] } else { [] }
-  tasks.limit_waits(1s, () => if was_in_line {
+  tasks.limit_waits(visit.writer.time_to_retry(), () => if was_in_line {
     _ = tasks.race(
       () => Net.wait_for_any(to_read, [socket]),
-      () => key.wait_until(forever, () => watch.is_due_or_answered(true)),
+      () => key.wait_until(forever, () => not Requests.has(id)),
     )
   } else {
     _ = Net.wait_for_any(to_read, [socket])
@@ -173,52 +183,41 @@ fn wait(edit connection: listener.Connection, visit: Visit, reads: Bool) {
 
 // ## Writing
 
-fn Visit.unwritten(self) -> [u8] { @message[@written..] }
-
-fn Visit.is_full(self) -> Bool { @written < @message.size }
-
-// `Connection.send` would read nothing while it waited for room, which can be as long as a pause.
-fn Visit.write(edit self) {
-  if not @is_full() { return }
-  :sent(count) = Net.write_some(@socket, @unwritten()) else fail listener.EndReason.aborted
-  @written += count
-  if count > 0 { @moved_at = Clock.monotonic() }
-  if Clock.monotonic() - @moved_at >= longest_pause { fail listener.EndReason.aborted }
-  if not @is_full() { @begin([]) }
-}
-
-fn Visit.begin(edit self, take message: List<u8>) {
-  @message = message
-  @written = 0
-  @moved_at = Clock.monotonic()
-}
-
 fn send_output(edit connection: listener.Connection, library: Library, edit visit: Visit) {
-  id = visit.id
-  visit.write()
-  (queued, is_full) = (queued_in(visit.socket) + visit.unwritten().size, visit.is_full())
-  var piece = List<u8>()
-  if hub.has_news(id, queued, wants_piece: not is_full) {
-    output = hub.change_for(id, kiosk => {
-      kiosk.note_queue(id, queued)
-      if is_full {
-        Output { notices: kiosk.take_notices(id), piece: none }
-      } else {
-        kiosk.take_output(id)
-      }
-    })
+  visit.writer.write()
+  piece = take_output(library, edit visit) else []
+  if visit.writer.is_full() { return }
 
-    visit.outbox.add(output.notices)
-    if output.piece is some(next) {
-      piece = read_piece(library, id, next) else []
-      visit.acks_due += 1
-    }
+  portion = if visit.may_ask_for_airtime() {
+    visit.outbox.next_portion(airtime.max_portion)
+  } else {
+    0
   }
 
-  if is_full { return }
-  visit.begin(concat([visit.outbox.take_all(), piece]))
-  visit.write()
-  if not visit.is_full() { connection.mark_idle() }
+  granted = visit.asker.draw(portion)
+  lines = visit.outbox.take_out(granted)
+  visit.writer.begin(concat([lines, piece]), min(granted, lines.size))
+  if not visit.writer.is_full() { connection.mark_idle() }
+}
+
+// Moves the kiosk's notices to the outbox, and returns the next piece if it can be written.
+fn take_output(library: Library, edit visit: Visit) -> List<u8>? {
+  (id, queued, is_full) = (visit.id, visit.writer.queued(), visit.writer.is_full())
+  untold = visit.outbox.untold()
+  if not hub.has_news(id, queued, not is_full, untold) { return none }
+  output = hub.change_for(id, kiosk => {
+    kiosk.note_queue(id, queued)
+    if is_full or kiosk.has_promise_to_tell(id) {
+      Output { notices: kiosk.take_notices(id), piece: none }
+    } else {
+      kiosk.take_output(id, untold)
+    }
+  })
+
+  visit.outbox.add(output.notices)
+  message = try read_piece(library, id, try output.piece)
+  visit.acks_due += 1
+  message
 }
 
 // Returns none if the download had to be withdrawn.
@@ -236,6 +235,3 @@ fn read_piece(library: Library, id: PassengerId, piece: Piece) -> List<u8>? {
 
   protocol.piece_message(piece, try bytes)
 }
-
-// The bytes that have been written, and that the system has yet to get across the link.
-fn queued_in(socket: net.ConnId) -> Size { Net.unacked_bytes(socket) }

@@ -8,10 +8,11 @@ import ./protocol
 import ./rejection { Rejection }
 import ./session
 import ./staff
+import ./writer
 
 pub const options: listener.Options = listener.Options {
   read_timeout: 60s,
-  write_timeout: session.longest_pause,
+  write_timeout: writer.longest_pause,
   shutdown_timeout: 4s,
   memory_per_connection: 160 << 10,  // A piece is held twice while it's being sent.
 }
