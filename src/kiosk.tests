@@ -736,6 +736,8 @@ fn Kiosk.slow_down_midway(edit self, wishes: [Wish], speed: Speed) -> List<Reade
 fn Kiosk.hurry_first(edit self, edit readers: List<Reader>, times: [Int]) -> List<Text> {
   _ = @run_readers(edit readers, 3)
   @move([(readers[0].id, times[0])])
+  told = @lounge.passengers.at(readers[0].id).notices
+  expect told.first_where(notice => notice is :boarding(_) | :withdrawn(_, _)) is some(:boarding(_))
   lost = readers
     .flat_map(reader => @lounge.passengers.at(reader.id).notices)
     .filter(notice => notice is :withdrawn(_, _))

@@ -590,11 +590,19 @@ pub fn Lounge.follow_timetable(
     edit passenger = @passengers.at_to_edit(id)
     passenger.kept_place = passenger.place_to_keep(boarding.departure)
     passenger.boarding = boarding
-    @tell(id, :boarding(boarding))
+    @announce(id, boarding)
     departures[id] = boarding.departure
   }
 
   departures
+}
+
+// The new time goes ahead of the withdrawals that it has already caused.
+fn Lounge.announce(edit self, id: PassengerId, boarding: Boarding) {
+  edit notices = @passengers.at_to_edit(id).notices
+  last = notices.find_last_where(notice => notice is not :withdrawn(_, :moved))
+  notices.insert(last.map(at => at + 1) else 0, :boarding(boarding))
+  @to_wake.push(id)
 }
 
 pub fn Lounge.has_kept_places(self) -> Bool {
