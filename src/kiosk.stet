@@ -1185,14 +1185,12 @@ pub fn Kiosk.note_answers(edit self, bytes: Size) {
   @answered = if @has_promises() { @answered + bytes } else { 0 }
 }
 
-// The share of the link that answers may have for now. That includes half of what slow phones
-// leave.
+// The share of the link that answers may have for now. They only get half of what the phones leave,
+// or they'd pile up on a link that's a little slower than it's said to be.
 pub fn Kiosk.percent_for_answers(self) -> Size {
   link = @plan.link
   wanted =
     @lounge.total(each => if each.is_idle(link.now) { 0 } else { each.receiver.speed_on(link) })
-  if wanted == 0 { return 100 }
-
   is_easy = @passengers_at_risk(@lounge.outstanding() + spare_to_be_easy_ms * link.speed).is_empty()
   least = if is_easy { easy_percent_for_answers } else { least_percent_for_answers }
   max(least, 50 * (link.speed - wanted) / link.speed)

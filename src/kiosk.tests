@@ -1216,12 +1216,12 @@ test "whatever the speeds and places, a rebooking keeps what the model does, and
 
 // ## Answers
 
-test "answers have an idle link, half of what slow phones leave, and otherwise a small share" {
+test "answers have half of what phones leave of the link, and otherwise a small share" {
   var kiosk = Kiosk.new(10_000, 0)
   (leave_at, speed, percent) =
     each((62, 10_000, 10), (60, 10_000, 1), (20, 1_000, 45), (20, 9_900, 1))
   ann = kiosk.arrive_with_speed(leave_at, speed)
-  expect kiosk.percent_for_answers() == 100
+  expect kiosk.percent_for_answers() == 50
   kiosk.expect_promised(ann, [city_guide])
   expect kiosk.percent_for_answers() == percent
 }
