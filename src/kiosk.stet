@@ -182,6 +182,17 @@ pub fn Kiosk.resume(edit self, id: PassengerId, wish: Wish) {
 
 fn Kiosk.resume_in_place(edit self, id: PassengerId, edition: Edition, acknowledged: Size) -> Bool {
   proved require acknowledged < edition.size
+  claim @plan.link == old @plan.link
+  claim if result {
+    @is_getting(id, edition, acknowledged)
+  } else {
+    @plan == old @plan
+      and @lounge.passengers.at(id).downloads == (old @lounge).passengers.at(id).downloads
+  }
+
+  claim every promise in old @plan.queue {
+    (old self).is_for(promise, id, edition.id) or @plan.queue.has(promise)
+  }
 
   passenger = @lounge.passengers.at(id)
   at = passenger.find(edition.id) else return false
@@ -804,9 +815,18 @@ fn Kiosk.take_back_turns(edit self) {
     and lounge.tells_of_losses(@lounge, old @lounge, :behind)
 
   for id in @lounge.passengers.keys_where((_, each) => each.is_kept_waiting()) {
+    invariant lounge.keeps_news(@lounge, old @lounge)
+      and lounge.tells_of_losses(@lounge, old @lounge, :behind)
+
     for at in reverse 0..@lounge.passengers.at(id).downloads.size {
+      invariant lounge.keeps_news(@lounge, old @lounge)
+        and lounge.tells_of_losses(@lounge, old @lounge, :behind)
+
       download = copy @lounge.passengers.at(id).downloads[at]
-      if download.has_piece() { @put_back_in_line(id, download) }
+      if not download.has_piece() { continue }
+      spec before = @lounge
+      @put_back_in_line(id, download)
+      proof lounge.losses_add_up(old @lounge, before, @lounge, :behind)
     }
   }
 }

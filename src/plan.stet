@@ -178,7 +178,10 @@ pub fn Plan.admit(edit self, promise: Promise, outstanding: Outstanding) -> Bool
 // Where a download that's under way stands. If it has had its last turn, that's just ahead of a
 // slow phone's others, or else ahead of those with its place that were promised after it.
 fn place_held_by(link: Link, queue: [Promise], promise: Promise) -> Size {
+  proved require is_lined_up(link, queue) and every other in queue { agree(other, promise) }
   claim result <= queue.size
+  claim (result < queue.size and queue[result].download == promise.download)
+    or can_go_before(link, queue, promise, result)
 
   if queue.find_where(other => other.download == promise.download) is some(at) { return at }
   if queue.find_where(other => goes_with(link, other, promise)) is some(at) { return at }
@@ -206,7 +209,13 @@ pub fn Plan.renew(edit self, promise: Promise, outstanding: Outstanding) -> Bool
 
   at = place_held_by(@link, @queue, promise)
   var queue = @queue.filter(other => other.download != promise.download)
+  proof renewal_is_lined_up(@link, @queue, promise, at)
   queue.insert(at, promise)
+  prove queue == renewed and queue[..at] == @queue[..at]
+  prove queue.count(other => other.download == promise.download) == 1
+  prove has_no_repeats(queue)
+  proof timing.front_is_on_time(@link, @queue[..at], @queue[at..])
+  proof checking_the_rest_is_enough(@link, queue, at, outstanding)
   if not check_on_time_from(@link, queue, at, outstanding) { return false }
   @queue = Frozen.of(queue)
   true

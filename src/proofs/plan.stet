@@ -57,6 +57,71 @@ proof fn admission_is_lined_up(link: Link, queue: [Promise], promise: Promise, p
   insertion_is_lined_up(link, front, own, queue[place..], promise)
 }
 
+// The download has no promise. A new one at `at` is in order, parts no slow phone's promises, and
+// stands just ahead of any others of its own slow phone's.
+spec fn can_go_before(link: Link, queue: [Promise], promise: Promise, at: Int) -> Bool {
+  0 <= at <= queue.size
+    and (every each in queue { each.download != promise.download })
+    and (every i in 0..at {
+      queue[i].place() <= promise.place() and not goes_with(link, queue[i], promise)
+    })
+    and (every k in at..queue.size { promise.place() <= queue[k].place() })
+    and (every k in at..queue.size {
+      not goes_with(link, queue[k], promise) or goes_with(link, queue[at], promise)
+    })
+    and every k in at..queue.size {
+      every i in 0..at { not goes_with(link, queue[i], queue[k]) }
+    }
+}
+
+proof fn renewal_is_lined_up(link: Link, queue: [Promise], promise: Promise, at: Int) {
+  require is_lined_up(link, queue) and has_no_repeats(queue) and 0 <= at <= queue.size
+  require every other in queue {
+    agree(other, promise)
+      and (other.download != promise.download or other.passenger == promise.passenger)
+  }
+
+  require (at < queue.size and queue[at].download == promise.download)
+    or can_go_before(link, queue, promise, at)
+
+  spec others = queue.filter(other => other.download != promise.download)
+  claim at <= others.size and others[..at] == queue[..at]
+  claim is_lined_up(link, others[..at] + [promise] + others[at..])
+
+  if at < queue.size and queue[at].download == promise.download {
+    removing_the_only_promise(queue, at)
+    prove others[..at] == queue[..at] and others[at..] == queue[at + 1..]
+    replacement_is_lined_up(link, queue, promise, at)
+  } else {
+    filter_all(queue, other => other.download != promise.download)
+    going_before_is_lined_up(link, queue, promise, at)
+  }
+}
+
+proof fn replacement_is_lined_up(link: Link, queue: [Promise], promise: Promise, at: Int) {
+  require is_lined_up(link, queue) and 0 <= at < queue.size
+  require queue[at].passenger == promise.passenger and agree(queue[at], promise)
+
+  spec after = queue[..at] + [promise] + queue[at + 1..]
+  claim is_lined_up(link, after)
+
+  prove every i in 0..after.size {
+    after[i].passenger == queue[i].passenger and agree(after[i], queue[i])
+  }
+}
+
+proof fn going_before_is_lined_up(link: Link, queue: [Promise], promise: Promise, at: Int) {
+  require is_lined_up(link, queue) and every other in queue { agree(other, promise) }
+  require can_go_before(link, queue, promise, at)
+
+  spec after = queue[..at] + [promise] + queue[at..]
+  claim is_lined_up(link, after)
+
+  prove every i in 0..after.size {
+    after[i] == if i < at { queue[i] } else if i == at { promise } else { queue[i - 1] }
+  }
+}
+
 // If the front of a queue is on time, only the rest has to be checked.
 proof fn checking_the_rest_is_enough(
   link: Link,
