@@ -35,7 +35,7 @@
 - Earlier wishes in a list get the first pick of the link's time. An offer is the largest smaller edition that fits.
 - A later wish for a title that has only been offered is answered as if that offer hadn't been made. A promise or a new offer replaces it and frees its room, and a refusal leaves it standing.
 - The offers that stand at the end of a reply fit together, but they reserve nothing, so accepting one is a new request. An offer may keep out a later wish for another title.
-- Passengers' requests are carried out in at most about half of the server's time, so a flood of them delays answers and not downloads. Those about media have a line of their own. One `ACK` for each piece skips both lines. A passenger who sends a second request before the first is carried out holds up their own later `ACK`s.
+- Passengers' requests are carried out in at most about half of the server's time, so a flood of them delays answers and not downloads. Those about media have a line of their own. One `ACK` for each piece skips both lines. A passenger with 256 requests, or 16 kB of them, yet to be carried out holds up their own later `ACK`s.
 - Half of the time for answers is reserved for connections that ask now and then, shortest answer first. The rest goes to everyone in turn, 4 kB at a time. A connection asks now and then until its answers have spent a second longer waiting than not, and does so again within two seconds of its last.
 - A request is carried out even while earlier answers wait, so a promise's time runs while its `PROMISED` waits. Its pieces and its withdrawal wait with it. News of a flight that overtakes a `REBOOK`'s reply is repeated after it.
 - A connection is written no more answers while 8 kB of them are undelivered.

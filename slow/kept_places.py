@@ -13,7 +13,7 @@ import time
 sys.dont_write_bytecode = True
 sys.path.insert(0, os.path.join(os.path.dirname(os.path.abspath(__file__)), "..", "test"))
 from kiosk import MAX_DOWNLOADS, MAX_PASSENGERS, Client, open_media, run_against_server, set_flight
-from slow_phones import keep_up, until_heard
+from slow_phones import keep_up, read_promises, until_heard
 
 
 async def check_kept_places(desk):
@@ -31,10 +31,10 @@ async def check_kept_places(desk):
     passengers = crowd + [await Client.connect("HELLO KL8")]
     for passenger in passengers:
         passenger.heard = []
-    readers = [asyncio.create_task(keep_up(passenger)) for passenger in passengers]
     for passenger in crowd:
         passenger.say("SPEED 10\nWANT " + " ".join(titles))
-    await until_heard(crowd, "PROMISED", len(crowd) * MAX_DOWNLOADS)
+        await read_promises(passenger)
+    readers = [asyncio.create_task(keep_up(passenger)) for passenger in passengers]
     passengers[-1].say("WANT epic saga")
     await until_heard(passengers[-1:], "PROMISED", 2)
 

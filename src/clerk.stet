@@ -83,7 +83,7 @@ fn answer(library: Library, request: Request) {
   }
 }
 
-pub fn reject(id: PassengerId, reason: Rejection) {
+fn reject(id: PassengerId, reason: Rejection) {
   hub.change(kiosk => if kiosk.has(id) { kiosk.tell(id, :rejected(reason)) })
 }
 

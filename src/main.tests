@@ -1090,3 +1090,11 @@ test "no piece comes before its promise, however long that has to wait" {
     expect eve.download_until("DONE film/audio", 3s)
   })
 }
+
+test "a passenger's own waiting answers don't hold up their ACKs" {
+  with_tight_film(ann => {
+    ann.say("TITLES\n".repeat(100).trim_end())
+    expect ann.download_until("DONE film/long", 6s)
+    expect Moment.from_ms(checkpoint().at) <= ann.leave_by()
+  })
+}

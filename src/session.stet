@@ -9,7 +9,7 @@ import ./airtime { Asker }
 import ./clerk { Request, Requests }
 import ./hub
 import ./kiosk { Kiosk }
-import ./library { Library, Piece }
+import ./library { EditionId, Library, Piece }
 import ./lounge { Output }
 import ./name { Name }
 import ./outbox { Outbox }
@@ -19,11 +19,15 @@ import ./rejection { Rejection }
 import ./timetable { database }
 import ./writer { Writer }
 
+// This many requests are read ahead, up to that many bytes, so that ACKs aren't stuck behind them.
+const max_read_ahead = 256
+const max_bytes_ahead = 16_000
+
 // However the connection ends, this is dropped, and the passenger's promises end with it.
 unique type Visit {
   id: PassengerId,
-  acks_due: Size = 0,     // Each piece earns one ACK that doesn't have to wait for the clerk.
-  next: Request? = none,  // It has been read, and can't join the line yet.
+  acks_due: Size = 0,  // Each piece earns one ACK that doesn't have to wait for the clerk.
+  read_ahead: List<(Request, Size)> = [],  // These have yet to join the line. Each has its size.
   has_stopped_sending: Bool = false,
   outbox: Outbox = Outbox(),
   asker: Asker,
@@ -69,16 +73,8 @@ pub fn serve(
 fn take_turn(edit connection: listener.Connection, library: Library, edit visit: Visit) {
   id = visit.id
   send_output(edit connection, library, edit visit)
-
-  // A passenger has one place in the line, however many requests they've sent.
-  if visit.next is some(request) {
-    if Requests.has(id) or not visit.outbox.has_room_for(request.command) {
-      return wait(edit connection, visit, reads: false)
-    }
-
-    Requests.add(request)
-    visit.next = none
-  }
+  visit.pass_on_request()
+  if not visit.may_read_ahead() { return wait(edit connection, visit, reads: false) }
 
   input = read_line(edit connection, edit visit) catch reason {
     // The passenger may still be listening for the answer to their last request.
@@ -89,15 +85,38 @@ fn take_turn(edit connection: listener.Connection, library: Library, edit visit:
     fail reason
   }
 
-  command = protocol.parse_passenger_command(input else return)
+  line = input else return
+  command = protocol.parse_passenger_command(line)
   if command is some(:acknowledge(edition, bytes)) and visit.acks_due > 0 {
     visit.acks_due -= 1
-    hub.change_for(id, kiosk => kiosk.acknowledge(id, edition, bytes)) catch Rejection(reason) {
-      clerk.reject(id, reason)
-    }
-  } else {
-    visit.next = Request { passenger: id, command }
+    if try_acknowledge(id, edition, bytes) { return }
   }
+
+  visit.read_ahead.push((Request { passenger: id, command }, line.size))
+}
+
+// An ACK that's rejected has to wait its turn for the answer.
+fn try_acknowledge(id: PassengerId, edition: EditionId, bytes: Size) -> Bool {
+  hub.change_for(id, kiosk => kiosk.acknowledge(id, edition, bytes)) catch Rejection(_) {
+    return false
+  }
+
+  true
+}
+
+fn Visit.may_read_ahead(self) -> Bool {
+  @read_ahead.size < max_read_ahead and @read_ahead.sum(((_, size)) => size) < max_bytes_ahead
+}
+
+// A passenger has one place in the line, however many requests they've sent.
+fn Visit.can_pass_on_request(self) -> Bool {
+  @read_ahead.first() is some((request, _))
+    and @outbox.has_room_for(request.command)
+    and not Requests.has(@id)
+}
+
+fn Visit.pass_on_request(edit self) {
+  if @can_pass_on_request() { Requests.add(@read_ahead.remove(0).0) }
 }
 
 // Returns none if there may be something else to do first.
@@ -126,13 +145,16 @@ fn read_line(edit connection: listener.Connection, edit visit: Visit) -> List<u8
   none
 }
 
-// Returns once the passenger has no request in line, and has been sent the answer to the last.
+// Returns once the passenger has been sent the answer to their last request.
 fn send_until_answered(edit connection: listener.Connection, library: Library, edit visit: Visit) {
   loop {
-    is_answered = not Requests.has(visit.id)
+    is_answered = visit.read_ahead.is_empty() and not Requests.has(visit.id)
     send_output(edit connection, library, edit visit)
+    visit.pass_on_request()
     if is_answered and visit.outbox.is_empty() and not visit.writer.is_full() { return }
-    if is_answered or Requests.has(visit.id) { wait(edit connection, visit, reads: false) }
+    if is_answered or not visit.read_ahead.is_empty() or Requests.has(visit.id) {
+      wait(edit connection, visit, reads: false)
+    }
   }
 }
 
@@ -142,6 +164,7 @@ fn send_until_answered(edit connection: listener.Connection, library: Library, e
 fn Visit.is_due(self) -> Bool {
   is_full = @writer.is_full()
   hub.has_news(@id, @writer.queued(), not is_full, @outbox.untold())
+    or @can_pass_on_request()
     or (not is_full
       and (if @asker.is_waiting { @asker.is_granted() } else { @may_ask_for_airtime() }))
 }
@@ -168,6 +191,7 @@ fn wait(edit connection: listener.Connection, visit: Visit, reads: Bool) {
     return
   }
 
+  if visit.can_pass_on_request() { return }
   to_read: List<net.ConnId> = if reads { [socket] } else { [] }
   tasks.limit_waits(visit.writer.time_to_retry(), () => if was_in_line {
     _ = tasks.race(
