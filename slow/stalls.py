@@ -149,12 +149,14 @@ async def moved_after_stalls(kiosk):
 
 async def canceled_while_asleep(kiosk):
     """Room is kept for the pieces in a connection until they've been read, with no ACK."""
-    [ann] = await kiosk.films_asleep(1)
-    ann.writer.write(b"CANCEL film/pdf\n")
-    ann.writer.write = lambda _: None
+    sleepers = await kiosk.films_asleep(10)  # One connection holds less than the guide can spare.
+    for phone in sleepers:
+        phone.writer.write(b"CANCEL film/pdf\n")
+        phone.writer.write = lambda _: None
     await asyncio.sleep(0.2)
     assert (await kiosk.ask("guide", 5.1)).answer == ["REFUSED", "guide", "time"]
-    assert await ann.download() == ["WITHDRAWN", "film/pdf", "canceled"]
+    for phone in sleepers:
+        assert await phone.download() == ["WITHDRAWN", "film/pdf", "canceled"]
     await asyncio.sleep(0.2)
     assert (await kiosk.ask("guide", 5.1)).answer[0] == "PROMISED"
     return "refused, then promised"
