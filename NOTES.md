@@ -2,7 +2,7 @@
 
 ## Open questions
 
-- Does "as many as there is time for" after a `REBOOK` mean only the time that a wish could have? For now it does, since rules 1 and 7 come first. So a rebooking to an earlier flight keeps room for stalled phones, and leaves others their kept places, though staff moving that flight would do neither and might save a download.
+- Is 1% of the link, and 0.1 s more, the right allowance for answers? For now it is. A smaller one would protect long, tight promises better, and keep newcomers waiting longer beside them.
 
 ## Rules that must always hold
 
@@ -36,7 +36,7 @@
 - A later wish for a title that has only been offered is answered as if that offer hadn't been made. A promise or a new offer replaces it and frees its room, and a refusal leaves it standing.
 - The offers that stand at the end of a reply fit together, but they reserve nothing, so accepting one is a new request. An offer may keep out a later wish for another title.
 - Passengers' requests are carried out in at most about half of the server's time, so a flood of them delays answers and not downloads. Those about media have a line of their own. One `ACK` for each piece skips both lines. A passenger with 256 requests, or 16 kB of them, yet to be carried out holds up their own later `ACK`s.
-- Half of the time for answers is reserved for connections that ask now and then, shortest answer first. The rest goes to everyone in turn, 4 kB at a time. A connection asks now and then until its answers have spent a second longer waiting than not, and does so again within two seconds of its last.
+- Half of the time for answers is reserved for connections that ask now and then, shortest answer first. The rest goes to everyone in turn, 4 kB at a time. A connection asks now and then until its answers have spent a second longer waiting than not, and counts so again after a quiet second or two.
 - A request is carried out even while earlier answers wait, so a promise's time runs while its `PROMISED` waits. Its pieces and its withdrawal wait with it. News of a flight that overtakes a `REBOOK`'s reply is repeated after it.
 - A connection is written no more answers while 8 kB of them are undelivered.
 - When staff make a passenger leave earlier, a download of theirs goes first if their speed couldn't send the rest in time, counting the pieces that their device has yet to take.
@@ -47,6 +47,7 @@
 - A further wish goes just after the passenger's last promise at a kept place, even if others have that same time. If none is left, it goes after those others.
 - A kept place outlasts a `RESUME`, a `CANCEL` or a withdrawal. Someone with no download when they're delayed has none to keep.
 - When staff move a flight earlier, kept places are given up if that saves a promise.
+- A rebooking has only the time that a wish could have. So one to an earlier flight keeps room for stalled phones, and leaves others their kept places, though staff moving that flight would do neither.
 - Of a rebooked passenger's downloads with equally much left to write, the newest goes first.
 - A passenger who rebooks to a later flight, and stands by its time to leave, goes ahead of others who have just that time. One who moves forward goes after them.
 - A gate change keeps no room for stalled phones, since the fewest withdrawals come first. What's been written to them can still cost a moved promise the time that README.md gives.
