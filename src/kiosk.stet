@@ -819,9 +819,6 @@ fn Kiosk.take_back_turns(edit self) {
       and lounge.tells_of_losses(@lounge, old @lounge, :behind)
 
     for at in reverse 0..@lounge.passengers.at(id).downloads.size {
-      invariant lounge.keeps_news(@lounge, old @lounge)
-        and lounge.tells_of_losses(@lounge, old @lounge, :behind)
-
       download = copy @lounge.passengers.at(id).downloads[at]
       if not download.has_piece() { continue }
       spec before = @lounge

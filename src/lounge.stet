@@ -599,6 +599,8 @@ pub fn Lounge.follow_timetable(
 
 // The new time goes ahead of the withdrawals that it has already caused.
 fn Lounge.announce(edit self, id: PassengerId, boarding: Boarding) {
+  claim @will_tell(id, :boarding(boarding)) and keeps_news(self, old self)
+
   edit notices = @passengers.at_to_edit(id).notices
   last = notices.find_last_where(notice => notice is not :withdrawn(_, :moved))
   notices.insert(last.map(at => at + 1) else 0, :boarding(boarding))

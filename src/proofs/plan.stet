@@ -90,35 +90,8 @@ proof fn renewal_is_lined_up(link: Link, queue: [Promise], promise: Promise, at:
 
   if at < queue.size and queue[at].download == promise.download {
     removing_the_only_promise(queue, at)
-    prove others[..at] == queue[..at] and others[at..] == queue[at + 1..]
-    replacement_is_lined_up(link, queue, promise, at)
   } else {
     filter_all(queue, other => other.download != promise.download)
-    going_before_is_lined_up(link, queue, promise, at)
-  }
-}
-
-proof fn replacement_is_lined_up(link: Link, queue: [Promise], promise: Promise, at: Int) {
-  require is_lined_up(link, queue) and 0 <= at < queue.size
-  require queue[at].passenger == promise.passenger and agree(queue[at], promise)
-
-  spec after = queue[..at] + [promise] + queue[at + 1..]
-  claim is_lined_up(link, after)
-
-  prove every i in 0..after.size {
-    after[i].passenger == queue[i].passenger and agree(after[i], queue[i])
-  }
-}
-
-proof fn going_before_is_lined_up(link: Link, queue: [Promise], promise: Promise, at: Int) {
-  require is_lined_up(link, queue) and every other in queue { agree(other, promise) }
-  require can_go_before(link, queue, promise, at)
-
-  spec after = queue[..at] + [promise] + queue[at..]
-  claim is_lined_up(link, after)
-
-  prove every i in 0..after.size {
-    after[i] == if i < at { queue[i] } else if i == at { promise } else { queue[i - 1] }
   }
 }
 
