@@ -894,8 +894,11 @@ table Change   | line: Str          | reply: Str {
   cancel       | "CANCEL film/long" | "WITHDRAWN film/long canceled"
 }
 
+// README.md gives the limit.
+type Chatters = List<Chatter> where it.size < 256
+
 test "whatever a paused phone sent before, a change counts within a second, and replies are in order" (
-  chatter: List<Chatter>,
+  chatter: Chatters,
   change: Change,
 ) {
   with_paused_phone(9s, ann => {
