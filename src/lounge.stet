@@ -600,6 +600,10 @@ pub fn Lounge.follow_timetable(
 // The new time goes ahead of the withdrawals that it has already caused.
 fn Lounge.announce(edit self, id: PassengerId, boarding: Boarding) {
   claim @will_tell(id, :boarding(boarding)) and keeps_news(self, old self)
+  claim leaves_others_alone(self, old self, id)
+  claim (old @passengers).get(id) is some(was)
+    and @passengers.get(id) is some(now)
+    and identical(now, Passenger { ..was, notices: now.notices })
 
   edit notices = @passengers.at_to_edit(id).notices
   last = notices.find_last_where(notice => notice is not :withdrawn(_, :moved))
