@@ -37,7 +37,7 @@
 - The offers that stand at the end of a reply fit together, but they reserve nothing, so accepting one is a new request. An offer may keep out a later wish for another title.
 - Passengers' requests are carried out in at most about half of the server's time, so a flood of them delays answers and not downloads. Those about media have a line of their own. One `ACK` for each piece skips both lines. A passenger with 256 requests, or 16 kB of them, yet to be carried out holds up their own later `ACK`s.
 - Half of the time for answers is reserved for connections that ask now and then, shortest answer first. The rest goes to everyone in turn, 4 kB at a time. A connection asks now and then until its answers have spent a second longer waiting than not, and counts so again after a quiet second or two.
-- A request is carried out even while earlier answers wait, so a promise's time runs while its `PROMISED` waits. Its pieces and its withdrawal wait with it. News of a flight that overtakes a `REBOOK`'s reply is repeated after it.
+- A request is carried out even while earlier answers wait, so a promise's time runs while its `PROMISED` waits. Its pieces and its withdrawal wait with it. News of a flight that overtakes a `REBOOK`'s reply is repeated after it. A withdrawal that a `REBOOK` or `SPEED` causes is news, so it can overtake that reply.
 - A connection is written no more answers while 8 kB of them are undelivered.
 - When staff make a passenger leave earlier, a download of theirs goes first if their speed couldn't send the rest in time, counting the pieces that their device has yet to take.
 - A slow phone that has to leave earlier, and can't take all that's outstanding and the rest of its downloads by then, first keeps as many as it can take. Of equally many, it keeps those that have had their last turn, and then the smallest and oldest.

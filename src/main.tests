@@ -909,9 +909,13 @@ test "whatever a paused phone sent before, a change counts within a second, and 
     wait(900ms)
     expect bo.ask("WANT map") == "PROMISED map/hd"
 
+    // News goes ahead of any replies that have to wait.
+    news: List<Text> = if change is :low_speed { ["WITHDRAWN film/long behind"] } else { [] }
     replies = chatter.map(each => each.reply) + [change.reply]
-    while ann.heard.size < 3 + replies.size { _ = ann.listen_until("BYE", 100ms) }
-    for at, reply in replies { expect ann.heard[3 + at].starts_with(reply) }
+    while ann.heard.size < 3 + replies.size + news.size { _ = ann.listen_until("BYE", 100ms) }
+    heard = ann.heard[3..].filter(line => not news.has(line))
+    expect heard.size == replies.size
+    for at, reply in replies { expect heard[at].starts_with(reply) }
   })
 }
 
