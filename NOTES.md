@@ -72,7 +72,7 @@
 - A device isn't limited, so one may take every place. Nobody checks a passenger's flight.
 - At most 1,000 passengers are connected. A newcomer then replaces the earliest who has no download or should already have left, and otherwise gets `ERR full`.
 - There are at most 10,000 gates and 100,000 flights, and a walk is at most a day. A flight is forgotten at the first `FLIGHT` command that comes more than a day after it boards.
-- A passenger who reads nothing for a minute, while there's something to send, is disconnected, and has to `RESUME`. The minute counts from when their connection is full.
+- A passenger who reads nothing for a minute, while there's something to send, is disconnected, and has to `RESUME`. The minute counts from when their connection is full, of pieces or of answers.
 - A media disk that hangs holds up every request about media, and the whole server if a piece is being read from it.
 - A change to the timetable counts once it's saved, so passengers aren't told of it while the disk is full or hung. After `ERR down`, staff should send it again.
 - Nothing is encrypted, so staff should connect over a network that passengers can't listen to.
