@@ -67,6 +67,14 @@ fn with_airport(scene: fn(), link_speed: Int = 1) {
   })
 }
 
+// The link carries a MB a second, and the scene writes the film's editions itself.
+fn with_no_film(scene: fn()) {
+  with_airport(link_speed: 1_000, () => {
+    for name in ["hd", "sd", "audio", ".partial", "empty"] { remove_file("media/film/{name}") }
+    scene()
+  })
+}
+
 // Connects a passenger who has this long before they have to leave, on a flight of the same name.
 fn arrive(passenger: Str, time_left: Duration) -> Phone {
   set_flight(passenger, time_left + 1m)
@@ -206,6 +214,17 @@ test "lines that are sent together are answered in order, even if the last is to
   })
 }
 
+test "a line may have extra spaces and a carriage return, but upper and lower case differ" {
+  with_no_film(() => {
+    write_file("media/film/hd", contents(1_000_000))
+    _ = arrive("ann", 1h)
+    expect send("desk", "GATE  B  90\r") == "OK"
+    expect send("ann", "EDITIONS  film\r") == "EDITION film/hd 1000000\nEND"
+    expect send("ann", "titles") == "ERR bad"
+    expect send("ann", "WANT FILM") == "REFUSED FILM missing"
+  })
+}
+
 test "a passenger may wait in silence, and the time that they've waited no longer counts" {
   with_airport(() => {
     var ann = arrive("ann", 3h + 10s)
@@ -342,6 +361,21 @@ test "a download is withdrawn if its file is changed or removed" {
   })
 }
 
+test "a file that's copied in under a name with a leading dot is only offered once it's renamed" {
+  with_no_film(() => {
+    film = contents(2_000_000)
+    write_file("media/film/.hd", film[..1_000_000])
+    var ann = arrive("ann", 1h)
+    expect send("ann", "WANT film") == "REFUSED film missing"
+
+    write_file("media/film/.hd", film)
+    main_host().run_function(() => io.rename("media/film/.hd", "media/film/hd"))
+    expect ann.ask("WANT film") == "PROMISED film/hd" and ann.word("PROMISED", 2) == "2000000"
+    expect ann.download_until("DONE film/hd", 3s)
+    expect ann.file("film/hd") == film
+  })
+}
+
 test "nothing is sent from a new file of the same size" {
   with_airport(() => {
     var ann = arrive("ann", 1h)
@@ -409,6 +443,92 @@ test "a canceled download frees the link, and resumes only if its file is the sa
     expect ann.resume("film/hd") == "ERR changed"
     remove_file("media/film/hd")
     expect ann.resume("film/hd") == "ERR missing"
+  })
+}
+
+// Only its last MB is worth comparing.
+fn long_film() -> List<u8> { List.filled(19_000_000, u8(0)) + contents(1_000_000) }
+
+test "a download that's under way can be resumed from further on" {
+  with_no_film(() => {
+    film = long_film()
+    write_file("media/film/hd", film)
+    var ann = arrive("ann", 1h)
+    expect ann.ask("WANT film") == "PROMISED film/hd"
+    ann.download_part("film/hd", 1_000_000)
+    expect ann.resume_after("film/hd", film[..19_000_000]) == "PROMISED film/hd"
+    expect ann.download_until("DONE film/hd", 2s)
+    expect ann.heard[3..] == [ann.heard[2], "DONE film/hd"] and ann.file("film/hd") == film
+  })
+}
+
+test "a download that's resumed from its end is done at once, and frees the link" {
+  with_no_film(() => {
+    film = long_film()
+    write_file("media/film/hd", film)
+    var ann = arrive("ann", 25s), bo = arrive("bo", 25s)
+    expect ann.ask("WANT film") == "PROMISED film/hd"
+    expect bo.ask("WANT film") == "REFUSED film" and bo.word("REFUSED", 2) == "time"
+    expect ann.resume_after("film/hd", film) == "DONE film/hd"
+    expect bo.ask("WANT film") == "PROMISED film/hd"
+    _ = ann.download_until("BYE", 30s)
+    expect ann.heard[3..] == ["DONE film/hd"]
+  })
+}
+
+// The film's editions take 3 s and 1 s. Once the scene is over, the larger has to arrive whole, and
+// its DONE has to be the next line.
+fn expect_film_carries_on(scene: fn(edit Phone)) {
+  with_no_film(() => {
+    film = contents(3_000_000)
+    write_file("media/film/hd", film)
+    write_file("media/film/sd", contents(1_000_000))
+    var ann = arrive("ann", 1h)
+    scene(edit ann)
+
+    before = ann.heard.size
+    expect ann.download_until("DONE film/hd", 4s)
+    expect ann.heard[before..] == ["DONE film/hd"] and ann.file("film/hd") == film
+  })
+}
+
+test "a RESUME that's refused or rejected leaves a download as it is" {
+  expect_film_carries_on(ann => {
+    expect ann.ask("WANT film/sd") == "PROMISED film/sd"
+    expect ann.download_until("DONE film/sd", 2s)
+    expect ann.ask("WANT film/hd") == "PROMISED film/hd"
+    expect ann.ask("RESUME film/sd {ann.word("PROMISED film/sd", 3)} 1000") == "REFUSED film"
+    expect ann.word("REFUSED", 2) == "duplicate"
+    expect ann.ask("RESUME film/hd stale 0") == "ERR changed"
+    expect ann.ask("RESUME film/hd {ann.word("PROMISED film/hd", 3)} 3000001") == "ERR bad"
+  })
+}
+
+test "an old ACK, or a CANCEL of something that isn't under way, gets no reply and changes nothing" {
+  expect_film_carries_on(ann => {
+    expect ann.ask("WANT film") == "PROMISED film/hd"
+    ann.download_part("film/hd", 1_000_000)
+    ann.say("ACK film/hd 1\nCANCEL film/sd\nCANCEL opera/hd")
+    expect ann.heard.size == 3
+  })
+}
+
+test "a pass only works once, and not with a flight that's missing" {
+  with_no_film(() => {
+    write_file("media/film/hd", contents(3_000_000))
+    var first = arrive("KL1", 1h), second = Phone { connection: "second" }
+    first_pass = first.word("WELCOME", 1)
+    second.say("HELLO KL1 {first_pass}")
+    expect first.listen_until("BYE replaced", 1s) and second.listen_until("BOARDING", 1s)
+    expect second.ask("WANT film") == "PROMISED film/hd"
+    second_pass = second.word("WELCOME", 1)
+
+    var third = Phone { connection: "third" }
+    expect third.ask("HELLO KL1 {first_pass}").starts_with("WELCOME")
+    expect not [first_pass, second_pass].has(third.word("WELCOME", 1))
+    expect send("fourth", "HELLO ZZ9 {second_pass}") == "ERR missing"
+    expect second.download_until("DONE film/hd", 4s)
+    expect second.heard[3..] == ["DONE film/hd"] and not second.is_cut_off
   })
 }
 

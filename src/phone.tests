@@ -13,6 +13,7 @@ pub data Phone {
   answer: Text = "",           // the first two words of the answer to the last `ask`
   files: Map<Text, List<u8>> = Map(),
   unacknowledged: Set<Text> = Set(),  // the editions that have grown since their last ACK
+  kept: Map<Text, List<u8>> = Map(),  // what a file goes on from, once its RESUME is promised
   is_cut_off: Bool = false,
 }
 
@@ -65,6 +66,11 @@ fn Phone.take_message(edit self) -> Bool {
     @files.get_or_insert(edition, []).extend(bytes)
     @unacknowledged.add(edition)
   } else {
+    if line.words().list() is ["PROMISED", edition, ..]
+        and @kept.swap_remove(edition) is some(bytes) {
+      @files[edition] = bytes
+    }
+
     @heard.push(line)
   }
 
@@ -96,20 +102,33 @@ pub fn Phone.listen_until(edit self, start: Str, limit: Duration) -> Bool {
   @has_heard(start)
 }
 
+fn Phone.acknowledge_and_listen(edit self) {
+  editions = replace(edit @unacknowledged, Set())
+  @exchange(editions.map(edition => "ACK {edition} {@file(edition).size}\n").join(""))
+}
+
 // Acknowledges each piece. Returns whether a line that begins with `start` came in time.
 pub fn Phone.download_until(edit self, start: Str, limit: Duration) -> Bool {
   deadline = Clock.monotonic() + limit
-  while not @has_heard(start) and Clock.monotonic() < deadline {
-    editions = replace(edit @unacknowledged, Set())
-    @exchange(editions.map(edition => "ACK {edition} {@file(edition).size}\n").join(""))
-  }
-
+  while not @has_heard(start) and Clock.monotonic() < deadline { @acknowledge_and_listen() }
   @has_heard(start)
+}
+
+// Returns once at least that many bytes have been acknowledged.
+pub fn Phone.download_part(edit self, edition: Str, bytes: Size) {
+  while @file(edition).size < bytes { @acknowledge_and_listen() }
+  @acknowledge_and_listen()
 }
 
 // Asks for the rest of an edition, after the bytes that the phone has.
 pub fn Phone.resume(edit self, edition: Str) -> Text {
   @ask("RESUME {edition} {@word("PROMISED {edition}", 3)} {@file(edition).size}")
+}
+
+// The same, after bytes that it has from an earlier visit.
+pub fn Phone.resume_after(edit self, edition: Str, bytes: [u8]) -> Text {
+  @kept[edition] = bytes
+  @ask("RESUME {edition} {@word("PROMISED {edition}", 3)} {bytes.size}")
 }
 
 // Comes back on another connection, and leaves the old one as it is.
