@@ -6,6 +6,10 @@ pub type WalkSeconds = Int where 0 <= it <= 86_400
 // A Moment's milliseconds since 1970. Whole milliseconds keep the sums about the link exact.
 pub type Millis = Int where -(1 << 53) <= it <= 1 << 53
 
+// The time that a passenger stands in line by, in those milliseconds. It's never an index, and many
+// passengers can have the same one.
+pub type Place = Int
+
 pub data Departure { boarding: Millis, walk_seconds: WalkSeconds }
 
 pub fn Departure.leave_by(self) -> Int {
@@ -15,13 +19,13 @@ pub fn Departure.leave_by(self) -> Int {
   @boarding - @walk_seconds * 1_000
 }
 
-// The time that a passenger stands in line by. After a delay, they may have kept an earlier one.
-pub fn Departure.place(self, kept_place: Int?) -> Int {
+// It's the time to leave, unless the passenger has kept an earlier one after a delay.
+pub fn Departure.place(self, kept_place: Place?) -> Place {
   min(@leave_by(), kept_place else @leave_by())
 }
 
 // What a passenger keeps of the place that they had before they were given this departure.
-pub fn Departure.keep(self, place: Int) -> Int? {
+pub fn Departure.keep(self, place: Place) -> Place? {
   if place < @leave_by() { place } else { none }
 }
 

@@ -107,7 +107,7 @@ pub proof fn no_order_fits_more(link: Link, queue: [Promise], promises: [Promise
 
 // How far the promises fall short of a size, in all. More promises, or smaller ones, give more.
 spec fn shortfall(queue: [Promise], size: Int) -> Int {
-  queue.sum(promise => max(size - promise.unsent, 0))
+  queue.sum(promise => max(size - promise.ungranted, 0))
 }
 
 pub spec fn is_ahead(kept: [Promise], rival: [Promise]) -> Bool {
@@ -123,7 +123,7 @@ pub spec fn is_ahead_of_all(link: Link, kept: [Promise], queue: [Promise]) -> Bo
 }
 
 proof fn shortfall_of_small(queue: [Promise], size: Int) {
-  require every promise in queue { promise.unsent <= size }
+  require every promise in queue { promise.ungranted <= size }
   claim shortfall(queue, size) == size * queue.size - total_bytes(queue)
 
   if queue.size > 0 { shortfall_of_small(queue[..queue.size - 1], size) }
@@ -141,14 +141,14 @@ pub proof fn ahead_is_best(link: Link, kept: [Promise], queue: [Promise]) {
 pub proof fn smallest_are_least(queue: [Promise], sorted: [Promise], choice: Set<DownloadId>) {
   require is_permutation(sorted, queue)
   require every j in 0..sorted.size {
-    every i in 0..j { sorted[i].unsent <= sorted[j].unsent }
+    every i in 0..j { sorted[i].ungranted <= sorted[j].ungranted }
   }
 
   spec rival = chosen(queue, choice)
   claim rival.size <= sorted.size and total_bytes(sorted[..rival.size]) <= total_bytes(rival)
 
   if rival.size > 0 {
-    spec size = sorted[rival.size - 1].unsent
+    spec size = sorted[rival.size - 1].ungranted
     shortfall_of_small(sorted[..rival.size], size)
     prove shortfall(sorted[rival.size..], size) == 0
     prove shortfall(rival, size) <= shortfall(queue, size)
@@ -175,33 +175,35 @@ pub proof fn keeping_stays_ahead(link: Link, kept: [Promise], queue: [Promise], 
 }
 
 // If all of ours are too many bytes, the rival can't have as many, so we can spare our largest.
-pub proof fn withdrawing_stays_ahead(link: Link, kept: [Promise], queue: [Promise], place: Int) {
+pub proof fn withdrawing_stays_ahead(link: Link, kept: [Promise], queue: [Promise], index: Int) {
   require is_ahead_of_all(link, kept, queue)
-  require 0 <= place < kept.size and every promise in kept { promise.unsent <= kept[place].unsent }
+  require 0 <= index < kept.size
+    and every promise in kept { promise.ungranted <= kept[index].ungranted }
   require every promise in queue { link.room_before(promise.departure) < total_bytes(kept) }
-  claim is_ahead_of_all(link, kept.without(place), queue)
+  claim is_ahead_of_all(link, kept.without(index), queue)
 
   prove every choice: Set<DownloadId> {
     if fits_link(link, chosen(queue, choice)) {
-      is_ahead(kept.without(place), chosen(queue, choice))
+      is_ahead(kept.without(index), chosen(queue, choice))
     }
   } by {
     spec rival = chosen(queue, choice)
     if fits_link(link, rival) {
       if rival.size > 0 { prove is_carried_in_time(link, rival, rival.size - 1) }
 
-      largest_can_go(kept, rival, place)
+      largest_can_go(kept, rival, index)
     }
   }
 }
 
-proof fn largest_can_go(kept: [Promise], rival: [Promise], place: Int) {
+proof fn largest_can_go(kept: [Promise], rival: [Promise], index: Int) {
   require is_ahead(kept, rival) and (rival.size == 0 or total_bytes(rival) < total_bytes(kept))
-  require 0 <= place < kept.size and every promise in kept { promise.unsent <= kept[place].unsent }
-  claim is_ahead(kept.without(place), rival)
+  require 0 <= index < kept.size
+    and every promise in kept { promise.ungranted <= kept[index].ungranted }
+  claim is_ahead(kept.without(index), rival)
 
-  spec largest = kept[place].unsent
-  spec rest = kept.without(place)
+  spec largest = kept[index].ungranted
+  spec rest = kept.without(index)
   shortfall_of_small(kept, largest)
 
   // A rival with as many promises would have at least as many bytes.

@@ -1,7 +1,7 @@
 // Keeps the link's plan in step with the passengers in the lounge. Nothing here waits or reads the
 // clock, and hub.stet shares it among the connections.
 import shared_state { Visitor }
-import ./departure { Departure, Millis }
+import ./departure { Departure, Millis, Place }
 import ./download { Download }
 import ./fewest
 import ./library { Edition, EditionId }
@@ -228,7 +228,7 @@ spec fn Kiosk.has_time_for(
       Promise {
         passenger: id,
         download: DownloadId(@lounge.last_id + 1),
-        unsent: edition.size - acknowledged,
+        ungranted: edition.size - acknowledged,
         departure: passenger.boarding.departure,
         receiver: passenger.receiver,
         kept_place: passenger.kept_place,
@@ -241,7 +241,7 @@ spec fn Kiosk.has_time_for(
 spec fn Kiosk.is_getting(self, id: PassengerId, edition: Edition, acknowledged: Size) -> Bool {
   @lounge.passengers.get(id) is some(passenger) and any download in passenger.downloads {
     download.edition == edition
-      and download.sent == acknowledged
+      and download.written == acknowledged
       and download.granted == acknowledged
   }
 }
@@ -453,7 +453,8 @@ spec fn Kiosk.has_taken(self, before: Kiosk, id: PassengerId, receiver: Receiver
 
 // ## Changes to the timetable
 
-// Stranded downloads go first, so that the replan withdraws no other promise to save one of those.
+// Downloads that are out of reach go first, so that the replan withdraws no other promise to save
+// one of those.
 pub fn Kiosk.follow_timetable(edit self, boarding_of: fn(Name) -> Boarding?) {
   claim @plan.link == old @plan.link
   claim every id: PassengerId { lounge.follows(@lounge, old @lounge, id, boarding_of) }
@@ -464,11 +465,11 @@ pub fn Kiosk.follow_timetable(edit self, boarding_of: fn(Name) -> Boarding?) {
     lounge.keeps_downloads(@lounge, old @lounge)
   }
 
-  @withdraw_stranded(boarding_of)
+  @withdraw_out_of_reach(boarding_of)
   @replan(boarding_of)
 }
 
-fn Kiosk.withdraw_stranded(edit self, boarding_of: fn(Name) -> Boarding?) {
+fn Kiosk.withdraw_out_of_reach(edit self, boarding_of: fn(Name) -> Boarding?) {
   claim @plan.link == old @plan.link
   claim lounge.keeps_flights(@lounge, old @lounge)
   claim lounge.tells_of_losses(@lounge, old @lounge, :moved)
@@ -476,21 +477,21 @@ fn Kiosk.withdraw_stranded(edit self, boarding_of: fn(Name) -> Boarding?) {
 
   // No promise goes that could have been kept.
   claim every promise in old @plan.queue {
-    @plan.queue.has(promise) or (old @lounge).would_strand(promise, boarding_of, @plan.link)
+    @plan.queue.has(promise) or (old @lounge).may_be_out_of_reach(promise, boarding_of, @plan.link)
   }
 
-  stranded = @lounge.stranded_by(boarding_of, @plan.link)
-  for at, promise in stranded {
+  lost = @lounge.out_of_reach_by(boarding_of, @plan.link)
+  for at, promise in lost {
     invariant every other: Promise {
       @plan.queue.has(other)
         == ((old @plan.queue).has(other)
-          and every gone in stranded[..at] { gone.download != other.download })
+          and every gone in lost[..at] { gone.download != other.download })
     }
 
     @plan.release(promise.download)
   }
 
-  @lounge.report_withdrawn(stranded, :moved)
+  @lounge.report_withdrawn(lost, :moved)
 }
 
 // Tells each passenger whose gate or time has changed, and replans once for all of them.
@@ -653,7 +654,7 @@ fn Kiosk.change_flight(
   id: PassengerId,
   flight: Name,
   boarding: Boarding,
-  kept_place: Int?,
+  kept_place: Place?,
 ) -> Bool {
   proved require @has(id)
   claim if result {
@@ -775,7 +776,7 @@ pub fn Kiosk.check_progress(edit self) {
 
   link = @plan.link
   for id in @lounge.passengers.keys_where((_, each) => each.first_stranded(link) is not none) {
-    @withdraw_hopeless(id)
+    @withdraw_stranded(id)
   }
 
   @find_crowded()
@@ -898,7 +899,7 @@ fn Kiosk.withdraw_laggard(edit self) {
 }
 
 // Withdraws each download whose unwritten bytes the passenger's speed couldn't send in time.
-fn Kiosk.withdraw_hopeless(edit self, id: PassengerId) {
+fn Kiosk.withdraw_stranded(edit self, id: PassengerId) {
   claim @plan.link == old @plan.link
   claim lounge.tells_of_losses(@lounge, old @lounge, :behind)
   claim lounge.keeps_news(@lounge, old @lounge) and lounge.keeps_flights(@lounge, old @lounge)
@@ -1054,8 +1055,10 @@ fn Kiosk.give_turns(edit self, first: Size, count: Size, ms: BacklogMs) {
     room = ms * link.speed - link.backlog
     if room <= 0 { break }
 
-    bytes =
-      min(promise.unsent, min(room, allowance(@lounge.passengers.at(promise.passenger), link, ms)))
+    bytes = min(
+      promise.ungranted,
+      min(room, allowance(@lounge.passengers.at(promise.passenger), link, ms)),
+    )
     if bytes > 0 {
       spec before = @lounge
       @lounge.grant(promise, bytes, link)
@@ -1064,7 +1067,7 @@ fn Kiosk.give_turns(edit self, first: Size, count: Size, ms: BacklogMs) {
       if promise.receiver.is_slow(link) { @paced_ms = ms }
     }
 
-    if bytes < promise.unsent { round.move_on() }
+    if bytes < promise.ungranted { round.move_on() }
   }
 
   withdrawn = @plan.end_round(round)
@@ -1245,6 +1248,6 @@ pub fn Kiosk.take_output(edit self, id: PassengerId, untold: [EditionId] = []) -
   // Nobody else's promise suffers for it.
   claim every promise in old @plan.queue { promise.passenger == id or @plan.queue.has(promise) }
 
-  @withdraw_hopeless(id)
+  @withdraw_stranded(id)
   @lounge.take_output(id, untold, @plan.link)
 }

@@ -209,7 +209,7 @@ test "downloads that were held back go back in line in the order that they had" 
   kiosk.expect_promised(bo, [wish("b", [25])])
   kiosk.move([(bo, 8)])
   _ = kiosk.run_until(6, [bo])
-  expect kiosk.plan.queue[1..].map(promise => promise.unsent) == [4_000, 6_000]
+  expect kiosk.plan.queue[1..].map(promise => promise.ungranted) == [4_000, 6_000]
 }
 
 test "a laggard's download goes when the next passenger can't spare the time, and no sooner" {
@@ -361,7 +361,7 @@ fn Kiosk.go_back(edit self, id: PassengerId, download: Download, acknowledged: S
 }
 
 fn bytes_in(line: [Promise]) -> List<(PassengerId, Size)> {
-  line.map(promise => (promise.passenger, promise.unsent))
+  line.map(promise => (promise.passenger, promise.ungranted))
 }
 
 test "whatever the speeds, a download that's resumed stands where the model has it" (

@@ -1,6 +1,6 @@
 // The passengers who are connected, their downloads, and what each has yet to be told.
 import shared_state { Table, Visitor }
-import ./departure { Departure, Millis }
+import ./departure { Departure, Millis, Place }
 import ./download { Download, max_piece_size, most_within }
 import ./library { EditionId, Piece }
 import ./link { Link }
@@ -31,7 +31,7 @@ pub data Passenger {
   pass: Text,  // a secret by which a new connection can replace this one
   flight: Name,
   boarding: Boarding,
-  kept_place: Int? = none,  // an earlier time to leave, which they still stand in line by
+  kept_place: Place? = none,  // an earlier time to leave, which they still stand in line by
   receiver: Receiver = Receiver {},
   downloads: List<Download> = [],
   notices: List<Notice> = [],  // what they have yet to be told
@@ -47,10 +47,10 @@ pub data Passenger {
 
 pub fn Passenger.leave_by(self) -> Int { @boarding.departure.leave_by() }
 
-pub fn Passenger.place(self) -> Int { @boarding.departure.place(@kept_place) }
+pub fn Passenger.place(self) -> Place { @boarding.departure.place(@kept_place) }
 
 // Someone with no download isn't in the line, and has no place to keep.
-pub fn Passenger.place_to_keep(self, departure: Departure) -> Int? {
+pub fn Passenger.place_to_keep(self, departure: Departure) -> Place? {
   if @downloads.is_empty() { none } else { departure.keep(@place()) }
 }
 
@@ -63,7 +63,7 @@ pub fn Passenger.own_link(self, link: Link) -> Link {
 pub fn Passenger.outstanding(self) -> Size { @waiting() + max(@unacknowledged(), @queued) }
 
 fn Passenger.unacknowledged(self) -> Size {
-  @downloads.sum(download => download.sent - download.acknowledged)
+  @downloads.sum(download => download.written - download.acknowledged)
 }
 
 // Whether their speed leaves time for that. The plan can't tell for a download that has had its
@@ -77,7 +77,7 @@ pub fn Passenger.has_leftovers(self) -> Bool { @queued > @unacknowledged() }
 
 // The part of what's outstanding that has yet to be written, and so can be held back.
 pub fn Passenger.waiting(self) -> Size {
-  @downloads.sum(download => download.granted - download.sent)
+  @downloads.sum(download => download.granted - download.written)
 }
 
 // Whether they've drawn all that they were sent, and only lag by what's being held back.
@@ -220,8 +220,9 @@ fn Passenger.room_by(self, departure: Departure, link: Link) -> i128 {
   @own_link(link).room_before(departure) + link.backlog
 }
 
-// The downloads that they'd lose by leaving then, whatever became of anyone else's.
-fn Passenger.stranded_at(self, departure: Departure, link: Link) -> List<Download> {
+// The downloads that they'd lose by leaving then, whatever became of anyone else's. Those are the
+// stranded ones, or as many as an overloaded phone has to give up.
+fn Passenger.out_of_reach_at(self, departure: Departure, link: Link) -> List<Download> {
   if not @is_overloaded(link, departure) {
     return @downloads.filter(download => download.is_stranded(@own_link(link), departure))
   }
@@ -251,7 +252,7 @@ fn Passenger.piece_size(self, link: Link) -> Size {
   }
 }
 
-fn Passenger.place_of(self, id: DownloadId) -> Size {
+fn Passenger.index_of(self, id: DownloadId) -> Size {
   @downloads.find_where(download => download.id == id) else panic("each promise has a download")
 }
 
@@ -295,9 +296,10 @@ pub spec fn Lounge.is_owed(self, promise: Promise) -> Bool {
     and promise.departure == passenger.boarding.departure
     and promise.kept_place == passenger.kept_place
     and promise.receiver == passenger.receiver
-    and promise.unsent > 0
+    and promise.ungranted > 0
     and any download in passenger.downloads {
-      download.id == promise.download and download.granted + promise.unsent == download.edition.size
+      download.id == promise.download
+        and download.granted + promise.ungranted == download.edition.size
     }
 }
 
@@ -428,7 +430,7 @@ pub fn Lounge.rebook(
   id: PassengerId,
   flight: Name,
   boarding: Boarding,
-  kept_place: Int?,
+  kept_place: Place?,
 ) {
   spec was = (old @passengers).at(id)
   claim has_rebooked(self, old self, id, flight, boarding)
@@ -505,7 +507,7 @@ pub fn Lounge.note_reading(edit self, reading: Reading, may_retry: Bool, link: L
 }
 
 // Holds back just those who lag and whose places are after `due`.
-pub fn Lounge.hold_back(edit self, link: Link, due: Int?) {
+pub fn Lounge.hold_back(edit self, link: Link, due: Place?) {
   claim owe_the_same(self, old self)
   claim keeps_news(self, old self) and tells_of_losses(self, old self, :behind)
   claim every id: PassengerId { @is_fair_to(id, link) }
@@ -531,7 +533,7 @@ pub spec fn Lounge.is_fair_to(self, id: PassengerId, link: Link) -> Bool {
 }
 
 // Those who are at fault, stand no later than `due`, and have bytes that can still be taken back.
-pub fn Lounge.laggards(self, link: Link, due: Int) -> List<PassengerId> {
+pub fn Lounge.laggards(self, link: Link, due: Place) -> List<PassengerId> {
   claim every id in result {
     @passengers.get(id) is some(passenger) and passenger.is_at_fault(link)
   }
@@ -644,25 +646,29 @@ pub spec fn has_given_up(after: Lounge, before: Lounge, is_such: fn(PassengerId)
   }
 }
 
-// The promises of the downloads that an earlier time to leave would strand.
-pub fn Lounge.stranded_by(self, boarding_of: fn(Name) -> Boarding?, link: Link) -> List<Promise> {
-  claim every promise in result { @would_strand(promise, boarding_of, link) }
+// The promises of the downloads that an earlier time to leave would put out of reach.
+pub fn Lounge.out_of_reach_by(
+  self,
+  boarding_of: fn(Name) -> Boarding?,
+  link: Link,
+) -> List<Promise> {
+  claim every promise in result { @may_be_out_of_reach(promise, boarding_of, link) }
   claim if @hurries_nobody(boarding_of) { result.is_empty() }
 
-  var stranded = List<Promise>()
+  var lost = List<Promise>()
   for id in @ids() {
     passenger = @passengers.at(id)
     departure = boarding_of(passenger.flight)?.departure else continue
     if departure.leave_by() >= passenger.boarding.departure.leave_by() { continue }
-    for download in passenger.stranded_at(departure, link) {
-      stranded.push(download.promise(id, departure, passenger.receiver, passenger.kept_place))
+    for download in passenger.out_of_reach_at(departure, link) {
+      lost.push(download.promise(id, departure, passenger.receiver, passenger.kept_place))
     }
   }
 
-  stranded
+  lost
 }
 
-pub spec fn Lounge.would_strand(
+pub spec fn Lounge.may_be_out_of_reach(
   self,
   promise: Promise,
   boarding_of: fn(Name) -> Boarding?,
@@ -759,7 +765,7 @@ pub fn Lounge.replace_download(edit self, id: PassengerId, download: Download) -
   }
 
   edit owner = @passengers.at_to_edit(id)
-  at = owner.place_of(download.id)
+  at = owner.index_of(download.id)
   replace(edit owner.downloads[at], download)
 }
 
@@ -769,19 +775,19 @@ pub fn Lounge.end_download(edit self, id: PassengerId, download: DownloadId) -> 
   }
 
   edit passenger = @passengers.at_to_edit(id)
-  passenger.downloads.remove(passenger.place_of(download)).edition.id
+  passenger.downloads.remove(passenger.index_of(download)).edition.id
 }
 
 // Gives some of a promise's bytes their turn.
 pub fn Lounge.grant(edit self, promise: Promise, bytes: Size, link: Link) {
-  proved require @is_owed(promise) and bytes <= promise.unsent
+  proved require @is_owed(promise) and bytes <= promise.ungranted
   claim keeps_news(self, old self) and tells_of_losses(self, old self, :behind)
   spec phone = promise.receiver.after_turn(bytes, link)
   claim every other: Promise {
     @is_owed(other)
       == if other.download == promise.download {
-        bytes < promise.unsent
-          and other == Promise { ..promise, unsent: promise.unsent - bytes, receiver: phone }
+        bytes < promise.ungranted
+          and other == Promise { ..promise, ungranted: promise.ungranted - bytes, receiver: phone }
       } else {
         other == other.with_receiver(promise.passenger, phone)
           and (old self).is_owed(other.with_receiver(promise.passenger, promise.receiver))
@@ -791,7 +797,7 @@ pub fn Lounge.grant(edit self, promise: Promise, bytes: Size, link: Link) {
   edit passenger = @passengers.at_to_edit(promise.passenger)
   passenger.note_turn(link)
   passenger.receiver = passenger.receiver.after_turn(bytes, link)
-  passenger.downloads[passenger.place_of(promise.download)].grant(bytes)
+  passenger.downloads[passenger.index_of(promise.download)].grant(bytes)
   @to_wake.push(promise.passenger)
 }
 

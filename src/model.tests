@@ -19,7 +19,7 @@ pub fn Request.promise(self, id: Int) -> Promise {
   Promise {
     passenger: PassengerId(id),
     download: DownloadId(id),
-    unsent: @kilobytes * 1_000,
+    ungranted: @kilobytes * 1_000,
     departure: @departure(),
   }
 }
@@ -67,7 +67,7 @@ pub fn Crowd.promises(self) -> List<Promise> {
     Promise {
       passenger: PassengerId(who),
       download: DownloadId(id),
-      unsent: kilobytes * 1_000,
+      ungranted: kilobytes * 1_000,
       departure: Departure { boarding: @flights[who] * 2_000, walk_seconds: 0 },
       receiver: Receiver { speed: @speeds[who] },
     }
@@ -77,11 +77,11 @@ pub fn Crowd.promises(self) -> List<Promise> {
 // They go by kept place or time to leave, and each slow phone's are at the place of its last.
 pub fn lined_up(promises: [Promise]) -> List<Promise> {
   promises.sorted_by(promise => {
-    place = promises.find_last_where(other => {
+    index = promises.find_last_where(other => {
       other == promise or (other.passenger == promise.passenger and promise.receiver.speed < fast)
     })
 
-    (promise.kept_place else promise.departure.boarding, place else panic("it's there"))
+    (promise.kept_place else promise.departure.boarding, index else panic("it's there"))
   })
 }
 
@@ -94,8 +94,8 @@ pub fn with_wish(line: [Promise], wish: Promise) -> List<Promise> {
 }
 
 // A download that's resumed stays where it is if everything is then in time. Otherwise it's a wish.
-pub fn after_resuming(line: [Promise], at: Size, unsent: Size) -> List<Promise> {
-  resumed = Promise { ..line[at], unsent }
+pub fn after_resuming(line: [Promise], at: Size, ungranted: Size) -> List<Promise> {
+  resumed = Promise { ..line[at], ungranted }
   others = line[..at] + line[at + 1..]
   lines = [line[..at] + [resumed] + line[at + 1..], with_wish(others, resumed)]
   lines.first_where(each => is_in_time(each)) else others
@@ -105,14 +105,15 @@ pub fn after_resuming(line: [Promise], at: Size, unsent: Size) -> List<Promise> 
 pub fn is_in_time(line: [Promise]) -> Bool {
   last = line.last() else return true
   twelfths = line.sum(each => {
-    each.unsent * 12 / (if each.passenger == last.passenger { last.receiver.speed } else { fast })
+    each.ungranted * 12
+      / (if each.passenger == last.passenger { last.receiver.speed } else { fast })
   })
 
   twelfths <= last.departure.boarding * 12 and is_in_time(line[..line.size - 1])
 }
 
 // More promises are better, and then fewer bytes.
-pub fn score(line: [Promise]) -> (Int, Int) { (line.size, -line.sum(promise => promise.unsent)) }
+pub fn score(line: [Promise]) -> (Int, Int) { (line.size, -line.sum(promise => promise.ungranted)) }
 
 // Tries every choice of promises to withdraw.
 pub fn best_score(line: [Promise], kept: [Promise] = []) -> (Int, Int) {

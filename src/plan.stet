@@ -2,7 +2,7 @@
 // the claims on Plan hold for the whole server.
 part proofs/plan
 
-import ./departure { Departure, Millis }
+import ./departure { Departure, Millis, Place }
 import ./fewest
 import ./line { placed }
 import ./link { Link, Speed }
@@ -31,7 +31,7 @@ fn Outstanding.of(self, id: PassengerId) -> Size { @of_slow_phones.get(id) else 
 // A new promise goes after those whose places are no later, and a slow phone's others move back to
 // stand just before it. At a kept place, it goes just after its passenger's last.
 spec fn with_promise(link: Link, queue: [Promise], promise: Promise) -> [Promise] {
-  at = place_for(queue, promise)
+  at = index_for(queue, promise)
   left_ahead(link, queue, promise)
     + queue[..at].filter(other => goes_with(link, other, promise))
     + [promise]
@@ -39,7 +39,7 @@ spec fn with_promise(link: Link, queue: [Promise], promise: Promise) -> [Promise
 }
 
 spec fn left_ahead(link: Link, queue: [Promise], promise: Promise) -> [Promise] {
-  queue[..place_for(queue, promise)].filter(other => not goes_with(link, other, promise))
+  queue[..index_for(queue, promise)].filter(other => not goes_with(link, other, promise))
 }
 
 fn goes_with(link: Link, other: Promise, promise: Promise) -> Bool {
@@ -72,7 +72,7 @@ spec fn can_wait(link: Link, queue: [Promise], at: Int, outstanding: Outstanding
     and spare_after(worst, queue[..at], queue[at], outstanding.of(queue[at].passenger)) >= 0
 }
 
-fn place_for(queue: [Promise], promise: Promise) -> Size {
+fn index_for(queue: [Promise], promise: Promise) -> Size {
   claim result <= queue.size
 
   if promise.kept_place is not none
@@ -146,27 +146,27 @@ pub fn Plan.admit(edit self, promise: Promise, outstanding: Outstanding) -> Bool
   claim if result { is_permutation(@queue, old @queue.value + [promise]) }
   claim @link == old @link
 
-  place = place_for(@queue, promise)
-  var queue = List<Promise>(), first = place
+  index = index_for(@queue, promise)
+  var queue = List<Promise>(), first = index
   queue.reserve(@queue.size + 1)
-  queue.extend(@queue[..place])
+  queue.extend(@queue[..index])
   if promise.receiver.is_slow(@link) { first = move_to_back(edit queue, promise.passenger) }
   spec front = left_ahead(@link, @queue, promise)
   prove first == front.size
-    and queue == front + @queue[..place].filter(other => goes_with(@link, other, promise))
+    and queue == front + @queue[..index].filter(other => goes_with(@link, other, promise))
   queue.push(promise)
-  queue.extend(@queue[place..])
+  queue.extend(@queue[index..])
 
   prove queue == with_promise(@link, @queue, promise) and queue[..first] == front
   prove is_permutation(queue, @queue.value + [promise])
   prove @queue.count(other => other.download == promise.download) == 0
   prove has_no_repeats(@queue.value + [promise])
   prove has_no_repeats(queue)
-  proof place_is_right(@link, @queue, promise, place)
-  proof admission_is_lined_up(@link, @queue, promise, place)
+  proof index_is_right(@link, @queue, promise, index)
+  proof admission_is_lined_up(@link, @queue, promise, index)
   proof timing.part_is_on_time(
     @link,
-    @queue[..place],
+    @queue[..index],
     other => not goes_with(@link, other, promise),
   )
   proof checking_the_rest_is_enough(@link, queue, first, outstanding)
@@ -177,7 +177,7 @@ pub fn Plan.admit(edit self, promise: Promise, outstanding: Outstanding) -> Bool
 
 // Where a download that's under way stands. If it has had its last turn, that's just ahead of a
 // slow phone's others, or else ahead of those with its place that were promised after it.
-fn place_held_by(link: Link, queue: [Promise], promise: Promise) -> Size {
+fn index_held_by(link: Link, queue: [Promise], promise: Promise) -> Size {
   proved require is_lined_up(link, queue) and every other in queue { agree(other, promise) }
   claim result <= queue.size
   claim (result < queue.size and queue[result].download == promise.download)
@@ -200,14 +200,14 @@ pub fn Plan.renew(edit self, promise: Promise, outstanding: Outstanding) -> Bool
       and (other.download != promise.download or other.passenger == promise.passenger)
   }
 
-  spec place = place_held_by(old @link, old @queue, promise)
+  spec index = index_held_by(old @link, old @queue, promise)
   spec others = (old @queue).filter(other => other.download != promise.download)
-  spec renewed = others[..place] + [promise] + others[place..]
-  claim result == is_on_time_from(@link, renewed, place, outstanding)
+  spec renewed = others[..index] + [promise] + others[index..]
+  claim result == is_on_time_from(@link, renewed, index, outstanding)
   claim @queue == if result { renewed } else { old @queue }
   claim @link == old @link
 
-  at = place_held_by(@link, @queue, promise)
+  at = index_held_by(@link, @queue, promise)
   var queue = @queue.filter(other => other.download != promise.download)
   proof renewal_is_lined_up(@link, @queue, promise, at)
   queue.insert(at, promise)
@@ -424,7 +424,7 @@ pub fn Plan.rebook(
   edit self,
   id: PassengerId,
   departure: Departure,
-  kept_place: Int?,
+  kept_place: Place?,
   outstanding: Outstanding,
 ) -> Bool {
   spec moved = (old @queue).map(promise => promise.rebooked(id, departure, kept_place))

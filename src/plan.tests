@@ -14,7 +14,7 @@ fn Plan.hand_over(edit self, at: Size, bytes: Size) -> List<Promise> {
 test "a download that ends just as the walk begins fits, and one more byte doesn't" {
   var plan = Plan.new(1, 0)
   exact = Request { kilobytes: 5, boarding: 8, walk: 3 }.promise(1)
-  expect not plan.admit(Promise { ..exact, unsent: 5_001 }, nothing)
+  expect not plan.admit(Promise { ..exact, ungranted: 5_001 }, nothing)
   expect plan.admit(exact, nothing)
 }
 
@@ -42,7 +42,7 @@ test "room is kept for what's outstanding, of which the backlog is a part" {
 
 test "the largest file fits before a flight in the year 9999, and not before one in the year 0" {
   var plan = Plan.new(1_250_000, 1_800_000_000_000)
-  huge = Promise { ..Request { kilobytes: 1, boarding: 0, walk: 0 }.promise(1), unsent: 1 << 56 }
+  huge = Promise { ..Request { kilobytes: 1, boarding: 0, walk: 0 }.promise(1), ungranted: 1 << 56 }
   for (boarding, fits) in [(253_402_300_799_000, true), (-62_167_219_200_000, false)] {
     expect plan.admit(
       Promise { ..huge, departure: Departure { boarding, walk_seconds: 0 } },
@@ -139,11 +139,11 @@ test "no choice or order would keep more promises" (requests: FewRequests) {
 // ## Slow phones
 
 // These are for a link that carries 10 bytes a millisecond.
-fn promise_to(who: Int, speed: Speed, download: Int, unsent: Size, leave_by: Millis) -> Promise {
+fn promise_to(who: Int, speed: Speed, download: Int, ungranted: Size, leave_by: Millis) -> Promise {
   Promise {
     passenger: PassengerId(who),
     download: DownloadId(download),
-    unsent,
+    ungranted,
     departure: Departure { boarding: leave_by, walk_seconds: 0 },
     receiver: Receiver { speed },
   }
@@ -178,7 +178,7 @@ test "what a slow phone has in hand or outstanding counts at its own speed" {
     each((200, 0, 0, 1_800), (200, 600, 600, 1_400), (0, 600, 1_600, 1_200))
   outstanding = Outstanding { total, of_slow_phones: Map.of_pairs([(PassengerId(1), Size(own))]) }
   promise = Promise { ..promise_to(1, 2, 1, most, 1_000), receiver: Receiver { speed: 2, handed } }
-  expect not plan.admit(Promise { ..promise, unsent: most + 1 }, outstanding)
+  expect not plan.admit(Promise { ..promise, ungranted: most + 1 }, outstanding)
   expect plan.admit(promise, outstanding)
 }
 
@@ -234,9 +234,9 @@ type Changes = List<Change> where it.size <= 4
 
 // Makes the promise as large as the model allows, up to four times its size.
 fn Plan.admit_the_most(edit self, promise: Promise) {
-  for unsent in reverse 1_000..=promise.unsent * 4 by 1_000 {
-    longer = model.with_wish(@queue, Promise { ..promise, unsent })
-    expect @admit(Promise { ..promise, unsent }, nothing) == model.is_in_time(longer)
+  for ungranted in reverse 1_000..=promise.ungranted * 4 by 1_000 {
+    longer = model.with_wish(@queue, Promise { ..promise, ungranted })
+    expect @admit(Promise { ..promise, ungranted }, nothing) == model.is_in_time(longer)
     if model.is_in_time(longer) {
       expect @queue.value == longer
       return

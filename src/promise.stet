@@ -1,5 +1,5 @@
 // A promised download, and what it means for a queue of them to fit on the link.
-import ./departure { Departure }
+import ./departure { Departure, Place }
 import ./link { Link }
 import ./receiver { Receiver }
 
@@ -9,13 +9,13 @@ pub type DownloadId = distinct Int
 pub data Promise {
   passenger: PassengerId,
   download: DownloadId,
-  unsent: Size,  // the bytes that still need their turn on the link
+  ungranted: Size,  // the bytes that still need their turn on the link
   departure: Departure,
   receiver: Receiver = Receiver {},
-  kept_place: Int? = none,  // an earlier time to leave, which only settles the order
+  kept_place: Place? = none,  // an earlier time to leave, which only settles the order
 }
 
-pub fn Promise.place(self) -> Int { @departure.place(@kept_place) }
+pub fn Promise.place(self) -> Place { @departure.place(@kept_place) }
 
 // The same promise, with its passenger's new departure if they have one. A delay leaves it at the
 // same place.
@@ -35,7 +35,12 @@ pub fn Promise.without_place_for(self, id: PassengerId) -> Promise {
 }
 
 // The same promise, with that departure and place if it's to that passenger.
-pub fn Promise.rebooked(self, id: PassengerId, departure: Departure, kept_place: Int?) -> Promise {
+pub fn Promise.rebooked(
+  self,
+  id: PassengerId,
+  departure: Departure,
+  kept_place: Place?,
+) -> Promise {
   if @passenger == id { Promise { ..self, departure, kept_place } } else { self }
 }
 
@@ -65,9 +70,9 @@ pub proof fn rebooking_is_undone(
   queue: [Promise],
   id: PassengerId,
   was: Departure,
-  had_place: Int?,
+  had_place: Place?,
   now: Departure,
-  has_place: Int?,
+  has_place: Place?,
 ) {
   require every each in queue { each == each.rebooked(id, was, had_place) }
 
@@ -82,7 +87,7 @@ pub proof fn rebooking_is_undone(
 pub spec fn total_bytes(queue: [Promise]) -> Int {
   claim result >= 0
 
-  queue.sum(promise => promise.unsent)
+  queue.sum(promise => promise.ungranted)
 }
 
 // No download has two promises.
@@ -174,7 +179,7 @@ pub proof fn leaving_order_is_best(link: Link, queue: [Promise], other_order: [P
 
 spec fn bytes_due_by(queue: [Promise], due: Departure) -> Int {
   queue.sum(promise => if promise.departure.leave_by() <= due.leave_by() {
-    promise.unsent
+    promise.ungranted
   } else {
     0
   })

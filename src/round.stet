@@ -27,7 +27,7 @@ pub fn Round.move_on(edit self) { @at += 1 }
 
 // Hands some bytes of a promise to the link. It leaves the queue with its last byte.
 pub fn Round.hand_over(edit self, bytes: Size) {
-  require @at < @queue.size and bytes <= @queue[@at].unsent
+  require @at < @queue.size and bytes <= @queue[@at].ungranted
   claim @link == Link { ..old @link, backlog: old @link.backlog + bytes }
   spec served = old @queue[@at]
   spec phone = served.receiver.after_turn(bytes, old @link)
@@ -39,8 +39,8 @@ pub fn Round.hand_over(edit self, bytes: Size) {
   claim every other: Promise {
     @queue.has(other)
       == if other.download == served.download {
-        bytes < served.unsent
-          and other == Promise { ..served, unsent: served.unsent - bytes, receiver: phone }
+        bytes < served.ungranted
+          and other == Promise { ..served, ungranted: served.ungranted - bytes, receiver: phone }
       } else {
         other == other.with_receiver(served.passenger, phone)
           and (old @queue).has(other.with_receiver(served.passenger, served.receiver))
@@ -51,9 +51,9 @@ pub fn Round.hand_over(edit self, bytes: Size) {
   link = Link { ..@link, backlog: @link.backlog + bytes }
   after = @queue[@at].receiver.after_turn(bytes, @link)
   set_receiver(edit @queue, @at, after, @link)
-  @queue[@at].unsent -= bytes
+  @queue[@at].ungranted -= bytes
   proof turn_keeps_the_rest(@link, link, old @queue, @queue, @at, bytes, after)
-  if @queue[@at].unsent == 0 {
+  if @queue[@at].ungranted == 0 {
     proof empty_promise_can_go(link, @queue, @at)
     _ = @queue.remove(@at)
   }
@@ -88,11 +88,11 @@ pub spec fn after_turn(
   bytes: Size,
   receiver: Receiver,
 ) -> Promise {
-  unsent = if promise == served and bytes <= served.unsent {
-    served.unsent - bytes
+  ungranted = if promise == served and bytes <= served.ungranted {
+    served.ungranted - bytes
   } else {
-    promise.unsent
+    promise.ungranted
   }
 
-  Promise { ..promise.with_receiver(served.passenger, receiver), unsent }
+  Promise { ..promise.with_receiver(served.passenger, receiver), ungranted }
 }

@@ -32,7 +32,7 @@ pub fn best_choice(link: Link, queue: [Promise]) -> Best {
     invariant is_least(link, queue[..start], least)
 
     end = end_of_group(link, queue, start)
-    smallest_first = queue[start..end].sorted_by(promise => promise.unsent)
+    smallest_first = queue[start..end].sorted_by(promise => promise.ungranted)
     options = options_for(link, smallest_first)
     spec before = least
     picks = add_group(edit least, options)

@@ -108,7 +108,7 @@ fn Visit.may_read_ahead(self) -> Bool {
   @read_ahead.size < max_read_ahead and @read_ahead.sum(((_, size)) => size) < max_bytes_ahead
 }
 
-// A passenger has one place in the line, however many requests they've sent.
+// A passenger has one request in the clerk's line, however many they've sent.
 fn Visit.can_pass_on_request(self) -> Bool {
   @read_ahead.first() is some((request, _))
     and @outbox.has_room_for(request.command)

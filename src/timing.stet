@@ -8,16 +8,16 @@ import ./receiver
 pub spec fn bytes_for(queue: [Promise], id: PassengerId) -> Int {
   claim result >= 0
 
-  queue.sum(promise => if promise.passenger == id { promise.unsent } else { 0 })
+  queue.sum(promise => if promise.passenger == id { promise.ungranted } else { 0 })
 }
 
 // How many more bytes could go before a promise that has these ahead of it. It's negative if the
 // promise is late.
 pub spec fn spare_after(link: Link, ahead: [Promise], promise: Promise, outstanding: Int) -> Int {
-  own = bytes_for(ahead, promise.passenger) + promise.unsent
+  own = bytes_for(ahead, promise.passenger) + promise.ungranted
   link.room_before(promise.departure)
     - total_bytes(ahead)
-    - promise.unsent
+    - promise.ungranted
     - promise.receiver.delay(link, own, outstanding)
 }
 
@@ -86,14 +86,14 @@ pub spec fn Tally.is_of(self, ahead: [Promise]) -> Bool {
 spec fn last_run_bytes(queue: [Promise]) -> Int {
   last = queue.last() else return 0
   ahead = queue[..queue.size - 1]
-  last.unsent + if ahead.last()?.passenger == last.passenger { last_run_bytes(ahead) } else { 0 }
+  last.ungranted + if ahead.last()?.passenger == last.passenger { last_run_bytes(ahead) } else { 0 }
 }
 
 pub fn Tally.plus(self, promise: Promise) -> Tally {
   Tally {
-    total: @total + promise.unsent,
+    total: @total + promise.ungranted,
     passenger: promise.passenger,
-    own: (if @passenger == promise.passenger { @own } else { 0 }) + promise.unsent,
+    own: (if @passenger == promise.passenger { @own } else { 0 }) + promise.ungranted,
   }
 }
 

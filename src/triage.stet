@@ -73,7 +73,7 @@ pub fn withdraw_fewest(link: Link, queue: [Promise]) -> Triage {
   chosen = queue.filter(promise => best.choice.has(promise.download))
   proof timing.part_is_lined_up(link, queue, promise => best.choice.has(promise.download))
   Triage { kept, withdrawn } = withdraw_late(link, chosen)
-  if kept.size != best.count or kept.sum(promise => i128(promise.unsent)) != best.bytes {
+  if kept.size != best.count or kept.sum(promise => i128(promise.ungranted)) != best.bytes {
     panic("the search's choice isn't as good as it said")
   }
 
@@ -107,13 +107,13 @@ fn withdraw_largest(link: Link, queue: [Promise]) -> Triage {
     proof fewest.keeping_stays_ahead(link, kept, queue[..at], promise)
     prove queue[..at] + [promise] == queue[..at + 1]
     kept.push(promise)
-    total += promise.unsent
+    total += promise.ungranted
     if total > link.room_before(promise.departure) {
-      place = find_largest(kept)
-      proof one_withdrawal_is_enough(link, before, promise, place)
-      proof fewest.withdrawing_stays_ahead(link, kept, queue[..at + 1], place)
-      largest = kept.remove(place)
-      total -= largest.unsent
+      index = find_largest(kept)
+      proof one_withdrawal_is_enough(link, before, promise, index)
+      proof fewest.withdrawing_stays_ahead(link, kept, queue[..at + 1], index)
+      largest = kept.remove(index)
+      total -= largest.ungranted
       withdrawn.push(largest)
     }
   }
@@ -124,26 +124,27 @@ fn withdraw_largest(link: Link, queue: [Promise]) -> Triage {
 fn find_largest(queue: [Promise]) -> Size {
   require not queue.is_empty()
   claim result < queue.size
-  claim every promise in queue { promise.unsent <= queue[result].unsent }
+  claim every promise in queue { promise.ungranted <= queue[result].ungranted }
 
-  queue.find_max_by(promise => (promise.unsent, Int(promise.download))) else panic("it isn't empty")
+  queue.find_max_by(promise => (promise.ungranted, Int(promise.download)))
+    else panic("it isn't empty")
 }
 
 // Without a promise that's at least as large, the new one ends no later than the queue did before.
-proof fn one_withdrawal_is_enough(link: Link, kept: [Promise], promise: Promise, place: Int) {
+proof fn one_withdrawal_is_enough(link: Link, kept: [Promise], promise: Promise, index: Int) {
   spec all = kept + [promise]
 
   require fits_link(link, kept) and is_in_order(all)
-  require 0 <= place < all.size and promise.unsent <= all[place].unsent
+  require 0 <= index < all.size and promise.ungranted <= all[index].ungranted
 
-  claim fits_link(link, all.without(place))
+  claim fits_link(link, all.without(index))
 
-  spec rest = all.without(place)
+  spec rest = all.without(index)
   prove every at in 0..rest.size { is_carried_in_time(link, rest, at) } by {
     prove is_carried_in_time(link, kept, at)
-    if at >= place {
-      prove rest[..at + 1] == all[..at + 2].without(place)
-      prove total_bytes(rest[..at + 1]) == total_bytes(all[..at + 2]) - all[place].unsent
+    if at >= index {
+      prove rest[..at + 1] == all[..at + 2].without(index)
+      prove total_bytes(rest[..at + 1]) == total_bytes(all[..at + 2]) - all[index].ungranted
       if at + 1 == kept.size {
         prove all[at].departure.leave_by() <= all[at + 1].departure.leave_by()
       }

@@ -22,39 +22,39 @@ proof fn insertion_is_lined_up(
 }
 
 // That's in order, parts no other slow phone's promises, and has none of a slow phone's own behind.
-spec fn can_go_at(link: Link, queue: [Promise], promise: Promise, place: Int) -> Bool {
-  0 <= place <= queue.size
-    and (every each in queue[..place] { each.place() <= promise.place() })
-    and (every each in queue[place..] {
+spec fn can_go_at(link: Link, queue: [Promise], promise: Promise, index: Int) -> Bool {
+  0 <= index <= queue.size
+    and (every each in queue[..index] { each.place() <= promise.place() })
+    and (every each in queue[index..] {
       promise.place() <= each.place() and each.passenger != promise.passenger
     })
-    and every a in queue[..place] {
-      every b in queue[place..] { not goes_with(link, a, b) }
+    and every a in queue[..index] {
+      every b in queue[index..] { not goes_with(link, a, b) }
     }
 }
 
-proof fn place_is_right(link: Link, queue: [Promise], promise: Promise, place: Int) {
+proof fn index_is_right(link: Link, queue: [Promise], promise: Promise, index: Int) {
   require is_lined_up(link, queue) and every other in queue { agree(other, promise) }
-  require 0 <= place <= queue.size
-  require (every at in 0..queue.size { (at < place) == (queue[at].place() <= promise.place()) })
-    or (place > 0
-      and queue[place - 1].passenger == promise.passenger
-      and every at in place..queue.size { queue[at].passenger != promise.passenger })
-  claim can_go_at(link, queue, promise, place)
+  require 0 <= index <= queue.size
+  require (every at in 0..queue.size { (at < index) == (queue[at].place() <= promise.place()) })
+    or (index > 0
+      and queue[index - 1].passenger == promise.passenger
+      and every at in index..queue.size { queue[at].passenger != promise.passenger })
+  claim can_go_at(link, queue, promise, index)
 }
 
-proof fn admission_is_lined_up(link: Link, queue: [Promise], promise: Promise, place: Int) {
-  require is_lined_up(link, queue) and 0 <= place <= queue.size
+proof fn admission_is_lined_up(link: Link, queue: [Promise], promise: Promise, index: Int) {
+  require is_lined_up(link, queue) and 0 <= index <= queue.size
   require every other in queue { agree(other, promise) }
-  require can_go_at(link, queue, promise, place)
+  require can_go_at(link, queue, promise, index)
 
-  spec front = queue[..place].filter(other => not goes_with(link, other, promise))
-  spec own = queue[..place].filter(other => goes_with(link, other, promise)) + [promise]
-  claim is_lined_up(link, front + own + queue[place..])
+  spec front = queue[..index].filter(other => not goes_with(link, other, promise))
+  spec own = queue[..index].filter(other => goes_with(link, other, promise)) + [promise]
+  claim is_lined_up(link, front + own + queue[index..])
 
-  filter_all(queue[place..], other => not goes_with(link, other, promise))
+  filter_all(queue[index..], other => not goes_with(link, other, promise))
   timing.part_is_lined_up(link, queue, other => not goes_with(link, other, promise))
-  insertion_is_lined_up(link, front, own, queue[place..], promise)
+  insertion_is_lined_up(link, front, own, queue[index..], promise)
 }
 
 // The download has no promise. A new one at `at` is in order, parts no slow phone's promises, and
@@ -190,7 +190,7 @@ proof fn speed_keeps_promises(link: Link, queue: [Promise], id: PassengerId, fas
         was.receiver,
         faster,
         link,
-        bytes_for(queue[..at], id) + was.unsent,
+        bytes_for(queue[..at], id) + was.ungranted,
       )
     }
   }

@@ -10,7 +10,7 @@ proof fn turn_keeps_the_rest(
   bytes: Size,
   phone: Receiver,
 ) {
-  require 0 <= at < before.size and bytes <= before[at].unsent and after.size == before.size
+  require 0 <= at < before.size and bytes <= before[at].ungranted and after.size == before.size
   require fuller == Link { ..link, backlog: fuller.backlog }
     and fuller.backlog == link.backlog + bytes
   require before[at].receiver.after_turn(bytes, link) returns _
@@ -25,7 +25,7 @@ proof fn turn_keeps_the_rest(
   promise.each_is_once(before, at)
   prove every later in at..after.size { ends_in_time(fuller, after, later) } by {
     spec was = before[later]
-    spec own = bytes_for(before[..later], was.passenger) + was.unsent
+    spec own = bytes_for(before[..later], was.passenger) + was.ungranted
     sums_after_turn(before, after, at, bytes, later, was.passenger)
     if was.passenger == served.passenger {
       receiver.turn_adds_no_delay(was.receiver, link, fuller, own, bytes)
@@ -46,7 +46,7 @@ proof fn sums_after_turn(
   require 0 <= at < before.size and 0 <= end <= before.size and after.size == before.size
   require every i in 0..after.size {
     after[i].passenger == before[i].passenger
-      and after[i].unsent == before[i].unsent - if i == at { bytes } else { 0 }
+      and after[i].ungranted == before[i].ungranted - if i == at { bytes } else { 0 }
   }
 
   spec gone = if at < end { bytes } else { 0 }
@@ -58,7 +58,7 @@ proof fn sums_after_turn(
 }
 
 proof fn empty_promise_can_go(link: Link, queue: [Promise], at: Int) {
-  require 0 <= at < queue.size and queue[at].unsent == 0 and is_lined_up(link, queue)
+  require 0 <= at < queue.size and queue[at].ungranted == 0 and is_lined_up(link, queue)
   require every later in at..queue.size { ends_in_time(link, queue, later) }
 
   spec rest = queue.without(at)
@@ -69,7 +69,7 @@ proof fn empty_promise_can_go(link: Link, queue: [Promise], at: Int) {
 }
 
 proof fn empty_adds_nothing(queue: [Promise], at: Int, id: PassengerId) {
-  require 0 <= at < queue.size and queue[at].unsent == 0
+  require 0 <= at < queue.size and queue[at].ungranted == 0
   claim total_bytes(queue.without(at)) == total_bytes(queue)
   claim bytes_for(queue.without(at), id) == bytes_for(queue, id)
 }

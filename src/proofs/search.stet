@@ -54,7 +54,7 @@ proof fn group_keeps_least(
   require is_least(link, ahead, before) and is_group(group)
   require is_permutation(sorted, group) and are_options_for(link, sorted, options)
   require every j in 0..sorted.size {
-    every i in 0..j { sorted[i].unsent <= sorted[j].unsent }
+    every i in 0..j { sorted[i].ungranted <= sorted[j].ungranted }
   }
 
   require improves_on(least, before)
@@ -91,6 +91,6 @@ proof fn smaller_fit_too(link: Link, others: [Promise], own: [Promise], smaller:
     promise.receiver,
     link,
     total_bytes(smaller),
-    bytes_for(others + own[..last], promise.passenger) + promise.unsent,
+    bytes_for(others + own[..last], promise.passenger) + promise.ungranted,
   )
 }

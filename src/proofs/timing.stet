@@ -8,8 +8,8 @@ pub proof fn in_time_means(link: Link, queue: [Promise], at: Int) {
 
   spec promise = queue[at]
   spec speed = min(promise.receiver.speed, link.speed)
-  spec own = bytes_for(queue[..at], promise.passenger) + promise.unsent
-  spec others = total_bytes(queue[..at]) + promise.unsent - own
+  spec own = bytes_for(queue[..at], promise.passenger) + promise.ungranted
+  spec others = total_bytes(queue[..at]) + promise.ungranted - own
   spec ms = promise.departure.boarding - promise.departure.walk_seconds * 1_000 - link.now
   spec wait = max(link.backlog * speed, promise.receiver.backlog(link) * link.speed)
   claim ends_in_time(link, queue, at)
@@ -33,12 +33,12 @@ pub proof fn tally_is_right(
   next: Tally,
 ) {
   require is_grouped(link, ahead + [promise]) and tally.is_of(ahead)
-  require next.total == tally.total + promise.unsent and next.passenger == promise.passenger
+  require next.total == tally.total + promise.ungranted and next.passenger == promise.passenger
   require next.own
-    == promise.unsent + if tally.passenger == promise.passenger { tally.own } else { 0 }
+    == promise.ungranted + if tally.passenger == promise.passenger { tally.own } else { 0 }
   claim next.is_of(ahead + [promise])
   claim if promise.receiver.is_slow(link) {
-    next.own == bytes_for(ahead, promise.passenger) + promise.unsent
+    next.own == bytes_for(ahead, promise.passenger) + promise.ungranted
   }
 
   spec all = ahead + [promise]
@@ -69,8 +69,8 @@ pub proof fn less_ahead_is_no_later(
   receiver.delay_grows(
     promise.receiver,
     link,
-    bytes_for(less, promise.passenger) + promise.unsent,
-    bytes_for(more, promise.passenger) + promise.unsent,
+    bytes_for(less, promise.passenger) + promise.ungranted,
+    bytes_for(more, promise.passenger) + promise.ungranted,
   )
 }
 
@@ -107,7 +107,7 @@ pub proof fn time_keeps_promises(link: Link, later: Link, queue: [Promise]) {
       promise.receiver,
       link,
       later,
-      bytes_for(queue[..at], promise.passenger) + promise.unsent,
+      bytes_for(queue[..at], promise.passenger) + promise.ungranted,
     )
   }
 }
@@ -130,7 +130,7 @@ pub proof fn backlog_takes_spare(
     promise.receiver,
     link,
     fuller,
-    bytes_for(ahead, promise.passenger) + promise.unsent,
+    bytes_for(ahead, promise.passenger) + promise.ungranted,
     outstanding,
   )
 }
@@ -151,7 +151,7 @@ pub proof fn there_is_one_line(one: [Promise], other: [Promise], promises: [Prom
 pub spec fn has_more_time(after: [Promise], before: [Promise]) -> Bool {
   after.size == before.size and every at in 0..after.size {
     after[at].passenger == before[at].passenger
-      and after[at].unsent == before[at].unsent
+      and after[at].ungranted == before[at].ungranted
       and after[at].receiver == before[at].receiver
       and after[at].departure.leave_by() >= before[at].departure.leave_by()
   }
