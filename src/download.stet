@@ -91,20 +91,3 @@ pub fn Download.acknowledge(edit self, bytes: Size) -> Bool {
 }
 
 pub fn Download.is_done(self) -> Bool { @acknowledged == @edition.size }
-
-// The most downloads whose unwritten bytes fit in `room` together. Of equally many, it prefers
-// those that have had their last turn, since they wait for nobody, and then the smallest and
-// oldest.
-pub fn most_within(downloads: [Download], room: i128) -> List<Download> {
-  smallest = downloads.filter(each => each.unwritten() > 0).sorted_by(each => each.unwritten())
-  granted = smallest.filter(each => each.ungranted() == 0)
-  in_line = smallest.filter(each => each.ungranted() > 0)
-  var best = List<Download>()
-  for count in reverse 0..=granted.size {
-    var kept = granted[..count] + in_line
-    while kept.size > best.size and kept.sum(each => each.unwritten()) > room { _ = kept.pop() }
-    if kept.size > best.size { best = kept }
-  }
-
-  best
-}

@@ -15,6 +15,7 @@ import ./plan { Outstanding, Plan, Replan }
 import ./promise { DownloadId, PassengerId, Promise, withdrawals_spare_the_rest }
 import ./receiver { Receiver }
 import ./rejection { Rejection }
+import ./salvage
 import ./timetable { Boarding }
 import ./timing { has_no_slow_phone }
 
@@ -638,7 +639,7 @@ pub fn Kiosk.rebook(edit self, id: PassengerId, flight: Name, boarding: Boarding
   }
 
   kept_place = was.place_to_keep(boarding.departure)
-  @withdraw_all_but(id, most_to_keep(was.downloads, kept => {
+  @withdraw_all_but(id, salvage.most_that_fit_in_line(was.downloads, kept => {
     var trial = copy self
     trial.withdraw_all_but(id, kept)
     trial.change_flight(id, flight, boarding, kept_place)
@@ -731,21 +732,6 @@ spec fn Kiosk.has_only_withdrawn(self, before: Kiosk, id: PassengerId) -> Bool {
     and lounge.leaves_others_alone(@lounge, before.lounge, id)
     and lounge.carries_on(@lounge, before.lounge, id)
     and every promise in before.plan.queue { promise.passenger == id or @plan.queue.has(promise) }
-}
-
-// The most downloads that fit together, and of equally many, those with the least left to write.
-// Others' can stand between them, so a small one may be late where a larger, earlier one isn't.
-fn most_to_keep(downloads: [Download], fits: fn([Download]) -> Bool) -> List<Download> {
-  in_line = downloads.filter(download => download.unwritten() > 0)
-  if fits(in_line) { return in_line }
-
-  var best = List<Download>()
-  for end in reverse 1..=in_line.size {
-    smallest = in_line[..end].sorted_by(download => download.unwritten())
-    while best.size < end and fits(smallest[..=best.size]) { best = smallest[..=best.size] }
-  }
-
-  best
 }
 
 // ## Sending

@@ -1,7 +1,7 @@
 // The passengers who are connected, their downloads, and what each has yet to be told.
 import shared_state { Table, Visitor }
 import ./departure { Departure, Millis, Place }
-import ./download { Download, max_piece_size, most_within }
+import ./download { Download, max_piece_size }
 import ./library { EditionId, Piece }
 import ./link { Link }
 import ./meter { Pace, Reading, Speedometer }
@@ -10,6 +10,7 @@ import ./notice { Notice, Withdrawal }
 import ./promise { DownloadId, PassengerId, Promise }
 import ./receiver { Receiver }
 import ./rejection { Rejection }
+import ./salvage
 import ./timetable { Boarding }
 
 // How soon bytes are acknowledged by a passenger who keeps up. It allows for the link's backlog.
@@ -228,7 +229,7 @@ fn Passenger.out_of_reach_at(self, departure: Departure, link: Link) -> List<Dow
   }
 
   written = @outstanding() - @waiting()
-  kept = most_within(@downloads, @room_by(departure, link) - written)
+  kept = salvage.most_that_fit_alone(@downloads, @room_by(departure, link) - written)
   @downloads.filter(download => download.unwritten() > 0 and not kept.has(download))
 }
 
