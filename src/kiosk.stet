@@ -447,8 +447,7 @@ spec fn Kiosk.has_taken(self, before: Kiosk, id: PassengerId, receiver: Receiver
   @plan.link == before.plan.link
     and @lounge.passengers.get(id) is some(passenger)
     and passenger.receiver == receiver
-    and lounge.keeps_news(@lounge, before.lounge)
-    and lounge.tells_of_losses(@lounge, before.lounge, :behind)
+    and lounge.keeps_informed(@lounge, before.lounge, :behind)
     and every promise in before.plan.queue { @plan.queue.has(promise.with_receiver(id, receiver)) }
 }
 
@@ -499,8 +498,7 @@ fn Kiosk.withdraw_out_of_reach(edit self, boarding_of: fn(Name) -> Boarding?) {
 fn Kiosk.replan(edit self, boarding_of: fn(Name) -> Boarding?) {
   claim @plan.link == old @plan.link
   claim every id: PassengerId { lounge.follows(@lounge, old @lounge, id, boarding_of) }
-  claim lounge.tells_of_losses(@lounge, old @lounge, :moved)
-  claim lounge.keeps_news(@lounge, old @lounge)
+  claim lounge.keeps_informed(@lounge, old @lounge, :moved)
 
   claim if (old @lounge).hurries_nobody(boarding_of) {
     lounge.keeps_downloads(@lounge, old @lounge)
@@ -727,8 +725,7 @@ fn Kiosk.withdraw_all_but(edit self, id: PassengerId, kept: [Download]) {
 // Only this passenger has lost any downloads, and they'll be told.
 spec fn Kiosk.has_only_withdrawn(self, before: Kiosk, id: PassengerId) -> Bool {
   @plan.link == before.plan.link
-    and lounge.keeps_news(@lounge, before.lounge)
-    and lounge.tells_of_losses(@lounge, before.lounge, :moved)
+    and lounge.keeps_informed(@lounge, before.lounge, :moved)
     and lounge.leaves_others_alone(@lounge, before.lounge, id)
     and lounge.carries_on(@lounge, before.lounge, id)
     and every promise in before.plan.queue { promise.passenger == id or @plan.queue.has(promise) }
@@ -776,8 +773,7 @@ pub fn Kiosk.check_progress(edit self) {
 
 fn Kiosk.find_crowded(edit self) {
   claim @plan == old @plan
-  claim lounge.keeps_news(@lounge, old @lounge)
-    and lounge.tells_of_losses(@lounge, old @lounge, :behind)
+  claim lounge.keeps_informed(@lounge, old @lounge, :behind)
 
   link = @plan.link
   reading = @meter.take_reading(link)
@@ -798,12 +794,10 @@ fn Kiosk.can_spare(self, ms: Size) -> Bool {
 // those go back in line for new turns, if every promise is then in time.
 fn Kiosk.take_back_turns(edit self) {
   claim @plan.link == old @plan.link
-  claim lounge.keeps_news(@lounge, old @lounge)
-    and lounge.tells_of_losses(@lounge, old @lounge, :behind)
+  claim lounge.keeps_informed(@lounge, old @lounge, :behind)
 
   for id in @lounge.passengers.keys_where((_, each) => each.is_kept_waiting()) {
-    invariant lounge.keeps_news(@lounge, old @lounge)
-      and lounge.tells_of_losses(@lounge, old @lounge, :behind)
+    invariant lounge.keeps_informed(@lounge, old @lounge, :behind)
 
     for at in reverse 0..@lounge.passengers.at(id).downloads.size {
       download = copy @lounge.passengers.at(id).downloads[at]
@@ -819,8 +813,7 @@ fn Kiosk.put_back_in_line(edit self, id: PassengerId, download: Download) {
   proved require @lounge.passengers.get(id) is some(passenger) and passenger.downloads.has(download)
   proved require download.has_piece()
   claim @plan.link == old @plan.link
-  claim lounge.keeps_news(@lounge, old @lounge)
-    and lounge.tells_of_losses(@lounge, old @lounge, :behind)
+  claim lounge.keeps_informed(@lounge, old @lounge, :behind)
 
   waiting = download.without_turns()
   if not @plan.renew(@promise_of(id, waiting), Outstanding {}) { return }
@@ -832,8 +825,7 @@ fn Kiosk.put_back_in_line(edit self, id: PassengerId, download: Download) {
 // all that's outstanding.
 fn Kiosk.hold_back_laggards(edit self) {
   claim @plan == old @plan
-  claim lounge.keeps_news(@lounge, old @lounge)
-    and lounge.tells_of_losses(@lounge, old @lounge, :behind)
+  claim lounge.keeps_informed(@lounge, old @lounge, :behind)
   claim every id: PassengerId { @lounge.is_fair_to(id, @plan.link) }
 
   link = @plan.link
@@ -862,8 +854,7 @@ fn Kiosk.passengers_at_risk(self, outstanding: Size) -> List<PassengerId> {
 // and has no later place. That frees the rest of one download, and the next call looks again.
 fn Kiosk.withdraw_laggard(edit self) {
   claim @plan.link == old @plan.link
-  claim lounge.keeps_news(@lounge, old @lounge)
-    and lounge.tells_of_losses(@lounge, old @lounge, :behind)
+  claim lounge.keeps_informed(@lounge, old @lounge, :behind)
 
   // Nobody pays for it who keeps up, or who has only been crowded.
   claim every promise in old @plan.queue {
@@ -887,8 +878,8 @@ fn Kiosk.withdraw_laggard(edit self) {
 // Withdraws each download whose unwritten bytes the passenger's speed couldn't send in time.
 fn Kiosk.withdraw_stranded(edit self, id: PassengerId) {
   claim @plan.link == old @plan.link
-  claim lounge.tells_of_losses(@lounge, old @lounge, :behind)
-  claim lounge.keeps_news(@lounge, old @lounge) and lounge.keeps_flights(@lounge, old @lounge)
+  claim lounge.keeps_informed(@lounge, old @lounge, :behind)
+  claim lounge.keeps_flights(@lounge, old @lounge)
   claim every promise in old @plan.queue { promise.passenger == id or @plan.queue.has(promise) }
   claim @lounge.passengers.get(id) is some(passenger) and every download in passenger.downloads {
     not download.is_stranded(passenger.own_link(@plan.link), passenger.boarding.departure)
@@ -902,8 +893,8 @@ fn Kiosk.withdraw_stranded(edit self, id: PassengerId) {
 fn Kiosk.withdraw_download(edit self, id: PassengerId, download: Download, reason: Withdrawal) {
   proved require @lounge.passengers.get(id) is some(passenger) and passenger.downloads.has(download)
   claim @plan.link == old @plan.link
-  claim lounge.keeps_news(@lounge, old @lounge) and lounge.keeps_flights(@lounge, old @lounge)
-  claim lounge.tells_of_losses(@lounge, old @lounge, reason)
+  claim lounge.keeps_informed(@lounge, old @lounge, reason)
+  claim lounge.keeps_flights(@lounge, old @lounge)
   claim lounge.leaves_others_alone(@lounge, old @lounge, id)
   claim lounge.carries_on(@lounge, old @lounge, id)
   claim every promise in old @plan.queue { promise.passenger == id or @plan.queue.has(promise) }
@@ -1030,8 +1021,7 @@ fn Kiosk.give_turns(edit self, first: Size, count: Size, ms: BacklogMs) {
   for _ in 0..count {
     // Each turn takes the same bytes from a promise and from its download.
     invariant every promise: Promise { round.queue.has(promise) == @lounge.is_owed(promise) }
-    invariant lounge.keeps_news(@lounge, old @lounge)
-      and lounge.tells_of_losses(@lounge, old @lounge, :behind)
+    invariant lounge.keeps_informed(@lounge, old @lounge, :behind)
     invariant round.link == Link { ..@plan.link, backlog: round.link.backlog }
     invariant if has_no_slow_phone(@plan.link, @plan.queue) {
       has_no_slow_phone(@plan.link, round.queue) and @paced_ms == old @paced_ms
@@ -1067,8 +1057,7 @@ fn Kiosk.give_turns(edit self, first: Size, count: Size, ms: BacklogMs) {
 spec fn Kiosk.has_filled(self, before: Kiosk, ms: Int) -> Bool {
   @plan.link == Link { ..before.plan.link, backlog: @plan.link.backlog }
     and @plan.link.backlog <= max(before.plan.link.backlog, ms * @plan.link.speed)
-    and lounge.keeps_news(@lounge, before.lounge)
-    and lounge.tells_of_losses(@lounge, before.lounge, :behind)
+    and lounge.keeps_informed(@lounge, before.lounge, :behind)
     and (before.has_slow_phone() or (not @has_slow_phone() and @paced_ms == before.paced_ms))
 }
 

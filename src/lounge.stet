@@ -309,7 +309,7 @@ pub spec fn owe_the_same(after: Lounge, before: Lounge) -> Bool {
 }
 
 // Nobody has gone, and whoever was to be told something or woken still is.
-pub spec fn keeps_news(after: Lounge, before: Lounge) -> Bool {
+pub spec fn keeps_notices(after: Lounge, before: Lounge) -> Bool {
   before.to_wake.all(id => after.to_wake.has(id)) and every id: PassengerId {
     if before.passengers.get(id) is some(was) {
       after.passengers.get(id) is some(now) and was.notices.all(notice => now.notices.has(notice))
@@ -363,9 +363,13 @@ pub spec fn tells_of_losses(after: Lounge, before: Lounge, reason: Withdrawal) -
   }
 }
 
+// Nobody misses anything: no notice is lost, and each download that ends gets one.
+pub spec fn keeps_informed(after: Lounge, before: Lounge, reason: Withdrawal) -> Bool {
+  keeps_notices(after, before) and tells_of_losses(after, before, reason)
+}
+
 pub proof fn losses_add_up(first: Lounge, second: Lounge, third: Lounge, reason: Withdrawal) {
-  require tells_of_losses(second, first, reason) and tells_of_losses(third, second, reason)
-  require keeps_news(third, second)
+  require tells_of_losses(second, first, reason) and keeps_informed(third, second, reason)
   claim tells_of_losses(third, first, reason)
 }
 
@@ -411,7 +415,7 @@ pub fn Lounge.outstanding_of_slow_phones(self, link: Link) -> Map<PassengerId, S
 }
 
 pub fn Lounge.set_receiver(edit self, id: PassengerId, receiver: Receiver, link: Link) {
-  claim keeps_news(self, old self) and tells_of_losses(self, old self, :behind)
+  claim keeps_informed(self, old self, :behind)
   claim @passengers.get(id) is some(changed) and changed.receiver == receiver
   spec was = (old @passengers).at(id).receiver
   claim every promise: Promise {
@@ -487,7 +491,7 @@ pub fn Lounge.count_drawn(edit self, id: PassengerId, bytes: Size) {
 // `may_retry` is set.
 pub fn Lounge.note_reading(edit self, reading: Reading, may_retry: Bool, link: Link) {
   claim owe_the_same(self, old self)
-  claim keeps_news(self, old self) and tells_of_losses(self, old self, :behind)
+  claim keeps_informed(self, old self, :behind)
 
   active = @passengers.keys_where((_, each) => {
     each.pace.drawn > 0
@@ -501,7 +505,7 @@ pub fn Lounge.note_reading(edit self, reading: Reading, may_retry: Bool, link: L
   drawing = @total(each => if each.pace.drawn > 0 { each.outstanding() } else { 0 })
   for id in active {
     invariant owe_the_same(self, old self)
-    invariant keeps_news(self, old self) and tells_of_losses(self, old self, :behind)
+    invariant keeps_informed(self, old self, :behind)
 
     @passengers.at_to_edit(id).note_reading(reading, fastest, drawing, may_retry, link)
   }
@@ -510,13 +514,13 @@ pub fn Lounge.note_reading(edit self, reading: Reading, may_retry: Bool, link: L
 // Holds back just those who lag and whose places are after `due`.
 pub fn Lounge.hold_back(edit self, link: Link, due: Place?) {
   claim owe_the_same(self, old self)
-  claim keeps_news(self, old self) and tells_of_losses(self, old self, :behind)
+  claim keeps_informed(self, old self, :behind)
   claim every id: PassengerId { @is_fair_to(id, link) }
 
   ids = @ids()
   for at, id in ids {
     invariant owe_the_same(self, old self)
-    invariant keeps_news(self, old self) and tells_of_losses(self, old self, :behind)
+    invariant keeps_informed(self, old self, :behind)
     invariant every other: PassengerId { ids[at..].has(other) or @is_fair_to(other, link) }
 
     passenger = @passengers.at(id)
@@ -572,14 +576,14 @@ pub fn Lounge.follow_timetable(
   boarding_of: fn(Name) -> Boarding?,
 ) -> Map<PassengerId, Departure> {
   claim has_moved(self, old self, result)
-  claim keeps_news(self, old self)
+  claim keeps_notices(self, old self)
   claim every id: PassengerId { follows(self, old self, id, boarding_of) }
 
   var departures = Map<PassengerId, Departure>()
   ids = @ids()
   for at, id in ids {
     invariant has_moved(self, old self, departures)
-    invariant keeps_news(self, old self)
+    invariant keeps_notices(self, old self)
     invariant every other: PassengerId {
       if ids[..at].has(other) {
         follows(self, old self, other, boarding_of)
@@ -602,7 +606,7 @@ pub fn Lounge.follow_timetable(
 
 // The new time goes ahead of the withdrawals that it has already caused.
 fn Lounge.announce(edit self, id: PassengerId, boarding: Boarding) {
-  claim @will_tell(id, :boarding(boarding)) and keeps_news(self, old self)
+  claim @will_tell(id, :boarding(boarding)) and keeps_notices(self, old self)
   claim leaves_others_alone(self, old self, id)
   claim (old @passengers).get(id) is some(was)
     and @passengers.get(id) is some(now)
@@ -782,7 +786,7 @@ pub fn Lounge.end_download(edit self, id: PassengerId, download: DownloadId) -> 
 // Gives some of a promise's bytes their turn.
 pub fn Lounge.grant(edit self, promise: Promise, bytes: Size, link: Link) {
   proved require @is_owed(promise) and bytes <= promise.ungranted
-  claim keeps_news(self, old self) and tells_of_losses(self, old self, :behind)
+  claim keeps_informed(self, old self, :behind)
   spec phone = promise.receiver.after_turn(bytes, link)
   claim every other: Promise {
     @is_owed(other)
@@ -819,7 +823,7 @@ pub fn Lounge.acknowledge(edit self, id: PassengerId, edition: EditionId, bytes:
 
 // Ends the downloads whose promises the plan has withdrawn, and tells their passengers.
 pub fn Lounge.report_withdrawn(edit self, promises: [Promise], reason: Withdrawal) {
-  claim keeps_news(self, old self) and tells_of_losses(self, old self, reason)
+  claim keeps_informed(self, old self, reason)
   claim keeps_flights(self, old self)
   claim if promises.is_empty() { identical(self, old self) }
   claim every promise: Promise {
@@ -829,7 +833,7 @@ pub fn Lounge.report_withdrawn(edit self, promises: [Promise], reason: Withdrawa
   }
 
   for promise in promises {
-    invariant keeps_news(self, old self) and tells_of_losses(self, old self, reason)
+    invariant keeps_informed(self, old self, reason)
     invariant keeps_flights(self, old self)
     invariant if promises.is_empty() { identical(self, old self) }
 
