@@ -12,10 +12,11 @@ import ./fewest
 import ./library { Edition, EditionId }
 import ./line { placed }
 import ./link { Link, Speed }
-import ./lounge { Lounge, Output, Passenger }
+import ./lounge { Lounge, Output }
 import ./meter { Meter }
 import ./name { Name }
 import ./notice { Notice, Refusal, Withdrawal }
+import ./passenger { Passenger }
 import ./plan { Outstanding, Plan, Replan }
 import ./promise { DownloadId, PassengerId, Promise, withdrawals_spare_the_rest }
 import ./receiver { Receiver }
