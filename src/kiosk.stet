@@ -11,12 +11,12 @@ import ./download { Download }
 import ./fewest
 import ./library { Edition, EditionId }
 import ./line { placed }
-import ./link { Link, Speed }
+import ./link { BacklogMs, Link, Speed, full_backlog_ms, low_backlog_ms }
 import ./lounge { Lounge, Output }
 import ./meter { Meter }
 import ./name { Name }
 import ./notice { Notice, Refusal, Withdrawal }
-import ./passenger { Passenger }
+import ./passenger { Passenger, catch_up_after_ms, spare_to_catch_up_ms, spare_to_retry_ms }
 import ./plan { Outstanding, Plan, Replan }
 import ./promise { DownloadId, PassengerId, Promise, withdrawals_spare_the_rest }
 import ./receiver { Receiver }
@@ -31,7 +31,7 @@ pub type Kiosk {
   plan: Plan,
   lounge: Lounge = Lounge(),
   meter: Meter,
-  may_catch_up: Bool = false,
+  may_catch_up: Bool = false,  // At the last reading, there was time for crowded phones to do that.
   paced_ms: BacklogMs = 0,     // how much longer the slow phones' latest turns will last them
   has_new_work: Bool = false,  // There's been a promise or a new speed since the link was filled.
   answered: Size = 0,          // bytes of answers that the link's backlog has yet to make way for

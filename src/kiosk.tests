@@ -962,7 +962,7 @@ test "a phone that stalls behind a kept place is held back, and not withdrawn, f
   _ = kiosk.news(ann)
   kiosk.expect_promised(ann, [wish("map", [7_000])])
   _ = kiosk.run_until(3, [ann])
-  expect kiosk.lounge.passengers.at(bo).is_held_back
+  expect kiosk.lounge.passengers.at(bo).conduct.is_held_back
   expect kiosk.withdrawals([ann, bo]).is_empty()
 }
 

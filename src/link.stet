@@ -8,6 +8,14 @@ pub const max_speed = 1_250_000  // 10 Gbit/s
 // Bytes per millisecond, which is the same as kB per second.
 pub type Speed = Int where 1 <= it <= max_speed
 
+// The link is handed its bytes a little early, so that it doesn't go idle when a timer is late. Its
+// backlog is refilled to the first of these once it has fallen to the second, and so is a slow
+// phone's.
+pub const full_backlog_ms = 250
+pub const low_backlog_ms = 200
+
+pub type BacklogMs = Int where 0 <= it <= full_backlog_ms
+
 // `backlog` is the bytes that have been handed to the link, and that it has yet to carry at `now`.
 // `elapsed` is the milliseconds that have passed, which don't go back when the clock does.
 pub data Link { speed: Speed, now: Millis, backlog: Size = 0, elapsed: Size = 0 }

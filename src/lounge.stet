@@ -7,7 +7,7 @@ import ./link { Link }
 import ./meter { Reading }
 import ./name { Name }
 import ./notice { Notice, Withdrawal }
-import ./passenger { Passenger }
+import ./passenger { Passenger, Survey }
 import ./promise { DownloadId, PassengerId, Promise }
 import ./receiver { Receiver }
 import ./rejection { Rejection }
@@ -180,10 +180,7 @@ pub fn Lounge.set_receiver(edit self, id: PassengerId, receiver: Receiver, link:
         and promise == promise.with_receiver(id, receiver))
   }
 
-  edit passenger = @passengers.at_to_edit(id)
-  passenger.speedometer = passenger.speedometer_for(receiver, link)
-  passenger.receiver = receiver
-  if not passenger.is_at_speed() { passenger.is_draining = false }
+  @passengers.at_to_edit(id).set_receiver(receiver, link)
 }
 
 pub fn Lounge.rebook(
@@ -243,21 +240,21 @@ pub fn Lounge.count_drawn(edit self, id: PassengerId, bytes: Size) {
   @passengers.at_to_edit(id).count_drawn(bytes)
 }
 
-// Decides who is crowded, until the next reading. Someone who has proved slow can only be if
-// `may_retry` is set.
+// Decides who is crowded or draining, until the next reading.
 pub fn Lounge.note_reading(edit self, reading: Reading, may_retry: Bool, link: Link) {
   claim owe_the_same(self, old self)
   claim keeps_informed(self, old self, :behind)
 
   active = @passengers.keys_where((_, each) => each.is_active(link))
-  paces = active.map(id => @passengers.at(id).pace)
+  paces = active.map(id => @passengers.at(id).conduct.pace)
   fastest = paces.max_by(pace => pace.drawn) else return
-  drawing = @total(each => if each.pace.drawn > 0 { each.outstanding() } else { 0 })
+  drawing = @total(each => if each.is_drawing() { each.outstanding() } else { 0 })
+  survey = Survey { reading, fastest, drawing, may_retry }
   for id in active {
     invariant owe_the_same(self, old self)
     invariant keeps_informed(self, old self, :behind)
 
-    @passengers.at_to_edit(id).note_reading(reading, fastest, drawing, may_retry, link)
+    @passengers.at_to_edit(id).note_reading(survey, link)
   }
 }
 
@@ -274,9 +271,9 @@ pub fn Lounge.hold_back(edit self, link: Link, due: Place?) {
     invariant every other: PassengerId { ids[at..].has(other) or @is_fair_to(other, link) }
 
     passenger = @passengers.at(id)
-    has_to_wait = due is some(time) and time < passenger.place() and passenger.is_lagging(link)
-    if has_to_wait == passenger.is_held_back { continue }
-    @passengers.at_to_edit(id).is_held_back = has_to_wait
+    has_to_wait = passenger.has_to_wait_for(due, link)
+    if has_to_wait == passenger.conduct.is_held_back { continue }
+    @passengers.at_to_edit(id).set_held_back(has_to_wait)
     @to_wake.push(id)
   }
 }
@@ -284,7 +281,7 @@ pub fn Lounge.hold_back(edit self, link: Link, due: Place?) {
 // A passenger who keeps up isn't held back.
 pub spec fn Lounge.is_fair_to(self, id: PassengerId, link: Link) -> Bool {
   passenger = @passengers.get(id) else return true
-  not passenger.is_held_back or passenger.is_lagging(link)
+  not passenger.conduct.is_held_back or passenger.is_lagging(link)
 }
 
 // Those who are at fault, stand no later than `due`, and have bytes that can still be taken back.

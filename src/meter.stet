@@ -1,5 +1,5 @@
 // What phones really draw on the link, as their ACKs show it. The plan only knows what they've been
-// given.
+// given. conduct.stet judges them by this.
 import ./departure { Millis }
 import ./link { Link }
 
@@ -15,18 +15,8 @@ const pace_ms = 500
 // Bursts can make this much difference between the paces of phones that share the link evenly.
 const burst_ms = 150
 
-// A phone that falls behind by itself leaves more than this of the link's time unused before it
-// lags.
-const own_fault_ms = 250
-
-// A phone has proved slow once it has left this much unused without pausing.
-const slow_ms = 500
-
 // A longer gap between a phone's ACKs is a pause.
 const pause_ms = 250
-
-// A phone that has proved slow is tried again once the link has been full for this long.
-const retry_ms = 1_000
 
 pub type Meter {
   read_at: Millis,
@@ -86,8 +76,8 @@ pub type Pace {
   last_step: Size = 0,           // what their last ACK was for
 
   // What the link could have carried as well, since they began to fall behind.
-  unused: i128 = 0,
-  unused_outside_pauses: i128 = 0,
+  pub readonly unused: i128 = 0,
+  pub readonly unused_outside_pauses: i128 = 0,
 
   // The gap since they last drew, which may yet turn out to be a pause.
   gap_ms: Int = 0,
@@ -131,21 +121,7 @@ fn Pace.pass_time(edit self, reading: Reading) {
   @unused_in_gap += reading.unused
 }
 
-pub fn Pace.has_wasted_time(self, link: Link) -> Bool { @unused > own_fault_ms * link.speed }
-
-pub fn Pace.has_proved_slow(self, link: Link) -> Bool {
-  @unused_outside_pauses > slow_ms * link.speed
-}
-
-// Whether they've fallen behind mainly by being slower than that, and not by a pause or a crowd.
-pub fn Pace.falls_short_of(self, own_link: Link) -> Bool {
-  @unused_outside_pauses > max(@unused / 2, own_fault_ms * own_link.speed)
-}
-
-// Whether it may be only the link that holds them up. That's shared evenly, so it isn't if it has
-// room, or if someone else draws faster.
-pub fn Pace.may_be_fast(self, reading: Reading, fastest: Pace, link: Link) -> Bool {
-  reading.full_for_ms > (if @has_proved_slow(link) { retry_ms } else { 0 })
-    and @drawn > 0
-    and fastest.drawn - @drawn <= burst_ms * link.speed + fastest.last_step
+// Whether the difference is more than bursts could make.
+pub fn Pace.is_clearly_below(self, other: Pace, link: Link) -> Bool {
+  other.drawn - @drawn > burst_ms * link.speed + other.last_step
 }

@@ -1,12 +1,6 @@
-// Keeps phones that fall behind from costing other passengers their downloads.
+// Keeps phones that fall behind from costing other passengers their downloads. conduct.stet says
+// what it is to lag, or to be crowded, at fault or held back.
 part of kiosk
-
-// Trying a slow phone again wastes a little of the link's time, so it's only done while everyone
-// who keeps up has this much to spare. That covers the end that other downloads may compete with.
-const spare_to_retry_ms = 750
-
-// Once the link has been full for this long, a crowded passenger is left to catch up.
-const catch_up_after_ms = 2_000
 
 // Deals with the passengers who aren't keeping up. It looks at everyone, so it's called on a timer
 // and not at every change.
@@ -19,7 +13,7 @@ pub fn Kiosk.check_progress(edit self) {
     @withdraw_stranded(id)
   }
 
-  @find_crowded()
+  @judge_phones()
   @take_back_turns()
   spec before_holding = @lounge
   @hold_back_laggards()
@@ -28,17 +22,14 @@ pub fn Kiosk.check_progress(edit self) {
   @lounge.wake_for_leftovers()
 }
 
-fn Kiosk.find_crowded(edit self) {
+fn Kiosk.judge_phones(edit self) {
   claim @plan == old @plan
   claim lounge.keeps_informed(@lounge, old @lounge, :behind)
 
   link = @plan.link
   reading = @meter.take_reading(link)
   @lounge.note_reading(reading, @can_spare(spare_to_retry_ms), link)
-
-  // A phone that's only a little slow would fall a window behind again, so that needs more time.
-  @may_catch_up =
-    reading.full_for_ms > catch_up_after_ms and @can_spare(spare_to_retry_ms + window_ms)
+  @may_catch_up = reading.full_for_ms > catch_up_after_ms and @can_spare(spare_to_catch_up_ms)
 }
 
 // Whether everyone who isn't at fault could wait this long, after all that's outstanding.
@@ -120,14 +111,14 @@ fn Kiosk.withdraw_laggard(edit self) {
   }
 
   link = @plan.link
-  withheld = @lounge.total(each => if each.is_held_back { each.waiting() } else { 0 })
+  withheld = @lounge.total(each => if each.conduct.is_held_back { each.waiting() } else { 0 })
   at_risk = @plan.at_risk(@lounge.outstanding() - withheld)
   last = at_risk.last_where(
     promise => not @lounge.passengers.at(promise.passenger).is_at_fault(link)
   ) else return
 
   laggards = @lounge.laggards(link, last.place())
-  id = laggards.min_by(id => @lounge.passengers.at(id).last_turn) else return
+  id = laggards.min_by(id => @lounge.passengers.at(id).conduct.last_turn) else return
   largest = @lounge.passengers.at(id).downloads.max_by(download => download.unwritten())
   @withdraw_download(id, largest else panic("it has one"), :behind)
 }

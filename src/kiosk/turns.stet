@@ -1,18 +1,6 @@
 // Fills the link, by giving the promises at the front of the line their turns.
 part of kiosk
 
-// The link is handed its bytes a little early, so that it doesn't go idle when a timer is late. Its
-// backlog is refilled to the first of these once it has fallen to the second, and so is a slow
-// phone's.
-const full_backlog_ms = 250
-const low_backlog_ms = 200
-
-// A passenger who has this much outstanding, at their own speed, is passed over. It's the most that
-// one stall can leave to cross the link later, and it has to cover the backlog and a late ACK.
-const window_ms = 1_000
-
-type BacklogMs = Int where 0 <= it <= full_backlog_ms
-
 // Gives the link its next bytes, from the first promises whose passengers are keeping up.
 pub fn Kiosk.fill_link(edit self) {
   claim lounge.tells_of_losses(@lounge, old @lounge, :behind)
@@ -47,28 +35,29 @@ pub fn Kiosk.fill_link(edit self) {
   while @plan.link.backlog < ms * speed {
     invariant @has_filled(old self, ms)
 
-    at = @plan.queue.find_where(promise => allowance(@passenger_of(promise), @plan.link, ms) > 0)
+    at = @plan.queue.find_where(promise => @passenger_of(promise).largest_turn(@plan.link, ms) > 0)
       else return
 
-    // Whoever competed with a crowded passenger would make them look slow, and so keep their turn.
-    is_in_the_way =
-      @comes_after(at, other => other.is_crowded) or @is_catching_up(@plan.queue[at].passenger)
-    if is_in_the_way {
-      @plan.make_way_for(ms * speed - @plan.link.backlog)
-      if @plan.link.backlog == ms * speed { return }
-
-      // Some promise can't wait, but that isn't for someone to pay who has only been crowded.
-      if @comes_after(at, other => keeps_link_busy(other, @plan.link)) { return }
+    if not @should_wait_for_crowded(at) {
+      @give_turns(at, @round_size(at, other => other.conduct.is_crowded), ms)
+      continue
     }
 
-    count = @round_size(at, other => if is_in_the_way {
-      keeps_link_busy(other, @plan.link)
-    } else {
-      other.is_crowded
-    })
+    // The link is left to those who are crowded, as far as every promise can wait.
+    @plan.make_way_for(ms * speed - @plan.link.backlog)
+    if @plan.link.backlog == ms * speed { return }
 
-    @give_turns(at, count, ms)
+    // Some promise can't wait, but that isn't for someone to pay who has only been crowded.
+    if @comes_after(at, other => other.keeps_link_busy(@plan.link)) { return }
+    @give_turns(at, @round_size(at, other => other.keeps_link_busy(@plan.link)), ms)
   }
+}
+
+// A turn at `at` would keep a crowded phone looking slow, if that phone comes earlier, or if it's
+// that phone's own turn and it has yet to catch up.
+fn Kiosk.should_wait_for_crowded(self, at: Size) -> Bool {
+  @comes_after(at, other => other.conduct.is_crowded)
+    or (@may_catch_up and @passenger_of(@plan.queue[at]).needs_to_catch_up(@plan.link))
 }
 
 // A slow phone that misses turns may still be drawing older bytes at its full speed. If its share
@@ -81,7 +70,7 @@ fn Kiosk.keep_shares(edit self, ms: BacklogMs) {
   bytes = @lounge.total(each => {
     if not each.is_coasting() { return 0 }
     speed = each.receiver.speed
-    overdue = max(each.outstanding() - full_backlog_ms * speed, each.waiting() + each.queued)
+    overdue = max(each.outstanding() - full_backlog_ms * speed, each.undelivered())
     Size(min(each.receiver.missed(link), min(room * speed / link.speed, overdue)))
   })
 
@@ -130,10 +119,8 @@ fn Kiosk.give_turns(edit self, first: Size, count: Size, ms: BacklogMs) {
     room = ms * link.speed - link.backlog
     if room <= 0 { break }
 
-    bytes = min(
-      promise.ungranted,
-      min(room, allowance(@lounge.passengers.at(promise.passenger), link, ms)),
-    )
+    most = @lounge.passengers.at(promise.passenger).largest_turn(link, ms)
+    bytes = min(promise.ungranted, min(room, most))
     if bytes > 0 {
       spec before = @lounge
       @lounge.grant(promise, bytes, link)
@@ -179,26 +166,10 @@ fn Kiosk.comes_after(self, at: Size, is_such: fn(Passenger) -> Bool) -> Bool {
     })
 }
 
-// Whether others have crowded the passenger, and left them more to draw than a full backlog.
-fn keeps_link_busy(passenger: Passenger, link: Link) -> Bool {
-  passenger.is_crowded
-    and not passenger.is_at_fault(link)
-    and passenger.outstanding() > full_backlog_ms * link.speed
-}
-
-// A fast phone that was given turns as fast as it drew would lag for ever. It needs none while it
-// has more than the link's backlog still to receive.
-fn Kiosk.is_catching_up(self, id: PassengerId) -> Bool {
-  passenger = @lounge.passengers.at(id)
-  passenger.is_crowded
-    and @may_catch_up
-    and passenger.waiting() + passenger.queued > full_backlog_ms * @plan.link.speed
-}
-
 spec fn Kiosk.is_link_crowded(self) -> Bool {
   any id: PassengerId {
     @lounge.passengers.get(id) is some(passenger)
-      and passenger.is_crowded
+      and passenger.conduct.is_crowded
       and passenger.outstanding() > 250 * @plan.link.speed
   }
 }
@@ -207,17 +178,7 @@ spec fn Kiosk.is_link_crowded(self) -> Bool {
 spec fn cannot_take_more(passenger: Passenger, link: Link) -> Bool {
   speed = min(passenger.receiver.speed, link.speed)
   passenger.outstanding() >= 1_000 * speed
-    or (passenger.is_held_back and passenger.is_lagging(link))
+    or (passenger.conduct.is_held_back and passenger.is_lagging(link))
     or (speed < link.speed
-      and (passenger.is_draining or passenger.receiver.backlog(link) > 200 * speed))
-}
-
-// The most that a passenger may be given now, if bytes are handed over up to `ms` early.
-fn allowance(passenger: Passenger, link: Link, ms: BacklogMs) -> Int {
-  if passenger.is_held_back and passenger.is_lagging(link) { return 0 }
-  receiver = passenger.receiver
-  window_left = window_ms * receiver.speed_on(link) - passenger.outstanding()
-  if not receiver.is_slow(link) { return window_left }
-  if passenger.is_draining { return 0 }
-  min(window_left, ms * receiver.speed - Size(receiver.backlog(link)))
+      and (passenger.conduct.is_draining or passenger.receiver.backlog(link) > 200 * speed))
 }
