@@ -82,10 +82,10 @@ pub fn Air.ask(
 
 fn Device.hear(edit self, notice: Notice, now: Int) {
   @heard = match notice {
-    :promised(_) => "promised"
-    :done(_) => "done"
-    :refused(_, reason) => "refused {reason.name}"
-    :withdrawn(_, reason) => "withdrawn {reason.name}"
+    :answer(:promised(_)) => "promised"
+    :news(:done(_)) => "done"
+    :answer(:refused(_, reason)) => "refused {reason.name}"
+    :news(:withdrawn(_, reason)) => "withdrawn {reason.name}"
     else => return
   }
 

@@ -84,7 +84,7 @@ fn answer(library: Library, request: Request) {
 }
 
 fn reject(id: PassengerId, reason: Rejection) {
-  hub.change(kiosk => if kiosk.has(id) { kiosk.tell(id, :rejected(reason)) })
+  hub.change(kiosk => if kiosk.has(id) { kiosk.tell(id, :answer(:rejected(reason))) })
 }
 
 fn carry_out(library: Library, id: PassengerId, command: PassengerCommand) {
@@ -96,11 +96,11 @@ fn carry_out(library: Library, id: PassengerId, command: PassengerCommand) {
     }
     :titles => {
       titles = library.titles()
-      hub.change_for(id, kiosk => kiosk.tell(id, :titles(titles)))
+      hub.change_for(id, kiosk => kiosk.tell(id, :answer(:titles(titles))))
     }
     :editions(title) => {
       editions = library.editions(title)
-      hub.change_for(id, kiosk => kiosk.tell(id, :editions(editions)))
+      hub.change_for(id, kiosk => kiosk.tell(id, :answer(:editions(editions))))
     }
     :want(list) => {
       wishes = look_up(library, list)
@@ -110,7 +110,7 @@ fn carry_out(library: Library, id: PassengerId, command: PassengerCommand) {
       wish = look_up_rest(library, edition, version, acknowledged)
       hub.change_for(id, kiosk => kiosk.resume(id, wish))
     }
-    :cancel(edition) => hub.change_for(id, kiosk => kiosk.withdraw(id, edition, :canceled))
+    :cancel(edition) => hub.change_for(id, kiosk => kiosk.cancel(id, edition))
     :acknowledge(edition, bytes) =>
       hub.change_for(id, kiosk => kiosk.acknowledge(id, edition, bytes))
   }

@@ -15,7 +15,7 @@ import ./link { BacklogMs, Link, Speed, full_backlog_ms, low_backlog_ms }
 import ./lounge { Lounge, Output }
 import ./meter { Meter }
 import ./name { Name }
-import ./notice { Notice, Refusal, Withdrawal }
+import ./notice { Answer, Notice, Refusal, Withdrawal }
 import ./passenger { Passenger, catch_up_after_ms, spare_to_catch_up_ms, spare_to_retry_ms }
 import ./plan { Outstanding, Plan, Replan }
 import ./promise { DownloadId, PassengerId, Promise, withdrawals_spare_the_rest }
@@ -126,13 +126,22 @@ fn outstanding_in(room: Lounge, link: Link) -> Outstanding {
 
 // ## Ending a download
 
+// There's no answer if the download has already ended.
+pub fn Kiosk.cancel(edit self, id: PassengerId, edition: EditionId) {
+  claim every promise in old @plan.queue {
+    (old self).is_for(promise, id, edition) or @plan.queue.has(promise)
+  }
+
+  if @end_edition(id, edition) { @lounge.tell(id, :answer(:canceled(edition))) }
+}
+
 // Withdraws a download that can't go on, unless it has already ended.
 pub fn Kiosk.withdraw(edit self, id: PassengerId, edition: EditionId, reason: Withdrawal) {
   claim every promise in old @plan.queue {
     (old self).is_for(promise, id, edition) or @plan.queue.has(promise)
   }
 
-  if @end_edition(id, edition) { @lounge.tell(id, :withdrawn(edition, reason)) }
+  if @end_edition(id, edition) { @lounge.tell(id, :news(:withdrawn(edition, reason))) }
 }
 
 // Whether the promise is for this passenger's download of that edition.
@@ -166,7 +175,7 @@ fn Kiosk.withdraw_download(edit self, id: PassengerId, download: Download, reaso
 
   @plan.release(download.id)
   edition = @lounge.end_download(id, download.id)
-  @lounge.tell(id, :withdrawn(edition, reason))
+  @lounge.tell(id, :news(:withdrawn(edition, reason)))
 }
 
 // Returns false if the passenger has no such download.

@@ -171,7 +171,7 @@ test "a slow device's download is withdrawn just when what's unwritten can't be 
   for second in takes_pieces_for..=leave_at + 1 {
     _ = kiosk.run_until(second, [])
     is_told =
-      kiosk.lounge.passengers.at(ann).notices.any(notice => notice is :withdrawn(_, :behind))
+      kiosk.lounge.passengers.at(ann).notices.any(notice => notice is :news(:withdrawn(_, :behind)))
     expect is_told == (left > 0 and left > (leave_at - second) * 1_000)
     expect is_told or kiosk.is_busy()
   }
@@ -230,7 +230,7 @@ test "room is kept for the written pieces of a download that has ended, until th
   _ = kiosk.ask(ann, [wish("a", [9])])
   _ = kiosk.run_until(4, [])
   edition = kiosk.take_output(ann).piece?.edition.id else panic("there's a piece")
-  kiosk.withdraw(ann, edition, each(:canceled, :behind))
+  if each(false, true) { kiosk.cancel(ann, edition) } else { kiosk.withdraw(ann, edition, :behind) }
   _ = kiosk.take_to_wake()
   _ = kiosk.run_until(5, [])
   expect kiosk.is_busy() and kiosk.take_to_wake().has(ann)
@@ -528,7 +528,7 @@ test "a new gate is announced, even if the time to leave is the same" {
   ann = kiosk.arrive(10)
   moved = Boarding { ..leaving_at(10), gate: "B2" }
   kiosk.follow_timetable(_ => moved)
-  expect kiosk.take_output(ann).notices == [:boarding(moved)]
+  expect kiosk.take_output(ann).notices == [:news(:boarding(moved))]
 }
 
 // ## A phone's own speed
@@ -643,7 +643,7 @@ test "neither a higher speed nor a cancellation takes back a place in the line" 
   kiosk.expect_promised(ann, [small_film])
   expect kiosk.state_speed(bo, 1_000) == ["SPEED 1000"]
 
-  if each(false, true) { kiosk.withdraw(ann, small_film.editions[0].id, :canceled) }
+  if each(false, true) { kiosk.cancel(ann, small_film.editions[0].id) }
   expect kiosk.state_speed(ann, 50_000).last() == "SPEED 10000"
   expect kiosk.plan.queue[0].passenger == bo
 }
@@ -737,10 +737,11 @@ fn Kiosk.hurry_first(edit self, edit readers: List<Reader>, times: [Int]) -> Lis
   _ = @run_readers(edit readers, 3)
   @move([(readers[0].id, times[0])])
   told = @lounge.passengers.at(readers[0].id).notices
-  expect told.first_where(notice => notice is :boarding(_) | :withdrawn(_, _)) is some(:boarding(_))
+  expect told.first_where(notice => notice is :news(:boarding(_)) | :news(:withdrawn(_, _)))
+    is some(:news(:boarding(_)))
   lost = readers
     .flat_map(reader => @lounge.passengers.at(reader.id).notices)
-    .filter(notice => notice is :withdrawn(_, _))
+    .filter(notice => notice is :news(:withdrawn(_, _)))
     .map(notice => copy protocol.notice_line(notice).trim_end())
 
   // Her phone has time for all that she keeps. A promise has no margin, so it takes half a second
@@ -900,7 +901,7 @@ test "going back for a bad piece, or changing to another edition, doesn't lose a
   _ = kiosk.run_until(1, [ann, bo])
   expect kiosk.ask_for_rest(ann, long_guide, 500_000) == ["PROMISED guide/15000 15000000 v"]
 
-  kiosk.withdraw(ann, long_guide.editions[0].id, :canceled)
+  kiosk.cancel(ann, long_guide.editions[0].id)
   _ = kiosk.news(ann)
   kiosk.expect_promised(ann, [city_guide])
   expect kiosk.line() == [ann, bo]
@@ -1142,7 +1143,7 @@ test "naming the present flight, or someone else's rebooking, leaves a kept plac
   _ = kiosk.run_until(4, [ann, bo])  // She would now be in time behind the film.
   if each(false, true) {
     kiosk.rebook(ann, "KL20", leaving_at(30))
-    expect kiosk.take_output(ann).notices == [:booked(leaving_at(30))]
+    expect kiosk.take_output(ann).notices == [:answer(:boarding(leaving_at(30)))]
   } else {
     expect kiosk.rebook_for(bo, each(20, 22)).is_empty()
   }
@@ -1325,7 +1326,7 @@ fn Traveler.change_speed(edit self, edit kiosk: Kiosk, stated: PhoneSpeed) {
   kiosk.set_speed(@id, stated)
   if speed < replace(edit @speed, speed) and not @is_stalled {
     for notice in kiosk.deliver(@id).notices {
-      if notice is :withdrawn(edition, :behind) { @received.swap_remove(edition) }
+      if notice is :news(:withdrawn(edition, :behind)) { @received.swap_remove(edition) }
     }
   }
 }
@@ -1338,23 +1339,19 @@ fn Traveler.rebook(edit self, edit kiosk: Kiosk, leave_at: Seconds) {
 
 fn Traveler.hear(edit self, notice: Notice, step: Step) {
   match notice {
-    :promised(edition) => @received[edition.id] = 0
-    :done(edition) =>
+    :answer(:promised(edition)) => @received[edition.id] = 0
+    :news(:done(edition)) =>
       expect @received.swap_remove(edition) == (edition.name.to_int() else 0) * 1_000
-    :withdrawn(edition, reason) => {
+    :news(:withdrawn(edition, reason)) => {
       expect @received.swap_remove(edition) is not none
 
       // Someone who keeps up only loses a promise by canceling it or by a change of gate.
-      expect @has_stalled or reason is :canceled or (reason is :moved and step is :move(_, _))
+      expect @has_stalled or (reason is :moved and step is :move(_, _))
     }
-    :welcome(_)
-      | :booked(_)
-      | :boarding(_)
-      | :complete(_)
-      | :speed(_)
-      | :offer(_)
-      | :refused(_, _) => {}
-    :titles(_) | :editions(_) | :rejected(_) => panic("only the clerk says that")
+    :answer(:canceled(edition)) => expect @received.swap_remove(edition) is not none
+    :news(:boarding(_)) => {}
+    :answer(:welcome(_) | :boarding(_) | :done(_) | :speed(_) | :offer(_) | :refused(_, _)) => {}
+    :answer(:titles(_) | :editions(_) | :rejected(_)) => panic("only the clerk says that")
   }
 }
 
@@ -1362,7 +1359,7 @@ fn take_step(edit kiosk: Kiosk, edit travelers: List<Traveler>, step: Step) {
   match step {
     :want(who, size) => kiosk.request(travelers[who].id, [wish("t{kiosk.lounge.last_id}", [size])])
     :cancel(who) => if travelers[who].received.keys().first() is some(edition) {
-      kiosk.withdraw(travelers[who].id, edition, :canceled)
+      kiosk.cancel(travelers[who].id, edition)
     }
     :move(who, leave_at) => {
       travelers[who].leave_at = leave_at
@@ -1492,7 +1489,7 @@ fn Trial.settle(edit self) {
   @acknowledge_all()
   @kiosk.fill_link()
   for who, notices in @deliver() {
-    expect notices.all(notice => notice is :done(_) or @ledger.is_stalled[who])
+    expect notices.all(notice => notice is :news(:done(_)) or @ledger.is_stalled[who])
   }
 
   @acknowledge_all()
@@ -1522,8 +1519,8 @@ fn Trial.move(edit self, moves: [Move?]) {
   @kiosk.follow_timetable(flight => copy boardings.get(flight))
   for who, notices in @deliver() {
     after = @ledger.boardings[who]
-    expect notices.filter(notice => notice is not :withdrawn(_, :moved))
-      == if after == before[who] { [] } else { [Notice.boarding(after)] }
+    expect notices.filter(notice => notice is not :news(:withdrawn(_, :moved)))
+      == if after == before[who] { [] } else { [Notice.news(:boarding(after))] }
   }
 
   expect @ledger.jobs().size == most
@@ -1551,14 +1548,17 @@ fn Trial.play(edit self, event: Event) {
     :cancel(who, choice) => {
       edition = wish_for(choice).editions[0].id
       is_owed = @ledger.find(who, edition) is not none
-      @kiosk.withdraw(@ids[who], edition, :canceled)
-      @expect_told(who, if is_owed { [Notice.withdrawn(edition, :canceled)] } else { [] })
+      @kiosk.cancel(@ids[who], edition)
+      @expect_told(who, if is_owed { [Notice.answer(:canceled(edition))] } else { [] })
     }
     :reconnect(who) => {
       @ledger.owed.retain(owed => owed.who != who)
       @kiosk.dismiss_holder_of("pass {who}")
       @ids[who] = @join(who)
-      @expect_told(who, [:welcome("pass {who}"), :booked(@ledger.boardings[who])])
+      @expect_told(who, [
+        :answer(:welcome("pass {who}")),
+        :answer(:boarding(@ledger.boardings[who])),
+      ])
     }
     :move(moves) => @move(moves)
     :stall_or_wake(who) => @ledger.is_stalled[who] = not @ledger.is_stalled[who]

@@ -3,7 +3,7 @@
 import ./kiosk { Wish }
 import ./library { Edition, EditionId, Piece }
 import ./model { Job, some_order_fits }
-import ./notice { Notice }
+import ./notice { Answer, Notice }
 import ./timetable { Boarding }
 
 pub type Who = Int where 0 <= it <= 2
@@ -31,18 +31,16 @@ pub fn Ledger.give_up(edit self, who: Who, edition: EditionId) {
 
 pub fn Ledger.hear(edit self, who: Who, notice: Notice) {
   match notice {
-    :promised(edition) =>
+    :answer(:promised(edition)) =>
       @owed.push(Owed { who, edition, received: @resumes_at, acknowledged: @resumes_at })
-    :done(edition) => if @find(who, edition) is some(at) { expect @owed.remove(at).left() == 0 }
-    :withdrawn(edition, _) => _ = @owed.remove(@find(who, edition) else panic("it isn't owed"))
-    :welcome(_)
-      | :booked(_)
-      | :boarding(_)
-      | :complete(_)
-      | :speed(_)
-      | :offer(_)
-      | :refused(_, _) => {}
-    :titles(_) | :editions(_) | :rejected(_) => panic("only the clerk says that")
+    :news(:done(edition)) => if @find(who, edition) is some(at) {
+      expect @owed.remove(at).left() == 0
+    }
+    :answer(:canceled(edition)) | :news(:withdrawn(edition, _)) =>
+      _ = @owed.remove(@find(who, edition) else panic("it isn't owed"))
+    :news(:boarding(_)) => {}
+    :answer(:welcome(_) | :boarding(_) | :done(_) | :speed(_) | :offer(_) | :refused(_, _)) => {}
+    :answer(:titles(_) | :editions(_) | :rejected(_)) => panic("only the clerk says that")
   }
 }
 
@@ -92,15 +90,15 @@ pub fn Ledger.answers(self, who: Who, wishes: [Wish]) -> List<Notice> {
       offers.swap_remove(wish.title)
     }
 
-    answers.push(answer)
+    answers.push(:answer(answer))
   }
 
   answers
 }
 
-fn Ledger.answer(edit self, who: Who, wish: Wish) -> Notice {
+fn Ledger.answer(edit self, who: Who, wish: Wish) -> Answer {
   wanted = wish.editions.first() else return :refused(wish.title, :missing)
-  if wish.acknowledged == wanted.size { return :complete(wanted.id) }
+  if wish.acknowledged == wanted.size { return :done(wanted.id) }
   if @owed.any(owed => owed.who == who and owed.edition.id.title == wish.title) {
     return :refused(wish.title, :duplicate)
   }

@@ -113,7 +113,7 @@ pub spec fn tells_of_losses(after: Lounge, before: Lounge, reason: Withdrawal) -
     if before.passengers.get(id) is some(was) {
       every download in was.downloads {
         after.is_sending(id, download.id, download.edition.id)
-          or after.will_tell(id, :withdrawn(download.edition.id, reason))
+          or after.will_tell(id, :news(:withdrawn(download.edition.id, reason)))
       }
     }
   }
@@ -146,8 +146,8 @@ pub fn Lounge.add(edit self, pass: Text, flight: Name, boarding: Boarding) -> Pa
   @last_id += 1
   id = PassengerId(@last_id)
   @passengers.put(id, Passenger { pass, flight, boarding })
-  @tell(id, :welcome(pass))
-  @tell(id, :booked(boarding))
+  @tell(id, :answer(:welcome(pass)))
+  @tell(id, :answer(:boarding(boarding)))
   id
 }
 
@@ -353,15 +353,15 @@ pub fn Lounge.follow_timetable(
 
 // The new time goes ahead of the withdrawals that it has already caused.
 fn Lounge.announce(edit self, id: PassengerId, boarding: Boarding) {
-  claim @will_tell(id, :boarding(boarding)) and keeps_notices(self, old self)
+  claim @will_tell(id, :news(:boarding(boarding))) and keeps_notices(self, old self)
   claim leaves_others_alone(self, old self, id)
   claim (old @passengers).get(id) is some(was)
     and @passengers.get(id) is some(now)
     and identical(now, Passenger { ..was, notices: now.notices })
 
   edit notices = @passengers.at_to_edit(id).notices
-  last = notices.find_last_where(notice => notice is not :withdrawn(_, :moved))
-  notices.insert(last.map(at => at + 1) else 0, :boarding(boarding))
+  last = notices.find_last_where(notice => notice is not :news(:withdrawn(_, :moved)))
+  notices.insert(last.map(at => at + 1) else 0, :news(:boarding(boarding)))
   @to_wake.push(id)
 }
 
@@ -456,7 +456,7 @@ pub spec fn follows(
   after.passengers.get(id) is some(now)
     and now.flight == was.flight
     and now.boarding == boarding
-    and (boarding == was.boarding or after.will_tell(id, :boarding(boarding)))
+    and (boarding == was.boarding or after.will_tell(id, :news(:boarding(boarding))))
 }
 
 // Everyone has the same downloads, and only these passengers have new departures.
@@ -564,7 +564,7 @@ pub fn Lounge.acknowledge(edit self, id: PassengerId, edition: EditionId, bytes:
   if passenger.downloads[at].is_done() {
     _ = passenger.downloads.remove(at)
     if passenger.downloads.is_empty() { passenger.kept_place = none }
-    @tell(id, :done(edition))
+    @tell(id, :news(:done(edition)))
   }
 }
 
@@ -585,7 +585,7 @@ pub fn Lounge.report_withdrawn(edit self, promises: [Promise], reason: Withdrawa
     invariant if promises.is_empty() { identical(self, old self) }
 
     edition = @end_download(promise.passenger, promise.download)
-    @tell(promise.passenger, :withdrawn(edition, reason))
+    @tell(promise.passenger, :news(:withdrawn(edition, reason)))
   }
 }
 

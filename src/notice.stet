@@ -14,21 +14,27 @@ pub type Refusal =
 pub type Withdrawal =
   | moved       // After a change of flight, time or gate, there's no longer time for everything.
   | behind      // The passenger, or the server, didn't keep up, or their new speed is too low.
-  | canceled    // The passenger asked for that.
   | changed     // The file was changed.
   | unreadable  // The file was removed, or the disk failed.
 
-pub type Notice =
+// An answer is the reply to a request, and waits for its share of the link. News can't be had just
+// by asking for it, and goes at once.
+pub type Notice = answer(Answer) | news(News)
+
+pub type Answer =
   | welcome(pass: Text)
-  | booked(Boarding)    // the answer to HELLO or REBOOK
-  | boarding(Boarding)  // news of a change
+  | boarding(Boarding)  // to HELLO or REBOOK
   | speed(Speed)
   | titles(List<Name>)
   | editions(List<Edition>)
-  | rejected(Rejection)
   | promised(Edition)
   | offer(Edition)
   | refused(title: Name, reason: Refusal)
-  | complete(EditionId)  // the answer to a RESUME that needs nothing more
+  | done(EditionId)  // to a RESUME that needs nothing more
+  | canceled(EditionId)
+  | rejected(Rejection)
+
+pub type News =
+  | boarding(Boarding)
   | done(EditionId)
   | withdrawn(edition: EditionId, reason: Withdrawal)

@@ -17,17 +17,14 @@ type Kind =
   | flight_news
   | download_news(EditionId)
 
-// News can't be had just by asking for it.
 fn kind_of(notice: Notice) -> Kind {
   match notice {
-    :welcome(_) => :welcome
-    :booked(_) => :booking
-    :promised(edition) => :promise(edition.id)
-    :speed(_) | :titles(_) | :editions(_) | :rejected(_) | :offer(_) | :refused(_, _) =>
-      :other_answer
-    :complete(_) | :withdrawn(_, :canceled) => :other_answer
-    :boarding(_) => :flight_news
-    :done(edition) | :withdrawn(edition, _) => :download_news(edition)
+    :answer(:welcome(_)) => :welcome
+    :answer(:boarding(_)) => :booking
+    :answer(:promised(edition)) => :promise(edition.id)
+    :answer(_) => :other_answer
+    :news(:boarding(_)) => :flight_news
+    :news(:done(edition) | :withdrawn(edition, _)) => :download_news(edition)
   }
 }
 

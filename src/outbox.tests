@@ -15,7 +15,7 @@ fn Outbox.say(edit self, airtime: Size) -> List<Text> {
 
 test "answers go in whole lines and in order, as far as the airtime lasts" {
   var outbox = Outbox()
-  outbox.add([:titles(["film", "guide"]), :speed(5)])
+  outbox.add([:answer(:titles(["film", "guide"])), :answer(:speed(5))])
   expect [10, 11, 22, 27, 99].map(most => outbox.next_portion(most)) == [0, 11, 11, 27, 35]
   expect outbox.say(22) == ["TITLE film"]
   expect outbox.say(99) == ["TITLE guide", "END", "SPEED 5"]
@@ -24,7 +24,7 @@ test "answers go in whole lines and in order, as far as the airtime lasts" {
 test "news of a download waits for its promise, and for nothing else" {
   var outbox = Outbox()
   other = EditionId { title: "film", name: "hd" }
-  outbox.add([:promised(guide), :withdrawn(guide.id, :moved), :done(other)])
+  outbox.add([:answer(:promised(guide)), :news(:withdrawn(guide.id, :moved)), :news(:done(other))])
   expect outbox.untold() == [guide.id]
   expect outbox.say(0) == ["DONE film/hd"]
   expect outbox.say(outbox.next_portion(99)) == ["PROMISED guide/pdf", "WITHDRAWN guide/pdf"]
@@ -32,14 +32,18 @@ test "news of a download waits for its promise, and for nothing else" {
 
 test "news of a flight doesn't wait for a rebooking's reply, and is still the last word" {
   var outbox = Outbox()
-  outbox.add([:booked(at_gate("A1")), :boarding(at_gate("B2"))])
+  outbox.add([:answer(:boarding(at_gate("A1"))), :news(:boarding(at_gate("B2")))])
   if each(false, true) { expect outbox.say(0) == ["BOARDING B2"] }
   expect outbox.say(999) == ["BOARDING A1", "BOARDING B2"]
 }
 
 test "nothing comes before the welcome" {
   var outbox = Outbox()
-  outbox.add([:welcome("pass"), :booked(at_gate("A1")), :boarding(at_gate("B2"))])
+  outbox.add([
+    :answer(:welcome("pass")),
+    :answer(:boarding(at_gate("A1"))),
+    :news(:boarding(at_gate("B2"))),
+  ])
   expect outbox.say(0).is_empty()
   expect outbox.say(999) == ["WELCOME pass", "BOARDING A1", "BOARDING B2"]
 }

@@ -5,7 +5,7 @@ import ./departure { WalkSeconds }
 import ./library { Edition, EditionId, Piece }
 import ./link { Speed }
 import ./name { Name }
-import ./notice { Notice }
+import ./notice { Answer, Notice }
 import ./rejection { Rejection }
 import ./timetable { Boarding }
 
@@ -115,19 +115,30 @@ pub fn boarding_line(boarding: Boarding) -> Text {
   "BOARDING {boarding.gate} {starts} {leave_by}\n"
 }
 
+fn done_line(edition: EditionId) -> Text { "DONE {edition}\n" }
+
 pub fn notice_line(notice: Notice) -> Text {
   match notice {
+    :answer(answer) => answer_lines(answer)
+    :news(:boarding(boarding)) => boarding_line(boarding)
+    :news(:done(edition)) => done_line(edition)
+    :news(:withdrawn(edition, reason)) => "WITHDRAWN {edition} {reason.name}\n"
+  }
+}
+
+fn answer_lines(answer: Answer) -> Text {
+  match answer {
     :welcome(pass) => "WELCOME {pass}\n"
-    :booked(boarding) | :boarding(boarding) => boarding_line(boarding)
+    :boarding(boarding) => boarding_line(boarding)
     :speed(speed) => "SPEED {speed}\n"
     :titles(titles) => titles_reply(titles)
     :editions(editions) => editions_reply(editions)
-    :rejected(reason) => rejection_line(reason)
     :promised(edition) => "PROMISED {edition.id} {edition.size} {edition.version}\n"
     :offer(edition) => "OFFER {edition.id} {edition.size}\n"
     :refused(title, reason) => "REFUSED {title} {reason.name}\n"
-    :complete(edition) | :done(edition) => "DONE {edition}\n"
-    :withdrawn(edition, reason) => "WITHDRAWN {edition} {reason.name}\n"
+    :done(edition) => done_line(edition)
+    :canceled(edition) => "WITHDRAWN {edition} canceled\n"
+    :rejected(reason) => rejection_line(reason)
   }
 }
 

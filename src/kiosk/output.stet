@@ -10,7 +10,7 @@ pub fn Kiosk.has_notices(self, id: PassengerId) -> Bool {
 }
 
 pub fn Kiosk.has_promise_to_tell(self, id: PassengerId) -> Bool {
-  @lounge.passengers.at(id).notices.any(notice => notice is :promised(_))
+  @lounge.passengers.at(id).notices.any(notice => notice is :answer(:promised(_)))
 }
 
 pub fn Kiosk.take_notices(edit self, id: PassengerId) -> List<Notice> { @lounge.take_notices(id) }

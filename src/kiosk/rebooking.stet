@@ -10,7 +10,7 @@ pub fn Kiosk.rebook(edit self, id: PassengerId, flight: Name, boarding: Boarding
   claim @lounge.passengers.get(id) is some(now)
     and now.flight == flight
     and now.boarding == (if flight == before.flight { before.boarding } else { boarding })
-    and @lounge.will_tell(id, :booked(now.boarding))
+    and @lounge.will_tell(id, :answer(:boarding(now.boarding)))
 
   // Nobody else loses a promise, a place or a download.
   claim every promise in old @plan.queue { promise.passenger == id or @plan.queue.has(promise) }
@@ -26,9 +26,9 @@ pub fn Kiosk.rebook(edit self, id: PassengerId, flight: Name, boarding: Boarding
   }
 
   was = copy @lounge.passengers.at(id)
-  if flight == was.flight { return @lounge.tell(id, :booked(was.boarding)) }
+  if flight == was.flight { return @lounge.tell(id, :answer(:boarding(was.boarding))) }
 
-  @lounge.tell(id, :booked(boarding))
+  @lounge.tell(id, :answer(:boarding(boarding)))
   if boarding.departure.leave_by() >= was.leave_by() {
     if not @change_flight(id, flight, boarding, none) { @postpone(id, flight, boarding) }
     return

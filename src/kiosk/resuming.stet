@@ -12,12 +12,12 @@ pub fn Kiosk.resume(edit self, id: PassengerId, wish: Wish) {
 
   edition = wish.editions[0]
   if wish.acknowledged < edition.size and @resume_in_place(id, edition, wish.acknowledged) {
-    return @lounge.tell(id, :promised(edition))
+    return @lounge.tell(id, :answer(:promised(edition)))
   }
 
   _ = @end_edition(id, edition.id)
   if wish.acknowledged == edition.size {
-    @lounge.tell(id, :complete(edition.id))
+    @lounge.tell(id, :answer(:done(edition.id)))
   } else {
     @request(id, [wish])
   }

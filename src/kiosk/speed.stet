@@ -17,7 +17,7 @@ pub fn Kiosk.set_speed(edit self, id: PassengerId, speed: Speed) {
   link = @plan.link
   was = @lounge.passengers.at(id).receiver
   receiver = was.at_speed(speed, link)
-  @lounge.tell(id, :speed(receiver.speed_on(link)))
+  @lounge.tell(id, :answer(:speed(receiver.speed_on(link))))
   @has_new_work = true
   if speed >= was.speed_on(link) {
     @speed_up(id, receiver)

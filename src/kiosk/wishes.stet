@@ -7,7 +7,7 @@ const max_downloads_each = 10
 // passenger already has the first `acknowledged` bytes of the one that's wanted.
 pub data Wish { title: Name, editions: List<Edition>, acknowledged: Size = 0 }
 
-// Answers each wish with one notice. Earlier wishes get the first pick of the link's time.
+// Each wish gets one answer. Earlier wishes get the first pick of the link's time.
 pub fn Kiosk.request(edit self, id: PassengerId, wishes: [Wish]) {
   // Every promise that had been made still stands.
   claim @plan.link == old @plan.link
@@ -23,10 +23,10 @@ pub fn Kiosk.request(edit self, id: PassengerId, wishes: [Wish]) {
     invariant every promise in old @plan.queue { @plan.queue.has(promise) }
 
     answer = @answer_afresh(id, wish, outstanding, edit offers) catch reason {
-      Notice.refused(wish.title, reason)
+      Answer.refused(wish.title, reason)
     }
 
-    @lounge.tell(id, answer)
+    @lounge.tell(id, :answer(answer))
   }
 
   for offer in offers {
@@ -83,7 +83,7 @@ fn Kiosk.answer_afresh(
   wish: Wish,
   outstanding: Outstanding,
   edit offers: List<DownloadId>,
-) -> Notice {
+) -> Answer {
   claim @plan.link == old @plan.link and @lounge.last_id >= old @lounge.last_id
   claim every offer in offers { (old offers).has(offer) or Int(offer) > old @lounge.last_id }
   claim every promise in old @plan.queue {
@@ -110,7 +110,7 @@ fn Kiosk.answer(
   wish: Wish,
   outstanding: Outstanding,
   edit offers: List<DownloadId>,
-) -> Notice {
+) -> Answer {
   spec before = old self
   spec fallback =
     wish.editions[1..].first_where(smaller => before.has_time_for(id, smaller, 0, outstanding))
