@@ -5,6 +5,7 @@ import ./ledger { Ledger, Who }
 import ./model {
   Crowd, Kilobytes, Member, PhoneSpeed, Seconds, ShortWalk, most_that_fit, some_order_fits,
 }
+import ./outbox { Outbox }
 import ./protocol
 
 fn leaving_at(seconds: Int) -> Boarding {
@@ -736,9 +737,9 @@ fn Kiosk.slow_down_midway(edit self, wishes: [Wish], speed: Speed) -> List<Reade
 fn Kiosk.hurry_first(edit self, edit readers: List<Reader>, times: [Int]) -> List<Text> {
   _ = @run_readers(edit readers, 3)
   @move([(readers[0].id, times[0])])
-  told = @lounge.passengers.at(readers[0].id).notices
-  expect told.first_where(notice => notice is :news(:boarding(_)) | :news(:withdrawn(_, _)))
-    is some(:news(:boarding(_)))
+  var outbox = Outbox()
+  outbox.add(@lounge.passengers.at(readers[0].id).notices)
+  expect outbox.take_out(0).starts_with("BOARDING")
   lost = readers
     .flat_map(reader => @lounge.passengers.at(reader.id).notices)
     .filter(notice => notice is :news(:withdrawn(_, _)))

@@ -344,25 +344,11 @@ pub fn Lounge.follow_timetable(
     edit passenger = @passengers.at_to_edit(id)
     passenger.kept_place = passenger.place_to_keep(boarding.departure)
     passenger.boarding = boarding
-    @announce(id, boarding)
+    @tell(id, :news(:boarding(boarding)))
     departures[id] = boarding.departure
   }
 
   departures
-}
-
-// The new time goes ahead of the withdrawals that it has already caused.
-fn Lounge.announce(edit self, id: PassengerId, boarding: Boarding) {
-  claim @will_tell(id, :news(:boarding(boarding))) and keeps_notices(self, old self)
-  claim leaves_others_alone(self, old self, id)
-  claim (old @passengers).get(id) is some(was)
-    and @passengers.get(id) is some(now)
-    and identical(now, Passenger { ..was, notices: now.notices })
-
-  edit notices = @passengers.at_to_edit(id).notices
-  last = notices.find_last_where(notice => notice is not :news(:withdrawn(_, :moved)))
-  notices.insert(last.map(at => at + 1) else 0, :news(:boarding(boarding)))
-  @to_wake.push(id)
 }
 
 pub fn Lounge.has_kept_places(self) -> Bool {

@@ -1,5 +1,9 @@
-// What a passenger has yet to be told. Answers stay in order and wait for airtime, and news goes
-// ahead of them.
+// What a passenger has yet to be told. The kiosk gives its notices in the order that it made them,
+// and only this file changes that:
+// - Answers stay in order and wait for airtime, and news goes ahead of them.
+// - Nothing goes ahead of the welcome, and no news of a download goes ahead of its promise.
+// - News of a flight that overtakes a rebooking's answer is repeated after it.
+// - News of a flight goes ahead of the withdrawals that it caused.
 import ./library { EditionId }
 import ./notice { Notice }
 import ./protocol { PassengerCommand }
@@ -44,8 +48,16 @@ pub fn Outbox.new() -> Outbox { Outbox {} }
 pub fn Outbox.is_empty(self) -> Bool { @entries.is_empty() }
 
 pub fn Outbox.add(edit self, notices: [Notice]) {
+  // The kiosk withdraws what's out of reach before it gives a passenger their new time.
+  var withdrawals = 0
   for notice in notices {
-    @entries.push(Entry { kind: kind_of(notice), text: protocol.notice_line(notice) })
+    at = @entries.size - if notice is :news(:boarding(_)) { withdrawals } else { 0 }
+    @entries.insert(at, Entry { kind: kind_of(notice), text: protocol.notice_line(notice) })
+    match notice {
+      :news(:withdrawn(_, :moved)) => withdrawals += 1
+      :news(:boarding(_)) => {}
+      else => withdrawals = 0
+    }
   }
 }
 
@@ -75,22 +87,29 @@ pub fn Outbox.next_portion(self, most: Size) -> Size {
 
 // Returns the answers that this much airtime pays for, and the news.
 pub fn Outbox.take_out(edit self, airtime: Size) -> Text {
+  // What has to wait is put back, so the outbox holds just what's waiting ahead of each entry.
   var text = "", left = airtime
   for entry in replace(edit @entries, []) {
-    if entry.is_answer() {
-      size = if @is_empty() { entry.lines_within(left) } else { 0 }
-      text.add(entry.text[..size])
-      left -= size
-      if size < entry.text.size {
-        @entries.push(Entry { kind: entry.kind, text: entry.text[size..] })
+    match entry.kind {
+      :welcome | :booking | :promise(_) | :other_answer => {
+        size = if @is_empty() { entry.lines_within(left) } else { 0 }
+        text.add(entry.text[..size])
+        left -= size
+        if size < entry.text.size {
+          @entries.push(Entry { kind: entry.kind, text: entry.text[size..] })
+        }
       }
-    } else if entry.kind is :download_news(edition) {
-      if @has(:promise(edition)) { @entries.push(entry) } else { text.add(entry.text) }
-    } else {
-      if not @has(:welcome) { text.add(entry.text) }
+      :download_news(edition) => if @has(:promise(edition)) {
+        @entries.push(entry)
+      } else {
+        text.add(entry.text)
+      }
+      :flight_news => {
+        if not @has(:welcome) { text.add(entry.text) }
 
-      // An older time that's waiting mustn't be the last word.
-      if @has(:booking) { @entries.push(Entry { kind: :booking, text: entry.text }) }
+        // An older time that's waiting mustn't be the last word.
+        if @has(:booking) { @entries.push(Entry { kind: :booking, text: entry.text }) }
+      }
     }
   }
 

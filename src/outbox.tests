@@ -1,5 +1,6 @@
 import ./departure { Departure }
 import ./library { Edition }
+import ./notice { Withdrawal }
 import ./timetable { Boarding }
 
 const guide = Edition { id: EditionId { title: "guide", name: "pdf" }, size: 9, version: "v" }
@@ -35,6 +36,14 @@ test "news of a flight doesn't wait for a rebooking's reply, and is still the la
   outbox.add([:answer(:boarding(at_gate("A1"))), :news(:boarding(at_gate("B2")))])
   if each(false, true) { expect outbox.say(0) == ["BOARDING B2"] }
   expect outbox.say(999) == ["BOARDING A1", "BOARDING B2"]
+}
+
+test "news of a flight goes ahead of the withdrawals that it caused, and of no others" {
+  var outbox = Outbox()
+  outbox.add([:news(:withdrawn(EditionId { title: "map", name: "hd" }, :moved))])
+  (reason, at) = each((Withdrawal.moved, 1), (Withdrawal.behind, 2))
+  outbox.add([:news(:withdrawn(guide.id, reason)), :news(:boarding(at_gate("B2")))])
+  expect outbox.say(0).find("BOARDING B2") == at
 }
 
 test "nothing comes before the welcome" {
