@@ -2,7 +2,7 @@
 // and the phones that are awake take turns to read, a piece at a time.
 import random
 import ./departure { Departure }
-import ./kiosk { Kiosk, Wish }
+import ./kiosk { Kiosk, Wish, has_output, take_output }
 import ./library { Edition, EditionId, Piece }
 import ./link { Speed }
 import ./notice { Notice }
@@ -75,7 +75,7 @@ pub fn Air.ask(
     pace: stated else speed,
   }
 
-  for notice in @kiosk.take_output(id).notices { device.hear(notice, @now) }
+  for notice in take_output(edit @kiosk, id).notices { device.hear(notice, @now) }
   @devices.push(device)
   who
 }
@@ -134,8 +134,8 @@ fn Air.tick(edit self) {
 
 fn Air.write_to(edit self, who: Size) {
   edit device = @devices[who]
-  while device.written - device.received < @buffer and @kiosk.has_output(device.id) {
-    output = @kiosk.take_output(device.id)
+  while device.written - device.received < @buffer and has_output(@kiosk, device.id) {
+    output = take_output(edit @kiosk, device.id)
     for notice in output.notices { device.unread.push_back(:notice(notice)) }
     piece = output.piece else continue
     device.unread.push_back(:piece(piece))

@@ -2,7 +2,6 @@
 import shared_state { SharedState }
 import tasks
 import ./kiosk { Kiosk }
-import ./library { EditionId }
 import ./link { Speed }
 import ./promise { PassengerId }
 import ./timetable { database }
@@ -16,6 +15,10 @@ const promise_made = tasks.Notify.new()
 
 pub fn new(speed: Speed) -> SharedState<Kiosk> {
   shared_state.new(Kiosk.new(speed, Clock.now().ms()), Kiosk.visit_tables)
+}
+
+pub fn read<R: Owned>(look: pure fn(Kiosk) -> R uses nothing) -> R {
+  shared_state.read(Hub, kiosk => look(kiosk))
 }
 
 // Every change is made at the present time, and leaves the link with work if there is any. If
@@ -45,21 +48,11 @@ pub fn change_for<R: Owned, E>(
 
 pub fn output_key(id: PassengerId) -> tasks.Notify { output_added.derive(Int(id)) }
 
-// Whether the passenger's connection has something to take, has been replaced, or holds fewer
-// bytes than the kiosk is keeping room for.
-pub fn has_news(id: PassengerId, queued: Size, wants_piece: Bool, untold: [EditionId]) -> Bool {
-  shared_state.read(Hub, kiosk => {
-    not kiosk.has(id)
-      or (if wants_piece { kiosk.has_output(id, untold) } else { kiosk.has_notices(id) })
-      or queued < kiosk.queued(id)
-  })
-}
-
 // Runs until this task is canceled.
 pub fn run_background() { _ = tasks.all(feed_link, follow_timetable) }
 
 fn feed_link() {
-  while promise_made.wait_until(forever, () => shared_state.read(Hub, kiosk => kiosk.is_busy())) {
+  while promise_made.wait_until(forever, () => read(kiosk => kiosk.is_busy())) {
     if tasks.sleep(tick) is not :woke { return }
     tasks.isolated(() => change(kiosk => kiosk.check_progress())) catch stop {
       Log.line("can't feed the link: {stop}")

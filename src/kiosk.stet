@@ -9,10 +9,10 @@ import shared_state { Visitor }
 import ./departure { Departure, Millis, Place }
 import ./download { Download }
 import ./fewest
-import ./library { Edition, EditionId }
+import ./library { Edition, EditionId, Piece }
 import ./line { placed }
 import ./link { BacklogMs, Link, Speed, full_backlog_ms, low_backlog_ms }
-import ./lounge { Lounge, Output }
+import ./lounge { Lounge }
 import ./meter { Meter }
 import ./name { Name }
 import ./notice { Answer, Notice, Refusal, Withdrawal }

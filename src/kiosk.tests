@@ -24,14 +24,27 @@ fn wish(title: Name, kilobytes: [Int]) -> Wish {
   Wish { title, editions }
 }
 
+pub data Output { notices: List<Notice>, piece: Piece? }
+
+// Takes all of the notices and the next piece, for a connection whose answers never have to wait.
+pub fn take_output(edit kiosk: Kiosk, id: PassengerId) -> Output {
+  earlier = kiosk.take_notices(id)
+  piece = kiosk.take_piece(id, _ => true)
+  Output { notices: earlier + kiosk.take_notices(id), piece }
+}
+
+pub fn has_output(kiosk: Kiosk, id: PassengerId) -> Bool {
+  not kiosk.lounge.passengers.at(id).notices.is_empty() or kiosk.has_piece(id, _ => true)
+}
+
 fn Kiosk.arrive(edit self, leave_at: Int) -> PassengerId {
   id = @join("pass {@lounge.last_id}", "KL{leave_at}", leaving_at(leave_at))
-  _ = @take_output(id)
+  _ = take_output(edit self, id)
   id
 }
 
 fn Kiosk.news(edit self, id: PassengerId) -> List<Text> {
-  @take_output(id).notices.map(notice => copy protocol.notice_line(notice).trim_end())
+  take_output(edit self, id).notices.map(notice => copy protocol.notice_line(notice).trim_end())
 }
 
 fn Kiosk.ask(edit self, id: PassengerId, wishes: [Wish]) -> List<Text> {
@@ -96,7 +109,7 @@ test "an offer that's replaced doesn't count among the ten" {
 
 // Takes the output to a connection that's left with none of it.
 fn Kiosk.deliver(edit self, id: PassengerId) -> Output {
-  output = @take_output(id)
+  output = take_output(edit self, id)
   @note_queue(id, 0)
   output
 }
@@ -111,7 +124,7 @@ fn Kiosk.run_until(edit self, end: Int, keeping_up: [PassengerId]) -> List<Text>
     @check_progress()
     @fill_link()
     for id in keeping_up {
-      while @has_output(id) {
+      while has_output(self, id) {
         Output { notices, piece } = @deliver(id)
         for notice in notices {
           heard.push("{now} {protocol.notice_line(notice).trim_end()}")
@@ -164,7 +177,7 @@ test "a slow device's download is withdrawn just when what's unwritten can't be 
   _ = kiosk.ask(ann, [wish("a", [size])])
   for second in 0..takes_pieces_for {
     _ = kiosk.run_until(second, [])
-    while kiosk.take_output(ann).piece is some(piece) { written += piece.size }
+    while take_output(edit kiosk, ann).piece is some(piece) { written += piece.size }
   }
 
   // Her connection is blocked from here on, so nothing asks for her output.
@@ -230,7 +243,7 @@ test "room is kept for the written pieces of a download that has ended, until th
   bo = kiosk.arrive(10)
   _ = kiosk.ask(ann, [wish("a", [9])])
   _ = kiosk.run_until(4, [])
-  edition = kiosk.take_output(ann).piece?.edition.id else panic("there's a piece")
+  edition = take_output(edit kiosk, ann).piece?.edition.id else panic("there's a piece")
   if each(false, true) { kiosk.cancel(ann, edition) } else { kiosk.withdraw(ann, edition, :behind) }
   _ = kiosk.take_to_wake()
   _ = kiosk.run_until(5, [])
@@ -249,7 +262,7 @@ test "bytes that haven't been sent can't be acknowledged" {
   kiosk.fill_link()
   edition = EditionId { title: "a", name: "6" }
   expect kiosk.acknowledge(ann, edition, 250) fails :unsent
-  expect kiosk.take_output(ann).piece?.size == 250
+  expect take_output(edit kiosk, ann).piece?.size == 250
   expect kiosk.acknowledge(ann, edition, 251) fails :unsent
   kiosk.acknowledge(ann, edition, 250)
 }
@@ -259,7 +272,7 @@ test "an acknowledgment for another edition of the title is ignored" {
   ann = kiosk.arrive(10)
   _ = kiosk.ask(ann, [wish("a", [6])])
   kiosk.acknowledge(ann, EditionId { title: "a", name: "9" }, 250)
-  expect not kiosk.has_output(ann)
+  expect not has_output(kiosk, ann)
 }
 
 test "one window covers all of a passenger's downloads, and a piece is 64 KiB at most" {
@@ -269,7 +282,7 @@ test "one window covers all of a passenger's downloads, and a piece is 64 KiB at
   _ = kiosk.run_until(5, [])
 
   var pieces = List<Piece>()
-  while kiosk.take_output(ann).piece is some(piece) { pieces.push(piece) }
+  while take_output(edit kiosk, ann).piece is some(piece) { pieces.push(piece) }
   expect pieces.sum(piece => piece.size) == 1_000_000
   expect pieces.map(piece => piece.size).max() == 65_536
   expect pieces.map(piece => piece.edition.id.title).is_sorted()
@@ -284,7 +297,7 @@ test "a window that's partly open lets only that much through" {
 
   kiosk.acknowledge(ann, EditionId { title: "a", name: "9" }, 7)
   kiosk.fill_link()
-  expect kiosk.take_output(ann).piece?.size == 7
+  expect take_output(edit kiosk, ann).piece?.size == 7
 }
 
 // ## Resuming
@@ -490,7 +503,7 @@ test "an earlier flight withdraws a download exactly when what's left can't be s
   _ = kiosk.ask(ann, [wish("a", [size])])
   for second in 0..takes_pieces_for {
     _ = kiosk.run_until(second, [])
-    while kiosk.take_output(ann).piece is some(piece) { received += piece.size }
+    while take_output(edit kiosk, ann).piece is some(piece) { received += piece.size }
   }
 
   _ = kiosk.run_until(5, [])
@@ -529,7 +542,7 @@ test "a new gate is announced, even if the time to leave is the same" {
   ann = kiosk.arrive(10)
   moved = Boarding { ..leaving_at(10), gate: "B2" }
   kiosk.follow_timetable(_ => moved)
-  expect kiosk.take_output(ann).notices == [:news(:boarding(moved))]
+  expect take_output(edit kiosk, ann).notices == [:news(:boarding(moved))]
 }
 
 // ## A phone's own speed
@@ -670,7 +683,7 @@ test "a slow phone's pieces aren't made tiny, and a newcomer doesn't wait for it
     bo = kiosk.arrive_with_speed(7_200, 1)
     kiosk.expect_promised(bo, [wish("map", [1])])
     kiosk.fill_link()
-    expect kiosk.has_output(bo)
+    expect has_output(kiosk, bo)
     if kiosk.deliver(ann).piece is some(piece) { sizes.push(piece.size) }
   }
 
@@ -694,7 +707,7 @@ fn Reader.read(edit self, edit kiosk: Kiosk) -> List<Text> {
       kiosk.acknowledge(@id, piece.edition.id, piece.offset + piece.size)
     }
 
-    Output { notices, piece } = kiosk.take_output(@id)
+    Output { notices, piece } = take_output(edit kiosk, @id)
     heard.extend(notices.map(notice => copy protocol.notice_line(notice).trim_end()))
     @piece = piece
     if piece is none {
@@ -1111,7 +1124,7 @@ test "a rebooking withdraws a download that has had its last turn, unless it's a
   kiosk.expect_promised(ann, [wish("a", [1])])
   _ = kiosk.run_until(5, [])
   (is_written, leave_at) = (each(false, true), each(5, 6))
-  if is_written { expect kiosk.take_output(ann).piece?.size == 1_000 }
+  if is_written { expect take_output(edit kiosk, ann).piece?.size == 1_000 }
   expect kiosk.rebook_for(ann, leave_at).is_empty() == (is_written or leave_at == 6)
 }
 
@@ -1144,7 +1157,7 @@ test "naming the present flight, or someone else's rebooking, leaves a kept plac
   _ = kiosk.run_until(4, [ann, bo])  // She would now be in time behind the film.
   if each(false, true) {
     kiosk.rebook(ann, "KL20", leaving_at(30))
-    expect kiosk.take_output(ann).notices == [:answer(:boarding(leaving_at(30)))]
+    expect take_output(edit kiosk, ann).notices == [:answer(:boarding(leaving_at(30)))]
   } else {
     expect kiosk.rebook_for(bo, each(20, 22)).is_empty()
   }
@@ -1259,7 +1272,7 @@ test "the earliest idle passenger gives way, and their connection is woken to cl
   ids = List.filled_by(max_passengers, i => kiosk.arrive(if i == 0 { 2 } else { 5_000 }))
   _ = kiosk.ask(ids[0], [wish("a", [1])])
   _ = kiosk.run_until(1, [])
-  expect kiosk.take_output(ids[0]).piece?.size == 1_000
+  expect take_output(edit kiosk, ids[0]).piece?.size == 1_000
   _ = kiosk.run_until(2, [])
 
   // The first passenger has to leave just now, and so isn't yet overdue.
@@ -1299,7 +1312,7 @@ data Traveler {
 }
 
 fn Traveler.listen(edit self, edit kiosk: Kiosk, step: Step) {
-  while not @is_stalled and kiosk.has_output(@id) {
+  while not @is_stalled and has_output(kiosk, @id) {
     Output { notices, piece } = kiosk.deliver(@id)
     for notice in notices { @hear(notice, step) }
     got = piece else continue
@@ -1465,7 +1478,7 @@ fn Trial.deliver(edit self) -> List<List<Notice>> {
   var heard = List.filled(3, List<Notice>())
   for id in @kiosk.take_to_wake() {
     who = @ids.find(id) else continue
-    while @kiosk.has_output(id) {
+    while has_output(@kiosk, id) {
       Output { notices, piece } = @kiosk.deliver(id)
       for notice in notices { @ledger.hear(who, notice) }
       heard[who].extend(notices)
@@ -1473,7 +1486,7 @@ fn Trial.deliver(edit self) -> List<List<Notice>> {
     }
   }
 
-  expect not @ids.any(id => @kiosk.has_output(id))
+  expect not @ids.any(id => has_output(@kiosk, id))
   @ledger.now = @kiosk.plan.link.now
   @ledger.link_free_at = @kiosk.plan.link.now + @kiosk.plan.link.backlog
   heard
@@ -1615,7 +1628,7 @@ test "every list of four wishes agrees with the ledger, however much time there 
     var kiosk = Kiosk.new(1, 0)
     ann = kiosk.arrive(leave_at)
     kiosk.request(ann, wishes)
-    expect kiosk.take_output(ann).notices
+    expect take_output(edit kiosk, ann).notices
       == Ledger { boardings: [leaving_at(leave_at)] }.answers(0, wishes)
   }
 }

@@ -592,23 +592,14 @@ pub fn Lounge.take_notices(edit self, id: PassengerId) -> List<Notice> {
   replace(edit @passengers.at_to_edit(id).notices, [])
 }
 
-pub fn Lounge.has_output(self, id: PassengerId, untold: [EditionId]) -> Bool {
-  passenger = @passengers.at(id)
-  not passenger.notices.is_empty() or passenger.next_to_send(untold) is not none
-}
-
-// There's one piece at most, so that a notice never waits behind more than that.
-pub data Output { notices: List<Notice>, piece: Piece? }
-
-pub fn Lounge.take_output(edit self, id: PassengerId, untold: [EditionId], link: Link) -> Output {
+// `at` is an index among the passenger's downloads.
+pub fn Lounge.take_piece(edit self, id: PassengerId, at: Size, link: Link) -> Piece {
   claim owe_the_same(self, old self)
 
-  notices = @take_notices(id)
   edit passenger = @passengers.at_to_edit(id)
-  at = passenger.next_to_send(untold) else return Output { notices, piece: none }
   piece = passenger.downloads[at].take_piece(passenger.piece_size(link))
   passenger.queued += piece.size
-  Output { notices, piece }
+  piece
 }
 
 // The connection holds no more than this.

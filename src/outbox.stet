@@ -67,9 +67,8 @@ pub fn Outbox.has_room_for(self, command: PassengerCommand?) -> Bool {
       and @entries.sum(entry => entry.text.size) >= max_bytes_for_media)
 }
 
-// The editions whose promises are still here, and whose pieces have to wait for those.
-pub fn Outbox.untold(self) -> List<EditionId> {
-  @entries.filter_map(entry => if entry.kind is :promise(edition) { copy edition } else { none })
+pub fn Outbox.has_promise_of(self, edition: EditionId) -> Bool {
+  @entries.any(entry => entry.kind is :promise(promised) and promised == edition)
 }
 
 // The size of the next lines of answers, up to `most`.
@@ -99,7 +98,7 @@ pub fn Outbox.take_out(edit self, airtime: Size) -> Text {
           @entries.push(Entry { kind: entry.kind, text: entry.text[size..] })
         }
       }
-      :download_news(edition) => if @has(:promise(edition)) {
+      :download_news(edition) => if @has_promise_of(edition) {
         @entries.push(entry)
       } else {
         text.add(entry.text)

@@ -26,7 +26,7 @@ test "news of a download waits for its promise, and for nothing else" {
   var outbox = Outbox()
   other = EditionId { title: "film", name: "hd" }
   outbox.add([:answer(:promised(guide)), :news(:withdrawn(guide.id, :moved)), :news(:done(other))])
-  expect outbox.untold() == [guide.id]
+  expect outbox.has_promise_of(guide.id) and not outbox.has_promise_of(other)
   expect outbox.say(0) == ["DONE film/hd"]
   expect outbox.say(outbox.next_portion(99)) == ["PROMISED guide/pdf", "WITHDRAWN guide/pdf"]
 }

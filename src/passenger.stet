@@ -116,10 +116,9 @@ pub fn Passenger.first_unwritten_but(self, kept: [Download]) -> Download? {
   copy @downloads.first_where(download => download.unwritten() > 0 and not kept.has(download))
 }
 
-// `untold` has the editions whose promises the passenger has yet to be sent.
-pub fn Passenger.next_to_send(self, untold: [EditionId]) -> Size? {
+pub fn Passenger.next_to_send(self, is_wanted: fn(EditionId) -> Bool) -> Size? {
   if @conduct.is_held_back { return none }
-  @downloads.find_where(download => download.has_piece() and not untold.has(download.edition.id))
+  @downloads.find_where(download => download.has_piece() and is_wanted(download.edition.id))
 }
 
 // Turns that were given before a lower speed are cut up too, or the phone's ACKs would be so far

@@ -5,19 +5,16 @@ import codec
 import net
 import tasks
 import server/listener
-import ./airtime { Asker }
 import ./clerk { Request, Requests }
 import ./hub
 import ./kiosk { Kiosk }
-import ./library { EditionId, Library, Piece }
-import ./lounge { Output }
+import ./library { EditionId, Library }
 import ./name { Name }
-import ./outbox { Outbox }
 import ./promise { PassengerId }
 import ./protocol
 import ./rejection { Rejection }
+import ./sender { Sender }
 import ./timetable { database }
-import ./writer { Writer }
 
 // This many requests are read ahead, up to that many bytes, so that ACKs aren't stuck behind them.
 const max_read_ahead = 256
@@ -26,12 +23,10 @@ const max_bytes_ahead = 16_000
 // However the connection ends, this is dropped, and the passenger's promises end with it.
 unique type Visit {
   id: PassengerId,
-  acks_due: Size = 0,  // Each piece earns one ACK that doesn't have to wait for the clerk.
+  quick_acks: Size = 0,  // Each piece earns one ACK that doesn't have to wait for the clerk.
   read_ahead: List<(Request, Size)> = [],  // These have yet to join the line. Each has its size.
   has_stopped_sending: Bool = false,
-  outbox: Outbox = Outbox(),
-  asker: Asker,
-  writer: Writer,
+  sender: Sender,
 } cleanup leave(id)
 
 fn leave(id: PassengerId) {
@@ -57,26 +52,28 @@ pub fn serve(
     kiosk.join(pass, flight, boarding)
   })
 
-  var visit = Visit { id, asker: Asker(hub.output_key(id)), writer: Writer(connection.socket) }
+  var visit = Visit { id, sender: Sender(id, connection.socket) }
   connection.idle_timeout = forever  // A passenger has nothing to say until their turn comes.
   loop {
     take_turn(edit connection, library, edit visit) catch e {
       match e {
-        hub.Gone(_) => return connection.send(concat([visit.writer.unwritten(), "BYE replaced\n"]))
+        hub.Gone(_) =>
+          return connection.send(concat([visit.sender.writer.unwritten(), "BYE replaced\n"]))
         listener.EndReason(reason) => fail reason
       }
     }
   }
 }
 
-// Writes what the connection has room for, and then takes a line unless there's more to send first.
+// Sends what it can, and then takes a line unless there's more to send first.
 fn take_turn(edit connection: listener.Connection, library: Library, edit visit: Visit) {
-  id = visit.id
-  send_output(edit connection, library, edit visit)
-  visit.pass_on_request()
-  if not visit.may_read_ahead() { return wait(edit connection, visit, reads: false) }
+  send_and_pass_on(edit connection, library, edit visit)
+  if not visit.may_read_ahead() {
+    _ = wait(edit connection, edit visit, may_read: false)
+    return
+  }
 
-  input = read_line(edit connection, edit visit) catch reason {
+  input = wait(edit connection, edit visit, may_read: true) catch reason {
     // The passenger may still be listening for the answer to their last request.
     if reason is :closed | :too_long | :draining {
       send_until_answered(edit connection, library, edit visit)
@@ -85,14 +82,37 @@ fn take_turn(edit connection: listener.Connection, library: Library, edit visit:
     fail reason
   }
 
-  line = input else return
+  if input is some(line) { visit.take_line(line) }
+}
+
+// Does all that needs no waiting.
+fn send_and_pass_on(edit connection: listener.Connection, library: Library, edit visit: Visit) {
+  if visit.sender.send(library) { connection.mark_idle() }
+  if visit.can_pass_on_request() { Requests.add(visit.read_ahead.remove(0).0) }
+}
+
+// Returns once the passenger has been sent the answer to their last request.
+fn send_until_answered(edit connection: listener.Connection, library: Library, edit visit: Visit) {
+  loop {
+    is_answered = not visit.has_requests()
+    send_and_pass_on(edit connection, library, edit visit)
+    if is_answered and visit.sender.has_sent_all() { return }
+    if is_answered or visit.has_requests() {
+      _ = wait(edit connection, edit visit, may_read: false)
+    }
+  }
+}
+
+// ## Requests
+
+fn Visit.take_line(edit self, line: [u8]) {
   command = protocol.parse_passenger_command(line)
-  if command is some(:acknowledge(edition, bytes)) and visit.acks_due > 0 {
-    visit.acks_due -= 1
-    if try_acknowledge(id, edition, bytes) { return }
+  if command is some(:acknowledge(edition, bytes)) and @quick_acks < @sender.pieces_sent {
+    @quick_acks += 1
+    if try_acknowledge(@id, edition, bytes) { return }
   }
 
-  visit.read_ahead.push((Request { passenger: id, command }, line.size))
+  @read_ahead.push((Request { passenger: @id, command }, line.size))
 }
 
 // An ACK that's rejected has to wait its turn for the answer.
@@ -111,29 +131,58 @@ fn Visit.may_read_ahead(self) -> Bool {
 // A passenger has one request in the clerk's line, however many they've sent.
 fn Visit.can_pass_on_request(self) -> Bool {
   @read_ahead.first() is some((request, _))
-    and @outbox.has_room_for(request.command)
+    and @sender.outbox.has_room_for(request.command)
     and not Requests.has(@id)
 }
 
-fn Visit.pass_on_request(edit self) {
-  if @can_pass_on_request() { Requests.add(@read_ahead.remove(0).0) }
-}
+fn Visit.has_requests(self) -> Bool { not @read_ahead.is_empty() or Requests.has(@id) }
 
-// Returns none if there may be something else to do first.
-fn read_line(edit connection: listener.Connection, edit visit: Visit) -> List<u8>? {
-  key = hub.output_key(visit.id)
-  if not visit.writer.is_full() {
-    if visit.is_backed_up() {
-      timeout = visit.writer.time_to_retry()
-      if connection.wait_for_input_or(key, timeout, () => visit.is_due()) is not :input {
-        return none
-      }
-    }
+// ## Waiting
 
-    return connection.read_line_or(protocol.max_line_size, key, () => visit.is_due())
+// Waits until there may be something to do. If that's to take a line, it returns the line.
+fn wait(edit connection: listener.Connection, edit visit: Visit, may_read: Bool) -> List<u8>? {
+  if visit.sender.writer.is_full() {
+    if may_read { return wait_for_line_or_room(edit connection, edit visit) }
+    wait_for_room(connection.socket, visit, or_input: false)
+  } else {
+    if may_read { return wait_for_line_or_work(edit connection, visit) }
+    wait_for_work(edit connection, visit)
   }
 
+  none
+}
+
+// ## While the connection has room
+
+fn Visit.has_work(self) -> Bool { @sender.is_due() or @can_pass_on_request() }
+
+fn wait_for_line_or_work(edit connection: listener.Connection, visit: Visit) -> List<u8>? {
+  key = hub.output_key(visit.id)
+  if visit.sender.is_backed_up() {
+    timeout = visit.sender.writer.time_to_retry()
+    if connection.wait_for_input_or(key, timeout, () => visit.has_work()) is not :input {
+      return none
+    }
+  }
+
+  connection.read_line_or(protocol.max_line_size, key, () => visit.has_work())
+}
+
+fn wait_for_work(edit connection: listener.Connection, visit: Visit) {
+  was_in_line = Requests.has(visit.id)
+  timeout = if visit.sender.is_backed_up() { visit.sender.writer.time_to_retry() } else { forever }
+  _ = connection.wait_for(
+    hub.output_key(visit.id),
+    timeout,
+    () => visit.has_work() or (was_in_line and not Requests.has(visit.id)),
+  )
+}
+
+// ## While it's full
+
+fn wait_for_line_or_room(edit connection: listener.Connection, edit visit: Visit) -> List<u8>? {
   // Any other end of the input, or a line that's too long, is left until there's room to write.
+  key = hub.output_key(visit.id)
   if connection.wait_for(key, 0s, () => false) is :peer_closed { visit.has_stopped_sending = true }
   if connection.buffered().first_items(protocol.max_line_size + 1).has('\n') {
     return connection.read_line(protocol.max_line_size)
@@ -141,121 +190,21 @@ fn read_line(edit connection: listener.Connection, edit visit: Visit) -> List<u8
 
   may_send_more =
     connection.buffered_size() <= protocol.max_line_size and not visit.has_stopped_sending
-  wait(edit connection, visit, reads: may_send_more)
+  wait_for_room(connection.socket, visit, or_input: may_send_more)
   none
 }
 
-// Returns once the passenger has been sent the answer to their last request.
-fn send_until_answered(edit connection: listener.Connection, library: Library, edit visit: Visit) {
-  loop {
-    is_answered = visit.read_ahead.is_empty() and not Requests.has(visit.id)
-    send_output(edit connection, library, edit visit)
-    visit.pass_on_request()
-    if is_answered and visit.outbox.is_empty() and not visit.writer.is_full() { return }
-    if is_answered or not visit.read_ahead.is_empty() or Requests.has(visit.id) {
-      wait(edit connection, visit, reads: false)
-    }
-  }
-}
-
-// ## Waiting
-
-// Whether there's something to do, apart from reading a line or writing more of a message.
-fn Visit.is_due(self) -> Bool {
-  is_full = @writer.is_full()
-  hub.has_news(@id, @writer.queued(), not is_full, @outbox.untold())
-    or @can_pass_on_request()
-    or (not is_full
-      and (if @asker.is_waiting { @asker.is_granted() } else { @may_ask_for_airtime() }))
-}
-
-fn Visit.may_ask_for_airtime(self) -> Bool {
-  not @outbox.is_empty() and @writer.has_room_for_answers()
-}
-
-// Whether answers are waiting for the passenger to read earlier ones.
-fn Visit.is_backed_up(self) -> Bool {
-  not @outbox.is_empty() and not @writer.has_room_for_answers()
-}
-
-fn wait(edit connection: listener.Connection, visit: Visit, reads: Bool) {
-  (id, key, socket) = (visit.id, hub.output_key(visit.id), connection.socket)
-  was_in_line = Requests.has(id)
-  if not visit.writer.is_full() {
-    timeout = if visit.is_backed_up() { visit.writer.time_to_retry() } else { forever }
-    _ = connection.wait_for(
-      key,
-      timeout,
-      () => visit.is_due() or (was_in_line and not Requests.has(id)),
-    )
-    return
-  }
-
+fn wait_for_room(socket: net.ConnId, visit: Visit, or_input: Bool) {
   if visit.can_pass_on_request() { return }
-  to_read: List<net.ConnId> = if reads { [socket] } else { [] }
-  tasks.limit_waits(visit.writer.time_to_retry(), () => if was_in_line {
+  to_read: List<net.ConnId> = if or_input { [socket] } else { [] }
+  tasks.limit_waits(visit.sender.writer.time_to_retry(), () => if Requests.has(visit.id) {
     _ = tasks.race(
       () => Net.wait_for_any(to_read, [socket]),
-      () => key.wait_until(forever, () => not Requests.has(id)),
+      () => hub.output_key(visit.id).wait_until(forever, () => not Requests.has(visit.id)),
     )
   } else {
     _ = Net.wait_for_any(to_read, [socket])
   })
 
   if tasks.is_canceled() { fail listener.EndReason.aborted }
-}
-
-// ## Writing
-
-fn send_output(edit connection: listener.Connection, library: Library, edit visit: Visit) {
-  visit.writer.write()
-  piece = take_output(library, edit visit) else []
-  if visit.writer.is_full() { return }
-
-  portion = if visit.may_ask_for_airtime() {
-    visit.outbox.next_portion(airtime.max_portion)
-  } else {
-    0
-  }
-
-  granted = visit.asker.draw(portion)
-  lines = visit.outbox.take_out(granted)
-  visit.writer.begin(concat([lines, piece]), min(granted, lines.size))
-  if not visit.writer.is_full() { connection.mark_idle() }
-}
-
-// Moves the kiosk's notices to the outbox, and returns the next piece if it can be written.
-fn take_output(library: Library, edit visit: Visit) -> List<u8>? {
-  (id, queued, is_full) = (visit.id, visit.writer.queued(), visit.writer.is_full())
-  untold = visit.outbox.untold()
-  if not hub.has_news(id, queued, not is_full, untold) { return none }
-  output = hub.change_for(id, kiosk => {
-    kiosk.note_queue(id, queued)
-    if is_full or kiosk.has_promise_to_tell(id) {
-      Output { notices: kiosk.take_notices(id), piece: none }
-    } else {
-      kiosk.take_output(id, untold)
-    }
-  })
-
-  visit.outbox.add(output.notices)
-  message = try read_piece(library, id, try output.piece)
-  visit.acks_due += 1
-  message
-}
-
-// Returns none if the download had to be withdrawn.
-fn read_piece(library: Library, id: PassengerId, piece: Piece) -> List<u8>? {
-  edition = piece.edition.id
-  bytes = library.read(piece) catch failure {
-    Log.line("can't read a piece: {failure}")
-    hub.change_for(id, kiosk => kiosk.withdraw(id, edition, :unreadable))
-    return none
-  }
-
-  if bytes is none {
-    hub.change_for(id, kiosk => kiosk.withdraw(id, edition, :changed))
-  }
-
-  protocol.piece_message(piece, try bytes)
 }

@@ -5,25 +5,24 @@ pub fn Kiosk.tell(edit self, id: PassengerId, notice: Notice) { @lounge.tell(id,
 
 pub fn Kiosk.take_to_wake(edit self) -> List<PassengerId> { @lounge.take_to_wake() }
 
-pub fn Kiosk.has_notices(self, id: PassengerId) -> Bool {
-  not @lounge.passengers.at(id).notices.is_empty()
-}
-
-pub fn Kiosk.has_promise_to_tell(self, id: PassengerId) -> Bool {
-  @lounge.passengers.at(id).notices.any(notice => notice is :answer(:promised(_)))
+// Whether a connection that holds `queued` bytes has been replaced, has notices to take, or holds
+// less than the kiosk is keeping room for.
+pub fn Kiosk.needs_to_hear_from(self, id: PassengerId, queued: Size) -> Bool {
+  passenger = @lounge.passengers.get(id) else return true
+  not passenger.notices.is_empty() or queued < passenger.queued
 }
 
 pub fn Kiosk.take_notices(edit self, id: PassengerId) -> List<Notice> { @lounge.take_notices(id) }
 
-pub fn Kiosk.has_output(self, id: PassengerId, untold: [EditionId] = []) -> Bool {
-  @lounge.has_output(id, untold)
+pub fn Kiosk.has_piece(self, id: PassengerId, is_wanted: fn(EditionId) -> Bool) -> Bool {
+  @lounge.passengers.at(id).next_to_send(is_wanted) is not none
 }
 
-// It gives no piece of the editions in `untold`.
-pub fn Kiosk.take_output(edit self, id: PassengerId, untold: [EditionId] = []) -> Output {
+// There's none until the connection has taken every promise, since it may have to wait for one.
+pub fn Kiosk.take_piece(edit self, id: PassengerId, is_wanted: fn(EditionId) -> Bool) -> Piece? {
   // No piece is sent unless the link and the phone are both fast enough for it and the rest of its
   // file in time.
-  claim if result.piece is some(piece) {
+  claim if result is some(piece) {
     @lounge.passengers.get(id) is some(passenger)
       and piece.edition.size - piece.offset
         <= (passenger.boarding.departure.leave_by() - @plan.link.now)
@@ -33,8 +32,13 @@ pub fn Kiosk.take_output(edit self, id: PassengerId, untold: [EditionId] = []) -
   // Nobody else's promise suffers for it.
   claim every promise in old @plan.queue { promise.passenger == id or @plan.queue.has(promise) }
 
+  if @lounge.passengers.at(id).notices.any(notice => notice is :answer(:promised(_))) {
+    return none
+  }
+
   @withdraw_stranded(id)
-  @lounge.take_output(id, untold, @plan.link)
+  at = try @lounge.passengers.at(id).next_to_send(is_wanted)
+  @lounge.take_piece(id, at, @plan.link)
 }
 
 // ## What has arrived
@@ -44,8 +48,6 @@ pub fn Kiosk.acknowledge(edit self, id: PassengerId, edition: EditionId, bytes: 
   @lounge.acknowledge(id, edition, bytes)
   @count_drawn(id, outstanding)
 }
-
-pub fn Kiosk.queued(self, id: PassengerId) -> Size { @lounge.passengers.at(id).queued }
 
 // The passenger's connection holds no more than this many bytes.
 pub fn Kiosk.note_queue(edit self, id: PassengerId, bytes: Size) {
