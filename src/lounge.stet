@@ -570,8 +570,10 @@ pub fn Lounge.report_withdrawn(edit self, promises: [Promise], reason: Withdrawa
     invariant keeps_flights(self, old self)
     invariant if promises.is_empty() { identical(self, old self) }
 
+    spec before = self
     edition = @end_download(promise.passenger, promise.download)
     @tell(promise.passenger, :news(:withdrawn(edition, reason)))
+    proof losses_add_up(old self, before, self, reason)
   }
 }
 
