@@ -2,6 +2,7 @@
 import ./departure { Departure }
 import ./library { EditionId, Piece }
 import ./ledger { Ledger, Who }
+import ./link { max_speed }
 import ./model {
   Crowd, Kilobytes, Member, PhoneSpeed, Seconds, ShortWalk, most_that_fit, some_order_fits,
 }
@@ -43,13 +44,18 @@ fn Kiosk.arrive(edit self, leave_at: Int) -> PassengerId {
   id
 }
 
-fn Kiosk.news(edit self, id: PassengerId) -> List<Text> {
-  take_output(edit self, id).notices.map(notice => copy protocol.notice_line(notice).trim_end())
+fn lines_of(notices: [Notice]) -> List<Text> {
+  notices.map(notice => copy protocol.notice_line(notice).trim_end())
+}
+
+// The lines that the passenger had yet to be sent.
+fn Kiosk.listen(edit self, id: PassengerId) -> List<Text> {
+  lines_of(take_output(edit self, id).notices)
 }
 
 fn Kiosk.ask(edit self, id: PassengerId, wishes: [Wish]) -> List<Text> {
   @request(id, wishes)
-  @news(id)
+  @listen(id)
 }
 
 test "each wish is promised, offered smaller or refused, and all the offers can be accepted" {
@@ -114,9 +120,42 @@ fn Kiosk.deliver(edit self, id: PassengerId) -> Output {
   output
 }
 
-// Runs the link in steps of 50 ms until the time `end`. The passengers in `keeping_up` acknowledge
-// each piece at once, and the rest take nothing. Returns the notices that those were sent, each
-// after the time in milliseconds.
+// A phone that keeps up. It has one piece at a time, and acknowledges it once it has read it at its
+// speed. The default is so fast that this takes no time.
+data Reader { id: PassengerId, speed: Speed = max_speed, piece: Piece? = none, credit: Int = 0 }
+
+// Returns what it was sent in 50 ms.
+fn Reader.read(edit self, edit kiosk: Kiosk) -> List<Output> {
+  var outputs = List<Output>()
+  @credit += 50 * @speed
+  loop {
+    if @piece is some(piece) {
+      if @credit < piece.size { return outputs }
+      @credit -= piece.size
+      kiosk.note_queue(@id, 0)
+      kiosk.acknowledge(@id, piece.edition.id, piece.offset + piece.size)
+      @piece = none
+    }
+
+    if not has_output(kiosk, @id) { break }
+    output = take_output(edit kiosk, @id)
+    if output.piece is none { kiosk.note_queue(@id, 0) }
+    @piece = output.piece
+    outputs.push(output)
+  }
+
+  @credit = 0
+  outputs
+}
+
+// Takes all that there is, and acknowledges each piece at once.
+pub fn keep_up(edit kiosk: Kiosk, id: PassengerId) -> List<Output> {
+  var reader = Reader { id }
+  reader.read(edit kiosk)
+}
+
+// Runs the link in steps of 50 ms until the time `end`. Those who aren't in `keeping_up` take
+// nothing. Returns the lines that the others were sent, each after the time in milliseconds.
 fn Kiosk.run_until(edit self, end: Int, keeping_up: [PassengerId]) -> List<Text> {
   var heard = List<Text>()
   for now in @plan.link.now..=end * 1_000 by 50 {
@@ -124,13 +163,8 @@ fn Kiosk.run_until(edit self, end: Int, keeping_up: [PassengerId]) -> List<Text>
     @check_progress()
     @fill_link()
     for id in keeping_up {
-      while has_output(self, id) {
-        Output { notices, piece } = @deliver(id)
-        for notice in notices {
-          heard.push("{now} {protocol.notice_line(notice).trim_end()}")
-        }
-
-        if piece is some(got) { @acknowledge(id, got.edition.id, got.offset + got.size) }
+      for output in keep_up(edit self, id) {
+        heard.extend(lines_of(output.notices).map(line => "{now} {line}"))
       }
     }
   }
@@ -155,7 +189,7 @@ test "a passenger who stalls loses their own promise, and nobody else's" {
   _ = kiosk.ask(ann, [wish("a", [6])])
   _ = kiosk.ask(bo, [wish("b", [4])])
   expect kiosk.run_until(10, [ann]) == ["6000 DONE a/6"]
-  expect kiosk.news(bo) == ["WITHDRAWN b/4 behind"]
+  expect kiosk.listen(bo) == ["WITHDRAWN b/4 behind"]
 }
 
 test "a passenger who stalls and has time to spare carries on" {
@@ -210,7 +244,7 @@ test "a stalled passenger's unwritten pieces wait for someone who can't spare th
   _ = kiosk.run_until(5, [])
   _ = kiosk.ask(bo, [wish("b", [3])])
   kiosk.move([(bo, 8)])
-  _ = kiosk.news(bo)
+  _ = kiosk.listen(bo)
   expect kiosk.run_until(9, [ann, bo]) == ["7750 DONE b/3", "8750 DONE a/1"]
 }
 
@@ -304,7 +338,7 @@ test "a window that's partly open lets only that much through" {
 
 fn Kiosk.ask_for_rest(edit self, id: PassengerId, wish: Wish, acknowledged: Size) -> List<Text> {
   @resume(id, Wish { ..wish, acknowledged })
-  @news(id)
+  @listen(id)
 }
 
 test "a resumed download fits exactly when its unacknowledged bytes do" {
@@ -442,7 +476,7 @@ fn Kiosk.move(edit self, moves: [(PassengerId, Int)]) {
 }
 
 fn Kiosk.withdrawals(edit self, ids: [PassengerId]) -> List<Text> {
-  ids.flat_map(id => @news(id)).filter(line => line.starts_with("WITHDRAWN"))
+  ids.flat_map(id => @listen(id)).filter(line => line.starts_with("WITHDRAWN"))
 }
 
 // If Ann moved alone, Cy's film would go to save hers, and then hers would go to save Bo's guide.
@@ -554,7 +588,7 @@ const city_guide = wish("guide", [10_000])
 
 fn Kiosk.state_speed(edit self, id: PassengerId, speed: Speed) -> List<Text> {
   @set_speed(id, speed)
-  @news(id)
+  @listen(id)
 }
 
 fn Kiosk.arrive_with_speed(edit self, leave_at: Int, speed: Speed) -> PassengerId {
@@ -692,31 +726,6 @@ test "a slow phone's pieces aren't made tiny, and a newcomer doesn't wait for it
 
 // ## An earlier flight after a lower speed
 
-// A phone that has one piece at a time, and acknowledges it once it has read it at its speed.
-data Reader { id: PassengerId, speed: Int, piece: Piece? = none, credit: Int = 0 }
-
-// Returns the lines that it was sent in 50 ms.
-fn Reader.read(edit self, edit kiosk: Kiosk) -> List<Text> {
-  var heard = List<Text>()
-  @credit += 50 * @speed
-  loop {
-    if @piece is some(piece) {
-      if @credit < piece.size { return heard }
-      @credit -= piece.size
-      kiosk.note_queue(@id, 0)
-      kiosk.acknowledge(@id, piece.edition.id, piece.offset + piece.size)
-    }
-
-    Output { notices, piece } = take_output(edit kiosk, @id)
-    heard.extend(notices.map(notice => copy protocol.notice_line(notice).trim_end()))
-    @piece = piece
-    if piece is none {
-      @credit = 0
-      return heard
-    }
-  }
-}
-
 // Returns each reader's lines, with the times that they came.
 fn Kiosk.run_readers(edit self, edit readers: List<Reader>, end: Int) -> List<List<(Int, Text)>> {
   var heard = List.filled(readers.size, List<(Int, Text)>())
@@ -725,7 +734,9 @@ fn Kiosk.run_readers(edit self, edit readers: List<Reader>, end: Int) -> List<Li
     @advance(now)
     @check_progress()
     for who in 0..readers.size {
-      for line in readers[who].read(edit self) { heard[who].push((now, line)) }
+      for output in readers[who].read(edit self) {
+        heard[who].extend(lines_of(output.notices).map(line => (now, line)))
+      }
     }
   }
 
@@ -753,10 +764,8 @@ fn Kiosk.hurry_first(edit self, edit readers: List<Reader>, times: [Int]) -> Lis
   var outbox = Outbox()
   outbox.add(@lounge.passengers.at(readers[0].id).notices)
   expect outbox.take_out(0).starts_with("BOARDING")
-  lost = readers
-    .flat_map(reader => @lounge.passengers.at(reader.id).notices)
-    .filter(notice => notice is :news(:withdrawn(_, _)))
-    .map(notice => copy protocol.notice_line(notice).trim_end())
+  notices = readers.flat_map(reader => @lounge.passengers.at(reader.id).notices)
+  lost = lines_of(notices).filter(line => line.starts_with("WITHDRAWN"))
 
   // Her phone has time for all that she keeps. A promise has no margin, so it takes half a second
   // more to be sure of finishing.
@@ -810,9 +819,9 @@ test "a slowed phone isn't taken to have stalled over bytes that had their turn 
   expect kiosk.hurry_first(edit readers, [10, 13, 11]).is_empty()
 }
 
-type Tenth = Int where 1 <= it <= 30
-type Extras = List<Tenth> where it.size <= 4
-type Rivals = List<(Tenth, Seconds)> where it.size <= 3
+type OneToThirty = Int where 1 <= it <= 30
+type Extras = List<OneToThirty> where it.size <= 4
+type Rivals = List<(OneToThirty, Seconds)> where it.size <= 3
 
 // The most downloads that README.md's sums have time for, with half a second to spare. It tries
 // every choice of them, and counts all that the phones have yet to read.
@@ -843,11 +852,11 @@ fn Kiosk.most_in_time(self, readers: [Reader], times: [Int]) -> Int {
 }
 
 test "whatever a phone had in hand when it slowed, the fewest go, and the rest are done in time" (
-  first: Tenth,
+  first: OneToThirty,
   extras: Extras,
-  speed: Tenth,
+  speed: OneToThirty,
   rivals: Rivals,
-  leave_at: Tenth,
+  leave_at: OneToThirty,
 ) {
   var kiosk = Kiosk.new(10_000, 0), times: List<Int> = [3 + leave_at]
   sizes = [10_000 + first * 100] + extras.map(extra => extra * 50)
@@ -891,7 +900,7 @@ test "a further wish joins the downloads at a kept place, and goes by the new ti
   (ann, bo) = kiosk.promise_guide_and_film()
   _ = kiosk.run_until(each(0, 1), [ann, bo])
   kiosk.move([(ann, 30)])
-  _ = kiosk.news(ann)
+  _ = kiosk.listen(ann)
   kiosk.expect_promised(ann, [wish("map", [5_000])])
   expect kiosk.run_until(21, [ann, bo])
     == ["14750 DONE guide/15000", "19750 DONE map/5000", "19750 DONE film/180000"]
@@ -903,7 +912,7 @@ test "a wish doesn't move a kept place behind someone who leaves at just that ti
   kiosk.expect_promised(ann, [long_guide])
   kiosk.request(bo, [long_film])
   kiosk.move([(ann, 30)])
-  _ = kiosk.news(ann)
+  _ = kiosk.listen(ann)
   kiosk.expect_promised(ann, [wish("map", [5_000])])
   expect kiosk.line() == [ann, ann, bo]
 }
@@ -916,7 +925,7 @@ test "going back for a bad piece, or changing to another edition, doesn't lose a
   expect kiosk.ask_for_rest(ann, long_guide, 500_000) == ["PROMISED guide/15000 15000000 v"]
 
   kiosk.cancel(ann, long_guide.editions[0].id)
-  _ = kiosk.news(ann)
+  _ = kiosk.listen(ann)
   kiosk.expect_promised(ann, [city_guide])
   expect kiosk.line() == [ann, bo]
 }
@@ -974,7 +983,7 @@ test "a phone that stalls behind a kept place is held back, and not withdrawn, f
   kiosk.expect_promised(ann, [long_guide])
   kiosk.expect_promised(bo, [wish("film", [100_000])])
   kiosk.move([(ann, 22)])
-  _ = kiosk.news(ann)
+  _ = kiosk.listen(ann)
   kiosk.expect_promised(ann, [wish("map", [7_000])])
   _ = kiosk.run_until(3, [ann])
   expect kiosk.lounge.passengers.at(bo).conduct.is_held_back
@@ -999,7 +1008,7 @@ test "a phone that's no longer slow keeps its place if it would be late behind a
   kiosk.expect_promised(cy, [city_guide])
   kiosk.move([(ann, 23), (cy, 60)])
   kiosk.leave(bo)
-  _ = kiosk.news(cy)
+  _ = kiosk.listen(cy)
   kiosk.expect_promised(cy, [wish("epic", [300_000])])
   _ = kiosk.state_speed(ann, 10_000)
   expect kiosk.line() == [ann, cy, cy]
@@ -1075,9 +1084,9 @@ fn Kiosk.expect_in_time_for(edit self, seconds: Int, ids: [PassengerId], times: 
 // Returns what's said after the passenger has been told of their new flight.
 fn Kiosk.rebook_for(edit self, id: PassengerId, leave_at: Int) -> List<Text> {
   @rebook(id, "AF{leave_at}", leaving_at(leave_at))
-  news = @news(id)
-  expect news[0] == protocol.boarding_line(leaving_at(leave_at)).trim_end()
-  news[1..]
+  lines = @listen(id)
+  expect lines[0] == protocol.boarding_line(leaving_at(leave_at)).trim_end()
+  lines[1..]
 }
 
 test "a rebooking keeps as many as there's time for, and the largest and newest go" {
@@ -1174,7 +1183,7 @@ test "at a kept place, a rebooking keeps a larger download if the smaller would 
   }
 
   kiosk.move([(ann, 22), (cy, 100)])
-  for id in [cy, di] { _ = kiosk.news(id) }
+  for id in [cy, di] { _ = kiosk.listen(id) }
   kiosk.expect_promised(di, [wish("d", [100_000])])
   expect kiosk.line() == [ann, bo, cy, di, di, cy]
   expect kiosk.rebook_for(cy, 25) == ["WITHDRAWN c/10000 moved"]
@@ -1205,7 +1214,7 @@ test "whatever the speeds and places, a rebooking keeps what the model does, and
     times.push(crowd.flights[who] + 3)
     ids.push(kiosk.join("pass {who}", "KL{who}", leaving_at(times[who])))
     kiosk.set_speed(ids[who], speed)
-    _ = kiosk.news(ids[who])
+    _ = kiosk.listen(ids[who])
   }
 
   for (who, size) in crowd.wants { kiosk.take_the_most(ids[who], size * 2) }
@@ -1312,13 +1321,12 @@ data Traveler {
 }
 
 fn Traveler.listen(edit self, edit kiosk: Kiosk, step: Step) {
-  while not @is_stalled and has_output(kiosk, @id) {
-    Output { notices, piece } = kiosk.deliver(@id)
+  if @is_stalled { return }
+  for Output { notices, piece } in keep_up(edit kiosk, @id) {
     for notice in notices { @hear(notice, step) }
     got = piece else continue
     expect @received.get(got.edition.id) == got.offset
     @received[got.edition.id] = got.offset + got.size
-    kiosk.acknowledge(@id, got.edition.id, got.offset + got.size)
     if @speed < kiosk.plan.link.speed and not @has_stalled {
       @take_slowly(got, kiosk.plan.link.now)
     }
