@@ -20,8 +20,8 @@ type Message = notice(Notice) | piece(Piece)
 pub data Device {
   id: PassengerId,
   leave_by: Int,
-  is_awake: Bool = true,
-  pace: Int = speed,  // the most that it reads in a millisecond
+  pauses: List<(Int, Int)> = [],  // when each begins and ends
+  pace: Int = speed,              // the most that it reads in a millisecond
   stated: Speed? = none,
   busy_until_us: Int = 0,
   unread: Deque<Message> = Deque(),
@@ -50,8 +50,8 @@ pub data Air {
   jitter: random.Rng? = none,  // This makes the timer as uneven as a real one.
 }
 
-// A new passenger asks for a file, and reads at any speed that they've stated. Returns their place
-// in `devices`.
+// A new passenger asks for a file, and reads at any speed that they've stated. Returns their index
+// in `devices`. One who isn't awake reads nothing until `wake_all`.
 pub fn Air.ask(
   edit self,
   megabytes: Int,
@@ -70,7 +70,7 @@ pub fn Air.ask(
   var device = Device {
     id,
     leave_by: departure.leave_by(),
-    is_awake,
+    pauses: if is_awake { [] } else { [(@now, Int.max_value())] },
     stated,
     pace: stated else speed,
   }
@@ -111,8 +111,18 @@ pub fn Air.rebook(edit self, who: Size, leave_by: Int) {
   @devices[who].leave_by = leave_by
 }
 
+// The phone will read nothing from that time on, for that long.
+pub fn Air.pause(edit self, who: Size, at: Int, ms: Int) {
+  @devices[who].pauses.push((at, at + ms))
+}
+
+// The first phone will have the first stall, and so on.
+pub fn Air.pause_each(edit self, stalls: [Stall]) {
+  for who, stall in stalls { @pause(who, stall.begins * 100, stall.lasts * 100) }
+}
+
 pub fn Air.wake_all(edit self) {
-  for edit device in @devices { device.is_awake = true }
+  for edit device in @devices { device.pauses.clear() }
 }
 
 pub fn Air.run(edit self, ms: Int) {
@@ -125,6 +135,11 @@ pub fn Air.run(edit self, ms: Int) {
     @kiosk.advance(@now)
     if @now >= @next_tick { @tick() }
   }
+}
+
+// Runs for whole tenths of a second.
+pub fn Air.run_until(edit self, time: Int) {
+  while @now < time { @run(100) }
 }
 
 fn Air.tick(edit self) {
@@ -176,9 +191,8 @@ fn Air.read_next(edit self, who: Size) -> Bool {
 
   // Others' pieces come in bursts, so to keep to a speed a phone has to be able to get ahead of it.
   ahead_ms = if device.stated is none { 0 } else { 100 }
-  if not device.is_awake or device.busy_until_us >= (@now + step_ms + ahead_ms) * 1_000 {
-    return false
-  }
+  is_paused = device.pauses.any(((begins, ends)) => begins <= @now < ends)
+  if is_paused or device.busy_until_us >= (@now + step_ms + ahead_ms) * 1_000 { return false }
 
   match device.unread.pop_front() else return false {
     :notice(notice) => device.hear(notice, @now)
@@ -295,16 +309,7 @@ fn Air.add_sleepers(edit self, sleepers: [Sleeper]) {
     needs_ms = sleepers[..=who].sum(each => each.megabytes) * 100
     _ = @ask(sleeper.megabytes, sleeper.spare.map(spare => needs_ms + spare * 1_000) else 3_600_000)
     @devices[who].pace = (sleeper.pace else 10) * 1_000
-  }
-}
-
-fn Air.run_with(edit self, sleepers: [Sleeper], until: Int) {
-  while @now < until {
-    for who, sleeper in sleepers {
-      @devices[who].is_awake = not (0 <= @now / 1_000 - sleeper.sleeps_at < sleeper.sleeps_for)
-    }
-
-    @run(100)
+    @pause(who, sleeper.sleeps_at * 1_000, sleeper.sleeps_for * 1_000)
   }
 }
 
@@ -321,10 +326,10 @@ pub fn Air.least_ms_for(self, megabytes: Int, stated: Speed? = none) -> Int {
 
 // A promise has no margin, so other downloads may compete with its last quarter of a second. If
 // the connection can't hold all of that, what's left of it may be withdrawn as too late.
-fn Air.expect_kept(edit self, sleepers: [Sleeper], who: Size, megabytes: Int) {
-  @run_with(sleepers, @devices[who].leave_by)
+fn Air.expect_kept(edit self, who: Size, megabytes: Int) {
+  @run_until(@devices[who].leave_by)
   expect @devices[who].received >= megabytes * 1_000_000 - 250 * speed
-  @run_with(sleepers, @now + 250 * @devices.size)
+  @run_until(@now + 250 * @devices.size)
   heard = @devices[who].heard
   expect heard == "done" or (heard == "withdrawn behind" and @buffer < 250 * speed)
 }
@@ -340,7 +345,7 @@ test "whoever stalls or wakes, a phone that keeps up loses no more than README.m
   var air = Air { buffer: if has_small_buffers { 200_000 } else { 20_000_000 } }
   air.add_sleepers(sleepers)
   if has_bystander { _ = air.ask(500, 3_600_000) }
-  air.run_with(sleepers, asks_at * 1_000)
+  air.run_until(asks_at * 1_000)
 
   // Each phone that goes first may fall behind after the promise, and cost it a second. Any that
   // falls behind too little to count as lagging can add 500 ms to the part that's competed with.
@@ -355,7 +360,7 @@ test "whoever stalls or wakes, a phone that keeps up loses no more than README.m
 
   for at, size in sizes {
     var outcome = copy air
-    outcome.expect_kept(sleepers, first + at, size)
+    outcome.expect_kept(first + at, size)
     expect outcome.devices.all(
       device => device.leave_by < 3_600_000 or device.heard != "withdrawn behind"
     )
@@ -368,7 +373,7 @@ test "a phone that stalls with enough left to give up costs the next promise not
   sleepers = [Sleeper { megabytes: 40, spare: 3, sleeps_at, sleeps_for, pace: none }]
   air.add_sleepers(sleepers)
   eve = air.ask(30, 7_000)
-  air.expect_kept(sleepers, eve, 30)
+  air.expect_kept(eve, 30)
 }
 
 test "slow phones that don't fill the link between them each keep their own pace" {
@@ -398,9 +403,9 @@ test "slow phones that go first don't use up the next passenger's spare time" {
   )
 
   air.add_sleepers(sleepers)
-  air.run_with(sleepers, 1_000)
+  air.run_until(1_000)
   eve = air.ask(9, air.least_ms_for(54))
-  air.expect_kept(sleepers, eve, 9)
+  air.expect_kept(eve, 9)
 }
 
 test "a phone that pauses with time to spare gets the link back from the one that it was lent to" {
@@ -408,7 +413,7 @@ test "a phone that pauses with time to spare gets the link back from the one tha
   sleepers = [Sleeper { megabytes: 40, spare: 5, sleeps_at: 0, sleeps_for: 4, pace: none }]
   air.add_sleepers(sleepers)
   _ = air.ask(500, 3_600_000)
-  air.run_with(sleepers, 9_000)
+  air.run_until(9_000)
   expect air.devices[0].is_done_in_time()
 }
 
@@ -436,11 +441,11 @@ test "slow phones that fall behind again and again leave the next two passengers
   )
 
   air.add_sleepers(sleepers)
-  air.run_with(sleepers, 1_000)
+  air.run_until(1_000)
   eve = air.ask(26, air.least_ms_for(26 + 45))
   fay = air.ask(10, air.least_ms_for(10 + 45))
   (who, megabytes) = each((eve, 26), (fay, 10))
-  air.expect_kept(sleepers, who, megabytes)
+  air.expect_kept(who, megabytes)
 }
 
 pub type Tenths = Int where 0 <= it <= 60  // of a second
@@ -477,7 +482,8 @@ fn expect_a_second_each(
   next_megabytes: Megabytes?,
 ) {
   for _ in 0..=stalls.size { _ = air.ask(500, 3_600_000) }
-  air.run_through(stalls, asks_at * 100)
+  air.pause_each(stalls)
+  air.run_until(asks_at * 100)
 
   // Even with no stall, a film shares the link with her first and last 250 ms.
   ms = megabytes * 100 + 500 + stalls.size * 1_000 + step_ms
@@ -485,18 +491,19 @@ fn expect_a_second_each(
 
   // She mustn't be made to pay for the next passenger, who has no time to spare.
   if next_megabytes is some(size) { _ = air.ask(size, max(air.least_ms_for(size), ms)) }
-  air.run_through(stalls, air.now + ms)
+  air.run_until(air.now + ms)
   expect air.devices[eve].is_done_in_time()
   expect air.devices[..eve].all(device => device.heard == "promised")
 }
 
 test "a phone that lags only because another woke isn't withdrawn for the next passenger" {
   var air = uneven_air(2, 16)
-  _ = air.ask(500, 3_600_000, is_awake: false)
+  ann = air.ask(500, 3_600_000)
+  air.pause(ann, 0, 1_300)
   air.run(800)
   eve = air.ask(19, 3_400)
   _ = air.ask(5, 3_400)
-  air.run_through([Stall { begins: 0, lasts: 13 }], 4_200)
+  air.run_until(4_200)
   expect air.devices[eve].is_done_in_time()
 }
 
@@ -510,25 +517,7 @@ test "a crowd that wakes costs a second each, even when it makes pieces seconds 
   air.expect_done_by(eve, air.devices[eve].leave_by)
 }
 
-pub fn Air.run_through(edit self, stalls: [Stall], until: Int) {
-  while @now < until {
-    for who, stall in stalls {
-      @devices[who].is_awake = not (0 <= @now / 100 - stall.begins < stall.lasts)
-    }
-
-    @run(100)
-  }
-}
-
 // ## A fast phone that pauses
-
-// The phone reads nothing from that time on, for that long.
-pub fn Air.pause(edit self, who: Size, at: Int, ms: Int) {
-  @run(at - @now)
-  @devices[who].is_awake = false
-  @run(ms)
-  @devices[who].is_awake = true
-}
 
 pub fn Air.expect_done_by(edit self, who: Size, time: Int) {
   while @devices[who].heard == "promised" and @now <= time { @run(step_ms) }
@@ -578,8 +567,9 @@ test "a few seconds after a pause, the next wish fits as well as ever, and can't
   var air = Air { buffer: each(200_000, 20_000_000) }
   ann = air.ask(200, 30_000)
   if each(false, true) { _ = air.ask(500, 3_600_000) }
-  air.pause(ann, 2_000, each(1_000, 4_000))
-  air.run(4_000)
+  ms = each(1_000, 4_000)
+  air.pause(ann, 2_000, ms)
+  air.run_until(6_000 + ms)
   expect air.least_ms_for(10) <= 1_300
 
   _ = air.ask(100, air.least_ms_for(100))
@@ -595,11 +585,12 @@ test "a fast phone whose ACKs are late still gets the whole link" {
   air.expect_done_by(ann, 20_300 + delay)
 }
 
+// This is added to some pauses. None lasts a minute.
 type LongTenths = Int where 0 <= it <= 530
 
-// Most are short, and none lasts a minute.
-data Pause { after: Tenths, lasts: Tenths, and_longer: LongTenths? }
-type Pauses = List<Pause> where it.size <= 4
+// It begins that long after the one before has ended.
+pub data Pause { after: Tenths, lasts: Tenths }
+pub type Pauses = List<Pause> where it.size <= 4
 
 // Each wants a film, unless it has a size.
 data Neighbor { megabytes: Megabytes?, is_on_same_flight: Bool }
@@ -607,6 +598,7 @@ type Neighbors = List<Neighbor> where it.size <= 6
 
 test "each pause delays a fast phone by no more than its length and two seconds" (
   pauses: Pauses,
+  and_longer: [LongTenths?; 4],
   neighbors: Neighbors,
   size: Megabytes,
   buffer: Buffer,
@@ -621,9 +613,10 @@ test "each pause delays a fast phone by no more than its length and two seconds"
   var unpaused = copy air
   unpaused.expect_done_by(ann, 1_800_000)
   var due = unpaused.now
-  for pause in pauses {
-    ms = (pause.lasts + (pause.and_longer else 0)) * 100
-    air.pause(ann, air.now + pause.after * 100, ms)
+  for at, Pause { after, lasts } in pauses {
+    ms = (lasts + (and_longer[at] else 0)) * 100
+    air.pause(ann, air.now + after * 100, ms)
+    air.run(after * 100 + ms)
     due += ms + 2_000
   }
 

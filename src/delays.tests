@@ -87,6 +87,7 @@ test "a phone that pauses at a kept place costs the next in line a second at mos
   seed: u8,
 ) {
   var air = with_place_kept(uneven_air(buffer, seed), percent, 1_510)
-  air.run_through([stall], 12_100)
+  air.pause_each([stall])
+  air.run_until(12_100)
   air.expect_done_by(bo, air.devices[bo].leave_by)
 }

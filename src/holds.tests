@@ -1,6 +1,6 @@
 // Phones that pause while someone ahead of them has little to spare, on the link of air.tests,
 // which carries 10,000 kB a second.
-import ./air { Air, Buffer, Percent, Tenths, file, uneven_air }
+import ./air { Air, Buffer, Pause, Pauses, Percent, Tenths, file, uneven_air }
 
 test "a phone that pauses behind a slow one with little to spare carries on when it wakes" {
   var air = Air { buffer: each(200_000, 4_000_000) }
@@ -15,11 +15,8 @@ test "four phones that wake together have the link's time that a slow one leaves
   var air = Air { buffer: each(200_000, 4_000_000) }
   ann = air.ask(30, 32_000, stated: 1_000)
   for _ in 0..4 { _ = air.ask(100, 3_600_000) }
-  air.run(2_000)
-  for edit device in air.devices[1..] { device.is_awake = false }
-  air.run(6_000)
-  air.wake_all()
-  air.run(7_000)
+  for who in 1..=4 { air.pause(who, 2_000, 6_000) }
+  air.run(15_000)
 
   before = air.devices[1..].sum(device => device.received)
   air.run(10_000)
@@ -53,25 +50,22 @@ test "a stranger who should have left doesn't keep a phone waiting after its pau
   eve = add_stranger(edit air, -60_000)
   run_beside(edit air, eve, 750)
   bo = air.ask(100, 30_000)
-  run_beside(edit air, eve, 4_000)
-  air.devices[bo].is_awake = false
-  run_beside(edit air, eve, 1_500)
-  air.wake_all()
-  run_beside(edit air, eve, 8_000)
+  air.pause(bo, air.now + 4_000, 1_500)
+  run_beside(edit air, eve, 13_500)
   expect air.devices[bo].heard == "done"
 }
 
 // Each states a speed and keeps to it, and has that much more time than the kiosk asks for.
 data Leader { percent: Percent, spare: Tenths }
 type Leaders = List<Leader> where it.size <= 3
-type Pauses = List<(Tenths, Tenths)> where 1 <= it.size <= 3
 type Few = Int where 0 <= it <= 3
 
 test "whoever is ahead, each pause delays a phone by no more than its length and two seconds" (
   leaders: Leaders,
   stranger_leaves_by: Tenths?,
   percent: Percent?,
-  pauses: Pauses,
+  first: Pause,
+  later: Pauses,
   films: Few,
   buffer: Buffer,
   seed: u8,
@@ -96,11 +90,9 @@ test "whoever is ahead, each pause delays a phone by no more than its length and
   for who in bo - leaders.size..bo { unpaused.move(who, 1_000_000) }
   while unpaused.devices[bo].heard == "promised" { run_beside(edit unpaused, eve, 100) }
   var due = unpaused.now
-  for (after, lasts) in pauses {
-    run_beside(edit air, eve, after * 100)
-    air.devices[bo].is_awake = false
-    run_beside(edit air, eve, lasts * 100)
-    air.wake_all()
+  for Pause { after, lasts } in [first] + later {
+    air.pause(bo, air.now + after * 100, lasts * 100)
+    run_beside(edit air, eve, (after + lasts) * 100)
     due += lasts * 100 + 2_000
   }
 

@@ -1,5 +1,5 @@
 // Phones that state their speeds, on the link of air.tests, which carries 10,000 kB a second.
-import ./air { Air, Buffer, Megabytes, Percent, Stall, Stalls, Tenths, uneven_air }
+import ./air { Air, Buffer, Megabytes, Pause, Pauses, Percent, Stall, Stalls, Tenths, uneven_air }
 
 test "a phone is sent its stated speed, even if it could read faster" {
   var air = Air {}
@@ -76,7 +76,7 @@ fn expect_pause_forgiven(take air: Air, percent: Percent, pause: Tenths) {
   ann = air.ask(percent * 3, 40_000, stated: percent * 100)
   _ = air.ask(500, 3_600_000)
   air.pause(ann, 2_000, pause * 100)
-  air.run(4_000)
+  air.run_until(6_000 + pause * 100)
   expect used_percent(edit air, 10_000) >= 98
 
   _ = air.ask(300, max(air.least_ms_for(300), 40_000 - air.now))
@@ -106,7 +106,6 @@ test "a film doesn't go on crowding a phone of just over half the link's speed a
 
 // Each wants a film.
 type Neighbors = List<Percent?> where it.size <= 5
-type Pauses = List<(Tenths, Tenths)> where it.size <= 3
 
 test "each pause delays a phone that can take its speed by no more than its length and two seconds" (
   percent: Percent,
@@ -125,8 +124,9 @@ test "each pause delays a phone that can take its speed by no more than its leng
   var unpaused = copy air
   unpaused.expect_done_by(ann, 51_000)
   var due = unpaused.now
-  for (after, lasts) in pauses {
+  for Pause { after, lasts } in pauses {
     air.pause(ann, air.now + after * 100, lasts * 100)
+    air.run((after + lasts) * 100)
     due += lasts * 100 + 2_000
   }
 
@@ -227,13 +227,14 @@ fn expect_little_cost(
   }
 
   _ = air.ask(5_000, 360_000_000)
-  air.run_through(stalls, asks_at * 100)
+  air.pause_each(stalls)
+  air.run_until(asks_at * 100)
 
   // A phone that falls behind, and later stalls, can cost a second each time.
   slower = claims[..stalls.size].count(((stated, real)) => (real else 100) < (stated else 100))
   ms = seconds * 1_000 + 510 + (stalls.size + slower) * 1_000
   eve = air.ask(seconds * (percent else 100), ms, stated: percent.map(share => share * 100))
-  air.run_through(stalls, air.now + ms)
+  air.run_until(air.now + ms)
   expect air.devices[eve].is_done_in_time()
   expect air.devices[..eve].all(device => device.heard != "withdrawn behind")
 }
@@ -278,6 +279,7 @@ fn expect_a_second_a_fault(
     + claims.count(((stated, real)) => stated is some(share) and (real else 100) < share)
   air.move_all(ahead_ms + seconds * 1_000 + 510 + faults * 1_000)
   _ = air.ask(50_000, 360_000_000)
-  while air.devices[eve].heard == "promised" { air.run_through(stalls, air.now + 100) }
+  air.pause_each(stalls)
+  while air.devices[eve].heard == "promised" { air.run_until(air.now + 100) }
   expect air.devices[eve].is_done_in_time()
 }
