@@ -1,5 +1,5 @@
 // Delays and later flights, on the link of air.tests, which carries 10,000 kB a second.
-import ./air { Air, Buffer, Percent, Stall, uneven_air }
+import ../air { Air, Buffer, Percent, Stall, uneven_air }
 
 const ann = 0
 const bo = 1

@@ -1,5 +1,5 @@
 // Phones that state their speeds, on the link of air.tests, which carries 10,000 kB a second.
-import ./air { Air, Buffer, Megabytes, Pause, Pauses, Percent, Stall, Stalls, Tenths, uneven_air }
+import ../air { Air, Buffer, Megabytes, Pause, Pauses, Percent, Stall, Stalls, Tenths, uneven_air }
 
 test "a phone is sent its stated speed, even if it could read faster" {
   var air = Air {}

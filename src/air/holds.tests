@@ -1,6 +1,6 @@
 // Phones that pause while someone ahead of them has little to spare, on the link of air.tests,
 // which carries 10,000 kB a second.
-import ./air { Air, Buffer, Pause, Pauses, Percent, Tenths, file, uneven_air }
+import ../air { Air, Buffer, Pause, Pauses, Percent, Tenths, file, uneven_air }
 
 test "a phone that pauses behind a slow one with little to spare carries on when it wakes" {
   var air = Air { buffer: each(200_000, 4_000_000) }
