@@ -1,125 +1,55 @@
 #!/usr/bin/env python3
-"""Runs the built kiosk on real sockets, with a client that shares none of its code.
-
-The test runner sets PROGRAM and PORT, and starts this in an empty folder.
-"""
+"""Checks the built kiosk on real sockets: when it's full, under floods, and as its media change."""
 import asyncio
 import os
-import resource
-import socket
-import struct
-import subprocess
+import sys
 import time
-import zlib
-from datetime import datetime, timezone
 
-PORT = int(os.environ["PORT"])
-TOKEN = os.urandom(16).hex()
+sys.dont_write_bytecode = True
+from harness import MAX_DOWNLOADS, MAX_PASSENGERS, add_media, open_media, run
+
 LINK_SPEED = 12_500_000  # bytes a second
-WALK = 60
-MAX_PASSENGERS = 1000
-MAX_DOWNLOADS = 10
 FLOODERS = 400
 
 
-class Client:
-    @classmethod
-    async def connect(cls, greeting):
-        client = cls()
-        client.reader, client.writer = await asyncio.open_connection("127.0.0.1", PORT)
-        client.file = bytearray()
-        client.greeted = await client.ask(greeting)
-        if client.greeted[0] == "WELCOME":
-            assert (await client.next_line())[0] == "BOARDING"
-        return client
-
-    def say(self, line):
-        self.writer.write(f"{line}\n".encode())
-
-    def reset(self):
-        no_linger = struct.pack("ii", 1, 0)
-        connection = self.writer.get_extra_info("socket")
-        connection.setsockopt(socket.SOL_SOCKET, socket.SO_LINGER, no_linger)
-        self.writer.transport.abort()
-
-    async def ask(self, line):
-        self.say(line)
-        return await self.next_line()
-
-    async def next_message(self):
-        words = (await self.reader.readline()).decode().split()
-        if words[0] != "PIECE":
-            return words, None
-        piece = await self.reader.readexactly(int(words[3]))
-        assert zlib.crc32(piece) == int(words[4], 16)
-        return words, piece
-
-    async def next_line(self):
-        """Skips any pieces, without acknowledging them."""
-        while True:
-            words, piece = await self.next_message()
-            if piece is None:
-                return words
-
-    async def download(self, size):
-        while len(self.file) < size:
-            words, piece = await self.next_message()
-            if words[0] == "BOARDING":
-                continue
-            assert piece is not None and int(words[2]) == len(self.file), words
-            self.file += piece
-            self.say(f"ACK {words[1]} {len(self.file)}")
-
-
-async def set_flight(desk, flight, seconds_left):
-    boarding = datetime.fromtimestamp(time.time() + seconds_left + WALK, timezone.utc)
-    assert await desk.ask(f"FLIGHT {flight} A1 {boarding.isoformat()}") == ["OK"]
-
-
-def open_media(title, edition):
-    os.makedirs(f"media/{title}", exist_ok=True)
-    return open(f"media/{title}/{edition}", "wb")
-
-
-async def check_rebooking(desk, passenger, titles):
+async def check_rebooking(kiosk, passenger, titles):
     """The last in a full line goes to its head with half of their promises, and then loses those."""
     for flight, seconds_left, lost in [("KL9", 590, titles[5:]), ("KL0", -60, titles[:5])]:
-        await set_flight(desk, flight, seconds_left)
+        await kiosk.set_flight(flight, seconds_left)
         started = time.monotonic()
-        assert await passenger.ask(f"REBOOK {flight}") == await desk.ask(f"SHOW {flight}")
+        assert await passenger.ask(f"REBOOK {flight}") == await kiosk.desk.ask(f"SHOW {flight}")
         for title in lost:
             assert await passenger.next_line() == ["WITHDRAWN", f"{title}/hd", "moved"]
         elapsed = time.monotonic() - started
         print(f"a rebooking beside 9,990 other promises took {elapsed:.3f} s")
         assert elapsed < 2, "they weren't told at once"
 
-    assert await passenger.ask("REBOOK KL2") == await desk.ask("SHOW KL2")
+    assert await passenger.ask("REBOOK KL2") == await kiosk.desk.ask("SHOW KL2")
     passenger.say("WANT " + " ".join(titles))
     for _ in titles:
         assert (await passenger.next_line())[0] == "PROMISED"
 
 
-async def check_full_kiosk(desk):
+async def check_full_kiosk(kiosk):
     """Every passenger has as many promises as they may, and then their flight moves earlier."""
     titles = [f"title{number}" for number in range(MAX_DOWNLOADS)]
     for title in titles:
-        with open_media(title, "hd") as file:
-            file.truncate(100 * LINK_SPEED)  # It's sparse, so it takes no room on the disk.
-    await set_flight(desk, "KL2", 2_000_000)
+        add_media(title, "hd", 100 * LINK_SPEED)
+    await kiosk.set_flight("KL2", 2_000_000)
 
     started = time.monotonic()
-    passengers = [await Client.connect("HELLO KL2") for _ in range(MAX_PASSENGERS)]
+    passengers = [await kiosk.connect("HELLO KL2") for _ in range(MAX_PASSENGERS)]
     for passenger in passengers:
         passenger.say("WANT " + " ".join(titles))
         for _ in titles:
             assert (await passenger.next_line())[0] == "PROMISED"
     print(f"10,000 promises took {time.monotonic() - started:.2f} s")
-    assert (await Client.connect("HELLO KL2")).greeted == ["ERR", "full"]
+    assert (await kiosk.connect("HELLO KL2")).greeted == ["ERR", "full"]
 
     # With one slow phone among them, a small change takes the longest search that there can be.
     assert await passengers[-1].ask("SPEED 12499") == ["SPEED", "12499"]
     started = time.monotonic()
-    await set_flight(desk, "KL2", 1_999_999)
+    await kiosk.set_flight("KL2", 1_999_999)
     for passenger in passengers:
         assert (await passenger.next_line())[0] == "BOARDING"
     elapsed = time.monotonic() - started
@@ -127,12 +57,12 @@ async def check_full_kiosk(desk):
     assert elapsed < 2, "they weren't told at once"
     assert await passengers[-1].ask("SPEED 12500") == ["SPEED", "12500"]
 
-    await check_rebooking(desk, passengers[-1], titles)
+    await check_rebooking(kiosk, passengers[-1], titles)
 
     # There's time for half of the promises, and the newest are the ones that go.
     kept = MAX_PASSENGERS // 2
     started = time.monotonic()
-    await set_flight(desk, "KL2", kept * MAX_DOWNLOADS * 100 + 30)
+    await kiosk.set_flight("KL2", kept * MAX_DOWNLOADS * 100 + 30)
     for passenger in passengers[kept:]:
         assert (await passenger.next_line())[0] == "BOARDING"
         for _ in titles:
@@ -144,51 +74,51 @@ async def check_full_kiosk(desk):
         assert await passenger.ask("EDITIONS none") == ["END"]
 
     # They all stall, and the room that's kept for them mustn't use up the later checks' time.
-    await set_flight(desk, "KL2", 2_000_000)
+    await kiosk.set_flight("KL2", 2_000_000)
     return passengers
 
 
-async def check_resumed_film(desk):
+async def check_resumed_film(kiosk):
     film = os.urandom(4 * LINK_SPEED)
     with open_media("film", "hd") as file:
         file.write(film)
-    await set_flight(desk, "KL1", 3600)
+    await kiosk.set_flight("KL1", 3600)
 
     started = time.monotonic()
-    ann = await Client.connect("HELLO KL1")
+    ann = await kiosk.connect("HELLO KL1")
     _, edition, _, version = await ann.ask("WANT film")
-    await ann.download(len(film) // 2)
+    first_half = await ann.download_up_to(edition, len(film) // 2)
 
-    back = await Client.connect(f"HELLO KL1 {ann.greeted[1]}")
-    back.file = ann.file
+    back = await kiosk.connect(f"HELLO KL1 {ann.greeted[1]}")
+    back.received = ann.received
     assert await ann.next_line() == ["BYE", "replaced"]
-    assert (await back.ask(f"RESUME {edition} {version} {len(back.file)}"))[0] == "PROMISED"
-    await back.download(len(film))
+    assert (await back.ask(f"RESUME {edition} {version} {len(first_half)}"))[0] == "PROMISED"
+    rest = await back.download_up_to(edition, len(film))
     assert await back.next_line() == ["DONE", edition]
-    assert back.file == film
+    assert first_half + rest == film
 
     elapsed = time.monotonic() - started
     print(f"4 s of film took {elapsed:.2f} s")
     assert elapsed >= 3.7, "the link ran faster than its stated speed"
 
 
-async def check_flood(desk, line):
+async def check_flood(kiosk, line):
     """A film is promised with time to spare, and then other passengers ask without a pause."""
-    await set_flight(desk, "KL5", 3600)
-    flooders = await asyncio.gather(*(Client.connect("HELLO KL5") for _ in range(FLOODERS)))
+    await kiosk.set_flight("KL5", 3600)
+    flooders = await asyncio.gather(*(kiosk.connect("HELLO KL5") for _ in range(FLOODERS)))
 
     # Ann's time only starts once she's answered, since the last flood may still be in line.
-    await set_flight(desk, "KL4", 3600)
-    ann = await Client.connect("HELLO KL4")
+    await kiosk.set_flight("KL4", 3600)
+    ann = await kiosk.connect("HELLO KL4")
     assert (await ann.ask("WANT short"))[0] == "PROMISED"
     started = time.monotonic()
-    await set_flight(desk, "KL4", 8)
+    await kiosk.set_flight("KL4", 8)
 
     for flooder in flooders:
         flooder.say("\n".join([line] * (48_000 // len(line + "\n"))))
-    await ann.download(LINK_SPEED // 2)
+    await ann.download_up_to("short/hd", LINK_SPEED // 2)
     ann.say("CANCEL epic/0")  # This waits its turn, and mustn't hold up her pieces or her ACKs.
-    await ann.download(3 * LINK_SPEED)
+    await ann.download_up_to("short/hd", 3 * LINK_SPEED)
     elapsed = time.monotonic() - started
     print(f"3 s of film took {elapsed:.2f} s beside a flood of {line.split()[0]}")
     assert elapsed < 8, "the film was late"
@@ -200,12 +130,10 @@ async def check_flood(desk, line):
     ann.writer.close()
 
 
-async def check_floods(desk):
-    with open_media("short", "hd") as file:
-        file.truncate(3 * LINK_SPEED)
+async def check_floods(kiosk):
+    add_media("short", "hd", 3 * LINK_SPEED)
     for edition in range(4):
-        with open_media("epic", edition) as file:
-            file.truncate(4000 * LINK_SPEED)  # No flooder has time for it.
+        add_media("epic", edition, 4000 * LINK_SPEED)  # No flooder has time for it.
     for number in range(3000):
         os.mkdir(f"media/empty{number}")
 
@@ -221,22 +149,22 @@ async def check_floods(desk):
         "ACK epic/0 0",
         "NONSENSE",
     ]:
-        await check_flood(desk, line)
+        await check_flood(kiosk, line)
 
 
-async def check_odd_files(desk):
+async def check_odd_files(kiosk):
     """A link isn't offered, and a file that's cut short is noticed even if its time is put back."""
     with open_media("guide", "pdf") as file:
         file.write(bytes(2000))
     os.symlink(os.path.abspath("media/guide/pdf"), "media/guide/link")
     os.symlink(os.path.abspath("media/guide"), "media/shortcut")
-    await set_flight(desk, "KL3", 3600)
+    await kiosk.set_flight("KL3", 3600)
 
-    ann = await Client.connect("HELLO KL3")
+    ann = await kiosk.connect("HELLO KL3")
     assert await ann.ask("WANT guide/link") == ["REFUSED", "guide", "missing"]
     assert await ann.ask("WANT shortcut") == ["REFUSED", "shortcut", "missing"]
     _, edition, _, version = await ann.ask("WANT guide")
-    await ann.download(2000)
+    await ann.download_up_to(edition, 2000)
     assert await ann.next_line() == ["DONE", edition]
 
     before = os.stat("media/guide/pdf")
@@ -246,15 +174,14 @@ async def check_odd_files(desk):
     ann.writer.close()
 
 
-async def check_corrected_file(written_as):
+async def check_corrected_file(kiosk, written_as):
     """A file's last byte changes, but not its size or time. No download goes on from the old one."""
     size = 3 * LINK_SPEED  # It's more than can be sent with no ACK.
-    with open_media("map", "pdf") as file:
-        file.truncate(size)
+    add_media("map", "pdf", size)
     before = os.stat("media/map/pdf")
-    ann = await Client.connect("HELLO KL3")
+    ann = await kiosk.connect("HELLO KL3")
     _, edition, _, version = await ann.ask("WANT map")
-    await ann.download(LINK_SPEED // 2)
+    await ann.download_up_to(edition, LINK_SPEED // 2)
 
     with open(os.open(written_as, os.O_WRONLY | os.O_CREAT), "wb") as file:
         file.seek(size - 1)
@@ -262,18 +189,15 @@ async def check_corrected_file(written_as):
     os.utime(written_as, ns=(before.st_atime_ns, before.st_mtime_ns))
     os.rename(written_as, "media/map/pdf")
 
-    words, piece = await ann.next_message()
-    while piece is not None:
-        ann.say(f"ACK {edition} {int(words[2]) + len(piece)}")
-        words, piece = await ann.next_message()
+    words = await ann.download_until_line()
     assert words == ["WITHDRAWN", edition, "changed"], words
     assert await ann.ask(f"RESUME {edition} {version} 1000") == ["ERR", "changed"]
     ann.writer.close()
 
 
-async def check_lost_media(desk):
-    await set_flight(desk, "KL6", 3600)
-    ann = await Client.connect("HELLO KL6")
+async def check_lost_media(kiosk):
+    await kiosk.set_flight("KL6", 3600)
+    ann = await kiosk.connect("HELLO KL6")
     _, edition, _, version = await ann.ask("WANT film")
     assert await ann.ask(f"CANCEL {edition}") == ["WITHDRAWN", edition, "canceled"]
     resume = f"RESUME {edition} {version} 0"
@@ -289,52 +213,26 @@ async def check_lost_media(desk):
     ann.writer.close()
 
 
-async def check_half_closed():
+async def check_half_closed(kiosk):
     """A client that has stopped sending still gets its answers."""
-    ann = await Client.connect("HELLO KL3")
+    ann = await kiosk.connect("HELLO KL3")
     ann.say("WANT opera\nEDITIONS opera")
     ann.writer.write_eof()
     assert await ann.reader.read() == b"REFUSED opera missing\nEND\n"
 
 
-async def check_all(desk):
-    crowd = await check_full_kiosk(desk)
-    await check_resumed_film(desk)  # It shares the link with the crowd's 5,000 promises.
-    await check_floods(desk)
-    await check_odd_files(desk)
+async def check_all(kiosk):
+    crowd = await check_full_kiosk(kiosk)
+    await check_resumed_film(kiosk)  # It shares the link with the crowd's 5,000 promises.
+    await check_floods(kiosk)
+    await check_odd_files(kiosk)
     for written_as in ["media/map/pdf", "media/map/.new"]:  # in place, and by a rename
-        await check_corrected_file(written_as)
-    await check_half_closed()
-    await check_lost_media(desk)
+        await check_corrected_file(kiosk, written_as)
+    await check_half_closed(kiosk)
+    await check_lost_media(kiosk)
     for passenger in crowd:
         passenger.writer.close()
 
 
-async def open_desk_for(check):
-    desk = await Client.connect(f"STAFF {TOKEN}")
-    assert await desk.ask(f"GATE A1 {WALK}") == ["OK"]
-    await check(desk)
-
-
-def run_against_server(check):
-    _, most_files = resource.getrlimit(resource.RLIMIT_NOFILE)
-    resource.setrlimit(resource.RLIMIT_NOFILE, (min(most_files, 8192), most_files))
-    os.mkdir("media")
-    options = ["--listen", f"127.0.0.1:{PORT}", "--media", "media"]
-    options += ["--link-speed", str(LINK_SPEED // 1000)]
-    server = subprocess.Popen(
-        [os.environ["PROGRAM"], *options],
-        env={**os.environ, "STAFF_TOKENS": f"desk:{TOKEN}", "DATA": "data"},
-        stdout=subprocess.PIPE,
-    )
-    try:
-        assert server.stdout.readline().startswith(b"listening on")
-        asyncio.run(asyncio.wait_for(open_desk_for(check), 240))
-        server.terminate()
-        assert server.wait(10) == 0
-    finally:
-        server.kill()
-
-
 if __name__ == "__main__":
-    run_against_server(check_all)
+    run([(LINK_SPEED, check_all)], time_limit=240)
