@@ -1,61 +1,55 @@
 #!/usr/bin/env python3
 """Stalls and wakes phones on real sockets, behind a link that they share evenly.
 
-Its timings need a quiet machine, so the gate doesn't run it: `stet build && slow/stalls.py tmp/main`
-Names after the program choose which scenes are played.
+Its timings need a quiet machine, so the gate doesn't run it.
 """
 import asyncio
-import multiprocessing
 import os
 import socket
-import subprocess
 import sys
-import tempfile
 import time
-from datetime import datetime, timezone
+
+sys.dont_write_bytecode = True
+sys.path.append(f"{os.path.dirname(__file__)}/../test")
+from harness import HOUR, Client, Kiosk, add_media, run
+from radio import Pace
 
 SPEED = 10_000_000  # bytes a second
-HOUR = 3600
 MEGABYTES = {"film": 500, "guide": 50, "map": 20, "leaflet": 18}
 MEGABYTES |= {f"{size}MB": size for size in [0.5, 10, 15, 40, 60, 100, 120, 150, 180, 200]}
 
 
-class Pace:
-    """Lets one piece through at a time, in the order that they come."""
+class Phone(Client):
+    """Wants one file, and only reads while it's downloading. Only its pieces take the link's time."""
 
-    def __init__(self, speed):
-        self.speed, self.free_at = speed, 0
+    read_ahead = 32 << 10
 
-    async def carry(self, size):
-        now = time.monotonic()
-        self.free_at = max(self.free_at, now - 0.02) + size / self.speed  # A timer can be late.
-        await asyncio.sleep(self.free_at - now)
-
-
-class Phone:
     def __init__(self, kiosk, speed):
+        super().__init__()
+        self.kiosk, self.heard = kiosk, []
         self.paces = [kiosk.link] if speed is None else [kiosk.link, Pace(speed)]
-        self.received, self.heard = 0, []
         self.pauses = []  # when each begins, in seconds after the promise, and how long it lasts
 
-    async def next_line(self):
-        return (await self.reader.readline()).decode().split()
+    def set_options(self, connection):
+        """It leaves out TCP_NODELAY, so that its ACKs may come in bursts."""
+        connection.setsockopt(socket.SOL_SOCKET, socket.SO_RCVBUF, self.kiosk.buffer)
+
+    async def read_piece(self, size):
+        if self.pauses and time.time() >= self.asked_at + self.pauses[0][0]:
+            await asyncio.sleep(self.pauses.pop(0)[1])
+        for pace in self.paces:
+            await pace.carry(size)
+        return await super().read_piece(size)
 
     async def download(self):
         """Reads until the last word on the file, and returns it."""
-        while (words := await self.next_line())[0] in ["PIECE", "BOARDING"]:
-            if self.pauses and time.time() >= self.asked_at + self.pauses[0][0]:
-                await asyncio.sleep(self.pauses.pop(0)[1])
-            if words[0] == "PIECE":
-                for pace in self.paces:
-                    await pace.carry(int(words[3]))
-                self.received += len(await self.reader.readexactly(int(words[3])))
-                self.writer.write(f"ACK {words[1]} {self.received}\n".encode())
+        while (words := await self.download_until_line())[0] == "BOARDING":
+            pass
         self.heard, self.spare = words, self.leave_by - time.time()
         return words
 
     def wake(self):
-        self.task = asyncio.create_task(self.download())
+        self.task = self.kiosk.meanwhile(self.download())
 
     async def expect_done_in_time(self):
         assert (await self.download())[0] == "DONE" and self.spare >= 0, (self.heard, self.spare)
@@ -68,33 +62,24 @@ class Phone:
         return f"done in {took:.2f} s"
 
 
-class Kiosk:
-    def __init__(self, port):
-        self.port, self.link, self.phones = port, Pace(SPEED), []
+class PacedKiosk(Kiosk):
+    def __init__(self, *arguments):
+        super().__init__(*arguments)
+        self.link, self.phones = Pace(self.speed), []
         self.buffer = 32 << 10  # The server's buffer grows to match the phone's.
+        for title, megabytes in MEGABYTES.items():
+            add_media(title, "pdf", int(megabytes * 1_000_000))
 
-    async def connect(self, *lines):
-        connection = socket.socket()
-        connection.setsockopt(socket.SOL_SOCKET, socket.SO_RCVBUF, self.buffer)
-        connection.connect(("127.0.0.1", self.port))
-        reader, writer = await asyncio.open_connection(sock=connection, limit=32 << 10)
-        writer.write("".join(f"{line}\n" for line in lines).encode())
-        return reader, writer
-
-    async def set_flight(self, phone, seconds_left):
-        phone.leave_by = time.time() + seconds_left
-        boarding = datetime.fromtimestamp(phone.leave_by, timezone.utc).isoformat()
-        flight = f"FLIGHT KL{id(phone)} A1 {boarding}"
-        reader, writer = await self.connect(f"STAFF {'x' * 20}", "GATE A1 0", flight)
-        assert await reader.readexactly(9) == b"OK\n" * 3
-        writer.close()
+    async def move(self, phone, seconds_left):
+        phone.leave_by = await self.set_flight(f"KL{id(phone)}", seconds_left)
 
     async def ask(self, title, seconds_left, speed=None, stated=None):
         phone = Phone(self, speed)
         self.phones.append(phone)
-        await self.set_flight(phone, seconds_left)
+        await self.move(phone, seconds_left)
         lines = [f"SPEED {stated}", f"WANT {title}"] if stated else [f"WANT {title}"]
-        phone.reader, phone.writer = await self.connect(f"HELLO KL{id(phone)}", *lines)
+        await phone.open(self.port)
+        phone.say("\n".join([f"HELLO KL{id(phone)}", *lines]))
         phone.answer = [await phone.next_line() for _ in range(2 + len(lines))][-1]
         phone.asked_at = time.time()
         return phone
@@ -140,7 +125,7 @@ async def moved_after_stalls(kiosk):
     """The guide fits its new time beside what's been written for the sleepers, but not the rest."""
     sleepers = await kiosk.films_asleep(4)
     eve = await kiosk.ask("guide", 60)
-    await kiosk.set_flight(eve, 7.5)
+    await kiosk.move(eve, 7.5)
     await asyncio.sleep(0.1)
     for phone in sleepers:
         phone.wake()
@@ -151,8 +136,8 @@ async def canceled_while_asleep(kiosk):
     """Room is kept for the pieces in a connection until they've been read, with no ACK."""
     sleepers = await kiosk.films_asleep(10)  # One connection holds less than the guide can spare.
     for phone in sleepers:
-        phone.writer.write(b"CANCEL film/pdf\n")
-        phone.writer.write = lambda _: None
+        phone.say("CANCEL film/pdf")
+        phone.acknowledge = lambda _: None
     await asyncio.sleep(0.2)
     assert (await kiosk.ask("guide", 5.1)).answer == ["REFUSED", "guide", "time"]
     for phone in sleepers:
@@ -165,8 +150,8 @@ async def canceled_while_asleep(kiosk):
 async def too_slow(kiosk):
     ann = await kiosk.ask("leaflet", 3, speed=2_000_000)
     assert await ann.download() == ["WITHDRAWN", "leaflet/pdf", "behind"], ann.heard
-    assert ann.received < 18_000_000
-    return f"withdrawn at {ann.received / 1e6:.1f} MB"
+    assert ann.received.total() < 18_000_000
+    return f"withdrawn at {ann.received.total() / 1e6:.1f} MB"
 
 
 async def slow_with_time(kiosk):
@@ -226,7 +211,7 @@ async def delayed_beside_fast(kiosk, delay, pauses, seconds):
     ann.pauses = list(pauses)
     both = asyncio.gather(ann.expect_done_within(seconds), bo.expect_done_in_time())
     await asyncio.sleep(0.5)
-    await kiosk.set_flight(ann, ann.leave_by + delay - time.time())
+    await kiosk.move(ann, ann.leave_by + delay - time.time())
     return await both
 
 
@@ -247,7 +232,7 @@ async def stated_pause_beside_film(kiosk, megabytes, stated):
     film.wake()
     outcome = await ann.expect_done_within(megabytes * 1000 / stated + 4)
     assert not film.task.done(), "the film was withdrawn"
-    idle = time.time() - ann.asked_at - (ann.received + film.received) / SPEED
+    idle = time.time() - ann.asked_at - (ann.received.total() + film.received.total()) / SPEED
     assert idle <= 1.2, f"the link was idle for {idle:.2f} s"
     return f"{outcome}, with the link idle for {idle:.2f} s"
 
@@ -286,40 +271,5 @@ SCENES = [
 ]
 
 
-async def play(scene, *arguments):
-    with tempfile.TemporaryDirectory() as folder:
-        for title, megabytes in MEGABYTES.items():
-            os.makedirs(f"{folder}/media/{title}")
-            with open(f"{folder}/media/{title}/pdf", "wb") as file:
-                file.truncate(int(megabytes * 1_000_000))
-        options = ["--listen", "127.0.0.1:0", "--media", "media", "--link-speed", str(SPEED // 1000)]
-        server = subprocess.Popen(
-            [os.path.abspath(sys.argv[1]), *options],
-            cwd=folder,
-            env={**os.environ, "STAFF_TOKENS": f"desk:{'x' * 20}", "DATA": "data"},
-            stdout=subprocess.PIPE,
-            stderr=subprocess.DEVNULL,
-        )
-        try:
-            kiosk = Kiosk(int(server.stdout.readline().split(b":")[-1]))
-            outcome = await asyncio.wait_for(scene(kiosk, *arguments), 90)
-            print(scene.__name__, *arguments, "-", outcome, flush=True)
-            return True
-        except AssertionError as failure:
-            print(scene.__name__, *arguments, "- FAILED", failure, flush=True)
-            return False
-        finally:
-            for task in asyncio.all_tasks() - {asyncio.current_task()}:
-                task.cancel()
-            server.kill()
-            server.wait()
-
-
-def passes(scene):
-    return asyncio.run(play(*scene))
-
-
 if __name__ == "__main__":
-    chosen = [scene for scene in SCENES if not sys.argv[2:] or scene[0].__name__ in sys.argv[2:]]
-    with multiprocessing.Pool() as pool:  # Each scene has a kiosk and a link of its own.
-        sys.exit(0 if all(pool.map(passes, chosen, chunksize=1)) else 1)
+    run([(SPEED, *scene) for scene in SCENES], time_limit=90, kiosk_type=PacedKiosk)
