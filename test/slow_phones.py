@@ -57,9 +57,11 @@ async def check_slow_crowd(kiosk, askers):
         assert passenger.received.total() <= (time.monotonic() - started + 0.25) * PHONE_SPEED
 
     # A phone takes 1,000 s over each of its downloads, after 0.8 s for each one ahead of them. So the
-    # first 938 have time for all ten, as do a few more by now, and the rest have time for nine.
+    # first 938 have time for all ten, as do a few more by now, and the rest have time for nine. What
+    # has been downloaded comes off the time, or on a slow machine there might be enough for them all.
+    downloaded = sum(passenger.received.total() for passenger in passengers)
     started = time.monotonic()
-    await kiosk.set_flight("KL7", 17_500)
+    await kiosk.set_flight("KL7", 17_500 - downloaded / LINK_SPEED)
     await until_heard(passengers, "BOARDING", MAX_PASSENGERS)
     elapsed = time.monotonic() - started
     print(f"1,000 slow phones heard of their flight in {elapsed:.2f} s")
