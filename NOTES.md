@@ -60,7 +60,7 @@ These are the rules that neither SPEC.md nor README.md gives.
 - Passengers' requests are carried out in at most about half of the server's time, so a flood of them delays answers and not downloads. Those about media have a line of their own. One `ACK` for each piece skips both lines. A passenger with 256 requests, or 16 kB of them, yet to be carried out holds up their own later `ACK`s.
 - The reserved half of the answers' allowance goes to the shortest answer first, and the rest to everyone in turn, 4 kB at a time. A connection asks "now and then" until its answers have spent a second longer waiting than not, and counts so again after a quiet second or two.
 - A request is carried out even while earlier answers wait, so a promise's time runs while its `PROMISED` waits. Its pieces and its withdrawal wait with it.
-- News of a flight that overtakes a `REBOOK`'s reply is repeated after it. A withdrawal that a `REBOOK` or `SPEED` causes is news, so it can overtake that reply.
+- News of a flight that overtakes a `REBOOK`'s reply is repeated after it.
 - A connection is written no more answers while 8 kB of them are undelivered.
 
 ### Media and the timetable
@@ -68,14 +68,3 @@ These are the rules that neither SPEC.md nor README.md gives.
 - A file's version is its size and the times that it was modified and last changed in any way. So a `chmod` or a new hard link also withdraws its downloads as `changed`, and they start again from nothing.
 - Empty files, links (to a file or to a title's folder) and names that the protocol can't carry aren't offered.
 - A change to the timetable counts once it's saved, so passengers aren't told of it while the disk is full or hung. After `ERR down`, staff should send it again.
-
-### Limits
-
-- A wish list has at most 20 wishes, and a line at most 4,096 bytes. A passenger has at most 10 downloads at once, and one edition of each title.
-- A slow phone's pieces are at most 250 ms at its speed.
-- At most 1,000 passengers are connected. A newcomer then replaces the earliest who has no download or should already have left, and otherwise gets `ERR full`.
-- A device isn't limited, so one may take every connection. Nobody checks a passenger's flight.
-- There are at most 10,000 gates and 100,000 flights, and a walk is at most a day. A flight is forgotten at the first `FLIGHT` command that comes more than a day after it boards.
-- A passenger who reads nothing for a minute, while there's something to send, is disconnected, and has to `RESUME`. The minute counts from when their connection is full, of pieces or of answers.
-- A media disk that hangs holds up every request about media, and the whole server if a piece is being read from it.
-- Nothing is encrypted, so staff should connect over a network that passengers can't listen to.

@@ -1,7 +1,7 @@
 #!/usr/bin/env python3
 """Has all thousand phones of test/slow_phones.py ask while the others download.
 
-That takes a minute, and far longer on a slow machine, so the gate doesn't run it.
+That takes up to a minute, and far longer on a slow machine, so the gate doesn't run it.
 """
 import os
 import sys
