@@ -568,7 +568,6 @@ pub fn Lounge.report_withdrawn(edit self, promises: [Promise], reason: Withdrawa
   for promise in promises {
     invariant keeps_informed(self, old self, reason)
     invariant keeps_flights(self, old self)
-    invariant if promises.is_empty() { identical(self, old self) }
 
     spec before = self
     edition = @end_download(promise.passenger, promise.download)

@@ -76,6 +76,7 @@ fn options_for(link: Link, smallest_first: [Promise]) -> List<Option> {
 
   var options = List<Option>(), tally = Tally {}
   for at, promise in smallest_first {
+    // There is one option for each number of the smallest promises so far.
     invariant tally.is_of(smallest_first[..at]) and options.size == at
 
     spec before = tally
